@@ -1,0 +1,27 @@
+// These tests break each rule in `State.rules` on purpose. The routes never do, so nothing else
+// would notice if a rule were weakened or removed.
+
+// Returns whether the rules let this member make an edit, starting from a row in each table.
+fn is_allowed(user_id: Str, role: Int, make_edit: fn(edit State)) -> Bool {
+  var before = State {}
+  before.approved.put("village", approval_for("Village"))
+  var after = copy before, tx = saved_state.fake_tx(user_id, Moment.epoch(), role)
+  make_edit(edit after)
+  saved_state.run_rules(before, after, edit tx)
+  tx.broken_rule is none
+}
+
+fn approval_for(take label: Subject) -> Approval {
+  Approval { subject: label, spelling: "Zarman", approved_at: Moment.epoch() }
+}
+
+test "only an editor changes the approved list" {
+  role = each(0, editor_role)
+  expect is_allowed("ann", role, state => state.approved.remove("village")) == (role > 0)
+  expect is_allowed("ann", role, state => state.approved.put("river", approval_for("River")))
+    == (role > 0)
+}
+
+test "an approval is filed under its subject" {
+  expect not is_allowed("ann", editor_role, state => state.approved.put("x", approval_for("River")))
+}
