@@ -12,8 +12,8 @@ fn log_in(name: Str) -> TestClient {
 
 test "an editor approves a spelling, and a stranger can't" with scenarios {
   with_server(() => {
-    entry = `{"subject":"Zarman, village","spelling":"Zarman"}`
+    entry = `{"subject":"Zarman, village","name":"زرمـان","spelling":"Zarman"}`
     expect anonymous().post("/approved", entry).status() == 401
-    expect log_in("editor").post("/approved", entry).text_at("spelling") == "Zarman"
+    expect log_in("editor").post("/approved", entry).text_at("name") == "زرمان"
   })
 }

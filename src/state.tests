@@ -11,8 +11,13 @@ fn is_allowed(user_id: Str, role: Int, make_edit: fn(edit State)) -> Bool {
   tx.broken_rule is none
 }
 
-fn approval_for(take label: Subject) -> Approval {
-  Approval { subject: label, spelling: "Zarman", approved_at: Moment.epoch() }
+fn approval_for(label: Str) -> Approval {
+  Approval {
+    subject: subject.parse(label) else panic("that isn't a subject"),
+    name: arabic.parse("زرمان") else panic("that isn't a name"),
+    spelling: "Zarman",
+    approved_at: Moment.epoch(),
+  }
 }
 
 test "only an editor changes the approved list" {

@@ -1,15 +1,27 @@
 // A subject is the place or person that a name refers to. Two of them may share a written name.
 import unicode
+import ./arabic
 
-pub type Subject = Text where is_subject(it), "must have 1 to 200 characters, on one line"
+pub type Subject { pub readonly label: Text }
 
-fn is_subject(text: Str) -> Bool {
-  1 <= key_of(text).char_count() <= 200 and not text.has_controls()
+pub Subject is Shown {
+  fn text(self) -> Text { @label }
+}
+
+pub Subject is FromText {
+  misfit = "must have 1 to 200 characters"
+  fn read(text: Str) -> Subject? { parse(text) }
+}
+
+// A label may be in Arabic too, so it loses its stretching marks.
+pub fn parse(typed: Str) -> Subject? {
+  label = unicode.words(arabic.normalized(arabic.unstretched(typed))).join(" ")
+  if 1 <= label.char_count() <= 200 and not label.has_controls() { Subject { label } } else { none }
 }
 
 // Two labels are for the same subject if they have the same key.
-pub fn key_of(label: Str) -> Text { unicode.name_key(unicode.words(label).join(" ")) }
+pub fn Subject.key(self) -> Text { unicode.name_key(@label) }
 
-expect key_of("  Zarman,  the VILLAGE ") == key_of("zarman, the village")
-expect key_of("Zarman, the village") != key_of("Zarman, the river")
-expect not is_subject(" ") and not is_subject("a\nb") and not is_subject("a".repeat(201))
+expect parse("  Zarman,  the VILLAGE ")?.key() == "zarman, the village"
+expect parse("قرية زرمـــان")?.label == "قرية زرمان"
+expect parse(each(" ـ ", "a\u{7}b", "a".repeat(201))) is none

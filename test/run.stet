@@ -6,7 +6,7 @@ import web
 
 data Login is Json { name: Text, password: Text }
 data Session is Json { token: Text }
-data Entry is Json { subject: Text, spelling: Text }
+data Entry is Json { subject: Text, name: Text, spelling: Text }
 
 const editor = Login { name: "editor", password: "a long password" }
 
@@ -33,7 +33,7 @@ fn main() {
   var api = web.Client { site: web.site(url) }, server = start()
   token = api.post_json<Session>("/login", json.encode(editor)).token
   api.auth = web.bearer_from_secret(copy token, url)
-  entry = Entry { subject: "Zarman, village", spelling: "Zarman" }
+  entry = Entry { subject: "Zarman, village", name: "زرمان", spelling: "Zarman" }
   if api.post_json<Entry>("/approved", json.encode(entry)) != entry { panic("it wasn't approved") }
   if exec.stop(server, :term, 10s) is not :exited(0) { panic("the server didn't stop cleanly") }
 }

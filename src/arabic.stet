@@ -1,0 +1,129 @@
+// Arabic names as they're written: letters, and whatever marks were typed on them.
+import unicode
+
+const max_letters = 100
+
+const stretching_mark: Char = '\u{640}'
+const doubling_mark: Char = '\u{651}'
+
+// `silent` is a sukun, which says that no vowel follows the letter.
+pub type Vowel = a | i | u | long_a | silent
+
+// `vowel` is none if the writing leaves it out.
+pub data Letter {
+  base: Char,
+  vowel: Vowel? = none,
+  is_doubled: Bool = false,
+  ends_word: Bool = false,
+}
+
+// `text` is the name without stretching marks, invisible characters or extra spaces.
+pub type Name { pub readonly text: Text, pub readonly letters: List<Letter> }
+
+pub Name is Shown {
+  fn text(self) -> Text { @text }
+}
+
+pub Name is FromText {
+  misfit = "must be Arabic words of at most 100 letters in all, with at most one vowel on each"
+  fn read(text: Str) -> Name? { parse(text) }
+}
+
+pub fn parse(typed: Str) -> Name? { parse_unstretched(unstretched(typed)) }
+
+// Everything that compares typed text starts here, before any limit on its size.
+pub fn unstretched(typed: Str) -> Text {
+  Text.from_chars(typed.char_list().filter(c => c != stretching_mark))
+}
+
+// Undoes the ways in which a keyboard or a PDF can encode the same writing. Some presentation forms
+// hold a stretching mark of their own, which only shows once they're expanded.
+pub fn normalized(text: Str) -> Text {
+  visible = text.char_list().filter(c => not unicode.is_default_ignorable(c))
+  unicode.nfc(unstretched(unicode.nfkd(Text.from_chars(visible))))
+}
+
+fn parse_unstretched(typed: Str) -> Name? {
+  // A Persian keyboard has its own yeh and kaf.
+  text = unicode.nfc(normalized(typed).replace("ی", "ي").replace("ک", "ك").replace("-", " "))
+  words = unicode.words(text)
+  var letters = List<Letter>()
+  for word in words { letters.append(try parse_word(word)) }
+  if not (1 <= letters.size <= max_letters) { return none }
+  Name { text: words.join(" "), letters }
+}
+
+fn parse_word(word: Str) -> List<Letter>? {
+  var letters = List<Letter>(), marks = List<Char>()
+  for c in word.chars {
+    if is_letter(c) {
+      letters.push(Letter { base: c, vowel: vowel_in_letter(c) })
+      marks.clear()
+      continue
+    }
+
+    if letters.is_empty() or marks.has(c) { return none }
+    marks.push(c)
+    edit letter = letters[letters.size - 1]
+    if c == doubling_mark {
+      letter.is_doubled = true
+    } else {
+      letter.vowel = try combined(letter.vowel, try vowel_of_mark(c))
+    }
+  }
+
+  if not is_word(letters) { return none }
+  letters[letters.size - 1].ends_word = true
+  letters
+}
+
+// A word needs room for a vowel, and ة can only be its ending.
+fn is_word(letters: [Letter]) -> Bool {
+  stem = letters.first_items(max(letters.size - 1, 1))
+  has_vowel = stem.any(letter => letter.vowel != :silent) or letters.last()?.vowel == :long_a
+  has_vowel and stem.all(letter => letter.base != 'ة')
+}
+
+pub fn is_letter(c: Char) -> Bool {
+  c is '\u{620}'..='\u{6d3}' and unicode.category(c).label == "Lo"
+}
+
+table vowel_in_letter(c: Char) -> Vowel? {
+  'آ'  => :long_a
+  'إ'  => :i
+  else => none
+}
+
+// The doubled marks of tanwin count as their vowels.
+table vowel_of_mark(c: Char) -> Vowel? {
+  '\u{64e}' or '\u{64b}' => :a
+  '\u{650}' or '\u{64d}' => :i
+  '\u{64f}' or '\u{64c}' => :u
+  '\u{670}'              => :long_a
+  '\u{652}'              => :silent
+  else                   => none
+}
+
+// Returns none if the two contradict each other. A dagger alif often comes with a fatha.
+fn combined(earlier: Vowel?, added: Vowel) -> Vowel? {
+  match (earlier, added) {
+    (none, _) => added
+    (some(:a), :long_a) | (some(:long_a), :a) => :long_a
+    else => if earlier == added { added } else { none }
+  }
+}
+
+// Names are written alike if they have the same key. It leaves out what writers vary freely: marks,
+// spaces, the seat of a hamza, the dots of a last letter, and the article at the start.
+pub fn Name.key(self) -> Text {
+  has_article = @letters.size > 3 and @letters[0].base is 'ا' | 'ٱ' and @letters[1].base == 'ل'
+  Text.from_chars(@letters[if has_article { 2 } else { 0 }..].map(letter => folded(letter.base)))
+}
+
+table folded(c: Char) -> Char {
+  'أ' or 'إ' or 'آ' or 'ٱ' => 'ا'
+  'ؤ' or 'ئ'               => 'ء'
+  'ى'                      => 'ي'
+  'ة'                      => 'ه'
+  else                     => c
+}

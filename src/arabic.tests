@@ -1,0 +1,50 @@
+fn name(text: Str) -> Name { parse(text) else panic("that isn't a name") }
+
+test "marks belong to the letter before them" {
+  expect name("زَرّ بْكٰ").letters == [
+    Letter { base: 'ز', vowel: :a },
+    Letter { base: 'ر', is_doubled: true, ends_word: true },
+    Letter { base: 'ب', vowel: :silent },
+    Letter { base: 'ك', vowel: :long_a, ends_word: true },
+  ]
+}
+
+test "what isn't an Arabic name is refused" {
+  expect parse(each("", " ", "ـــ", "Zarman", "زرمان 2", "\u{64e}زر", "زَ\u{650}ر", "زَ\u{64e}ر"))
+    is none
+  expect parse(each("إَزر", "ة", "قلعةزر", "عْ", "عْء")) is none
+}
+
+test "a name has at most 100 letters, however far it's stretched" {
+  expect parse("زـــ".repeat(100)) is not none
+  expect parse("ز".repeat(101)) is none
+}
+
+test "other encodings of the same writing are the same name" {
+  expect name("\u{200f}\u{feaf}\u{fead}\u{fee3}\u{fe8e}\u{fee5} ") == name("زرمان")
+  expect name("ز\u{fe77}ر") == name("زَر")  // That form is a stretching mark with a fatha.
+  expect name("اـ\u{654}زر") == name("أزر")
+  expect name("کفر  -  زیر") == name("كفر زير")
+}
+
+test "names that are written alike have the same key" {
+  expect name(each("الزَّرْمانة", "زرمانه", "زر مانة")).key() == "زرمانه"
+  expect name("أبو زرمى").key() == name("ابوزرمي").key()
+  expect name("ألزرم").key() != name("زرم").key()
+  expect name("زرمان").key() != name("زرمن").key()
+}
+
+const keyboard: List<Char> =
+  "زرلاويةىأإآءی \u{64e}\u{64f}\u{650}\u{651}\u{652}\u{654}\u{670}\u{200c}\u{fe77}".char_list()
+
+fn typed(keys: [u8]) -> Text {
+  Text.from_chars(keys.map(key => keyboard[Int(key) % keyboard.size]))
+}
+
+test "a stretching mark changes nothing, wherever it's put" (before: List<u8>, after: List<u8>) {
+  expect parse("{typed(before)}ـ{typed(after)}") == parse(typed(before) + typed(after))
+}
+
+test "a saved name reads back the same" (keys: List<u8>) {
+  if parse(typed(keys)) is some(parsed) { expect parse(parsed.text) == parsed }
+}
