@@ -29,23 +29,22 @@ pub Name is FromText {
   fn read(text: Str) -> Name? { parse(text) }
 }
 
-pub fn parse(typed: Str) -> Name? { parse_unstretched(unstretched(typed)) }
+// Undoes the ways in which a typist, a keyboard or a PDF can vary the same writing. Everything that
+// compares typed text starts here, before any limit on its size.
+pub fn cleaned(typed: Str) -> Text {
+  visible = unstretched(typed).filter(c => not unicode.is_default_ignorable(c))
 
-// Everything that compares typed text starts here, before any limit on its size.
-pub fn unstretched(typed: Str) -> Text {
-  Text.from_chars(typed.char_list().filter(c => c != stretching_mark))
-}
+  // Some presentation forms hold a stretching mark, which only shows once they're expanded.
+  expanded = Text.from_chars(unstretched(unicode.nfkd(Text.from_chars(visible))))
 
-// Undoes the ways in which a keyboard or a PDF can encode the same writing. Some presentation forms
-// hold a stretching mark of their own, which only shows once they're expanded.
-pub fn normalized(text: Str) -> Text {
-  visible = text.char_list().filter(c => not unicode.is_default_ignorable(c))
-  unicode.nfc(unstretched(unicode.nfkd(Text.from_chars(visible))))
-}
-
-fn parse_unstretched(typed: Str) -> Name? {
   // A Persian keyboard has its own yeh and kaf.
-  text = unicode.nfc(normalized(typed).replace("ی", "ي").replace("ک", "ك").replace("-", " "))
+  unicode.nfc(expanded.replace("ی", "ي").replace("ک", "ك"))
+}
+
+pub fn unstretched(text: Str) -> List<Char> { text.char_list().filter(c => c != stretching_mark) }
+
+pub fn parse(typed: Str) -> Name? {
+  text = cleaned(typed).replace("-", " ")
   words = unicode.words(text)
   var letters = List<Letter>()
   for word in words { letters.append(try parse_word(word)) }

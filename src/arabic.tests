@@ -1,4 +1,4 @@
-fn name(text: Str) -> Name { parse(text) else panic("that isn't a name") }
+import ./samples { name }
 
 test "marks belong to the letter before them" {
   expect name("زَرّ بْكٰ").letters == [

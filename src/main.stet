@@ -12,9 +12,11 @@ import server/saved_state
 import ./accounts
 import ./approved
 import ./state { database, editor_role }
+import ./styles
 
 fn add_routes(edit router: http.Router<Text>) {
   accounts.add_routes(edit router)
+  styles.add_routes(edit router)
   approved.add_routes(edit router)
   router.health("/healthz", () => true)
 }

@@ -2,6 +2,7 @@
 import server/saved_state { Tx }
 import server/store
 import ./arabic { Name }
+import ./style { Style }
 import ./subject { Subject }
 
 // Reporters have role 0.
@@ -10,10 +11,14 @@ pub const editor_role = 1
 pub data Approval { subject: Subject, name: Name, spelling: Text, approved_at: Moment }
 
 pub type State {
+  pub styles: store.Table<Int, Style> = store.Table(),        // by version, from 1
   pub approved: store.Table<Text, Approval> = store.Table(),  // by the subject's key
 }
 
 pub State is store.Tables
+
+// This is 0 until an editor supplies a style.
+pub fn State.style_version(self) -> Int { @styles.size() }
 
 pub const database = saved_state.Database<State>.new()
 
@@ -22,8 +27,14 @@ pub State is saved_state.Stored {
 
   fn rules(before: State, after: State, edit tx: Tx) {
     // A new table won't compile until it's listed here.
-    State { approved } = after
+    State { styles, approved } = after
     is_editor = tx.role >= editor_role
+
+    style_is_editors = styles.all_changes(before.styles, (_, _, _) => is_editor)
+    tx.guard_rule("only an editor changes the style", style_is_editors)
+
+    versions_are_kept = styles.all_old_rows(before.styles, _ => false)
+    tx.guard_rule("a version of the style never changes", versions_are_kept)
 
     list_is_editors = approved.all_changes(before.approved, (_, _, _) => is_editor)
     tx.guard_rule("only an editor changes the approved list", list_is_editors)

@@ -1,9 +1,11 @@
 // These tests break each rule in `State.rules` on purpose. The routes never do, so nothing else
 // would notice if a rule were weakened or removed.
+import ./samples { house_style, name }
 
 // Returns whether the rules let this member make an edit, starting from a row in each table.
 fn is_allowed(user_id: Str, role: Int, make_edit: fn(edit State)) -> Bool {
   var before = State {}
+  before.styles.put(1, house_style())
   before.approved.put("village", approval_for("Village"))
   var after = copy before, tx = saved_state.fake_tx(user_id, Moment.epoch(), role)
   make_edit(edit after)
@@ -14,7 +16,7 @@ fn is_allowed(user_id: Str, role: Int, make_edit: fn(edit State)) -> Bool {
 fn approval_for(label: Str) -> Approval {
   Approval {
     subject: subject.parse(label) else panic("that isn't a subject"),
-    name: arabic.parse("زرمان") else panic("that isn't a name"),
+    name: name("زرمان"),
     spelling: "Zarman",
     approved_at: Moment.epoch(),
   }
@@ -29,4 +31,10 @@ test "only an editor changes the approved list" {
 
 test "an approval is filed under its subject" {
   expect not is_allowed("ann", editor_role, state => state.approved.put("x", approval_for("River")))
+}
+
+test "only an editor adds a version of the style, and nobody changes an old one" {
+  role = each(0, editor_role)
+  expect is_allowed("ann", role, state => state.styles.put(2, house_style())) == (role > 0)
+  expect not is_allowed("ann", role, state => state.styles.remove(1))
 }

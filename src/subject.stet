@@ -15,7 +15,7 @@ pub Subject is FromText {
 
 // A label may be in Arabic too, so it loses its stretching marks.
 pub fn parse(typed: Str) -> Subject? {
-  label = unicode.words(arabic.normalized(arabic.unstretched(typed))).join(" ")
+  label = unicode.words(arabic.cleaned(typed)).join(" ")
   if 1 <= label.char_count() <= 200 and not label.has_controls() { Subject { label } } else { none }
 }
 
