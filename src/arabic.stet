@@ -115,8 +115,12 @@ fn combined(earlier: Vowel?, added: Vowel) -> Vowel? {
 // Names are written alike if they have the same key. It leaves out what writers vary freely: marks,
 // spaces, the seat of a hamza, the dots of a last letter, and the article at the start.
 pub fn Name.key(self) -> Text {
-  has_article = @letters.size > 3 and @letters[0].base is 'ا' | 'ٱ' and @letters[1].base == 'ل'
-  Text.from_chars(@letters[if has_article { 2 } else { 0 }..].map(letter => folded(letter.base)))
+  start = if has_article(@letters) { 2 } else { 0 }
+  Text.from_chars(@letters[start..].map(letter => folded(letter.base)))
+}
+
+pub fn has_article(letters: [Letter]) -> Bool {
+  letters.size > 3 and letters[0].base is 'ا' | 'ٱ' and letters[1].base == 'ل'
 }
 
 table folded(c: Char) -> Char {

@@ -1,6 +1,7 @@
 // The invented samples, for other tests to use.
 import json
 import ./arabic { Name }
+import ./readings { Graph }
 import ./style { Style }
 
 pub const style_json: Str = embed "../samples/style.json"
@@ -14,3 +15,18 @@ pub fn style_with(old_text: Str, new_text: Str) -> Style {
 }
 
 pub fn name(text: Str) -> Name { arabic.parse(text) else panic("that isn't a name") }
+
+// Every spelling in a graph, found by following each path.
+pub fn every_spelling(graph: Graph, from: Size? = 0) -> Set<Text> {
+  node = from else return Set.of([""])
+  var found = Set<Text>()
+  for edge in graph.nodes[node].edges {
+    for rest in every_spelling(graph, edge.to) { found.add(edge.step.english + rest) }
+  }
+
+  found
+}
+
+pub fn spellings_of(text: Str, house: Style) -> List<Text> {
+  every_spelling(readings.graph_of(name(text), house)).keys().sorted()
+}

@@ -1,0 +1,203 @@
+// Every reading of a name in a house style. There are exponentially many, so they're kept as a
+// graph, in which each path from the first node to the end is one reading.
+import ./arabic { Letter, Name }
+import ./steps { Reading, Step }
+import ./style { Sounds, Style, Vowels }
+import ./vowels { Before, Voicing, Window }
+
+// What a node leaves open, if it has several edges. A `mark` is an unwritten vowel, sukun or
+// shadda. A `role` is whether a و or ي is a consonant.
+pub type Topic = sound | mark | role
+pub data Doubt { topic: Topic, at: Size }
+
+pub data Graph { nodes: List<Node> }
+pub data Node { doubt: Doubt, edges: List<Edge> }
+pub data Edge { step: Step, to: Size? }  // `to` is none at the end of the name.
+
+pub data Unmapped { letter: Char }
+
+// How far a reading has got. Readings that reach the same place go on in the same ways.
+data Place { at: Size, stage: Stage, before: Before = :nothing }
+
+// A letter's mark comes after its sound, which a shadda would repeat.
+type Stage = gap | letter | mark(sound: Text) | after_doubling
+
+data Move { step: Step, to: Place? }
+
+pub fn graph_of(name: Name, house: Style) -> Graph {
+  // A place is queued along with whether its word still needs a capital.
+  var queue = List<(Place, Bool)>(), numbers = Map<(Place, Bool), Size>(), nodes = List<Node>()
+  queue.push((Place { at: 0, stage: :letter }, true))
+  while nodes.size < queue.size {
+    (place, needs_capital) = copy queue[nodes.size]
+    var moves = moves_from(place, name.letters, house), edges = List<Edge>()
+    for edit move in moves {
+      still_needs_capital = move.step.capitalize(needs_capital)
+      var to: Size? = none
+      if move.to is some(next) {
+        to = numbers.get_or_insert((next, still_needs_capital), queue.size)
+        if to == queue.size { queue.push((next, still_needs_capital)) }
+      }
+
+      edges.push(Edge { step: move.step, to })
+    }
+
+    nodes.push(Node { doubt: doubt_at(place, name.letters), edges })
+  }
+
+  Graph { nodes }
+}
+
+fn doubt_at(place: Place, letters: [Letter]) -> Doubt {
+  match place.stage {
+    :gap | :letter => Doubt { topic: :sound, at: place.at }
+    :mark(_) | :after_doubling => if letters[place.at].vowel is none {
+      Doubt { topic: :mark, at: place.at }
+    } else {
+      Doubt { topic: :role, at: place.at + 1 }
+    }
+  }
+}
+
+fn moves_from(place: Place, letters: [Letter], house: Style) -> List<Move> {
+  match place.stage {
+    :gap => {
+      step = Step { at: place.at, size: 0, reading: :space, english: " " }
+      [Move { step, to: Place { at: place.at, stage: :letter } }]
+    }
+    :letter => letter_moves(place, letters, house)
+    :mark(sound) => mark_moves(place, house.second(sound), letters, house)
+    :after_doubling => vowel_moves(place, letters, house)
+  }
+}
+
+// The place that follows the letter at `at`.
+fn after(at: Size, before: Before, letters: [Letter]) -> Place? {
+  if at + 1 == letters.size { return none }
+  if letters[at].ends_word { return Place { at: at + 1, stage: :gap } }
+  Place { at: at + 1, stage: :letter, before }
+}
+
+fn sounds_of(letter: Letter, house: Style) -> Sounds {
+  house.sounds(letter.base) else fail Unmapped { letter: letter.base }
+}
+
+fn is_hamza(letter: Letter) -> Bool { letter.base is 'ء' | 'ا' | 'ٱ' | 'أ' | 'إ' | 'آ' | 'ؤ' | 'ئ' }
+
+fn letter_moves(place: Place, letters: [Letter], house: Style) -> List<Move> {
+  Place { at, before, .. } = place
+  letter = letters[at]
+  if letter.base == 'ة' { return ending_moves(at, letters, house) }
+  if before is :nothing and is_hamza(letter) {
+    step = Step { at, reading: :carrier, english: "" }
+    return [Move { step, to: Place { at, stage: :mark("") } }]
+  }
+
+  // An alif that the letter before it didn't take, since that has some other vowel.
+  if before is not :nothing and vowels.is_alif(letter) {
+    step = Step { at, reading: :vowel(:marked_a), english: house.vowels.long_a }
+    return [Move { step, to: after(at, :long_vowel, letters) }]
+  }
+
+  sounds_of(letter, house).map(sound => consonant_move(place, sound, letters))
+}
+
+fn consonant_move(place: Place, sound: Str, letters: [Letter]) -> Move {
+  Place { at, before, .. } = place
+  letter = letters[at]
+  is_done = takes_no_vowel(letter, before) and not letter.is_doubled and not has_case_ending(letter)
+  to = if is_done {
+    after(at, :consonant, letters)
+  } else {
+    Place { at, stage: :mark(sound), before }
+  }
+
+  Move { step: Step { at, reading: :consonant, english: sound }, to }
+}
+
+// A name is spelled as it's said at a pause, with no vowel on a word's last letter.
+fn takes_no_vowel(letter: Letter, before: Before) -> Bool {
+  letter.ends_word and before is not :nothing and letter.vowel != :long_a
+}
+
+fn has_case_ending(letter: Letter) -> Bool { letter.vowel is some(:a | :i | :u) }
+
+// A ة is said as t if its word is joined to the next, which a word with the article never is.
+fn ending_moves(at: Size, letters: [Letter], house: Style) -> List<Move> {
+  to = after(at, :consonant, letters)
+  var moves = sounds_of(letters[at], house)
+    .map(sound => Move { step: Step { at, reading: :ending, english: sound }, to })
+
+  start = letters[..at].find_last_where(letter => letter.ends_word).map(last => last + 1) else 0
+  if to is not none and not arabic.has_article(letters[start..=at]) {
+    moves.push(Move {
+      step: Step { at, reading: :joined_ending, english: house.joined_ending },
+      to,
+    })
+  }
+
+  moves
+}
+
+// `second` is what doubling this letter would add.
+fn mark_moves(place: Place, second: Str, letters: [Letter], house: Style) -> List<Move> {
+  Place { at, before, .. } = place
+  letter = letters[at]
+  is_done = takes_no_vowel(letter, before) and not has_case_ending(letter)
+  doubling = Move {
+    step: Step { at, reading: :doubled, english: second },
+    to: if is_done {
+      after(at, :consonant, letters)
+    } else {
+      Place { at, stage: :after_doubling, before }
+    },
+  }
+
+  // A shadda on a first letter only shows that the article is said as that letter.
+  if letter.is_doubled and before is not :nothing { return [doubling] }
+
+  // Someone who writes a letter's vowel would have written its shadda too.
+  may_be_doubled = letter.vowel is none and before is :short_vowel and not is_hamza(letter)
+  var moves = vowel_moves(place, letters, house)
+  if may_be_doubled and second != "" { moves.push(doubling) }
+  moves
+}
+
+fn vowel_moves(place: Place, letters: [Letter], house: Style) -> List<Move> {
+  Place { at, before, .. } = place
+  if takes_no_vowel(letters[at], before) {
+    step = Step { at, reading: :case_ending, english: "" }
+    return [Move { step, to: after(at, :consonant, letters) }]
+  }
+
+  window = vowels.window_at(letters, at)
+  window.voicings(may_be_silent(place, window)).map(voicing => {
+    size = if voicing.takes_next { 2 } else { 1 }
+    step = Step { at, size, reading: :vowel(voicing), english: spelled(voicing, house.vowels) }
+    Move { step, to: after(at + size - 1, voicing.after, letters) }
+  })
+}
+
+// A word may start with two consonants, as many do in dialect, if a vowel can follow them.
+fn may_be_silent(place: Place, window: Window) -> Bool {
+  :mark(sound) = place.stage else return false
+  match place.before {
+    :nothing => sound != "" and window.letter.base != 'ع' and window.after_next is not none
+    :short_vowel | :long_vowel => true
+    :consonant => false
+  }
+}
+
+fn spelled(voicing: Voicing, spellings: Vowels) -> Text {
+  match voicing {
+    :no_vowel => ""
+    :short_a | :parted_a => spellings.a
+    :short_i | :parted_i => spellings.i
+    :short_u | :parted_u => spellings.u
+    :long_a | :marked_a | :marked_a_letter => spellings.long_a
+    :long_i => spellings.long_i
+    :long_u => spellings.long_u
+    :ay => spellings.ay
+    :aw => spellings.aw
+  }
+}

@@ -1,0 +1,68 @@
+// The steps of a derivation. Each reads a little of the Arabic, and adds to the English.
+import unicode
+import ./arabic { Name }
+import ./vowels { Voicing }
+
+pub type Reading =
+  | consonant
+  | carrier
+  | vowel(Voicing)
+  | doubled
+  | case_ending
+  | ending
+  | joined_ending
+  | space
+
+pub fn Reading.description(self) -> Str {
+  match self {
+    :consonant => "consonant"
+    :carrier => "carries the first vowel"
+    :vowel(voicing) => voicing.description
+    :doubled => "doubled"
+    :case_ending => "case ending, not spelled"
+    :ending => "feminine ending"
+    :joined_ending => "feminine ending, joined to the next word"
+    :space => "space"
+  }
+}
+
+// It's about `size` letters, from the one at `at`.
+pub data Step { at: Size, size: Size = 1, reading: Reading, english: Text }
+
+// The step's letters, with the mark that it reads on the first.
+pub fn Step.arabic(self, name: Name) -> Text {
+  var text = ""
+  for i, letter in name.letters[@at..@at + @size] {
+    text.push_char(letter.base)
+    if i == 0 { text.add(@mark()) }
+    if letter.ends_word and i + 1 < @size { text.add(" ") }
+  }
+
+  text
+}
+
+fn Step.mark(self) -> Str {
+  match @reading {
+    :doubled => "\u{651}"
+    :vowel(voicing) => match voicing.vowel {
+      :a => "\u{64e}"
+      :i => "\u{650}"
+      :u => "\u{64f}"
+      :silent => "\u{652}"
+      :long_a => ""
+    }
+    else => ""
+  }
+}
+
+// Gives a word its capital, on the first letter that's spelled. Returns whether a later step still
+// has to supply one.
+pub fn Step.capitalize(edit self, needs_capital: Bool) -> Bool {
+  if @reading is :space { return true }
+  if not needs_capital { return false }
+  var chars = @english.char_list()
+  at = chars.find_where(unicode.is_lower) else return true
+  chars[at] = unicode.title_char(chars[at])
+  @english = Text.from_chars(chars)
+  false
+}
