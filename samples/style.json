@@ -12,5 +12,17 @@
     "ay": "ei", "aw": "aw"
   },
   "joined_ending": "t",
-  "doubling": "single_letters"
+  "doubling": "single_letters",
+  "prefixes": [
+    {"arabic": "اَلْ", "english": "al-"},
+    {"arabic": "عبد ال", "english": "Abdul "},
+    {"arabic": "بُو", "english": "Bou ", "is_optional": true}
+  ],
+  "compounds": [
+    {"arabic": "أبو", "english": "Abu"},
+    {"arabic": "بيت", "english": "Beit"},
+    {"arabic": "تل", "english": "Tell"},
+    {"arabic": "عبد الله", "english": "Abdullah"},
+    {"arabic": "كفر", "english": "Kafr", "joiner": "hyphen"}
+  ]
 }

@@ -84,7 +84,7 @@ fn is_word(letters: [Letter]) -> Bool {
 }
 
 pub fn is_letter(c: Char) -> Bool {
-  c is '\u{620}'..='\u{6d3}' and unicode.category(c).label == "Lo"
+  c is '\u{620}'..='\u{6d3}' and unicode.category(c) is :other_letter
 }
 
 table vowel_in_letter(c: Char) -> Vowel? {

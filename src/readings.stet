@@ -4,10 +4,11 @@ import ./arabic { Letter, Name }
 import ./steps { Reading, Step }
 import ./style { Sounds, Style, Vowels }
 import ./vowels { Before, Voicing, Window }
+import ./word_rules { Compound, Joiner, Prefix }
 
 // What a node leaves open, if it has several edges. A `mark` is an unwritten vowel, sukun or
 // shadda. A `role` is whether a و or ي is a consonant.
-pub type Topic = sound | mark | role
+pub type Topic = rule | sound | mark | role
 pub data Doubt { topic: Topic, at: Size }
 
 pub data Graph { nodes: List<Node> }
@@ -19,15 +20,20 @@ pub data Unmapped { letter: Char }
 // How far a reading has got. Readings that reach the same place go on in the same ways.
 data Place { at: Size, stage: Stage, before: Before = :nothing }
 
-// A letter's mark comes after its sound, which a shadda would repeat.
-type Stage = gap | letter | mark(sound: Text) | after_doubling
+type Stage =
+  | gap(Joiner)
+  | rule  // A word starts here, and at least one rule fits it.
+  | letter
+  | sun_letter(sound: Text)  // A prefix has already taken this sound.
+  | mark(sound: Text)        // A shadda would repeat this sound.
+  | after_doubling
 
 data Move { step: Step, to: Place? }
 
 pub fn graph_of(name: Name, house: Style) -> Graph {
   // A place is queued along with whether its word still needs a capital.
   var queue = List<(Place, Bool)>(), numbers = Map<(Place, Bool), Size>(), nodes = List<Node>()
-  queue.push((Place { at: 0, stage: :letter }, true))
+  queue.push((word_at(0, name.letters, house), true))
   while nodes.size < queue.size {
     (place, needs_capital) = copy queue[nodes.size]
     var moves = moves_from(place, name.letters, house), edges = List<Edge>()
@@ -50,7 +56,8 @@ pub fn graph_of(name: Name, house: Style) -> Graph {
 
 fn doubt_at(place: Place, letters: [Letter]) -> Doubt {
   match place.stage {
-    :gap | :letter => Doubt { topic: :sound, at: place.at }
+    :rule => Doubt { topic: :rule, at: place.at }
+    :gap(_) | :letter | :sun_letter(_) => Doubt { topic: :sound, at: place.at }
     :mark(_) | :after_doubling => if letters[place.at].vowel is none {
       Doubt { topic: :mark, at: place.at }
     } else {
@@ -61,10 +68,12 @@ fn doubt_at(place: Place, letters: [Letter]) -> Doubt {
 
 fn moves_from(place: Place, letters: [Letter], house: Style) -> List<Move> {
   match place.stage {
-    :gap => {
-      step = Step { at: place.at, size: 0, reading: :space, english: " " }
-      [Move { step, to: Place { at: place.at, stage: :letter } }]
+    :gap(joiner) => {
+      step = Step { at: place.at, size: 0, reading: :space, english: joiner.english }
+      [Move { step, to: word_at(place.at, letters, house) }]
     }
+    :rule => rule_moves(place.at, letters, house)
+    :sun_letter(sound) => [consonant_move(place, sound, letters)]
     :letter => letter_moves(place, letters, house)
     :mark(sound) => mark_moves(place, house.second(sound), letters, house)
     :after_doubling => vowel_moves(place, letters, house)
@@ -72,10 +81,51 @@ fn moves_from(place: Place, letters: [Letter], house: Style) -> List<Move> {
 }
 
 // The place that follows the letter at `at`.
-fn after(at: Size, before: Before, letters: [Letter]) -> Place? {
+fn after(at: Size, before: Before, letters: [Letter], joiner: Joiner = :space) -> Place? {
   if at + 1 == letters.size { return none }
-  if letters[at].ends_word { return Place { at: at + 1, stage: :gap } }
+  if letters[at].ends_word { return Place { at: at + 1, stage: :gap(joiner) } }
   Place { at: at + 1, stage: :letter, before }
+}
+
+fn word_at(at: Size, letters: [Letter], house: Style) -> Place {
+  has_rule = house.prefixes.any(prefix => prefix.starts(letters[at..]))
+    or house.compounds.any(compound => compound.starts(letters[at..]))
+
+  Place { at, stage: if has_rule { :rule } else { :letter } }
+}
+
+// The longest rule that fits wins, but an optional prefix doesn't rule anything out.
+fn rule_moves(at: Size, letters: [Letter], house: Style) -> List<Move> {
+  prefixes = house.prefixes.filter(prefix => prefix.starts(letters[at..]))
+  compounds = house.compounds.filter(compound => compound.starts(letters[at..]))
+  certain_sizes = compounds.map(compound => compound.arabic.letters.size)
+    + prefixes.filter(prefix => not prefix.is_optional).map(prefix => prefix.arabic.letters.size)
+
+  var moves = compounds.map(compound => compound_move(at, compound, letters))
+  for prefix in prefixes { moves.append(prefix_moves(at, prefix, letters, house)) }
+  if certain_sizes.max() is some(longest) { return moves.filter(move => move.step.size >= longest) }
+
+  step = Step { at, size: 0, reading: :no_prefix, english: "" }
+  moves + [Move { step, to: Place { at, stage: :letter } }]
+}
+
+fn compound_move(at: Size, compound: Compound, letters: [Letter]) -> Move {
+  size = compound.arabic.letters.size
+  step = Step { at, size, reading: :compound, english: compound.english }
+  Move { step, to: after(at + size - 1, :nothing, letters, compound.joiner) }
+}
+
+fn prefix_moves(at: Size, prefix: Prefix, letters: [Letter], house: Style) -> List<Move> {
+  size = prefix.arabic.letters.size
+  step = Step { at, size, reading: :prefix, english: prefix.english }
+  if not prefix.assimilates_to(letters[at + size]) {
+    return [Move { step, to: Place { at: at + size, stage: :letter } }]
+  }
+
+  sounds_of(letters[at + size], house).map(sound => Move {
+    step: Step { ..step, english: prefix.assimilated(sound) },
+    to: Place { at: at + size, stage: :sun_letter(sound) },
+  })
 }
 
 fn sounds_of(letter: Letter, house: Style) -> Sounds {

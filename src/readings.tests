@@ -45,5 +45,5 @@ test "a letter has each sound that the style gives it" {
 
 test "a ة may join its word to the next" {
   expect spellings("قَرْزَة زَرْم") == ["Qarza Zarm", "Qarzat Zarm"]
-  expect spellings("زَرْم اَلْقَرْزَة زَرْم") == ["Zarm Alqarza Zarm"]
+  expect spellings("زَرْم اَلْقَرْزَة زَرْم") == ["Zarm al-Qarza Zarm"]
 }

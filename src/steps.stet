@@ -11,6 +11,9 @@ pub type Reading =
   | case_ending
   | ending
   | joined_ending
+  | prefix
+  | no_prefix
+  | compound
   | space
 
 pub fn Reading.description(self) -> Str {
@@ -22,7 +25,10 @@ pub fn Reading.description(self) -> Str {
     :case_ending => "case ending, not spelled"
     :ending => "feminine ending"
     :joined_ending => "feminine ending, joined to the next word"
-    :space => "space"
+    :prefix => "prefix rule"
+    :no_prefix => "not a prefix"
+    :compound => "compound rule"
+    :space => "between words"
   }
 }
 
@@ -58,7 +64,11 @@ fn Step.mark(self) -> Str {
 // Gives a word its capital, on the first letter that's spelled. Returns whether a later step still
 // has to supply one.
 pub fn Step.capitalize(edit self, needs_capital: Bool) -> Bool {
-  if @reading is :space { return true }
+  // A rule's spelling has the capitals that the editor gave it.
+  if @reading is :prefix | :compound | :space {
+    return @english.ends_with(" ") or @english.ends_with("-")
+  }
+
   if not needs_capital { return false }
   var chars = @english.char_list()
   at = chars.find_where(unicode.is_lower) else return true

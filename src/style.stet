@@ -2,13 +2,16 @@
 import json { Json }
 import unicode
 import ./arabic
+import ./word_rules { Compound, Prefix, is_apostrophe }
 
 pub data Style {
   letters: Mappings,
   vowels: Vowels,
   joined_ending: Sound,  // how ة is spelled when it joins its word to the next
   doubling: Doubling,
-}
+  prefixes: List<Prefix> = [],
+  compounds: List<Compound> = [],
+} where prefixes.size + compounds.size <= 2_000, "may have at most 2,000 rules"
 
 pub Style is Json
 
@@ -40,8 +43,6 @@ pub data Vowels {
 
 // Which doubled consonants are spelled twice. With `single_letters`, rr is but shsh isn't.
 pub type Doubling = all | single_letters | off
-
-fn is_apostrophe(c: Char) -> Bool { c is '\'' | '‘' | '’' | 'ʿ' | 'ʾ' }
 
 // A letter that a style may map. The forms of alif are read as vowels, and each hamza as ء.
 pub type Consonant { base: Char }

@@ -1,0 +1,79 @@
+// An editor's rules for prefixes and compounds, and how they're found in a name.
+import json { Json }
+import unicode
+import ./arabic { Letter, Name }
+
+// The start of a word, such as ال. It may begin with whole words, as عبد ال does.
+pub data Prefix {
+  arabic: Name,
+  english: English,
+  assimilates: Bool = false,  // Its last l becomes the sound of a sun letter, as in as-Sarm.
+  is_optional: Bool = false,  // Its letters may be the word's own, so the reporter is asked.
+} where not assimilates or english.contains("l"), "needs an l to assimilate"
+
+pub Prefix is Json
+
+// Whole words with a fixed spelling, and what joins them to the next word.
+pub data Compound { arabic: Name, english: English, joiner: Joiner = :space }
+  where not english.ends_with(" "), "can't end with a space"
+
+pub Compound is Json
+
+pub table Joiner | english: Str {
+  space          | " "
+  hyphen         | "-"
+  nothing        | ""
+}
+
+pub type English = Text
+  where is_english(it),
+    "must have 1 to 40 letters, spaces, hyphens or apostrophes, and not start with a space"
+
+fn is_english(text: Str) -> Bool {
+  1 <= text.char_count() <= 40
+    and not text.starts_with(" ")
+    and text.chars.all(c => is_latin(c) or is_apostrophe(c) or c is ' ' | '-')
+}
+
+fn is_latin(c: Char) -> Bool { unicode.is_letter(c) and unicode.script(c) is :latin }
+
+pub fn is_apostrophe(c: Char) -> Bool { c is '\'' | '‘' | '’' | 'ʿ' | 'ʾ' }
+
+// `letters` starts at a word. A prefix has to leave at least two of that word's letters.
+pub fn Prefix.starts(self, letters: [Letter]) -> Bool {
+  size = @arabic.letters.size
+  begins_with(letters, @arabic.letters)
+    and letters.size >= size + 2
+    and not letters[size - 1].ends_word
+    and not letters[size].ends_word
+}
+
+pub fn Compound.starts(self, letters: [Letter]) -> Bool {
+  begins_with(letters, @arabic.letters) and letters[@arabic.letters.size - 1].ends_word
+}
+
+fn begins_with(letters: [Letter], rule: [Letter]) -> Bool {
+  if letters.size < rule.size { return false }
+  for i, wanted in rule {
+    if not fits(letters[i], wanted) { return false }
+  }
+
+  true
+}
+
+// A name may leave out a rule's spaces, vowels and hamzas, but may not contradict them.
+fn fits(written: Letter, wanted: Letter) -> Bool {
+  is_bare_alif = written.base is 'ا' | 'ٱ' and wanted.base is 'ا' | 'ٱ' | 'أ' | 'إ' | 'آ'
+  (written.base == wanted.base or is_bare_alif)
+    and (written.vowel is none or wanted.vowel is none or written.vowel == wanted.vowel)
+    and (wanted.ends_word or not written.ends_word)
+}
+
+pub fn Prefix.assimilates_to(self, next: Letter) -> Bool {
+  @assimilates and "تثدذرزسشصضطظلن".chars.has(next.base)
+}
+
+pub fn Prefix.assimilated(self, sound: Str) -> Text {
+  (start, some(rest)) = @english.cut_last('l') else panic("it doesn't assimilate")
+  "{start}{sound}{rest}"
+}
