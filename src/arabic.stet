@@ -79,7 +79,8 @@ fn parse_word(word: Str) -> List<Letter>? {
 // A word needs room for a vowel, and ة can only be its ending.
 fn is_word(letters: [Letter]) -> Bool {
   stem = letters.first_items(max(letters.size - 1, 1))
-  has_vowel = stem.any(letter => letter.vowel != :silent) or letters.last()?.vowel == :long_a
+  ends_in_vowel = letters.last() is some(last) and last.vowel == :long_a and last.base != 'ة'
+  has_vowel = ends_in_vowel or stem.any(letter => letter.vowel != :silent)
   has_vowel and stem.all(letter => letter.base != 'ة')
 }
 

@@ -12,7 +12,7 @@ test "marks belong to the letter before them" {
 test "what isn't an Arabic name is refused" {
   expect parse(each("", " ", "ـــ", "Zarman", "زرمان 2", "\u{64e}زر", "زَ\u{650}ر", "زَ\u{64e}ر"))
     is none
-  expect parse(each("إَزر", "ة", "قلعةزر", "عْ", "عْء")) is none
+  expect parse(each("إَزر", "ة", "قلعةزر", "عْ", "عْء", "ءْةٰ")) is none
 }
 
 test "a name has at most 100 letters, however far it's stretched" {

@@ -1,0 +1,176 @@
+import random
+import ./arabic { Name }
+import ./readings { Topic }
+import ./samples { every_spelling, house_style, name, style_with }
+import ./style { Style }
+import ./vowels
+
+// Picks the choice at each position in turn.
+fn answered(text: Str, answers: [Int], house: Style = house_style()) -> Progress {
+  graph = readings.graph_of(name(text), house)
+  var now = progress(graph, none)
+  for answer in answers {
+    :asking(question) = now else panic("there's no question left")
+    now = progress(graph, question.choices[answer].span)
+  }
+
+  now
+}
+
+// A question as its topic, its letter's position and its choices. A spelling as itself.
+fn shown(now: Progress) -> Text {
+  match now {
+    :spelled(generated) => Text.from_chars(generated.letters)
+    :asking(Question { doubt, choices }) => {
+      beginnings = choices.map(choice => choice.beginnings.join("/"))
+      "{doubt.topic.name} {doubt.at}: {beginnings.join(", ")}"
+    }
+  }
+}
+
+test "questions go through a name in order, and stop when one spelling is left" {
+  expect shown(answered("زرمان", [])) == "mark 0: Zar…, Zir…, Zur…, Zr…"
+  expect shown(answered("زرمان", [0])) == "mark 1: Zaram…, Zarim…, Zarum…, Zarman, Zarr…"
+  expect shown(answered("زرمان", [0, 3])) == "Zarman"
+}
+
+test "a written vowel isn't asked about" {
+  expect shown(answered("زُرمان", [])) == "mark 1: Zuram…, Zurim…, Zurum…, Zurman, Zurr…"
+  expect shown(answered("زُرْمان", [])) == "Zurman"
+  expect shown(answered("زَيل", [])) == "role 1: Zeil, Zay…"
+}
+
+test "two ambiguities that surface at one letter are asked one at a time" {
+  expect shown(answered("مَسجَر", [])) == "mark 1: Masa…, Masi…, Masu…, Masjar/Masgar, Mass…"
+  expect shown(answered("مَسجَر", [3])) == "sound 2: Masjar, Masgar"
+}
+
+test "a choice may be that the name's word ends, or that a rule applies" {
+  expect shown(answered("قَرْزَة زَرْم", [])) == "sound 3: Qarza Zarm, Qarzat Zarm"
+  expect shown(answered("قَرْزَة", [], style_with(`"ة": [""]`, `"ة": ["", "h"]`)))
+    == "sound 3: Qarza, Qarzah"
+  expect shown(answered("بُوزَرْم", [])) == "rule 0: Bou Zarm, Bouzarm"
+}
+
+test "readings that the style spells alike aren't asked about" {
+  expect shown(answered("زر", [], style_with(`"i": "i"`, `"i": "a"`))) == "mark 0: Zar, Zur"
+  expect shown(answered("جَرْم", [], style_with(`["j", "g"]`, `["j", "j"]`))) == "Jarm"
+
+  // ع isn't spelled, so Mas'ad and Masa'd are both Masad.
+  expect every_ending(name("مَسعد"), house_style()).count(spelling => spelling == "Masad") == 1
+}
+
+// Gives every sequence of answers, checks each question on the way, and returns what each ends in.
+fn every_ending(written: Name, house: Style) -> List<Text> {
+  endings_from(none, written, readings.graph_of(written, house))
+}
+
+fn endings_from(chosen: Span?, written: Name, graph: Graph) -> List<Text> {
+  match progress(graph, chosen) {
+    :spelled(generated) => {
+      check_derivation(generated, written)
+      [Text.from_chars(generated.letters)]
+    }
+    :asking(question) => {
+      expect question.choices.size >= 2
+      expect question.doubt.topic is not :mark or written.letters[question.doubt.at].vowel is none
+      question.choices.flat_map(choice => {
+        endings = endings_from(choice.span, written, graph)
+        expect endings.all(ending => choice.beginnings.any(text => is_shown_by(text, ending)))
+        expect choice.beginnings.all(text => endings.any(ending => is_shown_by(text, ending)))
+        endings
+      })
+    }
+  }
+}
+
+fn is_shown_by(text: Str, spelling: Str) -> Bool {
+  if text.strip_suffix("…") is some(start) { spelling.starts_with(start) } else { spelling == text }
+}
+
+// The steps add up to the spelling, cover every letter, and keep every written vowel.
+fn check_derivation(generated: Generated, written: Name) {
+  steps = generated.derivation.map(taken => taken.step)
+  expect not generated.letters.is_empty()
+  expect steps.map(step => step.english).join("") == Text.from_chars(generated.letters)
+  for at, letter in written.letters {
+    expect steps.any(step => step.at <= at < step.at + step.size)
+    for step in steps.filter(step => step.at == at) {
+      if step.reading is :vowel(voicing) and letter.vowel is some(vowel) {
+        expect voicing.vowel == vowel or vowels.is_alif(letter)
+      }
+    }
+  }
+}
+
+const letters: List<Text> = "ز س ه ش ج ع و ي ا ى ة أ إ آ ء".words().map(word => copy word)
+
+const marks: List<Text> = [
+  "",
+  "",
+  "",
+  "",
+  "",
+  " ",
+  "\u{64e}",
+  "\u{64f}",
+  "\u{650}",
+  "\u{652}",
+  "\u{651}",
+  "\u{670}",
+]
+
+// Styles in which different readings often run into the same English.
+fn awkward_style(number: u8) -> Style {
+  match number % 5 {
+    0 => house_style()
+    1 => style_with(`"a": "a", "i": "i", "u": "u"`, `"a": "a", "i": "aa", "u": "ia"`)
+    2 => style_with(`"و": ["w"], "ي": ["y"]`, `"و": ["u", "w"], "ي": ["i"]`)
+    3 => style_with(`"ز": ["z"], "س": ["s"]`, `"ز": ["", "a"], "س": ["s", "sh"]`)
+    else => style_with(`"english": "al-"`, `"english": "Al", "is_optional": true`)
+  }
+}
+
+const rules: List<Text> = ["ال", "بو", "كفر "]
+
+// A key is a letter and its mark. The first may be a whole prefix or compound instead.
+fn typed(keys: [(u8, u8)]) -> Text {
+  var text = ""
+  for at, (letter, mark) in keys {
+    pieces = if at == 0 { letters + rules } else { letters }
+    text.add(pieces[Int(letter) % pieces.size] + marks[Int(mark) % marks.size])
+  }
+
+  text
+}
+
+// The number of endings grows exponentially, so longer names are left to the next test.
+type FewKeys = List<(u8, u8)> where it.size <= 4
+
+test "each possible spelling is reached by exactly one sequence of answers" (
+  keys: FewKeys,
+  style_number: u8,
+) {
+  set_time_limit(120s)
+  written = arabic.parse(typed(keys)) else return
+  house = awkward_style(style_number)
+  possible = every_spelling(readings.graph_of(written, house)).keys()
+  expect every_ending(written, house).sorted() == possible.sorted()
+}
+
+test "any answers about a long name end in a spelling that has a derivation" (
+  words: List<FewKeys>,
+  style_number: u8,
+  seed: u64,
+) {
+  text = words.map(keys => typed(keys)).filter(word => arabic.parse(word) is not none).join(" ")
+  written = arabic.parse(text) else return
+  graph = readings.graph_of(written, awkward_style(style_number))
+  var rng = random.new(seed), chosen: Span? = none
+  loop {
+    match progress(graph, chosen) {
+      :spelled(generated) => return check_derivation(generated, written)
+      :asking(question) => chosen = question.choices[rng.below(question.choices.size)].span
+    }
+  }
+}
