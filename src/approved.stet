@@ -1,27 +1,77 @@
 // The routes for the approved list.
+import error
 import json { Json }
-import server/http { Request, Response, Staff }
+import server/http { Request, Response, SignedIn, Staff }
 import server/verbs { Verbs }
 import ./arabic { Name }
-import ./state { Approval, database }
+import ./paging { Listing, PageSize }
+import ./state { Approval, ApprovedSpelling, Note, database }
 import ./subject { Subject }
 
-pub fn add_routes(edit router: http.Router<Text>) { router.write("POST /approved", approve) }
+pub fn add_routes(edit router: http.Router<Text>) {
+  router.read("GET /approved", list)
+  router.with(http.Options { max_body: 1 << 20 }, group => group.write("POST /approved", approve))
+  router.write("DELETE /approved", withdraw)
+}
 
-data NewEntry is Json { subject: Subject, name: Name, spelling: Text }
-data Entry is Json { subject: Subject, name: Name, spelling: Text, approved_at: Moment }
+pub data Entry { subject: Subject, name: Name, spelling: Text, note: Text, approved_at: Moment }
+pub Entry is Json
+
+pub fn entry_for(approval: Approval) -> Entry {
+  Entry {
+    subject: approval.subject,
+    name: approval.name,
+    spelling: approval.spelling,
+    note: approval.note,
+    approved_at: approval.approved_at,
+  }
+}
+
+data Search is http.Query { name: Name? = none, from: Text = "", limit: PageSize = 50 }
+
+// With a name, it lists only that name's precedents.
+fn list(_: SignedIn<Text>, request: Request, search: Search) -> Listing<Entry> {
+  database.read(
+    request,
+    state => paging.listing(
+      if search.name is some(name) {
+        state.approved
+          .all_with_key(it => it.name, name.key())
+          .page(search.from, search.limit, (_, approval) => entry_for(approval))
+      } else {
+        state.approved.all().page(search.from, search.limit, (_, approval) => entry_for(approval))
+      }
+    ),
+  )
+}
+
+data NewEntry { subject: Subject, name: Name, spelling: ApprovedSpelling, note: Note = "" }
+type Batch = List<NewEntry> where 1 <= it.size <= 200, "must have 1 to 200 entries"
+data NewEntries is Json { entries: Batch }
+data Outcome is Json { added: Int = 0, replaced: Int = 0 }
 
 // An entry replaces any earlier one for its subject.
-fn approve(caller: Staff<Text>, request: Request, new: NewEntry) -> Response {
+fn approve(caller: Staff<Text>, request: Request, new: NewEntries) -> Response {
+  subjects = Set.of(new.entries.map(entry => entry.subject.key()))
+  error.check(subjects.size == new.entries.size, "two entries have the same subject")
   database.write(request, caller, (state, tx) => {
-    NewEntry { subject: about, name, spelling } = new
-    state.approved.put(about.key(), Approval {
-      subject: about,
-      name,
-      spelling,
-      approved_at: tx.now,
-    })
+    var outcome = Outcome {}
+    for NewEntry { subject: about, name, spelling, note } in new.entries {
+      if state.approved.has(about.key()) { outcome.replaced += 1 } else { outcome.added += 1 }
+      approval = Approval { subject: about, name, spelling, note, approved_at: tx.now }
+      state.approved.put(about.key(), approval)
+    }
 
-    http.json_of(200, Entry { subject: about, name, spelling, approved_at: tx.now })
+    http.json_of(200, outcome)
+  })
+}
+
+data About is http.Query { subject: Subject }
+
+fn withdraw(caller: Staff<Text>, request: Request, about: About) -> Response {
+  database.write(request, caller, (state, _) => {
+    if not state.approved.has(about.subject.key()) { fail error.not_found() }
+    state.approved.remove(about.subject.key())
+    http.empty(204)
   })
 }

@@ -1,7 +1,7 @@
 // These tests run the real server on a simulated network, disk and clock.
 import json
 import server/scenarios { TestClient, anonymous, as_user }
-import ./samples { style_json }
+import ./samples { approved_json, style_json }
 
 fn with_server(scene: fn()) {
   scenarios.run(main, settings: ["EDITOR_NAME=editor", "EDITOR_PASSWORD=editor password"], scene)
@@ -12,11 +12,51 @@ fn log_in(name: Str) -> TestClient {
     .with_login(anonymous().post("/login", "name={name}&password={name}+password", :form))
 }
 
-test "an editor approves a spelling, and a stranger can't" with scenarios {
+fn entries(label: Str, name: Str, spelling: Str) -> Text {
+  entry = json.object().put("subject", label).put("name", name).put("spelling", spelling).finish()
+  `{"entries":[` + "{entry}]}"
+}
+
+test "an editor approves, replaces and withdraws a spelling, and a stranger can't" with scenarios {
   with_server(() => {
-    entry = `{"subject":"Zarman, village","name":"زرمـان","spelling":"Zarman"}`
-    expect anonymous().post("/approved", entry).status() == 401
-    expect log_in("editor").post("/approved", entry).text_at("name") == "زرمان"
+    editor = log_in("editor")
+    expect anonymous().post("/approved", approved_json).status() == 401
+    expect editor.post("/approved", approved_json).int_at("added") == 5
+    expect editor.post("/approved", entries("zurman,  RIVER", "زرمان", "Zorman")).int_at("replaced")
+      == 1
+
+    expect editor.get("/approved").text_at("items.4.spelling") == "Zorman"
+    expect editor.delete("/approved?subject=Zurman,+river").status() == 204
+    expect editor.delete("/approved?subject=Zurman,+river").status() == 404
+    expect editor.get("/approved").int_at("items.size") == 4
+  })
+}
+
+test "a list with a bad or repeated entry isn't saved at all" with scenarios {
+  with_server(() => {
+    editor = log_in("editor")
+    for (good, bad) in [
+      ("تل قرزيل", "Tell"),
+      (`"Zarmane"`, `" "`),
+      ("Tell Qarzeil, ruins", "zurman, river"),
+    ] {
+      expect editor.post("/approved", approved_json.replace(good, bad)).status() == 400
+    }
+
+    expect editor.get("/approved").int_at("items.size") == 0
+  })
+}
+
+test "a name's precedents are found however it's stretched or vowelled" with scenarios {
+  with_server(() => {
+    editor = log_in("editor")
+    _ = editor.post("/approved", approved_json)
+    for name in ["زرمان", "زرمـــان", "الزُّرْمَان"] {
+      found = editor.get("/approved?limit=1&name={name.percent_encode()}")
+      expect found.text_at("items.0.spelling") == "Zarmane"
+      rest = editor.get("/approved?name={name.percent_encode()}&from={found.text_at("next")}")
+      expect rest.int_at("items.size") == 1 and rest.text_at("items.0.spelling") == "al-Zurman"
+    }
   })
 }
 
@@ -42,8 +82,8 @@ fn new_reporter(name: Str) -> TestClient {
 test "a reporter can't do an editor's work" with scenarios {
   with_server(() => {
     ann = new_reporter("ann")
-    entry = `{"subject":"Zarman, village","name":"زرمان","spelling":"Zarman"}`
-    expect ann.post("/approved", entry).status() == 403
+    expect ann.post("/approved", approved_json).status() == 403
+    expect ann.delete("/approved?subject=Zurman,+river").status() == 403
     expect ann.put("/style", style_json).status() == 403
     expect ann.post("/members", `{"name":"bo","password":"bo password"}`).status() == 403
     expect ann.get("/members").status() == 403

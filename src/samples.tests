@@ -5,6 +5,7 @@ import ./readings { Graph }
 import ./style { Style }
 
 pub const style_json: Str = embed "../samples/style.json"
+pub const approved_json: Str = embed "../samples/approved.json"
 
 pub fn house_style() -> Style { json.decode<Style>(style_json) }
 

@@ -1,4 +1,5 @@
 // The stored data, and the rules that every change to it has to pass.
+import unicode
 import server/saved_state { Tx }
 import server/store
 import ./arabic { Name }
@@ -8,11 +9,31 @@ import ./subject { Subject }
 // Reporters have role 0.
 pub const editor_role = 1
 
-pub data Approval { subject: Subject, name: Name, spelling: Text, approved_at: Moment }
+pub type ApprovedSpelling = Text
+  where 1 <= it.char_count() <= 200 and it == unicode.trim(it) and not it.has_controls(),
+    "must have 1 to 200 characters on one line, with no space at either end"
+
+pub type Note = Text where it.char_count() <= 1_000, "must have at most 1,000 characters"
+
+pub data Approval {
+  subject: Subject,
+  name: Name,
+  spelling: ApprovedSpelling,
+  note: Note,
+  approved_at: Moment,
+}
+
+pub data ApprovalIndexes { name: store.Index<Text> }
+
+pub ApprovalIndexes is store.Indexes<Text, Approval> {
+  fn add_keys(edit self, _subject: Text, approval: Approval) { @name.add(approval.name.key()) }
+}
 
 pub type State {
-  pub styles: store.Table<Int, Style> = store.Table(),        // by version, from 1
-  pub approved: store.Table<Text, Approval> = store.Table(),  // by the subject's key
+  // By version, from 1.
+  pub styles: store.Table<Int, Style> = store.Table(),
+  // By the subject's key.
+  pub approved: store.Table<Text, Approval, store.InMemory, ApprovalIndexes> = store.Table(),
 }
 
 pub State is store.Tables

@@ -18,6 +18,7 @@ fn approval_for(label: Str) -> Approval {
     subject: subject.parse(label) else panic("that isn't a subject"),
     name: name("زرمان"),
     spelling: "Zarman",
+    note: "",
     approved_at: Moment.epoch(),
   }
 }

@@ -7,6 +7,8 @@ import web
 data Login is Json { name: Text, password: Text }
 data Session is Json { token: Text }
 data Entry is Json { subject: Text, name: Text, spelling: Text }
+data Entries is Json { entries: List<Entry> }
+data Approved is Json { added: Int }
 
 const editor = Login { name: "editor", password: "a long password" }
 
@@ -34,6 +36,7 @@ fn main() {
   token = api.post_json<Session>("/login", json.encode(editor)).token
   api.auth = web.bearer_from_secret(copy token, url)
   entry = Entry { subject: "Zarman, village", name: "زرمان", spelling: "Zarman" }
-  if api.post_json<Entry>("/approved", json.encode(entry)) != entry { panic("it wasn't approved") }
+  approved = api.post_json<Approved>("/approved", json.encode(Entries { entries: [entry] }))
+  if approved.added != 1 { panic("it wasn't approved") }
   if exec.stop(server, :term, 10s) is not :exited(0) { panic("the server didn't stop cleanly") }
 }
