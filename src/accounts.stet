@@ -5,7 +5,7 @@ import server/http { Anyone, NoLimit, Request, Response, SignedIn, Staff }
 import server/members
 import server/verbs { Verbs }
 import ./paging { Listing, Wanted }
-import ./state { database }
+import ./state { State, database }
 
 pub fn add_routes(edit router: http.Router<Text>) {
   router.write("POST /logout", log_out)
@@ -18,6 +18,8 @@ pub fn add_routes(edit router: http.Router<Text>) {
     group.write("POST /password", change_password)
     group.write("POST /members", add_reporter)
   })
+
+  members.on_removed(edit router, database, State.remove_member)
 }
 
 // server/members limits the rate of logins itself.

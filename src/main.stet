@@ -8,16 +8,23 @@ import server/auth
 import server/config
 import server/http
 import server/members
+import server/private_rows
 import server/saved_state
+import ./access
 import ./accounts
 import ./approved
+import ./lookups
 import ./state { database, editor_role }
 import ./styles
+
+// With the claims in access.stet, this means that a saved lookup is only read for its reporter.
+claim never uses private_rows.read_as except [access.viewer_for, access.writer_for]
 
 fn add_routes(edit router: http.Router<Text>) {
   accounts.add_routes(edit router)
   styles.add_routes(edit router)
   approved.add_routes(edit router)
+  lookups.add_routes(edit router)
   router.health("/healthz", () => true)
 }
 

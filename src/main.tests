@@ -1,6 +1,6 @@
 // These tests run the real server on a simulated network, disk and clock.
 import json
-import server/scenarios { TestClient, anonymous, as_user }
+import server/scenarios { Reply, TestClient, anonymous, as_user }
 import ./samples { approved_json, style_json }
 
 fn with_server(scene: fn()) {
@@ -103,5 +103,81 @@ test "a reporter changes their password, and is shut out once they're removed" w
     expect editor.delete("/members/{listed.text_at("items.0.id")}").status() == 403
     expect editor.delete("/members/{listed.text_at("items.1.id")}").status() == 204
     expect ann_again.get("/style").status() == 401
+  })
+}
+
+// A server with the sample style and approved list, its editor, and a reporter.
+fn with_newsroom(scene: fn(TestClient, TestClient)) {
+  with_server(() => {
+    editor = log_in("editor")
+    expect editor.put("/style", style_json).status() == 200
+    expect editor.post("/approved", approved_json).status() == 200
+    scene(editor, new_reporter("ann"))
+  })
+}
+
+fn look_up(reporter: TestClient, name: Str, label: Str? = none) -> Reply {
+  reporter.post("/lookups", json.object().put("name", name).put("subject", label).finish())
+}
+
+fn again(reporter: TestClient, lookup: Reply) -> Reply {
+  reporter.get("/lookups/{lookup.text_at("id")}")
+}
+
+test "a vowelled name is spelled at once, with its derivation" with scenarios {
+  with_newsroom((_, ann) => {
+    lookup = look_up(ann, "كفر دُلْمان")
+    expect lookup.status() == 201 and lookup.text_at("status") == "generated"
+    expect lookup.text_at("spelling") == "Kafr-Dulman"
+    expect lookup.json_at("derivation.0")
+      == `{"arabic":"كفر","reading":"compound rule","english":"Kafr","basis":"rule"}`
+
+    expect lookup.json_at("derivation.3")
+      == `{"arabic":"دُ","reading":"short u","english":"u","basis":"written"}`
+
+    expect again(ann, lookup).body == lookup.body
+    expect again(new_reporter("bo"), lookup).status() == 404
+  })
+}
+
+test "a subject's approved spelling wins, however the name is written" with scenarios {
+  with_newsroom((_, ann) => {
+    for name in ["زرمان", "زُرْمِـــين", "گرمان"] {
+      lookup = look_up(ann, name, "zarman, Village in the northern hills")
+      expect lookup.text_at("status") == "approved" and lookup.text_at("spelling") == "Zarmane"
+    }
+  })
+}
+
+test "a name with precedents needs a subject, and another subject's spelling isn't used"
+    with scenarios {
+  with_newsroom((_, ann) => {
+    unsure = look_up(ann, "زَرْمـان")
+    expect unsure.text_at("status") == "needs_subject" and not unsure.contains(`"derivation"`)
+    expect unsure.text_at("precedents.1.subject") == "Zurman, river"
+
+    other = look_up(ann, "زَرْمان", "Zarman, football club")
+    expect other.text_at("spelling") == "Zarman" and other.int_at("precedents.size") == 2
+  })
+}
+
+test "a later approval replaces a spelling that was generated" with scenarios {
+  with_newsroom((editor, ann) => {
+    (named, unnamed) = (look_up(ann, "دُلْمان", "Dulman, port"), look_up(ann, "دُلْمان"))
+    _ = editor.post("/approved", entries("Dulman, port", "دلمان", "Dolman"))
+    expect again(ann, named).text_at("spelling") == "Dolman"
+    expect again(ann, unnamed).text_at("status") == "needs_subject"
+  })
+}
+
+test "a name that can't be generated is refused, unless it's approved" with scenarios {
+  with_server(() => {
+    editor = log_in("editor")
+    expect look_up(editor, "زر").text_at("error") == "no_style"
+    _ = editor.post("/approved", approved_json)
+    expect look_up(editor, "زرمان", "Zurman, river").text_at("spelling") == "al-Zurman"
+    _ = editor.put("/style", style_json)
+    expect look_up(editor, "گر").text_at("error") == "unmapped_letter"
+    expect look_up(editor, "Zarman").text_at("field") == "name"
   })
 }

@@ -1,8 +1,10 @@
 // The stored data, and the rules that every change to it has to pass.
 import unicode
+import server/private_rows { Private }
 import server/saved_state { Tx }
 import server/store
 import ./arabic { Name }
+import ./questions { Span }
 import ./style { Style }
 import ./subject { Subject }
 
@@ -29,11 +31,26 @@ pub ApprovalIndexes is store.Indexes<Text, Approval> {
   fn add_keys(edit self, _subject: Text, approval: Approval) { @name.add(approval.name.key()) }
 }
 
+// A reporter's request for a spelling. It keeps the version of the style that it began with, so its
+// answers never change their meaning.
+pub data Lookup {
+  name: Name,
+  subject: Subject?,
+  style_version: Int,
+  started_at: Moment,
+  answered: Int = 0,
+  chosen: Span? = none,  // the spellings that the answers so far leave
+}
+
+const max_lookups = 100_000
+
 pub type State {
   // By version, from 1.
   pub styles: store.Table<Int, Style> = store.Table(),
   // By the subject's key.
   pub approved: store.Table<Text, Approval, store.InMemory, ApprovalIndexes> = store.Table(),
+  // By reporter and id.
+  pub lookups: store.Table<(Text, Text), Private<Lookup>> = store.Table(),
 }
 
 pub State is store.Tables
@@ -43,12 +60,19 @@ pub fn State.style_version(self) -> Int { @styles.size() }
 
 pub const database = saved_state.Database<State>.new()
 
+// The library calls this as the member who was removed.
+pub fn State.remove_member(edit self, edit tx: Tx, _member_id: Str) {
+  // A new table won't compile until it's listed here.
+  State { styles: _, approved: _, lookups: _ } = self
+  _ = @lookups.remove_range(:under(tx.user_id))
+}
+
 pub State is saved_state.Stored {
   keeps_members = true
 
   fn rules(before: State, after: State, edit tx: Tx) {
     // A new table won't compile until it's listed here.
-    State { styles, approved } = after
+    State { styles, approved, lookups } = after
     is_editor = tx.role >= editor_role
 
     style_is_editors = styles.all_changes(before.styles, (_, _, _) => is_editor)
@@ -65,5 +89,18 @@ pub State is saved_state.Stored {
     })
 
     tx.guard_rule("an approval is filed under its subject", filed_by_subject)
+
+    only_own = lookups.all_changes(before.lookups, ((owner, _), _, _) => owner == tx.user_id)
+    tx.guard_rule("a member changes only their own lookups", only_own)
+
+    true_owner = lookups.all_new_values(before.lookups, row => row.owner, id => id == tx.user_id)
+    tx.guard_rule("a lookup belongs to the member who began it", true_owner)
+
+    within_quota = lookups.count_under(tx.user_id) <= max_lookups
+    tx.guard_rule(
+      "a member's lookups are limited",
+      within_quota,
+      message: "You have too many lookups.",
+    )
   }
 }

@@ -7,6 +7,7 @@ fn is_allowed(user_id: Str, role: Int, make_edit: fn(edit State)) -> Bool {
   var before = State {}
   before.styles.put(1, house_style())
   before.approved.put("village", approval_for("Village"))
+  add_lookup(edit before, "ann", 0)
   var after = copy before, tx = saved_state.fake_tx(user_id, Moment.epoch(), role)
   make_edit(edit after)
   saved_state.run_rules(before, after, edit tx)
@@ -21,6 +22,11 @@ fn approval_for(label: Str) -> Approval {
     note: "",
     approved_at: Moment.epoch(),
   }
+}
+
+fn add_lookup(edit state: State, owner: Str, number: Int, reader: Str = "ann") {
+  lookup = Lookup { name: name("زر"), subject: none, style_version: 1, started_at: Moment.epoch() }
+  state.lookups.put((owner, "{number}"), Private(reader, lookup))
 }
 
 test "only an editor changes the approved list" {
@@ -38,4 +44,24 @@ test "only an editor adds a version of the style, and nobody changes an old one"
   role = each(0, editor_role)
   expect is_allowed("ann", role, state => state.styles.put(2, house_style())) == (role > 0)
   expect not is_allowed("ann", role, state => state.styles.remove(1))
+}
+
+test "a member changes only their own lookups" {
+  expect is_allowed("ann", 0, state => add_lookup(edit state, "ann", 1))
+  expect not is_allowed("bo", editor_role, state => state.lookups.remove(("ann", "0")))
+  expect not is_allowed("bo", 0, state => add_lookup(edit state, "ann", 1, reader: "bo"))
+  expect not is_allowed("bo", 0, state => add_lookup(edit state, "bo", 1, reader: "ann"))
+}
+
+test "a member has at most 100,000 lookups" {
+  count = each(100_000, 100_001)
+  expect is_allowed("ann", 0, state => for i in 0..count { add_lookup(edit state, "ann", i) })
+    == (count == 100_000)
+}
+
+test "a removed member's lookups are deleted, and nobody else's are" {
+  var state = State {}, tx = saved_state.fake_tx("ann", Moment.epoch())
+  for owner in ["ann", "bo"] { add_lookup(edit state, owner, 0, reader: owner) }
+  state.remove_member(edit tx, "ann")
+  expect state.lookups.size() == 1 and state.lookups.has(("bo", "0"))
 }

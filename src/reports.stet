@@ -1,0 +1,125 @@
+// What a reporter is told about a lookup.
+import json { Json }
+import ./approved { Entry }
+import ./arabic { Name }
+import ./outcomes { Outcome }
+import ./questions { Question }
+import ./readings { Topic }
+import ./state { Lookup, State }
+import ./steps { Step }
+import ./subject { Subject }
+import ./walk { Taken }
+
+// GET /approved has the rest.
+const max_precedents = 50
+
+pub type Status = approved | needs_subject | question | generated
+
+pub data Report {
+  id: Text,
+  name: Name,
+  subject: Subject?,
+  status: Status,
+  spelling: Text? = none,
+  question: ShownQuestion? = none,
+  derivation: List<ShownStep>? = none,
+  approval: Entry? = none,
+  style_version: Int? = none,
+  precedents: List<Entry>,
+}
+
+pub Report is Json
+
+// `position` counts the name's letters from 1, without its spaces.
+pub data ShownQuestion {
+  number: Int,
+  text: Text,
+  topic: Topic,
+  letter: Text,
+  position: Int,
+  choices: List<ShownChoice>,
+}
+
+pub data ShownChoice { number: Int, reading: Text, leads_to: List<Text> }
+
+// Why a step was taken: a mark in the name, an answer, or because nothing else fits.
+pub type Basis = approved | written | chosen | rule
+
+pub data ShownStep { arabic: Text, reading: Text, english: Text, basis: Basis }
+
+pub fn report_on(id: Str, lookup: Lookup, outcome: Outcome, state: State) -> Report {
+  name = lookup.name
+  precedents = state.approved
+    .all_with_key(it => it.name, name.key())
+    .limit(max_precedents)
+    .map(row => approved.entry_for(row.value()))
+
+  base = Report { id, name, subject: lookup.subject, status: :needs_subject, precedents }
+  match outcome {
+    :needs_subject => base
+    :approved(approval) => Report {
+      ..base,
+      status: :approved,
+      spelling: approval.spelling,
+      derivation: [approved_step(name, approval.spelling)],
+      approval: approved.entry_for(approval),
+    }
+    :asking(question) => Report {
+      ..base,
+      status: :question,
+      question: shown_question(question, lookup.answered + 1, name),
+      style_version: lookup.style_version,
+    }
+    :generated(generated) => Report {
+      ..base,
+      status: :generated,
+      spelling: Text.from_chars(generated.letters),
+      derivation: generated.derivation.map(taken => shown_step(taken, name)),
+      style_version: lookup.style_version,
+    }
+  }
+}
+
+fn shown_question(question: Question, number: Int, name: Name) -> ShownQuestion {
+  doubt = question.doubt
+  letter = "{name.letters[doubt.at].base}"
+  text = match doubt.topic {
+    :rule => "How does the word that starts at {letter} begin?"
+    :sound => "How does {letter} sound?"
+    :mark => "Which unwritten mark does {letter} have?"
+    :role => "Is {letter} part of a vowel, or a consonant?"
+  }
+
+  var choices = List<ShownChoice>()
+  for index, choice in question.choices {
+    reading = choice.steps.map(step => described(step, name)).join(" or ")
+    choices.push(ShownChoice { number: index + 1, reading, leads_to: choice.beginnings })
+  }
+
+  ShownQuestion { number, text, topic: doubt.topic, letter, position: doubt.at + 1, choices }
+}
+
+fn described(step: Step, name: Name) -> Text {
+  if step.size == 0 { return step.reading.description() }
+  "{step.reading.description()} ({step.arabic(name)})"
+}
+
+fn approved_step(name: Name, spelling: Str) -> ShownStep {
+  ShownStep { arabic: name.text, reading: "approved spelling", english: spelling, basis: :approved }
+}
+
+fn shown_step(taken: Taken, name: Name) -> ShownStep {
+  step = taken.step
+  is_written = match step.reading {
+    :vowel(_) | :case_ending => name.letters[step.at].vowel is not none
+    :doubled => name.letters[step.at].is_doubled
+    else => false
+  }
+
+  ShownStep {
+    arabic: step.arabic(name),
+    reading: step.reading.description(),
+    english: step.english,
+    basis: if taken.was_open { :chosen } else if is_written { :written } else { :rule },
+  }
+}
