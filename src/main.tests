@@ -1,6 +1,7 @@
 // These tests run the real server on a simulated network, disk and clock.
 import json
-import server/scenarios { Reply, TestClient, anonymous, as_user }
+import tasks
+import server/scenarios { Reply, TestClient, anonymous, as_user, kill, start }
 import ./samples { approved_json, style_json }
 
 fn with_server(scene: fn()) {
@@ -177,7 +178,83 @@ test "a name that can't be generated is refused, unless it's approved" with scen
     _ = editor.post("/approved", approved_json)
     expect look_up(editor, "زرمان", "Zurman, river").text_at("spelling") == "al-Zurman"
     _ = editor.put("/style", style_json)
-    expect look_up(editor, "گر").text_at("error") == "unmapped_letter"
+    unmapped = look_up(editor, "گر")
+    expect unmapped.text_at("error") == "unmapped_letter" and unmapped.contains("letter 1 ")
     expect look_up(editor, "Zarman").text_at("field") == "name"
+  })
+}
+
+fn answer(reporter: TestClient, lookup: Reply, question: Int, choice: Int) -> Reply {
+  body = json.object().put("question", question).put("choice", choice).finish()
+  reporter.post("/lookups/{lookup.text_at("id")}/answers", body)
+}
+
+test "a reporter answers questions until one spelling is left, and a crash loses none"
+    with scenarios {
+  with_newsroom((_, ann) => {
+    lookup = look_up(ann, "دلمـان")
+    expect lookup.text_at("question.text") == "Which unwritten mark does د have?"
+    expect lookup.json_at("question.choices.2")
+      == `{"number":3,"reading":"short u (دُ)","leads_to":["Dul…"]}`
+
+    expect answer(ann, lookup, 1, 3).text_at("question.letter") == "ل"
+    kill()
+    start([])
+    done = answer(ann, lookup, 2, 4)
+    expect done.text_at("spelling") == "Dulman" and done.text_at("derivation.1.basis") == "chosen"
+    expect answer(ann, lookup, 3, 1).text_at("error") == "not_open"
+  })
+}
+
+test "an answer to another question, or that isn't a choice, changes nothing" with scenarios {
+  with_newsroom((_, ann) => {
+    lookup = look_up(ann, "دلمان")
+    expect answer(ann, lookup, 2, 1).status() == 409
+    for choice in [-1, 0, 5] { expect answer(ann, lookup, 1, choice).status() == 400 }
+    expect answer(new_reporter("bo"), lookup, 1, 1).status() == 404
+    expect again(ann, lookup).body == lookup.body
+  })
+}
+
+test "of two answers to one question at once, only one counts" with scenarios {
+  with_newsroom((_, ann) => {
+    lookup = look_up(ann, "دلمان")
+    replies = simulate(only: [], () => tasks.map_index(2, i => answer(ann, lookup, 1, i + 1)))
+    expect replies.map(reply => reply.status()).sorted() == [200, 409]
+    expect replies.any(reply => reply.body == again(ann, lookup).body)
+  })
+}
+
+test "an approval wins even if it comes along with the last answer" with scenarios {
+  with_newsroom((editor, ann) => {
+    lookup = look_up(ann, "دلْمان", "Dulman, port")
+    late = look_up(ann, "دلْمان", "Dulman, port")
+    replies = simulate(only: [], () => tasks.map_index(2, i => {
+      if i == 0 { return answer(ann, lookup, 1, 3) }
+      editor.post("/approved", entries("Dulman, port", "دلمان", "Dolman"))
+    }))
+
+    expect replies.all(reply => reply.status() == 200)
+    expect again(ann, lookup).text_at("spelling") == "Dolman"
+    expect answer(ann, late, 1, 3).text_at("spelling") == "Dolman"
+  })
+}
+
+test "a lookup keeps the style that it began with" with scenarios {
+  with_newsroom((editor, ann) => {
+    lookup = look_up(ann, "دلْمان")
+    _ = editor.put("/style", style_json.replace(`"u": "u"`, `"u": "o"`))
+    expect answer(ann, lookup, 1, 3).text_at("spelling") == "Dulman"
+    expect answer(ann, look_up(ann, "دلْمان"), 1, 3).text_at("spelling") == "Dolman"
+  })
+}
+
+test "a reporter lists and deletes their own lookups" with scenarios {
+  with_newsroom((editor, ann) => {
+    path = "/lookups/{look_up(ann, "دلمان").text_at("id")}"
+    _ = look_up(ann, "زر")
+    expect ann.get("/lookups").text_at("items.0.name") == "زر"
+    expect editor.get("/lookups").int_at("items.size") == 0 and editor.delete(path).status() == 404
+    expect ann.delete(path).status() == 204 and ann.get(path).status() == 404
   })
 }

@@ -23,10 +23,10 @@ pub fn outcome_of(lookup: Lookup, state: State) -> Outcome {
     code: "no_style",
   )
 
-  graph = readings.graph_of(lookup.name, house) catch Unmapped(_) {
+  graph = readings.graph_of(lookup.name, house) catch Unmapped(unmapped) {
     fail error.new(
       422,
-      "the style has no mapping for one of this name's letters",
+      "the style has no mapping for letter {unmapped.at + 1} of this name",
       code: "unmapped_letter",
     )
   }
@@ -35,4 +35,18 @@ pub fn outcome_of(lookup: Lookup, state: State) -> Outcome {
     :asking(question) => :asking(question)
     :spelled(generated) => :generated(generated)
   }
+}
+
+// An answer names its question, so one that's late or repeated can't be taken for the next one's.
+pub fn answered(take lookup: Lookup, outcome: Outcome, number: Ordinal, choice: Ordinal) -> Lookup {
+  :asking(question) = outcome else fail not_open()
+  if number - 1 != lookup.answered { fail not_open() }
+  picked = error.check_field("choice", question.choices.get(choice - 1), "isn't one of the choices")
+  Lookup { ..lookup, answered: number, chosen: picked.span }
+}
+
+pub type Ordinal = Int where it >= 1
+
+fn not_open() -> error.Error {
+  error.conflict("that isn't the open question", code: "not_open")
 }

@@ -15,7 +15,8 @@ pub data Graph { nodes: List<Node> }
 pub data Node { doubt: Doubt, edges: List<Edge> }
 pub data Edge { step: Step, to: Size? }  // `to` is none at the end of the name.
 
-pub data Unmapped { letter: Char }
+// The style has no mapping for the letter at this position.
+pub data Unmapped { at: Size }
 
 // How far a reading has got. Readings that reach the same place go on in the same ways.
 data Place { at: Size, stage: Stage, before: Before = :nothing }
@@ -122,14 +123,14 @@ fn prefix_moves(at: Size, prefix: Prefix, letters: [Letter], house: Style) -> Li
     return [Move { step, to: Place { at: at + size, stage: :letter } }]
   }
 
-  sounds_of(letters[at + size], house).map(sound => Move {
+  sounds_at(at + size, letters, house).map(sound => Move {
     step: Step { ..step, english: prefix.assimilated(sound) },
     to: Place { at: at + size, stage: :sun_letter(sound) },
   })
 }
 
-fn sounds_of(letter: Letter, house: Style) -> Sounds {
-  house.sounds(letter.base) else fail Unmapped { letter: letter.base }
+fn sounds_at(at: Size, letters: [Letter], house: Style) -> Sounds {
+  house.sounds(letters[at].base) else fail Unmapped { at }
 }
 
 fn is_hamza(letter: Letter) -> Bool { letter.base is 'ء' | 'ا' | 'ٱ' | 'أ' | 'إ' | 'آ' | 'ؤ' | 'ئ' }
@@ -149,7 +150,7 @@ fn letter_moves(place: Place, letters: [Letter], house: Style) -> List<Move> {
     return [Move { step, to: after(at, :long_vowel, letters) }]
   }
 
-  sounds_of(letter, house).map(sound => consonant_move(place, sound, letters))
+  sounds_at(at, letters, house).map(sound => consonant_move(place, sound, letters))
 }
 
 fn consonant_move(place: Place, sound: Str, letters: [Letter]) -> Move {
@@ -175,7 +176,7 @@ fn has_case_ending(letter: Letter) -> Bool { letter.vowel is some(:a | :i | :u) 
 // A ة is said as t if its word is joined to the next, which a word with the article never is.
 fn ending_moves(at: Size, letters: [Letter], house: Style) -> List<Move> {
   to = after(at, :consonant, letters)
-  var moves = sounds_of(letters[at], house)
+  var moves = sounds_at(at, letters, house)
     .map(sound => Move { step: Step { at, reading: :ending, english: sound }, to })
 
   start = letters[..at].find_last_where(letter => letter.ends_word).map(last => last + 1) else 0

@@ -40,7 +40,7 @@ test "a letter has each sound that the style gives it" {
   expect spellings("جَرْم") == ["Garm", "Jarm"]
   expect spellings("حَجَّر") == ["Haggar", "Hajjar"]
   expect spellings_of("عَزْعَم", style_with(`"ع": [""]`, `"ع": ["'"]`)) == ["'Az'am"]
-  expect graph_of(name("گَرْم"), house_style()) fails Unmapped { letter: 'گ' }
+  expect graph_of(name("گَرْم"), house_style()) fails Unmapped { at: 0 }
 }
 
 test "a ة may join its word to the next" {
