@@ -1,0 +1,77 @@
+// What makes two spellings near duplicates, and the keys by which to find them without a scan.
+import unicode
+import ./arabic { Name }
+import ./subject { Subject }
+
+// A spelling that's in use, because it's approved or because a reporter was given it.
+pub data Usage { subject: Subject?, name: Name, spelling: Text, is_approved: Bool }
+
+pub type Likeness = same_subject | same_name | same_spelling | similar_spelling
+
+// Returns none if an editor has no reason to look at the two together.
+pub fn likeness(new: Usage, known: Usage) -> Likeness? {
+  is_same_subject = new.subject is some(about) and known.subject?.key() == about.key()
+  if new.spelling == known.spelling {
+    // The same spelling is consistent, but an approved subject may have gained a second label.
+    return if known.is_approved and not is_same_subject { :same_spelling } else { none }
+  }
+
+  if is_same_subject { return :same_subject }
+  if new.name.key() == known.name.key() { return :same_name }
+  (ours, theirs) = (bare(new.spelling), bare(known.spelling))
+  is_similar = outline(ours) == outline(theirs) or is_within_one_edit(ours, theirs)
+  if is_similar { :similar_spelling } else { none }
+}
+
+// The letters of a spelling in lower case, without accents, punctuation or the article.
+fn bare(spelling: Str) -> List<Char> {
+  plain = unicode.lower(unicode.nfd(spelling))
+  unicode.words(plain.replace("-", " "))
+    .filter(word => word != "al" and word != "el")
+    .flat_map(word => word.char_list().filter(c => unicode.is_lower(c) or c.is_digit()))
+}
+
+// What's left of a spelling without the parts that one style writes differently from another.
+fn outline(letters: [Char]) -> Text {
+  var kept = letters.map(c => if c == 'q' { 'k' } else { c })
+  kept.dedup()
+  if kept is [.., 'a' | 'e', 'h'] { _ = kept.pop() }
+  Text.from_chars(kept.filter(c => not "aeiouwy".chars.has(c)))
+}
+
+// One letter is added, dropped or replaced, at most.
+fn is_within_one_edit(a: [Char], b: [Char]) -> Bool {
+  (short, long) = if a.size <= b.size { (a, b) } else { (b, a) }
+  if long.size - short.size > 1 { return false }
+  var same = 0
+  while same < short.size and short[same] == long[same] { same += 1 }
+  same == short.size or short.ends_with(long[same + 1..])
+}
+
+// The keys that a usage is stored under.
+pub fn Usage.keys(self) -> List<Text> {
+  letters = bare(@spelling)
+  @exact_keys(letters) + halves(letters, letters.size)
+}
+
+// Any usage that's like this one is stored under one of these. The closest come first.
+pub fn Usage.search_keys(self) -> List<Text> {
+  letters = bare(@spelling)
+  var keys = @exact_keys(letters)
+  for size in max(letters.size - 1, 0)..=letters.size + 1 { keys.append(halves(letters, size)) }
+  keys
+}
+
+fn Usage.exact_keys(self, letters: [Char]) -> List<Text> {
+  var keys = List<Text>()
+  if @subject is some(about) { keys.push("subject {about.key()}") }
+  keys + ["name {@name.key()}", "outline {outline(letters)}"]
+}
+
+// One edit leaves either the first half or the second half of a spelling of this size as it was.
+fn halves(letters: [Char], size: Size) -> List<Text> {
+  [
+    "first of {size} {Text.from_chars(letters.first_items(size / 2))}",
+    "last of {size} {Text.from_chars(letters.last_items(size - size / 2))}",
+  ]
+}

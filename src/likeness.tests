@@ -1,0 +1,62 @@
+import ./samples { name }
+
+fn usage(label: Str, written: Str, english: Str, is_approved: Bool = false) -> Usage {
+  Usage { subject: subject.parse(label), name: name(written), spelling: english, is_approved }
+}
+
+fn compared(ours: Str, theirs: Str) -> Likeness? {
+  likeness(usage("a", "زر", ours), usage("b", "دل", theirs))
+}
+
+test "another spelling of the same subject or name is a near duplicate" {
+  known = usage("Port", "دلمان", "Dulman")
+  expect likeness(usage("PORT", "زر", "Zar"), known) == :same_subject
+  expect likeness(usage("", "الدَلمـان", "Xyz"), known) == :same_name
+  expect likeness(usage("", "زر", "Zar"), usage("", "دل", "Dul")) is none
+}
+
+test "the same spelling only matters if it's approved for another subject" {
+  new = usage("Port", "دلمان", "Dulman")
+  expect likeness(new, usage("Harbor", "دلمان", "Dulman")) is none
+  expect likeness(new, usage("Port", "دلمان", "Dulman", is_approved: true)) is none
+  expect likeness(new, usage("Harbor", "دلمان", "Dulman", is_approved: true)) == :same_spelling
+}
+
+test "spellings are similar if only their style or one letter differs" {
+  similar = each("al-Qarzeila", "Karzaylah", "Qar'zeila", "Qārrzīla", "Qarzeina", "Qarzeilat")
+  expect compared("Qarzeila", similar) == :similar_spelling
+  expect compared("Qarzeila", each("Qarmeina", "Zarqeila", "Qarzeila Zarm")) is none
+}
+
+type Letter = a | b | d | h
+type Word = List<Letter> where it.size <= 6
+
+fn text_of(word: Word) -> Text { word.map(letter => letter.name).join("") }
+
+// Every word that's at most one edit from this one.
+fn neighbors(word: Word) -> List<Text> {
+  text = text_of(word)
+  var found = List<Text>()
+  for at in 0..=text.size {
+    for added in ["", "a", "b", "d", "h"] {
+      found.push("{text[..at]}{added}{text[at..]}")
+      if at < text.size { found.push("{text[..at]}{added}{text[at + 1..]}") }
+    }
+  }
+
+  found
+}
+
+test "one edit is recognized, and no more than one" (a: Word, b: Word) {
+  expect is_within_one_edit(bare(text_of(a)), bare(text_of(b))) == neighbors(a).has(text_of(b))
+}
+
+test "a search's keys find everything that's alike" (a: Word, b: Word) {
+  new = usage("a", "زر", text_of(a))
+  for english in neighbors(a) + [text_of(b)] {
+    known = usage("b", "دل", english, is_approved: true)
+    if likeness(new, known) is not none {
+      expect new.search_keys().any(key => known.keys().has(key))
+    }
+  }
+}
