@@ -4,6 +4,7 @@ import json { Json }
 import server/http { Request, Response, SignedIn, Staff }
 import server/verbs { Verbs }
 import ./arabic { Name }
+import ./duplicates
 import ./paging { Listing, PageSize }
 import ./state { Approval, ApprovedSpelling, Note, database }
 import ./subject { Subject }
@@ -48,21 +49,21 @@ fn list(_: SignedIn<Text>, request: Request, search: Search) -> Listing<Entry> {
 data NewEntry { subject: Subject, name: Name, spelling: ApprovedSpelling, note: Note = "" }
 type Batch = List<NewEntry> where 1 <= it.size <= 200, "must have 1 to 200 entries"
 data NewEntries is Json { entries: Batch }
-data Outcome is Json { added: Int = 0, replaced: Int = 0 }
+data Counts is Json { added: Int = 0, replaced: Int = 0, flagged: Int = 0 }
 
 // An entry replaces any earlier one for its subject.
 fn approve(caller: Staff<Text>, request: Request, new: NewEntries) -> Response {
   subjects = Set.of(new.entries.map(entry => entry.subject.key()))
   error.check(subjects.size == new.entries.size, "two entries have the same subject")
   database.write(request, caller, (state, tx) => {
-    var outcome = Outcome {}
+    var counts = Counts {}
     for NewEntry { subject: about, name, spelling, note } in new.entries {
-      if state.approved.has(about.key()) { outcome.replaced += 1 } else { outcome.added += 1 }
+      if state.approved.has(about.key()) { counts.replaced += 1 } else { counts.added += 1 }
       approval = Approval { subject: about, name, spelling, note, approved_at: tx.now }
-      state.approved.put(about.key(), approval)
+      if duplicates.approve(edit state, edit tx, approval) { counts.flagged += 1 }
     }
 
-    http.json_of(200, outcome)
+    http.json_of(200, counts)
   })
 }
 

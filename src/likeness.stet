@@ -6,6 +6,11 @@ import ./subject { Subject }
 // A spelling that's in use, because it's approved or because a reporter was given it.
 pub data Usage { subject: Subject?, name: Name, spelling: Text, is_approved: Bool }
 
+// Usages with the same identity differ only in how their name or subject was typed.
+pub fn Usage.identity(self) -> (Text, Text, Text) {
+  (@subject?.key() else "", @name.key(), @spelling)
+}
+
 pub type Likeness = same_subject | same_name | same_spelling | similar_spelling
 
 // Returns none if an editor has no reason to look at the two together.

@@ -1,14 +1,17 @@
 // The routes by which a reporter gets a name's spelling.
+import error
 import json { Json }
 import server/http { Request, Response, SignedIn }
 import server/private_rows { Private }
+import server/saved_state { Tx }
 import server/verbs { Verbs }
 import ./access
 import ./arabic { Name }
+import ./duplicates
 import ./outcomes { Ordinal, outcome_of }
 import ./paging { Listing, Wanted }
 import ./reports { Report, report_on }
-import ./state { Lookup, database }
+import ./state { Lookup, State, database }
 import ./subject { Subject }
 
 pub fn add_routes(edit router: http.Router<Text>) {
@@ -17,6 +20,18 @@ pub fn add_routes(edit router: http.Router<Text>) {
   router.write("POST /lookups/:id/answers", answer)
   router.read("GET /lookups", list)
   router.write("DELETE /lookups/:id", delete)
+}
+
+// Saves a lookup that's new or has been answered, and issues its spelling if that's now generated.
+fn save(edit state: State, edit tx: Tx, id: Str, take lookup: Lookup) -> Report {
+  outcome = outcome_of(lookup, state)
+  if outcome is :generated(generated) {
+    duplicates.issue(edit state, edit tx, outcomes.usage_of(lookup, generated))
+    lookup.is_issued = true
+  }
+
+  state.lookups.put((tx.user_id, id), Private(tx.user_id, lookup))
+  report_on(id, lookup, outcome, state)
 }
 
 data NewLookup is Json { name: Name, subject: Subject? = none }
@@ -31,15 +46,21 @@ fn start(caller: SignedIn<Text>, request: Request, new: NewLookup) -> Response {
     }
 
     id = tx.new_id()
-    state.lookups.insert((tx.user_id, id), Private(tx.user_id, lookup))
-    http.json_of(201, report_on(id, lookup, outcome_of(lookup, state), state))
+    http.json_of(201, save(edit state, edit tx, id, lookup))
   })
 }
 
 fn show(caller: SignedIn<Text>, request: Request, id: Str) -> Report {
   database.read(request, state => {
     lookup = access.lookup(state, access.viewer_for(caller), id)
-    report_on(id, lookup, outcome_of(lookup, state), state)
+    outcome = outcome_of(lookup, state)
+
+    // An approval that has since been withdrawn kept this spelling from ever being compared.
+    if outcome is :generated(_) and not lookup.is_issued {
+      fail error.conflict("the approved list has changed, so look it up again", code: "withdrawn")
+    }
+
+    report_on(id, lookup, outcome, state)
   })
 }
 
@@ -47,17 +68,16 @@ data Answer is Json { question: Ordinal, choice: Ordinal }
 
 fn answer(caller: SignedIn<Text>, request: Request, id: Str, sent: Answer) -> Response {
   database.write(request, caller, (state, tx) => {
-    var lookup = access.lookup(state, access.writer_for(tx), id)
-    var outcome = outcome_of(lookup, state)
+    lookup = access.lookup(state, access.writer_for(tx), id)
+    outcome = outcome_of(lookup, state)
 
     // An approval may have come since the question was asked. The reporter is then told that.
-    if outcome is :asking(_) | :generated(_) {
-      lookup = outcomes.answered(lookup, outcome, sent.question, sent.choice)
-      outcome = outcome_of(lookup, state)
-      state.lookups.put((tx.user_id, id), Private(tx.user_id, lookup))
+    if outcome is :approved(_) | :needs_subject {
+      return http.json_of(200, report_on(id, lookup, outcome, state))
     }
 
-    http.json_of(200, report_on(id, lookup, outcome, state))
+    next = outcomes.answered(lookup, outcome, sent.question, sent.choice)
+    http.json_of(200, save(edit state, edit tx, id, next))
   })
 }
 

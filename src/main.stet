@@ -13,6 +13,7 @@ import server/saved_state
 import ./access
 import ./accounts
 import ./approved
+import ./flags
 import ./lookups
 import ./state { database, editor_role }
 import ./styles
@@ -25,6 +26,7 @@ fn add_routes(edit router: http.Router<Text>) {
   styles.add_routes(edit router)
   approved.add_routes(edit router)
   lookups.add_routes(edit router)
+  flags.add_routes(edit router)
   router.health("/healthz", () => true)
 }
 

@@ -87,6 +87,7 @@ test "a reporter can't do an editor's work" with scenarios {
     expect ann.delete("/approved?subject=Zurman,+river").status() == 403
     expect ann.put("/style", style_json).status() == 403
     expect ann.post("/members", `{"name":"bo","password":"bo password"}`).status() == 403
+    expect ann.get("/flags").status() == 403 and ann.delete("/flags/1").status() == 403
     expect ann.get("/members").status() == 403
   })
 }
@@ -112,7 +113,11 @@ fn with_newsroom(scene: fn(TestClient, TestClient)) {
   with_server(() => {
     editor = log_in("editor")
     expect editor.put("/style", style_json).status() == 200
-    expect editor.post("/approved", approved_json).status() == 200
+
+    // The village and the river are written alike.
+    expect editor.post("/approved", approved_json).int_at("flagged") == 1
+    flag = editor.get("/flags").text_at("items.0.id")
+    expect editor.delete("/flags/{flag}").status() == 204
     scene(editor, new_reporter("ann"))
   })
 }
@@ -256,5 +261,65 @@ test "a reporter lists and deletes their own lookups" with scenarios {
     expect ann.get("/lookups").text_at("items.0.name") == "زر"
     expect editor.get("/lookups").int_at("items.size") == 0 and editor.delete(path).status() == 404
     expect ann.delete(path).status() == 204 and ann.get(path).status() == 404
+  })
+}
+
+test "a spelling that's near an approved one is flagged once, and the reporter is told"
+    with scenarios {
+  with_newsroom((editor, ann) => {
+    expect look_up(ann, "دُلْمان").int_at("near_duplicates.size") == 0
+    for name in ["كفر شَلْحِين", "كفر شَلْحِـــين"] {
+      lookup = look_up(ann, name)
+      expect lookup.text_at("spelling") == "Kafr-Shalhin"
+      expect lookup.text_at("near_duplicates.0.spelling") == "Kafr-Shalhoun"
+    }
+
+    raised = editor.get("/flags")
+    expect raised.int_at("items.size") == 1 and raised.text_at("items.0.spelling") == "Kafr-Shalhin"
+    expect raised.text_at("items.0.near_duplicates.0.likeness") == "similar_spelling"
+    expect editor.delete("/flags/{raised.text_at("items.0.id")}").status() == 204
+    lookup = answer(ann, answer(ann, look_up(ann, "كفر شَلْحين"), 1, 3), 2, 1)
+    expect lookup.text_at("spelling") == "Kafr-Shalhin"
+    expect editor.post("/approved", approved_json).int_at("flagged") == 0
+    expect editor.get("/flags").int_at("items.size") == 0
+  })
+}
+
+test "two reporters who spell a name differently at once are flagged, to the editor alone"
+    with scenarios {
+  with_newsroom((editor, ann) => {
+    reporters = [ann, new_reporter("bo")]
+    replies = simulate(only: [], () => {
+      tasks.map_index(2, i => look_up(reporters[i], ["دُلْمان", "دَلْمان"][i]))
+    })
+
+    expect replies.all(reply => reply.int_at("near_duplicates.size") == 0)
+    raised = editor.get("/flags")
+    expect raised.int_at("items.size") == 1
+      and raised.contains("Dulman")
+      and raised.contains("Dalman")
+    expect raised.text_at("items.0.near_duplicates.0.likeness") == "same_name"
+  })
+}
+
+test "an approval is flagged if reporters were given something else, which then stops counting"
+    with scenarios {
+  with_newsroom((editor, ann) => {
+    _ = look_up(ann, "دُلْمان", "Dulman, port")
+    expect editor.post("/approved", entries("Dulman, port", "مرفأ", "Old Port")).int_at("flagged")
+      == 1
+    expect editor.get("/flags").text_at("items.0.near_duplicates.0.likeness") == "same_subject"
+    _ = look_up(ann, "دَلْمان", "Dalman, farm")
+    expect editor.get("/flags").int_at("items.size") == 1
+  })
+}
+
+test "a withdrawn approval doesn't uncover a spelling that was never compared" with scenarios {
+  with_newsroom((editor, ann) => {
+    lookup = look_up(ann, "الزُرْمان", "Zurman, river")
+    _ = editor.delete("/approved?subject=Zurman,+river")
+    expect again(ann, lookup).text_at("error") == "withdrawn"
+    expect look_up(ann, "الزُرْمان", "Zurman, river").text_at("status") == "generated"
+    expect editor.get("/flags").text_at("items.0.near_duplicates.0.spelling") == "Zarmane"
   })
 }

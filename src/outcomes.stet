@@ -1,6 +1,7 @@
 // Where a lookup stands. That's worked out each time it's shown, so that an approval takes effect
 // on every lookup at once.
 import error
+import ./likeness { Usage }
 import ./questions { Generated, Question }
 import ./readings { Unmapped }
 import ./state { Approval, Lookup, State }
@@ -35,6 +36,11 @@ pub fn outcome_of(lookup: Lookup, state: State) -> Outcome {
     :asking(question) => :asking(question)
     :spelled(generated) => :generated(generated)
   }
+}
+
+pub fn usage_of(lookup: Lookup, generated: Generated) -> Usage {
+  spelling = Text.from_chars(generated.letters)
+  Usage { subject: lookup.subject, name: lookup.name, spelling, is_approved: false }
 }
 
 // An answer names its question, so one that's late or repeated can't be taken for the next one's.

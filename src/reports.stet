@@ -2,6 +2,8 @@
 import json { Json }
 import ./approved { Entry }
 import ./arabic { Name }
+import ./duplicates
+import ./flags { NearDuplicate }
 import ./outcomes { Outcome }
 import ./questions { Question }
 import ./readings { Topic }
@@ -23,6 +25,7 @@ pub data Report {
   spelling: Text? = none,
   question: ShownQuestion? = none,
   derivation: List<ShownStep>? = none,
+  near_duplicates: List<NearDuplicate>? = none,  // only approved ones, since lookups are private
   approval: Entry? = none,
   style_version: Int? = none,
   precedents: List<Entry>,
@@ -75,6 +78,8 @@ pub fn report_on(id: Str, lookup: Lookup, outcome: Outcome, state: State) -> Rep
       status: :generated,
       spelling: Text.from_chars(generated.letters),
       derivation: generated.derivation.map(taken => shown_step(taken, name)),
+      near_duplicates: duplicates.approved_matches(outcomes.usage_of(lookup, generated), state)
+        .map(flags.near_duplicate),
       style_version: lookup.style_version,
     }
   }

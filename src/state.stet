@@ -4,6 +4,7 @@ import server/private_rows { Private }
 import server/saved_state { Tx }
 import server/store
 import ./arabic { Name }
+import ./likeness { Likeness, Usage }
 import ./questions { Span }
 import ./style { Style }
 import ./subject { Subject }
@@ -25,11 +26,40 @@ pub data Approval {
   approved_at: Moment,
 }
 
-pub data ApprovalIndexes { name: store.Index<Text> }
+pub fn Approval.usage(self) -> Usage {
+  Usage { subject: @subject, name: @name, spelling: @spelling, is_approved: true }
+}
+
+pub data ApprovalIndexes { name: store.Index<Text>, likeness: store.Index<Text> }
 
 pub ApprovalIndexes is store.Indexes<Text, Approval> {
-  fn add_keys(edit self, _subject: Text, approval: Approval) { @name.add(approval.name.key()) }
+  fn add_keys(edit self, _subject: Text, approval: Approval) {
+    @name.add(approval.name.key())
+    for key in approval.usage().keys() { @likeness.add(key) }
+  }
 }
+
+// A generated spelling, and the first member who was given it. It may be in print, so it outlasts
+// their lookup and their account.
+pub data Issued { usage: Usage, member: Text }
+
+pub data IssuedIndexes {
+  identity: store.Index<(Text, Text, Text)>,
+  likeness: store.Index<Text>,
+  member: store.Index<Text>,
+}
+
+pub IssuedIndexes is store.Indexes<Text, Issued> {
+  fn add_keys(edit self, _id: Text, issued: Issued) {
+    @identity.add_unique(issued.usage.identity())
+    @member.add(issued.member)
+    for key in issued.usage.keys() { @likeness.add(key) }
+  }
+}
+
+// A spelling's near duplicates, as they were when this member's request brought it into use.
+pub data Flag { usage: Usage, matches: List<Match>, member: Text, raised_at: Moment }
+pub data Match { usage: Usage, likeness: Likeness }
 
 // A reporter's request for a spelling. It keeps the version of the style that it began with, so its
 // answers never change their meaning.
@@ -39,10 +69,12 @@ pub data Lookup {
   style_version: Int,
   started_at: Moment,
   answered: Int = 0,
-  chosen: Span? = none,  // the spellings that the answers so far leave
+  chosen: Span? = none,     // the spellings that the answers so far leave
+  is_issued: Bool = false,  // It has ended in a generated spelling, which was compared.
 }
 
-const max_lookups = 100_000
+// How many lookups a member may keep, and how many spellings they may be the first to be given.
+const quota = 100_000
 
 pub type State {
   // By version, from 1.
@@ -51,6 +83,8 @@ pub type State {
   pub approved: store.Table<Text, Approval, store.InMemory, ApprovalIndexes> = store.Table(),
   // By reporter and id.
   pub lookups: store.Table<(Text, Text), Private<Lookup>> = store.Table(),
+  pub issued: store.Table<Text, Issued, store.InMemory, IssuedIndexes> = store.Table(),
+  pub flags: store.Table<Text, Flag> = store.Table(),
 }
 
 pub State is store.Tables
@@ -63,7 +97,7 @@ pub const database = saved_state.Database<State>.new()
 // The library calls this as the member who was removed.
 pub fn State.remove_member(edit self, edit tx: Tx, _member_id: Str) {
   // A new table won't compile until it's listed here.
-  State { styles: _, approved: _, lookups: _ } = self
+  State { styles: _, approved: _, lookups: _, issued: _, flags: _ } = self
   _ = @lookups.remove_range(:under(tx.user_id))
 }
 
@@ -72,7 +106,7 @@ pub State is saved_state.Stored {
 
   fn rules(before: State, after: State, edit tx: Tx) {
     // A new table won't compile until it's listed here.
-    State { styles, approved, lookups } = after
+    State { styles, approved, lookups, issued, flags } = after
     is_editor = tx.role >= editor_role
 
     style_is_editors = styles.all_changes(before.styles, (_, _, _) => is_editor)
@@ -96,7 +130,14 @@ pub State is saved_state.Stored {
     true_owner = lookups.all_new_values(before.lookups, row => row.owner, id => id == tx.user_id)
     tx.guard_rule("a lookup belongs to the member who began it", true_owner)
 
-    within_quota = lookups.count_under(tx.user_id) <= max_lookups
+    issued_are_kept = issued.all_old_rows(before.issued, _ => false)
+    tx.guard_rule("a spelling that was issued stays on record", issued_are_kept)
+
+    flags_are_editors = flags.all_old_rows(before.flags, _ => is_editor)
+    tx.guard_rule("only an editor dismisses a flag", flags_are_editors)
+
+    within_quota = lookups.count_under(tx.user_id) <= quota
+      and issued.count_by(it => it.member, tx.user_id) <= quota
     tx.guard_rule(
       "a member's lookups are limited",
       within_quota,

@@ -8,6 +8,9 @@ fn is_allowed(user_id: Str, role: Int, make_edit: fn(edit State)) -> Bool {
   before.styles.put(1, house_style())
   before.approved.put("village", approval_for("Village"))
   add_lookup(edit before, "ann", 0)
+  before.issued.put("0", Issued { usage: usage(0), member: "ann" })
+  flag = Flag { usage: usage(0), matches: [], member: "ann", raised_at: Moment.epoch() }
+  before.flags.put("0", flag)
   var after = copy before, tx = saved_state.fake_tx(user_id, Moment.epoch(), role)
   make_edit(edit after)
   saved_state.run_rules(before, after, edit tx)
@@ -22,6 +25,10 @@ fn approval_for(label: Str) -> Approval {
     note: "",
     approved_at: Moment.epoch(),
   }
+}
+
+fn usage(number: Int) -> Usage {
+  Usage { subject: none, name: name("زر"), spelling: "Zar {number}", is_approved: false }
 }
 
 fn add_lookup(edit state: State, owner: Str, number: Int, reader: Str = "ann") {
@@ -64,4 +71,24 @@ test "a removed member's lookups are deleted, and nobody else's are" {
   for owner in ["ann", "bo"] { add_lookup(edit state, owner, 0, reader: owner) }
   state.remove_member(edit tx, "ann")
   expect state.lookups.size() == 1 and state.lookups.has(("bo", "0"))
+}
+
+test "only an editor dismisses a flag, and nobody removes an issued spelling" {
+  role = each(0, editor_role)
+  expect is_allowed("ann", role, state => state.flags.remove("0")) == (role > 0)
+  expect not is_allowed("ann", role, state => state.issued.remove("0"))
+}
+
+test "a member is the first to be given at most 100,000 spellings" {
+  set_time_limit(120s)
+  count = each(100_000, 100_001)
+  is_within = is_allowed(
+    "ann",
+    0,
+    state => for i in 1..count {
+      state.issued.put("{i}", Issued { usage: usage(i), member: "ann" })
+    },
+  )
+
+  expect is_within == (count == 100_000)
 }

@@ -1,0 +1,74 @@
+// Compares each spelling that comes into use with the others, and flags near duplicates.
+import server/saved_state { Tx }
+import ./likeness { Usage }
+import ./state { Approval, Flag, Issued, Match, State }
+
+// A flag shows this many at most, with approved spellings first.
+const max_matches = 20
+
+pub fn approved_matches(new: Usage, state: State) -> List<Match> {
+  var matches = List<Match>(), seen = Set<Text>()
+
+  // An approval isn't a duplicate of itself, or of the one that it replaces.
+  if new.is_approved and new.subject is some(about) { seen.add(about.key()) }
+  for key in new.search_keys() {
+    for row in state.approved.all_with_key(it => it.likeness, key) {
+      if not seen.add(row.key()) { continue }
+      add_if_alike(edit matches, new, row.value().usage())
+      if matches.size == max_matches { return matches }
+    }
+  }
+
+  matches
+}
+
+fn all_matches(new: Usage, state: State) -> List<Match> {
+  var matches = approved_matches(new, state), seen = Set<Text>()
+  for key in new.search_keys() {
+    for row in state.issued.all_with_key(it => it.likeness, key) {
+      if matches.size == max_matches { return matches }
+      if not seen.add(row.key()) { continue }
+      known = row.value().usage
+      if not is_superseded(known, new, state) { add_if_alike(edit matches, new, known) }
+    }
+  }
+
+  matches
+}
+
+// A generated spelling is out of use once its subject is approved. Only that approval is told of
+// it, since a story may need correcting.
+fn is_superseded(known: Usage, new: Usage, state: State) -> Bool {
+  about = known.subject else return false
+  state.approved.has(about.key()) and new.subject?.key() != about.key()
+}
+
+fn add_if_alike(edit matches: List<Match>, new: Usage, known: Usage) {
+  if likeness.likeness(new, known) is some(how) {
+    matches.push(Match { usage: known, likeness: how })
+  }
+}
+
+// Returns whether it raised a flag.
+fn compare(edit state: State, edit tx: Tx, usage: Usage) -> Bool {
+  matches = all_matches(usage, state)
+  if matches.is_empty() { return false }
+  state.flags.insert(tx.new_id(), Flag { usage, matches, member: tx.user_id, raised_at: tx.now })
+  true
+}
+
+// Records that a reporter is being given a generated spelling. Only the first time can raise a
+// flag, so one that an editor has dismissed doesn't come back.
+pub fn issue(edit state: State, edit tx: Tx, usage: Usage) {
+  if state.issued.count_by(it => it.identity, usage.identity()) > 0 { return }
+  _ = compare(edit state, edit tx, usage)
+  state.issued.insert(tx.new_id(), Issued { usage, member: tx.user_id })
+}
+
+// Saves an approval, and returns whether it raised a flag. Sending the same one again doesn't.
+pub fn approve(edit state: State, edit tx: Tx, approval: Approval) -> Bool {
+  key = approval.subject.key()
+  is_new = state.approved.get(key)?.usage().identity() != approval.usage().identity()
+  state.approved.put(key, approval)
+  is_new and compare(edit state, edit tx, approval.usage())
+}
