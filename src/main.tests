@@ -1,7 +1,10 @@
 // These tests run the real server on a simulated network, disk and clock.
 import json
 import tasks
+import server/access_test { Customer }
+import server/request_search
 import server/scenarios { Reply, TestClient, anonymous, as_user, kill, start }
+import server/two_worlds
 import ./samples { approved_json, style_json }
 
 fn with_server(scene: fn()) {
@@ -321,5 +324,76 @@ test "a withdrawn approval doesn't uncover a spelling that was never compared" w
     expect again(ann, lookup).text_at("error") == "withdrawn"
     expect look_up(ann, "الزُرْمان", "Zurman, river").text_at("status") == "generated"
     expect editor.get("/flags").text_at("items.0.near_duplicates.0.spelling") == "Zarmane"
+  })
+}
+
+fn look_up_once(reporter: TestClient, i: Int) -> Reply {
+  look_up(reporter.with_header("idempotency-key", "key-{i}"), ["زَرْمِين", "تل قَرْزَيْن"][i])
+}
+
+// This runs many times, with a crash, a power loss or a disk fault at each write in turn.
+test "whatever fails, a spelling that was given has its flag, and a retry adds nothing"
+    with scenarios {
+  set_time_limit(120s)
+  with_newsroom((editor, ann) => {
+    replies = simulate(() => tasks.map_index(2, i => look_up_once(ann, i)))
+    for reply in replies {
+      if reply.end is :status(201) {
+        expect again(ann, reply).body == reply.body
+        expect editor.get("/flags").contains(reply.text_at("spelling"))
+      }
+    }
+
+    expect tasks.map_index(2, i => look_up_once(ann, i)).all(reply => reply.status() == 201)
+    expect ann.get("/lookups").int_at("items.size") == 2
+    expect editor.get("/flags").int_at("items.size") == 2
+  })
+}
+
+fn with_style(scene: fn()) {
+  with_server(() => {
+    expect log_in("editor").put("/style", style_json).status() == 200
+    scene()
+  })
+}
+
+// To the next three tests, each reporter is a customer. They find every route by themselves.
+fn set_up_reporter(name: Str) -> Customer {
+  (editor, reporter, spare) = (log_in("editor"), new_reporter(name), log_in(name))
+  _ = editor.post("/approved", approved_json)
+  _ = editor.get("/approved?name={"زرمان".percent_encode()}")
+  _ = editor.delete("/approved?subject=Zurman,+river")
+  _ = answer(reporter, look_up(reporter, "زرمين", "{name}'s story"), 1, 1)
+  _ = answer(reporter, look_up(reporter, "زرْمان", "{name}'s scoop"), 1, 1)
+  Customer {
+    people: [reporter],
+    staff: [editor],
+    staff_only: ["/members/*", "/flags/*", "PUT /style", "POST /approved", "DELETE /approved"],
+    leavers: [(spare, spare.new_request("POST", "/logout", ""))],
+  }
+}
+
+test "each route keeps reporters' lookups apart" with scenarios {
+  set_time_limit(5m)
+  access_test.run(with_style, set_up_reporter, [:shared("GET /style"), :shared("GET /approved")])
+}
+
+test "no sequence of requests breaks a rule or causes a panic" (seed: request_search.Seed)
+    with scenarios {
+  request_search.run(with_style, seed, set_up_reporter)
+}
+
+// PUT /style has more inputs than this test can try, and it refuses every reporter anyway.
+test "no other reporter can tell that Ann has looked a name up" with scenarios {
+  two_worlds.run(with_style, except: ["PUT /style"], worlds => {
+    (ann, bo) = (new_reporter("ann"), new_reporter("bo"))
+    secret = worlds.secretly(
+      owner: ann,
+      outsiders: [bo, anonymous()],
+      () => look_up(ann, "زُرْمِين", "a secret"),
+    )
+
+    _ = answer(bo, secret, 1, 1)
+    _ = answer(bo, look_up(bo, "زرْمِين"), 1, 1)
   })
 }
