@@ -57,7 +57,19 @@ fn question_at(shared: [Char], turns: [Turn], rest: Walk, graph: Graph) -> Quest
     steps: steps_at(depth, rest.taking(group), graph),
   })
 
-  Question { doubt, choices }
+  Question { doubt: narrowed(doubt, choices.flat_map(choice => copy choice.steps)), choices }
+}
+
+// Once an answer has settled a letter's vowel, all that can be left is the role of the next letter.
+fn narrowed(doubt: Doubt, steps: [Step]) -> Doubt {
+  given =
+    steps.map(step => if step.reading is :vowel(voicing) { some(voicing.vowel) } else { none })
+  is_settled = given.all(vowel => vowel is not none and vowel == given[0])
+  if doubt.topic is :mark and is_settled and steps.any(step => step.size == 2) {
+    Doubt { topic: :role, at: doubt.at + 1 }
+  } else {
+    doubt
+  }
 }
 
 // Returns the position of the first decision that tells any two of the turns apart.

@@ -40,6 +40,11 @@ test "a written vowel isn't asked about" {
   expect shown(answered("زَيل", [])) == "role 1: Zeil, Zay…"
 }
 
+test "a vowel that was answered isn't asked about again either" {
+  expect shown(answered("زيل", [])) == "mark 0: Zeil, Zay…, Zi…, Zuy…, Zy…"
+  expect shown(answered("زيل", [2])) == "role 1: Zil, Ziy…"
+}
+
 test "two ambiguities that surface at one letter are asked one at a time" {
   expect shown(answered("مَسجَر", [])) == "mark 1: Masa…, Masi…, Masu…, Masjar/Masgar, Mass…"
   expect shown(answered("مَسجَر", [3])) == "sound 2: Masjar, Masgar"
