@@ -6,11 +6,16 @@ import web
 
 data Login is Json { name: Text, password: Text }
 data Session is Json { token: Text }
-data Entry is Json { subject: Text, name: Text, spelling: Text }
+data Entry is Json { subject: Text, name: Text, spelling: Text, note: Text }
 data Entries is Json { entries: List<Entry> }
-data Approved is Json { added: Int }
+data Counts is Json { added: Int }
+data NewLookup is Json { name: Text, subject: Text }
+data Answer is Json { question: Int, choice: Int }
+data Question is Json { number: Int }
+data Report is Json { id: Text, spelling: Text? = none, question: Question? = none }
 
 const editor = Login { name: "editor", password: "a long password" }
+const sample_style: Str = embed "../samples/style.json"
 
 // Starts the server, and waits until it says that it's ready.
 fn start() -> exec.Child {
@@ -30,13 +35,60 @@ fn start() -> exec.Child {
   server
 }
 
+// The sample style, filled up to 2,000 rules with the longest compounds.
+fn largest_style() -> Text {
+  rule = json.object().put("arabic", "د".repeat(100)).put("english", "D".repeat(40)).finish()
+  sample_style.replace(`"compounds": [`, `"compounds": [` + "{rule},".repeat(1_992))
+}
+
+// 200 of the longest entries, which are all near duplicates of each other.
+fn largest_batch(number: Int) -> Entries {
+  Entries {
+    entries: List.filled_by(200, i => Entry {
+      subject: "{number} {i} ".pad_end(200, 's'),
+      name: "ز".repeat(100),
+      spelling: "{i}".pad_start(200, 'z'),
+      note: "n".repeat(1_000),
+    }),
+  }
+}
+
+// Takes the first choice until there are no more questions.
+fn spell(api: web.Client, name: Str) -> Report {
+  var report = api.post_json<Report>("/lookups", json.encode(NewLookup { name, subject: "new" }))
+  while report.question is some(question) {
+    answer = Answer { question: question.number, choice: 1 }
+    report = api.post_json<Report>("/lookups/{report.id}/answers", json.encode(answer))
+  }
+
+  report
+}
+
 fn main() {
   url = settings.url("URL") else panic("URL isn't set")
   var api = web.Client { site: web.site(url) }, server = start()
   token = api.post_json<Session>("/login", json.encode(editor)).token
   api.auth = web.bearer_from_secret(copy token, url)
-  entry = Entry { subject: "Zarman, village", name: "زرمان", spelling: "Zarman" }
-  approved = api.post_json<Approved>("/approved", json.encode(Entries { entries: [entry] }))
-  if approved.added != 1 { panic("it wasn't approved") }
+  body = web.Request {
+    method: "PUT",
+    body: :bytes("application/json", largest_style().into_bytes()),
+  }
+
+  _ = api.request("/style", body)
+  for number in 0..5 {
+    counts = api.post_json<Counts>("/approved", json.encode(largest_batch(number)))
+    if counts.added != 200 { panic("a batch wasn't approved") }
+  }
+
+  report = spell(api, "زـ".repeat(100))
+  if report.spelling != "Z{"az".repeat(99)}" { panic("the longest name is misspelled") }
+
+  // ع isn't spelled, so this name has the most readings that look alike.
+  if spell(api, "ع".repeat(100)).spelling is none { panic("a name has no spelling") }
+
+  // The answers are really on the disk.
+  _ = exec.stop(server, :kill, 0s)
+  server = start()
+  if api.get_json<Report>("/lookups/{report.id}") != report { panic("the lookup is lost") }
   if exec.stop(server, :term, 10s) is not :exited(0) { panic("the server didn't stop cleanly") }
 }
