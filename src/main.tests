@@ -214,6 +214,14 @@ test "a reporter answers questions until one spelling is left, and a crash loses
   })
 }
 
+test "a choice between a letter's sounds says which is which" with scenarios {
+  with_newsroom((_, ann) => {
+    expect look_up(ann, "دَرْج").text_at("question.choices.1.reading") == "consonant (ج), as g"
+    expect look_up(ann, "قَرْزَة دَرْم").text_at("question.choices.0.reading")
+      == "feminine ending (ة), not spelled"
+  })
+}
+
 test "an answer to another question, or that isn't a choice, changes nothing" with scenarios {
   with_newsroom((_, ann) => {
     lookup = look_up(ann, "دلمان")

@@ -105,8 +105,15 @@ fn shown_question(question: Question, number: Int, name: Name) -> ShownQuestion 
 }
 
 fn described(step: Step, name: Name) -> Text {
-  if step.size == 0 { return step.reading.description() }
-  "{step.reading.description()} ({step.arabic(name)})"
+  description = step.reading.description()
+  match step.reading {
+    :no_prefix | :space => description
+    :vowel(_) | :doubled | :carrier | :case_ending => "{description} ({step.arabic(name)})"
+    :consonant | :ending | :joined_ending | :prefix | :compound => {
+      english = if step.english.is_empty() { "not spelled" } else { "as {step.english.trim()}" }
+      "{description} ({step.arabic(name)}), {english}"
+    }
+  }
 }
 
 fn approved_step(name: Name, spelling: Str) -> ShownStep {
