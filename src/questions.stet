@@ -14,39 +14,88 @@ pub spec fn Span.has(self, spelling: [Char]) -> Bool {
   spelling.starts_with(@shared) and @turns.has(spelling.get(@shared.size))
 }
 
+pub spec fn Span.is_within(self, other: Span) -> Bool {
+  @shared == other.shared and (every turn in @turns { other.turns.has(turn) })
+    or @shared.size > other.shared.size and other.has(@shared)
+}
+
+pub spec fn are_apart(choices: [Choice]) -> Bool {
+  every i in 0..choices.size {
+    every j in 0..i {
+      choices[i].span.shared == choices[j].span.shared
+        and are_disjoint(choices[i].span.turns, choices[j].span.turns)
+    }
+  }
+}
+
+pub spec fn are_disjoint(a: [Turn], b: [Turn]) -> Bool {
+  every turn in a { not b.has(turn) }
+}
+
+// No spelling at all belongs to two choices of one question.
+pub proof fn choices_differ(question: Question, i: Size, j: Size, spelling: [Char]) {
+  require i < question.choices.size and j < question.choices.size and i != j
+  claim not (question.choices[i].span.has(spelling) and question.choices[j].span.has(spelling))
+}
+
+// So whatever is answered later, the final spelling belongs to every choice that was made.
+pub proof fn answers_are_kept(later: Span, earlier: Span, spelling: [Char]) {
+  require later.is_within(earlier) and later.has(spelling)
+  claim earlier.has(spelling)
+}
+
 // `beginnings` are how its spellings start, each as far as its next question. `steps` are the
 // readings of the doubt that it stands for.
 pub data Choice { span: Span, beginnings: List<Text>, steps: List<Step> }
 
-pub data Question { doubt: Doubt, choices: List<Choice> }
+pub type Question { pub readonly doubt: Doubt, pub readonly choices: List<Choice> }
+  claim are_apart(@choices)
+
 pub data Generated { letters: List<Char>, derivation: List<Taken> }
 pub type Progress = asking(Question) | spelled(Generated)
 
 // `chosen` is the span of the latest answer, which has to be from a question on this graph.
 pub fn progress(graph: Graph, chosen: Span?) -> Progress {
-  var rest = walk.start(graph), letters = List<Char>()
-  var turns = rest.turns()
-  if chosen is some(span) {
-    for letter in span.shared { rest = rest.past(letter, graph) }
-    letters = span.shared
-    turns = span.turns
-    rest = rest.taking(turns)
+  // The final spelling is one that the latest answer allows, and a further answer only narrows it.
+  claim if chosen is some(span) and result is :spelled(generated) { span.has(generated.letters) }
+  claim if chosen is some(span) and result is :asking(question) {
+    every choice in question.choices { choice.span.is_within(span) }
   }
 
-  while turns is [some(letter)] {
+  var rest = walk.start(graph)
+  from = chosen else Span { shared: [], turns: rest.turns() }
+  for letter in from.shared { rest = rest.past(letter, graph) }
+  span = run_on(from, edit rest, graph)
+  if span.turns is not [none] { return :asking(question_at(span, rest, graph)) }
+  :spelled(Generated { letters: span.shared, derivation: rest.threads[0].derivation(graph) })
+}
+
+// Spells on for as long as a span's readings agree. `rest` has to be just past its shared letters.
+fn run_on(from: Span, edit rest: Walk, graph: Graph) -> Span {
+  claim result.is_within(from)
+
+  var span = copy from
+  rest = rest.taking(span.turns)
+  while span.turns is [some(letter)] {
+    invariant span.is_within(from)
+
     rest = rest.past(letter, graph)
-    letters.push(letter)
-    turns = rest.turns()
+    span.shared.push(letter)
+    span.turns = rest.turns()
   }
 
-  if turns is not [none] { return :asking(question_at(letters, turns, rest, graph)) }
-  :spelled(Generated { letters, derivation: rest.threads[0].derivation(graph) })
+  span
 }
 
 // Several ambiguities can surface at one English letter: if س has no vowel, the next letter is
 // already the j or g of a ج. Only the earliest is asked about, so turns that agree on it are one
 // choice.
-fn question_at(shared: [Char], turns: [Turn], rest: Walk, graph: Graph) -> Question {
+fn question_at(span: Span, rest: Walk, graph: Graph) -> Question {
+  claim every choice in result.choices {
+    choice.span.shared == span.shared and every turn in choice.span.turns { span.turns.has(turn) }
+  }
+
+  Span { shared, turns } = span
   depth = first_disagreement(turns, rest)
   deciding = rest.threads.filter_map(thread => thread.decisions.get(depth))
   doubt = graph.nodes[deciding[0].node].doubt
@@ -104,8 +153,27 @@ fn histories(rest: Walk, turn: Turn, depth: Size) -> Set<List<Decision>> {
 
 // Puts turns that have the same key together.
 fn grouped<K: Equal + Owned>(turns: [Turn], key: fn(Turn) -> K) -> List<List<Turn>> {
+  claim every i in 0..result.size {
+    every j in 0..i { are_disjoint(result[i], result[j]) }
+  }
+
+  claim every group in result {
+    every turn in group { turns.has(turn) }
+  }
+
   var groups = List<List<Turn>>(), left = copy turns
   while left.first() is some(first) {
+    invariant every i in 0..groups.size {
+      every j in 0..i { are_disjoint(groups[i], groups[j]) }
+    }
+
+    invariant every group in groups { are_disjoint(left, group) }
+    invariant every group in groups {
+      every turn in group { turns.has(turn) }
+    }
+
+    invariant every turn in left { turns.has(turn) }
+
     wanted = key(first)
     group = left.filter(turn => key(turn) == wanted)
     left.retain(turn => not group.has(turn))
@@ -127,12 +195,7 @@ fn steps_at(depth: Size, rest: Walk, graph: Graph) -> List<Step> {
 
 // The spelling as far as this turn settles it. It ends with … unless that's all of it.
 fn beginning(shared: [Char], turn: Turn, from: Walk, graph: Graph) -> Text {
-  var text = Text.from_chars(shared), turns: List<Turn> = [turn], rest = from.taking([turn])
-  while turns is [some(letter)] {
-    rest = rest.past(letter, graph)
-    text.push_char(letter)
-    turns = rest.turns()
-  }
-
-  if turns is [none] { text } else { "{text}…" }
+  var rest = copy from
+  span = run_on(Span { shared, turns: [turn] }, edit rest, graph)
+  Text.from_chars(span.shared) + if span.turns is [none] { "" } else { "…" }
 }
