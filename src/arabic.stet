@@ -43,6 +43,13 @@ pub fn cleaned(typed: Str) -> Text {
 
 pub fn unstretched(text: Str) -> List<Char> { text.char_list().filter(c => c != stretching_mark) }
 
+// Texts that differ only in their stretching marks are the same name, or are both refused.
+pub proof fn stretching_is_ignored(a: Str, b: Str) {
+  require a.char_list().filter(c => c != 'ـ') == b.char_list().filter(c => c != 'ـ')
+  claim cleaned(a) == cleaned(b)
+  claim parse(a) == parse(b)
+}
+
 pub fn parse(typed: Str) -> Name? {
   text = cleaned(typed).replace("-", " ")
   words = unicode.words(text)

@@ -12,7 +12,25 @@ pub type Outcome =
   | asking(Question)
   | generated(Generated)
 
+pub spec fn approval_for(lookup: Lookup, state: State) -> Approval? {
+  if lookup.subject is some(about) { state.approved.row(about.key()) } else { none }
+}
+
+// It's approved just if the lookup's own subject is, and then it has that subject's spelling.
+pub spec fn respects_approval(outcome: Outcome, lookup: Lookup, state: State) -> Bool {
+  match approval_for(lookup, state) {
+    some(approval) => outcome is :approved(given) and given.spelling == approval.spelling
+    none => outcome is not :approved(_)
+  }
+}
+
 pub fn outcome_of(lookup: Lookup, state: State) -> Outcome {
+  claim if approval_for(lookup, state) is not none { succeeds }
+  claim if succeeds { respects_approval(result, lookup, state) }
+  claim if succeeds and result is :asking(question) {
+    question.doubt.is_unwritten(lookup.name.letters)
+  }
+
   if lookup.subject is some(about) {
     if state.approved.get(about.key()) is some(approval) { return :approved(approval) }
   } else if state.approved.count_by(it => it.name, lookup.name.key()) > 0 {
@@ -45,6 +63,10 @@ pub fn usage_of(lookup: Lookup, generated: Generated) -> Usage {
 
 // An answer names its question, so one that's late or repeated can't be taken for the next one's.
 pub fn answered(take lookup: Lookup, outcome: Outcome, number: Ordinal, choice: Ordinal) -> Lookup {
+  claim if succeeds {
+    outcome is :asking(question) and result.chosen == question.choices.get(choice - 1)?.span
+  }
+
   :asking(question) = outcome else fail not_open()
   if number - 1 != lookup.answered { fail not_open() }
   picked = error.check_field("choice", question.choices.get(choice - 1), "isn't one of the choices")

@@ -56,6 +56,8 @@ pub type Progress = asking(Question) | spelled(Generated)
 
 // `chosen` is the span of the latest answer, which has to be from a question on this graph.
 pub fn progress(graph: Graph, chosen: Span?) -> Progress {
+  claim if result is :asking(question) { graph.may_ask(question.doubt) }
+
   // The final spelling is one that the latest answer allows, and a further answer only narrows it.
   claim if chosen is some(span) and result is :spelled(generated) { span.has(generated.letters) }
   claim if chosen is some(span) and result is :asking(question) {
@@ -91,6 +93,7 @@ fn run_on(from: Span, edit rest: Walk, graph: Graph) -> Span {
 // already the j or g of a ج. Only the earliest is asked about, so turns that agree on it are one
 // choice.
 fn question_at(span: Span, rest: Walk, graph: Graph) -> Question {
+  claim graph.may_ask(result.doubt)
   claim every choice in result.choices {
     choice.span.shared == span.shared and every turn in choice.span.turns { span.turns.has(turn) }
   }

@@ -11,7 +11,19 @@ import ./word_rules { Compound, Joiner, Prefix }
 pub type Topic = rule | sound | mark | role
 pub data Doubt { topic: Topic, at: Size }
 
+pub spec fn Doubt.is_unwritten(self, letters: [Letter]) -> Bool {
+  if @topic is :mark { letters.get(@at) is some(letter) and letter.vowel is none }
+}
+
 pub data Graph { nodes: List<Node> }
+
+// A question about a mark has to come from one of the nodes.
+pub spec fn Graph.may_ask(self, doubt: Doubt) -> Bool {
+  if doubt.topic is :mark {
+    any node in @nodes { node.doubt == doubt }
+  }
+}
+
 pub data Node { doubt: Doubt, edges: List<Edge> }
 pub data Edge { step: Step, to: Size? }  // `to` is none at the end of the name.
 
@@ -32,6 +44,10 @@ type Stage =
 data Move { step: Step, to: Place? }
 
 pub fn graph_of(name: Name, house: Style) -> Graph {
+  claim if succeeds {
+    every node in result.nodes { node.doubt.is_unwritten(name.letters) }
+  }
+
   // A place is queued along with whether its word still needs a capital.
   var queue = List<(Place, Bool)>(), numbers = Map<(Place, Bool), Size>(), nodes = List<Node>()
   queue.push((word_at(0, name.letters, house), true))
@@ -56,6 +72,8 @@ pub fn graph_of(name: Name, house: Style) -> Graph {
 }
 
 fn doubt_at(place: Place, letters: [Letter]) -> Doubt {
+  claim result.is_unwritten(letters)
+
   match place.stage {
     :rule => Doubt { topic: :rule, at: place.at }
     :gap(_) | :letter | :sun_letter(_) => Doubt { topic: :sound, at: place.at }

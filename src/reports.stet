@@ -51,6 +51,11 @@ pub type Basis = approved | written | chosen | rule
 pub data ShownStep { arabic: Text, reading: Text, english: Text, basis: Basis }
 
 pub fn report_on(id: Str, lookup: Lookup, outcome: Outcome, state: State) -> Report {
+  proved require outcomes.respects_approval(outcome, lookup, state)
+  claim if outcomes.approval_for(lookup, state) is some(approval) {
+    result.status is :approved and result.spelling == approval.spelling and result.question is none
+  }
+
   name = lookup.name
   precedents = state.approved
     .all_with_key(it => it.name, name.key())

@@ -110,31 +110,43 @@ pub State is saved_state.Stored {
     is_editor = tx.role >= editor_role
 
     style_is_editors = styles.all_changes(before.styles, (_, _, _) => is_editor)
-    tx.guard_rule("only an editor changes the style", style_is_editors)
+    kept_style_is_editors = tx.keeps_rule("only an editor changes the style", style_is_editors)
+    proved require kept_style_is_editors
 
     versions_are_kept = styles.all_old_rows(before.styles, _ => false)
-    tx.guard_rule("a version of the style never changes", versions_are_kept)
+    kept_versions_are_kept =
+      tx.keeps_rule("a version of the style never changes", versions_are_kept)
+    proved require kept_versions_are_kept
 
     list_is_editors = approved.all_changes(before.approved, (_, _, _) => is_editor)
-    tx.guard_rule("only an editor changes the approved list", list_is_editors)
+    kept_list_is_editors =
+      tx.keeps_rule("only an editor changes the approved list", list_is_editors)
+    proved require kept_list_is_editors
 
     filed_by_subject = approved.all_changes(before.approved, (key, _, row) => {
       if row is some(approval) { key == approval.subject.key() } else { true }
     })
 
-    tx.guard_rule("an approval is filed under its subject", filed_by_subject)
+    kept_filed_by_subject =
+      tx.keeps_rule("an approval is filed under its subject", filed_by_subject)
+    proved require kept_filed_by_subject
 
     only_own = lookups.all_changes(before.lookups, ((owner, _), _, _) => owner == tx.user_id)
-    tx.guard_rule("a member changes only their own lookups", only_own)
+    kept_only_own = tx.keeps_rule("a member changes only their own lookups", only_own)
+    proved require kept_only_own
 
     true_owner = lookups.all_new_values(before.lookups, row => row.owner, id => id == tx.user_id)
-    tx.guard_rule("a lookup belongs to the member who began it", true_owner)
+    kept_true_owner = tx.keeps_rule("a lookup belongs to the member who began it", true_owner)
+    proved require kept_true_owner
 
     issued_are_kept = issued.all_old_rows(before.issued, _ => false)
-    tx.guard_rule("a spelling that was issued stays on record", issued_are_kept)
+    kept_issued_are_kept =
+      tx.keeps_rule("a spelling that was issued stays on record", issued_are_kept)
+    proved require kept_issued_are_kept
 
     flags_are_editors = flags.all_old_rows(before.flags, _ => is_editor)
-    tx.guard_rule("only an editor dismisses a flag", flags_are_editors)
+    kept_flags_are_editors = tx.keeps_rule("only an editor dismisses a flag", flags_are_editors)
+    proved require kept_flags_are_editors
 
     within_quota = lookups.count_under(tx.user_id) <= quota
       and issued.count_by(it => it.member, tx.user_id) <= quota
