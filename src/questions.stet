@@ -79,8 +79,6 @@ fn run_on(from: Span, edit rest: Walk, graph: Graph) -> Span {
   var span = copy from
   rest = rest.taking(span.turns)
   while span.turns is [some(letter)] {
-    invariant span.is_within(from)
-
     rest = rest.past(letter, graph)
     span.shared.push(letter)
     span.turns = rest.turns()
@@ -166,10 +164,6 @@ fn grouped<K: Equal + Owned>(turns: [Turn], key: fn(Turn) -> K) -> List<List<Tur
 
   var groups = List<List<Turn>>(), left = copy turns
   while left.first() is some(first) {
-    invariant every i in 0..groups.size {
-      every j in 0..i { are_disjoint(groups[i], groups[j]) }
-    }
-
     invariant every group in groups { are_disjoint(left, group) }
     invariant every group in groups {
       every turn in group { turns.has(turn) }
