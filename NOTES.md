@@ -3,10 +3,14 @@
 ## Open questions
 - **What is "the same subject"?** Two villages can share a written name, so the name can't say.
   Here a subject is a short label, such as "Zarman, village in the northern hills", and two are the
-  same if their labels are.
+  same if their labels are, apart from case, spacing and stretching. A reporter who words an
+  approved subject differently gets a generated spelling, with the name's precedents beside it, and
+  the editor gets a flag.
 - **Is "which subject?" a question?** Two subjects may be spelled alike, so its choices needn't lead
   to different spellings. Here it isn't one. A reporter who gave no subject for a name that has
   precedents is shown them, and has to state a subject before anything is generated.
+- **Which readings are possible?** The spec doesn't say, so an Arabic speaker should review the list
+  under Readings.
 
 ## Rules that must always hold
 1. If my subject has an approved spelling, that's the one I get, even if it was approved after I
@@ -18,3 +22,52 @@
 6. A generated spelling is compared with the others before I get it, and the editor is told of near
    duplicates.
 7. No other reporter can see or answer my lookups.
+
+## Other rules
+
+### Names
+- A name has at most 100 Arabic letters. A hyphen counts as a space. Digits, Latin letters, two
+  vowels on one letter, a ة inside a word and a word with no room for a vowel are refused.
+- Names are written alike if they differ only in marks, spaces, the seat of a hamza, ة for ه, ى for
+  ي, or a leading ال.
+
+### Readings
+- A word's last letter takes no short vowel. One that's written there is a case ending, and isn't
+  spelled. That letter is only doubled if it has a shadda, and a final iyy is a long i.
+- An unwritten shadda is offered only after a short vowel, on a letter with no written vowel.
+- A word may start with two consonants, but three only meet if that's written.
+- A written i or u before a bare ي or و is a long vowel, unless another bare و or ي, an alif or a ة
+  follows.
+- A bare final ى may be a long a or a long i. A hamza that starts a word isn't spelled.
+- A ة may be said as t before another word, unless its own word has the article.
+- Where several readings give one spelling, the derivation shows one of them.
+
+### Prefixes and compounds
+- They apply at the start of a word, and the longest wins. A prefix has to leave two letters.
+- A name may leave out a rule's spaces, vowels and hamzas. A rule doesn't apply if the name
+  contradicts one of its vowels. Otherwise its spelling is used as the editor wrote it, whatever
+  vowels the name has.
+
+### Lookups
+- A lookup keeps the version of the style that it began with, but always sees today's approved list.
+  Only a request that repeats an `idempotency-key` gets its first reply again.
+- An answer can't be taken back. To change one, look the name up again.
+- An answer to any question but the open one gets 409. If an approval has closed the questions, the
+  reply is the lookup as it now stands.
+- If a withdrawn approval leaves a lookup with no questions, it gets 409 and has to be made again.
+- A name that has to be generated gets 409 before there's a style, and 422 if a letter has no mapping.
+- A member may keep 100,000 lookups, and be the first to be given 100,000 spellings.
+
+### Near duplicates
+- A spelling is compared when it's first generated for a name and subject, and when it's approved.
+  It's near another spelling of the same subject or name, the same spelling that's approved for
+  another subject, and one that differs by a single letter or only in vowels, w and y, doubling,
+  q for k, a final h, punctuation or the article.
+- A flag shows up to 20 near duplicates as they were then, and stays until an editor dismisses it.
+- Editors see a flagged spelling's name and subject, whoever looked it up. A generated spelling stays
+  on record after its lookup or its reporter is removed, but stops counting once its subject is
+  approved.
+- A batch of long and very similar entries can get 422 for taking too long. Send fewer at once.
+
+### Accounts
+- Nobody signs up by themselves, and one editor can't remove another.

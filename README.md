@@ -1,3 +1,96 @@
 # Spelling a name consistently
 
-An HTTP service that turns an Arabic name into a newsroom's house English spelling.
+An HTTP service that turns an Arabic name into a newsroom's house English spelling. An editor
+supplies the style and an approved list. A reporter enters a name, answers a question about each
+reading that its written form leaves open, and gets a spelling with its derivation. Near duplicates
+are flagged for the editor.
+
+## Run it
+
+    stet build
+    EDITOR_NAME=editor EDITOR_PASSWORD='a long password' tmp/main
+
+It listens on 127.0.0.1:8080 and keeps its data in data/. `HOST`, `PORT` and `DATA` change those.
+Starting it with another `EDITOR_NAME` adds another editor.
+
+Log in, and load the samples, whose names are invented:
+
+    field() { sed "s/.*\"$1\":\"\([^\"]*\)\".*/\1/"; }
+    TOKEN=$(curl -s 127.0.0.1:8080/login --json '{"name":"editor","password":"a long password"}' | field token)
+    api() { route=$1; shift; curl -s -H "Authorization: Bearer $TOKEN" "127.0.0.1:8080$route" "$@"; echo; }
+    api /style -X PUT --json @samples/style.json
+    api /approved --json @samples/approved.json
+
+A subject that's approved gets its spelling at once, here al-Zurman:
+
+    api /lookups --json '{"name":"زرمـــان","subject":"Zurman, river"}'
+
+A new one gets questions. These answers give Zarman, which the editor then finds flagged:
+
+    ID=$(api /lookups --json '{"name":"زرمان","subject":"Zarman, football club"}' | field id)
+    api /lookups/$ID
+    api /lookups/$ID/answers --json '{"question":1,"choice":1}'
+    api /lookups/$ID/answers --json '{"question":2,"choice":4}'
+    api /flags
+
+## Routes
+
+| Route | Who | What |
+|-|-|-|
+| `POST /lookups` | any member | Looks up `name`, for an optional `subject` |
+| `POST /lookups/:id/answers` | its reporter | Answers with the numbers of a `question` and a `choice` |
+| `GET /lookups`, `GET` or `DELETE /lookups/:id` | its reporter | Lists, shows or deletes their lookups |
+| `GET /style`, `GET /approved` | any member | `?name=` lists only that name's precedents |
+| `PUT /style` | editor | Saves a new version of the style |
+| `POST /approved` | editor | Adds or replaces up to 200 `entries`, all or none |
+| `DELETE /approved?subject=` | editor | Withdraws an entry |
+| `GET /flags`, `DELETE /flags/:id` | editor | Lists or dismisses near duplicates |
+| `GET` or `POST /members`, `DELETE /members/:id` | editor | Lists members, adds a reporter by `name` and `password`, or removes one |
+| `POST /login` | anyone | Takes `name` and `password`, and returns a `token` |
+| `POST /logout`, `POST /password` | any member | The second takes `old_password` and `new_password` |
+
+A list has `items` and `next`. Pass that as `?from=` for the next page.
+
+A lookup has its name's first 50 `precedents`, which are approved entries that are written alike, and
+one of these as its `status`:
+
+- `approved`: its subject is on the list, and `spelling` is that entry's.
+- `needs_subject`: it has precedents but no subject. Look it up again with one of theirs, or a new one.
+- `question`: each choice has its `reading`, and how the spellings that it `leads_to` begin.
+- `generated`: it has a `spelling`, its `derivation` and any approved `near_duplicates`. A step's
+  `basis` says if it was `written` in the name, `chosen` among readings, or follows from a `rule`.
+
+## The style
+
+[samples/style.json](samples/style.json) is a whole one.
+
+- `letters` gives each consonant one to four spellings. With several, the reporter is asked. One for
+  ة is what follows its a, and `joined_ending` is the same for a ة that joins the next word.
+- `vowels` spells the short and long vowels and the two diphthongs.
+- `doubling` says which doubled consonants are spelled twice: `all`, `single_letters` or `off`.
+- `prefixes` are starts of words. One that `assimilates` takes a sun letter's sound, as in ash-Sharz.
+  If it `is_optional`, the reporter is asked whether it applies.
+- `compounds` are whole words with a fixed spelling. Their `joiner` to the next word is `space`,
+  `hyphen` or `nothing`.
+
+## What's proved, and what's tested
+
+The numbers are those of the rules in [NOTES.md](NOTES.md). The proofs trust the server library's
+store and sign-in.
+
+1. **Proved:** whenever a lookup is reported on and its subject is on the approved list, the report
+   has that spelling and no question. **Tested:** which labels count as the same subject.
+2. **Proved:** two texts that differ only in ـ are read as the same name. **Tested:** the same for
+   subjects, a style's letters, and presentation forms that hold a ـ.
+3. **Proved:** a question about a letter's mark is never about a letter that has a written vowel, and
+   the only vowel that's worked out for such a letter is that one. **Tested:** reading the marks
+   from the text, and building a derivation from those vowels.
+4. **Proved:** no spelling belongs to two choices of a question, and the final spelling belongs to
+   the choice that was made, in any style. **Tested:** carrying an answer to the next request, that
+   there are always two choices or more, that `leads_to` is true, and that each of a short name's
+   possible spellings can be reached.
+5. **Proved:** no route changes the style or the approved list for anyone but an editor.
+6. **Tested:** near duplicates are found and flagged, also through crashes and races.
+7. **Proved:** a saved lookup is only read or changed for its reporter.
+
+Which readings Arabic writing allows is only tested. Quotas are checked on every change.
