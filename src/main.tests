@@ -365,7 +365,7 @@ fn with_style(scene: fn()) {
   })
 }
 
-// To the next three tests, each reporter is a customer. They find every route by themselves.
+// To the next two tests, each reporter is a customer. They find every route by themselves.
 fn set_up_reporter(name: Str) -> Customer {
   (editor, reporter, spare) = (log_in("editor"), new_reporter(name), log_in(name))
   _ = editor.post("/approved", approved_json)
@@ -388,6 +388,7 @@ test "each route keeps reporters' lookups apart" with scenarios {
 
 test "no sequence of requests breaks a rule or causes a panic" (seed: request_search.Seed)
     with scenarios {
+  set_time_limit(120s)
   request_search.run(with_style, seed, set_up_reporter)
 }
 
