@@ -1,0 +1,141 @@
+// A reporter who knows how a name is said, and answers by each question's wording alone.
+import unicode
+import ./arabic { Letter }
+import ./questions { Span }
+import ./readings { Graph }
+import ./samples { house_style, name, style_with }
+import ./style { Style }
+
+// One way to say a name, which is a path through its graph.
+type Pronunciation = List<Step>
+
+fn pronunciations(graph: Graph, from: Size? = 0) -> List<Pronunciation> {
+  node = from else return [[]]
+  graph.nodes[node].edges.flat_map(
+    edge => pronunciations(graph, edge.to).map(rest => [edge.step] + rest)
+  )
+}
+
+fn has_marks(said: [Step], marked: [Letter]) -> Bool {
+  var letters = marked.map(letter => Letter { ..letter, vowel: none, is_doubled: false })
+  for step in said {
+    if step.reading is :vowel(voicing) { letters[step.at].vowel = voicing.vowel }
+    if step.reading is :doubled { letters[step.at].is_doubled = true }
+  }
+
+  letters == marked
+}
+
+// Whether a phrase such as "short a (زَ)" is true of this step.
+fn tells_of(phrase: Str, step: Step, written: Name) -> Bool {
+  description = step.reading.description()
+  if step.reading is :no_prefix { return phrase == description }
+  detail = phrase.strip_prefix("{description} ({step.arabic(written)})") else return false
+  if detail == ", not spelled" { return step.english.is_empty() }
+  english = detail.strip_prefix(", as ") else return detail.is_empty()
+  unicode.lower(english) == unicode.lower(step.english.trim())
+}
+
+fn fits(reading: Str, question: ShownQuestion, said: [Step], written: Name) -> Bool {
+  // A letter's role is told by the vowel before it.
+  at = question.position - if question.topic is :role { 2 } else { 1 }
+  var steps = said.filter(step => step.at == at)
+
+  // Asked for a doubled letter's one mark, the reporter gives its shadda if that's offered.
+  offers_doubling = question.choices.any(choice => choice.reading.contains("doubled ("))
+  if offers_doubling and steps.any(step => step.reading is :doubled) {
+    steps.retain(step => step.reading is :doubled)
+  }
+
+  reading.split_text(" or ").any(phrase => steps.any(step => tells_of(phrase, step, written)))
+}
+
+// The index of the one choice that fits.
+fn true_answer(question: ShownQuestion, said: [Step], written: Name) -> Size {
+  fitting = question.choices.filter(choice => fits(choice.reading, question, said, written))
+  expect fitting.size == 1
+  fitting[0].number - 1
+}
+
+data Interview { asked: List<ShownQuestion>, spelling: Text }
+
+fn interview(written: Name, graph: Graph, said: [Step]) -> Interview {
+  var asked = List<ShownQuestion>(), chosen: Span? = none
+  loop {
+    match questions.progress(graph, chosen) {
+      :spelled(generated) => return Interview {
+        asked,
+        spelling: Text.from_chars(generated.letters),
+      }
+      :asking(question) => {
+        shown = shown_question(question, asked.size + 1, written)
+        chosen = question.choices[true_answer(shown, said, written)].span
+        asked.push(shown)
+      }
+    }
+  }
+}
+
+// `marked` is the name with all of its marks. A letter with several sounds has its first.
+fn said_as(text: Str, marked: Str, house: Style = house_style()) -> Interview {
+  graph = readings.graph_of(name(text), house)
+  all = pronunciations(graph)
+  letters = name(marked).letters
+  said = all.first_where(steps => has_marks(steps, letters)) else panic("it can't be said so")
+  interview(name(text), graph, said)
+}
+
+test "true answers about a name with an unspelled letter end in its spelling" {
+  (text, marked, spelling) = each(
+    ("جعفر", "جَعْفَر", "Jafar"),
+    ("سعيد", "سَعِيد", "Said"),
+    ("مسعود", "مَسْعُود", "Masoud"),
+    ("شعبان", "شَعْبَان", "Shaban"),
+    ("زعفل", "زَعْفَل", "Zafal"),
+    ("زعفل", "زَعَفَل", "Zaafal"),
+    ("زعفل", "زْعَفَل", "Zafal"),
+    ("زعل", "زَعْل", "Zal"),
+    ("زعل", "زْعَل", "Zal"),
+    ("زعل", "زَعِل", "Zail"),
+    ("زَرعول", "زَرْعُول", "Zaroul"),
+    ("زأمل", "زَأْمَل", "Zamal"),
+  )
+
+  expect said_as(text, marked).spelling == spelling
+}
+
+test "true answers end in the right spelling if a consonant is spelled like a vowel" {
+  y_as_i = style_with(`"ي": ["y"]`, `"ي": ["i"]`)
+  expect said_as("زيل", "زِيل", y_as_i).spelling == "Zil"
+  expect said_as("زيل", "زْيَل", y_as_i).spelling == "Zial"
+
+  ayn_as_a = style_with(`"ع": [""]`, `"ع": ["a"]`)
+  expect said_as("زعل", "زَعْل", ayn_as_a).spelling == "Zaal"
+  expect said_as("زعل", "زْعِل", ayn_as_a).spelling == "Zail"
+}
+
+fn wording_of(question: ShownQuestion) -> List<Text> {
+  [question.text] + question.choices.map(choice => copy choice.reading)
+}
+
+test "a question is about one letter's mark if that tells its choices apart" {
+  Interview { asked, spelling } = said_as("زرمان", "زَرْمَان")
+  expect spelling == "Zarman"
+  expect asked.map(wording_of) == [
+    [
+      "Which unwritten mark does ز have?",
+      "short a (زَ)",
+      "short i (زِ)",
+      "short u (زُ)",
+      "no vowel (زْ)",
+    ],
+    [
+      "Which unwritten mark does ر have?",
+      "short a (رَ)",
+      "short i (رِ)",
+      "short u (رُ)",
+      "no vowel (رْ)",
+      "doubled (رّ)",
+    ],
+  ]
+}
