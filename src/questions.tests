@@ -1,7 +1,9 @@
 import random
 import ./arabic { Name }
 import ./readings { Topic }
-import ./samples { every_spelling, house_style, name, style_with }
+import ./samples {
+  FewKeys, awkward_style, every_spelling, house_style, long_name, name, style_with, typed,
+}
 import ./style { Style }
 import ./vowels
 
@@ -108,50 +110,6 @@ fn check_derivation(generated: Generated, written: Name) {
   }
 }
 
-const letters: List<Text> = "ز س ه ش ج ع و ي ا ى ة أ إ آ ء".words().map(word => copy word)
-
-const marks: List<Text> = [
-  "",
-  "",
-  "",
-  "",
-  "",
-  " ",
-  "\u{64e}",
-  "\u{64f}",
-  "\u{650}",
-  "\u{652}",
-  "\u{651}",
-  "\u{670}",
-]
-
-// Styles in which different readings often run into the same English.
-fn awkward_style(number: u8) -> Style {
-  match number % 5 {
-    0 => house_style()
-    1 => style_with(`"a": "a", "i": "i", "u": "u"`, `"a": "a", "i": "aa", "u": "ia"`)
-    2 => style_with(`"و": ["w"], "ي": ["y"]`, `"و": ["u", "w"], "ي": ["i"]`)
-    3 => style_with(`"ز": ["z"], "س": ["s"]`, `"ز": ["", "a"], "س": ["s", "sh"]`)
-    else => style_with(`"english": "al-"`, `"english": "Al", "is_optional": true`)
-  }
-}
-
-const rules: List<Text> = ["ال", "بو", "كفر "]
-
-// A key is a letter and its mark. The first may be a whole prefix or compound instead.
-fn typed(keys: [(u8, u8)]) -> Text {
-  var text = ""
-  for at, (letter, mark) in keys {
-    pieces = if at == 0 { letters + rules } else { letters }
-    text.add(pieces[Int(letter) % pieces.size] + marks[Int(mark) % marks.size])
-  }
-
-  text
-}
-
-// The number of endings grows exponentially, so longer names are left to the next test.
-type FewKeys = List<(u8, u8)> where it.size <= 4
-
 test "each possible spelling is reached by exactly one sequence of answers" (
   keys: FewKeys,
   style_number: u8,
@@ -168,8 +126,7 @@ test "any answers about a long name end in a spelling that has a derivation" (
   style_number: u8,
   seed: u64,
 ) {
-  text = words.map(keys => typed(keys)).filter(word => arabic.parse(word) is not none).join(" ")
-  written = arabic.parse(text) else return
+  written = long_name(words) else return
   graph = readings.graph_of(written, awkward_style(style_number))
   var rng = random.new(seed), chosen: Span? = none
   loop {

@@ -1,9 +1,10 @@
 // A reporter who knows how a name is said, and answers by each question's wording alone.
+import random
 import unicode
 import ./arabic { Letter }
 import ./questions { Span }
 import ./readings { Graph }
-import ./samples { house_style, name, style_with }
+import ./samples { FewKeys, awkward_style, house_style, long_name, name, style_with, typed }
 import ./style { Style }
 
 // One way to say a name, which is a path through its graph.
@@ -138,4 +139,68 @@ test "a question is about one letter's mark if that tells its choices apart" {
       "doubled (رّ)",
     ],
   ]
+}
+
+fn spelling_of(said: [Step]) -> Text { said.map(step => step.english).join("") }
+
+// Answers for all of these pronunciations at once. Each has to fit one choice of every question
+// that it meets and end in its own spelling, and each choice has to fit one of them.
+fn check_answers(left: [Pronunciation], chosen: Span?, written: Name, graph: Graph) {
+  expect not left.is_empty()
+  match questions.progress(graph, chosen) {
+    :spelled(generated) => {
+      for said in left {
+        expect spelling_of(said) == Text.from_chars(generated.letters)
+      }
+    }
+    :asking(question) => {
+      shown = shown_question(question, 1, written)
+      var by_choice = List.filled(question.choices.size, List<Pronunciation>())
+      for said in left { by_choice[true_answer(shown, said, written)].push(said) }
+      for index, choice in question.choices {
+        check_answers(by_choice[index], choice.span, written, graph)
+      }
+    }
+  }
+}
+
+fn check_every_pronunciation(written: Name, house: Style) {
+  graph = readings.graph_of(written, house)
+  check_answers(pronunciations(graph), none, written, graph)
+}
+
+test "however a short name is said, one choice fits, and it leads to that spelling" (
+  keys: FewKeys,
+  style_number: u8,
+) {
+  set_time_limit(120s)
+  written = arabic.parse(typed(keys)) else return
+  check_every_pronunciation(written, awkward_style(style_number))
+}
+
+// Generated names seldom put these letters together.
+test "one choice fits wherever unspelled, weak and repeated letters meet" {
+  set_time_limit(120s)
+  house = awkward_style(each(0, 1, 2, 3, 4, 5))
+  middle = ["ع", "ي", "ز", "عَ"]
+  check_every_pronunciation(name("ز{middle[each(0..4)]}{middle[each(0..4)]}ل"), house)
+}
+
+test "true answers about a long name end in its spelling" (
+  words: List<FewKeys>,
+  style_number: u8,
+  seed: u64,
+) {
+  set_time_limit(120s)
+  written = long_name(words) else return
+  graph = readings.graph_of(written, awkward_style(style_number))
+  var rng = random.new(seed), said = Pronunciation(), place: Size? = 0
+  while place is some(node) {
+    edges = graph.nodes[node].edges
+    edge = edges[rng.below(edges.size)]
+    said.push(edge.step)
+    place = edge.to
+  }
+
+  expect interview(written, graph, said).spelling == spelling_of(said)
 }

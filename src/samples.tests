@@ -31,3 +31,55 @@ pub fn every_spelling(graph: Graph, from: Size? = 0) -> Set<Text> {
 pub fn spellings_of(text: Str, house: Style) -> List<Text> {
   every_spelling(readings.graph_of(name(text), house)).keys().sorted()
 }
+
+const letters: List<Text> = "ز س ه ش ج ع و ي ا ى ة أ إ آ ء".words().map(word => copy word)
+
+const marks: List<Text> = [
+  "",
+  "",
+  "",
+  "",
+  "",
+  " ",
+  "\u{64e}",
+  "\u{64f}",
+  "\u{650}",
+  "\u{652}",
+  "\u{651}",
+  "\u{670}",
+]
+
+// Styles in which different readings often run into the same English.
+pub fn awkward_style(number: u8) -> Style {
+  match number % 8 {
+    0 => house_style()
+    1 => style_with(`"a": "a", "i": "i", "u": "u"`, `"a": "a", "i": "aa", "u": "ia"`)
+    2 => style_with(`"و": ["w"], "ي": ["y"]`, `"و": ["u", "w"], "ي": ["i"]`)
+    3 => style_with(`"ز": ["z"], "س": ["s"]`, `"ز": ["", "a"], "س": ["s", "sh"]`)
+    4 => style_with(`"ع": [""]`, `"ع": ["a"]`)
+    5 => style_with(`"a": "a", "i": "i", "u": "u"`, `"a": "a", "i": "a", "u": "a"`)
+    6 => style_with(`"english": "Bou "`, `"english": "Bou"`)
+    else => style_with(`"english": "al-"`, `"english": "Al", "is_optional": true`)
+  }
+}
+
+const rules: List<Text> = ["ال", "بو", "كفر "]
+
+// A key is a letter and its mark. The first may be a whole prefix or compound instead.
+pub fn typed(keys: [(u8, u8)]) -> Text {
+  var text = ""
+  for at, (letter, mark) in keys {
+    pieces = if at == 0 { letters + rules } else { letters }
+    text.add(pieces[Int(letter) % pieces.size] + marks[Int(mark) % marks.size])
+  }
+
+  text
+}
+
+// The number of endings grows exponentially, so a test that tries them all needs a short name.
+pub type FewKeys = List<(u8, u8)> where it.size <= 4
+
+pub fn long_name(words: [FewKeys]) -> Name? {
+  texts = words.map(keys => typed(keys)).filter(word => arabic.parse(word) is not none)
+  arabic.parse(texts.join(" "))
+}
