@@ -9,7 +9,7 @@ import ./walk { Turn }
 
 // These keep a choice short enough to read. README.md gives them too.
 const max_doubts = 4
-const max_steps = 12
+const max_phrases = 12
 
 // The name is said with one of these steps. A letter can have both a shadda and a vowel, so
 // `is_undoubled` says that the shadda would have made a difference.
@@ -52,6 +52,8 @@ fn Remaining.follow(
   var hops = List<Hop>()
   for number, edge in graph.nodes[from.node].edges {
     target = target_of(edge, from.spelled, shared, choices) else continue
+
+    // allow(may-not-terminate): the graph has no cycles, and a path has a few nodes for each letter
     if target is :point(next) and not @follow(next, graph, shared, choices) { continue }
     hops.push(Hop { edge: number, target })
   }
@@ -119,10 +121,12 @@ pub fn Remaining.nearest_ways(self, graph: Graph) -> List<Way>? {
 fn are_short(ways: [Way]) -> Bool {
   var sizes = Map<Size, Int>()
   for way in ways {
-    sizes.get_or_insert(way.choice, 0) += way.clues.sum(clue => clue.steps.size)
+    sizes.get_or_insert(way.choice, 0) += way.clues.sum(
+      clue => clue.steps.size + Int(clue.is_undoubled)
+    )
   }
 
-  sizes.all((_, size) => size <= max_steps)
+  sizes.all((_, size) => size <= max_phrases)
 }
 
 fn letter_at(node: Size, graph: Graph) -> Size { graph.nodes[node].edges[0].step.at }
@@ -157,6 +161,7 @@ fn Remaining.ways_from(self, targets: [Target], doubts: Size, graph: Graph) -> L
     }
   }
 
+  // allow(may-not-terminate): each call is one edge further into the graph
   if options.size == 1 { return @ways_from(options.value_at(0).keys(), doubts, graph) }
   if doubts == 0 { return none }
 

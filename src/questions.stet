@@ -3,6 +3,7 @@
 // A question is asked at the first English letter on which the remaining readings disagree, and
 // each way to go on from there belongs to one choice. So two choices can't end in the same
 // spelling, whatever the style, and readings that are spelled alike are never told apart.
+import ./clues { Way }
 import ./readings { Doubt, Graph }
 import ./steps { Step }
 import ./walk { Decision, Taken, Turn, Walk }
@@ -44,11 +45,19 @@ pub proof fn answers_are_kept(later: Span, earlier: Span, spelling: [Char]) {
   claim earlier.has(spelling)
 }
 
-// `beginnings` are how its spellings start, each as far as its next question. `steps` are the
-// readings of the doubt that it stands for.
-pub data Choice { span: Span, beginnings: List<Text>, steps: List<Step> }
+// `beginnings` are how its spellings start, each as far as its next question.
+pub data Choice { span: Span, beginnings: List<Text> }
 
-pub type Question { pub readonly doubt: Doubt, pub readonly choices: List<Choice> }
+// What tells the choices apart. It's the question's own doubt if that's enough, and the next
+// English letter only if there's no short way to say it in marks.
+pub type Form = one_doubt(List<Way>) | clues(List<Way>) | next_letter
+
+// `doubt` is the first that it asks about.
+pub type Question {
+  pub readonly doubt: Doubt,
+  pub readonly form: Form,
+  pub readonly choices: List<Choice>,
+}
   claim are_apart(@choices)
 
 pub data Generated { letters: List<Char>, derivation: List<Taken> }
@@ -88,8 +97,9 @@ fn run_on(from: Span, edit rest: Walk, graph: Graph) -> Span {
 }
 
 // Several ambiguities can surface at one English letter: if س has no vowel, the next letter is
-// already the j or g of a ج. Only the earliest is asked about, so turns that agree on it are one
-// choice.
+// already the j or g of a ج. Turns that agree on the earliest are one choice. An answer is a
+// choice's number, so grouping them in another way would change what an answer to a question that's
+// already been shown means.
 fn question_at(span: Span, rest: Walk, graph: Graph) -> Question {
   claim graph.may_ask(result.doubt)
   claim every choice in result.choices {
@@ -101,13 +111,20 @@ fn question_at(span: Span, rest: Walk, graph: Graph) -> Question {
   deciding = rest.threads.filter_map(thread => thread.decisions.get(depth))
   doubt = graph.nodes[deciding[0].node].doubt
 
-  choices = grouped(turns, turn => histories(rest, turn, depth)).map(group => Choice {
+  groups = grouped(turns, turn => histories(rest, turn, depth))
+  choices = groups.map(group => Choice {
     span: Span { shared, turns: group },
     beginnings: group.map(turn => beginning(shared, turn, rest, graph)),
-    steps: steps_at(depth, rest.taking(group), graph),
   })
 
-  Question { doubt: narrowed(doubt, choices.flat_map(choice => copy choice.steps)), choices }
+  left = clues.remaining(graph, shared, groups)
+  if left.ways_by(doubt, graph) is some(ways) {
+    steps = ways.flat_map(way => copy way.clues[0].steps)
+    return Question { doubt: narrowed(doubt, steps), form: :one_doubt(ways), choices }
+  }
+
+  ways = left.nearest_ways(graph) else return Question { doubt, form: :next_letter, choices }
+  Question { doubt: ways[0].clues[0].doubt, form: :clues(ways), choices }
 }
 
 // Once an answer has settled a letter's vowel, all that can be left is the role of the next letter.
@@ -178,16 +195,6 @@ fn grouped<K: Equal + Owned>(turns: [Turn], key: fn(Turn) -> K) -> List<List<Tur
   }
 
   groups
-}
-
-fn steps_at(depth: Size, rest: Walk, graph: Graph) -> List<Step> {
-  var steps = List<Step>()
-  for thread in rest.threads {
-    decision = thread.decisions.get(depth) else continue
-    steps.push_unique(graph.nodes[decision.node].edges[decision.edge].step)
-  }
-
-  steps
 }
 
 // The spelling as far as this turn settles it. It ends with … unless that's all of it.

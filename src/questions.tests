@@ -23,7 +23,7 @@ fn answered(text: Str, answers: [Int], house: Style = house_style()) -> Progress
 fn shown(now: Progress) -> Text {
   match now {
     :spelled(generated) => Text.from_chars(generated.letters)
-    :asking(Question { doubt, choices }) => {
+    :asking(Question { doubt, choices, .. }) => {
       beginnings = choices.map(choice => choice.beginnings.join("/"))
       "{doubt.topic.name} {doubt.at}: {beginnings.join(", ")}"
     }
@@ -65,6 +65,17 @@ test "readings that the style spells alike aren't asked about" {
 
   // ع isn't spelled, so Mas'ad and Masa'd are both Masad.
   expect every_ending(name("مَسعد"), house_style()).count(spelling => spelling == "Masad") == 1
+}
+
+test "a name with an unspelled letter has each of its spellings once" {
+  expect every_ending(name("زعل"), house_style()).sorted().join(" ")
+    == "Zaal Zail Zal Zaul Zial Ziil Zil Ziul Zual Zuil Zul Zuul"
+}
+
+// A reporter may have been shown a question before an upgrade, and answers by number after it.
+test "choices keep their numbers when several letters tell them apart" {
+  expect shown(answered("جعفر", [0, 0])) == "mark 0: Jaaf…/Jaif…/Jauf…, Jaf…"
+  expect shown(answered("جعفر", [0, 0, 1, 0, 0])) == "Jafar"
 }
 
 // Gives every sequence of answers, checks each question on the way, and returns what each ends in.

@@ -6,11 +6,11 @@ import ./duplicates
 import ./flags { NearDuplicate }
 import ./outcomes { Outcome }
 import ./questions { Question }
-import ./readings { Topic }
+import ./readings { Doubt, Topic }
 import ./state { Lookup, State }
-import ./steps { Step }
 import ./subject { Subject }
 import ./walk { Taken }
+import ./wording
 
 // GET /approved has the rest.
 const max_precedents = 50
@@ -91,33 +91,21 @@ pub fn report_on(id: Str, lookup: Lookup, outcome: Outcome, state: State) -> Rep
 }
 
 fn shown_question(question: Question, number: Int, name: Name) -> ShownQuestion {
-  doubt = question.doubt
-  letter = "{name.letters[doubt.at].base}"
-  text = match doubt.topic {
-    :rule => "How does the word that starts at {letter} begin?"
-    :sound => "How does {letter} sound?"
-    :mark => "Which unwritten mark does {letter} have?"
-    :role => "Is {letter} part of a vowel, or a consonant?"
-  }
-
   var choices = List<ShownChoice>()
   for index, choice in question.choices {
-    reading = choice.steps.map(step => described(step, name)).join(" or ")
+    reading = wording.of_choice(question, index, name)
     choices.push(ShownChoice { number: index + 1, reading, leads_to: choice.beginnings })
   }
 
-  ShownQuestion { number, text, topic: doubt.topic, letter, position: doubt.at + 1, choices }
-}
-
-fn described(step: Step, name: Name) -> Text {
-  description = step.reading.description()
-  match step.reading {
-    :no_prefix | :space => description
-    :vowel(_) | :doubled | :carrier | :case_ending => "{description} ({step.arabic(name)})"
-    :consonant | :ending | :joined_ending | :prefix | :compound => {
-      english = if step.english.is_empty() { "not spelled" } else { "as {step.english.trim()}" }
-      "{description} ({step.arabic(name)}), {english}"
-    }
+  Doubt { topic, at } = question.doubt
+  text = wording.of_question(question, name)
+  ShownQuestion {
+    number,
+    text,
+    topic,
+    letter: "{name.letters[at].base}",
+    position: at + 1,
+    choices,
   }
 }
 

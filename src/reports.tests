@@ -5,6 +5,7 @@ import ./arabic { Letter }
 import ./questions { Span }
 import ./readings { Graph }
 import ./samples { FewKeys, awkward_style, house_style, long_name, name, style_with, typed }
+import ./steps { Step }
 import ./style { Style }
 
 // One way to say a name, which is a path through its graph.
@@ -16,6 +17,8 @@ fn pronunciations(graph: Graph, from: Size? = 0) -> List<Pronunciation> {
     edge => pronunciations(graph, edge.to).map(rest => [edge.step] + rest)
   )
 }
+
+fn spelling_of(said: [Step]) -> Text { said.map(step => step.english).join("") }
 
 fn has_marks(said: [Step], marked: [Letter]) -> Bool {
   var letters = marked.map(letter => Letter { ..letter, vowel: none, is_doubled: false })
@@ -38,6 +41,45 @@ fn tells_of(phrase: Str, step: Step, written: Name) -> Bool {
 }
 
 fn fits(reading: Str, question: ShownQuestion, said: [Step], written: Name) -> Bool {
+  if question.text.strip_prefix("What is character ") is some(rest) {
+    number = rest.cut(' ').0.to_int() else panic("it has no number")
+    wanted = match spelling_of(said).char_list().get(number - 1) {
+      none => "none, as the spelling ends there"
+      some(' ') => "a space"
+      some(character) => "“{character}”"
+    }
+
+    return reading.split_text(" or ").has(wanted)
+  }
+
+  if not question.text.ends_with(" said?") {
+    return fits_one_letter(reading, question, said, written)
+  }
+
+  reading.split_text("; or ").any(way => way.split_text(", and ").all(clue => {
+    clue.trim_prefix("either ").split_text(" or ").any(phrase => is_true(phrase, said, written))
+  }))
+}
+
+// A phrase with no letter's number could be about any letter.
+fn is_true(numbered: Str, said: [Step], written: Name) -> Bool {
+  (phrase, number) = numbered.cut_text(" at letter ")
+  letters_meant(written, number).any(at => {
+    steps = said.filter(step => step.at == at)
+    if phrase == "not doubled ({written.letters[at].base})" {
+      steps.all(step => step.reading is not :doubled)
+    } else {
+      steps.any(step => tells_of(phrase, step, written))
+    }
+  })
+}
+
+fn letters_meant(written: Name, number: Str?) -> List<Int> {
+  digits = number else return List.filled_by(written.letters.size, at => at)
+  [(digits.to_int() else panic("that isn't a number")) - 1]
+}
+
+fn fits_one_letter(reading: Str, question: ShownQuestion, said: [Step], written: Name) -> Bool {
   // A letter's role is told by the vowel before it.
   at = question.position - if question.topic is :role { 2 } else { 1 }
   var steps = said.filter(step => step.at == at)
@@ -51,8 +93,9 @@ fn fits(reading: Str, question: ShownQuestion, said: [Step], written: Name) -> B
   reading.split_text(" or ").any(phrase => steps.any(step => tells_of(phrase, step, written)))
 }
 
-// The index of the one choice that fits.
+// The index of the one choice that fits. None may name more marks than README.md says.
 fn true_answer(question: ShownQuestion, said: [Step], written: Name) -> Size {
+  expect question.choices.all(choice => choice.reading.count("(") <= 12)
   fitting = question.choices.filter(choice => fits(choice.reading, question, said, written))
   expect fitting.size == 1
   fitting[0].number - 1
@@ -141,7 +184,44 @@ test "a question is about one letter's mark if that tells its choices apart" {
   ]
 }
 
-fn spelling_of(said: [Step]) -> Text { said.map(step => step.english).join("") }
+test "a question says which letters tell its choices apart, if one doesn't" {
+  expect said_as("زعفل", "زَعْفَل").asked[..3].map(wording_of) == [
+    [
+      "How are ز and ع said?",
+      "short a (زَ); or no vowel (زْ), and short a (عَ)",
+      "short i (زِ); or no vowel (زْ), and short i (عِ)",
+      "short u (زُ); or no vowel (زْ), and short u (عُ)",
+    ],
+    [
+      "How are ز and ع said?",
+      "short a (زَ), and either short a (عَ) or short i (عِ) or short u (عُ)",
+      "short a (زَ), and no vowel (عْ); or no vowel (زْ)",
+    ],
+    [
+      "How is ف said?",
+      "not doubled (ف), and either short a (فَ) or short i (فِ) or short u (فُ)",
+      "either no vowel (فْ) or doubled (فّ)",
+    ],
+  ]
+}
+
+test "a question about several letters leaves out a written vowel, and numbers a repeated letter" {
+  [question] = said_as("زَرعول", "زَرْعُول").asked else panic("it takes one question")
+  expect wording_of(question).all(text => not text.contains("ز"))
+  expect said_as("زعزل", "زَعْزَل").asked[0].text == "How are ز (letter 1) and ع said?"
+}
+
+test "after a long run of unspelled letters, a question asks for the next English letter" {
+  written = name("ع".repeat(60))
+  graph = readings.graph_of(written, house_style())
+  chosen = Span { shared: "A{"a".repeat(38)}".char_list(), turns: [some('a')] }
+  :asking(question) = questions.progress(graph, chosen) else panic("there's no question")
+  expect wording_of(shown_question(question, 1, written)) == [
+    "What is character 41 of the English spelling, after “…{"a".repeat(30)}”?",
+    "“a” or “i” or “u”",
+    "none, as the spelling ends there",
+  ]
+}
 
 // Answers for all of these pronunciations at once. Each has to fit one choice of every question
 // that it meets and end in its own spelling, and each choice has to fit one of them.

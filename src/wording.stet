@@ -1,0 +1,87 @@
+// A question and its choices in words, which have to be enough to answer it by.
+import ./arabic { Name }
+import ./clues { Clue, Way }
+import ./questions { Question }
+import ./steps { Step }
+import ./walk { Turn }
+
+// How much of the spelling so far is quoted, in a question about what comes next.
+const max_quoted = 30
+
+pub fn of_question(question: Question, name: Name) -> Text {
+  match question.form {
+    :one_doubt(_) => {
+      letter = name.letters[question.doubt.at].base
+      match question.doubt.topic {
+        :rule => "How does the word that starts at {letter} begin?"
+        :sound => "How does {letter} sound?"
+        :mark => "Which unwritten mark does {letter} have?"
+        :role => "Is {letter} part of a vowel, or a consonant?"
+      }
+    }
+    :clues(ways) => {
+      var asked = ways.flat_map(way => way.clues.map(clue => clue.doubt.at)).sorted()
+      asked.dedup()
+      letters = asked.map(at => {
+        base = name.letters[at].base
+        if is_repeated(at, name) { "{base} (letter {at + 1})" } else { "{base}" }
+      })
+
+      "How {if letters.size == 1 { "is" } else { "are" }} {letters.join(" and ")} said?"
+    }
+    :next_letter => {
+      shared = question.choices[0].span.shared
+      if shared.is_empty() { return "What is character 1 of the English spelling?" }
+      cut = if shared.size > max_quoted { "…" } else { "" }
+      quoted = cut + Text.from_chars(shared.last_items(max_quoted))
+      "What is character {shared.size + 1} of the English spelling, after “{quoted}”?"
+    }
+  }
+}
+
+pub fn of_choice(question: Question, choice: Size, name: Name) -> Text {
+  match question.form {
+    :one_doubt(ways) => ways
+      .filter(way => way.choice == choice)
+      .flat_map(way => way.clues[0].steps.map(step => described(step, name)))
+      .join(" or ")
+    :clues(ways) =>
+      ways.filter(way => way.choice == choice).map(way => of_way(way, name)).join("; or ")
+    :next_letter => question.choices[choice].span.turns.map(of_turn).join(" or ")
+  }
+}
+
+fn of_way(way: Way, name: Name) -> Text {
+  var parts = List<Text>()
+  for clue in way.clues {
+    at = clue.steps[0].at
+    needs_number = is_repeated(at, name) or clue.doubt.topic is :rule
+    place = if needs_number { " at letter {at + 1}" } else { "" }
+    if clue.is_undoubled { parts.push("not doubled ({name.letters[at].base}){place}") }
+    options = clue.steps.map(step => described(step, name) + place).join(" or ")
+    parts.push(if clue.steps.size > 1 { "either {options}" } else { options })
+  }
+
+  parts.join(", and ")
+}
+
+fn is_repeated(at: Size, name: Name) -> Bool {
+  name.letters.count(letter => letter.base == name.letters[at].base) > 1
+}
+
+fn described(step: Step, name: Name) -> Text {
+  description = step.reading.description()
+  match step.reading {
+    :no_prefix | :space => description
+    :vowel(_) | :doubled | :carrier | :case_ending => "{description} ({step.arabic(name)})"
+    :consonant | :ending | :joined_ending | :prefix | :compound => {
+      english = if step.english.is_empty() { "not spelled" } else { "as {step.english.trim()}" }
+      "{description} ({step.arabic(name)}), {english}"
+    }
+  }
+}
+
+fn of_turn(turn: Turn) -> Text {
+  character = turn else return "none, as the spelling ends there"
+  if character == ' ' { "a space" } else { "“{character}”" }
+}
