@@ -18,6 +18,10 @@ pub data Clue { doubt: Doubt, steps: List<Step>, is_undoubled: Bool }
 // A pronunciation that fits all of these clues belongs to this choice.
 pub data Way { choice: Size, clues: List<Clue> }
 
+pub spec fn Way.is_from(self, graph: Graph) -> Bool {
+  every clue in @clues { graph.may_ask(clue.doubt) }
+}
+
 // A reading has come to this node, having spelled this many of the shared letters.
 data Point { node: Size, spelled: Size }
 
@@ -102,6 +106,10 @@ pub fn Remaining.ways_by(self, doubt: Doubt, graph: Graph) -> List<Way>? {
 
 // The ways to each choice that go back the fewest letters. It's none if they're too long to read.
 pub fn Remaining.nearest_ways(self, graph: Graph) -> List<Way>? {
+  claim if result is some(ways) {
+    every way in ways { way.is_from(graph) }
+  }
+
   deciding = @points.filter_map((point, onward) => {
     if onward.hops.any(hop => hop.target is :choice(_)) {
       letter_at(point.node, graph)
@@ -149,6 +157,10 @@ fn Remaining.arrivals(self, at: Size, graph: Graph) -> List<Target> {
 // Sorts the readings at these targets by their next step, and so on until each lot has one choice.
 // Returns none if that takes more than `doubts` clues, or needs a step that came before.
 fn Remaining.ways_from(self, targets: [Target], doubts: Size, graph: Graph) -> List<Way>? {
+  claim if result is some(ways) {
+    every way in ways { way.is_from(graph) }
+  }
+
   if @only_choice(targets) is some(choice) { return [Way { choice, clues: [] }] }
 
   var nodes = Set<Size>(), options = Map<Step, Set<Target>>()
@@ -176,9 +188,17 @@ fn Remaining.ways_from(self, targets: [Target], doubts: Size, graph: Graph) -> L
   // Steps that go on in the same way make one clue.
   var leading = Map<Way, List<Step>>(), open = List<Step>()
   for edge in node.edges {
+    invariant every known: Way {
+      if leading.has(known) { known.is_from(graph) }
+    }
+
     next = options.swap_remove(as_heard(edge.step)) else continue
     open.push(edge.step)
     for way in try @ways_from(next.keys(), doubts - 1, graph) {
+      invariant every known: Way {
+        if leading.has(known) { known.is_from(graph) }
+      }
+
       leading.get_or_insert(way, []).push(edge.step)
     }
   }

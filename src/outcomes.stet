@@ -3,7 +3,7 @@
 import error
 import ./likeness { Usage }
 import ./questions { Generated, Question }
-import ./readings { Unmapped }
+import ./readings { Doubt, Unmapped }
 import ./state { Approval, Lookup, State }
 
 pub type Outcome =
@@ -28,7 +28,9 @@ pub fn outcome_of(lookup: Lookup, state: State) -> Outcome {
   claim if approval_for(lookup, state) is not none { succeeds }
   claim if succeeds { respects_approval(result, lookup, state) }
   claim if succeeds and result is :asking(question) {
-    question.doubt.is_unwritten(lookup.name.letters)
+    every doubt: Doubt {
+      if question.asks_about(doubt) { doubt.is_unwritten(lookup.name.letters) }
+    }
   }
 
   if lookup.subject is some(about) {

@@ -60,12 +60,23 @@ pub type Question {
 }
   claim are_apart(@choices)
 
+pub spec fn Question.asks_about(self, doubt: Doubt) -> Bool {
+  doubt == @doubt
+    or @form is :clues(ways) and any way in ways {
+      any clue in way.clues { clue.doubt == doubt }
+    }
+}
+
 pub data Generated { letters: List<Char>, derivation: List<Taken> }
 pub type Progress = asking(Question) | spelled(Generated)
 
 // `chosen` is the span of the latest answer, which has to be from a question on this graph.
 pub fn progress(graph: Graph, chosen: Span?) -> Progress {
-  claim if result is :asking(question) { graph.may_ask(question.doubt) }
+  claim if result is :asking(question) {
+    every doubt: Doubt {
+      if question.asks_about(doubt) { graph.may_ask(doubt) }
+    }
+  }
 
   // The final spelling is one that the latest answer allows, and a further answer only narrows it.
   claim if chosen is some(span) and result is :spelled(generated) { span.has(generated.letters) }
@@ -101,7 +112,10 @@ fn run_on(from: Span, edit rest: Walk, graph: Graph) -> Span {
 // choice's number, so grouping them in another way would change what an answer to a question that's
 // already been shown means.
 fn question_at(span: Span, rest: Walk, graph: Graph) -> Question {
-  claim graph.may_ask(result.doubt)
+  claim every asked: Doubt {
+    if result.asks_about(asked) { graph.may_ask(asked) }
+  }
+
   claim every choice in result.choices {
     choice.span.shared == span.shared and every turn in choice.span.turns { span.turns.has(turn) }
   }
