@@ -11,7 +11,8 @@ data Entries is Json { entries: List<Entry> }
 data Counts is Json { added: Int }
 data NewLookup is Json { name: Text, subject: Text }
 data Answer is Json { question: Int, choice: Int }
-data Question is Json { number: Int }
+data Choice is Json { number: Int }
+data Question is Json { number: Int, choices: List<Choice> }
 data Report is Json { id: Text, spelling: Text? = none, question: Question? = none }
 
 const editor = Login { name: "editor", password: "a long password" }
@@ -53,12 +54,21 @@ fn largest_batch(number: Int) -> Entries {
   }
 }
 
-// Takes the first choice until there are no more questions.
-fn spell(api: web.Client, name: Str) -> Report {
-  var report = api.post_json<Report>("/lookups", json.encode(NewLookup { name, subject: "new" }))
+fn post_within_a_second(api: web.Client, path: Url, body: Str) -> Report {
+  began = Clock.monotonic()
+  report = api.post_json<Report>(path, body)
+  if Clock.monotonic() - began > 1s { panic("a reply took over a second") }
+  report
+}
+
+// Takes the first choice, or the last, until there are no more questions.
+fn spell(api: web.Client, name: Str, takes_last: Bool = false) -> Report {
+  var report =
+    post_within_a_second(api, "/lookups", json.encode(NewLookup { name, subject: "new" }))
   while report.question is some(question) {
-    answer = Answer { question: question.number, choice: 1 }
-    report = api.post_json<Report>("/lookups/{report.id}/answers", json.encode(answer))
+    choice = if takes_last { question.choices.size } else { 1 }
+    answer = Answer { question: question.number, choice }
+    report = post_within_a_second(api, "/lookups/{report.id}/answers", json.encode(answer))
   }
 
   report
@@ -84,7 +94,9 @@ fn main() {
   if report.spelling != "Z{"az".repeat(99)}" { panic("the longest name is misspelled") }
 
   // ع isn't spelled, so this name has the most readings that look alike.
-  if spell(api, "ع".repeat(100)).spelling is none { panic("a name has no spelling") }
+  for takes_last in [false, true] {
+    if spell(api, "ع".repeat(100), takes_last).spelling is none { panic("a name has no spelling") }
+  }
 
   // The answers are really on the disk.
   _ = exec.stop(server, :kill, 0s)
