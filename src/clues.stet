@@ -3,7 +3,7 @@
 // One English beginning can come from several readings: with ع unspelled, Za is both زَعْ and زْعَ. A
 // walk keeps just one of those that meet again, so here they're all followed afresh.
 import unicode
-import ./readings { Doubt, Edge, Graph }
+import ./readings { Doubt, Edge, Graph, Node }
 import ./steps { Step }
 import ./walk { Turn }
 
@@ -110,6 +110,7 @@ pub fn Remaining.nearest_ways(self, graph: Graph) -> List<Way>? {
     every way in ways { way.is_from(graph) }
   }
 
+  // Some readings have their choice by this letter, so starting any later can't tell them apart.
   deciding = @points.filter_map((point, onward) => {
     if onward.hops.any(hop => hop.target is :choice(_)) {
       letter_at(point.node, graph)
@@ -129,9 +130,8 @@ pub fn Remaining.nearest_ways(self, graph: Graph) -> List<Way>? {
 fn are_short(ways: [Way]) -> Bool {
   var sizes = Map<Size, Int>()
   for way in ways {
-    sizes.get_or_insert(way.choice, 0) += way.clues.sum(
-      clue => clue.steps.size + Int(clue.is_undoubled)
-    )
+    phrases = way.clues.sum(clue => clue.steps.size + Int(clue.is_undoubled))
+    sizes.get_or_insert(way.choice, 0) += phrases
   }
 
   sizes.all((_, size) => size <= max_phrases)
@@ -178,12 +178,8 @@ fn Remaining.ways_from(self, targets: [Target], doubts: Size, graph: Graph) -> L
   if doubts == 0 { return none }
 
   // Steps only exclude each other, and are only open to question, if one node offers them all.
-  node = graph.nodes[
-    try nodes.keys().first_where(node => {
-      Set.of(graph.nodes[node].edges.map(edge => as_heard(edge.step)))
-        .has_all(Set.of(options.keys()))
-    })
-  ]
+  offering = try nodes.keys().first_where(at => offers_all(graph.nodes[at], options.keys()))
+  node = graph.nodes[offering]
 
   // Steps that go on in the same way make one clue.
   var leading = Map<Way, List<Step>>(), open = List<Step>()
@@ -208,6 +204,10 @@ fn Remaining.ways_from(self, targets: [Target], doubts: Size, graph: Graph) -> L
     clue = Clue { doubt: node.doubt, steps, is_undoubled: rules_out_doubling(steps, open) }
     Way { ..way, clues: [clue] + way.clues }
   })
+}
+
+fn offers_all(node: Node, heard: [Step]) -> Bool {
+  Set.of(node.edges.map(edge => as_heard(edge.step))).has_all(Set.of(heard))
 }
 
 // A step without what a reporter can't tell from its wording, such as a capital or a rule's space.

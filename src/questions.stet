@@ -108,9 +108,9 @@ fn run_on(from: Span, edit rest: Walk, graph: Graph) -> Span {
 }
 
 // Several ambiguities can surface at one English letter: if س has no vowel, the next letter is
-// already the j or g of a ج. Turns that agree on the earliest are one choice. An answer is a
-// choice's number, so grouping them in another way would change what an answer to a question that's
-// already been shown means.
+// already the j or g of a ج. Turns that agree on the earliest are one choice. A reporter answers
+// by number, perhaps after an upgrade, so regrouping the turns would change what their answer
+// means.
 fn question_at(span: Span, rest: Walk, graph: Graph) -> Question {
   claim every asked: Doubt {
     if result.asks_about(asked) { graph.may_ask(asked) }

@@ -1,6 +1,6 @@
 // A question and its choices in words, which have to be enough to answer it by.
 import ./arabic { Name }
-import ./clues { Clue, Way }
+import ./clues { Way }
 import ./questions { Question }
 import ./steps { Step }
 import ./walk { Turn }
