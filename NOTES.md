@@ -1,16 +1,11 @@
 # Notes
 
 ## Open questions
-- **What is "the same subject"?** Two villages can share a written name, so the name can't say.
-  Here a subject is a short label, such as "Zarman, village in the northern hills", and two are the
-  same if their labels are, apart from case, spacing and stretching. A reporter who words an
-  approved subject differently gets a generated spelling, with the name's precedents beside it, and
-  the editor gets a flag.
-- **Is "which subject?" a question?** Two subjects may be spelled alike, so its choices needn't lead
-  to different spellings. Here it isn't one. A reporter who gave no subject for a name that has
-  precedents is shown them, and has to state a subject before anything is generated.
-- **Which readings are possible?** The spec doesn't say, so an Arabic speaker should review the list
-  under Readings.
+- **May the wording of a one-letter question change?** A name that never had a misleading question
+  has to be asked as before, and that wording takes two things for granted. A doubled letter also
+  has a vowel, so for رَّ both "short a (رَ)" and "doubled (رّ)" are true. The reporter has to pick
+  "doubled", and is asked for the vowel next. And if a name has a letter twice, as محمد does, only
+  `position` says which is meant. Questions of the form "How are … said?" spell out both.
 
 ## Rules that must always hold
 1. If my subject has an approved spelling, that's the one I get, even if it was approved after I
@@ -22,6 +17,8 @@
 6. A generated spelling is compared with the others before I get it, and the editor is told of near
    duplicates.
 7. No other reporter can see or answer my lookups.
+8. If I answer truthfully about how a name is said, only one choice fits, and I end with that
+   pronunciation's spelling. I need only the question's `text` and each choice's `reading`.
 
 ## Other rules
 
@@ -30,6 +27,12 @@
   vowels on one letter, a ة inside a word and a word with no room for a vowel are refused.
 - Names are written alike if they differ only in marks, spaces, the seat of a hamza, ة for ه, ى for
   ي, or a leading ال.
+
+### Subjects
+- Two subjects are the same if their labels are, apart from case, spacing and stretching. A reporter
+  who words an approved subject differently gets a generated spelling, with the name's precedents
+  beside it, and the editor gets a flag.
+- "Which subject?" isn't a question, so two subjects may be spelled alike.
 
 ### Readings
 - A word's last letter takes no short vowel. One that's written there is a case ending, and isn't
@@ -40,7 +43,8 @@
   follows.
 - A bare final ى may be a long a or a long i. A hamza that starts a word isn't spelled.
 - A ة may be said as t before another word, unless its own word has the article.
-- Where several readings give one spelling, the derivation shows one of them.
+- Where several readings give one spelling, the derivation shows one of them, which may not be the
+  one that the reporter had in mind.
 
 ### Prefixes and compounds
 - They apply at the start of a word, and the longest wins. A prefix has to leave two letters.

@@ -60,6 +60,22 @@ one of these as its `status`:
 - `generated`: it has a `spelling`, its `derivation` and any approved `near_duplicates`. A step's
   `basis` says if it was `written` in the name, `chosen` among readings, or follows from a `rule`.
 
+## Questions
+
+A question has one of three forms. Its `letter` and `position` are where its doubt begins, and a
+name's letters are counted from 1, without its spaces.
+
+- **About one letter,** if that tells the choices apart: "Which unwritten mark does ر have?" If the
+  letter is doubled and a choice says so, take that one. Its vowel is asked about next.
+- **About the letters that matter,** where different readings have spelled the same so far: "How are
+  ز and ع said?" A choice lists the ways to say them, with semicolons between, and fits if any one
+  way is wholly true: "short a (زَ), and no vowel (عْ); or no vowel (زْ)". A letter that the name has
+  twice is given its number.
+- **About the next English letter,** if the second form would need more than 12 marks or sounds in
+  one choice, or more than 4 points of doubt in one way: "What is character 6 of the English
+  spelling, after “Zaaaa”?" With the sample style, that takes a run such as four ع in a row. It comes
+  sooner in a style that spells many things alike, and also serves if two rules would be worded alike.
+
 ## The style
 
 [samples/style.json](samples/style.json) is a whole one.
@@ -82,9 +98,11 @@ store and sign-in.
    has that spelling and no question. **Tested:** which labels count as the same subject.
 2. **Proved:** two texts that differ only in ـ are read as the same name. **Tested:** the same for
    subjects, a style's letters, and presentation forms that hold a ـ.
-3. **Proved:** a question about a letter's mark is never about a letter that has a written vowel, and
-   the only vowel that's worked out for such a letter is that one. **Tested:** reading the marks
-   from the text, and building a derivation from those vowels.
+3. **Proved:** a question about the marks of one letter or of several never asks for the mark of a
+   letter that has a written vowel, and the only vowel that's worked out for such a letter is that
+   one. **Tested:** reading the marks from the text, putting a question into words, and building a
+   derivation from those vowels. A question about the next English letter is about no one mark, and
+   one of its choices may be how a written vowel is spelled.
 4. **Proved:** no spelling belongs to two choices of a question, and the final spelling belongs to
    the choice that was made, in any style. **Tested:** carrying an answer to the next request, that
    there are always two choices or more, that `leads_to` is true, and that each of a short name's
@@ -92,5 +110,7 @@ store and sign-in.
 5. **Proved:** no route changes the style or the approved list for anyone but an editor.
 6. **Tested:** near duplicates are found and flagged, also through crashes and races.
 7. **Proved:** a saved lookup is only read or changed for its reporter.
+8. **Tested:** by its wording alone, one choice fits each pronunciation and leads to its spelling.
+   That's tried in eight styles, for every pronunciation of short names and for some of long ones.
 
 Which readings Arabic writing allows is only tested. Quotas are checked on every change.
