@@ -103,7 +103,8 @@ fn true_answer(question: ShownQuestion, said: [Step], written: Name) -> Size {
 
 data Interview { asked: List<ShownQuestion>, spelling: Text }
 
-fn interview(written: Name, graph: Graph, said: [Step]) -> Interview {
+// `answer` gives the index of a choice.
+fn interview_by(written: Name, graph: Graph, answer: fn(ShownQuestion) -> Size) -> Interview {
   var asked = List<ShownQuestion>(), chosen: Span? = none
   loop {
     match questions.progress(graph, chosen) {
@@ -113,11 +114,23 @@ fn interview(written: Name, graph: Graph, said: [Step]) -> Interview {
       }
       :asking(question) => {
         shown = shown_question(question, asked.size + 1, written)
-        chosen = question.choices[true_answer(shown, said, written)].span
+        chosen = question.choices[answer(shown)].span
         asked.push(shown)
       }
     }
   }
+}
+
+fn interview(written: Name, graph: Graph, said: [Step]) -> Interview {
+  interview_by(written, graph, question => true_answer(question, said, written))
+}
+
+// Takes the choices with these numbers, one for each question.
+fn choosing(text: Str, numbers: [Size]) -> Interview {
+  graph = readings.graph_of(name(text), house_style())
+  done = interview_by(name(text), graph, question => numbers[question.number - 1] - 1)
+  expect done.asked.size == numbers.size
+  done
 }
 
 // `marked` is the name with all of its marks. A letter with several sounds has its first.
@@ -175,13 +188,94 @@ test "a question is about one letter's mark if that tells its choices apart" {
     ],
     [
       "Which unwritten mark does ر have?",
-      "short a (رَ)",
-      "short i (رِ)",
-      "short u (رُ)",
+      "not doubled (ر), and short a (رَ)",
+      "not doubled (ر), and short i (رِ)",
+      "not doubled (ر), and short u (رُ)",
       "no vowel (رْ)",
       "doubled (رّ)",
     ],
   ]
+}
+
+test "beside a choice of doubling, a vowel says that its letter isn't doubled" {
+  (text, numbers, reading, spelling) = each<(Str, List<Size>, Str, Str)>(
+    ("محمد", [3, 1, 1], "not doubled (م), and short a (مَ)", "Muhamad"),
+    ("زرمان", [1, 4], "no vowel (رْ)", "Zarman"),
+    ("زَمان", [1], "not doubled (م), and long a (مَا)", "Zaman"),
+    ("زَمان", [2], "doubled (مّ)", "Zamman"),
+  )
+
+  done = choosing(text, numbers)
+  last = numbers.size - 1
+  expect done.asked[last].choices[numbers[last] - 1].reading == reading
+  expect done.spelling == spelling
+}
+
+test "a choice of several vowels says once that its letter isn't doubled" {
+  expect choosing("حُسين", [3, 1]).asked[0].choices[2].reading
+    == "not doubled (س), and either long i (سِي) or short i, then a consonant (سِ)"
+}
+
+test "where no choice offers doubling, none speaks of it" {
+  expect wording_of(choosing("زرمان", [1, 5, 1, 1]).asked[2])
+    == ["Which unwritten mark does ر have?", "short a (رَ)", "short i (رِ)", "short u (رُ)"]
+
+  expect choosing("زَشل", [1]).asked.map(wording_of) == [
+    [
+      "Which unwritten mark does ش have?",
+      "short a (شَ)",
+      "short i (شِ)",
+      "short u (شُ)",
+      "no vowel (شْ)",
+    ],
+  ]
+
+  expect choosing("زيل", [3, 1]).asked[0].choices[2].reading
+    == "long i (زِي) or short i, then a consonant (زِ)"
+}
+
+// The text of each question, and then the spelling.
+fn Interview.outline(self) -> List<Text> {
+  @asked.map(question => copy question.text) + [@spelling]
+}
+
+test "a question about a mark numbers its letter only if the name repeats it" {
+  expect choosing("زَمان", [1]).outline() == ["Which unwritten mark does م have?", "Zaman"]
+  expect choosing("محمد", [3, 1, 5, 1]).outline() == [
+    "Which unwritten mark does م (letter 1) have?",
+    "Which unwritten mark does ح have?",
+    "Which unwritten mark does م (letter 3) have?",
+    "Which unwritten mark does م (letter 3) have?",
+    "Muhammad",
+  ]
+}
+
+test "a question about a sound numbers a repeated letter, and its choices don't" {
+  done = choosing("جَرْجَل", [1, 2])
+  expect done.outline()
+    == ["How does ج (letter 1) sound?", "How does ج (letter 3) sound?", "Jargal"]
+  expect done.asked[1].choices[1].reading == "consonant (ج), as g"
+}
+
+test "a question about a role numbers a repeated letter" {
+  expect choosing("زيليد", [3, 1, 3, 1]).outline() == [
+    "Which unwritten mark does ز have?",
+    "Is ي (letter 2) part of a vowel, or a consonant?",
+    "Which unwritten mark does ل have?",
+    "Is ي (letter 4) part of a vowel, or a consonant?",
+    "Zilid",
+  ]
+}
+
+test "a question about a word's start numbers a repeated letter, and its choices don't" {
+  done = choosing("بُوزَل بُورَم", [1, 2])
+  expect done.outline() == [
+    "How does the word that starts at ب (letter 1) begin?",
+    "How does the word that starts at ب (letter 5) begin?",
+    "Bou Zal Bouram",
+  ]
+
+  expect done.asked[1].choices[1].reading == "not a prefix"
 }
 
 test "a question says which letters tell its choices apart, if one doesn't" {
