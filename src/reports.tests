@@ -40,8 +40,9 @@ fn tells_of(phrase: Str, step: Step, written: Name) -> Bool {
   unicode.lower(english) == unicode.lower(step.english.trim())
 }
 
-fn fits(reading: Str, question: ShownQuestion, said: [Step], written: Name) -> Bool {
-  if question.text.strip_prefix("What is character ") is some(rest) {
+// A choice is judged by its own words and the question's, and never by what else is offered.
+fn fits(reading: Str, question: Str, said: [Step], written: Name) -> Bool {
+  if question.strip_prefix("What is character ") is some(rest) {
     number = rest.cut(' ').0.to_int() else panic("it has no number")
     wanted = match spelling_of(said).char_list().get(number - 1) {
       none => "none, as the spelling ends there"
@@ -52,21 +53,40 @@ fn fits(reading: Str, question: ShownQuestion, said: [Step], written: Name) -> B
     return reading.split_text(" or ").has(wanted)
   }
 
-  if not question.text.ends_with(" said?") {
-    return fits_one_letter(reading, question, said, written)
+  if question.ends_with(" said?") {
+    return holds_of(every_letter(written), reading, said, written)
   }
 
+  // A letter's role is told by the vowel before it.
+  back = Int(question.ends_with(" or a consonant?"))
+  letters_named(question, written).any(at => holds_of([at - back], reading, said, written))
+}
+
+fn every_letter(written: Name) -> List<Int> { List.filled_by(written.letters.size, at => at) }
+
+// Each letter that a question about one letter could be taken to mean.
+fn letters_named(question: Str, written: Name) -> List<Int> {
+  every_letter(written).filter(at => {
+    number = if question.contains("(letter ") { " (letter {at + 1})" } else { "" }
+    question.contains("{written.letters[at].base}{number}")
+  })
+}
+
+fn holds_of(meant: [Int], reading: Str, said: [Step], written: Name) -> Bool {
   reading.split_text("; or ").any(way => way.split_text(", and ").all(clue => {
-    clue.trim_prefix("either ").split_text(" or ").any(phrase => is_true(phrase, said, written))
+    phrases = clue.trim_prefix("either ").split_text(" or ")
+    phrases.any(phrase => is_true(phrase, meant, said, written))
   }))
 }
 
-// A phrase with no letter's number could be about any letter.
-fn is_true(numbered: Str, said: [Step], written: Name) -> Bool {
+// A phrase with no letter's number could be about any letter that's `meant`.
+fn is_true(numbered: Str, meant: [Int], said: [Step], written: Name) -> Bool {
   (phrase, number) = numbered.cut_text(" at letter ")
-  letters_meant(written, number).any(at => {
+  meant.any(at => {
+    if number is some(digits) and digits != "{at + 1}" { return false }
     steps = said.filter(step => step.at == at)
-    if phrase == "not doubled ({written.letters[at].base})" {
+    letter = written.letters.get(at) else return false
+    if phrase == "not doubled ({letter.base})" {
       steps.all(step => step.reading is not :doubled)
     } else {
       steps.any(step => tells_of(phrase, step, written))
@@ -74,29 +94,15 @@ fn is_true(numbered: Str, said: [Step], written: Name) -> Bool {
   })
 }
 
-fn letters_meant(written: Name, number: Str?) -> List<Int> {
-  digits = number else return List.filled_by(written.letters.size, at => at)
-  [(digits.to_int() else panic("that isn't a number")) - 1]
-}
-
-fn fits_one_letter(reading: Str, question: ShownQuestion, said: [Step], written: Name) -> Bool {
-  // A letter's role is told by the vowel before it.
-  at = question.position - if question.topic is :role { 2 } else { 1 }
-  var steps = said.filter(step => step.at == at)
-
-  // Asked for a doubled letter's one mark, the reporter gives its shadda if that's offered.
-  offers_doubling = question.choices.any(choice => choice.reading.contains("doubled ("))
-  if offers_doubling and steps.any(step => step.reading is :doubled) {
-    steps.retain(step => step.reading is :doubled)
-  }
-
-  reading.split_text(" or ").any(phrase => steps.any(step => tells_of(phrase, step, written)))
-}
-
-// The index of the one choice that fits. None may name more marks than README.md says.
+// The index of the one choice that fits. None may name more marks than README.md says, and a
+// question about one mark mustn't seem to mean a letter whose vowel is written.
 fn true_answer(question: ShownQuestion, said: [Step], written: Name) -> Size {
   expect question.choices.all(choice => choice.reading.count("(") <= 12)
-  fitting = question.choices.filter(choice => fits(choice.reading, question, said, written))
+  if question.text.starts_with("Which unwritten mark ") {
+    expect letters_named(question.text, written).all(at => written.letters[at].vowel is none)
+  }
+
+  fitting = question.choices.filter(choice => fits(choice.reading, question.text, said, written))
   expect fitting.size == 1
   fitting[0].number - 1
 }
@@ -169,6 +175,18 @@ test "true answers end in the right spelling if a consonant is spelled like a vo
   ayn_as_a = style_with(`"ع": [""]`, `"ع": ["a"]`)
   expect said_as("زعل", "زَعْل", ayn_as_a).spelling == "Zaal"
   expect said_as("زعل", "زْعِل", ayn_as_a).spelling == "Zail"
+}
+
+test "true answers about a name with a doubled or repeated letter end in its spelling" {
+  (text, marked, spelling) = each(
+    ("محمد", "مُحَمَّد", "Muhammad"),
+    ("مُحمد", "مُحَمَّد", "Muhammad"),
+    ("الرقة", "الرَقَّة", "al-Raqqa"),
+    ("الفلوجة", "الفَلُّوجَة", "al-Fallouja"),
+    ("أيوب", "أَيُّوب", "Ayyoub"),
+  )
+
+  expect said_as(text, marked).spelling == spelling
 }
 
 fn wording_of(question: ShownQuestion) -> List<Text> {
