@@ -1,12 +1,5 @@
 # Notes
 
-## Open questions
-- **May the wording of a one-letter question change?** A name that never had a misleading question
-  has to be asked as before, and that wording takes two things for granted. A doubled letter also
-  has a vowel, so for رَّ both "short a (رَ)" and "doubled (رّ)" are true. The reporter has to pick
-  "doubled", and is asked for the vowel next. And if a name has a letter twice, as محمد does, only
-  `position` says which is meant. Questions of the form "How are … said?" spell out both.
-
 ## Rules that must always hold
 1. If my subject has an approved spelling, that's the one I get, even if it was approved after I
    began. I'm never given a generated one instead.
@@ -18,7 +11,8 @@
    duplicates.
 7. No other reporter can see or answer my lookups.
 8. If I answer truthfully about how a name is said, only one choice fits, and I end with that
-   pronunciation's spelling. I need only the question's `text` and each choice's `reading`.
+   pronunciation's spelling. I need only the question's `text` and each choice's `reading`. I never
+   read `position`, and never put one true mark ahead of another.
 
 ## Other rules
 

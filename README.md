@@ -65,8 +65,10 @@ one of these as its `status`:
 A question has one of three forms. Its `letter` and `position` are where its doubt begins, and a
 name's letters are counted from 1, without its spaces.
 
-- **About one letter,** if that tells the choices apart: "Which unwritten mark does ر have?" If the
-  letter is doubled and a choice says so, take that one. Its vowel is asked about next.
+- **About one letter,** if that tells the choices apart: "Which unwritten mark does ر have?" If a
+  choice offers doubling, each other choice that gives the letter a vowel says that it isn't doubled:
+  "not doubled (ر), and short a (رَ)". If the name has the letter more than once, the question gives
+  its number, and the choices don't repeat it: "Which unwritten mark does م (letter 3) have?"
 - **About the letters that matter,** where different readings have spelled the same so far: "How are
   ز and ع said?" A choice lists the ways to say them, with semicolons between, and fits if any one
   way is wholly true: "short a (زَ), and no vowel (عْ); or no vowel (زْ)". A letter that the name has

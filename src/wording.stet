@@ -1,6 +1,6 @@
 // A question and its choices in words, which have to be enough to answer it by.
 import ./arabic { Name }
-import ./clues { Way }
+import ./clues { Clue, Way }
 import ./questions { Question }
 import ./steps { Step }
 import ./walk { Turn }
@@ -11,7 +11,7 @@ const max_quoted = 30
 pub fn of_question(question: Question, name: Name) -> Text {
   match question.form {
     :one_doubt(_) => {
-      letter = name.letters[question.doubt.at].base
+      letter = of_letter(question.doubt.at, name)
       match question.doubt.topic {
         :rule => "How does the word that starts at {letter} begin?"
         :sound => "How does {letter} sound?"
@@ -22,11 +22,7 @@ pub fn of_question(question: Question, name: Name) -> Text {
     :clues(ways) => {
       var asked = ways.flat_map(way => way.clues.map(clue => clue.doubt.at)).sorted()
       asked.dedup()
-      letters = asked.map(at => {
-        base = name.letters[at].base
-        if is_repeated(at, name) { "{base} (letter {at + 1})" } else { "{base}" }
-      })
-
+      letters = asked.map(at => of_letter(at, name))
       "How {if letters.size == 1 { "is" } else { "are" }} {letters.join(" and ")} said?"
     }
     :next_letter => {
@@ -43,7 +39,7 @@ pub fn of_choice(question: Question, choice: Size, name: Name) -> Text {
   match question.form {
     :one_doubt(ways) => ways
       .filter(way => way.choice == choice)
-      .flat_map(way => way.clues[0].steps.map(step => described(step, name)))
+      .map(way => of_only_clue(way.clues[0], name))
       .join(" or ")
     :clues(ways) =>
       ways.filter(way => way.choice == choice).map(way => of_way(way, name)).join("; or ")
@@ -51,18 +47,32 @@ pub fn of_choice(question: Question, choice: Size, name: Name) -> Text {
   }
 }
 
+// The question has said which letter it's about, and "either" is only needed after an "and".
+fn of_only_clue(clue: Clue, name: Name) -> Text {
+  if clue.is_undoubled { return of_clue(clue, name) }
+  clue.steps.map(step => described(step, name)).join(" or ")
+}
+
 fn of_way(way: Way, name: Name) -> Text {
-  var parts = List<Text>()
-  for clue in way.clues {
+  parts = way.clues.map(clue => {
     at = clue.steps[0].at
     needs_number = is_repeated(at, name) or clue.doubt.topic is :rule
-    place = if needs_number { " at letter {at + 1}" } else { "" }
-    if clue.is_undoubled { parts.push("not doubled ({name.letters[at].base}){place}") }
-    options = clue.steps.map(step => described(step, name) + place).join(" or ")
-    parts.push(if clue.steps.size > 1 { "either {options}" } else { options })
-  }
+    of_clue(clue, name, place: if needs_number { " at letter {at + 1}" } else { "" })
+  })
 
   parts.join(", and ")
+}
+
+fn of_clue(clue: Clue, name: Name, place: Str = "") -> Text {
+  options = clue.steps.map(step => described(step, name) + place).join(" or ")
+  said = if clue.steps.size > 1 { "either {options}" } else { options }
+  if not clue.is_undoubled { return said }
+  "not doubled ({name.letters[clue.steps[0].at].base}){place}, and {said}"
+}
+
+fn of_letter(at: Size, name: Name) -> Text {
+  base = name.letters[at].base
+  if is_repeated(at, name) { "{base} (letter {at + 1})" } else { "{base}" }
 }
 
 fn is_repeated(at: Size, name: Name) -> Bool {
