@@ -378,6 +378,11 @@ test "one choice fits wherever unspelled, weak and repeated letters meet" {
   check_every_pronunciation(name("ز{middle[each(0..4)]}{middle[each(0..4)]}ل"), house)
 }
 
+// Nor do they often leave the same role, or the same start of a word, open twice.
+test "one choice fits when the same thing is asked of two copies of a letter" {
+  check_every_pronunciation(name(each("زَيزَيل", "بُوزَل بُورَم")), awkward_style(u8(each(0..8))))
+}
+
 test "true answers about a long name end in its spelling" (
   words: List<FewKeys>,
   style_number: u8,
