@@ -53,6 +53,7 @@
 - An answer to any question but the open one gets 409. If an approval has closed the questions, the
   reply is the lookup as it now stands.
 - If a withdrawn approval leaves a lookup with no questions, it gets 409 and has to be made again.
+- So does one that began when a final يٰ could be read as a long i, if its name has one.
 - A name that has to be generated gets 409 before there's a style, and 422 if a letter has no mapping.
 - A member may keep 100,000 lookups, and be the first to be given 100,000 spellings.
 

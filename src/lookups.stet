@@ -10,6 +10,7 @@ import ./arabic { Name }
 import ./duplicates
 import ./outcomes { Ordinal, outcome_of }
 import ./paging { Listing, Wanted }
+import ./readings
 import ./reports { Report, report_on }
 import ./state { Lookup, State, database }
 import ./subject { Subject }
@@ -43,6 +44,7 @@ fn start(caller: SignedIn<Text>, request: Request, new: NewLookup) -> Response {
       subject: new.subject,
       style_version: state.style_version(),
       started_at: tx.now,
+      readings_version: readings.version,
     }
 
     id = tx.new_id()

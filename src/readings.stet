@@ -6,6 +6,21 @@ import ./style { Sounds, Style, Vowels }
 import ./vowels { Before, Voicing, Window }
 import ./word_rules { Compound, Joiner, Prefix }
 
+// This goes up whenever a name loses a reading, since a saved answer may have chosen it.
+pub const version = 2
+
+// Whether this name had other readings in an earlier version. Version 1 could read a final يٰ or ىٰ
+// as part of a long i.
+pub fn have_changed(name: Name, since: Int) -> Bool {
+  since < 2 and any at in 1..name.letters.size {
+    (before, last) = (name.letters[at - 1], name.letters[at])
+    last.ends_word and last.vowel == :long_a and not before.ends_word and match before.vowel {
+      none => last.base == 'ي'
+      some(vowel) => vowel is :i and last.base is 'ي' | 'ى'
+    }
+  }
+}
+
 // What a node leaves open, if it has several edges. A `mark` is an unwritten vowel, sukun or
 // shadda. A `role` is whether a و or ي is a consonant.
 pub type Topic = rule | sound | mark | role

@@ -21,6 +21,12 @@ test "a fully vowelled name has one reading" {
   }
 }
 
+test "a long a that's written on a final ي isn't lost to a long i" {
+  expect spellings("زَرْسِيٰ") == ["Zarsiya"] and spellings("زَرْسِيّٰ") == ["Zarsiyya"]
+  expect spellings("زَرْسِىٰ") == ["Zarsia"]
+  expect spellings("زَرْسيٰ") == ["Zarsaya", "Zarsiya", "Zarsuya"]
+}
+
 test "unwritten vowels and shaddas are left open" {
   expect spellings("زر") == ["Zar", "Zir", "Zur"]
   expect spellings("زَرم") == ["Zaram", "Zarim", "Zarm", "Zarram", "Zarrim", "Zarrum", "Zarum"]

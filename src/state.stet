@@ -71,6 +71,7 @@ pub data Lookup {
   answered: Int = 0,
   chosen: Span? = none,     // the spellings that the answers so far leave
   is_issued: Bool = false,  // It has ended in a generated spelling, which was compared.
+  readings_version: Int = 1,
 }
 
 // How many lookups a member may keep, and how many spellings they may be the first to be given.

@@ -84,6 +84,9 @@ fn Window.joined(self, vowel: Vowel) -> Voicing? {
   if is_alif(next) and vowel is :a { return :long_a }
   if is_alif(next) and vowel is :long_a { return :marked_a_letter }
 
+  // A long vowel takes the next letter with it, which would lose a long a that's written there.
+  if next.vowel == :long_a { return none }
+
   // The ending iyy is said as a long i.
   if vowel is :i and next.base is 'ي' | 'ى' and next.ends_word { return :long_i }
 
