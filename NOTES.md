@@ -31,8 +31,13 @@
 ### Readings
 - A word's last letter takes no short vowel. One that's written there is a case ending, and isn't
   spelled. That letter is only doubled if it has a shadda, and a final iyy is a long i.
-- An unwritten shadda is offered only after a short vowel, on a letter with no written vowel.
-- A word may start with two consonants, but three only meet if that's written.
+- An unwritten shadda is offered only after a short vowel, on a letter with no written vowel, and
+  never on a hamza. A shadda on a first letter, an alif or a ة isn't spelled.
+- A word of three letters or more may start with two consonants, if the first is spelled and isn't ع
+  or a hamza. Three only meet if that's written.
+- An unwritten vowel suits the next letter: it's a before an alif or a ة, and makes one sound with a
+  و or ي that has no vowel. An unwritten sukun is never on a و or ي, and أ takes no unwritten i,
+  except as a word by itself or before a bare final ى.
 - A written i or u before a bare ي or و is a long vowel, unless another bare و or ي, an alif or a ة
   follows.
 - A bare final ى may be a long a or a long i. A hamza that starts a word isn't spelled.

@@ -113,6 +113,6 @@ store and sign-in.
 6. **Tested:** near duplicates are found and flagged, also through crashes and races.
 7. **Proved:** a saved lookup is only read or changed for its reporter.
 8. **Tested:** by its wording alone, one choice fits each pronunciation and leads to its spelling.
-   That's tried in eight styles, for every pronunciation of short names and for some of long ones.
+   That's tried in ten styles, for every pronunciation of short names and for some of long ones.
 
 Which readings Arabic writing allows is only tested. Quotas are checked on every change.

@@ -1,4 +1,5 @@
-import ./samples { house_style, name, spellings_of, style_with }
+import ./plain_readings { Pronunciation }
+import ./samples { FewKeys, awkward_style, house_style, name, spellings_of, style_with, typed }
 
 fn spellings(text: Str) -> List<Text> { spellings_of(text, house_style()) }
 
@@ -52,4 +53,55 @@ test "a letter has each sound that the style gives it" {
 test "a ة may join its word to the next" {
   expect spellings("قَرْزَة زَرْم") == ["Qarza Zarm", "Qarzat Zarm"]
   expect spellings("زَرْم اَلْقَرْزَة زَرْم") == ["Zarm al-Qarza Zarm"]
+}
+
+fn paths(graph: Graph, from: Size? = 0) -> List<Pronunciation> {
+  node = from else return [[]]
+  graph.nodes[node].edges.flat_map(edge => paths(graph, edge.to).map(rest => [edge.step] + rest))
+}
+
+// The graph has no need of a doubling that's neither written nor spelled.
+fn is_needless(step: Step, written: Name) -> Bool {
+  step.reading is :doubled and step.english.is_empty() and not written.letters[step.at].is_doubled
+}
+
+fn check_against_model(text: Str, house: Style) {
+  written = arabic.parse(text) else return
+  found = Set.of(paths(graph_of(written, house)))
+  allowed = Set.of(
+    plain_readings.pronunciations(written, house)
+      .map(said => said.filter(step => not is_needless(step, written)))
+  )
+
+  let_in = found.difference(allowed).keys()
+  left_out = allowed.difference(found).keys()
+  expect (text, let_in, left_out) == (text, [], [])
+}
+
+test "a name has just the readings that the plain model allows" (keys: FewKeys, style_number: u8) {
+  check_against_model(typed(keys), awkward_style(style_number))
+}
+
+// Each letter that has rules of its own, and one that hasn't, with each mark.
+fn marked_letters() -> List<Text> {
+  marks = ["", "\u{64e}", "\u{650}", "\u{64f}", "\u{652}", "\u{651}", "\u{670}"]
+  "ز و ي ا ى ة أ ع".words().list().flat_map(letter => marks.map(mark => "{letter}{mark}"))
+}
+
+// Drawn names seldom have any one of these pairs.
+test "the model agrees on any two letters, at the start, in the middle or at the end of a word" {
+  set_time_limit(120s)
+  (start, end) = each(("", ""), ("", "ل"), ("ز", ""), ("ز", "ل"))
+  (letters, house) = (marked_letters(), house_style())
+  for first in letters {
+    for second in letters { check_against_model("{start}{first}{second}{end}", house) }
+  }
+}
+
+test "the model agrees where a rule or a ة meets another word" {
+  starts = ["الشَز", "الجة", "عبد الزَر", "عبدالله", "بوزَر", "كفر", "تل", "ابو", "عَزة"]
+  house = awkward_style(u8(each(0..samples.style_count)))
+  for first in starts {
+    for second in starts { check_against_model("{first} {second}", house) }
+  }
 }

@@ -47,11 +47,14 @@ const marks: List<Text> = [
   "\u{652}",
   "\u{651}",
   "\u{670}",
+  "\u{651}\u{650}",
 ]
 
-// Styles in which different readings often run into the same English.
+pub const style_count = 10
+
+// In most of these styles, different readings often run into the same English.
 pub fn awkward_style(number: u8) -> Style {
-  match number % 8 {
+  match Int(number) % style_count {
     0 => house_style()
     1 => style_with(`"a": "a", "i": "i", "u": "u"`, `"a": "a", "i": "aa", "u": "ia"`)
     2 => style_with(`"و": ["w"], "ي": ["y"]`, `"و": ["u", "w"], "ي": ["i"]`)
@@ -59,8 +62,23 @@ pub fn awkward_style(number: u8) -> Style {
     4 => style_with(`"ع": [""]`, `"ع": ["a"]`)
     5 => style_with(`"a": "a", "i": "i", "u": "u"`, `"a": "a", "i": "a", "u": "a"`)
     6 => style_with(`"english": "Bou "`, `"english": "Bou"`)
-    else => style_with(`"english": "al-"`, `"english": "Al", "is_optional": true`)
+    7 => style_with(`"english": "al-"`, `"english": "Al", "is_optional": true`)
+    8 => Style { ..style_with("hyphen", "nothing"), doubling: :off }
+    else => scholarly_style()
   }
+}
+
+// It spells each vowel differently, and has the options that the sample style doesn't use.
+fn scholarly_style() -> Style {
+  json.decode_strict<Style>(
+    style_json
+      .replace(`"long_a": "a", "long_i": "i"`, `"long_a": "ā", "long_i": "ī"`)
+      .replace(`"ع": [""]`, `"ع": ["'"]`)
+      .replace(`"ة": [""]`, `"ة": ["", "h"]`)
+      .replace(`"ش": ["sh"]`, `"ش": ["sh", "ch"]`)
+      .replace(`"english": "al-"`, `"english": "al-", "assimilates": true`)
+      .replace("single_letters", "all")
+  )
 }
 
 const rules: List<Text> = ["ال", "بو", "كفر "]
