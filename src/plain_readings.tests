@@ -1,6 +1,7 @@
 // A slow, plain model of the ways to say a name, from "Readings" and "Prefixes and compounds" in
 // NOTES.md. It tries every part for every letter, and throws out whatever breaks a rule. It calls
 // nothing that builds the graph, or a slip there would be in both.
+import random
 import unicode
 import ./arabic { Letter, Name, Vowel }
 import ./steps { Step }
@@ -11,8 +12,23 @@ import ./word_rules { Prefix }
 // One way to say a name.
 pub type Pronunciation = List<Step>
 
+pub fn spelling_of(said: [Step]) -> Text { said.map(step => step.english).join("") }
+
 pub fn pronunciations(name: Name, house: Style) -> List<Pronunciation> {
   said_from(0, name.letters, house).map(said => with_capitals(said))
+}
+
+// A long name has too many pronunciations to list.
+pub fn any_pronunciation(name: Name, house: Style, edit rng: random.Rng) -> Pronunciation {
+  var said = Pronunciation(), at = 0
+  while at < name.letters.size {
+    words = words_at(at, name.letters, house)
+    word = words[rng.below(words.size)]
+    said.extend(word.steps)
+    at = word.end
+  }
+
+  with_capitals(said)
 }
 
 fn said_from(at: Size, letters: [Letter], house: Style) -> List<Pronunciation> {

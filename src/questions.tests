@@ -1,9 +1,8 @@
 import random
 import ./arabic { Name }
+import ./plain_readings { pronunciations, spelling_of }
 import ./readings { Topic }
-import ./samples {
-  FewKeys, awkward_style, every_spelling, house_style, long_name, name, style_with, typed,
-}
+import ./samples { FewKeys, awkward_style, house_style, long_name, name, style_with, typed }
 import ./style { Style }
 import ./vowels
 
@@ -128,7 +127,7 @@ test "each possible spelling is reached by exactly one sequence of answers" (
   set_time_limit(120s)
   written = arabic.parse(typed(keys)) else return
   house = awkward_style(style_number)
-  possible = every_spelling(readings.graph_of(written, house)).keys()
+  possible = Set.of(pronunciations(written, house).map(said => spelling_of(said))).keys()
   expect every_ending(written, house).sorted() == possible.sorted()
 }
 

@@ -1,24 +1,14 @@
-// A reporter who knows how a name is said, and answers by each question's wording alone.
+// A reporter who knows how a name is said, and answers by each question's wording alone. The
+// pronunciations come from the plain model, and not from the graph that asks the questions.
 import random
 import unicode
 import ./arabic { Letter }
+import ./plain_readings { Pronunciation, any_pronunciation, pronunciations, spelling_of }
 import ./questions { Span }
 import ./readings { Graph }
 import ./samples { FewKeys, awkward_style, house_style, long_name, name, style_with, typed }
 import ./steps { Step }
 import ./style { Style }
-
-// One way to say a name, which is a path through its graph.
-type Pronunciation = List<Step>
-
-fn pronunciations(graph: Graph, from: Size? = 0) -> List<Pronunciation> {
-  node = from else return [[]]
-  graph.nodes[node].edges.flat_map(
-    edge => pronunciations(graph, edge.to).map(rest => [edge.step] + rest)
-  )
-}
-
-fn spelling_of(said: [Step]) -> Text { said.map(step => step.english).join("") }
 
 fn has_marks(said: [Step], marked: [Letter]) -> Bool {
   var letters = marked.map(letter => Letter { ..letter, vowel: none, is_doubled: false })
@@ -142,7 +132,7 @@ fn choosing(text: Str, numbers: [Size]) -> Interview {
 // `marked` is the name with all of its marks. A letter with several sounds has its first.
 fn said_as(text: Str, marked: Str, house: Style = house_style()) -> Interview {
   graph = readings.graph_of(name(text), house)
-  all = pronunciations(graph)
+  all = pronunciations(name(text), house)
   letters = name(marked).letters
   said = all.first_where(steps => has_marks(steps, letters)) else panic("it can't be said so")
   interview(name(text), graph, said)
@@ -358,7 +348,7 @@ fn check_answers(left: [Pronunciation], chosen: Span?, written: Name, graph: Gra
 
 fn check_every_pronunciation(written: Name, house: Style) {
   graph = readings.graph_of(written, house)
-  check_answers(pronunciations(graph), none, written, graph)
+  check_answers(pronunciations(written, house), none, written, graph)
 }
 
 test "however a short name is said, one choice fits, and it leads to that spelling" (
@@ -373,14 +363,17 @@ test "however a short name is said, one choice fits, and it leads to that spelli
 // Generated names seldom put these letters together.
 test "one choice fits wherever unspelled, weak and repeated letters meet" {
   set_time_limit(120s)
-  house = awkward_style(each(0, 1, 2, 3, 4, 5))
+  house = awkward_style(each(0, 1, 2, 3, 4, 5, 8, 9))
   middle = ["ع", "ي", "ز", "عَ"]
   check_every_pronunciation(name("ز{middle[each(0..4)]}{middle[each(0..4)]}ل"), house)
 }
 
 // Nor do they often leave the same role, or the same start of a word, open twice.
 test "one choice fits when the same thing is asked of two copies of a letter" {
-  check_every_pronunciation(name(each("زَيزَيل", "بُوزَل بُورَم")), awkward_style(u8(each(0..8))))
+  check_every_pronunciation(
+    name(each("زَيزَيل", "بُوزَل بُورَم")),
+    awkward_style(u8(each(0..samples.style_count))),
+  )
 }
 
 test "true answers about a long name end in its spelling" (
@@ -390,14 +383,8 @@ test "true answers about a long name end in its spelling" (
 ) {
   set_time_limit(120s)
   written = long_name(words) else return
-  graph = readings.graph_of(written, awkward_style(style_number))
-  var rng = random.new(seed), said = Pronunciation(), place: Size? = 0
-  while place is some(node) {
-    edges = graph.nodes[node].edges
-    edge = edges[rng.below(edges.size)]
-    said.push(edge.step)
-    place = edge.to
-  }
-
-  expect interview(written, graph, said).spelling == spelling_of(said)
+  house = awkward_style(style_number)
+  var rng = random.new(seed)
+  said = any_pronunciation(written, house, edit rng)
+  expect interview(written, readings.graph_of(written, house), said).spelling == spelling_of(said)
 }
