@@ -4,7 +4,9 @@
 1. If my subject has an approved spelling, that's the one I get, even if it was approved after I
    began. I'm never given a generated one instead.
 2. Stretching a name with ـ changes nothing: not its precedents, its questions or its spelling.
-3. I'm never asked about a vowel that I wrote, and no reading replaces it with another.
+3. I'm never asked about a vowel that I wrote, and no reading replaces it with another. That stops
+   at a letter that a prefix or compound spells, if the editor left that letter without a vowel: with
+   the sample style, كُفْر gives Kafr. "Readings" says which written marks aren't spelled.
 4. No question wastes my time: two of its choices can never end in the same English spelling.
 5. Only an editor changes the house style or the approved list.
 6. A generated spelling is compared with the others before I get it, and the editor is told of near
@@ -40,6 +42,8 @@
   except as a word by itself or before a bare final ى.
 - A written i or u before a bare ي or و is a long vowel, unless another bare و or ي, an alif or a ة
   follows.
+- No mark on a ة is spelled. An alif that has an a or a sukun is a long a, unless it starts a word
+  or follows a prefix.
 - A bare final ى may be a long a or a long i. A hamza that starts a word isn't spelled.
 - A ة may be said as t before another word, unless its own word has the article.
 - Where several readings give one spelling, the derivation shows one of them, which may not be the
@@ -49,7 +53,7 @@
 - They apply at the start of a word, and the longest wins. A prefix has to leave two letters.
 - A name may leave out a rule's spaces, vowels and hamzas. A rule doesn't apply if the name
   contradicts one of its vowels. Otherwise its spelling is used as the editor wrote it, whatever
-  vowels the name has.
+  vowels the name has. So an editor who wants كُفْر to give Kufr writes the rule as كَفْر.
 
 ### Lookups
 - A lookup keeps the version of the style that it began with, but always sees today's approved list.

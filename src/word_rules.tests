@@ -1,4 +1,5 @@
-import ./samples { house_style, spellings_of, style_with }
+import ./samples { FewKeys, house_style, name, spellings_of, style_with, typed }
+import ./style { Style }
 
 fn spellings(text: Str) -> List<Text> { spellings_of(text, house_style()) }
 
@@ -43,4 +44,77 @@ test "the longest rule wins, with or without its spaces" {
 test "a rule that can't be followed is refused" {
   bad = each(`"a-", "assimilates": true`, `""`, `" al"`, `"ال"`, `"al\n"`)
   expect style_with(`"al-"`, bad) fails json.Error { .. }
+}
+
+test "a rule's spelling replaces a written vowel only where the rule has none of its own" {
+  expect spellings("كُفْر") == ["Kafr"] and spellings("عُبَيْد") == ["Ubeid"]
+  expect spellings("عُبُد اِلزَرْم") == ["Abdul Zarm"]
+  house = style_with("كفر", "كَفْر")
+  expect spellings_of(each("كفر", "كَفر", "كَفْرُ"), house) == ["Kafr"]
+  expect spellings_of("كُفْر", house) == ["Kufr"] and spellings_of("كَفَر", house) == ["Kafar"]
+}
+
+type Mark = bare | a | i | u | sukun | long_a
+
+// A letter of a rule, with the marks that the editor and the reporter each put on it.
+data Marked { letter: u8, editors: Mark, reporters: Mark }
+type Ruled = List<Marked> where 1 <= it.size <= 3
+type Kind = prefix | optional_prefix | compound
+
+fn written(letters: Ruled, mark_of: fn(Marked) -> Mark) -> Text {
+  bases = "ك ف و ي ا ع".words().list()
+  marks = ["", "\u{64e}", "\u{650}", "\u{64f}", "\u{652}", "\u{670}"]
+  letters.map(it => "{bases[Int(it.letter) % bases.size]}{marks[Int(mark_of(it))]}").join("")
+}
+
+// Compares the name in a style that has just this rule with the same in a style that has none.
+fn check_rule(letters: Ruled, kind: Kind, stem: Str) {
+  rule = arabic.parse(written(letters, it => it.editors)) else return
+  text = written(letters, it => it.reporters) + if kind is :compound { " {stem}" } else { stem }
+  if arabic.parse(text) is none { return }
+  no_rules = Style { ..house_style(), prefixes: [], compounds: [] }
+  var house = copy no_rules
+  if kind is :compound {
+    house.compounds = [Compound { arabic: rule, english: "X", joiner: :hyphen }]
+  } else {
+    house.prefixes = [Prefix { arabic: rule, english: "X-", is_optional: kind is :optional_prefix }]
+  }
+
+  applies =
+    letters.all(it => it.editors is :bare or it.reporters is :bare or it.editors == it.reporters)
+  var wanted = List<Text>()
+  if applies {
+    wanted.append(spellings_of(stem, no_rules).map(rest => "X-{rest}"))
+  }
+
+  if not applies or kind is :optional_prefix { wanted.append(spellings_of(text, no_rules)) }
+  expect (text, spellings_of(text, house)) == (text, wanted.sorted())
+}
+
+test "a rule applies unless a written vowel contradicts it, and changes no vowel after it" (
+  letters: Ruled,
+  kind: Kind,
+  keys: FewKeys,
+) {
+  set_time_limit(120s)
+
+  // Where the drawn letters aren't one word that a prefix could leave, these stand in for them.
+  drawn = typed(keys.first_items(3))
+  is_stem = arabic.parse(drawn) is some(word) and word.letters.size >= 2 and not drawn.contains(" ")
+  check_rule(letters, kind, if is_stem { drawn } else { "زُرِم" })
+}
+
+test "that holds for any two marks on a rule's first, middle or last letter" {
+  (kind, at) = (Kind.all[each(0..3)], each(0..3))
+  for editors in Mark.all {
+    for reporters in Mark.all {
+      letters = List.filled_by(3, i => Marked {
+        letter: u8(i),
+        editors: if i == at { editors } else { :bare },
+        reporters: if i == at { reporters } else { :i },
+      })
+
+      check_rule(letters, kind, "زُرِم")
+    }
+  }
 }
