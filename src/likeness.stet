@@ -24,8 +24,9 @@ pub fn likeness(new: Usage, known: Usage) -> Likeness? {
   if is_same_subject { return :same_subject }
   if new.name.key() == known.name.key() { return :same_name }
   (ours, theirs) = (bare(new.spelling), bare(known.spelling))
-  is_similar = outline(ours) == outline(theirs) or is_within_one_edit(ours, theirs)
-  if is_similar { :similar_spelling } else { none }
+  their_outlines = outlines(theirs)
+  shares_outline = outlines(ours).any(it => their_outlines.has(it))
+  if shares_outline or is_within_one_edit(ours, theirs) { :similar_spelling } else { none }
 }
 
 // The letters of a spelling in lower case, without accents, punctuation or the article.
@@ -36,12 +37,26 @@ fn bare(spelling: Str) -> List<Char> {
     .flat_map(word => word.char_list().filter(c => unicode.is_lower(c) or c.is_digit()))
 }
 
+// A final h may be a consonant or only how a style ends a word, so it gives a second outline.
+fn outlines(letters: [Char]) -> List<Text> {
+  var end = letters.size
+  while end > 0 and letters[end - 1] == 'h' { end -= 1 }
+  if end == letters.size { [outline(letters)] } else { [outline(letters), outline(letters[..end])] }
+}
+
 // What's left of a spelling without the parts that one style writes differently from another.
 fn outline(letters: [Char]) -> Text {
-  var kept = letters.map(c => if c == 'q' { 'k' } else { c })
-  kept.dedup()
-  if kept is [.., 'a' | 'e', 'h'] { _ = kept.pop() }
-  Text.from_chars(kept.filter(c => not "aeiouwy".chars.has(c)))
+  var kept = List<Char>()
+  for letter in letters {
+    consonant = if letter == 'q' { 'k' } else { letter }
+    if "aeiouwy".chars.has(consonant) or kept.last() == consonant { continue }
+    kept.push(consonant)
+
+    // A sound such as sh is doubled as a whole.
+    if kept is [.., first, 'h', second, 'h'] and first == second { kept.truncate(kept.size - 2) }
+  }
+
+  Text.from_chars(kept)
 }
 
 // One letter is added, dropped or replaced, at most.
@@ -70,7 +85,7 @@ pub fn Usage.search_keys(self) -> List<Text> {
 fn Usage.exact_keys(self, letters: [Char]) -> List<Text> {
   var keys = List<Text>()
   if @subject is some(about) { keys.push("subject {about.key()}") }
-  keys + ["name {@name.key()}", "outline {outline(letters)}"]
+  keys + ["name {@name.key()}"] + outlines(letters).map(it => "outline {it}")
 }
 
 // One edit leaves either the first half or the second half of a spelling of this size as it was.

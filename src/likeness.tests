@@ -28,6 +28,49 @@ test "spellings are similar if only their style or one letter differs" {
   expect compared("Qarzeila", each("Qarmeina", "Zarqeila", "Qarzeila Zarm")) is none
 }
 
+test "spellings that differ only in vowels or doubling are similar, whatever their consonants" {
+  (ours, theirs) = each(
+    ("Fatah", "Futuh"),
+    ("Salah", "Sulh"),
+    ("Dulal", "Dall"),
+    ("Bashshar", "Bashar"),
+    ("ash-Sharz", "Sharz"),
+  )
+
+  expect compared(ours, theirs) == :similar_spelling
+}
+
+test "an h that isn't last has to be in both" { expect compared("Nahawi", "Nawa") is none }
+
+// What NOTES.md says may differ between two spellings of the same consonants.
+data Dress { has_article: Bool, has_q: Bool, has_final_h: Bool, sounds: List<(Bool, u8)> }
+type Consonants = List<u8> where 1 <= it.size <= 4
+
+fn dressed(consonants: Consonants, dress: Dress) -> Text {
+  sounds = ["d", "l", "h", "s", "sh", "th", if dress.has_q { "q" } else { "k" }]
+  between = ["", "a", "e", "i", "ou", "ā", "aw", "iy", "'", "a-"]
+  var text = if dress.has_article { "al-" } else { "" }
+  for at, number in consonants {
+    (is_doubled, after) = dress.sounds.get(at) else (false, 0)
+    text.add(sounds[Int(number) % sounds.size].repeat(1 + Int(is_doubled)))
+    text.add(between[Int(after) % between.size])
+  }
+
+  text + if dress.has_final_h { "h" } else { "" }
+}
+
+test "the same consonants are similar however they're dressed" (
+  consonants: Consonants,
+  ours: Dress,
+  theirs: Dress,
+) {
+  (new, known) = (dressed(consonants, ours), dressed(consonants, theirs))
+  if new == known { return }
+  expect (new, known, compared(new, known)) == (new, known, :similar_spelling)
+  stored = usage("b", "دل", known).keys()
+  expect usage("a", "زر", new).search_keys().any(key => stored.has(key))
+}
+
 type Letter = a | b | d | h
 type Word = List<Letter> where it.size <= 6
 
