@@ -70,7 +70,8 @@ fn written(letters: Ruled, mark_of: fn(Marked) -> Mark) -> Text {
 // Compares the name in a style that has just this rule with the same in a style that has none.
 fn check_rule(letters: Ruled, kind: Kind, stem: Str) {
   rule = arabic.parse(written(letters, it => it.editors)) else return
-  text = written(letters, it => it.reporters) + if kind is :compound { " {stem}" } else { stem }
+  start = written(letters, it => it.reporters)
+  text = if kind is :compound { "{start} {stem}" } else { start + stem }
   if arabic.parse(text) is none { return }
   no_rules = Style { ..house_style(), prefixes: [], compounds: [] }
   var house = copy no_rules
@@ -82,12 +83,16 @@ fn check_rule(letters: Ruled, kind: Kind, stem: Str) {
 
   applies =
     letters.all(it => it.editors is :bare or it.reporters is :bare or it.editors == it.reporters)
-  var wanted = List<Text>()
-  if applies {
-    wanted.append(spellings_of(stem, no_rules).map(rest => "X-{rest}"))
+
+  // A compound's stem is another word, which may be that compound again.
+  rests = spellings_of(stem, if kind is :compound { house } else { no_rules })
+  var wanted = if applies { rests.map(rest => "X-{rest}") } else { [] }
+  if kind is :compound and not applies {
+    wanted = spellings_of(start, no_rules).flat_map(first => rests.map(rest => "{first} {rest}"))
+  } else if kind is :optional_prefix or not applies {
+    wanted.append(spellings_of(text, no_rules))
   }
 
-  if not applies or kind is :optional_prefix { wanted.append(spellings_of(text, no_rules)) }
   expect (text, spellings_of(text, house)) == (text, wanted.sorted())
 }
 
@@ -117,4 +122,8 @@ test "that holds for any two marks on a rule's first, middle or last letter" {
       check_rule(letters, kind, "زُرِم")
     }
   }
+}
+
+test "a compound that one word contradicts still applies to the next" {
+  check_rule(List.filled(2, Marked { letter: 0, editors: :i, reporters: :a }), :compound, "كك")
 }
