@@ -70,7 +70,8 @@
 - A spelling is compared when it's first generated for a name and subject, and when it's approved.
   It's near another spelling of the same subject or name, the same spelling that's approved for
   another subject, and one that differs by a single letter or only in vowels, w and y, doubling,
-  q for k, a final h, punctuation or the article.
+  q for k, a final h, punctuation or the article. That's the word al or el, and a single letter is
+  counted without it.
 - A flag shows up to 20 near duplicates as they were then, and stays until an editor dismisses it.
 - Editors see a flagged spelling's name and subject, whoever looked it up. A generated spelling stays
   on record after its lookup or its reporter is removed, but stops counting once its subject is

@@ -23,22 +23,38 @@ pub fn likeness(new: Usage, known: Usage) -> Likeness? {
 
   if is_same_subject { return :same_subject }
   if new.name.key() == known.name.key() { return :same_name }
-  (ours, theirs) = (bare(new.spelling), bare(known.spelling))
-  their_outlines = outlines(theirs)
-  shares_outline = outlines(ours).any(it => their_outlines.has(it))
-  if shares_outline or is_within_one_edit(ours, theirs) { :similar_spelling } else { none }
+  (ours, theirs) = (letters_of(new.spelling), letters_of(known.spelling))
+  their_outlines = theirs.outlines()
+  is_similar =
+    ours.outlines().any(it => their_outlines.has(it)) or is_within_one_edit(ours.bare, theirs.bare)
+
+  if is_similar { :similar_spelling } else { none }
 }
 
-// The letters of a spelling in lower case, without accents, punctuation or the article.
-fn bare(spelling: Str) -> List<Char> {
-  plain = unicode.lower(unicode.nfd(spelling))
-  unicode.words(plain.replace("-", " "))
-    .filter(word => word != "al" and word != "el")
-    .flat_map(word => word.char_list().filter(c => unicode.is_lower(c) or c.is_digit()))
+// The letters of a spelling in lower case, without accents or punctuation. `bare` has no article.
+data Letters { all: List<Char>, bare: List<Char> }
+
+fn letters_of(spelling: Str) -> Letters {
+  plain = unicode.lower(unicode.nfd(spelling)).replace("-", " ")
+  var letters = Letters { all: [], bare: [] }
+  for word in unicode.words(plain) {
+    chars = word.char_list().filter(c => unicode.is_lower(c) or c.is_digit())
+    letters.all.extend(chars)
+    if word is not "al" | "el" { letters.bare.extend(chars) }
+  }
+
+  letters
 }
 
-// A final h may be a consonant or only how a style ends a word, so it gives a second outline.
-fn outlines(letters: [Char]) -> List<Text> {
+// Another spelling may leave out the article or join it to a word, and a final h may be a consonant
+// or only how a style ends a word. So each of those gives further outlines.
+fn Letters.outlines(self) -> List<Text> {
+  var found = outlines_of(@bare)
+  if @all.size > @bare.size { found.append(outlines_of(@all)) }
+  found
+}
+
+fn outlines_of(letters: [Char]) -> List<Text> {
   var end = letters.size
   while end > 0 and letters[end - 1] == 'h' { end -= 1 }
   if end == letters.size { [outline(letters)] } else { [outline(letters), outline(letters[..end])] }
@@ -70,22 +86,23 @@ fn is_within_one_edit(a: [Char], b: [Char]) -> Bool {
 
 // The keys that a usage is stored under.
 pub fn Usage.keys(self) -> List<Text> {
-  letters = bare(@spelling)
-  @exact_keys(letters) + halves(letters, letters.size)
+  letters = letters_of(@spelling)
+  @exact_keys(letters) + halves(letters.bare, letters.bare.size)
 }
 
 // Any usage that's like this one is stored under one of these. The closest come first.
 pub fn Usage.search_keys(self) -> List<Text> {
-  letters = bare(@spelling)
+  letters = letters_of(@spelling)
+  count = letters.bare.size
   var keys = @exact_keys(letters)
-  for size in max(letters.size - 1, 0)..=letters.size + 1 { keys.append(halves(letters, size)) }
+  for size in max(count - 1, 0)..=count + 1 { keys.append(halves(letters.bare, size)) }
   keys
 }
 
-fn Usage.exact_keys(self, letters: [Char]) -> List<Text> {
+fn Usage.exact_keys(self, letters: Letters) -> List<Text> {
   var keys = List<Text>()
   if @subject is some(about) { keys.push("subject {about.key()}") }
-  keys + ["name {@name.key()}"] + outlines(letters).map(it => "outline {it}")
+  keys + ["name {@name.key()}"] + letters.outlines().map(it => "outline {it}")
 }
 
 // One edit leaves either the first half or the second half of a spelling of this size as it was.

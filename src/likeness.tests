@@ -40,6 +40,11 @@ test "spellings that differ only in vowels or doubling are similar, whatever the
   expect compared(ours, theirs) == :similar_spelling
 }
 
+test "an article that's joined to its word or respelled is still only punctuation or a vowel" {
+  (ours, theirs) = each(("al-Zarm", "Alzarm"), ("Abd al-Zarm", "Abdul Zarm"), ("Al", "Ali"))
+  expect compared(ours, theirs) == :similar_spelling
+}
+
 test "an h that isn't last has to be in both" { expect compared("Nahawi", "Nawa") is none }
 
 // What NOTES.md says may differ between two spellings of the same consonants.
@@ -91,7 +96,8 @@ fn neighbors(word: Word) -> List<Text> {
 }
 
 test "one edit is recognized, and no more than one" (a: Word, b: Word) {
-  expect is_within_one_edit(bare(text_of(a)), bare(text_of(b))) == neighbors(a).has(text_of(b))
+  expect is_within_one_edit(letters_of(text_of(a)).bare, letters_of(text_of(b)).bare)
+    == neighbors(a).has(text_of(b))
 }
 
 test "a search's keys find everything that's alike" (a: Word, b: Word) {
