@@ -5,6 +5,7 @@ import server/access_test { Customer }
 import server/request_search
 import server/scenarios { Reply, TestClient, anonymous, as_user, kill, start }
 import server/two_worlds
+import ./plain_duplicates { Near, Record, Use, check_shown }
 import ./samples { approved_json, style_json }
 
 fn with_server(scene: fn()) {
@@ -336,6 +337,86 @@ test "a withdrawn approval doesn't uncover a spelling that was never compared" w
     expect again(ann, lookup).text_at("error") == "withdrawn"
     expect look_up(ann, "الزُرْمان", "Zurman, river").text_at("status") == "generated"
     expect editor.get("/flags").text_at("items.0.near_duplicates.0.spelling") == "Zarmane"
+  })
+}
+
+type Label = no_subject | port | farm
+type Written = dulman | dalman | al_dulman | durman | dilmin | zar
+type Action = look(Label, Written) | approve(Label, Written) | withdraw(Label) | crash
+type Actions = List<Action> where it.size <= 12
+
+// The name with all of its vowels, and its spelling in the sample style.
+fn Written.use(self, label: Label, is_approved: Bool) -> Use {
+  (name, spelling) = match self {
+    :dulman => ("دُلْمان", "Dulman")
+    :dalman => ("دَلْمان", "Dalman")
+    :al_dulman => ("الدُلْمان", "al-Dulman")
+    :durman => ("دُرْمان", "Durman")
+    :dilmin => ("دِلْمِين", "Dilmin")
+    :zar => ("زَر", "Zar")
+  }
+
+  Use { label: if label is :no_subject { "" } else { label.name }, name, spelling, is_approved }
+}
+
+fn near_duplicates_at(reply: Reply, path: Str) -> List<Near> {
+  List.filled_by(reply.int_at("{path}.size"), number => {
+    at = "{path}.{number}"
+    has_subject = reply.json_at(at).contains(`"subject":"`)
+    known = Use {
+      label: if has_subject { reply.text_at("{at}.subject") } else { "" },
+      name: reply.text_at("{at}.name"),
+      spelling: reply.text_at("{at}.spelling"),
+      is_approved: reply.json_at("{at}.is_approved") == "true",
+    }
+
+    Near { known, likeness: reply.text_at("{at}.likeness") }
+  })
+}
+
+test "the editor is told what a scan of every spelling on record would show" (actions: Actions)
+    with scenarios {
+  set_time_limit(120s)
+  with_style(() => {
+    (editor, ann) = (log_in("editor"), new_reporter("ann"))
+    var model = Record {}, wanted = List<(Text, List<Near>)>()
+    for action in actions {
+      match action {
+        :look(label, written) => {
+          new = written.use(label, is_approved: false)
+          reply = look_up(ann, new.name, if new.label == "" { none } else { new.label })
+          status = model.status_of(new)
+          expect reply.text_at("status") == status
+          if status != "generated" { continue }
+          approved = model.near(new).filter(near => near.known.is_approved)
+          check_shown(near_duplicates_at(reply, "near_duplicates"), approved)
+          wanted.push((new.spelling, model.generate(new)))
+        }
+        :approve(label, written) => if label is not :no_subject {
+          new = written.use(label, is_approved: true)
+          expect editor.post("/approved", entries(new.label, new.name, new.spelling)).status()
+            == 200
+          wanted.push((new.spelling, model.approve(new)))
+        }
+        :withdraw(label) => {
+          status = editor.delete("/approved?subject={label.name}").status()
+          expect status == if model.is_approved(label.name) { 204 } else { 404 }
+          model.withdraw(label.name)
+        }
+        :crash => {
+          kill()
+          start([])
+        }
+      }
+    }
+
+    wanted.retain(((_, near)) => not near.is_empty())
+    raised = editor.get("/flags")
+    expect raised.int_at("items.size") == wanted.size
+    for number, (spelling, near) in wanted {
+      expect raised.text_at("items.{number}.spelling") == spelling
+      check_shown(near_duplicates_at(raised, "items.{number}.near_duplicates"), near)
+    }
   })
 }
 

@@ -1,0 +1,125 @@
+import server/saved_state
+import ./plain_duplicates { Near, Record, Use, check_shown }
+import ./samples { name }
+import ./subject
+
+// The real tables, and the plain model that they have to agree with.
+type Both { state: State, tx: Tx, model: Record = Record {} }
+
+fn both() -> Both {
+  Both { state: State {}, tx: saved_state.fake_tx("ann", Moment.epoch()) }
+}
+
+fn usage_of(new: Use) -> Usage {
+  Usage {
+    subject: subject.parse(new.label),
+    name: name(new.name),
+    spelling: new.spelling,
+    is_approved: new.is_approved,
+  }
+}
+
+fn near_of(found: Match) -> Near {
+  Usage { subject: about, name: written, spelling, is_approved } = found.usage
+  known = Use { label: about?.label else "", name: written.text, spelling, is_approved }
+  Near { known, likeness: found.likeness.name }
+}
+
+// Brings a spelling into use, and checks and dismisses its flag. Returns how many it's near.
+fn Both.add(edit self, new: Use) -> Int {
+  usage = usage_of(new)
+  var wanted = List<Near>()
+  if new.is_approved {
+    about = usage.subject else return 0
+    approval = Approval {
+      subject: about,
+      name: usage.name,
+      spelling: new.spelling,
+      note: "",
+      approved_at: Moment.epoch(),
+    }
+
+    wanted = @model.approve(new)
+    expect approve(edit @state, edit @tx, approval) == not wanted.is_empty()
+  } else {
+    // Nothing is generated for a subject that's approved.
+    if @model.is_approved(new.label) { return 0 }
+    told = approved_matches(usage, @state).map(near_of)
+    check_shown(told, @model.near(new).filter(near => near.known.is_approved))
+    wanted = @model.generate(new)
+    issue(edit @state, edit @tx, usage)
+  }
+
+  raised = @state.flags.all().values()
+  expect raised.map(flag => flag.usage) == if wanted.is_empty() { [] } else { [usage] }
+  for flag in raised { check_shown(flag.matches.map(near_of), wanted) }
+  @state.flags.clear()
+  wanted.size
+}
+
+// There are few of each, so that they often meet.
+const labels: List<Text> = ["", "Port", "PORT", "Farm", "Hill", "Town"]
+const names: List<Text> = ["دلمان", "الدَلمان", "زرمان", "زر", "قرز", "شلح"]
+const pieces: List<Text> = ["a", "d", "l", "h", "sh", "k", "q", "ou", "m", "'", "y"]
+
+type Pieces = List<u8> where 1 <= it.size <= 5
+data Drawn { label: u8, name: u8, has_article: Bool, spelling: Pieces, is_approved: Bool }
+type Action = add(Drawn) | respell(Drawn, added: u8) | withdraw(label: u8)
+
+fn pick(from: [Text], number: u8) -> Text { from[Int(number) % from.size] }
+
+fn use_of(drawn: Drawn) -> Use {
+  word = drawn.spelling.map(number => pick(pieces, number)).join("")
+  Use {
+    label: pick(labels, drawn.label),
+    name: pick(names, drawn.name),
+    spelling: if drawn.has_article { "al-{word}" } else { word },
+    is_approved: drawn.is_approved,
+  }
+}
+
+test "the flags are those that a scan of every spelling on record gives" (actions: List<Action>) {
+  set_time_limit(120s)
+  var newsroom = both(), last = "Dulman"
+  for action in actions {
+    match action {
+      :add(drawn) => {
+        last = use_of(drawn).spelling
+        _ = newsroom.add(use_of(drawn))
+      }
+
+      // The last spelling, with a letter put in or replaced at any place.
+      :respell(drawn, added) => {
+        at = Int(drawn.spelling[0]) % (last.size + 1)
+        rest = last[min(at + Int(drawn.has_article), last.size)..]
+        spelling = "{last[..at]}{pick(["", "z", "r", "n"], added)}{rest}"
+        if not spelling.is_empty() { _ = newsroom.add(Use { ..use_of(drawn), spelling }) }
+      }
+      :withdraw(number) => if subject.parse(pick(labels, number)) is some(about) {
+        newsroom.state.approved.remove(about.key())
+        newsroom.model.withdraw(about.label)
+      }
+    }
+  }
+}
+
+test "a flag shows 20 near duplicates at most, and the approved ones first" {
+  approved = each(0, 1, 19, 20, 21, 30)
+  var newsroom = both()
+  for number in 0..30 {
+    spelling = "D{"a".repeat(number)}l"
+    _ = newsroom.add(Use {
+      label: "{number}",
+      name: "زر",
+      spelling,
+      is_approved: number >= 30 - approved,
+    })
+  }
+
+  expect newsroom.add(Use {
+    label: "Port",
+    name: "قرز",
+    spelling: "Dul",
+    is_approved: each(false, true),
+  }) == 30
+}
