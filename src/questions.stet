@@ -5,7 +5,7 @@
 // spelling, whatever the style, and readings that are spelled alike are never told apart.
 import ./clues { Way }
 import ./readings { Doubt, Graph }
-import ./steps { Step }
+import ./steps { Step, english_of }
 import ./walk { Decision, Taken, Turn, Walk }
 
 // The spellings that start with `shared`, and go on in one of these ways.
@@ -68,6 +68,14 @@ pub spec fn Question.asks_about(self, doubt: Doubt) -> Bool {
 }
 
 pub data Generated { letters: List<Char>, derivation: List<Taken> }
+
+pub spec fn Generated.steps(self) -> List<Step> { @derivation.map(taken => taken.step) }
+
+// Its derivation is one whole reading in the graph, and spells just its letters.
+pub spec fn Generated.is_from(self, graph: Graph) -> Bool {
+  graph.leads(@steps(), none) and english_of(@steps()) == @letters
+}
+
 pub type Progress = asking(Question) | spelled(Generated)
 
 // `chosen` is the span of the latest answer, which has to be from a question on this graph.
@@ -84,17 +92,27 @@ pub fn progress(graph: Graph, chosen: Span?) -> Progress {
     every choice in question.choices { choice.span.is_within(span) }
   }
 
+  claim if result is :spelled(generated) { generated.is_from(graph) }
+
   var rest = walk.start(graph)
   from = chosen else Span { shared: [], turns: rest.turns() }
-  for letter in from.shared { rest = rest.past(letter, graph) }
+  for at, letter in from.shared {
+    invariant rest.is_on(graph) and rest.spelled == from.shared[..at]
+
+    rest = rest.past(letter, graph)
+  }
+
   span = run_on(from, edit rest, graph)
   if span.turns is not [none] { return :asking(question_at(span, rest, graph)) }
-  :spelled(Generated { letters: span.shared, derivation: rest.threads[0].derivation(graph) })
+  :spelled(Generated { letters: span.shared, derivation: rest.derivation(graph) })
 }
 
-// Spells on for as long as a span's readings agree. `rest` has to be just past its shared letters.
+// Spells on for as long as a span's readings agree.
 fn run_on(from: Span, edit rest: Walk, graph: Graph) -> Span {
+  proved require rest.is_on(graph) and rest.spelled == from.shared
   claim result.is_within(from)
+  claim rest.is_on(graph) and rest.spelled == result.shared
+  claim every thread in rest.threads { result.turns.has(thread.turn()) }
 
   var span = copy from
   rest = rest.taking(span.turns)
@@ -112,6 +130,7 @@ fn run_on(from: Span, edit rest: Walk, graph: Graph) -> Span {
 // by number, perhaps after an upgrade, so regrouping the turns would change what their answer
 // means.
 fn question_at(span: Span, rest: Walk, graph: Graph) -> Question {
+  proved require rest.is_on(graph) and rest.spelled == span.shared
   claim every asked: Doubt {
     if result.asks_about(asked) { graph.may_ask(asked) }
   }
@@ -213,6 +232,8 @@ fn grouped<K: Equal + Owned>(turns: [Turn], key: fn(Turn) -> K) -> List<List<Tur
 
 // The spelling as far as this turn settles it. It ends with … unless that's all of it.
 fn beginning(shared: [Char], turn: Turn, from: Walk, graph: Graph) -> Text {
+  proved require from.is_on(graph) and from.spelled == shared
+
   var rest = copy from
   span = run_on(Span { shared, turns: [turn] }, edit rest, graph)
   Text.from_chars(span.shared) + if span.turns is [none] { "" } else { "…" }

@@ -39,6 +39,15 @@ pub spec fn Graph.may_ask(self, doubt: Doubt) -> Bool {
   }
 }
 
+// Whether these steps are a path from the first node to `to`. With none, that's a whole reading.
+pub spec fn Graph.leads(self, steps: [Step], to: Size?) -> Bool {
+  last = steps.last() else return to == 0
+  any from, node in @nodes {
+    @leads(steps[..steps.size - 1], from)
+      and any edge in node.edges { edge.step == last and edge.to == to }
+  }
+}
+
 pub data Node { doubt: Doubt, edges: List<Edge> }
 pub data Edge { step: Step, to: Size? }  // `to` is none at the end of the name.
 

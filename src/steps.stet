@@ -35,6 +35,12 @@ pub fn Reading.description(self) -> Str {
 // It's about `size` letters, from the one at `at`.
 pub data Step { at: Size, size: Size = 1, reading: Reading, english: Text }
 
+// What these steps spell, one after another.
+pub spec fn english_of(steps: [Step]) -> List<Char> {
+  last = steps.last() else return []
+  english_of(steps[..steps.size - 1]) + last.english.chars.remaining()
+}
+
 // The step's letters, with the mark that it reads on the first.
 pub fn Step.arabic(self, name: Name) -> Text {
   var text = ""

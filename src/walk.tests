@@ -17,7 +17,7 @@ test "a walk knows each way that a spelling can go on" {
 test "a finished thread gives its steps, and which of them were open" {
   written = name("الزَرم")
   graph = readings.graph_of(written, house_style())
-  taken = walked(graph, "al-Zarim").threads[0].derivation(graph)
+  taken = walked(graph, "al-Zarim").derivation(graph)
   expect taken.map(each => (each.step.arabic(written), each.step.english, each.was_open)) == [
     ("ال", "al-", false),
     ("ز", "Z", false),
