@@ -1,10 +1,13 @@
 // Every reading of a name in a house style. There are exponentially many, so they're kept as a
 // graph, in which each path from the first node to the end is one reading.
 import ./arabic { Letter, Name }
-import ./steps { Reading, Step }
+import ./steps { Reading, Step, is_cased }
 import ./style { Sounds, Style, Vowels }
 import ./vowels { Before, Voicing, Window }
 import ./word_rules { Compound, Joiner, Prefix }
+import ./written_vowels { gives_vowel, is_faithful, is_inside_word, is_said, may_spell }
+
+part proofs/readings
 
 // This goes up whenever a name loses a reading, since a saved answer may have chosen it.
 pub const version = 2
@@ -72,27 +75,57 @@ pub fn graph_of(name: Name, house: Style) -> Graph {
     every node in result.nodes { node.doubt.is_unwritten(name.letters) }
   }
 
+  claim if succeeds {
+    every steps: List<Step> {
+      if result.leads(steps, none) { written_vowels.are_kept(steps, name.letters, house) }
+    }
+  }
+
   // A place is queued along with whether its word still needs a capital.
   var queue = List<(Place, Bool)>(), numbers = Map<(Place, Bool), Size>(), nodes = List<Node>()
   queue.push((word_at(0, name.letters, house), true))
   while nodes.size < queue.size {
+    invariant nodes.size <= queue.size and queue.size > 0 and queue[0].0.at == 0
+    invariant every queued in queue { queued.0.is_in(name.letters) }
+    invariant every key, number in numbers { number < queue.size and queue[number] == key }
+    invariant every from, node in nodes {
+      every edge in node.edges {
+        edge.keeps_vowels(queue[from].0.at, queue, name.letters, house)
+      }
+    }
+
     (place, needs_capital) = copy queue[nodes.size]
-    var moves = moves_from(place, name.letters, house), edges = List<Edge>()
-    for edit move in moves {
-      still_needs_capital = move.step.capitalize(needs_capital)
-      var to: Size? = none
+    var edges = List<Edge>()
+    spec earlier = queue
+    for move in moves_from(place, name.letters, house) {
+      invariant earlier.is_prefix_of(queue)
+      invariant every queued in queue { queued.0.is_in(name.letters) }
+      invariant every key, number in numbers { number < queue.size and queue[number] == key }
+      invariant every edge in edges { edge.keeps_vowels(place.at, queue, name.letters, house) }
+
+      var step = copy move.step, to: Size? = none
+      still_needs_capital = step.capitalize(needs_capital)
+      prove is_cased(step.english, move.step.english)
+        and may_spell(step, move.step.english, name.letters, house)
       if move.to is some(next) {
         to = numbers.get_or_insert((next, still_needs_capital), queue.size)
         if to == queue.size { queue.push((next, still_needs_capital)) }
       }
 
-      edges.push(Edge { step: move.step, to })
+      edges.push(Edge { step, to })
     }
 
     nodes.push(Node { doubt: doubt_at(place, name.letters), edges })
   }
 
-  Graph { nodes }
+  graph = Graph { nodes }
+  prove every steps: List<Step> {
+    if graph.leads(steps, none) { written_vowels.are_kept(steps, name.letters, house) }
+  } by {
+    paths_keep_vowels(steps, none, graph, queue, name.letters, house)
+  }
+
+  graph
 }
 
 fn doubt_at(place: Place, letters: [Letter]) -> Doubt {
@@ -110,6 +143,11 @@ fn doubt_at(place: Place, letters: [Letter]) -> Doubt {
 }
 
 fn moves_from(place: Place, letters: [Letter], house: Style) -> List<Move> {
+  proved require place.is_in(letters)
+  claim if succeeds {
+    every move in result { move.keeps_vowels(place.at, letters, house) }
+  }
+
   match place.stage {
     :gap(joiner) => {
       step = Step { at: place.at, size: 0, reading: :space, english: joiner.english }
@@ -139,13 +177,22 @@ fn word_at(at: Size, letters: [Letter], house: Style) -> Place {
 
 // The longest rule that fits wins, but an optional prefix doesn't rule anything out.
 fn rule_moves(at: Size, letters: [Letter], house: Style) -> List<Move> {
+  claim if succeeds {
+    every move in result { move.keeps_vowels(at, letters, house) }
+  }
+
   prefixes = house.prefixes.filter(prefix => prefix.starts(letters[at..]))
   compounds = house.compounds.filter(compound => compound.starts(letters[at..]))
   certain_sizes = compounds.map(compound => compound.arabic.letters.size)
     + prefixes.filter(prefix => not prefix.is_optional).map(prefix => prefix.arabic.letters.size)
 
   var moves = compounds.map(compound => compound_move(at, compound, letters))
-  for prefix in prefixes { moves.append(prefix_moves(at, prefix, letters, house)) }
+  for prefix in prefixes {
+    invariant every move in moves { move.keeps_vowels(at, letters, house) }
+
+    moves.append(prefix_moves(at, prefix, letters, house))
+  }
+
   if certain_sizes.max() is some(longest) { return moves.filter(move => move.step.size >= longest) }
 
   step = Step { at, size: 0, reading: :no_prefix, english: "" }
@@ -159,6 +206,12 @@ fn compound_move(at: Size, compound: Compound, letters: [Letter]) -> Move {
 }
 
 fn prefix_moves(at: Size, prefix: Prefix, letters: [Letter], house: Style) -> List<Move> {
+  proved require house.prefixes.has(prefix)
+    and written_vowels.agrees(prefix.arabic.letters, at, letters)
+  claim if succeeds {
+    every move in result { move.keeps_vowels(at, letters, house) }
+  }
+
   size = prefix.arabic.letters.size
   step = Step { at, size, reading: :prefix, english: prefix.english }
   if not prefix.assimilates_to(letters[at + size]) {
@@ -178,6 +231,11 @@ fn sounds_at(at: Size, letters: [Letter], house: Style) -> Sounds {
 fn is_hamza(letter: Letter) -> Bool { letter.base is 'ء' | 'ا' | 'ٱ' | 'أ' | 'إ' | 'آ' | 'ؤ' | 'ئ' }
 
 fn letter_moves(place: Place, letters: [Letter], house: Style) -> List<Move> {
+  proved require place.is_in(letters)
+  claim if succeeds {
+    every move in result { move.keeps_vowels(place.at, letters, house) }
+  }
+
   Place { at, before, .. } = place
   letter = letters[at]
   if letter.base == 'ة' { return ending_moves(at, letters, house) }
@@ -234,6 +292,9 @@ fn ending_moves(at: Size, letters: [Letter], house: Style) -> List<Move> {
 
 // `second` is what doubling this letter would add.
 fn mark_moves(place: Place, second: Str, letters: [Letter], house: Style) -> List<Move> {
+  proved require place.is_in(letters)
+  claim every move in result { move.keeps_vowels(place.at, letters, house) }
+
   Place { at, before, .. } = place
   letter = letters[at]
   is_done = takes_no_vowel(letter, before) and not has_case_ending(letter)
@@ -257,6 +318,9 @@ fn mark_moves(place: Place, second: Str, letters: [Letter], house: Style) -> Lis
 }
 
 fn vowel_moves(place: Place, letters: [Letter], house: Style) -> List<Move> {
+  proved require place.is_in(letters)
+  claim every move in result { move.keeps_vowels(place.at, letters, house) }
+
   Place { at, before, .. } = place
   if takes_no_vowel(letters[at], before) {
     step = Step { at, reading: :case_ending, english: "" }

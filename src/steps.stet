@@ -67,9 +67,19 @@ fn Step.mark(self) -> Str {
   }
 }
 
+// It's the same text, except that one letter may be a capital.
+pub spec fn is_cased(cased: Str, plain: Str) -> Bool {
+  chars = plain.chars.remaining()
+  cased == plain or any at, c in chars {
+    cased.chars.remaining() == chars.with_item_at(at, unicode.title_char(c))
+  }
+}
+
 // Gives a word its capital, on the first letter that's spelled. Returns whether a later step still
 // has to supply one.
 pub fn Step.capitalize(edit self, needs_capital: Bool) -> Bool {
+  claim self == Step { ..old self, english: @english } and is_cased(@english, old @english)
+
   // A rule's spelling has the capitals that the editor gave it.
   if @reading is :prefix | :compound | :space {
     return @english.ends_with(" ") or @english.ends_with("-")
@@ -80,5 +90,8 @@ pub fn Step.capitalize(edit self, needs_capital: Bool) -> Bool {
   at = chars.find_where(unicode.is_lower) else return true
   chars[at] = unicode.title_char(chars[at])
   @english = Text.from_chars(chars)
+  proof chars_read_back(chars)
   false
 }
+
+proof fn chars_read_back(chars: [Char]) { claim Text.from_chars(chars).char_list() == chars }

@@ -53,6 +53,12 @@ pub fn Compound.starts(self, letters: [Letter]) -> Bool {
 }
 
 fn begins_with(letters: [Letter], rule: [Letter]) -> Bool {
+  claim if result {
+    letters.size >= rule.size and every i, wanted in rule {
+      letters[i].vowel is none or wanted.vowel is none or letters[i].vowel == wanted.vowel
+    }
+  }
+
   if letters.size < rule.size { return false }
   for i, wanted in rule {
     if not fits(letters[i], wanted) { return false }
