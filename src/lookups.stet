@@ -8,7 +8,7 @@ import server/verbs { Verbs }
 import ./access
 import ./arabic { Name }
 import ./duplicates
-import ./outcomes { Ordinal, outcome_of }
+import ./outcomes { Ordinal, Outcome, outcome_of }
 import ./paging { Listing, Wanted }
 import ./readings
 import ./reports { Report, report_on }
@@ -23,8 +23,18 @@ pub fn add_routes(edit router: http.Router<Text>) {
   router.write("DELETE /lookups/:id", delete)
 }
 
+// The next request finds this lookup, with all of its answers.
+spec fn is_saved(lookup: Lookup, state: State, owner: Str, id: Str) -> Bool {
+  any is_issued: Bool {
+    state.lookups.row((owner, id)) == Private(owner, Lookup { ..lookup, is_issued })
+  }
+}
+
 // Saves a lookup that's new or has been answered, and issues its spelling if that's now generated.
 fn save(edit state: State, edit tx: Tx, id: Str, take lookup: Lookup) -> Report {
+  claim if succeeds and old lookup.chosen is some(span) { result.is_within(span) }
+  claim if succeeds { is_saved(old lookup, state, tx.user_id, id) }
+
   outcome = outcome_of(lookup, state)
   if outcome is :generated(generated) {
     duplicates.issue(edit state, edit tx, outcomes.usage_of(lookup, generated))
@@ -78,9 +88,32 @@ fn answer(caller: SignedIn<Text>, request: Request, id: Str, sent: Answer) -> Re
       return http.json_of(200, report_on(id, lookup, outcome, state))
     }
 
-    next = outcomes.answered(lookup, outcome, sent.question, sent.choice)
-    http.json_of(200, save(edit state, edit tx, id, next))
+    http.json_of(200, save_answer(edit state, edit tx, id, lookup, outcome, sent))
   })
+}
+
+fn save_answer(
+  edit state: State,
+  edit tx: Tx,
+  id: Str,
+  lookup: Lookup,
+  outcome: Outcome,
+  sent: Answer,
+) -> Report {
+  // A spelling in the reply belongs to the choice that was made, and that choice is what's saved.
+  claim if succeeds {
+    outcome is :asking(question)
+      and question.choices.get(sent.choice - 1) is some(choice)
+      and result.is_within(choice.span)
+      and is_saved(
+        Lookup { ..lookup, answered: sent.question, chosen: choice.span },
+        state,
+        tx.user_id,
+        id,
+      )
+  }
+
+  save(edit state, edit tx, id, outcomes.answered(lookup, outcome, sent.question, sent.choice))
 }
 
 data Summary is Json { id: Text, name: Name, subject: Subject?, started_at: Moment }

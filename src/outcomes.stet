@@ -5,6 +5,8 @@ import ./likeness { Usage }
 import ./questions { Generated, Question }
 import ./readings { Doubt, Unmapped }
 import ./state { Approval, Lookup, State }
+import ./steps { english_of }
+import ./written_vowels
 
 pub type Outcome =
   | approved(Approval)
@@ -24,9 +26,26 @@ pub spec fn respects_approval(outcome: Outcome, lookup: Lookup, state: State) ->
   }
 }
 
+// A spelling is one that the answers leave, and is what its derivation spells. That keeps the
+// vowels that were written, in the lookup's own style. A question only narrows what the answers
+// leave.
+pub spec fn respects_lookup(outcome: Outcome, lookup: Lookup, state: State) -> Bool {
+  match outcome {
+    :generated(generated) => (if lookup.chosen is some(span) { span.has(generated.letters) })
+      and english_of(generated.steps()) == generated.letters
+      and state.styles.row(lookup.style_version) is some(house)
+      and written_vowels.are_kept(generated.steps(), lookup.name.letters, house)
+    :asking(question) => if lookup.chosen is some(span) {
+      every choice in question.choices { choice.span.is_within(span) }
+    }
+    else => true
+  }
+}
+
 pub fn outcome_of(lookup: Lookup, state: State) -> Outcome {
   claim if approval_for(lookup, state) is not none { succeeds }
   claim if succeeds { respects_approval(result, lookup, state) }
+  claim if succeeds { respects_lookup(result, lookup, state) }
   claim if succeeds and result is :asking(question) {
     every doubt: Doubt {
       if question.asks_about(doubt) { doubt.is_unwritten(lookup.name.letters) }
@@ -72,6 +91,15 @@ pub fn usage_of(lookup: Lookup, generated: Generated) -> Usage {
 pub fn answered(take lookup: Lookup, outcome: Outcome, number: Ordinal, choice: Ordinal) -> Lookup {
   claim if succeeds {
     outcome is :asking(question) and result.chosen == question.choices.get(choice - 1)?.span
+  }
+
+  // The open question takes each of its choices, and nothing else about the lookup changes.
+  claim succeeds
+    == (outcome is :asking(question)
+      and number == old lookup.answered + 1
+      and choice <= question.choices.size)
+  claim if succeeds {
+    result == Lookup { ..old lookup, answered: number, chosen: result.chosen }
   }
 
   :asking(question) = outcome else fail not_open()

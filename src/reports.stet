@@ -5,12 +5,14 @@ import ./arabic { Name }
 import ./duplicates
 import ./flags { NearDuplicate }
 import ./outcomes { Outcome }
-import ./questions { Question }
+import ./questions { Question, Span }
 import ./readings { Doubt, Topic }
 import ./state { Lookup, State }
+import ./steps { Step, english_of }
 import ./subject { Subject }
 import ./walk { Taken }
 import ./wording
+import ./written_vowels
 
 // GET /approved has the rest.
 const max_precedents = 50
@@ -50,12 +52,45 @@ pub type Basis = approved | written | chosen | rule
 
 pub data ShownStep { arabic: Text, reading: Text, english: Text, basis: Basis }
 
+// If its spelling is generated, it's one of these.
+pub spec fn Report.is_within(self, span: Span) -> Bool {
+  if @status is :generated {
+    @spelling is some(spelling) and span.has(spelling.chars.remaining())
+  }
+}
+
+// Its derivation shows these steps, and its spelling is what they spell.
+spec fn Report.shows(self, steps: [Step]) -> Bool {
+  @spelling is some(spelling)
+    and spelling.chars.remaining() == english_of(steps)
+    and @derivation is some(shown)
+    and shown.size == steps.size
+    and every at, step in steps { shown[at].english == step.english }
+}
+
 pub fn report_on(id: Str, lookup: Lookup, outcome: Outcome, state: State) -> Report {
   proved require outcomes.respects_approval(outcome, lookup, state)
+  proved require outcomes.respects_lookup(outcome, lookup, state)
   claim if outcomes.approval_for(lookup, state) is some(approval) {
     result.status is :approved and result.spelling == approval.spelling and result.question is none
   }
 
+  claim (result.status is :generated) == (outcome is :generated(_))
+  claim if lookup.chosen is some(span) { result.is_within(span) }
+  claim if outcome is :generated(generated) {
+    result.shows(generated.steps())
+      and state.styles.row(lookup.style_version) is some(house)
+      and written_vowels.are_kept(generated.steps(), lookup.name.letters, house)
+  }
+
+  // A choice is shown under the number by which `answered` takes it.
+  claim if outcome is :asking(question) {
+    result.question is some(shown)
+      and shown.number == lookup.answered + 1
+      and is_numbered(shown, question)
+  }
+
+  proof if outcome is :generated(generated) { steps.chars_read_back(generated.letters) }
   name = lookup.name
   precedents = state.approved
     .all_with_key(it => it.name, name.key())
@@ -90,7 +125,15 @@ pub fn report_on(id: Str, lookup: Lookup, outcome: Outcome, state: State) -> Rep
   }
 }
 
+spec fn is_numbered(shown: ShownQuestion, question: Question) -> Bool {
+  shown.choices.size == question.choices.size and every at, choice in shown.choices {
+    choice.number == at + 1 and choice.leads_to == question.choices[at].beginnings
+  }
+}
+
 fn shown_question(question: Question, number: Int, name: Name) -> ShownQuestion {
+  claim result.number == number and is_numbered(result, question)
+
   var choices = List<ShownChoice>()
   for index, choice in question.choices {
     reading = wording.of_choice(question, index, name)

@@ -94,4 +94,4 @@ pub fn Step.capitalize(edit self, needs_capital: Bool) -> Bool {
   false
 }
 
-proof fn chars_read_back(chars: [Char]) { claim Text.from_chars(chars).char_list() == chars }
+pub proof fn chars_read_back(chars: [Char]) { claim Text.from_chars(chars).char_list() == chars }
