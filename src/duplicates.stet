@@ -57,10 +57,28 @@ fn compare(edit state: State, edit tx: Tx, usage: Usage) -> Bool {
   true
 }
 
+fn is_on_record(usage: Usage, state: State) -> Bool {
+  state.issued.count_by(it => it.identity, usage.identity()) > 0
+}
+
+// Unless it was on record before, it is now, and a flag has whatever the search found near it.
+pub spec fn was_compared(usage: Usage, before: State, after: State) -> Bool {
+  if is_on_record(usage, before) { return true }
+  matches = all_matches(usage, before)
+  (any id: Text { after.issued.row(id)?.usage == usage })
+    and if matches.size > 0 {
+      any id: Text {
+        after.flags.row(id) is some(flag) and flag.usage == usage and flag.matches == matches
+      }
+    }
+}
+
 // Records that a reporter is being given a generated spelling. Only the first time can raise a
 // flag, so one that an editor has dismissed doesn't come back.
 pub fn issue(edit state: State, edit tx: Tx, usage: Usage) {
-  if state.issued.count_by(it => it.identity, usage.identity()) > 0 { return }
+  claim was_compared(usage, old state, state)
+
+  if is_on_record(usage, state) { return }
   _ = compare(edit state, edit tx, usage)
   state.issued.insert(tx.new_id(), Issued { usage, member: tx.user_id })
 }

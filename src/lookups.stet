@@ -8,6 +8,7 @@ import server/verbs { Verbs }
 import ./access
 import ./arabic { Name }
 import ./duplicates
+import ./likeness { Usage }
 import ./outcomes { Ordinal, Outcome, outcome_of }
 import ./paging { Listing, Wanted }
 import ./readings
@@ -23,17 +24,24 @@ pub fn add_routes(edit router: http.Router<Text>) {
   router.write("DELETE /lookups/:id", delete)
 }
 
-// The next request finds this lookup, with all of its answers.
-spec fn is_saved(lookup: Lookup, state: State, owner: Str, id: Str) -> Bool {
-  any is_issued: Bool {
-    state.lookups.row((owner, id)) == Private(owner, Lookup { ..lookup, is_issued })
-  }
+// The next request finds this lookup with all of its answers, and knows if it was given a spelling.
+spec fn is_saved(lookup: Lookup, given: Report, state: State, owner: Str, id: Str) -> Bool {
+  is_issued = lookup.is_issued or given.status is :generated
+  state.lookups.row((owner, id)) == Private(owner, Lookup { ..lookup, is_issued })
 }
 
 // Saves a lookup that's new or has been answered, and issues its spelling if that's now generated.
 fn save(edit state: State, edit tx: Tx, id: Str, take lookup: Lookup) -> Report {
   claim if succeeds and old lookup.chosen is some(span) { result.is_within(span) }
-  claim if succeeds { is_saved(old lookup, state, tx.user_id, id) }
+  claim if succeeds { is_saved(old lookup, result, state, tx.user_id, id) }
+  claim if succeeds and result.status is :generated {
+    result.spelling is some(spelling)
+      and duplicates.was_compared(
+        Usage { subject: old lookup.subject, name: old lookup.name, spelling, is_approved: false },
+        old state,
+        state,
+      )
+  }
 
   outcome = outcome_of(lookup, state)
   if outcome is :generated(generated) {
@@ -107,6 +115,7 @@ fn save_answer(
       and result.is_within(choice.span)
       and is_saved(
         Lookup { ..lookup, answered: sent.question, chosen: choice.span },
+        result,
         state,
         tx.user_id,
         id,
