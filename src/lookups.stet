@@ -72,16 +72,32 @@ fn start(caller: SignedIn<Text>, request: Request, new: NewLookup) -> Response {
 
 fn show(caller: SignedIn<Text>, request: Request, id: Str) -> Report {
   database.read(request, state => {
-    lookup = access.lookup(state, access.viewer_for(caller), id)
-    outcome = outcome_of(lookup, state)
-
-    // An approval that has since been withdrawn kept this spelling from ever being compared.
-    if outcome is :generated(_) and not lookup.is_issued {
-      fail error.conflict("the approved list has changed, so look it up again", code: "withdrawn")
-    }
-
-    report_on(id, lookup, outcome, state)
+    report_now(id, access.lookup(state, access.viewer_for(caller), id), state)
   })
+}
+
+fn report_now(id: Str, lookup: Lookup, state: State) -> Report {
+  outcome = outcome_of(lookup, state)
+
+  // An approval that has since been withdrawn kept this spelling from ever being compared.
+  if outcome is :generated(_) and not lookup.is_issued {
+    fail error.conflict("the approved list has changed, so look it up again", code: "withdrawn")
+  }
+
+  report_on(id, lookup, outcome, state)
+}
+
+type Reply = shown(Report) | refused(error.Error)
+
+fn reply_on(id: Str, lookup: Lookup, state: State) -> Reply {
+  :shown(report_now(id, lookup, state) catch failure { return :refused(failure) })
+}
+
+// What a reporter is told of a lookup, or why it's refused, depends on the style and the approved
+// list alone. So it gives away nobody else's lookups, spellings or flags.
+pub proof fn others_are_hidden(id: Str, lookup: Lookup, ours: State, theirs: State) {
+  require identical(ours.styles, theirs.styles) and identical(ours.approved, theirs.approved)
+  claim identical(reply_on(id, lookup, ours), reply_on(id, lookup, theirs))
 }
 
 data Answer is Json { question: Ordinal, choice: Ordinal }
