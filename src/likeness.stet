@@ -49,6 +49,8 @@ fn letters_of(spelling: Str) -> Letters {
 // Another spelling may leave out the article or join it to a word, and a final h may be a consonant
 // or only how a style ends a word. So each of those gives further outlines.
 fn Letters.outlines(self) -> List<Text> {
+  claim result.size > 0
+
   var found = outlines_of(@bare)
   if @all.size > @bare.size { found.append(outlines_of(@all)) }
   found
@@ -77,6 +79,12 @@ fn outline(letters: [Char]) -> Text {
 
 // One letter is added, dropped or replaced, at most.
 fn is_within_one_edit(a: [Char], b: [Char]) -> Bool {
+  claim if result {
+    b.size - 1 <= a.size <= b.size + 1
+      and (a.first_items(b.size / 2) == b.first_items(b.size / 2)
+        or a.last_items(b.size - b.size / 2) == b.last_items(b.size - b.size / 2))
+  }
+
   (short, long) = if a.size <= b.size { (a, b) } else { (b, a) }
   if long.size - short.size > 1 { return false }
   var same = 0
@@ -93,13 +101,41 @@ pub fn Usage.keys(self) -> List<Text> {
 // Any usage that's like this one is stored under one of these. The closest come first.
 pub fn Usage.search_keys(self) -> List<Text> {
   letters = letters_of(@spelling)
-  count = letters.bare.size
-  var keys = @exact_keys(letters)
-  for size in max(count - 1, 0)..=count + 1 { keys.append(halves(letters.bare, size)) }
-  keys
+  (bare, count) = (letters.bare, letters.bare.size)
+  @exact_keys(letters)
+    + halves(bare, max(count - 1, 0))
+    + halves(bare, count)
+    + halves(bare, count + 1)
+}
+
+// So a search by keys misses nothing that a scan would find.
+pub proof fn keys_find_all(new: Usage, known: Usage, searched: [Text], stored: [Text]) {
+  require searched == new.search_keys() and stored == known.keys()
+  require likeness(new, known) is not none
+  claim any key in searched { stored.has(key) }
+
+  (ours, theirs) = (letters_of(new.spelling), letters_of(known.spelling))
+  if new.subject is some(about) and known.subject?.key() == about.key() {
+    prove searched.has("subject {about.key()}") and stored.has("subject {about.key()}")
+  } else if new.name.key() == known.name.key() {
+    prove searched.has("name {new.name.key()}") and stored.has("name {new.name.key()}")
+  } else if ours.outlines().first_where(it => theirs.outlines().has(it)) is some(shared) {
+    prove searched.has("outline {shared}") and stored.has("outline {shared}")
+  } else {
+    prove not theirs.outlines().has(ours.outlines()[0])
+    size = theirs.bare.size
+    prove every key in halves(ours.bare, size) { searched.has(key) }
+    prove every key in halves(theirs.bare, size) { stored.has(key) }
+    prove halves(ours.bare, size)[0] == halves(theirs.bare, size)[0]
+      or halves(ours.bare, size)[1] == halves(theirs.bare, size)[1]
+  }
 }
 
 fn Usage.exact_keys(self, letters: Letters) -> List<Text> {
+  claim if @subject is some(about) { result.has("subject {about.key()}") }
+  claim result.has("name {@name.key()}")
+  claim every it in letters.outlines() { result.has("outline {it}") }
+
   var keys = List<Text>()
   if @subject is some(about) { keys.push("subject {about.key()}") }
   keys + ["name {@name.key()}"] + letters.outlines().map(it => "outline {it}")
