@@ -19,6 +19,13 @@ pub fn parse(typed: Str) -> Subject? {
   if 1 <= label.char_count() <= 200 and not label.has_controls() { Subject { label } } else { none }
 }
 
+pub proof fn stretching_is_ignored(a: Str, b: Str) {
+  require a.char_list().filter(c => c != 'ـ') == b.char_list().filter(c => c != 'ـ')
+  claim parse(a) == parse(b)
+
+  arabic.stretching_is_ignored(a, b)
+}
+
 // Two labels are for the same subject if they have the same key.
 pub fn Subject.key(self) -> Text { unicode.name_key(@label) }
 
