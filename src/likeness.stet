@@ -122,9 +122,7 @@ pub proof fn keys_find_all(new: Usage, known: Usage, searched: [Text], stored: [
   } else if ours.outlines().first_where(it => theirs.outlines().has(it)) is some(shared) {
     prove searched.has("outline {shared}") and stored.has("outline {shared}")
   } else {
-    prove not theirs.outlines().has(ours.outlines()[0])
     size = theirs.bare.size
-    prove every key in halves(ours.bare, size) { searched.has(key) }
     prove every key in halves(theirs.bare, size) { stored.has(key) }
     prove halves(ours.bare, size)[0] == halves(theirs.bare, size)[0]
       or halves(ours.bare, size)[1] == halves(theirs.bare, size)[1]

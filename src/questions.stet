@@ -96,12 +96,7 @@ pub fn progress(graph: Graph, chosen: Span?) -> Progress {
 
   var rest = walk.start(graph)
   from = chosen else Span { shared: [], turns: rest.turns() }
-  for at, letter in from.shared {
-    invariant rest.is_on(graph) and rest.spelled == from.shared[..at]
-
-    rest = rest.past(letter, graph)
-  }
-
+  for letter in from.shared { rest = rest.past(letter, graph) }
   span = run_on(from, edit rest, graph)
   if span.turns is not [none] { return :asking(question_at(span, rest, graph)) }
   :spelled(Generated { letters: span.shared, derivation: rest.derivation(graph) })

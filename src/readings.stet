@@ -85,9 +85,10 @@ pub fn graph_of(name: Name, house: Style) -> Graph {
   var queue = List<(Place, Bool)>(), numbers = Map<(Place, Bool), Size>(), nodes = List<Node>()
   queue.push((word_at(0, name.letters, house), true))
   while nodes.size < queue.size {
-    invariant nodes.size <= queue.size and queue.size > 0 and queue[0].0.at == 0
     invariant every queued in queue { queued.0.is_in(name.letters) }
     invariant every key, number in numbers { number < queue.size and queue[number] == key }
+
+    // This is all that `paths_keep_vowels` needs of the finished graph.
     invariant every from, node in nodes {
       every edge in node.edges {
         edge.keeps_vowels(queue[from].0.at, queue, name.letters, house)
@@ -96,17 +97,12 @@ pub fn graph_of(name: Name, house: Style) -> Graph {
 
     (place, needs_capital) = copy queue[nodes.size]
     var edges = List<Edge>()
-    spec earlier = queue
     for move in moves_from(place, name.letters, house) {
-      invariant earlier.is_prefix_of(queue)
-      invariant every queued in queue { queued.0.is_in(name.letters) }
       invariant every key, number in numbers { number < queue.size and queue[number] == key }
       invariant every edge in edges { edge.keeps_vowels(place.at, queue, name.letters, house) }
 
       var step = copy move.step, to: Size? = none
       still_needs_capital = step.capitalize(needs_capital)
-      prove is_cased(step.english, move.step.english)
-        and may_spell(step, move.step.english, name.letters, house)
       if move.to is some(next) {
         to = numbers.get_or_insert((next, still_needs_capital), queue.size)
         if to == queue.size { queue.push((next, still_needs_capital)) }

@@ -77,15 +77,7 @@ pub fn Walk.past(take self, letter: Char, graph: Graph) -> Walk {
   spec spelled = @spelled + [letter]
   var threads = take @threads
   threads.retain(thread => thread.turn() == letter)
-  spec before = threads
-  for at, edit thread in threads {
-    invariant threads.size == before.size
-    invariant every i in at..threads.size { identical(threads[i], before[i]) }
-    invariant every i in 0..at { threads[i].has_spelled(spelled, graph) }
-
-    _ = thread.rest.remove(0)
-  }
-
+  for edit thread in threads { _ = thread.rest.remove(0) }
   expanded(threads, proof_only(spelled), graph)
 }
 
@@ -104,8 +96,6 @@ fn expanded(take threads: List<Thread>, spelled: ProofOnly<List<Char>>, graph: G
     if thread.rest.is_empty() and thread.to is some(node) {
       if not reached.add(node) { continue }
       for edge in reverse 0..graph.nodes[node].edges.size {
-        invariant every it in waiting { it.has_spelled(spelled, graph) }
-
         waiting.push(thread.along(Decision { node, edge }, spelled, graph))
       }
     } else {
@@ -141,12 +131,10 @@ pub fn Walk.derivation(self, graph: Graph) -> List<Taken> {
   thread = @threads[0]
   var taken = List<Taken>(), place: Size? = 0, decided = 0
   while place is some(node) {
-    invariant taken.size <= thread.trail.size
     invariant is_trail(thread.trail[..taken.size], place, graph)
     invariant decided == decisions_of(thread.trail[..taken.size]).size
     invariant taken.map(it => it.step) == steps_of(thread.trail[..taken.size])
 
-    proof trail_start(thread.trail, taken.size, graph, none)
     proof trail_start(thread.trail, min(taken.size + 1, thread.trail.size), graph, none)
     edges = graph.nodes[node].edges
     was_open = edges.size > 1
