@@ -1,5 +1,11 @@
 # Notes
 
+## Open questions
+- Should a final يٰ be read like ىٰ? A Persian keyboard writes موسىٰ as موسیٰ, and its yeh is taken for
+  ي. Today that's a y and then a long a, so Mousa isn't offered.
+- Should a prefix or compound with no vowels of its own give way to written ones? Today it doesn't,
+  so كُفْر gives Kafr (rule 3).
+
 ## Rules that must always hold
 1. If my subject has an approved spelling, that's the one I get, even if it was approved after I
    began. I'm never given a generated one instead.

@@ -94,25 +94,43 @@ name's letters are counted from 1, without its spaces.
 ## What's proved, and what's tested
 
 The numbers are those of the rules in [NOTES.md](NOTES.md). The proofs trust the server library's
-store and sign-in.
+store and sign-in, and end at a report before it's written as JSON. They're about requests that get
+a reply, so that valid ones are accepted and nothing panics is only tested.
 
 1. **Proved:** whenever a lookup is reported on and its subject is on the approved list, the report
    has that spelling and no question. **Tested:** which labels count as the same subject.
-2. **Proved:** two texts that differ only in ـ are read as the same name. **Tested:** the same for
-   subjects, a style's letters, and presentation forms that hold a ـ.
+2. **Proved:** two texts that differ only in ـ are read as the same name, and as the same subject.
+   **Tested:** the same for a style's letters, and for presentation forms that hold a ـ.
 3. **Proved:** a question about the marks of one letter or of several never asks for the mark of a
-   letter that has a written vowel, and the only vowel that's worked out for such a letter is that
-   one. **Tested:** reading the marks from the text, putting a question into words, and building a
-   derivation from those vowels. A question about the next English letter is about no one mark, and
-   one of its choices may be how a written vowel is spelled.
-4. **Proved:** no spelling belongs to two choices of a question, and the final spelling belongs to
-   the choice that was made, in any style. **Tested:** carrying an answer to the next request, that
-   there are always two choices or more, that `leads_to` is true, and that each of a short name's
-   possible spellings can be reached.
+   letter that has a written vowel. A generated spelling is just what its derivation's steps spell.
+   They spell each written vowel as the lookup's style does, apart from a capital, and give its letter
+   no other. [src/written_vowels.stet](src/written_vowels.stet) says that exactly, and where it stops:
+   - Under a prefix or compound, it's only proved that the rule has the same vowel on that letter, or
+     none. The spelling is then the editor's, so كُفْر gives Kafr.
+   - A case ending or a mark on a ة needn't be spelled, and an alif inside a word may be a long a.
+   - A question about the next English letter is about no one mark, and one of its choices may be how
+     a written vowel is spelled.
+
+   **Tested:** reading the marks from the text, putting a question into words, which rule applies, and
+   the order of the steps and their consonants.
+4. **Proved:** no spelling belongs to two choices of a question, in any style. An answer saves the
+   choice that was shown under its number, later questions only narrow that, and a generated spelling
+   in any report belongs to it. **Tested:** that there are always two choices or more, that `leads_to`
+   is true, and that each spelling that the plain model gives a short name is reached in just one way.
 5. **Proved:** no route changes the style or the approved list for anyone but an editor.
-6. **Tested:** near duplicates are found and flagged, also through crashes and races.
-7. **Proved:** a saved lookup is only read or changed for its reporter.
+6. **Proved:** unless a generated spelling is on record already, the request that ends in it puts it
+   there, and raises a flag with whatever the search found. No lookup shows a generated spelling
+   before such a request. Any two spellings that count as near share one of the keys that the search
+   goes by. **Tested:** which spellings count as near, the search itself, and flags for approvals.
+   Drawn histories are compared with a plain scan of every spelling on record, and listed ones are
+   run through races and disk faults.
+7. **Proved:** a saved lookup is only read or changed for its reporter. Its report, or the refusal to
+   show one, depends on nothing but itself, the style and the approved list. **Tested:** that no route
+   tells one reporter of another's lookup. That leaves out a reporter who has used up their quota of
+   new spellings, and so can tell which are on record already.
 8. **Tested:** by its wording alone, one choice fits each pronunciation and leads to its spelling.
    That's tried in ten styles, for every pronunciation of short names and for some of long ones.
 
-Which readings Arabic writing allows is only tested. Quotas are checked on every change.
+Which readings Arabic writing allows is only tested, against a plain model of NOTES.md that shares no
+code with the graph of readings. The tests of rules 4 and 8 take their pronunciations from that model.
+Quotas are checked at run time, on every change.
