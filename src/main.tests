@@ -175,6 +175,17 @@ test "a name with precedents needs a subject, and another subject's spelling isn
   })
 }
 
+test "a precedent is found whatever the seat of its hamza, even if it starts like the article"
+    with scenarios {
+  (approved_name, typed) = each(("إلزام", "الزام"), ("الزام", "الالزام"), ("زريئة", "زريأة"))
+  with_newsroom((editor, ann) => {
+    _ = editor.post("/approved", entries("A poet", approved_name, "Approved"))
+    lookup = look_up(ann, typed)
+    expect lookup.text_at("status") == "needs_subject"
+    expect lookup.text_at("precedents.0.spelling") == "Approved"
+  })
+}
+
 test "a later approval replaces a spelling that was generated" with scenarios {
   with_newsroom((editor, ann) => {
     (named, unnamed) = (look_up(ann, "دُلْمان", "Dulman, port"), look_up(ann, "دُلْمان"))
