@@ -34,6 +34,57 @@ test "names that are written alike have the same key" {
   expect name("زرمان").key() != name("زرمن").key()
 }
 
+// The ways to write one letter, by "Names" in NOTES.md. Alif and lam come twice, so that names
+// often start like the article.
+const variants: List<Text> = ["اأإآٱءؤئ", "ل", "اأإ", "ل", "يى", "و", "هة", "ز"]
+
+type Skeleton = List<u8> where 2 <= it.size <= 6
+data Stroke { variant: u8, mark: u8, has_space: Bool }
+data Hand { has_article: Bool, strokes: List<Stroke> }
+
+fn variants_of(letter: u8) -> List<Char> { variants[Int(letter) % variants.size].char_list() }
+
+fn written(skeleton: Skeleton, hand: Hand) -> Text {
+  marks = ["", "\u{64e}", "\u{650}", "\u{64f}", "\u{651}"]
+  var text = if hand.has_article { "ال" } else { "" }
+  for at, letter in skeleton {
+    stroke = hand.strokes.get(at) else Stroke { variant: 0, mark: 0, has_space: false }
+    forms = variants_of(letter)
+    base = forms[Int(stroke.variant) % forms.size]
+    text.push_char(base)
+    if base is not 'إ' | 'آ' { text.add(marks[Int(stroke.mark) % marks.size]) }
+    if stroke.has_space or base == 'ة' { text.add(" ") }
+  }
+
+  text
+}
+
+test "the same letters have the same key, however they're written" (
+  skeleton: Skeleton,
+  first: Hand,
+  second: Hand,
+) {
+  (ours, theirs) = (written(skeleton, first), written(skeleton, second))
+  if parse(ours) is some(a) and parse(theirs) is some(b) {
+    expect (ours, theirs, a.key()) == (ours, theirs, b.key())
+  }
+}
+
+test "a name with one letter replaced by another has another key" (
+  skeleton: Skeleton,
+  hand: Hand,
+  place: u8,
+  letter: u8,
+) {
+  at = Int(place) % skeleton.size
+  if variants_of(letter)[0] == variants_of(skeleton[at])[0] { return }
+  var changed: List<u8> = copy skeleton
+  changed[at] = letter
+  if parse(written(skeleton, hand)) is some(a) and parse(written(changed, hand)) is some(b) {
+    expect a.key() != b.key()
+  }
+}
+
 const keyboard: List<Char> =
   "زرلاويةىأإآءی \u{64e}\u{64f}\u{650}\u{651}\u{652}\u{654}\u{670}\u{200c}\u{fe77}".char_list()
 
