@@ -28,7 +28,8 @@
 - A name has at most 100 Arabic letters. A hyphen counts as a space. Digits, Latin letters, two
   vowels on one letter, a ة inside a word and a word with no room for a vowel are refused.
 - Names are written alike if they differ only in marks, spaces, the seat of a hamza, ة for ه, ى for
-  ي, or a leading ال.
+  ي, or a leading ال. Any hamza counts as an alif, and a leading أل, إل or آل as ال, so إلياس is
+  written like both الياس and ياس. The ال has to leave two letters.
 
 ### Subjects
 - Two subjects are the same if their labels are, apart from case, spacing and stretching. A reporter

@@ -123,17 +123,22 @@ fn combined(earlier: Vowel?, added: Vowel) -> Vowel? {
 // Names are written alike if they have the same key. It leaves out what writers vary freely: marks,
 // spaces, the seat of a hamza, the dots of a last letter, and the article at the start.
 pub fn Name.key(self) -> Text {
-  start = if has_article(@letters) { 2 } else { 0 }
-  Text.from_chars(@letters[start..].map(letter => folded(letter.base)))
+  letters = @letters.map(letter => folded(letter.base))
+
+  // Without its hamza, إلهام starts like the article, and it may have a real one before that.
+  var start = 0
+  while letters[start..] is ['ا', 'ل', _, _, ..] { start += 2 }
+  Text.from_chars(letters[start..])
 }
 
 pub fn has_article(letters: [Letter]) -> Bool {
   letters.size > 3 and letters[0].base is 'ا' | 'ٱ' and letters[1].base == 'ل'
 }
 
+// A bare alif may be a hamza's seat, so every hamza counts as one.
 table folded(c: Char) -> Char {
   'أ' or 'إ' or 'آ' or 'ٱ' => 'ا'
-  'ؤ' or 'ئ'               => 'ء'
+  'ء' or 'ؤ' or 'ئ'        => 'ا'
   'ى'                      => 'ي'
   'ة'                      => 'ه'
   else                     => c

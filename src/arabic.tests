@@ -30,7 +30,8 @@ test "other encodings of the same writing are the same name" {
 test "names that are written alike have the same key" {
   expect name(each("الزَّرْمانة", "زرمانه", "زر مانة")).key() == "زرمانه"
   expect name("أبو زرمى").key() == name("ابوزرمي").key()
-  expect name("ألزرم").key() != name("زرم").key()
+  expect name("ألزرم").key() == name("الزرم").key()
+  expect name("الز").key() != name("ز").key()
   expect name("زرمان").key() != name("زرمن").key()
 }
 

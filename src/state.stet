@@ -51,7 +51,8 @@ pub data IssuedIndexes {
 
 pub IssuedIndexes is store.Indexes<Text, Issued> {
   fn add_keys(edit self, _id: Text, issued: Issued) {
-    @identity.add_unique(issued.usage.identity())
+    // This can't be unique, since names that were once told apart may have the same key today.
+    @identity.add(issued.usage.identity())
     @member.add(issued.member)
     for key in issued.usage.keys() { @likeness.add(key) }
   }
