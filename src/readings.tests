@@ -28,6 +28,11 @@ test "a long a that's written on a final ي isn't lost to a long i" {
   expect spellings("زَرْسيٰ") == ["Zarsaya", "Zarsiya", "Zarsuya"]
 }
 
+test "the i that joins the article to a name such as اتحاد is that name's first vowel" {
+  expect spellings(each("الِاتِّحَاد", "اَلِاتِّحَاد", "ٱلِٱتِّحَاد", "الْاِتِّحَاد")) == ["al-Ittihad"]
+  expect spellings("زَرْم الِاسْتِقْلَال") == ["Zarm al-Istiqlal"]
+}
+
 test "unwritten vowels and shaddas are left open" {
   expect spellings("زر") == ["Zar", "Zir", "Zur"]
   expect spellings("زَرم") == ["Zaram", "Zarim", "Zarm", "Zarram", "Zarrim", "Zarrum", "Zarum"]
