@@ -8,6 +8,27 @@ test "a prefix has the house spelling, and isn't asked about" {
   expect spellings("زَرْم الأَرْم") == ["Zarm al-Arm"]
 }
 
+// A word whose alif only carries an i hands that to the article, and its alif may then be ٱ.
+fn with_each_article(word: Str) -> List<Text> {
+  var ends: List<Text> = ["ل{word}", "لْ{word}"]
+  if word.strip_prefix("اِ") is some(rest) { ends.append(["لِا{rest}", "لِٱ{rest}", "لِ{word}"]) }
+  ends.flat_map(end => ["ا", "اَ", "ٱ"].map(start => "{start}{end}"))
+}
+
+test "however the article is vowelled, the word after it is spelled as it is alone" (
+  keys: FewKeys,
+  starts_with_i: Bool,
+) {
+  set_time_limit(120s)
+  word = "{if starts_with_i { "اِ" } else { "" }}{typed(keys.first_items(3))}"
+  is_word = arabic.parse(word) is some(alone) and alone.letters.size >= 2 and not word.contains(" ")
+  if not is_word { return }
+  wanted = spellings_of(word, Style { ..house_style(), prefixes: [], compounds: [] })
+  for text in with_each_article(word) {
+    expect (text, spellings(text)) == (text, wanted.map(rest => "al-{rest}"))
+  }
+}
+
 test "a written vowel or hamza, or too short a word, rules a prefix out" {
   expect spellings("اِلْزَرْم") == ["Ilzarm"] and spellings("أَلْزَرْم") == ["Alzarm"]
   expect spellings("اَلْم") == ["Alm"]
