@@ -51,6 +51,7 @@
   follows.
 - No mark on a ة is spelled. An alif that has an a or a sukun is a long a, unless it starts a word
   or follows a prefix.
+- An i on the article's lam belongs to the alif after it, so الِاتِّحَاد is read as الْاِتِّحَاد.
 - A bare final ى may be a long a or a long i. A hamza that starts a word isn't spelled.
 - A ة may be said as t before another word, unless its own word has the article.
 - Where several readings give one spelling, the derivation shows one of them, which may not be the
@@ -69,7 +70,7 @@
 - An answer to any question but the open one gets 409. If an approval has closed the questions, the
   reply is the lookup as it now stands.
 - If a withdrawn approval leaves a lookup with no questions, it gets 409 and has to be made again.
-- So does one that began when a final يٰ could be read as a long i, if its name has one.
+- So does one that began under an earlier release, if its name may have had other readings then.
 - A name that has to be generated gets 409 before there's a style, and 422 if a letter has no mapping.
 - A member may keep 100,000 lookups, and be the first to be given 100,000 spellings.
 

@@ -1,10 +1,16 @@
 import ./samples { house_style, name }
 
-// A lookup that was saved before `readings_version` was.
-fn old_outcome(text: Str) -> Outcome {
+fn old_outcome(text: Str, readings_version: Int = 1) -> Outcome {
   var state = State {}
   state.styles.put(1, house_style())
-  lookup = Lookup { name: name(text), subject: none, style_version: 1, started_at: Moment.epoch() }
+  lookup = Lookup {
+    name: name(text),
+    subject: none,
+    style_version: 1,
+    started_at: Moment.epoch(),
+    readings_version,
+  }
+
   outcome_of(lookup, state)
 }
 
@@ -12,6 +18,13 @@ test "a lookup has to be made again if its name has lost a reading since it bega
   expect old_outcome(each("زَرْسِيٰ", "زَرْسِىٰ", "زرسيٰ زر")) fails error.Error { status: 409, .. }
 }
 
+test "so does one from before the article's vowels were read as they are now" {
+  text = each("الِاتِّحَاد", "زَرْم ٱلِٱتحاد")
+  expect old_outcome(text, each(1, 2)) fails error.Error { status: 409, .. }
+  expect old_outcome(text, 3) succeeds
+}
+
 test "any other lookup goes on as it did" {
+  expect old_outcome(each("الاتحاد", "الْإِتحاد", "اَلْزَرْم", "زَرْسِيٰ"), 2) succeeds
   expect old_outcome(each("زرسىٰ", "زَرْسَيٰ", "زرسي", "زريٰس", "زِ يٰ")) succeeds
 }

@@ -9,18 +9,32 @@ import ./written_vowels { gives_vowel, is_faithful, is_inside_word, is_said, may
 
 part proofs/readings
 
-// This goes up whenever a name loses a reading, since a saved answer may have chosen it.
-pub const version = 2
+// This goes up whenever a name gains or loses a reading, which changes what a saved answer means.
+pub const version = 3
 
-// Whether this name had other readings in an earlier version. Version 1 could read a final يٰ or ىٰ
-// as part of a long i.
+// Whether this name may have had other readings in an earlier version.
 pub fn have_changed(name: Name, since: Int) -> Bool {
-  since < 2 and any at in 1..name.letters.size {
-    (before, last) = (name.letters[at - 1], name.letters[at])
+  since < 2 and has_long_a_on_final_ya(name.letters)
+    or since < 3 and has_alif_after_article(name.letters)
+}
+
+// Version 1 could read a final يٰ or ىٰ as part of a long i.
+fn has_long_a_on_final_ya(letters: [Letter]) -> Bool {
+  any at in 1..letters.size {
+    (before, last) = (letters[at - 1], letters[at])
     last.ends_word and last.vowel == :long_a and not before.ends_word and match before.vowel {
       none => last.base == 'ي'
       some(vowel) => vowel is :i and last.base is 'ي' | 'ى'
     }
+  }
+}
+
+// Version 2 left the i of الِا on its lam, whether in a name or in a rule that the name now fits.
+fn has_alif_after_article(letters: [Letter]) -> Bool {
+  any at in 2..letters.size {
+    letters[at - 2].base is 'ا' | 'ٱ'
+      and letters[at - 1] == Letter { base: 'ل', vowel: :silent }
+      and letters[at].base is 'ا' | 'ٱ'
   }
 }
 
