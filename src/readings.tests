@@ -60,6 +60,11 @@ test "a ة may join its word to the next" {
   expect spellings("زَرْم اَلْقَرْزَة زَرْم") == ["Zarm al-Qarza Zarm"]
 }
 
+test "so may that of a word whose vowels show that its ال isn't the article" {
+  expect spellings("اُلْفَة زَرْم") == ["Ulfa Zarm", "Ulfat Zarm"]
+  expect spellings("اَلِيفَة زَرْم") == ["Alifa Zarm", "Alifat Zarm"]
+}
+
 fn paths(graph: Graph, from: Size? = 0) -> List<Pronunciation> {
   node = from else return [[]]
   graph.nodes[node].edges.flat_map(edge => paths(graph, edge.to).map(rest => [edge.step] + rest))
