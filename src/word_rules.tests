@@ -34,6 +34,19 @@ test "a written vowel or hamza, or too short a word, rules a prefix out" {
   expect spellings("اَلْم") == ["Alm"]
 }
 
+test "whatever marks its ال has, a word's ة may be t unless that's spelled as the article" {
+  marks = ["", "\u{64e}", "\u{650}", "\u{64f}", "\u{652}", "\u{651}", "\u{670}"]
+  (alif, stem) = (each("ا", "ٱ", "أ"), each("فة", "يفة", "افة"))
+  for first in marks {
+    for second in marks {
+      text = "{alif}{first}ل{second}{stem} زَر"
+      all = spellings(text)
+      has_article = all[0].starts_with("al-")
+      expect (text, all.any(it => it.ends_with("t Zar"))) == (text, not has_article)
+    }
+  }
+}
+
 test "a prefix may assimilate to a sun letter" {
   house = style_with(`"english": "al-"`, `"english": "al-", "assimilates": true`)
   expect spellings_of("الشَّرْز", house) == ["ash-Sharz"]
