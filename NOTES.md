@@ -53,7 +53,8 @@
   or follows a prefix.
 - An i on the article's lam belongs to the alif after it, so الِاتِّحَاد is read as الْاِتِّحَاد.
 - A bare final ى may be a long a or a long i. A hamza that starts a word isn't spelled.
-- A ة may be said as t before another word, unless its own word has the article.
+- A ة may be said as t before another word, unless its own word has the article. That's a leading
+  ال with no written vowels but those of اَلْ, whatever the style's prefixes are.
 - Where several readings give one spelling, the derivation shows one of them, which may not be the
   one that the reporter had in mind.
 

@@ -137,6 +137,17 @@ fn combined(earlier: Vowel?, added: Vowel) -> Vowel? {
   }
 }
 
+pub fn starts_like_article(word: [Letter]) -> Bool {
+  word is [alif, lam, _, _, ..] and alif.base is 'ا' | 'ٱ' and lam.base == 'ل'
+}
+
+// Written vowels can show that the letters are the word's own, as in اُلْفَة.
+pub fn has_article(word: [Letter]) -> Bool {
+  starts_like_article(word)
+    and word[0].vowel is none | some(:a)
+    and word[1].vowel is none | some(:silent)
+}
+
 // Names are written alike if they have the same key. It leaves out what writers vary freely: marks,
 // spaces, the seat of a hamza, the dots of a last letter, and the article at the start.
 pub fn Name.key(self) -> Text {
@@ -146,10 +157,6 @@ pub fn Name.key(self) -> Text {
   var start = 0
   while letters[start..] is ['ا', 'ل', _, _, ..] { start += 2 }
   Text.from_chars(letters[start..])
-}
-
-pub fn has_article(letters: [Letter]) -> Bool {
-  letters.size > 3 and letters[0].base is 'ا' | 'ٱ' and letters[1].base == 'ل'
 }
 
 // A bare alif may be a hamza's seat, so every hamza counts as one.

@@ -22,9 +22,12 @@ test "so does one from before the article's vowels were read as they are now" {
   text = each("الِاتِّحَاد", "زَرْم ٱلِٱتحاد")
   expect old_outcome(text, each(1, 2)) fails error.Error { status: 409, .. }
   expect old_outcome(text, 3) succeeds
+  expect old_outcome("زَر اُلْفَة زَر", each(1, 2, 3)) fails error.Error { status: 409, .. }
+  expect old_outcome("زَر اُلْفَة زَر", 4) succeeds
 }
 
 test "any other lookup goes on as it did" {
+  expect old_outcome(each("اُلْفَة", "الفة زر", "أُلْفَة زر"), 3) succeeds
   expect old_outcome(each("الاتحاد", "الْإِتحاد", "اَلْزَرْم", "زَرْسِيٰ"), 2) succeeds
   expect old_outcome(each("زرسىٰ", "زَرْسَيٰ", "زرسي", "زريٰس", "زِ يٰ")) succeeds
 }

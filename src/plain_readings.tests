@@ -328,8 +328,12 @@ fn endings(at: Size, letters: [Letter], house: Style) -> List<Step> {
   var steps = sounds(letters[at], house).map(english => Step { at, reading: :ending, english })
   var start = at
   while start > 0 and not letters[start - 1].ends_word { start -= 1 }
-  has_article =
-    at - start >= 3 and letters[start].base is 'ا' | 'ٱ' and letters[start + 1].base == 'ل'
+  has_article = at - start >= 3
+    and letters[start].base is 'ا' | 'ٱ'
+    and (letters[start].vowel else :a) == :a
+    and letters[start + 1].base == 'ل'
+    and (letters[start + 1].vowel else :silent) == :silent
+
   if at + 1 < letters.size and not has_article {
     steps.push(Step { at, reading: :joined_ending, english: house.joined_ending })
   }

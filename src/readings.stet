@@ -10,12 +10,13 @@ import ./written_vowels { gives_vowel, is_faithful, is_inside_word, is_said, may
 part proofs/readings
 
 // This goes up whenever a name gains or loses a reading, which changes what a saved answer means.
-pub const version = 3
+pub const version = 4
 
 // Whether this name may have had other readings in an earlier version.
 pub fn have_changed(name: Name, since: Int) -> Bool {
   since < 2 and has_long_a_on_final_ya(name.letters)
     or since < 3 and has_alif_after_article(name.letters)
+    or since < 4 and has_ending_after_false_article(name.letters)
 }
 
 // Version 1 could read a final يٰ or ىٰ as part of a long i.
@@ -35,6 +36,14 @@ fn has_alif_after_article(letters: [Letter]) -> Bool {
     letters[at - 2].base is 'ا' | 'ٱ'
       and letters[at - 1] == Letter { base: 'ل', vowel: :silent }
       and letters[at].base is 'ا' | 'ٱ'
+  }
+}
+
+// Version 3 never read a ة as t if its word started like the article.
+fn has_ending_after_false_article(letters: [Letter]) -> Bool {
+  any at in 0..letters.size - 1 {
+    word = word_up_to(at, letters)
+    letters[at].base == 'ة' and arabic.starts_like_article(word) and not arabic.has_article(word)
   }
 }
 
@@ -289,8 +298,7 @@ fn ending_moves(at: Size, letters: [Letter], house: Style) -> List<Move> {
   var moves = sounds_at(at, letters, house)
     .map(sound => Move { step: Step { at, reading: :ending, english: sound }, to })
 
-  start = letters[..at].find_last_where(letter => letter.ends_word).map(last => last + 1) else 0
-  if to is not none and not arabic.has_article(letters[start..=at]) {
+  if to is not none and not arabic.has_article(word_up_to(at, letters)) {
     moves.push(Move {
       step: Step { at, reading: :joined_ending, english: house.joined_ending },
       to,
@@ -298,6 +306,11 @@ fn ending_moves(at: Size, letters: [Letter], house: Style) -> List<Move> {
   }
 
   moves
+}
+
+fn word_up_to(at: Size, letters: [Letter]) -> [Letter] {
+  start = letters[..at].find_last_where(letter => letter.ends_word).map(last => last + 1) else 0
+  letters[start..=at]
 }
 
 // `second` is what doubling this letter would add.

@@ -109,7 +109,7 @@ test "the model agrees on any two letters, at the start, in the middle or at the
 }
 
 test "the model agrees where a rule or a ة meets another word" {
-  starts = ["الشَز", "الجة", "عبد الزَر", "عبدالله", "بوزَر", "كفر", "تل", "ابو", "عَزة"]
+  starts = ["الشَز", "الجة", "عبد الزَر", "عبدالله", "بوزَر", "كفر", "تل", "ابو", "عَزة", "اُلْفَة"]
   house = awkward_style(u8(each(0..samples.style_count)))
   for first in starts {
     for second in starts { check_against_model("{first} {second}", house) }
