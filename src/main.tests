@@ -351,6 +351,21 @@ test "a withdrawn approval doesn't uncover a spelling that was never compared" w
   })
 }
 
+test "a spelling that a withdrawal brings back into use is compared with those that came meanwhile"
+    with scenarios {
+  with_newsroom((editor, ann) => {
+    port = look_up(ann, "دُلْمان", "Dulman, port")
+    _ = editor.post("/approved", entries("Dulman, port", "مرفأ", "Old Port"))
+    _ = look_up(ann, "دَلْمان", "Dalman, farm")
+    expect editor.delete("/approved?subject=Dulman,+port").status() == 204
+    expect again(ann, port).text_at("spelling") == "Dulman"
+
+    raised = editor.get("/flags")
+    expect raised.int_at("items.size") == 2 and raised.text_at("items.1.spelling") == "Dulman"
+    expect raised.text_at("items.1.near_duplicates.0.spelling") == "Dalman"
+  })
+}
+
 type Label = no_subject | port | farm
 type Written = dulman | dalman | al_dulman | durman | dilmin | zar
 type Action = look(Label, Written) | approve(Label, Written) | withdraw(Label) | crash
