@@ -72,7 +72,7 @@ data About is http.Query { subject: Subject }
 fn withdraw(caller: Staff<Text>, request: Request, about: About) -> Response {
   database.write(request, caller, (state, _) => {
     if not state.approved.has(about.subject.key()) { fail error.not_found() }
-    state.approved.remove(about.subject.key())
+    duplicates.withdraw(edit state, about.subject)
     http.empty(204)
   })
 }

@@ -2,6 +2,7 @@
 import server/saved_state { Tx }
 import ./likeness { Usage }
 import ./state { Approval, Flag, Issued, Match, State }
+import ./subject { Subject }
 
 // A flag shows this many at most, with approved spellings first.
 const max_matches = 20
@@ -90,3 +91,5 @@ pub fn approve(edit state: State, edit tx: Tx, approval: Approval) -> Bool {
   state.approved.put(key, approval)
   is_new and compare(edit state, edit tx, approval.usage())
 }
+
+pub fn withdraw(edit state: State, about: Subject) { state.approved.remove(about.key()) }

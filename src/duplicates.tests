@@ -25,20 +25,17 @@ fn near_of(found: Match) -> Near {
   Near { known, likeness: found.likeness.name }
 }
 
+fn approval_of(usage: Usage) -> Approval? {
+  Usage { subject: about, name: written, spelling, .. } = usage
+  Approval { subject: try about, name: written, spelling, note: "", approved_at: Moment.epoch() }
+}
+
 // Brings a spelling into use, and checks and dismisses its flag. Returns how many it's near.
 fn Both.add(edit self, new: Use) -> Int {
   usage = usage_of(new)
   var wanted = List<Near>()
   if new.is_approved {
-    about = usage.subject else return 0
-    approval = Approval {
-      subject: about,
-      name: usage.name,
-      spelling: new.spelling,
-      note: "",
-      approved_at: Moment.epoch(),
-    }
-
+    approval = approval_of(usage) else return 0
     wanted = @model.approve(new)
     expect approve(edit @state, edit @tx, approval) == not wanted.is_empty()
   } else {
@@ -96,7 +93,7 @@ test "the flags are those that a scan of every spelling on record gives" (action
         if not spelling.is_empty() { _ = newsroom.add(Use { ..use_of(drawn), spelling }) }
       }
       :withdraw(number) => if subject.parse(pick(labels, number)) is some(about) {
-        newsroom.state.approved.remove(about.key())
+        withdraw(edit newsroom.state, about)
         newsroom.model.withdraw(about.label)
       }
     }
@@ -122,4 +119,52 @@ test "a flag shows 20 near duplicates at most, and the approved ones first" {
     spelling: "Dul",
     is_approved: each(false, true),
   }) == 30
+}
+
+fn in_use(state: State) -> List<Usage> {
+  generated = state.issued.all().values().map(issued => issued.usage)
+  state.approved.all().values().map(approval => approval.usage()) + generated.filter(
+    usage => usage.subject is not some(about) or not state.approved.has(about.key())
+  )
+}
+
+// A full flag may have left some out.
+fn is_flagged(ours: Usage, theirs: Usage, state: State) -> Bool {
+  state.flags.all().values().any(flag => {
+    shows_theirs = flag.matches.any(found => found.usage.identity() == theirs.identity())
+    flag.usage.identity() == ours.identity() and (shows_theirs or flag.matches.size == 20)
+  })
+}
+
+type Change = generate | approve | withdraw
+type Changes = List<(Change, u8, u8)> where it.size <= 20
+
+// This is the harm that rule 6 is against, with no model of when spellings are compared.
+test "a name is never in use with two spellings that no flag has shown together" (
+  changes: Changes,
+) {
+  Both { state: empty, tx: anns, .. } = both()
+  var state = empty, tx = anns
+  for (change, label, vowel) in changes {
+    usage = usage_of(Use {
+      label: pick(labels[..4], label),
+      name: "دل",
+      spelling: pick(["Dal", "Dil", "Dul"], vowel),
+      is_approved: change is :approve,
+    })
+
+    is_approved = usage.subject is some(about) and state.approved.has(about.key())
+    match change {
+      :generate => if not is_approved { issue(edit state, edit tx, usage) }
+      :approve => if approval_of(usage) is some(new) { _ = approve(edit state, edit tx, new) }
+      :withdraw => if is_approved and usage.subject is some(about) { withdraw(edit state, about) }
+    }
+
+    used = in_use(state)
+    for a in used {
+      for b in used.filter(other => other.spelling != a.spelling) {
+        expect is_flagged(a, b, state) or is_flagged(b, a, state)
+      }
+    }
+  }
 }
