@@ -83,8 +83,8 @@
   counted without it.
 - A flag shows up to 20 near duplicates as they were then, and stays until an editor dismisses it.
 - Editors see a flagged spelling's name and subject, whoever looked it up. A generated spelling stays
-  on record after its lookup or its reporter is removed, but stops counting once its subject is
-  approved.
+  on record after its lookup or its reporter is removed, but doesn't count while its subject is
+  approved. If that approval is withdrawn, it's compared again, so a dismissed flag may come back.
 - A batch of long and very similar entries can get 422 for taking too long. Send fewer at once.
 
 ### Accounts

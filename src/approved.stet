@@ -70,9 +70,9 @@ fn approve(caller: Staff<Text>, request: Request, new: NewEntries) -> Response {
 data About is http.Query { subject: Subject }
 
 fn withdraw(caller: Staff<Text>, request: Request, about: About) -> Response {
-  database.write(request, caller, (state, _) => {
+  database.write(request, caller, (state, tx) => {
     if not state.approved.has(about.subject.key()) { fail error.not_found() }
-    duplicates.withdraw(edit state, about.subject)
+    duplicates.withdraw(edit state, edit tx, about.subject)
     http.empty(204)
   })
 }

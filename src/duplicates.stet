@@ -75,7 +75,7 @@ pub spec fn was_compared(usage: Usage, before: State, after: State) -> Bool {
 }
 
 // Records that a reporter is being given a generated spelling. Only the first time can raise a
-// flag, so one that an editor has dismissed doesn't come back.
+// flag, so a reporter never brings back one that an editor has dismissed.
 pub fn issue(edit state: State, edit tx: Tx, usage: Usage) {
   claim was_compared(usage, old state, state)
 
@@ -92,4 +92,9 @@ pub fn approve(edit state: State, edit tx: Tx, approval: Approval) -> Bool {
   is_new and compare(edit state, edit tx, approval.usage())
 }
 
-pub fn withdraw(edit state: State, about: Subject) { state.approved.remove(about.key()) }
+// The subject's generated spellings count again, and nothing was compared with them in between.
+pub fn withdraw(edit state: State, edit tx: Tx, about: Subject) {
+  state.approved.remove(about.key())
+  revived = state.issued.all_with_key(it => it.subject, about.key()).map(row => row.value().usage)
+  for usage in revived { _ = compare(edit state, edit tx, usage) }
+}

@@ -54,6 +54,18 @@ fn Both.add(edit self, new: Use) -> Int {
   wanted.size
 }
 
+// Withdraws a subject's approval if it has one, and checks and dismisses the flags that this
+// raises.
+fn Both.remove(edit self, label: Str) {
+  about = subject.parse(label) else return
+  if @state.approved.has(about.key()) { withdraw(edit @state, edit @tx, about) }
+  wanted = @model.withdraw(label)
+  raised = @state.flags.all().values()
+  expect raised.map(flag => flag.usage.spelling) == wanted.map(((spelling, _)) => spelling)
+  for at, flag in raised { check_shown(flag.matches.map(near_of), wanted[at].1) }
+  @state.flags.clear()
+}
+
 // There are few of each, so that they often meet.
 const labels: List<Text> = ["", "Port", "PORT", "Farm", "Hill", "Town"]
 const names: List<Text> = ["دلمان", "الدَلمان", "زرمان", "زر", "قرز", "شلح"]
@@ -92,10 +104,7 @@ test "the flags are those that a scan of every spelling on record gives" (action
         spelling = "{last[..at]}{pick(["", "z", "r", "n"], added)}{rest}"
         if not spelling.is_empty() { _ = newsroom.add(Use { ..use_of(drawn), spelling }) }
       }
-      :withdraw(number) => if subject.parse(pick(labels, number)) is some(about) {
-        withdraw(edit newsroom.state, about)
-        newsroom.model.withdraw(about.label)
-      }
+      :withdraw(number) => newsroom.remove(pick(labels, number))
     }
   }
 }
@@ -157,7 +166,9 @@ test "a name is never in use with two spellings that no flag has shown together"
     match change {
       :generate => if not is_approved { issue(edit state, edit tx, usage) }
       :approve => if approval_of(usage) is some(new) { _ = approve(edit state, edit tx, new) }
-      :withdraw => if is_approved and usage.subject is some(about) { withdraw(edit state, about) }
+      :withdraw => if is_approved and usage.subject is some(about) {
+        withdraw(edit state, edit tx, about)
+      }
     }
 
     used = in_use(state)

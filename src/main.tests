@@ -427,7 +427,7 @@ test "the editor is told what a scan of every spelling on record would show" (ac
         :withdraw(label) => {
           status = editor.delete("/approved?subject={label.name}").status()
           expect status == if model.is_approved(label.name) { 204 } else { 404 }
-          model.withdraw(label.name)
+          wanted.append(model.withdraw(label.name))
         }
         :crash => {
           kill()

@@ -16,14 +16,19 @@ pub fn Record.generate(edit self, new: Use) -> List<Near> {
 
 pub fn Record.approve(edit self, new: Use) -> List<Near> {
   is_resent = @approved.any(known => is_repeat(new, known))
-  @withdraw(new.label)
+  @approved.retain(known => not is_same_subject(known.label, new.label))
   found = if is_resent { [] } else { @near(new) }
   @approved.push(new)
   found
 }
 
-pub fn Record.withdraw(edit self, label: Str) {
+// Returns each spelling that counts again and is near others, with those others.
+pub fn Record.withdraw(edit self, label: Str) -> List<(Text, List<Near>)> {
+  if not @is_approved(label) { return [] }
   @approved.retain(known => not is_same_subject(known.label, label))
+  @generated
+    .filter(known => is_same_subject(known.label, label) and not @near(known).is_empty())
+    .map(known => (known.spelling, @near(known)))
 }
 
 pub fn Record.is_approved(self, label: Str) -> Bool {

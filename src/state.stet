@@ -47,6 +47,7 @@ pub data IssuedIndexes {
   identity: store.Index<(Text, Text, Text)>,
   likeness: store.Index<Text>,
   member: store.Index<Text>,
+  subject: store.Index<Text>,
 }
 
 pub IssuedIndexes is store.Indexes<Text, Issued> {
@@ -54,6 +55,7 @@ pub IssuedIndexes is store.Indexes<Text, Issued> {
     // This can't be unique, since names that were once told apart may have the same key today.
     @identity.add(issued.usage.identity())
     @member.add(issued.member)
+    if issued.usage.subject is some(about) { @subject.add(about.key()) }
     for key in issued.usage.keys() { @likeness.add(key) }
   }
 }
