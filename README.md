@@ -43,7 +43,7 @@ A new one gets questions. These answers give Zarman, which the editor then finds
 | `GET /style`, `GET /approved` | any member | `?name=` lists only that name's precedents |
 | `PUT /style` | editor | Saves a new version of the style |
 | `POST /approved` | editor | Adds or replaces up to 200 `entries`, all or none |
-| `DELETE /approved?subject=` | editor | Withdraws an entry |
+| `DELETE /approved?subject=` | editor | Withdraws an entry, and compares its subject's generated spellings again |
 | `GET /flags`, `DELETE /flags/:id` | editor | Lists or dismisses near duplicates |
 | `GET` or `POST /members`, `DELETE /members/:id` | editor | Lists members, adds a reporter by `name` and `password`, or removes one |
 | `POST /login` | anyone | Takes `name` and `password`, and returns a `token` |
@@ -98,7 +98,9 @@ store and sign-in, and end at a report before it's written as JSON. They're abou
 a reply, so that valid ones are accepted and nothing panics is only tested.
 
 1. **Proved:** whenever a lookup is reported on and its subject is on the approved list, the report
-   has that spelling and no question. **Tested:** which labels count as the same subject.
+   has that spelling and no question. A request that repeats an `idempotency-key` gets its first reply
+   again, even after an approval. **Tested:** which labels count as the same subject, and which names
+   are precedents for each other.
 2. **Proved:** two texts that differ only in ـ are read as the same name, and as the same subject.
    **Tested:** the same for a style's letters, and for presentation forms that hold a ـ.
 3. **Proved:** a question about the marks of one letter or of several never asks for the mark of a
@@ -106,7 +108,8 @@ a reply, so that valid ones are accepted and nothing panics is only tested.
    They spell each written vowel as the lookup's style does, apart from a capital, and give its letter
    no other. [src/written_vowels.stet](src/written_vowels.stet) says that exactly, and where it stops:
    - Under a prefix or compound, it's only proved that the rule has the same vowel on that letter, or
-     none. The spelling is then the editor's, so كُفْر gives Kafr.
+     none. The spelling is then the editor's, so كُفْر gives Kafr. A question may still ask whether
+     such a rule applies.
    - A case ending or a mark on a ة needn't be spelled, and an alif inside a word may be a long a.
    - A question about the next English letter is about no one mark, and one of its choices may be how
      a written vowel is spelled.
@@ -119,11 +122,12 @@ a reply, so that valid ones are accepted and nothing panics is only tested.
    is true, and that each spelling that the plain model gives a short name is reached in just one way.
 5. **Proved:** no route changes the style or the approved list for anyone but an editor.
 6. **Proved:** unless a generated spelling is on record already, the request that ends in it puts it
-   there, and raises a flag with whatever the search found. No lookup shows a generated spelling
-   before such a request. Any two spellings that count as near share one of the keys that the search
-   goes by. **Tested:** which spellings count as near, the search itself, and flags for approvals.
-   Drawn histories are compared with a plain scan of every spelling on record, and listed ones are
-   run through races and disk faults.
+   there, and raises a flag with whatever the search found. No lookup has the status `generated`
+   before such a request, but a choice's `leads_to` may be a whole spelling that hasn't been compared.
+   Any two spellings that count as near share one of the keys that the search goes by. **Tested:**
+   which spellings count as near, the search itself, and flags for approvals and withdrawals. Drawn
+   histories are compared with a plain scan of every spelling on record, and listed ones are run
+   through races and disk faults.
 7. **Proved:** a saved lookup is only read or changed for its reporter. Its report, or the refusal to
    show one, depends on nothing but itself, the style and the approved list. **Tested:** that no route
    tells one reporter of another's lookup. That leaves out a reporter who has used up their quota of
