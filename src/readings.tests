@@ -33,6 +33,12 @@ test "the i that joins the article to a name such as اتحاد is that name's f
   expect spellings("زَرْم الِاسْتِقْلَال") == ["Zarm al-Istiqlal"]
 }
 
+test "it is so too if the article is joined to what comes before it" {
+  expect spellings(each("عبد الِاتِّحَاد", "عبدالِاتِّحَاد")) == ["Abdul Ittihad"]
+  expect spellings("وَالِاتِّحَاد") == ["Walittihad"]
+  expect spellings("الالِّاز") == ["al-Alliz", "al-Illiz", "al-Ulliz"]
+}
+
 test "unwritten vowels and shaddas are left open" {
   expect spellings("زر") == ["Zar", "Zir", "Zur"]
   expect spellings("زَرم") == ["Zaram", "Zarim", "Zarm", "Zarram", "Zarrim", "Zarrum", "Zarum"]
