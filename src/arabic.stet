@@ -78,26 +78,30 @@ fn parse_word(word: Str) -> List<Letter>? {
     }
   }
 
-  move_joining_vowel(edit letters)
+  move_joining_vowels(edit letters)
   if not is_word(letters) { return none }
   letters[letters.size - 1].ends_word = true
   letters
 }
 
-// In الِاتِّحَاد, the i that's written on the article is the first vowel of اِتِّحَاد.
-fn move_joining_vowel(edit word: [Letter]) {
-  is_joined = word is [first, lam, alif, _, ..]
+// In الِاتِّحَاد and وَالِاتِّحَاد, the i that's written on the article is the first vowel of اِتِّحَاد.
+fn move_joining_vowels(edit word: [Letter]) {
+  for at in 0..word.size {
+    if starts_with_joining_vowel(word[at..]) {
+      word[at + 1].vowel = :silent
+      word[at + 2].vowel = :i
+    }
+  }
+}
+
+fn starts_with_joining_vowel(letters: [Letter]) -> Bool {
+  letters is [first, lam, alif, _, ..]
     and first.base is 'ا' | 'ٱ'
     and first.vowel is none | some(:a)
     and lam.base == 'ل'
     and lam.vowel == :i
     and alif.base is 'ا' | 'ٱ'
     and alif.vowel is none | some(:i)
-
-  if is_joined {
-    word[1].vowel = :silent
-    word[2].vowel = :i
-  }
 }
 
 // A word needs room for a vowel, and ة can only be its ending.

@@ -19,7 +19,7 @@ test "a lookup has to be made again if its name has lost a reading since it bega
 }
 
 test "so does one from before the article's vowels were read as they are now" {
-  text = each("الِاتِّحَاد", "زَرْم ٱلِٱتحاد")
+  text = each("الِاتِّحَاد", "زَرْم ٱلِٱتحاد", "وَالِاتحاد", "الِّاز")
   expect old_outcome(text, each(1, 2)) fails error.Error { status: 409, .. }
   expect old_outcome(text, 3) succeeds
   expect old_outcome("زَر اُلْفَة زَر", each(1, 2, 3)) fails error.Error { status: 409, .. }

@@ -34,7 +34,8 @@ fn has_long_a_on_final_ya(letters: [Letter]) -> Bool {
 fn has_alif_after_article(letters: [Letter]) -> Bool {
   any at in 2..letters.size {
     letters[at - 2].base is 'ا' | 'ٱ'
-      and letters[at - 1] == Letter { base: 'ل', vowel: :silent }
+      and letters[at - 1].base == 'ل'
+      and letters[at - 1].vowel == :silent
       and letters[at].base is 'ا' | 'ٱ'
   }
 }
