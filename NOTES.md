@@ -1,29 +1,7 @@
 # Notes
 
 ## Open questions
-- Should a prefix or compound with no vowels of its own give way to written ones? Today it doesn't
-  (rule 3). With the sample style, كُفْر gives Kafr with no question, and بُوَيْضَة is offered Bou Yda.
-  Giving way would also stop a rule from covering each way that its word is vowelled.
-- Should a last letter be asked whether it's doubled, or one after a long vowel? Today عز, أم and شابي
-  give Iz, Um and Shabi, and only a written shadda gives Izz, Umm or Shabbi. Asking would add a
-  question to most names.
-- Should a Persian keyboard's final ی be read like ى? Today it's ي, so neither موسی nor موسیٰ can give
-  Mousa.
-- Should a letter that's written but not said be offered as silent? Today عمرو can't give Amr without
-  an approval or a compound. And how is بْنُ spelled? Today a name that has it is refused, even for an
-  approved subject.
-- Should more labels count as one subject? Today "Zurman,river" misses the approval of "Zurman,
-  river", and so does a label with a curly apostrophe for a straight one, or with Arabic vowels added.
-  Joining them could merge entries that are on the list now.
-- Should ئ be taken for ي, as many write it? Today بير finds neither the precedents nor the rule of بئر.
-  A rule for قلعة or وادي doesn't fit قلعه or وادى either.
-- Should a flag put its own subject's other spellings first? Today 20 similar approved spellings
-  crowd them out, so an approval may not show that reporters were given something else.
-- Should an h that ends an earlier word count as final? Today Qarzah Zarm isn't near Karza Zarm,
-  unless they share a name or a subject.
-- Should an approved spelling lose its invisible characters? Today one that's pasted with a direction
-  mark keeps it, and one that's only a zero-width space is accepted.
-- Who removes an editor who has left? Today another editor can't.
+None.
 
 ## Rules that must always hold
 1. If my subject has an approved spelling, that's the one I get, even if it was approved after I

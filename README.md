@@ -91,6 +91,20 @@ name's letters are counted from 1, without its spaces.
 - `compounds` are whole words with a fixed spelling. Their `joiner` to the next word is `space`,
   `hyphen` or `nothing`.
 
+## Limits
+
+- A rule's letter that has no vowel beats a written one, so with the sample style كُفْر gives Kafr.
+- A final ی with no mark is ي, so موسی can't give Mousa.
+- No letter is offered as silent, so عمرو needs a compound or an approval to give Amr.
+- Punctuation and Arabic vowels tell two labels apart, so "Zurman,river" misses the approval of
+  "Zurman, river".
+- ئ isn't taken for ي, so بير finds neither the precedents nor the rule of بئر. A rule's ة and ي don't
+  fit ه and ى, so one for قلعة or وادي doesn't fit قلعه or وادى.
+- Only a spelling's last h counts as final, so Qarzah Zarm isn't near Karza Zarm unless they share a
+  name or a subject.
+
+The next section gives the limits of `leads_to`, idempotency keys and quotas.
+
 ## What's proved, and what's tested
 
 The numbers are those of the rules in [NOTES.md](NOTES.md). The proofs trust the server library's
