@@ -163,6 +163,25 @@ test "a subject's approved spelling wins, however the name is written" with scen
   })
 }
 
+test "a name with بْنُ is spelled with Bin, or as its subject is approved" with scenarios {
+  with_style(() => {
+    (editor, poet) = (log_in("editor"), "Nizwar bin Dalmouk, poet")
+    names = ["نِزْوَارُ بْنُ دَلْمُوك", "نِزْوَار بْن دَلْمُوك"]
+    for name in names {
+      lookup = look_up(editor, name)
+      expect lookup.status() == 201 and lookup.text_at("spelling") == "Nizwar Bin Dalmouk"
+    }
+
+    _ = editor.post("/approved", entries(poet, "نزوار بن دلموك", "Nezwar bin Dalmook"))
+    for name in names[..] + ["نزوار بن دلموك"] {
+      expect look_up(editor, name, poet).text_at("spelling") == "Nezwar bin Dalmook"
+      expect look_up(editor, name).text_at("precedents.0.subject") == poet
+    }
+
+    expect look_up(editor, "زْر").status() == 400
+  })
+}
+
 test "a name with precedents needs a subject, and another subject's spelling isn't used"
     with scenarios {
   with_newsroom((_, ann) => {
