@@ -15,6 +15,34 @@ test "what isn't an Arabic name is refused" {
   expect parse(each("إَزر", "ة", "قلعةزر", "عْ", "عْء", "ءْةٰ")) is none
 }
 
+// None, a sukun, and each case ending with and without tanwin.
+const endings: List<Text> = [
+  "",
+  "\u{652}",
+  "\u{64e}",
+  "\u{650}",
+  "\u{64f}",
+  "\u{64b}",
+  "\u{64d}",
+  "\u{64c}",
+]
+
+test "of the words that have no room for a vowel, just بْن is accepted, and it's read as بِنْ" {
+  (start, end) = each(("", ""), ("زَرْمُ ", " زَر"), ("زَرْم-", ""))
+  letters = "بنتزاويء".char_list()
+  for first in letters {
+    for last in letters {
+      for ending in endings {
+        text = "{start}{first}\u{652}{last}{ending}{end}"
+        wanted = if (first, last) == ('ب', 'ن') { parse("{start}بِنْ{end}") } else { none }
+        expect (text, parse(text)?.letters) == (text, wanted?.letters)
+      }
+    }
+  }
+
+  expect parse(each("بْنّ", "بّْن", "بْنْت")) is none
+}
+
 test "a name has at most 100 letters, however far it's stretched" {
   expect parse("زـــ".repeat(100)) is not none
   expect parse("ز".repeat(101)) is none
