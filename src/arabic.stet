@@ -79,6 +79,7 @@ fn parse_word(word: Str) -> List<Letter>? {
   }
 
   move_joining_vowels(edit letters)
+  if is_bn(letters) { (letters[0].vowel, letters[1].vowel) = (:i, :silent) }
   if not is_word(letters) { return none }
   letters[letters.size - 1].ends_word = true
   letters
@@ -102,6 +103,15 @@ fn starts_with_joining_vowel(letters: [Letter]) -> Bool {
     and lam.vowel == :i
     and alif.base is 'ا' | 'ٱ'
     and alif.vowel is none | some(:i)
+}
+
+// Reference books write بِنْ as بْن, often with a case ending, since it leans on the word before it.
+fn is_bn(word: [Letter]) -> Bool {
+  word is [first, last]
+    and first == Letter { base: 'ب', vowel: :silent }
+    and last.base == 'ن'
+    and last.vowel != :long_a
+    and not last.is_doubled
 }
 
 // A word needs room for a vowel, and ة can only be its ending.
