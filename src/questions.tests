@@ -58,6 +58,20 @@ test "a choice may be that the name's word ends, or that a rule applies" {
   expect shown(answered("بُوزَرْم", [])) == "rule 0: Bou Zarm, Bouzarm"
 }
 
+test "a word of two letters may end in a doubled one" {
+  expect shown(answered("عِز", [])) == "mark 1: Iz, Izz"
+  expect shown(answered("الحَق", [])) == "mark 3: al-Haq, al-Haqq"
+  expect every_ending(name("أم"), house_style()) == ["Am", "Amm", "Um", "Umm"]
+}
+
+test "that isn't asked if a mark, a compound, a third letter or the style settles it" {
+  for (text, spelling) in [("عِزْ", "Iz"), ("تل", "Tell"), ("زَرْم", "Zarm"), ("زَرَم", "Zaram")] {
+    expect shown(answered(text, [])) == spelling
+  }
+
+  expect shown(answered("عِز", [], style_with("single_letters", "off"))) == "Iz"
+}
+
 test "readings that the style spells alike aren't asked about" {
   expect shown(answered("زر", [], style_with(`"i": "i"`, `"i": "a"`))) == "mark 0: Zar, Zur"
   expect shown(answered("جَرْم", [], style_with(`["j", "g"]`, `["j", "j"]`))) == "Jarm"
