@@ -182,7 +182,9 @@ fn is_allowed(part: Part, before: Part?, at: Size, stem: [Letter]) -> Bool {
     :ending => letter.base == 'ة'
     :lone_alif => at > 0 and is_alif(letter)
     :joined => vowel_before is some(vowel) and may_join(vowel, at, stem)
-    :last(is_doubled) => is_consonant and not takes_vowel and is_doubled == letter.is_doubled
+    :last(is_doubled) => is_consonant
+      and not takes_vowel
+      and (is_doubled == letter.is_doubled or may_end_doubled(vowel_before, stem))
     :sounded(is_doubled, vowel) => {
       has_shadda = letter.is_doubled and at > 0
       may_double =
@@ -194,6 +196,11 @@ fn is_allowed(part: Part, before: Part?, at: Size, stem: [Letter]) -> Bool {
         and may_have(vowel, is_doubled or vowel_before == :silent, at, stem)
     }
   }
+}
+
+// Whether a word's last letter may have a shadda that isn't written.
+fn may_end_doubled(vowel_before: Vowel?, stem: [Letter]) -> Bool {
+  stem is [_, last] and vowel_before is some(:a | :i | :u) and is_bare(last) and not is_hamza(last)
 }
 
 // `is_second` says that the letter comes straight after a consonant, which may be its own double.

@@ -114,6 +114,20 @@ test "the model agrees on any two letters, at the start, in the middle or at the
   }
 }
 
+// This is the harm of a missing reading, with no model: a reporter can't reach the right spelling.
+test "leaving the shadda off a word of two letters loses none of its spellings" {
+  (start, end) = each(("", ""), ("ال", ""), ("عبد ال", " زَرْم"), ("زَرْم ", ""))
+  house = awkward_style(u8(each(0..samples.style_count)))
+  for first in ["ز", "زَ", "عِ", "أُ", "إ", "و"] {
+    for last in "زشجعه".chars {
+      word = "{start}{first}{last}"
+      marked =
+        "\u{651}\u{652}".char_list().flat_map(mark => spellings_of("{word}{mark}{end}", house))
+      expect (word, spellings_of("{word}{end}", house)) == (word, Set.of(marked).keys().sorted())
+    }
+  }
+}
+
 test "the model agrees where a rule or a ة meets another word" {
   starts = ["الشَز", "الجة", "عبد الزَر", "عبدالله", "بوزَر", "كفر", "تل", "ابو", "عَزة", "اُلْفَة"]
   house = awkward_style(u8(each(0..samples.style_count)))
