@@ -37,7 +37,10 @@ None.
 
 ### Readings
 - A word's last letter takes no short vowel. One that's written there is a case ending, and isn't
-  spelled. That letter is only doubled if it has a shadda, and a final iyy is a long i.
+  spelled. A final iyy is a long i.
+- A last letter is doubled if it has a shadda. In a word of just two letters, not counting a prefix
+  that applies, it may also be doubled if it's a consonant that follows a short vowel, has no written
+  mark and isn't a hamza. That's only asked if the style would spell it twice.
 - An unwritten shadda is offered only after a short vowel, on a letter with no written vowel, and
   never on a hamza. A shadda on a first letter, an alif or a ة isn't spelled.
 - A word of three letters or more may start with two consonants, if the first is spelled and isn't ع

@@ -215,7 +215,7 @@ fn as_heard(step: Step) -> Step {
   english: Text = match step.reading {
     :consonant | :ending | :joined_ending => unicode.lower(step.english)
     :prefix | :compound => step.english.trim()
-    :carrier | :vowel(_) | :doubled | :case_ending | :no_prefix | :space => ""
+    :carrier | :vowel(_) | :doubled | :undoubled | :case_ending | :no_prefix | :space => ""
   }
 
   Step { ..step, english }
@@ -225,5 +225,5 @@ fn as_heard(step: Step) -> Step {
 fn rules_out_doubling(steps: [Step], open: [Step]) -> Bool {
   open.any(step => step.reading is :doubled)
     and steps.all(step => step.reading is not :doubled)
-    and steps.any(step => step.reading is not :vowel(:no_vowel))
+    and steps.any(step => step.reading is not :vowel(:no_vowel) | :undoubled)
 }

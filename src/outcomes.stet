@@ -63,17 +63,17 @@ pub fn outcome_of(lookup: Lookup, state: State) -> Outcome {
     code: "no_style",
   )
 
-  // Its answers may mean something else now, and another spelling wouldn't have been compared.
-  if readings.have_changed(lookup.name, since: lookup.readings_version) {
-    fail error.conflict("this name's readings have changed, so look it up again", code: "outdated")
-  }
-
   graph = readings.graph_of(lookup.name, house) catch Unmapped(unmapped) {
     fail error.new(
       422,
       "the style has no mapping for letter {unmapped.at + 1} of this name",
       code: "unmapped_letter",
     )
+  }
+
+  // Its answers may mean something else now, and another spelling wouldn't have been compared.
+  if readings.have_changed(lookup.name, graph, since: lookup.readings_version) {
+    fail error.conflict("this name's readings have changed, so look it up again", code: "outdated")
   }
 
   match questions.progress(graph, lookup.chosen) {

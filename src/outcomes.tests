@@ -15,19 +15,26 @@ fn old_outcome(text: Str, readings_version: Int = 1) -> Outcome {
 }
 
 test "a lookup has to be made again if its name has lost a reading since it began" {
-  expect old_outcome(each("زَرْسِيٰ", "زَرْسِىٰ", "زرسيٰ زر")) fails error.Error { status: 409, .. }
+  expect old_outcome(each("زَرْسِيٰ", "زَرْسِىٰ", "زرسيٰ زرم")) fails error.Error { status: 409, .. }
 }
 
 test "so does one from before the article's vowels were read as they are now" {
-  text = each("الِاتِّحَاد", "زَرْم ٱلِٱتحاد", "وَالِاتحاد", "الِّاز")
+  text = each("الِاتِّحَاد", "زَرْم ٱلِٱتحاد", "وَالِاتحاد", "الِّازْ")
   expect old_outcome(text, each(1, 2)) fails error.Error { status: 409, .. }
   expect old_outcome(text, 3) succeeds
-  expect old_outcome("زَر اُلْفَة زَر", each(1, 2, 3)) fails error.Error { status: 409, .. }
-  expect old_outcome("زَر اُلْفَة زَر", 4) succeeds
+  expect old_outcome("زَرْ اُلْفَة زَرْ", each(1, 2, 3)) fails error.Error { status: 409, .. }
+  expect old_outcome("زَرْ اُلْفَة زَرْ", 4) succeeds
+}
+
+test "so does one whose word of two letters may now end in a doubled one" {
+  text = each("عِز", "الحَق", "بُوزَر", "نزوار بن دلموك")
+  expect old_outcome(text, each(1..=4)) fails error.Error { status: 409, .. }
+  expect old_outcome(text, 5) succeeds
 }
 
 test "any other lookup goes on as it did" {
-  expect old_outcome(each("اُلْفَة", "الفة زر", "أُلْفَة زر"), 3) succeeds
+  expect old_outcome(each("عِزْ", "عِزّ", "تل", "عِش", "زَء", "زَرم"), 4) succeeds
+  expect old_outcome(each("اُلْفَة", "الفة زرم", "أُلْفَة زرم"), 3) succeeds
   expect old_outcome(each("الاتحاد", "الْإِتحاد", "اَلْزَرْم", "زَرْسِيٰ"), 2) succeeds
   expect old_outcome(each("زرسىٰ", "زَرْسَيٰ", "زرسي", "زريٰس", "زِ يٰ")) succeeds
 }

@@ -156,7 +156,8 @@ fn stems_at(start: Size, letters: [Letter], house: Style) -> List<Word> {
   for parts in ways {
     var said: List<List<Step>> = [[]]
     for at in start..end {
-      options = steps_for(parts[at - start..], at, at == start, letters, house)
+      could_be_doubled = parts[at - start] is :last(_) and may_end_doubled(parts[0].vowel(), stem)
+      options = steps_for(parts[at - start..], at, at == start, could_be_doubled, letters, house)
       said = said.flat_map(steps => options.map(more => steps + more))
     }
 
@@ -277,10 +278,12 @@ fn is_bare_final_ya(letter: Letter) -> Bool {
 }
 
 // The steps for the letter at `at`, for each of its sounds. `parts` starts with that letter's.
+// `could_be_doubled` is only true of a last letter.
 fn steps_for(
   parts: [Part],
   at: Size,
   is_first: Bool,
+  could_be_doubled: Bool,
   letters: [Letter],
   house: Style,
 ) -> List<List<Step>> {
@@ -311,6 +314,8 @@ fn steps_for(
     var steps: List<Step> = [Step { at, reading: :consonant, english }]
     if is_doubled {
       steps.push(Step { at, reading: :doubled, english: repeated(english, house) })
+    } else if could_be_doubled and repeated(english, house) != "" {
+      steps.push(Step { at, reading: :undoubled, english: "" })
     }
 
     steps + after

@@ -73,7 +73,7 @@ test "that isn't asked if a mark, a compound, a third letter or the style settle
 }
 
 test "readings that the style spells alike aren't asked about" {
-  expect shown(answered("زر", [], style_with(`"i": "i"`, `"i": "a"`))) == "mark 0: Zar, Zur"
+  expect shown(answered("زر", [], style_with(`"i": "i"`, `"i": "a"`))) == "mark 0: Zar…, Zur…"
   expect shown(answered("جَرْم", [], style_with(`["j", "g"]`, `["j", "j"]`))) == "Jarm"
 
   // ع isn't spelled, so Mas'ad and Masa'd are both Masad.

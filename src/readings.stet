@@ -10,13 +10,14 @@ import ./written_vowels { gives_vowel, is_faithful, is_inside_word, is_said, may
 part proofs/readings
 
 // This goes up whenever a name gains or loses a reading, which changes what a saved answer means.
-pub const version = 4
+pub const version = 5
 
-// Whether this name may have had other readings in an earlier version.
-pub fn have_changed(name: Name, since: Int) -> Bool {
+// Whether this name may have had other readings in an earlier version. `graph` has today's.
+pub fn have_changed(name: Name, graph: Graph, since: Int) -> Bool {
   since < 2 and has_long_a_on_final_ya(name.letters)
     or since < 3 and has_alif_after_article(name.letters)
     or since < 4 and has_ending_after_false_article(name.letters)
+    or since < 5 and graph.has_step(step => step.reading is :undoubled)
 }
 
 // Version 1 could read a final يٰ or ىٰ as part of a long i.
@@ -59,6 +60,10 @@ pub spec fn Doubt.is_unwritten(self, letters: [Letter]) -> Bool {
 
 pub data Graph { nodes: List<Node> }
 
+fn Graph.has_step(self, is_wanted: fn(Step) -> Bool) -> Bool {
+  @nodes.any(node => node.edges.any(edge => is_wanted(edge.step)))
+}
+
 // A question about a mark has to come from one of the nodes.
 pub spec fn Graph.may_ask(self, doubt: Doubt) -> Bool {
   if doubt.topic is :mark {
@@ -88,8 +93,9 @@ type Stage =
   | gap(Joiner)
   | rule  // A word starts here, and at least one rule fits it.
   | letter
+  | last_of_two  // It ends a word of two letters, and may have a shadda that isn't written.
   | sun_letter(sound: Text)  // A prefix has already taken this sound.
-  | mark(sound: Text)        // A shadda would repeat this sound.
+  | mark(sound: Text)  // A shadda would repeat this sound.
   | after_doubling
 
 data Move { step: Step, to: Place? }
@@ -153,7 +159,7 @@ fn doubt_at(place: Place, letters: [Letter]) -> Doubt {
 
   match place.stage {
     :rule => Doubt { topic: :rule, at: place.at }
-    :gap(_) | :letter | :sun_letter(_) => Doubt { topic: :sound, at: place.at }
+    :gap(_) | :letter | :last_of_two | :sun_letter(_) => Doubt { topic: :sound, at: place.at }
     :mark(_) | :after_doubling => if letters[place.at].vowel is none {
       Doubt { topic: :mark, at: place.at }
     } else {
@@ -176,6 +182,7 @@ fn moves_from(place: Place, letters: [Letter], house: Style) -> List<Move> {
     :rule => rule_moves(place.at, letters, house)
     :sun_letter(sound) => [consonant_move(place, sound, letters)]
     :letter => letter_moves(place, letters, house)
+    :last_of_two => last_of_two_moves(place, letters, house)
     :mark(sound) => mark_moves(place, house.second(sound), letters, house)
     :after_doubling => vowel_moves(place, letters, house)
   }
@@ -286,6 +293,20 @@ fn consonant_move(place: Place, sound: Str, letters: [Letter]) -> Move {
   Move { step: Step { at, reading: :consonant, english: sound }, to }
 }
 
+// The shadda is only left open if the style would spell it.
+fn last_of_two_moves(place: Place, letters: [Letter], house: Style) -> List<Move> {
+  proved require place.is_in(letters)
+  claim if succeeds {
+    every move in result { move.keeps_vowels(place.at, letters, house) }
+  }
+
+  sounds_at(place.at, letters, house).map(sound => {
+    move = consonant_move(place, sound, letters)
+    if house.second(sound) == "" { return move }
+    Move { ..move, to: Place { ..place, stage: :mark(sound) } }
+  })
+}
+
 // A name is spelled as it's said at a pause, with no vowel on a word's last letter.
 fn takes_no_vowel(letter: Letter, before: Before) -> Bool {
   letter.ends_word and before is not :nothing and letter.vowel != :long_a
@@ -333,6 +354,9 @@ fn mark_moves(place: Place, second: Str, letters: [Letter], house: Style) -> Lis
 
   // A shadda on a first letter only shows that the article is said as that letter.
   if letter.is_doubled and before is not :nothing { return [doubling] }
+  if is_done {
+    return [Move { ..doubling, step: Step { at, reading: :undoubled, english: "" } }, doubling]
+  }
 
   // Someone who writes a letter's vowel would have written its shadda too.
   may_be_doubled = letter.vowel is none and before is :short_vowel and not is_hamza(letter)
@@ -355,8 +379,19 @@ fn vowel_moves(place: Place, letters: [Letter], house: Style) -> List<Move> {
   window.voicings(may_be_silent(place, window)).map(voicing => {
     size = if voicing.takes_next { 2 } else { 1 }
     step = Step { at, size, reading: :vowel(voicing), english: spelled(voicing, house.vowels) }
+    if before is :nothing and voicing.after is :short_vowel and may_end_doubled(window.next) {
+      return Move { step, to: Place { at: at + 1, stage: :last_of_two, before: :short_vowel } }
+    }
+
     Move { step, to: after(at + size - 1, voicing.after, letters) }
   })
+}
+
+// A root has three letters, so a word of two often doubles its second, as عِزّ does.
+fn may_end_doubled(second: Letter?) -> Bool {
+  letter = second else return false
+  is_consonant = letter.base != 'ة' and not vowels.is_alif(letter)
+  letter.ends_word and vowels.is_bare(letter) and is_consonant and not is_hamza(letter)
 }
 
 // A word may start with two consonants, as many do in dialect, if a vowel can follow them.

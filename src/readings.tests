@@ -40,7 +40,7 @@ test "it is so too if the article is joined to what comes before it" {
 }
 
 test "unwritten vowels and shaddas are left open" {
-  expect spellings("زر") == ["Zar", "Zir", "Zur"]
+  expect spellings("زر") == ["Zar", "Zarr", "Zir", "Zirr", "Zur", "Zurr"]
   expect spellings("زَرم") == ["Zaram", "Zarim", "Zarm", "Zarram", "Zarrim", "Zarrum", "Zarum"]
   expect spellings("زَرْمان") == ["Zarman"]
   expect spellings("زَمان") == ["Zaman", "Zamman"]
@@ -117,7 +117,10 @@ test "the model agrees on any two letters, at the start, in the middle or at the
 // This is the harm of a missing reading, with no model: a reporter can't reach the right spelling.
 test "leaving the shadda off a word of two letters loses none of its spellings" {
   (start, end) = each(("", ""), ("ال", ""), ("عبد ال", " زَرْم"), ("زَرْم ", ""))
-  house = awkward_style(u8(each(0..samples.style_count)))
+  var house = awkward_style(u8(each(0..samples.style_count)))
+
+  // If its prefix didn't apply, the word would have more than two letters.
+  for edit prefix in house.prefixes { prefix.is_optional = false }
   for first in ["ز", "زَ", "عِ", "أُ", "إ", "و"] {
     for last in "زشجعه".chars {
       word = "{start}{first}{last}"

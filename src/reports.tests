@@ -219,6 +219,13 @@ test "beside a choice of doubling, a vowel says that its letter isn't doubled" {
   expect done.spelling == spelling
 }
 
+test "the last letter of two is doubled or not, and its choices say which" {
+  expect choosing("عِز", [2]).asked.map(wording_of)
+    == [["Which unwritten mark does ز have?", "not doubled (ز)", "doubled (زّ)"]]
+
+  expect said_as("أم", "أُمّ").spelling == "Umm" and said_as("أم", "أُم").spelling == "Um"
+}
+
 test "a choice of several vowels says once that its letter isn't doubled" {
   expect choosing("حُسين", [3, 1]).asked[0].choices[2].reading
     == "not doubled (س), and either long i (سِي) or short i, then a consonant (سِ)"
@@ -276,7 +283,7 @@ test "a question about a role numbers a repeated letter" {
 }
 
 test "a question about a word's start numbers a repeated letter, and its choices don't" {
-  done = choosing("بُوزَل بُورَم", [1, 2])
+  done = choosing("بُوزَلْ بُورَمْ", [1, 2])
   expect done.outline() == [
     "How does the word that starts at ب (letter 1) begin?",
     "How does the word that starts at ب (letter 5) begin?",
@@ -372,6 +379,14 @@ test "one choice fits wherever unspelled, weak and repeated letters meet" {
 test "one choice fits when the same thing is asked of two copies of a letter" {
   check_every_pronunciation(
     name(each("زَيزَيل", "بُوزَل بُورَم")),
+    awkward_style(u8(each(0..samples.style_count))),
+  )
+}
+
+test "one choice fits wherever a word of two letters may end in a doubled one" {
+  set_time_limit(120s)
+  check_every_pronunciation(
+    name(each("زز", "عج", "الشج", "بُوزَز", "بُوعج زَر", "زِو عَز", "كفر عز")),
     awkward_style(u8(each(0..samples.style_count))),
   )
 }

@@ -8,6 +8,7 @@ pub type Reading =
   | carrier
   | vowel(Voicing)
   | doubled
+  | undoubled  // Only a last letter needs this, since any other has its vowel as the other choice.
   | case_ending
   | ending
   | joined_ending
@@ -22,6 +23,7 @@ pub fn Reading.description(self) -> Str {
     :carrier => "carries the first vowel"
     :vowel(voicing) => voicing.description
     :doubled => "doubled"
+    :undoubled => "not doubled"
     :case_ending => "case ending, not spelled"
     :ending => "feminine ending"
     :joined_ending => "feminine ending, joined to the next word"

@@ -136,7 +136,7 @@ pub fn is_alif(letter: Letter) -> Bool {
 
 fn is_weak(letter: Letter) -> Bool { letter.base is 'و' | 'ي' | 'ى' and not is_alif(letter) }
 
-fn is_bare(letter: Letter) -> Bool { letter.vowel is none and not letter.is_doubled }
+pub fn is_bare(letter: Letter) -> Bool { letter.vowel is none and not letter.is_doubled }
 
 // A و or ي that has no vowel of its own. A word's last vowel is only a case ending.
 fn is_vowel_letter(letter: Letter) -> Bool {

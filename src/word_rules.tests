@@ -72,7 +72,7 @@ test "a compound is whole words, and says what joins it to the next" {
 test "the longest rule wins, with or without its spaces" {
   expect spellings(each("عبد الزَرْم", "عبدالزَرْم", "عبـــد الـزَرْم")) == ["Abdul Zarm"]
   expect spellings(each("عبد الله", "عبدالله")) == ["Abdullah"]
-  expect spellings("كَ فَر") == ["Ka Far"]
+  expect spellings("كَ فَر") == ["Ka Far", "Ka Farr"]
 }
 
 test "a rule that can't be followed is refused" {

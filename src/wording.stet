@@ -83,7 +83,8 @@ fn described(step: Step, name: Name) -> Text {
   description = step.reading.description()
   match step.reading {
     :no_prefix | :space => description
-    :vowel(_) | :doubled | :carrier | :case_ending => "{description} ({step.arabic(name)})"
+    :vowel(_) | :doubled | :undoubled | :carrier | :case_ending =>
+      "{description} ({step.arabic(name)})"
     :consonant | :ending | :joined_ending | :prefix | :compound => {
       english = if step.english.is_empty() { "not spelled" } else { "as {step.english.trim()}" }
       "{description} ({step.arabic(name)}), {english}"
