@@ -360,6 +360,25 @@ test "an approval is flagged if reporters were given something else, which then 
   })
 }
 
+test "an approval's flag shows what reporters were given, however many entries are near it"
+    with scenarios {
+  with_style(() => {
+    (editor, club) = (log_in("editor"), "Zarman, football club")
+    expect look_up(new_reporter("ann"), "زَرْمَان", club).text_at("spelling") == "Zarman"
+    for n in 1..=20 {
+      _ = editor.post("/approved", entries("Village {n}", "زرمان", "Zarmane"))
+    }
+
+    _ = editor.post("/approved", entries(club, "زرمان", "Zarmaan"))
+
+    raised = editor.get("/flags")
+    last = "items.{raised.int_at("items.size") - 1}"
+    shown = near_duplicates_at(raised, "{last}.near_duplicates")
+    expect shown.map(near => near.known.spelling) == ["Zarman"] + List<Text>.filled(19, "Zarmane")
+    expect shown[0].likeness == "same_subject"
+  })
+}
+
 test "a withdrawn approval doesn't uncover a spelling that was never compared" with scenarios {
   with_newsroom((editor, ann) => {
     lookup = look_up(ann, "الزُرْمان", "Zurman, river")
