@@ -130,6 +130,29 @@ test "a flag shows 20 near duplicates at most, and the approved ones first" {
   }) == 30
 }
 
+test "however many others are near, each of a subject's flags starts with its other spellings" {
+  set_time_limit(120s)
+  (own, crowd, is_crowd_approved) = (each(1, 2, 21), each(0, 19, 20, 25), each(false, true))
+  var newsroom = both()
+  for number in 0..crowd {
+    _ = newsroom.add(Use {
+      label: "{number}",
+      name: "زر",
+      spelling: "Zar",
+      is_approved: is_crowd_approved,
+    })
+  }
+
+  // The subject's spellings are generated, then one is approved, and then that's withdrawn.
+  for number in 0..=own {
+    spelling = "Z{"u".repeat(number)}r"
+    near = newsroom.add(Use { label: "Port", name: "زر", spelling, is_approved: number == own })
+    expect near == crowd + number
+  }
+
+  newsroom.remove("Port")
+}
+
 fn in_use(state: State) -> List<Usage> {
   generated = state.issued.all().values().map(issued => issued.usage)
   state.approved.all().values().map(approval => approval.usage()) + generated.filter(

@@ -50,13 +50,16 @@ pub fn Record.near(self, new: Use) -> List<Near> {
   (@approved + in_use).filter_map(known => Near { known, likeness: try likeness(new, known) })
 }
 
-// A flag has them all, or else 20 of them, with none that's generated ahead of one that's approved.
+// A flag has them all, or else 20 of them. Its own subject's come first, and then approved ones.
 pub fn check_shown(shown: [Near], all: [Near]) {
   expect shown.filter(near => not all.has(near)) == []
   expect Set.of(shown).size == shown.size
   expect shown.size == min(all.size, 20)
-  approved = min(all.count(near => near.known.is_approved), 20)
-  expect shown[..approved].all(near => near.known.is_approved)
+  expect shown.map(rank) == all.map(rank).sorted()[..shown.size]
+}
+
+fn rank(near: Near) -> Int {
+  if near.likeness == "same_subject" { 0 } else if near.known.is_approved { 1 } else { 2 }
 }
 
 fn is_repeat(new: Use, known: Use) -> Bool {
