@@ -13,7 +13,8 @@ None.
 4. No question wastes my time: two of its choices can never end in the same English spelling.
 5. Only an editor changes the house style or the approved list.
 6. A generated spelling is compared with the others before I get it, and the editor is told of near
-   duplicates.
+   duplicates. When an editor approves a spelling for a subject that another was generated for, the
+   flag shows that, however many other entries are near it.
 7. No other reporter can see or answer my lookups.
 8. If I answer truthfully about how a name is said, only one choice fits, and I end with that
    pronunciation's spelling. I need only the question's `text` and each choice's `reading`. I never
@@ -83,6 +84,7 @@ None.
   q for k, a final h, punctuation or the article. That's the word al or el, and a single letter is
   counted without it.
 - A flag shows up to 20 near duplicates as they were then, and stays until an editor dismisses it.
+  Its own subject's other generated spellings come first, then approved spellings, then the rest.
 - Editors see a flagged spelling's name and subject, whoever looked it up. A generated spelling stays
   on record after its lookup or its reporter is removed, but doesn't count while its subject is
   approved. If that approval is withdrawn, it's compared again, so a dismissed flag may come back.

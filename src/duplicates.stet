@@ -4,7 +4,7 @@ import ./likeness { Usage }
 import ./state { Approval, Flag, Issued, Match, State }
 import ./subject { Subject }
 
-// A flag shows this many at most, with approved spellings first.
+// A flag shows this many at most.
 const max_matches = 20
 
 pub fn approved_matches(new: Usage, state: State) -> List<Match> {
@@ -23,25 +23,34 @@ pub fn approved_matches(new: Usage, state: State) -> List<Match> {
   matches
 }
 
+// The subject's own generated spellings come first, since a story may need correcting. Approved
+// spellings are next, and then the other generated ones.
 fn all_matches(new: Usage, state: State) -> List<Match> {
-  var matches = approved_matches(new, state), seen = Set<Text>()
+  var matches = List<Match>(), seen = Set<Text>()
+  if new.subject is some(about) {
+    for row in state.issued.all_with_key(it => it.subject, about.key()) {
+      seen.add(row.key())
+      add_if_alike(edit matches, new, row.value().usage)
+      if matches.size == max_matches { return matches }
+    }
+  }
+
+  matches.extend(approved_matches(new, state).first_items(max_matches - matches.size))
   for key in new.search_keys() {
     for row in state.issued.all_with_key(it => it.likeness, key) {
       if matches.size == max_matches { return matches }
       if not seen.add(row.key()) { continue }
       known = row.value().usage
-      if not is_superseded(known, new, state) { add_if_alike(edit matches, new, known) }
+      if not is_superseded(known, state) { add_if_alike(edit matches, new, known) }
     }
   }
 
   matches
 }
 
-// A generated spelling is out of use once its subject is approved. Only that approval is told of
-// it, since a story may need correcting.
-fn is_superseded(known: Usage, new: Usage, state: State) -> Bool {
-  about = known.subject else return false
-  state.approved.has(about.key()) and new.subject?.key() != about.key()
+// A generated spelling is out of use once its subject is approved.
+fn is_superseded(known: Usage, state: State) -> Bool {
+  known.subject is some(about) and state.approved.has(about.key())
 }
 
 fn add_if_alike(edit matches: List<Match>, new: Usage, known: Usage) {
