@@ -61,6 +61,11 @@ test "an optional prefix leaves both readings open" {
   expect spellings("بُوزَرْم") == ["Bou Zarm", "Bouzarm"]
 }
 
+test "a prefix that ends in a long vowel doesn't apply if the name vowels its و" {
+  expect spellings("بُوَيْضَة") == ["Buweida"]
+  expect spellings("بُوْزَرْم") == ["Bou Zarm", "Bouzarm"]
+}
+
 test "a compound is whole words, and says what joins it to the next" {
   expect spellings("بيت زَرْم") == ["Beit Zarm"] and spellings("كفر زَرْم") == ["Kafr-Zarm"]
   expect spellings("زَرْم كفر") == ["Zarm Kafr"]
