@@ -65,7 +65,10 @@ fn word(steps: [Step], end: Size, letters: [Letter], gap: Str = " ") -> Word {
 
 fn words_at(at: Size, letters: [Letter], house: Style) -> List<Word> {
   compounds = house.compounds.filter(rule => left_by(rule.arabic, letters[at..]) == 0)
-  prefixes = house.prefixes.filter(rule => (left_by(rule.arabic, letters[at..]) else 0) >= 2)
+  prefixes = house.prefixes
+    .filter(rule => (left_by(rule.arabic, letters[at..]) else 0) >= 2)
+    .filter(rule => keeps_long_vowel(rule.arabic.letters, letters[at..]))
+
   certain = compounds.map(rule => rule.arabic)
     + prefixes.filter(rule => not rule.is_optional).map(rule => rule.arabic)
 
@@ -102,6 +105,15 @@ fn left_by(rule: Name, letters: [Letter]) -> Size? {
   }
 
   letters[rule.letters.size - 1..].find_where(letter => letter.ends_word)
+}
+
+// If a prefix ends in a long u or i, the name has no mark but a sukun on that و or ي.
+fn keeps_long_vowel(rule: [Letter], letters: [Letter]) -> Bool {
+  [.., before, last] = rule else return true
+  is_long = before.vowel == :u and last.base == 'و' or before.vowel == :i and last.base == 'ي'
+  if not is_long or not is_bare(last) or before.ends_word { return true }
+  written = letters[rule.size - 1]
+  (written.vowel else :silent) == :silent and not written.is_doubled
 }
 
 const sun_letters = "ت ث د ذ ر ز س ش ص ض ط ظ ل ن"

@@ -93,17 +93,31 @@ test "a rule's spelling replaces a written vowel only where the rule has none of
   expect spellings_of("كُفْر", house) == ["Kufr"] and spellings_of("كَفَر", house) == ["Kafar"]
 }
 
-type Mark = bare | a | i | u | sukun | long_a
+type Mark = bare | a | i | u | sukun | long_a | shadda
 
 // A letter of a rule, with the marks that the editor and the reporter each put on it.
 data Marked { letter: u8, editors: Mark, reporters: Mark }
 type Ruled = List<Marked> where 1 <= it.size <= 3
 type Kind = prefix | optional_prefix | compound
 
+const bases: List<Char> = "كفوياع".char_list()
+
+fn Marked.base(self) -> Char { bases[Int(@letter) % bases.size] }
+
 fn written(letters: Ruled, mark_of: fn(Marked) -> Mark) -> Text {
-  bases = "ك ف و ي ا ع".words().list()
-  marks = ["", "\u{64e}", "\u{650}", "\u{64f}", "\u{652}", "\u{670}"]
-  letters.map(it => "{bases[Int(it.letter) % bases.size]}{marks[Int(mark_of(it))]}").join("")
+  marks = ["", "\u{64e}", "\u{650}", "\u{64f}", "\u{652}", "\u{670}", "\u{651}"]
+  letters.map(it => "{it.base()}{marks[Int(mark_of(it))]}").join("")
+}
+
+fn Marked.agrees(self) -> Bool {
+  @editors is :bare | :shadda or @reporters is :bare | :shadda or @editors == @reporters
+}
+
+// The editor ended the rule in a long vowel, but the reporter made a consonant of its و or ي.
+fn is_split(letters: Ruled) -> Bool {
+  letters is [.., before, last]
+    and (before.editors, last.base(), last.editors) is (:u, 'و', :bare) | (:i, 'ي', :bare)
+    and last.reporters is not :bare | :sukun
 }
 
 // Compares the name in a style that has just this rule with the same in a style that has none.
@@ -120,8 +134,7 @@ fn check_rule(letters: Ruled, kind: Kind, stem: Str) {
     house.prefixes = [Prefix { arabic: rule, english: "X-", is_optional: kind is :optional_prefix }]
   }
 
-  applies =
-    letters.all(it => it.editors is :bare or it.reporters is :bare or it.editors == it.reporters)
+  applies = letters.all(it => it.agrees()) and (kind is :compound or not is_split(letters))
 
   // A compound's stem is another word, which may be that compound again.
   rests = spellings_of(stem, if kind is :compound { house } else { no_rules })
@@ -159,6 +172,21 @@ test "that holds for any two marks on a rule's first, middle or last letter" {
       })
 
       check_rule(letters, kind, "زُرِم")
+    }
+  }
+}
+
+test "it holds for any marks on a rule's last و or ي and the letter before it" {
+  set_time_limit(120s)
+  (kind, weak) = (Kind.all[each(0..3)], u8(each(2, 3)))
+  for vowel in Mark.all {
+    for editors in Mark.all {
+      for reporters in Mark.all {
+        for repeated in [:bare, vowel] {
+          before = Marked { letter: 0, editors: vowel, reporters: repeated }
+          check_rule([before, Marked { letter: weak, editors, reporters }], kind, "زُرِم")
+        }
+      }
     }
   }
 }
