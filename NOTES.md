@@ -63,8 +63,12 @@ None.
 ### Prefixes and compounds
 - They apply at the start of a word, and the longest wins. A prefix has to leave two letters.
 - A name may leave out a rule's spaces, vowels and hamzas. A rule doesn't apply if the name
-  contradicts one of its vowels. Otherwise its spelling is used as the editor wrote it, whatever
-  vowels the name has. So an editor who wants كُفْر to give Kufr writes the rule as كَفْر.
+  contradicts one of its vowels.
+- Nor does a prefix that ends in a written u and a bare و, or a written i and a bare ي, if the name
+  has a vowel or a shadda on that و or ي. A sukun there doesn't count, and both of the prefix's
+  letters have to be in one word.
+- Otherwise a rule's spelling is used as the editor wrote it, whatever vowels the name has. So an
+  editor who wants كُفْر to give Kufr writes the rule as كَفْر.
 
 ### Lookups
 - A lookup keeps the version of the style that it began with, but always sees today's approved list.

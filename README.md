@@ -94,6 +94,7 @@ name's letters are counted from 1, without its spaces.
 ## Limits
 
 - A rule's letter that has no vowel beats a written one, so with the sample style كُفْر gives Kafr.
+  The exception is the و or ي of a long vowel that ends a prefix: بُو doesn't apply to بُوَيْضَة.
 - A final ی with no mark is ي, so موسی can't give Mousa.
 - No letter is offered as silent, so عمرو needs a compound or an approval to give Amr.
 - Punctuation and Arabic vowels tell two labels apart, so "Zurman,river" misses the approval of

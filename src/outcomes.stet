@@ -72,7 +72,7 @@ pub fn outcome_of(lookup: Lookup, state: State) -> Outcome {
   }
 
   // Its answers may mean something else now, and another spelling wouldn't have been compared.
-  if readings.have_changed(lookup.name, graph, since: lookup.readings_version) {
+  if readings.have_changed(lookup.name, house, graph, since: lookup.readings_version) {
     fail error.conflict("this name's readings have changed, so look it up again", code: "outdated")
   }
 

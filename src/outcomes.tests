@@ -1,8 +1,9 @@
-import ./samples { house_style, name }
+import ./samples { house_style, name, style_with }
+import ./style { Style }
 
-fn old_outcome(text: Str, readings_version: Int = 1) -> Outcome {
+fn old_outcome(text: Str, readings_version: Int = 1, house: Style = house_style()) -> Outcome {
   var state = State {}
-  state.styles.put(1, house_style())
+  state.styles.put(1, house)
   lookup = Lookup {
     name: name(text),
     subject: none,
@@ -30,6 +31,14 @@ test "so does one whose word of two letters may now end in a doubled one" {
   text = each("عِز", "الحَق", "بُوزَر", "نزوار بن دلموك")
   expect old_outcome(text, each(1..=4)) fails error.Error { status: 409, .. }
   expect old_outcome(text, 5) succeeds
+}
+
+test "so does one that was offered a prefix which its marks now rule out" {
+  text = each("بُوَيْضَة", "زَرْم بوّزَرْم")
+  expect old_outcome(text, each(1..=4)) fails error.Error { status: 409, .. }
+  expect old_outcome(text, 5) succeeds
+  expect old_outcome(each("بُوزَرْم", "بُوْزَرْم", "زَبُوَيْضَة", "بَوَيْضَة"), 4) succeeds
+  expect old_outcome("زَرْم بُوَيْضَة", 4, style_with("بيت", "بويضة")) succeeds
 }
 
 test "any other lookup goes on as it did" {

@@ -13,11 +13,12 @@ part proofs/readings
 pub const version = 5
 
 // Whether this name may have had other readings in an earlier version. `graph` has today's.
-pub fn have_changed(name: Name, graph: Graph, since: Int) -> Bool {
+pub fn have_changed(name: Name, house: Style, graph: Graph, since: Int) -> Bool {
   since < 2 and has_long_a_on_final_ya(name.letters)
     or since < 3 and has_alif_after_article(name.letters)
     or since < 4 and has_ending_after_false_article(name.letters)
     or since < 5 and graph.has_step(step => step.reading is :undoubled)
+    or since < 5 and has_split_prefix(name.letters, house, graph)
 }
 
 // Version 1 could read a final يٰ or ىٰ as part of a long i.
@@ -46,6 +47,17 @@ fn has_ending_after_false_article(letters: [Letter]) -> Bool {
   any at in 0..letters.size - 1 {
     word = word_up_to(at, letters)
     letters[at].base == 'ة' and arabic.starts_like_article(word) and not arabic.has_article(word)
+  }
+}
+
+// Version 4 applied a prefix whose long vowel the name splits, unless a longer rule won.
+fn has_split_prefix(letters: [Letter], house: Style, graph: Graph) -> Bool {
+  any at in 0..letters.size {
+    (at == 0 or letters[at - 1].ends_word) and house.prefixes.any(prefix => {
+      prefix.is_split_by(letters[at..]) and graph.has_step(step => {
+        step.at == at and step.reading is not :space and step.size <= prefix.arabic.letters.size
+      })
+    })
   }
 }
 

@@ -2,6 +2,7 @@
 import json { Json }
 import unicode
 import ./arabic { Letter, Name }
+import ./vowels
 
 // The start of a word, such as ال. It may begin with whole words, as عبد ال does.
 pub data Prefix {
@@ -39,13 +40,33 @@ fn is_latin(c: Char) -> Bool { unicode.is_letter(c) and unicode.script(c) is :la
 
 pub fn is_apostrophe(c: Char) -> Bool { c is '\'' | '‘' | '’' | 'ʿ' | 'ʾ' }
 
-// `letters` starts at a word. A prefix has to leave at least two of that word's letters.
+// `letters` starts at a word.
 pub fn Prefix.starts(self, letters: [Letter]) -> Bool {
+  @has_letters_of(letters) and not splits_long_vowel(letters, @arabic.letters)
+}
+
+// Whether it would start these letters, but for a mark on its last و or ي.
+pub fn Prefix.is_split_by(self, letters: [Letter]) -> Bool {
+  @has_letters_of(letters) and not @starts(letters)
+}
+
+// A prefix has to leave at least two of its word's letters.
+fn Prefix.has_letters_of(self, letters: [Letter]) -> Bool {
   size = @arabic.letters.size
   begins_with(letters, @arabic.letters)
     and letters.size >= size + 2
     and not letters[size - 1].ends_word
     and not letters[size].ends_word
+}
+
+// The و of بُو is half of a long vowel. With a vowel or a shadda, as in بُوَيْضَة, it's a consonant.
+fn splits_long_vowel(letters: [Letter], rule: [Letter]) -> Bool {
+  [.., before, last] = rule else return false
+  written = letters[rule.size - 1]
+  (before.vowel, last.base) is (some(:u), 'و') | (some(:i), 'ي')
+    and not before.ends_word
+    and vowels.is_bare(last)
+    and (written.is_doubled or written.vowel is not none | some(:silent))
 }
 
 pub fn Compound.starts(self, letters: [Letter]) -> Bool {
