@@ -52,6 +52,18 @@ test "a list with a bad or repeated entry isn't saved at all" with scenarios {
   })
 }
 
+test "an approved spelling loses its direction marks, and can't be only invisible" with scenarios {
+  with_server(() => {
+    editor = log_in("editor")
+    _ = editor.post("/approved", entries("Dalmoun, port", "دلمون", "\u{200f}Dalmoun\u{200e}"))
+    expect look_up(editor, "دلمون", "Dalmoun, port").text_at("spelling") == "Dalmoun"
+
+    refused = editor.post("/approved", approved_json.replace("Nezwar Dalmook", "\u{200b}"))
+    expect refused.status() == 400 and refused.text_at("field") == "entries[4].spelling"
+    expect editor.get("/approved").int_at("items.size") == 1
+  })
+}
+
 test "a name's precedents are found however it's stretched or vowelled" with scenarios {
   with_server(() => {
     editor = log_in("editor")
