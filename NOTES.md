@@ -70,6 +70,10 @@ None.
 - Otherwise a rule's spelling is used as the editor wrote it, whatever vowels the name has. So an
   editor who wants كُفْر to give Kufr writes the rule as كَفْر.
 
+### Approved spellings
+- A spelling loses Unicode's format characters (category Cf) as it's approved, before its other
+  checks. An entry that was saved with some keeps them until it's replaced.
+
 ### Lookups
 - A lookup keeps the version of the style that it began with, but always sees today's approved list.
   Only a request that repeats an `idempotency-key` gets its first reply again.

@@ -1,6 +1,7 @@
 // The routes for the approved list.
 import error
 import json { Json }
+import unicode
 import server/http { Request, Response, SignedIn, Staff }
 import server/verbs { Verbs }
 import ./arabic { Name }
@@ -46,7 +47,24 @@ fn list(_: SignedIn<Text>, request: Request, search: Search) -> Listing<Entry> {
   )
 }
 
-data NewEntry { subject: Subject, name: Name, spelling: ApprovedSpelling, note: Note = "" }
+// A spelling without its format characters, such as the direction marks of pasted Arabic copy. An
+// entry that was saved with some still has them, so ApprovedSpelling has to allow them.
+type NewSpelling { visible: ApprovedSpelling }
+
+NewSpelling is Shown {
+  fn text(self) -> Text { @visible }
+}
+
+NewSpelling is FromText {
+  misfit = "must have 1 to 200 characters on one line, with no space at either end"
+
+  fn read(text: Str) -> NewSpelling? {
+    kept = text.char_list().filter(c => unicode.category(c) is not :format)
+    NewSpelling { visible: try ApprovedSpelling.of(Text.from_chars(kept)) }
+  }
+}
+
+data NewEntry { subject: Subject, name: Name, spelling: NewSpelling, note: Note = "" }
 type Batch = List<NewEntry> where 1 <= it.size <= 200, "must have 1 to 200 entries"
 data NewEntries is Json { entries: Batch }
 data Counts is Json { added: Int = 0, replaced: Int = 0, flagged: Int = 0 }
@@ -59,7 +77,14 @@ fn approve(caller: Staff<Text>, request: Request, new: NewEntries) -> Response {
     var counts = Counts {}
     for NewEntry { subject: about, name, spelling, note } in new.entries {
       if state.approved.has(about.key()) { counts.replaced += 1 } else { counts.added += 1 }
-      approval = Approval { subject: about, name, spelling, note, approved_at: tx.now }
+      approval = Approval {
+        subject: about,
+        name,
+        spelling: spelling.visible,
+        note,
+        approved_at: tx.now,
+      }
+
       if duplicates.approve(edit state, edit tx, approval) { counts.flagged += 1 }
     }
 
