@@ -28,6 +28,10 @@ test "a long a that's written on a final ي isn't lost to a long i" {
   expect spellings("زَرْسيٰ") == ["Zarsaya", "Zarsiya", "Zarsuya"]
 }
 
+test "a Persian keyboard's final یٰ is a long a" {
+  expect spellings(each("مُوسَىٰ", "مُوسَیٰ", "مُوسَيٰ")) == ["Mousa"]
+}
+
 test "the i that joins the article to a name such as اتحاد is that name's first vowel" {
   expect spellings(each("الِاتِّحَاد", "اَلِاتِّحَاد", "ٱلِٱتِّحَاد", "الْاِتِّحَاد")) == ["al-Ittihad"]
   expect spellings("زَرْم الِاسْتِقْلَال") == ["Zarm al-Istiqlal"]
