@@ -135,6 +135,18 @@ test "leaving the shadda off a word of two letters loses none of its spellings" 
   }
 }
 
+test "a word's final يٰ or یٰ is read just as ىٰ, whatever comes before it" {
+  (end, ending) = (each("", " زَر"), each("يٰ", "یٰ", "ي\u{64e}\u{670}", "یـٰ"))
+  house = house_style()
+  for start in ["", "ز", "ال"] {
+    for letter in marked_letters() {
+      wanted = arabic.parse("{start}{letter}ىٰ{end}") else continue
+      text = "{start}{letter}{ending}{end}"
+      expect (text, graph_of(name(text), house)) == (text, graph_of(wanted, house))
+    }
+  }
+}
+
 test "the model agrees where a rule or a ة meets another word" {
   starts = ["الشَز", "الجة", "عبد الزَر", "عبدالله", "بوزَر", "كفر", "تل", "ابو", "عَزة", "اُلْفَة"]
   house = awkward_style(u8(each(0..samples.style_count)))

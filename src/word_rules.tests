@@ -80,6 +80,18 @@ test "the longest rule wins, with or without its spaces" {
   expect spellings("كَ فَر") == ["Ka Far", "Ka Farr"]
 }
 
+test "a rule fits a final ىٰ from either keyboard, whichever the editor used" {
+  house = style_with("بيت", each("زرمىٰ", "زرميٰ", "زرمیٰ", "زرمى"))
+  expect spellings_of(each("زرمىٰ", "زرميٰ", "زرمیٰ", "زرمى"), house) == ["Beit"]
+}
+
+test "a rule that's written with يٰ also fits a ي that has no mark or is inside a word" {
+  expect spellings_of("زرمی", style_with("بيت", "زرمیٰ")) == ["Beit"]
+  expect spellings_of("زرمیٰخان", style_with("بيت", "زرمیٰ خان")) == ["Beit"]
+  expect spellings_of("زَيٰزَرْم", style_with("عبد ال", "زَيٰ")) == ["Abdul Zarm"]
+  expect not spellings_of("زرمی", style_with("بيت", "زرمىٰ")).has("Beit")
+}
+
 test "a rule that can't be followed is refused" {
   bad = each(`"a-", "assimilates": true`, `""`, `" al"`, `"ال"`, `"al\n"`)
   expect style_with(`"al-"`, bad) fails json.Error { .. }
