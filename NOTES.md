@@ -26,6 +26,8 @@ None.
 - A name has at most 100 Arabic letters. A hyphen counts as a space. Digits, Latin letters, two
   vowels on one letter, a ة inside a word and a word with no room for a vowel are refused.
 - The word بْن is read as بِنْ, with or without a case ending.
+- A final يٰ or یٰ is read as ىٰ, unless it has a shadda or is a word by itself. A rule that's written
+  with one fits both ى and ي there.
 - Names are written alike if they differ only in marks, spaces, the seat of a hamza, ة for ه, ى for
   ي, or a leading ال. Any hamza counts as an alif, and a leading أل, إل or آل as ال, so إلياس is
   written like both الياس and ياس. The ال has to leave two letters.

@@ -15,6 +15,7 @@ pub data Letter {
   vowel: Vowel? = none,
   is_doubled: Bool = false,
   ends_word: Bool = false,
+  was_dotted: Bool = false,  // It's a final ىٰ that was typed as يٰ.
 }
 
 // `text` is the name without stretching marks, invisible characters or extra spaces.
@@ -79,6 +80,7 @@ fn parse_word(word: Str) -> List<Letter>? {
   }
 
   move_joining_vowels(edit letters)
+  undot_final_long_a(edit letters)
   if is_bn(letters) { (letters[0].vowel, letters[1].vowel) = (:i, :silent) }
   if not is_word(letters) { return none }
   letters[letters.size - 1].ends_word = true
@@ -103,6 +105,13 @@ fn starts_with_joining_vowel(letters: [Letter]) -> Bool {
     and lam.vowel == :i
     and alif.base is 'ا' | 'ٱ'
     and alif.vowel is none | some(:i)
+}
+
+// A Persian keyboard has no ى, so it writes مُوسَىٰ as مُوسَیٰ. A shadda shows that it's a real ي.
+fn undot_final_long_a(edit word: [Letter]) {
+  if word is [.., _, last] and last == Letter { base: 'ي', vowel: :long_a } {
+    word[word.size - 1] = Letter { base: 'ى', vowel: :long_a, was_dotted: true }
+  }
 }
 
 // Reference books write بِنْ as بْن, often with a case ending, since it leans on the word before it.

@@ -163,7 +163,7 @@ test "a vowelled name is spelled at once, with its derivation" with scenarios {
 }
 
 test "a new lookup has today's readings" with scenarios {
-  with_newsroom((_, ann) => expect look_up(ann, "دَرْسِيٰ").text_at("spelling") == "Darsiya")
+  with_newsroom((_, ann) => expect look_up(ann, "دَرْسِيٰ").text_at("spelling") == "Darsia")
 }
 
 test "a subject's approved spelling wins, however the name is written" with scenarios {

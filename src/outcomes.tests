@@ -41,9 +41,17 @@ test "so does one that was offered a prefix which its marks now rule out" {
   expect old_outcome("زَرْم بُوَيْضَة", 4, style_with("بيت", "بويضة")) succeeds
 }
 
+test "so does one with a final يٰ, or with a ى that a rule's يٰ now fits" {
+  house = style_with("بيت", "زرمیٰ")
+  text = each("مُوسَیٰ", "زَرْسَيٰ زَرْم", "زرمى")
+  expect old_outcome(text, each(1..=4), house) fails error.Error { status: 409, .. }
+  expect old_outcome(text, 5, house) succeeds
+  expect old_outcome(each("مُوسَىٰ", "موسی", "زرمي"), 4, house) succeeds
+}
+
 test "any other lookup goes on as it did" {
   expect old_outcome(each("عِزْ", "عِزّ", "تل", "عِش", "زَء", "زَرم"), 4) succeeds
   expect old_outcome(each("اُلْفَة", "الفة زرم", "أُلْفَة زرم"), 3) succeeds
-  expect old_outcome(each("الاتحاد", "الْإِتحاد", "اَلْزَرْم", "زَرْسِيٰ"), 2) succeeds
-  expect old_outcome(each("زرسىٰ", "زَرْسَيٰ", "زرسي", "زريٰس", "زِ يٰ")) succeeds
+  expect old_outcome(each("الاتحاد", "الْإِتحاد", "اَلْزَرْم", "زَرْسِىٰ"), 2) succeeds
+  expect old_outcome(each("زرسىٰ", "زَرْسَيّٰ", "زرسي", "زريٰس", "زِ يٰ")) succeeds
 }

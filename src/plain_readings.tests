@@ -96,7 +96,8 @@ fn left_by(rule: Name, letters: [Letter]) -> Size? {
   for at, wanted in rule.letters {
     written = try letters.get(at)
     lacks_hamza = written.base is 'ا' | 'ٱ' and wanted.base is 'ا' | 'ٱ' | 'أ' | 'إ' | 'آ'
-    if written.base != wanted.base and not lacks_hamza { return none }
+    typed: Char = if wanted.was_dotted { 'ي' } else { wanted.base }
+    if written.base != wanted.base and written.base != typed and not lacks_hamza { return none }
     if written.vowel is some(ours) and wanted.vowel is some(theirs) and ours != theirs {
       return none
     }

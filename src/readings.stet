@@ -19,6 +19,7 @@ pub fn have_changed(name: Name, house: Style, graph: Graph, since: Int) -> Bool 
     or since < 4 and has_ending_after_false_article(name.letters)
     or since < 5 and graph.has_step(step => step.reading is :undoubled)
     or since < 5 and has_split_prefix(name.letters, house, graph)
+    or since < 5 and has_dotted_long_a(name.letters, house, graph)
 }
 
 // Version 1 could read a final يٰ or ىٰ as part of a long i.
@@ -60,6 +61,20 @@ fn has_split_prefix(letters: [Letter], house: Style, graph: Graph) -> Bool {
     })
   }
 }
+
+// Version 4 took a final يٰ for a consonant, and a rule that has one didn't fit ى.
+fn has_dotted_long_a(letters: [Letter], house: Style, graph: Graph) -> Bool {
+  has_rule = house.prefixes.any(prefix => has_dotted(prefix.arabic.letters))
+    or house.compounds.any(compound => has_dotted(compound.arabic.letters))
+
+  has_dotted(letters)
+    or has_rule and graph.has_step(step => {
+      step.reading is :prefix | :compound
+        and letters[step.at..step.at + step.size].any(letter => letter.base == 'ى')
+    })
+}
+
+fn has_dotted(letters: [Letter]) -> Bool { letters.any(letter => letter.was_dotted) }
 
 // What a node leaves open, if it has several edges. A `mark` is an unwritten vowel, sukun or
 // shadda. A `role` is whether a و or ي is a consonant.

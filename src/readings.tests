@@ -23,9 +23,9 @@ test "a fully vowelled name has one reading" {
 }
 
 test "a long a that's written on a final ي isn't lost to a long i" {
-  expect spellings("زَرْسِيٰ") == ["Zarsiya"] and spellings("زَرْسِيّٰ") == ["Zarsiyya"]
+  expect spellings("زَرْسِيٰ") == ["Zarsia"] and spellings("زَرْسِيّٰ") == ["Zarsiyya"]
   expect spellings("زَرْسِىٰ") == ["Zarsia"]
-  expect spellings("زَرْسيٰ") == ["Zarsaya", "Zarsiya", "Zarsuya"]
+  expect spellings("زَرْسيٰ") == ["Zarsa"]
 }
 
 test "a Persian keyboard's final یٰ is a long a" {

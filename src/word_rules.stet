@@ -91,7 +91,8 @@ fn begins_with(letters: [Letter], rule: [Letter]) -> Bool {
 // A name may leave out a rule's spaces, vowels and hamzas, but may not contradict them.
 fn fits(written: Letter, wanted: Letter) -> Bool {
   is_bare_alif = written.base is 'ا' | 'ٱ' and wanted.base is 'ا' | 'ٱ' | 'أ' | 'إ' | 'آ'
-  (written.base == wanted.base or is_bare_alif)
+  is_as_typed = wanted.was_dotted and written.base == 'ي'
+  (written.base == wanted.base or is_bare_alif or is_as_typed)
     and (written.vowel is none or wanted.vowel is none or written.vowel == wanted.vowel)
     and (wanted.ends_word or not written.ends_word)
 }

@@ -132,6 +132,14 @@ fn is_split(letters: Ruled) -> Bool {
     and last.reporters is not :bare | :sukun
 }
 
+// The reporter's word ends in يٰ, which is read as ىٰ, but the editor's ends in a plain ي.
+fn ends_in_long_a(letters: Ruled) -> Bool {
+  letters is [.., _, last]
+    and last.base() == 'ي'
+    and last.reporters is :long_a
+    and last.editors is not :long_a
+}
+
 // Compares the name in a style that has just this rule with the same in a style that has none.
 fn check_rule(letters: Ruled, kind: Kind, stem: Str) {
   rule = arabic.parse(written(letters, it => it.editors)) else return
@@ -146,7 +154,8 @@ fn check_rule(letters: Ruled, kind: Kind, stem: Str) {
     house.prefixes = [Prefix { arabic: rule, english: "X-", is_optional: kind is :optional_prefix }]
   }
 
-  applies = letters.all(it => it.agrees()) and (kind is :compound or not is_split(letters))
+  applies = letters.all(it => it.agrees())
+    and not if kind is :compound { ends_in_long_a(letters) } else { is_split(letters) }
 
   // A compound's stem is another word, which may be that compound again.
   rests = spellings_of(stem, if kind is :compound { house } else { no_rules })
