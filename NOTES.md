@@ -103,4 +103,7 @@ None.
   once.
 
 ### Accounts
-- Nobody signs up by themselves, and one editor can't remove another.
+- Nobody signs up by themselves, and one editor can't remove another. Whoever runs the server can,
+  even the last one.
+- A removed member's lookups are deleted. A removed editor's styles and approvals stay, and so do the
+  reporters whom they added.

@@ -13,6 +13,14 @@ are flagged for the editor.
 It listens on 127.0.0.1:8080 and keeps its data in data/. `HOST`, `PORT` and `DATA` change those.
 Starting it with another `EDITOR_NAME` adds another editor.
 
+To remove an editor who has left, stop the server and start it with their name:
+
+    REMOVE_EDITOR=sam tmp/main
+
+That ends their sessions and their password, and keeps the styles and approvals that they made. The
+log says whether it found that editor. They stay removed without the setting, even if `EDITOR_NAME`
+still names them, so an editor who comes back needs a new name.
+
 Log in, and load the samples, whose names are invented:
 
     field() { sed "s/.*\"$1\":\"\([^\"]*\)\".*/\1/"; }

@@ -1,4 +1,4 @@
-// Accounts. Editors come from the server's settings, and they add and remove reporters.
+// Accounts. The server's settings add and remove editors, and editors add and remove reporters.
 import json { Json }
 import server/account
 import server/http { Anyone, NoLimit, Request, Response, SignedIn, Staff }

@@ -9,6 +9,7 @@ import server/config
 import server/http
 import server/members
 import server/private_rows
+import server/rules
 import server/saved_state
 import ./access
 import ./accounts
@@ -34,16 +35,38 @@ fn sign_in(request: http.SignInRequest) -> auth.SignIn<Text> {
   members.identify_caller(request, database.members())
 }
 
+// Whoever runs the server may remove an editor. The setting can stay after that, so it never
+// removes a reporter who has since been given the name.
+fn remove_editor(name: Str) {
+  was_removed = database.change(rules.no_caller(), (_, tx) => {
+    if tx.members.by_name(name) is some(member) and member.role >= editor_role {
+      tx.allow_when_full()
+      members.remove_account(edit tx, member.id, members.allowed_by_app(), database)
+      return true
+    }
+
+    false
+  })
+
+  if was_removed {
+    Log.line("removed the editor that REMOVE_EDITOR names")
+  } else {
+    Log.line("warning: no editor has the name in REMOVE_EDITOR, so nobody was removed")
+  }
+}
+
 fn main() {
   system.private_file_modes()  // so that this machine's other users can't read what it saves
   host = settings.host("HOST") else "127.0.0.1"
   port = settings.port("PORT") else 8080
+  leaver = settings.text("REMOVE_EDITOR")
   http_config = http.Config { max_body: 65_536, staff_role: editor_role, logged_params: ["id"] }
 
   // Check the settings first, since opening the data may upgrade it, and that can't be undone.
   http_config.validate(host)
   with saved_state.Store = database.open() {
     members.add_admin_from_env("EDITOR_NAME", "EDITOR_PASSWORD", database, role: editor_role)
+    if leaver is some(name) { remove_editor(name) }
     cores.each(config.core_count(port), _ => {
       http.serve(
         host,

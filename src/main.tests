@@ -124,6 +124,58 @@ test "a reporter changes their password, and is shut out once they're removed" w
   })
 }
 
+fn can_log_in(name: Str) -> Bool {
+  status = anonymous().post("/login", "name={name}&password={name}+password", :form).status()
+  expect status is 200 | 401
+  status == 200
+}
+
+test "whoever runs the server removes an editor, whose style and approvals stay" with scenarios {
+  with_server(() => {
+    start(["EDITOR_NAME=second", "EDITOR_PASSWORD=second password"])
+    (first, second) = (log_in("editor"), log_in("second"))
+    expect second.put("/style", style_json).status() == 200
+    expect second.post("/approved", entries("Dalmoun, port", "دلمون", "Dalmoun")).status() == 200
+    expect look_up(second, "زرمان").status() == 201
+    listed = first.get("/members")
+    expect listed.text_at("items.1.name") == "second"
+    expect first.delete("/members/{listed.text_at("items.1.id")}").status() == 403
+
+    // EDITOR_NAME still names them at each of these starts.
+    for setting in ["REMOVE_EDITOR=second", "REMOVE_EDITOR=second", "REMOVE_EDITOR="] {
+      start([setting])
+      expect second.put("/style", style_json).status() == 401 and not can_log_in("second")
+      expect first.get("/members").int_at("items.size") == 1 and can_log_in("editor")
+      expect look_up(first, "دلمون", "Dalmoun, port").text_at("spelling") == "Dalmoun"
+      expect look_up(first, "زَرْمَان").text_at("spelling") == "Zarman"
+      scenarios.power_loss()
+    }
+  })
+}
+
+test "REMOVE_EDITOR removes nobody if it doesn't name an editor, and the log says so"
+    with scenarios {
+  with_server(() => {
+    (editor, ann) = (log_in("editor"), new_reporter("ann"))
+    since = scenarios.checkpoint()
+    start(["REMOVE_EDITOR={each("ann", "editr")}"])
+    expect since.was_logged("nobody was removed")
+    expect editor.get("/members").int_at("items.size") == 2 and ann.get("/lookups").status() == 200
+  })
+}
+
+test "the only editor can be removed, and another added later" with scenarios {
+  with_server(() => {
+    for _ in 0..2 {
+      start(["REMOVE_EDITOR=editor"])
+      expect not can_log_in("editor")
+    }
+
+    start(["EDITOR_NAME=second", "EDITOR_PASSWORD=second password"])
+    expect log_in("second").put("/style", style_json).status() == 200
+  })
+}
+
 // A server with the sample style and approved list, its editor, and a reporter.
 fn with_newsroom(scene: fn(TestClient, TestClient)) {
   with_server(() => {
