@@ -481,7 +481,7 @@ fn Written.use(self, label: Label, is_approved: Bool) -> Use {
     :al_dulman => ("الدُلْمان", "al-Dulman")
     :durman => ("دُرْمان", "Durman")
     :dilmin => ("دِلْمِين", "Dilmin")
-    :zar => ("زَر", "Zar")
+    :zar => ("زَرْ", "Zar")
   }
 
   Use { label: if label is :no_subject { "" } else { label.name }, name, spelling, is_approved }
