@@ -93,6 +93,12 @@ fn main() {
   report = spell(api, "زـ".repeat(100))
   if report.spelling != "Z{"az".repeat(99)}" { panic("the longest name is misspelled") }
 
+  if spell(api, "عز ".repeat(50), takes_last: true).spelling != "Uzz ".repeat(50).trim() {
+    panic("the name with the most words of two letters is misspelled")
+  }
+
+  if spell(api, "بْنُ ".repeat(50)).spelling != "Bin ".repeat(50).trim() { panic("بْنُ is misspelled") }
+
   // ع isn't spelled, so this name has the most readings that look alike.
   for takes_last in [false, true] {
     if spell(api, "ع".repeat(100), takes_last).spelling is none { panic("a name has no spelling") }
