@@ -1,7 +1,9 @@
 # Notes
 
 ## Open questions
-None.
+- Should replacing an approved spelling raise a flag for the old one? Today it doesn't, though
+  reporters may have been given it. Only generated spellings stay on record.
+- Should a final يّٰ, with a shadda, be read as ىٰ too? Today it's a doubled y, so زَرْسِيّٰ gives Zarsiyya.
 
 ## Rules that must always hold
 1. If my subject has an approved spelling, that's the one I get, even if it was approved after I

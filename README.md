@@ -76,7 +76,8 @@ name's letters are counted from 1, without its spaces.
 - **About one letter,** if that tells the choices apart: "Which unwritten mark does ر have?" If a
   choice offers doubling, each other choice that gives the letter a vowel says that it isn't doubled:
   "not doubled (ر), and short a (رَ)". If the name has the letter more than once, the question gives
-  its number, and the choices don't repeat it: "Which unwritten mark does م (letter 3) have?"
+  its number, and the choices don't repeat it: "Which unwritten mark does م (letter 3) have?" The last
+  letter of a word of two, as in عِز, may be asked about too: "not doubled (ز)" or "doubled (زّ)".
 - **About the letters that matter,** where different readings have spelled the same so far: "How are
   ز and ع said?" A choice lists the ways to say them, with semicolons between, and fits if any one
   way is wholly true: "short a (زَ), and no vowel (عْ); or no vowel (زْ)". A letter that the name has
@@ -137,20 +138,21 @@ a reply, so that valid ones are accepted and nothing panics is only tested.
    - A question about the next English letter is about no one mark, and one of its choices may be how
      a written vowel is spelled.
 
-   **Tested:** reading the marks from the text, putting a question into words, which rule applies, and
-   the order of the steps and their consonants.
+   **Tested:** reading the marks from the text, which takes بْن as بِنْ and a final يٰ as ىٰ. So are putting
+   a question into words, which rule applies, and the order of the steps and their consonants.
 4. **Proved:** no spelling belongs to two choices of a question, in any style. An answer saves the
    choice that was shown under its number, later questions only narrow that, and a generated spelling
    in any report belongs to it. **Tested:** that there are always two choices or more, that `leads_to`
    is true, and that each spelling that the plain model gives a short name is reached in just one way.
 5. **Proved:** no route changes the style or the approved list for anyone but an editor.
+   **Tested:** that an editor who is removed is shut out, and that no editor can remove another.
 6. **Proved:** unless a generated spelling is on record already, the request that ends in it puts it
    there, and raises a flag with whatever the search found. No lookup has the status `generated`
    before such a request, but a choice's `leads_to` may be a whole spelling that hasn't been compared.
    Any two spellings that count as near share one of the keys that the search goes by. **Tested:**
-   which spellings count as near, the search itself, and flags for approvals and withdrawals. Drawn
-   histories are compared with a plain scan of every spelling on record, and listed ones are run
-   through races and disk faults.
+   which spellings count as near, the search itself, a flag's order, and flags for approvals and
+   withdrawals. Drawn histories are compared with a plain scan of every spelling on record, and
+   listed ones are run through races and disk faults.
 7. **Proved:** a saved lookup is only read or changed for its reporter. Its report, or the refusal to
    show one, depends on nothing but itself, the style and the approved list. **Tested:** that no route
    tells one reporter of another's lookup. That leaves out a reporter who has used up their quota of
@@ -160,4 +162,5 @@ a reply, so that valid ones are accepted and nothing panics is only tested.
 
 Which readings Arabic writing allows is only tested, against a plain model of NOTES.md that shares no
 code with the graph of readings. The tests of rules 4 and 8 take their pronunciations from that model.
-Quotas are checked at run time, on every change.
+Which older lookups get 409, and that an approved spelling loses its format characters, are only
+tested too. Quotas are checked at run time, on every change.
