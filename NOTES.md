@@ -1,9 +1,10 @@
 # Notes
 
 ## Open questions
-- Should replacing an approved spelling raise a flag for the old one? Today it doesn't, though
-  reporters may have been given it. Only generated spellings stay on record.
-- Should a final يّٰ, with a shadda, be read as ىٰ too? Today it's a doubled y, so زَرْسِيّٰ gives Zarsiyya.
+- Should withdrawing an entry, or dropping one of its parts, flag the generated spellings that only
+  that part kept from being near another entry? Today it doesn't.
+- Should a part with no marks apply to a word of one letter that has a vowel, such as وَ? Today it
+  doesn't. That vowel ends a word, but it's said, so the part would override it.
 
 ## Rules that must always hold
 1. If my subject has an approved spelling, that's the one I get, even if it was approved after I
@@ -20,7 +21,11 @@
 7. No other reporter can see or answer my lookups.
 8. If I answer truthfully about how a name is said, only one choice fits, and I end with that
    pronunciation's spelling. I need only the question's `text` and each choice's `reading`. I never
-   read `position`, and never put one true mark ahead of another.
+   read `position`, and never put one true mark ahead of another. A question about approved parts
+   asks which spelling is theirs instead.
+9. A part's spelling that I'm given is on the approved list now, letter for letter, and never
+   overrides a vowel that I wrote.
+10. A change to the approved list never turns my earlier answers into a different generated spelling.
 
 ## Other rules
 
@@ -78,6 +83,22 @@
 - A spelling loses Unicode's format characters (category Cf) as it's approved, before its other
   checks. An entry that was saved with some keeps them until it's replaced.
 
+### Parts
+- An entry has up to 10 parts, which are replaced or withdrawn with it. A part's name and spelling are
+  consecutive whole words of the entry's, and words end at spaces and hyphens. The name may have other
+  marks, but not another hamza. The spelling loses its format characters, has a compound's limits, and
+  keeps the entry's capitals and what's between its words.
+- A part fits a name wherever a compound with its Arabic would, even under a longer rule or part.
+- It's usable if it also has every mark that the name has on those letters, apart from a short vowel
+  or sukun that ends one of the name's own words of two letters or more, and if it covers no word in
+  the lookup's `afresh`.
+- Usable parts apply as compounds joined by a space do, from the first word on. The longest part or
+  rule wins, and a part beats a compound of its length. A longer optional prefix is still offered.
+- Winning parts with different spellings get one question, with a choice for each, in the order of
+  their characters. If one spelling is another's first words, and the rest of the name can spell what
+  it adds, two such choices might end alike. Rule 4 then wins, and the questions take the usual forms.
+- A step or a choice names the first entry in today's list whose winning part has that spelling.
+
 ### Lookups
 - A lookup keeps the version of the style that it began with, but always sees today's approved list.
   Only a request that repeats an `idempotency-key` gets its first reply again.
@@ -86,6 +107,10 @@
   reply is the lookup as it now stands.
 - If a withdrawn approval leaves a lookup with no questions, it gets 409 and has to be made again.
 - So does one that began under an earlier release, if its name may have had other readings then.
+- A lookup also gets 409 while its winning parts offer other spellings, or cover other letters, than
+  when it began. It goes on if they're put back. `approved` and `needs_subject` come first.
+- A word number in `afresh` may be repeated. One that the name lacks gets 400, even if the subject is
+  approved.
 - A name that has to be generated gets 409 before there's a style, and 422 if a letter has no mapping.
 - A member may keep 100,000 lookups, and be the first to be given 100,000 spellings.
 
@@ -95,6 +120,11 @@
   another subject, and one that differs by a single letter or only in vowels, w and y, doubling,
   q for k, a final h, punctuation or the article. That's the word al or el, and a single letter is
   counted without it.
+- A generated spelling is also near an entry, as `same_part` if in no other way, if one of the entry's
+  parts fits its name, usable or not, and it lacks that part's spelling as whole words. That doesn't
+  count if it has the spelling of another fitting part, of any entry, that overlaps that one.
+- Changing only an entry's parts raises a flag if a generated spelling differs from them in that way.
+  Their order doesn't count as a change.
 - A flag shows up to 20 near duplicates as they were then, and stays until an editor dismisses it.
   Its own subject's other generated spellings come first, then approved spellings, then the rest.
 - Editors see a flagged spelling's name and subject, whoever looked it up. A generated spelling stays

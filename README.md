@@ -105,6 +105,7 @@ name's letters are counted from 1, without its spaces.
 - A rule's letter that has no vowel beats a written one, so with the sample style كُفْر gives Kafr.
   The exception is the و or ي of a long vowel that ends a prefix: بُو doesn't apply to بُوَيْضَة.
 - A final ی with no mark is ي, so موسی can't give Mousa.
+- A final يّٰ, with a shadda, is a doubled y, so زَرْسِيّٰ gives Zarsiyya.
 - No letter is offered as silent, so عمرو needs a compound or an approval to give Amr.
 - Punctuation and Arabic vowels tell two labels apart, so "Zurman,river" misses the approval of
   "Zurman, river".
@@ -112,6 +113,8 @@ name's letters are counted from 1, without its spaces.
   fit ه and ى, so one for قلعة or وادي doesn't fit قلعه or وادى.
 - Only a spelling's last h counts as final, so Qarzah Zarm isn't near Karza Zarm unless they share a
   name or a subject.
+- Replacing an approved spelling raises no flag for the old one, though reporters may have been given
+  it. Only generated spellings stay on record.
 
 The next section gives the limits of `leads_to`, idempotency keys and quotas.
 
