@@ -9,6 +9,14 @@
     {"subject": "Zurman, river", "name": "الزرمان", "spelling": "al-Zurman"},
     {"subject": "Kafr-Shalhoun, market town", "name": "كفر شلهون", "spelling": "Kafr-Shalhoun"},
     {"subject": "Tell Qarzeil, ruins", "name": "تل قرزيل", "spelling": "Tell Qarzeil"},
-    {"subject": "Nizwar Dalmouk, poet", "name": "نِزْوار دلموك", "spelling": "Nezwar Dalmook"}
+    {
+      "subject": "Nizwar Dalmouk, poet",
+      "name": "نِزْوار دلموك",
+      "spelling": "Nezwar Dalmook",
+      "parts": [
+        {"name": "نِزْوار", "spelling": "Nezwar"},
+        {"name": "دلموك", "spelling": "Dalmook"}
+      ]
+    }
   ]
 }

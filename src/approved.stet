@@ -7,16 +7,26 @@ import server/verbs { Verbs }
 import ./arabic { Name }
 import ./duplicates
 import ./paging { Listing, PageSize }
+import ./parts { Part, is_in_name, is_in_spelling }
 import ./state { Approval, ApprovedSpelling, Note, database }
 import ./subject { Subject }
+import ./word_rules { English }
 
 pub fn add_routes(edit router: http.Router<Text>) {
   router.read("GET /approved", list)
-  router.with(http.Options { max_body: 1 << 20 }, group => group.write("POST /approved", approve))
+  router.with(http.Options { max_body: 4 << 20 }, group => group.write("POST /approved", approve))
   router.write("DELETE /approved", withdraw)
 }
 
-pub data Entry { subject: Subject, name: Name, spelling: Text, note: Text, approved_at: Moment }
+pub data Entry {
+  subject: Subject,
+  name: Name,
+  spelling: Text,
+  parts: List<Part>,
+  note: Text,
+  approved_at: Moment,
+}
+
 pub Entry is Json
 
 pub fn entry_for(approval: Approval) -> Entry {
@@ -24,6 +34,7 @@ pub fn entry_for(approval: Approval) -> Entry {
     subject: approval.subject,
     name: approval.name,
     spelling: approval.spelling,
+    parts: approval.parts,
     note: approval.note,
     approved_at: approval.approved_at,
   }
@@ -64,7 +75,37 @@ NewSpelling is FromText {
   }
 }
 
-data NewEntry { subject: Subject, name: Name, spelling: NewSpelling, note: Note = "" }
+type PartSpelling { visible: English }
+
+PartSpelling is Shown {
+  fn text(self) -> Text { @visible }
+}
+
+PartSpelling is FromText {
+  misfit = "must have 1 to 40 letters, spaces, hyphens or apostrophes, with no space at either end"
+
+  fn read(text: Str) -> PartSpelling? {
+    PartSpelling { visible: try English.of((try NewSpelling.read(text)).visible) }
+  }
+}
+
+data NewPart { name: Name, spelling: PartSpelling }
+type NewParts = List<NewPart> where it.size <= 10, "must have at most 10 parts"
+
+fn NewPart.is_in(self, name: Name, spelling: NewSpelling) -> Bool {
+  is_in_name(@name, name) and is_in_spelling(@spelling.visible, spelling.visible)
+}
+
+data NewEntry {
+  subject: Subject,
+  name: Name,
+  spelling: NewSpelling,
+  parts: NewParts = [],
+  note: Note = "",
+}
+  where parts.all(part => part.is_in(name, spelling)),
+    "must have each of its parts as consecutive whole words of its name and its spelling"
+
 type Batch = List<NewEntry> where 1 <= it.size <= 200, "must have 1 to 200 entries"
 data NewEntries is Json { entries: Batch }
 data Counts is Json { added: Int = 0, replaced: Int = 0, flagged: Int = 0 }
@@ -75,12 +116,13 @@ fn approve(caller: Staff<Text>, request: Request, new: NewEntries) -> Response {
   error.check(subjects.size == new.entries.size, "two entries have the same subject")
   database.write(request, caller, (state, tx) => {
     var counts = Counts {}
-    for NewEntry { subject: about, name, spelling, note } in new.entries {
+    for NewEntry { subject: about, name, spelling, parts: sent, note } in new.entries {
       if state.approved.has(about.key()) { counts.replaced += 1 } else { counts.added += 1 }
       approval = Approval {
         subject: about,
         name,
         spelling: spelling.visible,
+        parts: sent.map(part => Part { name: part.name, spelling: part.spelling.visible }),
         note,
         approved_at: tx.now,
       }

@@ -160,6 +160,16 @@ fn combined(earlier: Vowel?, added: Vowel) -> Vowel? {
   }
 }
 
+// The position of each word's first letter.
+pub fn Name.word_starts(self) -> List<Size> {
+  var starts = List<Size>()
+  for at in 0..@letters.size {
+    if at == 0 or @letters[at - 1].ends_word { starts.push(at) }
+  }
+
+  starts
+}
+
 pub fn starts_like_article(word: [Letter]) -> Bool {
   word is [alif, lam, _, _, ..] and alif.base is 'ا' | 'ٱ' and lam.base == 'ل'
 }

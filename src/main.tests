@@ -468,6 +468,80 @@ test "a spelling that a withdrawal brings back into use is compared with those t
   })
 }
 
+data SentPart is json.Json { name: Text, spelling: Text }
+data Sent { subject: Text, name: Text, spelling: Text, parts: List<SentPart>, note: Text = "" }
+Sent is json.Json
+
+fn entry_of(label: Str, name: Str, spelling: Str, pairs: [(Str, Str)]) -> Sent {
+  sent = pairs.map(pair => SentPart { name: pair.0, spelling: pair.1 })
+  Sent { subject: label, name, spelling, parts: sent }
+}
+
+const poet_label = "Nizwar Dalmouk, poet"
+
+fn poet_as(family: Str = "Dalmook") -> Sent {
+  entry_of(poet_label, "نزوار دلموك", "Nezwar {family}", [("نِزْوار", "Nezwar"), ("دلموك", family)])
+}
+
+fn send(editor: TestClient, batch: List<Sent>) -> Reply {
+  editor.post("/approved", json.object().put("entries", batch).finish())
+}
+
+// A server with the sample style and just the poet, its editor, and a reporter.
+fn with_poet(scene: fn(TestClient, TestClient)) {
+  with_style(() => {
+    editor = log_in("editor")
+    expect send(editor, [poet_as()]).int_at("added") == 1
+    scene(editor, new_reporter("ann"))
+  })
+}
+
+test "an entry always shows its parts, which are replaced with it" with scenarios {
+  with_poet((editor, ann) => {
+    shown = json.encode(poet_as().parts)
+    expect ann.get("/approved").json_at("items.0.parts") == shown
+    lookup = look_up(ann, "نزوار دلموك", poet_label)
+    expect lookup.json_at("approval.parts") == shown
+    expect lookup.json_at("precedents.0.parts") == shown
+
+    _ = editor.post("/approved", entries(poet_label, "نزوار دلموك", "Nezwar Dalmook"))
+    expect ann.get("/approved").json_at("items.0.parts") == "[]"
+  })
+}
+
+test "a batch with a bad part isn't saved at all" with scenarios {
+  with_poet((editor, _) => {
+    before = editor.get("/approved").body
+    long = "D".repeat(41)
+    for (name, spelling, count) in [
+      ("دلم", "Dalmook", 1),
+      ("دلموك", "Dalmoo", 1),
+      ("دلموك", "Dalmook", 11),
+      ("دلموك", "2nd", 1),
+      ("دلموك", long[..], 1),
+      ("دلموك", "\u{200f}", 1),
+    ] {
+      bad = Sent {
+        ..poet_as(),
+        spelling: "Nezwar Dalmook 2nd {long}",
+        parts: List.filled(count, SentPart { name, spelling }),
+      }
+
+      expect send(editor, [entry_of("Port", "زر", "Zar", []), bad]).status() == 400
+    }
+
+    expect editor.get("/approved").body == before
+  })
+}
+
+test "an entry may have 10 parts, whose spellings lose their direction marks" with scenarios {
+  with_poet((editor, _) => {
+    marked = List.filled(10, SentPart { name: "دلموك", spelling: "\u{200f}Dalmook" })
+    expect send(editor, [Sent { ..poet_as(), parts: marked }]).status() == 200
+    expect editor.get("/approved").text_at("items.0.parts.9.spelling") == "Dalmook"
+  })
+}
+
 type Label = no_subject | port | farm
 type Written = dulman | dalman | al_dulman | durman | dilmin | zar
 type Action = look(Label, Written) | approve(Label, Written) | withdraw(Label) | crash

@@ -5,6 +5,7 @@ import server/saved_state { Tx }
 import server/store
 import ./arabic { Name }
 import ./likeness { Likeness, Usage }
+import ./parts { Part }
 import ./questions { Span }
 import ./style { Style }
 import ./subject { Subject }
@@ -24,6 +25,7 @@ pub data Approval {
   spelling: ApprovedSpelling,
   note: Note,
   approved_at: Moment,
+  parts: List<Part> = [],
 }
 
 pub fn Approval.usage(self) -> Usage {
