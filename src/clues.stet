@@ -214,7 +214,7 @@ fn offers_all(node: Node, heard: [Step]) -> Bool {
 fn as_heard(step: Step) -> Step {
   english: Text = match step.reading {
     :consonant | :ending | :joined_ending => unicode.lower(step.english)
-    :prefix | :compound => step.english.trim()
+    :prefix | :compound | :part => step.english.trim()
     :carrier | :vowel(_) | :doubled | :undoubled | :case_ending | :no_prefix | :space => ""
   }
 

@@ -34,7 +34,7 @@ pub spec fn respects_lookup(outcome: Outcome, lookup: Lookup, state: State) -> B
     :generated(generated) => (if lookup.chosen is some(span) { span.has(generated.letters) })
       and english_of(generated.steps()) == generated.letters
       and state.styles.row(lookup.style_version) is some(house)
-      and written_vowels.are_kept(generated.steps(), lookup.name.letters, house)
+      and written_vowels.are_kept(generated.steps(), lookup.name.letters, house, [])
     :asking(question) => if lookup.chosen is some(span) {
       every choice in question.choices { choice.span.is_within(span) }
     }

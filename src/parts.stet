@@ -1,7 +1,8 @@
 // Words of an approved entry whose spelling carries over to other names, such as a family's name.
 import json { Json }
 import ./arabic { Letter, Name }
-import ./word_rules { English }
+import ./style { Style }
+import ./word_rules { English, begins_with_words }
 
 pub data Part { name: Name, spelling: English }
 pub Part is Json
@@ -32,3 +33,56 @@ pub fn is_in_spelling(words: Str, spelling: Str) -> Bool {
 }
 
 fn ends_word(c: Char) -> Bool { c.is_space() or c == '-' }
+
+// A part's spelling for `size` letters of a name, from the one at `at`.
+pub data Offer { at: Size, size: Size, english: Text }
+pub Offer is Ordered
+
+// Everywhere that it fits this name, whether it's usable there or not.
+pub fn Part.offers_for(self, name: Name) -> List<Offer> {
+  name.word_starts()
+    .filter(at => begins_with_words(name.letters[at..], @name))
+    .map(at => Offer { at, size: @name.letters.size, english: @spelling })
+}
+
+// Whether it has every mark that's written on the letters which it fits, from the one at `at`.
+pub fn Part.has_marks_of(self, letters: [Letter], at: Size) -> Bool {
+  every i, ours in @name.letters {
+    written = letters[at + i]
+    (ours.is_doubled or not written.is_doubled)
+      and (written.vowel is none or written.vowel == ours.vowel or is_unsaid(at + i, letters))
+  }
+}
+
+// A short vowel or sukun that ends a word isn't said, unless it's on the word's only letter.
+fn is_unsaid(at: Size, letters: [Letter]) -> Bool {
+  letters[..=at] is [.., before, last]
+    and last.ends_word
+    and not before.ends_word
+    and last.vowel != :long_a
+}
+
+// The usable offers that some reading of the name takes. They're sorted, so that the order of the
+// approved list can't change a choice's number.
+pub fn winning(usable: [Offer], name: Name, house: Style) -> List<Offer> {
+  if usable.is_empty() { return [] }
+
+  // A word's start is reached unless every reading covers it by a longer part or rule.
+  var won = List<Offer>(), reached = Set<Size>()
+  reached.add(0)
+  starts = name.word_starts()
+  for at in starts {
+    if not reached.has(at) { continue }
+    (rest, here) = (name.letters[at..], usable.filter(offer => offer.at == at))
+    longest = max(house.longest_rule(rest) else 1, here.map(offer => offer.size).max() else 1)
+    won.append(here.filter(offer => offer.size == longest))
+
+    // An optional prefix may be longer still.
+    sizes = house.prefixes.filter(prefix => prefix.starts(rest)).map(it => it.arabic.letters.size)
+    for size in sizes.filter(it => it > longest) + [longest] {
+      if starts.first_where(start => start >= at + size) is some(next) { reached.add(next) }
+    }
+  }
+
+  won.sorted()
+}

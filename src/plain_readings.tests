@@ -1,28 +1,35 @@
-// A slow, plain model of the ways to say a name, from "Readings" and "Prefixes and compounds" in
-// NOTES.md. It tries every part for every letter, and throws out whatever breaks a rule. It calls
-// nothing that builds the graph, or a slip there would be in both.
+// A slow, plain model of the ways to say a name, from "Readings", "Prefixes and compounds" and
+// "Parts" in NOTES.md. It tries every part for every letter, and throws out whatever breaks a rule.
+// It calls nothing that builds the graph, or a slip there would be in both.
 import random
 import unicode
 import ./arabic { Letter, Name, Vowel }
 import ./steps { Step }
 import ./style { Style }
 import ./vowels { Voicing }
-import ./word_rules { Prefix }
+import ./word_rules { Compound, Prefix }
 
 // One way to say a name.
 pub type Pronunciation = List<Step>
 
 pub fn spelling_of(said: [Step]) -> Text { said.map(step => step.english).join("") }
 
-pub fn pronunciations(name: Name, house: Style) -> List<Pronunciation> {
-  said_from(0, name.letters, house).map(said => with_capitals(said))
+// The approved list's parts, each as the compound that it's like, and a lookup's `afresh`.
+pub data Carried { parts: List<Compound> = [], afresh: List<Int> = [] }
+
+pub fn pronunciations(
+  name: Name,
+  house: Style,
+  carried: Carried = Carried {},
+) -> List<Pronunciation> {
+  said_from(0, name.letters, house, carried).map(said => with_capitals(said))
 }
 
 // A long name has too many pronunciations to list.
 pub fn any_pronunciation(name: Name, house: Style, edit rng: random.Rng) -> Pronunciation {
   var said = Pronunciation(), at = 0
   while at < name.letters.size {
-    words = words_at(at, name.letters, house)
+    words = words_at(at, name.letters, house, Carried {})
     word = words[rng.below(words.size)]
     said.extend(word.steps)
     at = word.end
@@ -31,10 +38,10 @@ pub fn any_pronunciation(name: Name, house: Style, edit rng: random.Rng) -> Pron
   with_capitals(said)
 }
 
-fn said_from(at: Size, letters: [Letter], house: Style) -> List<Pronunciation> {
+fn said_from(at: Size, letters: [Letter], house: Style, carried: Carried) -> List<Pronunciation> {
   if at == letters.size { return [[]] }
-  words_at(at, letters, house)
-    .flat_map(word => said_from(word.end, letters, house).map(rest => word.steps + rest))
+  words_at(at, letters, house, carried)
+    .flat_map(word => said_from(word.end, letters, house, carried).map(rest => word.steps + rest))
 }
 
 // A word's first letter is a capital, unless a rule spells it.
@@ -63,18 +70,25 @@ fn word(steps: [Step], end: Size, letters: [Letter], gap: Str = " ") -> Word {
   Word { steps: steps + [Step { at: end, size: 0, reading: :space, english: gap }], end }
 }
 
-fn words_at(at: Size, letters: [Letter], house: Style) -> List<Word> {
+fn words_at(at: Size, letters: [Letter], house: Style, carried: Carried) -> List<Word> {
+  usable = carried.parts.filter(rule => is_usable(rule.arabic, at, letters, carried.afresh))
   compounds = house.compounds.filter(rule => left_by(rule.arabic, letters[at..]) == 0)
   prefixes = house.prefixes
     .filter(rule => (left_by(rule.arabic, letters[at..]) else 0) >= 2)
     .filter(rule => keeps_long_vowel(rule.arabic.letters, letters[at..]))
 
-  certain = compounds.map(rule => rule.arabic)
+  certain = (usable + compounds).map(rule => rule.arabic)
     + prefixes.filter(rule => not rule.is_optional).map(rule => rule.arabic)
 
   longest = certain.map(rule => rule.letters.size).max() else 0
   var words = List<Word>()
-  for rule in compounds.filter(rule => rule.arabic.letters.size == longest) {
+  winners = usable.filter(rule => rule.arabic.letters.size == longest)
+  for rule in winners {
+    step = Step { at, size: longest, reading: :part, english: rule.english }
+    words.push_unique(word([step], at + longest, letters))
+  }
+
+  for rule in compounds.filter(rule => rule.arabic.letters.size == longest and winners.is_empty()) {
     step = Step { at, size: longest, reading: :compound, english: rule.english }
     words.push(word([step], at + longest, letters, rule.joiner.english))
   }
@@ -89,6 +103,20 @@ fn words_at(at: Size, letters: [Letter], house: Style) -> List<Word> {
   declined =
     prefixes.first_items(1).map(_ => Step { at, size: 0, reading: :no_prefix, english: "" })
   words + stems_at(at, letters, house).map(stem => Word { ..stem, steps: declined + stem.steps })
+}
+
+fn is_usable(approved: Name, at: Size, letters: [Letter], afresh: [Int]) -> Bool {
+  if left_by(approved, letters[at..]) != 0 { return false }
+  numbers = List.filled_by(letters.size, i => 1 + letters[..i].count(letter => letter.ends_word))
+  for i, ours in approved.letters {
+    (written, number) = (letters[at + i], numbers[at + i])
+    if afresh.has(number) or written.is_doubled and not ours.is_doubled { return false }
+    vowel = written.vowel else continue
+    is_ending = written.ends_word and vowel != :long_a and numbers.count(it => it == number) > 1
+    if ours.vowel != vowel and not is_ending { return false }
+  }
+
+  true
 }
 
 // How many letters a rule leaves of the word in which it stops. It's none if the rule doesn't fit.

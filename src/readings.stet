@@ -1,11 +1,12 @@
 // Every reading of a name in a house style. There are exponentially many, so they're kept as a
 // graph, in which each path from the first node to the end is one reading.
 import ./arabic { Letter, Name }
+import ./parts { Offer }
 import ./steps { Reading, Step, is_cased }
 import ./style { Sounds, Style, Vowels }
 import ./vowels { Before, Voicing, Window }
 import ./word_rules { Compound, Joiner, Prefix }
-import ./written_vowels { gives_vowel, is_faithful, is_inside_word, is_said, may_spell }
+import ./written_vowels { gives_vowel, is_faithful, is_inside_word, is_offered, is_said, may_spell }
 
 part proofs/readings
 
@@ -118,7 +119,7 @@ data Place { at: Size, stage: Stage, before: Before = :nothing }
 
 type Stage =
   | gap(Joiner)
-  | rule  // A word starts here, and at least one rule fits it.
+  | rule  // A word starts here, and at least one rule or part fits it.
   | letter
   | last_of_two  // It ends a word of two letters, and may have a shadda that isn't written.
   | sun_letter(sound: Text)  // A prefix has already taken this sound.
@@ -127,20 +128,21 @@ type Stage =
 
 data Move { step: Step, to: Place? }
 
-pub fn graph_of(name: Name, house: Style) -> Graph {
+// `offers` are those of the name's winning parts.
+pub fn graph_of(name: Name, house: Style, offers: [Offer] = []) -> Graph {
   claim if succeeds {
     every node in result.nodes { node.doubt.is_unwritten(name.letters) }
   }
 
   claim if succeeds {
     every steps: List<Step> {
-      if result.leads(steps, none) { written_vowels.are_kept(steps, name.letters, house) }
+      if result.leads(steps, none) { written_vowels.are_kept(steps, name.letters, house, offers) }
     }
   }
 
   // A place is queued along with whether its word still needs a capital.
   var queue = List<(Place, Bool)>(), numbers = Map<(Place, Bool), Size>(), nodes = List<Node>()
-  queue.push((word_at(0, name.letters, house), true))
+  queue.push((word_at(0, name.letters, house, offers), true))
   while nodes.size < queue.size {
     invariant every queued in queue { queued.0.is_in(name.letters) }
     invariant every key, number in numbers { number < queue.size and queue[number] == key }
@@ -148,15 +150,17 @@ pub fn graph_of(name: Name, house: Style) -> Graph {
     // This is all that `paths_keep_vowels` needs of the finished graph.
     invariant every from, node in nodes {
       every edge in node.edges {
-        edge.keeps_vowels(queue[from].0.at, queue, name.letters, house)
+        edge.keeps_vowels(queue[from].0.at, queue, name.letters, house, offers)
       }
     }
 
     (place, needs_capital) = copy queue[nodes.size]
     var edges = List<Edge>()
-    for move in moves_from(place, name.letters, house) {
+    for move in moves_from(place, name.letters, house, offers) {
       invariant every key, number in numbers { number < queue.size and queue[number] == key }
-      invariant every edge in edges { edge.keeps_vowels(place.at, queue, name.letters, house) }
+      invariant every edge in edges {
+        edge.keeps_vowels(place.at, queue, name.letters, house, offers)
+      }
 
       var step = copy move.step, to: Size? = none
       still_needs_capital = step.capitalize(needs_capital)
@@ -173,9 +177,9 @@ pub fn graph_of(name: Name, house: Style) -> Graph {
 
   graph = Graph { nodes }
   prove every steps: List<Step> {
-    if graph.leads(steps, none) { written_vowels.are_kept(steps, name.letters, house) }
+    if graph.leads(steps, none) { written_vowels.are_kept(steps, name.letters, house, offers) }
   } by {
-    paths_keep_vowels(steps, none, graph, queue, name.letters, house)
+    paths_keep_vowels(steps, none, graph, queue, name.letters, house, offers)
   }
 
   graph
@@ -195,18 +199,18 @@ fn doubt_at(place: Place, letters: [Letter]) -> Doubt {
   }
 }
 
-fn moves_from(place: Place, letters: [Letter], house: Style) -> List<Move> {
+fn moves_from(place: Place, letters: [Letter], house: Style, offers: [Offer]) -> List<Move> {
   proved require place.is_in(letters)
   claim if succeeds {
-    every move in result { move.keeps_vowels(place.at, letters, house) }
+    every move in result { move.keeps_vowels(place.at, letters, house, offers) }
   }
 
   match place.stage {
     :gap(joiner) => {
       step = Step { at: place.at, size: 0, reading: :space, english: joiner.english }
-      [Move { step, to: word_at(place.at, letters, house) }]
+      [Move { step, to: word_at(place.at, letters, house, offers) }]
     }
-    :rule => rule_moves(place.at, letters, house)
+    :rule => rule_moves(place.at, letters, house, offers)
     :sun_letter(sound) => [consonant_move(place, sound, letters)]
     :letter => letter_moves(place, letters, house)
     :last_of_two => last_of_two_moves(place, letters, house)
@@ -222,32 +226,38 @@ fn after(at: Size, before: Before, letters: [Letter], joiner: Joiner = :space) -
   Place { at: at + 1, stage: :letter, before }
 }
 
-fn word_at(at: Size, letters: [Letter], house: Style) -> Place {
-  has_rule = house.prefixes.any(prefix => prefix.starts(letters[at..]))
+fn word_at(at: Size, letters: [Letter], house: Style, offers: [Offer]) -> Place {
+  has_rule = offers.any(offer => offer.at == at)
+    or house.prefixes.any(prefix => prefix.starts(letters[at..]))
     or house.compounds.any(compound => compound.starts(letters[at..]))
 
   Place { at, stage: if has_rule { :rule } else { :letter } }
 }
 
-// The longest rule that fits wins, but an optional prefix doesn't rule anything out.
-fn rule_moves(at: Size, letters: [Letter], house: Style) -> List<Move> {
+// The longest rule that fits wins, but an optional prefix doesn't rule anything out. A part that's
+// offered has already won.
+fn rule_moves(at: Size, letters: [Letter], house: Style, offers: [Offer]) -> List<Move> {
   claim if succeeds {
-    every move in result { move.keeps_vowels(at, letters, house) }
+    every move in result { move.keeps_vowels(at, letters, house, offers) }
   }
 
   prefixes = house.prefixes.filter(prefix => prefix.starts(letters[at..]))
   compounds = house.compounds.filter(compound => compound.starts(letters[at..]))
-  certain_sizes = compounds.map(compound => compound.arabic.letters.size)
-    + prefixes.filter(prefix => not prefix.is_optional).map(prefix => prefix.arabic.letters.size)
+  offered = offers.filter(offer => offer.at == at)
+  var moves = if offered.is_empty() {
+    compounds.map(compound => compound_move(at, compound, letters))
+  } else {
+    offered.map(offer => part_move(offer, letters))
+  }
 
-  var moves = compounds.map(compound => compound_move(at, compound, letters))
   for prefix in prefixes {
-    invariant every move in moves { move.keeps_vowels(at, letters, house) }
+    invariant every move in moves { move.keeps_vowels(at, letters, house, offers) }
 
     moves.append(prefix_moves(at, prefix, letters, house))
   }
 
-  if certain_sizes.max() is some(longest) { return moves.filter(move => move.step.size >= longest) }
+  certain_size = offered.first()?.size else house.longest_rule(letters[at..])
+  if certain_size is some(longest) { return moves.filter(move => move.step.size >= longest) }
 
   step = Step { at, size: 0, reading: :no_prefix, english: "" }
   moves + [Move { step, to: Place { at, stage: :letter } }]
@@ -259,11 +269,17 @@ fn compound_move(at: Size, compound: Compound, letters: [Letter]) -> Move {
   Move { step, to: after(at + size - 1, :nothing, letters, compound.joiner) }
 }
 
+fn part_move(offer: Offer, letters: [Letter]) -> Move {
+  Offer { at, size, english } = offer
+  step = Step { at, size, reading: :part, english }
+  Move { step, to: after(at + size - 1, :nothing, letters) }
+}
+
 fn prefix_moves(at: Size, prefix: Prefix, letters: [Letter], house: Style) -> List<Move> {
   proved require house.prefixes.has(prefix)
     and written_vowels.agrees(prefix.arabic.letters, at, letters)
   claim if succeeds {
-    every move in result { move.keeps_vowels(at, letters, house) }
+    every move in result { move.keeps_vowels(at, letters, house, []) }
   }
 
   size = prefix.arabic.letters.size
@@ -287,7 +303,7 @@ fn is_hamza(letter: Letter) -> Bool { letter.base is 'ء' | 'ا' | 'ٱ' | 'أ' |
 fn letter_moves(place: Place, letters: [Letter], house: Style) -> List<Move> {
   proved require place.is_in(letters)
   claim if succeeds {
-    every move in result { move.keeps_vowels(place.at, letters, house) }
+    every move in result { move.keeps_vowels(place.at, letters, house, []) }
   }
 
   Place { at, before, .. } = place
@@ -324,7 +340,7 @@ fn consonant_move(place: Place, sound: Str, letters: [Letter]) -> Move {
 fn last_of_two_moves(place: Place, letters: [Letter], house: Style) -> List<Move> {
   proved require place.is_in(letters)
   claim if succeeds {
-    every move in result { move.keeps_vowels(place.at, letters, house) }
+    every move in result { move.keeps_vowels(place.at, letters, house, []) }
   }
 
   sounds_at(place.at, letters, house).map(sound => {
@@ -365,7 +381,7 @@ fn word_up_to(at: Size, letters: [Letter]) -> [Letter] {
 // `second` is what doubling this letter would add.
 fn mark_moves(place: Place, second: Str, letters: [Letter], house: Style) -> List<Move> {
   proved require place.is_in(letters)
-  claim every move in result { move.keeps_vowels(place.at, letters, house) }
+  claim every move in result { move.keeps_vowels(place.at, letters, house, []) }
 
   Place { at, before, .. } = place
   letter = letters[at]
@@ -394,7 +410,7 @@ fn mark_moves(place: Place, second: Str, letters: [Letter], house: Style) -> Lis
 
 fn vowel_moves(place: Place, letters: [Letter], house: Style) -> List<Move> {
   proved require place.is_in(letters)
-  claim every move in result { move.keeps_vowels(place.at, letters, house) }
+  claim every move in result { move.keeps_vowels(place.at, letters, house, []) }
 
   Place { at, before, .. } = place
   if takes_no_vowel(letters[at], before) {

@@ -81,7 +81,7 @@ pub fn report_on(id: Str, lookup: Lookup, outcome: Outcome, state: State) -> Rep
   claim if outcome is :generated(generated) {
     result.shows(generated.steps())
       and state.styles.row(lookup.style_version) is some(house)
-      and written_vowels.are_kept(generated.steps(), lookup.name.letters, house)
+      and written_vowels.are_kept(generated.steps(), lookup.name.letters, house, [])
   }
 
   // A choice is shown under the number by which `answered` takes it.

@@ -1,6 +1,7 @@
 // The steps of a derivation. Each reads a little of the Arabic, and adds to the English.
 import unicode
 import ./arabic { Name }
+import ./parts { Offer }
 import ./vowels { Voicing }
 
 pub type Reading =
@@ -15,6 +16,7 @@ pub type Reading =
   | prefix
   | no_prefix
   | compound
+  | part
   | space
 
 pub fn Reading.description(self) -> Str {
@@ -30,12 +32,15 @@ pub fn Reading.description(self) -> Str {
     :prefix => "prefix rule"
     :no_prefix => "not a prefix"
     :compound => "compound rule"
+    :part => "approved part"
     :space => "between words"
   }
 }
 
 // It's about `size` letters, from the one at `at`.
 pub data Step { at: Size, size: Size = 1, reading: Reading, english: Text }
+
+pub fn Step.offer(self) -> Offer { Offer { at: @at, size: @size, english: @english } }
 
 // What these steps spell, one after another.
 pub spec fn english_of(steps: [Step]) -> List<Char> {
@@ -82,8 +87,8 @@ pub spec fn is_cased(cased: Str, plain: Str) -> Bool {
 pub fn Step.capitalize(edit self, needs_capital: Bool) -> Bool {
   claim self == Step { ..old self, english: @english } and is_cased(@english, old @english)
 
-  // A rule's spelling has the capitals that the editor gave it.
-  if @reading is :prefix | :compound | :space {
+  // A rule's or a part's spelling has the capitals that the editor gave it.
+  if @reading is :prefix | :compound | :part | :space {
     return @english.ends_with(" ") or @english.ends_with("-")
   }
 

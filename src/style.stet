@@ -1,7 +1,7 @@
 // The house style, as an editor supplies it.
 import json { Json }
 import unicode
-import ./arabic
+import ./arabic { Letter }
 import ./word_rules { Compound, Prefix, is_apostrophe }
 
 pub data Style {
@@ -73,6 +73,16 @@ pub fn Style.sounds(self, letter: Char) -> Sounds? {
   }
 
   @letters.get(Consonant { base })
+}
+
+// The size of the longest rule that starts these letters and isn't optional.
+pub fn Style.longest_rule(self, letters: [Letter]) -> Size? {
+  compounds = @compounds.filter(compound => compound.starts(letters))
+  prefixes = @prefixes.filter(prefix => not prefix.is_optional and prefix.starts(letters))
+  sizes = compounds.map(compound => compound.arabic.letters.size)
+    + prefixes.map(prefix => prefix.arabic.letters.size)
+
+  sizes.max()
 }
 
 // Returns what doubling adds after a consonant that's spelled as `sound`.

@@ -69,8 +69,10 @@ fn splits_long_vowel(letters: [Letter], rule: [Letter]) -> Bool {
     and (written.is_doubled or written.vowel is not none | some(:silent))
 }
 
-pub fn Compound.starts(self, letters: [Letter]) -> Bool {
-  begins_with(letters, @arabic.letters) and letters[@arabic.letters.size - 1].ends_word
+pub fn Compound.starts(self, letters: [Letter]) -> Bool { begins_with_words(letters, @arabic) }
+
+pub fn begins_with_words(letters: [Letter], words: Name) -> Bool {
+  begins_with(letters, words.letters) and letters[words.letters.size - 1].ends_word
 }
 
 fn begins_with(letters: [Letter], rule: [Letter]) -> Bool {

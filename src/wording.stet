@@ -85,7 +85,7 @@ fn described(step: Step, name: Name) -> Text {
     :no_prefix | :space => description
     :vowel(_) | :doubled | :undoubled | :carrier | :case_ending =>
       "{description} ({step.arabic(name)})"
-    :consonant | :ending | :joined_ending | :prefix | :compound => {
+    :consonant | :ending | :joined_ending | :prefix | :compound | :part => {
       english = if step.english.is_empty() { "not spelled" } else { "as {step.english.trim()}" }
       "{description} ({step.arabic(name)}), {english}"
     }

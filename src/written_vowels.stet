@@ -1,16 +1,19 @@
 // What it means for a derivation to keep the vowels that were written (rule 3 in NOTES.md). Only
 // claims use this. It calls nothing that builds the readings, or a slip there would be in both.
 import ./arabic { Letter, Vowel }
+import ./parts { Offer }
 import ./steps { Step, is_cased }
 import ./style { Style, Vowels }
 
-// No step replaces a written vowel, and none that's said is left out.
-pub spec fn are_kept(steps: [Step], letters: [Letter], house: Style) -> Bool {
-  (every step in steps { is_faithful(step, letters, house) }) and every at in 0..letters.size {
-    if is_said(at, letters) {
-      any step in steps { gives_vowel(step, at) }
+// No step replaces a written vowel, and none that's said is left out. A part's step is one of the
+// offers, letter for letter.
+pub spec fn are_kept(steps: [Step], letters: [Letter], house: Style, offers: [Offer]) -> Bool {
+  (every step in steps { is_faithful(step, letters, house, offers) })
+    and every at in 0..letters.size {
+      if is_said(at, letters) {
+        any step in steps { gives_vowel(step, at) }
+      }
     }
-  }
 }
 
 // A sukun isn't said, and nor is a mark on a ة or a case ending.
@@ -25,14 +28,18 @@ pub spec fn is_inside_word(at: Int, letters: [Letter]) -> Bool {
 }
 
 pub spec fn gives_vowel(step: Step, at: Int) -> Bool {
-  step.at <= at < step.at + step.size and step.reading is :vowel(_) | :prefix | :compound
+  step.at <= at < step.at + step.size and step.reading is :vowel(_) | :prefix | :compound | :part
 }
 
 // Apart from a capital, the step spells its letters' written vowels as the style does.
-pub spec fn is_faithful(step: Step, letters: [Letter], house: Style) -> Bool {
-  any english: Text {
+pub spec fn is_faithful(step: Step, letters: [Letter], house: Style, offers: [Offer]) -> Bool {
+  is_offered(step, offers) or any english: Text {
     is_cased(step.english, english) and may_spell(step, english, letters, house)
   }
+}
+
+pub spec fn is_offered(step: Step, offers: [Offer]) -> Bool {
+  step.reading is :part and offers.has(step.offer())
 }
 
 pub spec fn may_spell(step: Step, english: Str, letters: [Letter], house: Style) -> Bool {
@@ -48,6 +55,7 @@ pub spec fn may_spell(step: Step, english: Str, letters: [Letter], house: Style)
         and agrees(rule.arabic.letters, step.at, letters)
         and english == rule.english
     }
+    :part => false
     else => true
   }
 }

@@ -13,8 +13,14 @@ spec fn skips_none(step: Step, from: Int, to: Int, letters: [Letter]) -> Bool {
   }
 }
 
-spec fn Move.keeps_vowels(self, from: Int, letters: [Letter], house: Style) -> Bool {
-  may_spell(@step, @step.english, letters, house)
+spec fn Move.keeps_vowels(
+  self,
+  from: Int,
+  letters: [Letter],
+  house: Style,
+  offers: [Offer],
+) -> Bool {
+  (may_spell(@step, @step.english, letters, house) or is_offered(@step, offers))
     and skips_none(@step, from, @to?.at else letters.size, letters)
     and if @to is some(next) { next.is_in(letters) }
 }
@@ -26,8 +32,9 @@ spec fn Edge.keeps_vowels(
   queue: [(Place, Bool)],
   letters: [Letter],
   house: Style,
+  offers: [Offer],
 ) -> Bool {
-  is_faithful(@step, letters, house) and match @to {
+  is_faithful(@step, letters, house, offers) and match @to {
     some(node) => node < queue.size and skips_none(@step, from, queue[node].0.at, letters)
     none => skips_none(@step, from, letters.size, letters)
   }
@@ -41,14 +48,17 @@ proof fn paths_keep_vowels(
   queue: [(Place, Bool)],
   letters: [Letter],
   house: Style,
+  offers: [Offer],
 ) {
   require graph.nodes.size == queue.size and queue.size > 0 and queue[0].0.at == 0
   require every from, node in graph.nodes {
-    every edge in node.edges { edge.keeps_vowels(queue[from].0.at, queue, letters, house) }
+    every edge in node.edges {
+      edge.keeps_vowels(queue[from].0.at, queue, letters, house, offers)
+    }
   }
 
   require graph.leads(steps, to)
-  claim every step in steps { is_faithful(step, letters, house) }
+  claim every step in steps { is_faithful(step, letters, house, offers) }
   claim if to is some(node) { node < queue.size }
   claim every at in 0..(if to is some(node) { queue[node].0.at } else { letters.size }) {
     if is_said(at, letters) {
@@ -63,5 +73,7 @@ proof fn paths_keep_vowels(
       and any edge in graph.nodes[from].edges { edge.step == last and edge.to == to }
   })
 
-  if found is some(from) { paths_keep_vowels(start, from, graph, queue, letters, house) }
+  if found is some(from) {
+    paths_keep_vowels(start, from, graph, queue, letters, house, offers)
+  }
 }
