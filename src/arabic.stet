@@ -192,6 +192,11 @@ pub fn Name.key(self) -> Text {
   Text.from_chars(letters[start..])
 }
 
+// A rule or a part has the same outline as any letters that it fits.
+pub fn outline(letters: [Letter]) -> Text {
+  Text.from_chars(letters.map(letter => folded(letter.base)))
+}
+
 // A bare alif may be a hamza's seat, so every hamza counts as one.
 table folded(c: Char) -> Char {
   'أ' or 'إ' or 'آ' or 'ٱ' => 'ا'

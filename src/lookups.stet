@@ -6,6 +6,7 @@ import server/private_rows { Private }
 import server/saved_state { Tx }
 import server/verbs { Verbs }
 import ./access
+import ./approved_parts
 import ./arabic { Name }
 import ./duplicates
 import ./likeness { Usage }
@@ -57,7 +58,7 @@ data NewLookup is Json { name: Name, subject: Subject? = none }
 
 fn start(caller: SignedIn<Text>, request: Request, new: NewLookup) -> Response {
   database.write(request, caller, (state, tx) => {
-    lookup = Lookup {
+    var lookup = Lookup {
       name: new.name,
       subject: new.subject,
       style_version: state.style_version(),
@@ -65,6 +66,7 @@ fn start(caller: SignedIn<Text>, request: Request, new: NewLookup) -> Response {
       readings_version: readings.version,
     }
 
+    lookup.offers = approved_parts.offers(lookup, state)
     id = tx.new_id()
     http.json_of(201, save(edit state, edit tx, id, lookup))
   })

@@ -542,6 +542,98 @@ test "an entry may have 10 parts, whose spellings lose their direction marks" wi
   })
 }
 
+test "a relative gets the approved spelling of the words that he shares" with scenarios {
+  with_poet((editor, ann) => {
+    for name in ["قَرْزَم دلموك", "قَرْزَم دلمـــوك", "قَرْزَمُ دلموكُ"] {
+      lookup = look_up(ann, name)
+      expect lookup.text_at("status") == "generated"
+      expect lookup.text_at("spelling") == "Qarzam Dalmook"
+      expect lookup.json_at("derivation.{lookup.int_at("derivation.size") - 1}")
+        == `{"arabic":"دلموك","reading":"approved part","english":"Dalmook",`
+          + `"basis":"approved","subject":"Nizwar Dalmouk, poet"}`
+    }
+
+    expect look_up(ann, "كفر دلموك").text_at("spelling") == "Kafr-Dalmook"
+    expect look_up(ann, "دَلْمُوكِي").text_at("spelling") == "Dalmouki"
+    expect editor.get("/flags").int_at("items.size") == 0
+  })
+}
+
+test "a part isn't used against the marks that are written" with scenarios {
+  with_poet((_, ann) => {
+    expect look_up(ann, "نِزوار قَرْزَم").text_at("spelling") == "Nezwar Qarzam"
+    expect look_up(ann, "نَزْوَار قَرْزَم").text_at("spelling") == "Nazwar Qarzam"
+    expect look_up(ann, "قَرْزَم دَلْمُوك").text_at("spelling") == "Qarzam Dalmouk"
+  })
+}
+
+fn withdraw(editor: TestClient, label: Str) {
+  expect editor.delete("/approved?subject={label.percent_encode()}").status() == 204
+}
+
+test "a withdrawn entry's parts aren't used" with scenarios {
+  with_poet((editor, ann) => {
+    withdraw(editor, poet_label)
+    lookup = look_up(ann, "قَرْزَم دلموك")
+    expect lookup.text_at("question.text") == "Which unwritten mark does د have?"
+    _ = send(editor, [poet_as()])
+    expect answer(ann, lookup, 1, 1).text_at("error") == "outdated"
+  })
+}
+
+test "a lookup gets 409 while its parts are spelled differently, unless it's approved"
+    with scenarios {
+  with_poet((editor, ann) => {
+    actor = "Qarzam Dalmouk, actor"
+    (done, open) = (look_up(ann, "قَرْزَم دلموك", actor), look_up(ann, "زرم دلموك"))
+    expect send(editor, [Sent { ..poet_as(), note: "He signs so." }]).int_at("flagged") == 0
+    expect again(ann, done).body == done.body and again(ann, open).body == open.body
+
+    _ = send(editor, [poet_as("Dalmuk")])
+    for _ in 0..2 {
+      for reply in [again(ann, done), again(ann, open), answer(ann, open, 1, 1)] {
+        expect reply.status() == 409 and reply.text_at("error") == "outdated"
+      }
+
+      kill()
+      start([])
+    }
+
+    expect look_up(ann, "قَرْزَم دلموك", actor).text_at("spelling") == "Qarzam Dalmuk"
+    _ = editor.post("/approved", entries(actor, "قرزم دلموك", "Karzam Dalmuk"))
+    expect again(ann, done).text_at("spelling") == "Karzam Dalmuk"
+    _ = editor.post("/approved", entries("Judge", "زرم دلموك", "Zarm Delmouk"))
+    expect again(ann, open).text_at("status") == "needs_subject"
+
+    withdraw(editor, "Judge")
+    _ = send(editor, [poet_as()])
+    expect again(ann, open).body == open.body
+  })
+}
+
+test "a part spells a letter that the style doesn't map, and losing it gets 409" with scenarios {
+  with_poet((editor, ann) => {
+    _ = send(editor, [entry_of("Port", "گرم زر", "Garm Zar", [("گرم", "Garm")])])
+    lookup = look_up(ann, "گرم دلموك")
+    expect lookup.text_at("spelling") == "Garm Dalmook"
+    withdraw(editor, "Port")
+    expect again(ann, lookup).status() == 409 and look_up(ann, "گرم دلموك").status() == 422
+  })
+}
+
+test "a last answer that comes along with a new part never ends in that part's spelling"
+    with scenarios {
+  with_poet((editor, ann) => {
+    lookup = look_up(ann, "زرْم دلموك")
+    replies = simulate(only: [], () => tasks.map_index(2, i => {
+      if i == 0 { answer(ann, lookup, 1, 1) } else { send(editor, [poet_as("Dalmuk")]) }
+    }))
+
+    expect replies[0].status() == 409 or replies[0].text_at("spelling") == "Zarm Dalmook"
+    expect again(ann, lookup).status() == 409
+  })
+}
+
 type Label = no_subject | port | farm
 type Written = dulman | dalman | al_dulman | durman | dilmin | zar
 type Action = look(Label, Written) | approve(Label, Written) | withdraw(Label) | crash

@@ -1,6 +1,7 @@
 // Where a lookup stands. That's worked out each time it's shown, so that an approval takes effect
 // on every lookup at once.
 import error
+import ./approved_parts
 import ./likeness { Usage }
 import ./questions { Generated, Question }
 import ./readings { Doubt, Unmapped }
@@ -34,7 +35,7 @@ pub spec fn respects_lookup(outcome: Outcome, lookup: Lookup, state: State) -> B
     :generated(generated) => (if lookup.chosen is some(span) { span.has(generated.letters) })
       and english_of(generated.steps()) == generated.letters
       and state.styles.row(lookup.style_version) is some(house)
-      and written_vowels.are_kept(generated.steps(), lookup.name.letters, house, [])
+      and written_vowels.are_kept(generated.steps(), lookup.name.letters, house, lookup.offers)
     :asking(question) => if lookup.chosen is some(span) {
       every choice in question.choices { choice.span.is_within(span) }
     }
@@ -63,7 +64,11 @@ pub fn outcome_of(lookup: Lookup, state: State) -> Outcome {
     code: "no_style",
   )
 
-  graph = readings.graph_of(lookup.name, house) catch Unmapped(unmapped) {
+  if approved_parts.offers(lookup, state) != lookup.offers {
+    fail error.conflict("this name's parts have changed, so look it up again", code: "outdated")
+  }
+
+  graph = readings.graph_of(lookup.name, house, lookup.offers) catch Unmapped(unmapped) {
     fail error.new(
       422,
       "the style has no mapping for letter {unmapped.at + 1} of this name",

@@ -2,10 +2,16 @@
 import json { Json }
 import ./arabic { Letter, Name }
 import ./style { Style }
+import ./subject { Subject }
 import ./word_rules { English, begins_with_words }
 
 pub data Part { name: Name, spelling: English }
 pub Part is Json
+
+// It starts with an outline, so that a name can find its parts in an index.
+pub type PartKey = (Text, Text, Text)
+
+pub fn Part.key(self) -> PartKey { (arabic.outline(@name.letters), @name.text, @spelling) }
 
 // Whether it's consecutive whole words of this name, apart from marks.
 pub fn is_in_name(words: Name, name: Name) -> Bool {
@@ -37,6 +43,9 @@ fn ends_word(c: Char) -> Bool { c.is_space() or c == '-' }
 // A part's spelling for `size` letters of a name, from the one at `at`.
 pub data Offer { at: Size, size: Size, english: Text }
 pub Offer is Ordered
+
+// For each usable offer, the subject of the first entry that makes it.
+pub type Sources = Map<Offer, Subject>
 
 // Everywhere that it fits this name, whether it's usable there or not.
 pub fn Part.offers_for(self, name: Name) -> List<Offer> {

@@ -1,10 +1,12 @@
 // What a reporter is told about a lookup.
 import json { Json }
 import ./approved { Entry }
+import ./approved_parts
 import ./arabic { Name }
 import ./duplicates
 import ./flags { NearDuplicate }
 import ./outcomes { Outcome }
+import ./parts { Sources }
 import ./questions { Question, Span }
 import ./readings { Doubt, Topic }
 import ./state { Lookup, State }
@@ -47,10 +49,17 @@ pub data ShownQuestion {
 
 pub data ShownChoice { number: Int, reading: Text, leads_to: List<Text> }
 
-// Why a step was taken: a mark in the name, an answer, or because nothing else fits.
+// Why a step was taken: an approval, a mark in the name, an answer, or because nothing else fits.
 pub type Basis = approved | written | chosen | rule
 
-pub data ShownStep { arabic: Text, reading: Text, english: Text, basis: Basis }
+// Only a part's step has a `subject`, which is its entry's.
+pub data ShownStep {
+  arabic: Text,
+  reading: Text,
+  english: Text,
+  basis: Basis,
+  subject: Subject? = none,
+}
 
 // If its spelling is generated, it's one of these.
 pub spec fn Report.is_within(self, span: Span) -> Bool {
@@ -81,7 +90,7 @@ pub fn report_on(id: Str, lookup: Lookup, outcome: Outcome, state: State) -> Rep
   claim if outcome is :generated(generated) {
     result.shows(generated.steps())
       and state.styles.row(lookup.style_version) is some(house)
-      and written_vowels.are_kept(generated.steps(), lookup.name.letters, house, [])
+      and written_vowels.are_kept(generated.steps(), lookup.name.letters, house, lookup.offers)
   }
 
   // A choice is shown under the number by which `answered` takes it.
@@ -98,6 +107,7 @@ pub fn report_on(id: Str, lookup: Lookup, outcome: Outcome, state: State) -> Rep
     .limit(max_precedents)
     .map(row => approved.entry_for(row.value()))
 
+  sources = approved_parts.usable(lookup, state)
   base = Report { id, name, subject: lookup.subject, status: :needs_subject, precedents }
   match outcome {
     :needs_subject => base
@@ -118,7 +128,7 @@ pub fn report_on(id: Str, lookup: Lookup, outcome: Outcome, state: State) -> Rep
       ..base,
       status: :generated,
       spelling: Text.from_chars(generated.letters),
-      derivation: generated.derivation.map(taken => shown_step(taken, name)),
+      derivation: generated.derivation.map(taken => shown_step(taken, name, sources)),
       near_duplicates: duplicates.approved_matches(outcomes.usage_of(lookup, generated), state)
         .map(flags.near_duplicate),
       style_version: lookup.style_version,
@@ -157,7 +167,7 @@ fn approved_step(name: Name, spelling: Str) -> ShownStep {
   ShownStep { arabic: name.text, reading: "approved spelling", english: spelling, basis: :approved }
 }
 
-fn shown_step(taken: Taken, name: Name) -> ShownStep {
+fn shown_step(taken: Taken, name: Name, sources: Sources) -> ShownStep {
   step = taken.step
   is_written = match step.reading {
     :vowel(_) | :case_ending => name.letters[step.at].vowel is not none
@@ -165,10 +175,13 @@ fn shown_step(taken: Taken, name: Name) -> ShownStep {
     else => false
   }
 
-  ShownStep {
+  shown = ShownStep {
     arabic: step.arabic(name),
     reading: step.reading.description(),
     english: step.english,
     basis: if taken.was_open { :chosen } else if is_written { :written } else { :rule },
   }
+
+  if step.reading is not :part { return shown }
+  ShownStep { ..shown, basis: :approved, subject: sources[step.offer()] }
 }

@@ -5,7 +5,7 @@ import server/saved_state { Tx }
 import server/store
 import ./arabic { Name }
 import ./likeness { Likeness, Usage }
-import ./parts { Part }
+import ./parts { Offer, Part, PartKey }
 import ./questions { Span }
 import ./style { Style }
 import ./subject { Subject }
@@ -32,12 +32,17 @@ pub fn Approval.usage(self) -> Usage {
   Usage { subject: @subject, name: @name, spelling: @spelling, is_approved: true }
 }
 
-pub data ApprovalIndexes { name: store.Index<Text>, likeness: store.Index<Text> }
+pub data ApprovalIndexes {
+  name: store.Index<Text>,
+  likeness: store.Index<Text>,
+  part: store.Index<PartKey>,
+}
 
 pub ApprovalIndexes is store.Indexes<Text, Approval> {
   fn add_keys(edit self, _subject: Text, approval: Approval) {
     @name.add(approval.name.key())
     for key in approval.usage().keys() { @likeness.add(key) }
+    for key in Set.of(approval.parts.map(part => part.key())) { @part.add(key) }
   }
 }
 
@@ -66,8 +71,8 @@ pub IssuedIndexes is store.Indexes<Text, Issued> {
 pub data Flag { usage: Usage, matches: List<Match>, member: Text, raised_at: Moment }
 pub data Match { usage: Usage, likeness: Likeness }
 
-// A reporter's request for a spelling. It keeps the version of the style that it began with, so its
-// answers never change their meaning.
+// A reporter's request for a spelling. It keeps the version of the style and the offers that it
+// began with, so its answers never change their meaning.
 pub data Lookup {
   name: Name,
   subject: Subject?,
@@ -77,6 +82,7 @@ pub data Lookup {
   chosen: Span? = none,     // the spellings that the answers so far leave
   is_issued: Bool = false,  // It has ended in a generated spelling, which was compared.
   readings_version: Int = 1,
+  offers: List<Offer> = [],  // those of its winning parts
 }
 
 // How many lookups a member may keep, and how many spellings they may be the first to be given.

@@ -1,0 +1,62 @@
+// Finds the approved parts that fit a name, without a scan of the entries that share them.
+import ./arabic { Name }
+import ./parts { Offer, Part, PartKey, Sources }
+import ./state { Lookup, State }
+import ./subject { Subject }
+
+// A part, and the subject of the first entry that has it.
+pub data Listed { part: Part, subject: Subject }
+pub data Fit { listed: Listed, offer: Offer }
+
+// They're in the order of the approved list, and needn't be usable.
+pub fn fitting(name: Name, state: State) -> List<Fit> {
+  outlines_in(name, state)
+    .flat_map(outline => parts_with(outline, state))
+    .sorted_by(listed => listed.subject.key())
+    .flat_map(listed => listed.part.offers_for(name).map(offer => Fit { listed, offer }))
+}
+
+// The outline of each run of the name's words that some part begins with.
+fn outlines_in(name: Name, state: State) -> List<Text> {
+  var found = Set<Text>()
+  for start in name.word_starts() {
+    for end in start..name.letters.size {
+      if not name.letters[end].ends_word { continue }
+      outline = arabic.outline(name.letters[start..=end])
+      if state.approved.all_by(it => it.part).with_prefix(outline).limit(1).count() == 0 { break }
+      found.add(outline)
+    }
+  }
+
+  found.keys()
+}
+
+// It reads one entry for each different part, and skips the others that have it.
+fn parts_with(outline: Str, state: State) -> List<Listed> {
+  var found = List<Listed>(), last: PartKey = (outline, "", "")
+  loop {
+    rows = state.approved.all_by(it => it.part).under(outline).after(last).limit(1).values()
+    [approval] = rows else return found
+    later = approval.parts.filter(part => part.key() > last)
+    next = later.min_by(part => part.key()) else panic("the index has a part that its entry lacks")
+    last = next.key()
+    found.push(Listed { part: next, subject: approval.subject })
+  }
+}
+
+pub fn usable(lookup: Lookup, state: State) -> Sources {
+  var sources = Sources()
+  for Fit { listed, offer } in fitting(lookup.name, state) {
+    if listed.part.has_marks_of(lookup.name.letters, offer.at) and not sources.has(offer) {
+      sources.put(offer, listed.subject)
+    }
+  }
+
+  sources
+}
+
+// What today's winning parts offer for this lookup.
+pub fn offers(lookup: Lookup, state: State) -> List<Offer> {
+  found = usable(lookup, state).keys()
+  state.styles.read(lookup.style_version, house => parts.winning(found, lookup.name, house)) else []
+}
