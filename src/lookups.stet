@@ -54,9 +54,16 @@ fn save(edit state: State, edit tx: Tx, id: Str, take lookup: Lookup) -> Report 
   report_on(id, lookup, outcome, state)
 }
 
-data NewLookup is Json { name: Name, subject: Subject? = none }
+data NewLookup is Json { name: Name, subject: Subject? = none, afresh: List<Int> = [] }
+
+// Returns none if the name lacks one of them.
+fn NewLookup.word_numbers(self) -> List<Int>? {
+  count = @name.word_starts().size
+  if @afresh.all(number => 1 <= number <= count) { Set.of(@afresh).keys() } else { none }
+}
 
 fn start(caller: SignedIn<Text>, request: Request, new: NewLookup) -> Response {
+  afresh = error.check_field("afresh", new.word_numbers(), "must only number the name's words")
   database.write(request, caller, (state, tx) => {
     var lookup = Lookup {
       name: new.name,
@@ -64,6 +71,7 @@ fn start(caller: SignedIn<Text>, request: Request, new: NewLookup) -> Response {
       style_version: state.style_version(),
       started_at: tx.now,
       readings_version: readings.version,
+      afresh,
     }
 
     lookup.offers = approved_parts.offers(lookup, state)

@@ -634,6 +634,67 @@ test "a last answer that comes along with a new part never ends in that part's s
   })
 }
 
+fn afresh(reporter: TestClient, name: Str, label: Str?, words: List<Int>) -> Reply {
+  body = json.object().put("name", name).put("subject", label).put("afresh", words).finish()
+  reporter.post("/lookups", body)
+}
+
+test "a word that's spelled afresh is asked about, unless the subject is approved" with scenarios {
+  with_poet((editor, ann) => {
+    (name, boxer) = ("نزوار دلموك", "Nizwar Dalmouk, boxer")
+    var lookup = afresh(ann, name, boxer, [2])
+    for at, choice in [1, 4, 3] {
+      expect lookup.int_at("question.position") == 6 + at
+      lookup = answer(ann, lookup, at + 1, choice)
+    }
+
+    expect lookup.text_at("spelling") == "Nezwar Dalmouk"
+    expect lookup.int_at("near_duplicates.size") == 1
+    expect lookup.text_at("near_duplicates.0.likeness") == "same_name"
+
+    own = afresh(ann, name, poet_label, [2])
+    expect own.text_at("status") == "approved" and own.text_at("spelling") == "Nezwar Dalmook"
+    expect afresh(ann, name, none, [2, 1, 2]).text_at("status") == "needs_subject"
+
+    // That word's part didn't win, so it can change.
+    _ = send(editor, [poet_as("Dalmuk")])
+    expect again(ann, lookup).text_at("spelling") == "Nezwar Dalmouk"
+  })
+}
+
+test "a word number that the name lacks is refused" with scenarios {
+  with_poet((_, ann) => {
+    for label in ["Nizwar Dalmouk, boxer", poet_label] {
+      for number in [-1, 0, 3] {
+        refused = afresh(ann, "نزوار دلموك", label, [1, number])
+        expect refused.status() == 400 and refused.text_at("field") == "afresh"
+      }
+    }
+  })
+}
+
+fn nasr_entries() -> List<Sent> {
+  [
+    entry_of("Cleric", "زرم نصر الله", "Zarm Nasrallah", [("نصر الله", "Nasrallah")]),
+    entry_of("Banker", "نصر قرزم", "Nassr Qarzam", [("نصر", "Nassr")]),
+    entry_of("Farmer", "أبو زرم", "Abou Zarm", [("أبو", "Abou")]),
+  ]
+}
+
+test "the longest part wins, unless any of its words is to be spelled afresh" with scenarios {
+  with_poet((editor, ann) => {
+    _ = send(editor, nasr_entries())
+    for name in ["أبو نصر الله", "ابو نصرالله"] {
+      lookup = look_up(ann, name)
+      expect lookup.text_at("spelling") == "Abou Nasrallah"
+      expect lookup.int_at("near_duplicates.size") == 0
+    }
+
+    lookup = afresh(ann, "أبو نصر-الله", none, [1, 3])
+    expect lookup.text_at("question.choices.0.leads_to.0").starts_with("Abu Nassr al-")
+  })
+}
+
 type Label = no_subject | port | farm
 type Written = dulman | dalman | al_dulman | durman | dilmin | zar
 type Action = look(Label, Written) | approve(Label, Written) | withdraw(Label) | crash

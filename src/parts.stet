@@ -44,6 +44,8 @@ fn ends_word(c: Char) -> Bool { c.is_space() or c == '-' }
 pub data Offer { at: Size, size: Size, english: Text }
 pub Offer is Ordered
 
+pub fn Offer.covers(self, letter: Size) -> Bool { @at <= letter < @at + @size }
+
 // For each usable offer, the subject of the first entry that makes it.
 pub type Sources = Map<Offer, Subject>
 

@@ -82,6 +82,7 @@ pub data Lookup {
   chosen: Span? = none,     // the spellings that the answers so far leave
   is_issued: Bool = false,  // It has ended in a generated spelling, which was compared.
   readings_version: Int = 1,
+  afresh: List<Int> = [],    // the numbers of the words that no part may spell, from 1
   offers: List<Offer> = [],  // those of its winning parts
 }
 
