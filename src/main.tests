@@ -695,6 +695,60 @@ test "the longest part wins, unless any of its words is to be spelled afresh" wi
   })
 }
 
+const judge_label = "Zarm Dalmouk, judge"
+
+fn relative(label: Str, family: Str) -> Sent {
+  entry_of(label, "شلهون دلموك", "Shalhoun {family}", [("دلموك", family)])
+}
+
+fn judge_and_singer() -> List<Sent> {
+  [
+    entry_of(judge_label, "زرم دلموك", "Zarm Delmouk", [("دلموك", "Delmouk")]),
+    relative("Shalhoun Dalmouk, singer", "Dalmook"),
+  ]
+}
+
+test "where families differ, one question asks which spelling is theirs" with scenarios {
+  with_poet((editor, ann) => {
+    _ = send(editor, judge_and_singer())
+    for at, (family, label) in [("Dalmook", poet_label), ("Delmouk", judge_label)] {
+      lookup = look_up(ann, "قَرْزَم دلموك")
+      expect lookup.text_at("question.text") == "Which spelling of دلموك (word 2) is theirs?"
+      expect lookup.int_at("question.choices.size") == 2
+      expect lookup.text_at("question.choices.{at}.reading")
+        == "{family}, as approved for “{label}”"
+
+      done = answer(ann, lookup, 1, at + 1)
+      last = "derivation.{done.int_at("derivation.size") - 1}"
+      expect done.text_at("spelling") == "Qarzam {family}"
+      expect done.text_at("{last}.basis") == "approved" and done.text_at("{last}.subject") == label
+      expect done.int_at("near_duplicates.size") == 0
+    }
+  })
+}
+
+test "a choice keeps its number, and names the first entry in today's list" with scenarios {
+  with_poet((editor, ann) => {
+    _ = send(editor, judge_and_singer())
+    lookup = look_up(ann, "دلموك زرْم")
+    withdraw(editor, poet_label)
+    _ = send(editor, [entry_of("A baker", "دلموك زر", "Delmouk Zar", [("دِلْموك", "Delmouk")])])
+
+    now = again(ann, lookup)
+    expect now.text_at("question.choices.0.reading")
+      == "Dalmook, as approved for “Shalhoun Dalmouk, singer”"
+
+    expect now.text_at("question.choices.1.reading") == "Delmouk, as approved for “A baker”"
+    _ = answer(ann, lookup, 1, 2)
+    kill()
+    start([])
+    expect answer(ann, lookup, 2, 1).text_at("spelling") == "Delmouk Zarm"
+
+    _ = send(editor, [relative("A tailor", "Dalmuk")])
+    expect again(ann, lookup).status() == 409
+  })
+}
+
 type Label = no_subject | port | farm
 type Written = dulman | dalman | al_dulman | durman | dilmin | zar
 type Action = look(Label, Written) | approve(Label, Written) | withdraw(Label) | crash

@@ -3,29 +3,55 @@
 // A question is asked at the first English letter on which the remaining readings disagree, and
 // each way to go on from there belongs to one choice. So two choices can't end in the same
 // spelling, whatever the style, and readings that are spelled alike are never told apart.
+//
+// A word's approved spellings are the exception, and are all offered at once.
 import ./clues { Way }
+import ./parts { Offer }
 import ./readings { Doubt, Graph }
 import ./steps { Step, english_of }
 import ./walk { Decision, Taken, Turn, Walk }
 
 // The spellings that start with `shared`, and go on in one of these ways.
-pub data Span { shared: List<Char>, turns: List<Turn> }
+// The parts that were picked keep them from starting as any in `except` does.
+pub data Span {
+  shared: List<Char>,
+  turns: List<Turn>,
+  picks: List<Offer> = [],
+  except: List<List<Char>> = [],
+}
 
 pub spec fn Span.has(self, spelling: [Char]) -> Bool {
+  @begins(spelling) and not @excepts(spelling)
+}
+
+fn Span.begins(self, spelling: [Char]) -> Bool {
   spelling.starts_with(@shared) and @turns.has(spelling.get(@shared.size))
 }
 
+fn Span.excepts(self, spelling: [Char]) -> Bool {
+  @except.any(start => spelling.starts_with(start))
+}
+
+// The other starts as this one does, and goes further.
+fn Span.surrounds(self, other: Span) -> Bool {
+  other.shared.size > @shared.size and @begins(other.shared)
+}
+
 pub spec fn Span.is_within(self, other: Span) -> Bool {
-  @shared == other.shared and (every turn in @turns { other.turns.has(turn) })
-    or @shared.size > other.shared.size and other.has(@shared)
+  (every start in other.except { @except.has(start) })
+    and (other.surrounds(self)
+      or @shared == other.shared and every turn in @turns { other.turns.has(turn) })
+}
+
+pub spec fn Span.is_apart_from(self, other: Span) -> Bool {
+  (if @shared == other.shared { are_disjoint(@turns, other.turns) })
+    and (if @surrounds(other) { @except.has(other.shared) })
+    and (if other.surrounds(self) { other.except.has(@shared) })
 }
 
 pub spec fn are_apart(choices: [Choice]) -> Bool {
   every i in 0..choices.size {
-    every j in 0..i {
-      choices[i].span.shared == choices[j].span.shared
-        and are_disjoint(choices[i].span.turns, choices[j].span.turns)
-    }
+    every j in 0..i { choices[i].span.is_apart_from(choices[j].span) }
   }
 }
 
@@ -49,8 +75,8 @@ pub proof fn answers_are_kept(later: Span, earlier: Span, spelling: [Char]) {
 pub data Choice { span: Span, beginnings: List<Text> }
 
 // What tells the choices apart. It's the question's own doubt if that's enough, and the next
-// English letter only if there's no short way to say it in marks.
-pub type Form = one_doubt(List<Way>) | clues(List<Way>) | next_letter
+// English letter only if there's no short way to say it in marks. `parts` has each choice's step.
+pub type Form = one_doubt(List<Way>) | clues(List<Way>) | next_letter | parts(List<Step>)
 
 // `doubt` is the first that it asks about.
 pub type Question {
@@ -94,12 +120,14 @@ pub fn progress(graph: Graph, chosen: Span?) -> Progress {
 
   claim if result is :spelled(generated) { generated.is_from(graph) }
 
-  var rest = walk.start(graph)
+  left = graph.keeping(chosen?.picks else [])
+  var rest = walk.start(left)
   from = chosen else Span { shared: [], turns: rest.turns() }
-  for letter in from.shared { rest = rest.past(letter, graph) }
-  span = run_on(from, edit rest, graph)
-  if span.turns is not [none] { return :asking(question_at(span, rest, graph)) }
-  :spelled(Generated { letters: span.shared, derivation: rest.derivation(graph) })
+  for letter in from.shared { rest = rest.past(letter, left) }
+  span = run_on(from, edit rest, left)
+  if span.turns is not [none] { return :asking(question_at(span, rest, left)) }
+  if span.excepts(span.shared) { panic("a picked part has led to another choice's spelling") }
+  :spelled(Generated { letters: span.shared, derivation: rest.derivation(left) })
 }
 
 // Spells on for as long as a span's readings agree.
@@ -130,18 +158,17 @@ fn question_at(span: Span, rest: Walk, graph: Graph) -> Question {
     if result.asks_about(asked) { graph.may_ask(asked) }
   }
 
-  claim every choice in result.choices {
-    choice.span.shared == span.shared and every turn in choice.span.turns { span.turns.has(turn) }
-  }
+  claim every choice in result.choices { choice.span.is_within(span) }
 
-  Span { shared, turns } = span
+  Span { shared, turns, .. } = span
   depth = first_disagreement(turns, rest)
   deciding = rest.threads.filter_map(thread => thread.decisions.get(depth))
+  if part_question(span, deciding[0].node, graph) is some(question) { return question }
   doubt = graph.nodes[deciding[0].node].doubt
 
   groups = grouped(turns, turn => histories(rest, turn, depth))
   choices = groups.map(group => Choice {
-    span: Span { shared, turns: group },
+    span: Span { ..span, turns: group },
     beginnings: group.map(turn => beginning(shared, turn, rest, graph)),
   })
 
@@ -153,6 +180,51 @@ fn question_at(span: Span, rest: Walk, graph: Graph) -> Question {
 
   ways = left.nearest_ways(graph) else return Question { doubt, form: :next_letter, choices }
   Question { doubt: ways[0].clues[0].doubt, form: :clues(ways), choices }
+}
+
+// One way to leave a fork: its step, and its readings as far as they agree.
+data Branch { step: Step, span: Span, rest: Walk }
+
+// A choice for each way to leave this node, if it has several parts. Returns none if two of those
+// might end in the same spelling, or if some reading goes round the node.
+fn part_question(span: Span, fork: Size, graph: Graph) -> Question? {
+  node = graph.nodes[fork]
+  if node.edges.count(edge => edge.step.reading is :part) < 2 { return none }
+  branches = try branches_at(fork, span, graph)
+  if branches.size < 2 { return none }
+
+  var choices = List<Choice>()
+  for branch in branches { choices.push(try branch.choice_among(branches, graph)) }
+  Question { doubt: node.doubt, form: :parts(branches.map(branch => branch.step)), choices }
+}
+
+fn branches_at(fork: Size, span: Span, graph: Graph) -> List<Branch>? {
+  var all = walk.start(graph, fork), branches = List<Branch>()
+  for letter in span.shared { all = all.past(letter, graph) }
+  for taken in all.taking(span.turns).branches() {
+    step = graph.nodes[fork].edges[try taken.threads[0].edge_at(fork)].step
+    var rest = copy taken
+    own = run_on(Span { ..span, turns: taken.turns() }, edit rest, graph)
+    if branches.any(other => other.span.shared == own.shared) { return none }
+    branches.push(Branch { step, span: own, rest })
+  }
+
+  branches
+}
+
+// Abu and then a word with an A starts as Abu Al does, so its choice leaves that one's spellings
+// out. Returns none if it would lose one of its own that way.
+fn Branch.choice_among(self, branches: [Branch], graph: Graph) -> Choice? {
+  var span = Span { ..@span, picks: @span.picks + [@step.offer()] }
+  for other in branches {
+    if not @span.surrounds(other.span) { continue }
+    var rest = copy @rest
+    for letter in other.span.shared[@span.shared.size..] { rest = rest.past(letter, graph) }
+    if not rest.threads.is_empty() { return none }
+    span.except.push(other.span.shared)
+  }
+
+  Choice { span, beginnings: [@span.shown()] }
 }
 
 // Once an answer has settled a letter's vowel, all that can be left is the role of the next letter.
@@ -225,11 +297,15 @@ fn grouped<K: Equal + Owned>(turns: [Turn], key: fn(Turn) -> K) -> List<List<Tur
   groups
 }
 
-// The spelling as far as this turn settles it. It ends with … unless that's all of it.
+// The spelling as far as this turn settles it.
 fn beginning(shared: [Char], turn: Turn, from: Walk, graph: Graph) -> Text {
   proved require from.is_on(graph) and from.spelled == shared
 
   var rest = copy from
-  span = run_on(Span { shared, turns: [turn] }, edit rest, graph)
-  Text.from_chars(span.shared) + if span.turns is [none] { "" } else { "…" }
+  run_on(Span { shared, turns: [turn] }, edit rest, graph).shown()
+}
+
+// It ends with … unless it's a whole spelling.
+fn Span.shown(self) -> Text {
+  Text.from_chars(@shared) + if @turns is [none] { "" } else { "…" }
 }

@@ -160,3 +160,51 @@ test "any answers about a long name end in a spelling that has a derivation" (
     }
   }
 }
+
+// Each question and spelling that some answers lead to, if these are the parts' spellings for the
+// first two words. It checks that each spelling is reached in just one way.
+fn part_tree(text: Str, firsts: [Str], seconds: [Str] = []) -> List<Text> {
+  written = name(text)
+  edges = written.word_starts() + [written.letters.size]
+  offers = firsts.map(english => Offer { at: 0, size: edges[1], english })
+    + seconds.map(english => Offer { at: edges[1], size: edges[2] - edges[1], english })
+
+  graph = readings.graph_of(written, house_style(), offers)
+  expect endings_from(none, written, graph).sorted()
+    == samples.every_spelling(graph).keys().sorted()
+  tree_from(none, graph)
+}
+
+fn tree_from(chosen: Span?, graph: Graph) -> List<Text> {
+  now = progress(graph, chosen)
+  :asking(question) = now else return [shown(now)]
+  [shown(now)] + question.choices.flat_map(choice => tree_from(choice.span, graph))
+}
+
+test "a word's parts get one question, wherever their spellings differ" {
+  expect part_tree("دل", ["Dal", "Dal Bey", "Dal-Bey", "Dall", "Del", "Tal"])[0]
+    == "rule 0: Dal, Dal Bey, Dal-Bey, Dall, Del, Tal"
+
+  expect part_tree("دل زر", ["Dal", "Dall"], ["Zar", "Zarr", "Zer"]).filter(it => it.contains(":"))
+    == [
+      "rule 0: Dal Z…, Dall Z…",
+      "rule 2: Dal Zar, Dal Zarr, Dal Zer",
+      "rule 2: Dall Zar, Dall Zarr, Dall Zer",
+    ]
+}
+
+test "that's so even if the next word can start as a longer spelling goes on" {
+  expect part_tree("أبو علي", ["Abu", "Abu Al"])[0] == "rule 0: Abu …, Abu Al …"
+  expect part_tree("أبو زرم", ["Abu", "Abu Zarm"])[0] == "rule 0: Abu Z…, Abu Zarm Z…"
+  expect part_tree("أبو زَرْم", ["Abu", "Abu Zarm"])[0] == "rule 0: Abu Zarm, Abu Zarm Zarm"
+}
+
+test "parts that could end in one spelling are told apart by letters instead" {
+  expect part_tree("عبد زرم", ["Abd", "Abd El"], ["El Zarm", "Zarm"]) == [
+    "rule 0: Abd El …, Abd Zarm",
+    "rule 0: Abd El Zarm, Abd El El Zarm",
+    "Abd El Zarm",
+    "Abd El El Zarm",
+    "Abd Zarm",
+  ]
+}

@@ -108,8 +108,18 @@ pub spec fn Graph.leads(self, steps: [Step], to: Size?) -> Bool {
   }
 }
 
+// The readings that start each of these words as was picked.
+pub fn Graph.keeping(self, picks: [Offer]) -> Graph {
+  Graph { nodes: @nodes.map(node => node.keeping(picks)) }
+}
+
 pub data Node { doubt: Doubt, edges: List<Edge> }
 pub data Edge { step: Step, to: Size? }  // `to` is none at the end of the name.
+
+fn Node.keeping(self, picks: [Offer]) -> Node {
+  pick = picks.first_where(it => @doubt == Doubt { topic: :rule, at: it.at }) else return self
+  Node { doubt: @doubt, edges: @edges.filter(edge => edge.step.offer() == pick) }
+}
 
 // The style has no mapping for the letter at this position.
 pub data Unmapped { at: Size }

@@ -121,7 +121,7 @@ pub fn report_on(id: Str, lookup: Lookup, outcome: Outcome, state: State) -> Rep
     :asking(question) => Report {
       ..base,
       status: :question,
-      question: shown_question(question, lookup.answered + 1, name),
+      question: shown_question(question, lookup.answered + 1, name, sources),
       style_version: lookup.style_version,
     }
     :generated(generated) => Report {
@@ -142,12 +142,12 @@ spec fn is_numbered(shown: ShownQuestion, question: Question) -> Bool {
   }
 }
 
-fn shown_question(question: Question, number: Int, name: Name) -> ShownQuestion {
+fn shown_question(question: Question, number: Int, name: Name, sources: Sources) -> ShownQuestion {
   claim result.number == number and is_numbered(result, question)
 
   var choices = List<ShownChoice>()
   for index, choice in question.choices {
-    reading = wording.of_choice(question, index, name)
+    reading = wording.of_choice(question, index, name, sources)
     choices.push(ShownChoice { number: index + 1, reading, leads_to: choice.beginnings })
   }
 

@@ -109,7 +109,7 @@ fn interview_by(written: Name, graph: Graph, answer: fn(ShownQuestion) -> Size) 
         spelling: Text.from_chars(generated.letters),
       }
       :asking(question) => {
-        shown = shown_question(question, asked.size + 1, written)
+        shown = shown_question(question, asked.size + 1, written, Sources())
         chosen = question.choices[answer(shown)].span
         asked.push(shown)
       }
@@ -325,7 +325,7 @@ test "after a long run of unspelled letters, a question asks for the next Englis
   graph = readings.graph_of(written, house_style())
   chosen = Span { shared: "A{"a".repeat(38)}".char_list(), turns: [some('a')] }
   :asking(question) = questions.progress(graph, chosen) else panic("there's no question")
-  expect wording_of(shown_question(question, 1, written)) == [
+  expect wording_of(shown_question(question, 1, written, Sources())) == [
     "What is character 41 of the English spelling, after “…{"a".repeat(30)}”?",
     "“a” or “i” or “u”",
     "none, as the spelling ends there",
@@ -343,7 +343,7 @@ fn check_answers(left: [Pronunciation], chosen: Span?, written: Name, graph: Gra
       }
     }
     :asking(question) => {
-      shown = shown_question(question, 1, written)
+      shown = shown_question(question, 1, written, Sources())
       var by_choice = List.filled(question.choices.size, List<Pronunciation>())
       for said in left { by_choice[true_answer(shown, said, written)].push(said) }
       for index, choice in question.choices {

@@ -46,7 +46,14 @@ spec fn decisions_of(trail: [Stride]) -> List<Decision> {
 
 pub fn Thread.turn(self) -> Turn { @rest.first() }
 
-pub data Walk { threads: List<Thread>, spelled: ProofOnly<List<Char>> }
+// The edge that it took from this node, if it had a choice there.
+pub fn Thread.edge_at(self, node: Size?) -> Size? {
+  wanted = try node
+  @decisions.last_where(decision => decision.node == wanted)?.edge
+}
+
+// Readings that left the node `fork` by different edges are never merged.
+pub data Walk { threads: List<Thread>, spelled: ProofOnly<List<Char>>, fork: Size? }
 
 // Every thread has spelled the same, and is either at its next letter or at the end of the name.
 pub spec fn Walk.is_on(self, graph: Graph) -> Bool {
@@ -55,18 +62,29 @@ pub spec fn Walk.is_on(self, graph: Graph) -> Bool {
   }
 }
 
-pub fn start(graph: Graph) -> Walk {
+pub fn start(graph: Graph, fork: Size? = none) -> Walk {
   claim result.is_on(graph) and result.spelled == []
 
   first = Thread { rest: [], to: 0, decisions: [], trail: proof_only([]) }
-  expanded([first], proof_only([]), graph)
+  expanded([first], proof_only([]), fork, graph)
 }
 
 // Every way that the spelling can go on from here, once each.
 pub fn Walk.turns(self) -> List<Turn> { Set.of(@threads.map(thread => thread.turn())).keys() }
 
 pub fn Walk.taking(self, turns: [Turn]) -> Walk {
-  Walk { threads: @threads.filter(thread => turns.has(thread.turn())), spelled: @spelled }
+  Walk {
+    threads: @threads.filter(thread => turns.has(thread.turn())),
+    spelled: @spelled,
+    fork: @fork,
+  }
+}
+
+// A walk for each way that these readings went at the fork.
+pub fn Walk.branches(self) -> List<Walk> {
+  @threads
+    .group_by(thread => thread.edge_at(@fork))
+    .map((_, threads) => Walk { threads, spelled: @spelled, fork: @fork })
 }
 
 // The readings that spell `letter` next, once they have.
@@ -78,15 +96,20 @@ pub fn Walk.past(take self, letter: Char, graph: Graph) -> Walk {
   var threads = take @threads
   threads.retain(thread => thread.turn() == letter)
   for edit thread in threads { _ = thread.rest.remove(0) }
-  expanded(threads, proof_only(spelled), graph)
+  expanded(threads, proof_only(spelled), @fork, graph)
 }
 
 // Moves each thread on until it has a letter to spell or is at the end of the name.
-fn expanded(take threads: List<Thread>, spelled: ProofOnly<List<Char>>, graph: Graph) -> Walk {
+fn expanded(
+  take threads: List<Thread>,
+  spelled: ProofOnly<List<Char>>,
+  fork: Size?,
+  graph: Graph,
+) -> Walk {
   proved require every thread in threads { thread.has_spelled(spelled, graph) }
   claim result.is_on(graph) and result.spelled == spelled
 
-  var waiting = threads.reversed(), ready = List<Thread>(), reached = Set<Size>()
+  var waiting = threads.reversed(), ready = List<Thread>(), reached = Set<(Size, Size?)>()
   while waiting.pop() is some(thread) {
     invariant every it in waiting { it.has_spelled(spelled, graph) }
     invariant every it in ready {
@@ -94,7 +117,7 @@ fn expanded(take threads: List<Thread>, spelled: ProofOnly<List<Char>>, graph: G
     }
 
     if thread.rest.is_empty() and thread.to is some(node) {
-      if not reached.add(node) { continue }
+      if not reached.add((node, thread.edge_at(fork))) { continue }
       for edge in reverse 0..graph.nodes[node].edges.size {
         waiting.push(thread.along(Decision { node, edge }, spelled, graph))
       }
@@ -103,7 +126,7 @@ fn expanded(take threads: List<Thread>, spelled: ProofOnly<List<Char>>, graph: G
     }
   }
 
-  Walk { threads: ready, spelled }
+  Walk { threads: ready, spelled, fork }
 }
 
 // The thread that goes on by this edge, from the node that this one has reached.

@@ -1,6 +1,7 @@
 // A question and its choices in words, which have to be enough to answer it by.
 import ./arabic { Name }
 import ./clues { Clue, Way }
+import ./parts { Sources }
 import ./questions { Question }
 import ./steps { Step }
 import ./walk { Turn }
@@ -23,7 +24,13 @@ pub fn of_question(question: Question, name: Name) -> Text {
       var asked = ways.flat_map(way => way.clues.map(clue => clue.doubt.at)).sorted()
       asked.dedup()
       letters = asked.map(at => of_letter(at, name))
-      "How {if letters.size == 1 { "is" } else { "are" }} {letters.join(" and ")} said?"
+      has_part = ways.any(way => way.clues.any(clue => clue.steps.any(it => it.reading is :part)))
+      verb = if has_part { "spelled or said" } else { "said" }
+      "How {if letters.size == 1 { "is" } else { "are" }} {letters.join(" and ")} {verb}?"
+    }
+    :parts(steps) => {
+      number = name.word_starts().count(start => start <= steps[0].at)
+      "Which spelling of {steps[0].arabic(name)} (word {number}) is theirs?"
     }
     :next_letter => {
       shared = question.choices[0].span.shared
@@ -35,36 +42,37 @@ pub fn of_question(question: Question, name: Name) -> Text {
   }
 }
 
-pub fn of_choice(question: Question, choice: Size, name: Name) -> Text {
+pub fn of_choice(question: Question, choice: Size, name: Name, sources: Sources) -> Text {
   match question.form {
     :one_doubt(ways) => ways
       .filter(way => way.choice == choice)
-      .map(way => of_only_clue(way.clues[0], name))
+      .map(way => of_only_clue(way.clues[0], name, sources))
       .join(" or ")
     :clues(ways) =>
-      ways.filter(way => way.choice == choice).map(way => of_way(way, name)).join("; or ")
+      ways.filter(way => way.choice == choice).map(way => of_way(way, name, sources)).join("; or ")
     :next_letter => question.choices[choice].span.turns.map(of_turn).join(" or ")
+    :parts(steps) => described(steps[choice], name, sources)
   }
 }
 
 // The question has said which letter it's about, and "either" is only needed after an "and".
-fn of_only_clue(clue: Clue, name: Name) -> Text {
-  if clue.is_undoubled { return of_clue(clue, name) }
-  clue.steps.map(step => described(step, name)).join(" or ")
+fn of_only_clue(clue: Clue, name: Name, sources: Sources) -> Text {
+  if clue.is_undoubled { return of_clue(clue, name, sources) }
+  clue.steps.map(step => described(step, name, sources)).join(" or ")
 }
 
-fn of_way(way: Way, name: Name) -> Text {
+fn of_way(way: Way, name: Name, sources: Sources) -> Text {
   parts = way.clues.map(clue => {
     at = clue.steps[0].at
     needs_number = is_repeated(at, name) or clue.doubt.topic is :rule
-    of_clue(clue, name, place: if needs_number { " at letter {at + 1}" } else { "" })
+    of_clue(clue, name, sources, place: if needs_number { " at letter {at + 1}" } else { "" })
   })
 
   parts.join(", and ")
 }
 
-fn of_clue(clue: Clue, name: Name, place: Str = "") -> Text {
-  options = clue.steps.map(step => described(step, name) + place).join(" or ")
+fn of_clue(clue: Clue, name: Name, sources: Sources, place: Str = "") -> Text {
+  options = clue.steps.map(step => described(step, name, sources) + place).join(" or ")
   said = if clue.steps.size > 1 { "either {options}" } else { options }
   if not clue.is_undoubled { return said }
   "not doubled ({name.letters[clue.steps[0].at].base}){place}, and {said}"
@@ -79,13 +87,14 @@ fn is_repeated(at: Size, name: Name) -> Bool {
   name.letters.count(letter => letter.base == name.letters[at].base) > 1
 }
 
-fn described(step: Step, name: Name) -> Text {
+fn described(step: Step, name: Name, sources: Sources) -> Text {
   description = step.reading.description()
   match step.reading {
     :no_prefix | :space => description
     :vowel(_) | :doubled | :undoubled | :carrier | :case_ending =>
       "{description} ({step.arabic(name)})"
-    :consonant | :ending | :joined_ending | :prefix | :compound | :part => {
+    :part => "{step.english}, as approved for “{sources[step.offer()]}”"
+    :consonant | :ending | :joined_ending | :prefix | :compound => {
       english = if step.english.is_empty() { "not spelled" } else { "as {step.english.trim()}" }
       "{description} ({step.arabic(name)}), {english}"
     }
