@@ -1,5 +1,6 @@
 // Finds the approved parts that fit a name, without a scan of the entries that share them.
 import ./arabic { Name }
+import ./likeness { Usage }
 import ./parts { Offer, Part, PartKey, Sources }
 import ./state { Lookup, State }
 import ./subject { Subject }
@@ -61,4 +62,23 @@ pub fn usable(lookup: Lookup, state: State) -> Sources {
 pub fn offers(lookup: Lookup, state: State) -> List<Offer> {
   found = usable(lookup, state).keys()
   state.styles.read(lookup.style_version, house => parts.winning(found, lookup.name, house)) else []
+}
+
+// The parts that a generated spelling differs from. Each fits somewhere in its name, and it has
+// neither that part's spelling nor that of one which overlaps it there.
+pub fn missed(usage: Usage, state: State) -> Set<PartKey> {
+  fits = fitting(usage.name, state)
+  var is_followed = List.filled(usage.name.letters.size, false)
+  for Fit { offer, .. } in fits {
+    if parts.is_in_spelling(offer.english, usage.spelling) {
+      for at in offer.at..offer.at + offer.size { is_followed[at] = true }
+    }
+  }
+
+  var keys = Set<PartKey>()
+  for Fit { listed, offer } in fits {
+    if not is_followed[offer.at..offer.at + offer.size].has(true) { keys.add(listed.part.key()) }
+  }
+
+  keys
 }

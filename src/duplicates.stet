@@ -1,5 +1,6 @@
 // Compares each spelling that comes into use with the others, and flags near duplicates.
 import server/saved_state { Tx }
+import ./approved_parts
 import ./likeness { Usage }
 import ./state { Approval, Flag, Issued, Match, State }
 import ./subject { Subject }
@@ -16,6 +17,14 @@ pub fn approved_matches(new: Usage, state: State) -> List<Match> {
     for row in state.approved.all_with_key(it => it.likeness, key) {
       if not seen.add(row.key()) { continue }
       add_if_alike(edit matches, new, row.value().usage())
+      if matches.size == max_matches { return matches }
+    }
+  }
+
+  if new.is_approved { return matches }
+  for key in approved_parts.missed(new, state) {
+    for row in state.approved.all_with_key(it => it.part, key) {
+      add_for_part(edit matches, row.value().usage())
       if matches.size == max_matches { return matches }
     }
   }
@@ -57,6 +66,11 @@ fn add_if_alike(edit matches: List<Match>, new: Usage, known: Usage) {
   if likeness.likeness(new, known) is some(how) {
     matches.push(Match { usage: known, likeness: how })
   }
+}
+
+fn add_for_part(edit matches: List<Match>, known: Usage) {
+  is_near_already = matches.any(found => found.usage == known)
+  if not is_near_already { matches.push(Match { usage: known, likeness: :same_part }) }
 }
 
 // Returns whether it raised a flag.

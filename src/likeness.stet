@@ -11,9 +11,10 @@ pub fn Usage.identity(self) -> (Text, Text, Text) {
   (@subject?.key() else "", @name.key(), @spelling)
 }
 
-pub type Likeness = same_subject | same_name | same_spelling | similar_spelling
+pub type Likeness = same_subject | same_name | same_spelling | similar_spelling | same_part
 
-// Returns none if an editor has no reason to look at the two together.
+// Returns none if the two alone give an editor no reason to look at them together. `same_part`
+// takes the whole approved list to tell.
 pub fn likeness(new: Usage, known: Usage) -> Likeness? {
   is_same_subject = new.subject is some(about) and known.subject?.key() == about.key()
   if new.spelling == known.spelling {

@@ -749,6 +749,27 @@ test "a choice keeps its number, and names the first entry in today's list" with
   })
 }
 
+// Each near duplicate's spelling and likeness.
+fn near_at(reply: Reply, path: Str = "near_duplicates") -> List<Text> {
+  near_duplicates_at(reply, path).map(near => "{near.known.spelling}: {near.likeness}")
+}
+
+test "a spelling is near an entry whose part fits its name and is spelled otherwise"
+    with scenarios {
+  with_poet((editor, ann) => {
+    expect near_at(look_up(ann, "نَزْوَار قَرْزَم")) == []
+    expect near_at(look_up(ann, "قَرْزَم دَلْمُوك")) == ["Nezwar Dalmook: same_part"]
+
+    raised = editor.get("/flags")
+    expect raised.int_at("items.size") == 1
+    expect near_at(raised, "items.0.near_duplicates") == ["Nezwar Dalmook: same_part"]
+
+    // This family's part isn't usable either, but it has the spelling that was generated.
+    _ = send(editor, [relative("A tailor", "Dalmouk")])
+    expect near_at(look_up(ann, "قَرْزَم دَلْمُوك")) == []
+  })
+}
+
 type Label = no_subject | port | farm
 type Written = dulman | dalman | al_dulman | durman | dilmin | zar
 type Action = look(Label, Written) | approve(Label, Written) | withdraw(Label) | crash

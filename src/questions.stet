@@ -204,7 +204,7 @@ fn branches_at(fork: Size, span: Span, graph: Graph) -> List<Branch>? {
   for taken in all.taking(span.turns).branches() {
     step = graph.nodes[fork].edges[try taken.threads[0].edge_at(fork)].step
     var rest = copy taken
-    own = run_on(Span { ..span, turns: taken.turns() }, edit rest, graph)
+    own = run_on(Span { ..copy span, turns: taken.turns() }, edit rest, graph)
     if branches.any(other => other.span.shared == own.shared) { return none }
     branches.push(Branch { step, span: own, rest })
   }
