@@ -197,6 +197,11 @@ pub fn outline(letters: [Letter]) -> Text {
   Text.from_chars(letters.map(letter => folded(letter.base)))
 }
 
+pub fn Name.word_outlines(self) -> List<Text> {
+  bounds = @word_starts() + [@letters.size]
+  List.filled_by(bounds.size - 1, word => outline(@letters[bounds[word]..bounds[word + 1]]))
+}
+
 // A bare alif may be a hamza's seat, so every hamza counts as one.
 table folded(c: Char) -> Char {
   'أ' or 'إ' or 'آ' or 'ٱ' => 'ا'

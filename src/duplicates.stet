@@ -2,6 +2,7 @@
 import server/saved_state { Tx }
 import ./approved_parts
 import ./likeness { Usage }
+import ./parts
 import ./state { Approval, Flag, Issued, Match, State }
 import ./subject { Subject }
 
@@ -54,7 +55,37 @@ fn all_matches(new: Usage, state: State) -> List<Match> {
     }
   }
 
+  if new.is_approved
+      and new.subject is some(about)
+      and state.approved.get(about.key()) is some(entry) {
+    for known in differing_from(entry, state) { add_for_part(edit matches, known) }
+    matches.truncate(max_matches)
+  }
+
   matches
+}
+
+// The generated spellings that differ from one of this entry's parts, or enough to fill a flag.
+fn differing_from(entry: Approval, state: State) -> List<Usage> {
+  var found = List<Usage>()
+  for part in entry.parts {
+    // A name may leave out a part's spaces, so one of its words is any number of the part's first.
+    var word = ""
+    for outline in part.name.word_outlines() {
+      word.add(outline)
+      for row in state.issued.all_with_key(it => it.word, word) {
+        known = row.value().usage
+
+        // Most have the part's spelling, and that's the quickest to check.
+        if parts.is_in_spelling(part.spelling, known.spelling) { continue }
+        if is_superseded(known, state) and known.subject?.key() != entry.subject.key() { continue }
+        if approved_parts.missed(known, state).has(part.key()) { found.push_unique(known) }
+        if found.size == max_matches { return found }
+      }
+    }
+  }
+
+  found
 }
 
 // A generated spelling is out of use once its subject is approved.
@@ -107,12 +138,17 @@ pub fn issue(edit state: State, edit tx: Tx, usage: Usage) {
   state.issued.insert(tx.new_id(), Issued { usage, member: tx.user_id })
 }
 
-// Saves an approval, and returns whether it raised a flag. Sending the same one again doesn't.
+// Saves an approval, and returns whether it raised a flag. Sending the same one again doesn't, and
+// nor does changing its parts, unless a generated spelling differs from them.
 pub fn approve(edit state: State, edit tx: Tx, approval: Approval) -> Bool {
   key = approval.subject.key()
-  is_new = state.approved.get(key)?.usage().identity() != approval.usage().identity()
+  earlier = state.approved.get(key)
   state.approved.put(key, approval)
-  is_new and compare(edit state, edit tx, approval.usage())
+  is_news = earlier?.usage().identity() != approval.usage().identity()
+    or earlier?.part_keys() != approval.part_keys()
+      and not differing_from(approval, state).is_empty()
+
+  is_news and compare(edit state, edit tx, approval.usage())
 }
 
 // The subject's generated spellings count again, and nothing was compared with them in between.

@@ -589,7 +589,8 @@ test "a lookup gets 409 while its parts are spelled differently, unless it's app
     expect send(editor, [Sent { ..poet_as(), note: "He signs so." }]).int_at("flagged") == 0
     expect again(ann, done).body == done.body and again(ann, open).body == open.body
 
-    _ = send(editor, [poet_as("Dalmuk")])
+    expect send(editor, [poet_as("Dalmuk")]).int_at("flagged") == 1
+    expect near_at(editor.get("/flags"), "items.0.near_duplicates") == ["Qarzam Dalmook: same_part"]
     for _ in 0..2 {
       for reply in [again(ann, done), again(ann, open), answer(ann, open, 1, 1)] {
         expect reply.status() == 409 and reply.text_at("error") == "outdated"
@@ -767,6 +768,26 @@ test "a spelling is near an entry whose part fits its name and is spelled otherw
     // This family's part isn't usable either, but it has the spelling that was generated.
     _ = send(editor, [relative("A tailor", "Dalmouk")])
     expect near_at(look_up(ann, "قَرْزَم دَلْمُوك")) == []
+  })
+}
+
+test "changing only an entry's parts flags the generated spellings that differ, once"
+    with scenarios {
+  with_poet((editor, ann) => {
+    cleric = nasr_entries()[0]
+    _ = send(editor, [Sent { ..cleric, parts: [] }, Sent { ..cleric, subject: "Twin", parts: [] }])
+    expect look_up(ann, "قَرْزَم نَصْرَالْلَه").text_at("spelling") == "Qarzam Nasrallah"
+    expect send(editor, [cleric]).int_at("flagged") == 0
+
+    expect look_up(ann, "دَرْب نَصْرَالْلِه").text_at("spelling") == "Darb Nasrallih"
+    both = cleric.parts + [SentPart { name: "زرم", spelling: "Zarm" }]
+    expect send(editor, [Sent { ..cleric, parts: both }]).int_at("flagged") == 1
+    expect near_at(editor.get("/flags"), "items.2.near_duplicates")
+      == ["Zarm Nasrallah: same_spelling", "Darb Nasrallih: same_part"]
+
+    for sent in [both, both.reversed()] {
+      expect send(editor, [Sent { ..cleric, parts: sent }]).int_at("flagged") == 0
+    }
   })
 }
 

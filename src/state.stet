@@ -32,6 +32,8 @@ pub fn Approval.usage(self) -> Usage {
   Usage { subject: @subject, name: @name, spelling: @spelling, is_approved: true }
 }
 
+pub fn Approval.part_keys(self) -> Set<PartKey> { Set.of(@parts.map(part => part.key())) }
+
 pub data ApprovalIndexes {
   name: store.Index<Text>,
   likeness: store.Index<Text>,
@@ -42,7 +44,7 @@ pub ApprovalIndexes is store.Indexes<Text, Approval> {
   fn add_keys(edit self, _subject: Text, approval: Approval) {
     @name.add(approval.name.key())
     for key in approval.usage().keys() { @likeness.add(key) }
-    for key in Set.of(approval.parts.map(part => part.key())) { @part.add(key) }
+    for key in approval.part_keys() { @part.add(key) }
   }
 }
 
@@ -55,6 +57,7 @@ pub data IssuedIndexes {
   likeness: store.Index<Text>,
   member: store.Index<Text>,
   subject: store.Index<Text>,
+  word: store.Index<Text>,
 }
 
 pub IssuedIndexes is store.Indexes<Text, Issued> {
@@ -64,6 +67,7 @@ pub IssuedIndexes is store.Indexes<Text, Issued> {
     @member.add(issued.member)
     if issued.usage.subject is some(about) { @subject.add(about.key()) }
     for key in issued.usage.keys() { @likeness.add(key) }
+    for outline in Set.of(issued.usage.name.word_outlines()) { @word.add(outline) }
   }
 }
 
