@@ -905,6 +905,8 @@ fn with_style(scene: fn()) {
 fn set_up_reporter(name: Str) -> Customer {
   (editor, reporter, spare) = (log_in("editor"), new_reporter(name), log_in(name))
   _ = editor.post("/approved", approved_json)
+  _ = send(editor, judge_and_singer())
+  _ = answer(reporter, afresh(reporter, "زرم دلموك", "{name}'s lead", [1]), 1, 1)
   _ = editor.get("/approved?name={"زرمان".percent_encode()}")
   _ = editor.delete("/approved?subject=Zurman,+river")
   _ = answer(reporter, look_up(reporter, "زرمين", "{name}'s story"), 1, 1)

@@ -44,12 +44,12 @@ fn said_from(at: Size, letters: [Letter], house: Style, carried: Carried) -> Lis
     .flat_map(word => said_from(word.end, letters, house, carried).map(rest => word.steps + rest))
 }
 
-// A word's first letter is a capital, unless a rule spells it.
+// A word's first letter is a capital, unless a rule or an approved part spells it.
 fn with_capitals(said: [Step]) -> Pronunciation {
   var steps = copy said, word = ""
   for edit step in steps {
     var chars = step.english.char_list()
-    if step.reading is not :prefix | :compound and not word.chars.any(unicode.is_letter) {
+    if step.reading is not :prefix | :compound | :part and not word.chars.any(unicode.is_letter) {
       if chars.find_where(unicode.is_lower) is some(at) {
         chars[at] = unicode.upper_char(chars[at])
       }
