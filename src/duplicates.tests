@@ -1,5 +1,6 @@
+import random
 import server/saved_state
-import ./plain_duplicates { Near, Record, Use, check_shown }
+import ./plain_duplicates { Near, PlainPart, Record, Use, check_shown }
 import ./samples { name }
 import ./subject
 
@@ -31,12 +32,13 @@ fn approval_of(usage: Usage) -> Approval? {
 }
 
 // Brings a spelling into use, and checks and dismisses its flag. Returns how many it's near.
-fn Both.add(edit self, new: Use) -> Int {
+fn Both.add(edit self, new: Use, sent: [PlainPart] = []) -> Int {
   usage = usage_of(new)
   var wanted = List<Near>()
   if new.is_approved {
-    approval = approval_of(usage) else return 0
-    wanted = @model.approve(new)
+    var approval = approval_of(usage) else return 0
+    approval.parts = sent.map(part => parts.Part { name: name(part.name), spelling: part.spelling })
+    wanted = @model.approve(new, sent)
     expect approve(edit @state, edit @tx, approval) == not wanted.is_empty()
   } else {
     // Nothing is generated for a subject that's approved.
@@ -106,6 +108,53 @@ test "the flags are those that a scan of every spelling on record gives" (action
       }
       :withdraw(number) => newsroom.remove(pick(labels, number))
     }
+  }
+}
+
+// Words that overlap, and that fit each other with and without their marks, hamzas and spaces.
+const shared_words: List<Text> = ["زر", "زَر", "زِر", "قم", "زر قم", "زرقم", "قم زر", "أب", "اب"]
+const word_spellings: List<Text> = ["Zar", "Zarr", "Zar Qum", "Zar-Qum", "Qum", "Shalh", "Dan"]
+
+test "so are those of entries with parts" (seed: u64) {
+  set_time_limit(120s)
+  var newsroom = both(), rng = random.new(seed), sent = List<(Use, List<PlainPart>)>()
+  for _ in 0..20 {
+    words = List.filled_by(1 + rng.below(3), _ => PlainPart {
+      name: shared_words[rng.below(shared_words.size)],
+      spelling: word_spellings[rng.below(word_spellings.size)],
+    })
+
+    new = Use {
+      label: labels[rng.below(labels.size)],
+      name: words.map(word => copy word.name).join(" "),
+      spelling: words.map(word => copy word.spelling).join(" "),
+      is_approved: rng.below(2) == 0,
+    }
+
+    sent.push((new, words))
+
+    // An earlier entry may be sent again, with other words as its parts.
+    (next, its_words) = sent[if rng.below(3) == 0 { rng.below(sent.size) } else { sent.size - 1 }]
+    _ = newsroom.add(next, its_words.filter(_ => rng.below(3) > 0))
+    if rng.below(6) == 0 { newsroom.remove(new.label) }
+  }
+}
+
+test "a flag for a part shows 20 at most, whichever came first" {
+  is_crowd_approved = each(false, true)
+  var newsroom = both()
+  for number in 0..=25 {
+    is_last = number == 25
+    is_approved = is_crowd_approved != is_last
+    new = Use {
+      label: "{number}",
+      name: if is_last { "شلح زر" } else { "قم زر" },
+      spelling: if is_approved { "Shalh Zarr" } else { "Qum Zar" },
+      is_approved,
+    }
+
+    near = newsroom.add(new, [PlainPart { name: "زر", spelling: "Zarr" }])
+    if is_last { expect near == 25 }
   }
 }
 

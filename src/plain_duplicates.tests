@@ -1,10 +1,18 @@
 // A slow, plain model of "Near duplicates" in NOTES.md. It scans every spelling on record, and
 // calls nothing in likeness.stet or duplicates.stet, or a slip there would be in both.
+import ./plain_readings { left_by }
+import ./samples
 
 // `label` is empty if there's no subject.
 pub data Use { label: Text, name: Text, spelling: Text, is_approved: Bool }
 pub data Near { known: Use, likeness: Text }
-pub data Record { approved: List<Use> = [], generated: List<Use> = [] }
+pub data PlainPart { name: Text, spelling: Text }
+
+pub data Record {
+  approved: List<Use> = [],
+  generated: List<Use> = [],
+  parts: Map<Use, List<PlainPart>> = Map(),  // as each entry was last sent
+}
 
 // Each of these two returns what the editor should be told of.
 pub fn Record.generate(edit self, new: Use) -> List<Near> {
@@ -14,12 +22,16 @@ pub fn Record.generate(edit self, new: Use) -> List<Near> {
   found
 }
 
-pub fn Record.approve(edit self, new: Use) -> List<Near> {
+pub fn Record.approve(edit self, new: Use, parts: [PlainPart] = []) -> List<Near> {
   is_resent = @approved.any(known => is_repeat(new, known))
+  has_same_parts =
+    @approved.any(known => is_repeat(new, known) and Set.of(@parts[known]) == Set.of(parts))
+
   @approved.retain(known => not is_same_subject(known.label, new.label))
-  found = if is_resent { [] } else { @near(new) }
   @approved.push(new)
-  found
+  @parts.put(new, parts)
+  any_differs = @counting_for(new).any(known => @differs(known, new))
+  if is_resent and (has_same_parts or not any_differs) { [] } else { @near(new) }
 }
 
 // Returns each spelling that counts again and is near others, with those others.
@@ -42,12 +54,45 @@ pub fn Record.status_of(self, new: Use) -> Str {
   if new.label == "" and has_precedent { "needs_subject" } else { "generated" }
 }
 
-pub fn Record.near(self, new: Use) -> List<Near> {
-  in_use = @generated.filter(known => {
+fn Record.counting_for(self, new: Use) -> List<Use> {
+  @generated.filter(known => {
     is_same_subject(known.label, new.label) or not @is_approved(known.label)
   })
+}
 
-  (@approved + in_use).filter_map(known => Near { known, likeness: try likeness(new, known) })
+pub fn Record.near(self, new: Use) -> List<Near> {
+  (@approved + @counting_for(new)).filter_map(known => {
+    by_part: Text? = if @differs(new, known) or @differs(known, new) { "same_part" } else { none }
+    Near { known, likeness: try (likeness(new, known) else by_part) }
+  })
+}
+
+// Whether a generated spelling differs from one of an approved entry's parts.
+fn Record.differs(self, given: Use, entry: Use) -> Bool {
+  if given.is_approved or not entry.is_approved { return false }
+  followed = @approved
+    .flat_map(known => copy @parts[known])
+    .filter(part => has_words(given.spelling, part.spelling))
+    .flat_map(part => places(part, given.name))
+
+  @parts[entry].flat_map(part => places(part, given.name)).any(place => {
+    followed.all(other => other.all(letter => not place.has(letter)))
+  })
+}
+
+fn has_words(spelling: Str, words: Str) -> Bool {
+  [" ", "-"].any(
+    before => [" ", "-"].any(after => " {spelling} ".contains("{before}{words}{after}"))
+  )
+}
+
+// The letters that a part covers, for each place where it fits the name.
+fn places(part: PlainPart, name: Str) -> List<List<Int>> {
+  (rule, letters) = (samples.name(part.name), samples.name(name).letters)
+  List
+    .filled_by(letters.size, at => at)
+    .filter(at => (at == 0 or letters[at - 1].ends_word) and left_by(rule, letters[at..]) == 0)
+    .map(at => List.filled_by(rule.letters.size, i => Int(at) + i))
 }
 
 // A flag has them all, or else 20 of them. Its own subject's come first, and then approved ones.
@@ -72,7 +117,8 @@ fn is_same_subject(a: Str, b: Str) -> Bool { a != "" and a.lower_ascii() == b.lo
 fn is_same_name(a: Str, b: Str) -> Bool { unmarked(a) == unmarked(b) }
 
 fn unmarked(name: Str) -> Text {
-  Text.from_chars(name.trim_prefix("ال").char_list().filter(c => c < '\u{64b}'))
+  joined = name.trim_prefix("ال").replace(" ", "").replace("أ", "ا")
+  Text.from_chars(joined.char_list().filter(c => c < '\u{64b}'))
 }
 
 fn likeness(new: Use, known: Use) -> Text? {
@@ -99,7 +145,9 @@ fn stylings(spelling: Str) -> List<Text> {
   ])
 }
 
-fn letters_of(spelling: Str) -> Text { spelling.lower_ascii().replace("-", "").replace("'", "") }
+fn letters_of(spelling: Str) -> Text {
+  spelling.lower_ascii().replace("-", "").replace("'", "").replace(" ", "")
+}
 
 fn without_article(spelling: Str) -> Text {
   letters_of(spelling.lower_ascii().split('-').list().filter(word => word != "al").join(""))

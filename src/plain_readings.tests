@@ -120,7 +120,7 @@ fn is_usable(approved: Name, at: Size, letters: [Letter], afresh: [Int]) -> Bool
 }
 
 // How many letters a rule leaves of the word in which it stops. It's none if the rule doesn't fit.
-fn left_by(rule: Name, letters: [Letter]) -> Size? {
+pub fn left_by(rule: Name, letters: [Letter]) -> Size? {
   for at, wanted in rule.letters {
     written = try letters.get(at)
     lacks_hamza = written.base is 'ا' | 'ٱ' and wanted.base is 'ا' | 'ٱ' | 'أ' | 'إ' | 'آ'
