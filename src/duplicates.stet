@@ -1,5 +1,6 @@
 // Compares each spelling that comes into use with the others, and flags near duplicates.
 import server/saved_state { Tx }
+import server/store
 import ./approved_parts
 import ./likeness { Usage }
 import ./parts
@@ -9,20 +10,46 @@ import ./subject { Subject }
 // A flag shows this many at most.
 const max_matches = 20
 
+// Visits the id of each row that may be like this usage, until `visit` returns false.
+fn search<V: store.Row + Copy + Owned, By: store.Indexes<Text, V>>(
+  new: Usage,
+  rows: store.Table<Text, V, store.InMemory, By>,
+  index: pure fn(By) -> store.Index<Text>,
+  visit: fn(Text) -> Bool,
+) {
+  keys = new.search_keys()
+  for key in keys.exact {
+    for row in rows.all_with_key(index, key) {
+      if not visit(row.key()) { return }
+    }
+  }
+
+  for group in keys.edited {
+    for id in group.flat_map(key => rows.all_with_key(index, key).keys()).sorted() {
+      if not visit(id) { return }
+    }
+  }
+}
+
 pub fn approved_matches(new: Usage, state: State) -> List<Match> {
   var matches = List<Match>(), seen = Set<Text>()
 
   // An approval isn't a duplicate of itself, or of the one that it replaces.
   if new.is_approved and new.subject is some(about) { seen.add(about.key()) }
-  for key in new.search_keys() {
-    for row in state.approved.all_with_key(it => it.likeness, key) {
-      if not seen.add(row.key()) { continue }
-      add_if_alike(edit matches, new, row.value().usage())
-      if matches.size == max_matches { return matches }
-    }
-  }
+  search(
+    new,
+    state.approved,
+    it => it.likeness,
+    id => {
+      if seen.add(id) and state.approved.get(id) is some(approval) {
+        add_if_alike(edit matches, new, approval.usage())
+      }
 
-  if new.is_approved { return matches }
+      matches.size < max_matches
+    },
+  )
+
+  if new.is_approved or matches.size == max_matches { return matches }
   for key in approved_parts.missed(new, state) {
     for row in state.approved.all_with_key(it => it.part, key) {
       add_for_part(edit matches, row.value().usage())
@@ -46,16 +73,24 @@ fn all_matches(new: Usage, state: State) -> List<Match> {
   }
 
   matches.extend(approved_matches(new, state).first_items(max_matches - matches.size))
-  for key in new.search_keys() {
-    for row in state.issued.all_with_key(it => it.likeness, key) {
-      if matches.size == max_matches { return matches }
-      if not seen.add(row.key()) { continue }
-      known = row.value().usage
-      if not is_superseded(known, state) { add_if_alike(edit matches, new, known) }
-    }
-  }
+  if matches.size == max_matches { return matches }
+  search(
+    new,
+    state.issued,
+    it => it.likeness,
+    id => {
+      if seen.add(id)
+          and state.issued.get(id)?.usage is some(known)
+          and not is_superseded(known, state) {
+        add_if_alike(edit matches, new, known)
+      }
+
+      matches.size < max_matches
+    },
+  )
 
   if new.is_approved
+      and matches.size < max_matches
       and new.subject is some(about)
       and state.approved.get(about.key()) is some(entry) {
     for known in differing_from(entry, state) { add_for_part(edit matches, known) }

@@ -82,8 +82,7 @@ fn outline(letters: [Char]) -> Text {
 fn is_within_one_edit(a: [Char], b: [Char]) -> Bool {
   claim if result {
     b.size - 1 <= a.size <= b.size + 1
-      and (a.first_items(b.size / 2) == b.first_items(b.size / 2)
-        or a.last_items(b.size - b.size / 2) == b.last_items(b.size - b.size / 2))
+      and any eighth in 0..8 { around(eighth, a, b.size) == around(eighth, b, b.size) }
   }
 
   (short, long) = if a.size <= b.size { (a, b) } else { (b, a) }
@@ -96,37 +95,43 @@ fn is_within_one_edit(a: [Char], b: [Char]) -> Bool {
 // The keys that a usage is stored under.
 pub fn Usage.keys(self) -> List<Text> {
   letters = letters_of(@spelling)
-  @exact_keys(letters) + halves(letters.bare, letters.bare.size)
+  @exact_keys(letters) + edit_keys(letters.bare, letters.bare.size)
 }
 
-// Any usage that's like this one is stored under one of these. The closest come first.
-pub fn Usage.search_keys(self) -> List<Text> {
+// Any usage that's like another is stored under one of its keys. The closest come first, and those
+// in one group of `edited` are as close as each other.
+pub data SearchKeys { exact: List<Text>, edited: List<List<Text>> }
+
+pub fn Usage.search_keys(self) -> SearchKeys {
   letters = letters_of(@spelling)
   (bare, count) = (letters.bare, letters.bare.size)
-  @exact_keys(letters)
-    + halves(bare, max(count - 1, 0))
-    + halves(bare, count)
-    + halves(bare, count + 1)
+  SearchKeys {
+    exact: @exact_keys(letters),
+    edited: halves(bare, max(count - 1, 0)) + halves(bare, count) + halves(bare, count + 1),
+  }
 }
 
 // So a search by keys misses nothing that a scan would find.
-pub proof fn keys_find_all(new: Usage, known: Usage, searched: [Text], stored: [Text]) {
+pub proof fn keys_find_all(new: Usage, known: Usage, searched: SearchKeys, stored: [Text]) {
   require searched == new.search_keys() and stored == known.keys()
   require likeness(new, known) is not none
-  claim any key in searched { stored.has(key) }
+  claim any key in stored {
+    searched.exact.has(key) or any group in searched.edited { group.has(key) }
+  }
 
   (ours, theirs) = (letters_of(new.spelling), letters_of(known.spelling))
   if new.subject is some(about) and known.subject?.key() == about.key() {
-    prove searched.has("subject {about.key()}") and stored.has("subject {about.key()}")
+    prove searched.exact.has("subject {about.key()}") and stored.has("subject {about.key()}")
   } else if new.name.key() == known.name.key() {
-    prove searched.has("name {new.name.key()}") and stored.has("name {new.name.key()}")
+    prove searched.exact.has("name {new.name.key()}") and stored.has("name {new.name.key()}")
   } else if ours.outlines().first_where(it => theirs.outlines().has(it)) is some(shared) {
-    prove searched.has("outline {shared}") and stored.has("outline {shared}")
+    prove searched.exact.has("outline {shared}") and stored.has("outline {shared}")
   } else {
     size = theirs.bare.size
-    prove every key in halves(theirs.bare, size) { stored.has(key) }
-    prove halves(ours.bare, size)[0] == halves(theirs.bare, size)[0]
-      or halves(ours.bare, size)[1] == halves(theirs.bare, size)[1]
+    prove every key in edit_keys(theirs.bare, size) { stored.has(key) }
+    prove any eighth in 0..8 {
+      edit_keys(ours.bare, size)[eighth] == edit_keys(theirs.bare, size)[eighth]
+    }
   }
 }
 
@@ -140,10 +145,21 @@ fn Usage.exact_keys(self, letters: Letters) -> List<Text> {
   keys + ["name {@name.key()}"] + letters.outlines().map(it => "outline {it}")
 }
 
-// One edit leaves either the first half or the second half of a spelling of this size as it was.
-fn halves(letters: [Char], size: Size) -> List<Text> {
-  [
-    "first of {size} {Text.from_chars(letters.first_items(size / 2))}",
-    "last of {size} {Text.from_chars(letters.last_items(size - size / 2))}",
-  ]
+// The keys for an edit in the second half, and then those for one in the first.
+fn halves(letters: [Char], size: Size) -> List<List<Text>> {
+  keys = edit_keys(letters, size)
+  [copy keys[4..], copy keys[..4]]
+}
+
+// One edit leaves all but an eighth of a spelling of this size as it was. A key for just a half
+// would be shared by a whole family.
+fn edit_keys(letters: [Char], size: Size) -> List<Text> {
+  List.filled_by(
+    8,
+    eighth => "eighth {eighth} of {size} {Text.from_chars(around(eighth, letters, size))}",
+  )
+}
+
+fn around(eighth: Int, letters: [Char], size: Size) -> List<Char> {
+  letters.first_items(size * eighth / 8) + letters.last_items(size - size * (eighth + 1) / 8)
 }

@@ -8,6 +8,8 @@ fn compared(ours: Str, theirs: Str) -> Likeness? {
   likeness(usage("a", "زر", ours), usage("b", "دل", theirs))
 }
 
+fn SearchKeys.listed(self) -> List<Text> { @exact + @edited.flat_map(group => copy group) }
+
 test "another spelling of the same subject or name is a near duplicate" {
   known = usage("Port", "دلمان", "Dulman")
   expect likeness(usage("PORT", "زر", "Zar"), known) == :same_subject
@@ -73,7 +75,7 @@ test "the same consonants are similar however they're dressed" (
   if new == known { return }
   expect (new, known, compared(new, known)) == (new, known, :similar_spelling)
   stored = usage("b", "دل", known).keys()
-  expect usage("a", "زر", new).search_keys().any(key => stored.has(key))
+  expect usage("a", "زر", new).search_keys().listed().any(key => stored.has(key))
 }
 
 type Letter = a | b | d | h
@@ -105,7 +107,7 @@ test "a search's keys find everything that's alike" (a: Word, b: Word) {
   for english in neighbors(a) + [text_of(b)] {
     known = usage("b", "دل", english, is_approved: true)
     if likeness(new, known) is not none {
-      expect new.search_keys().any(key => known.keys().has(key))
+      expect new.search_keys().listed().any(key => known.keys().has(key))
     }
   }
 }

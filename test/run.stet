@@ -6,7 +6,8 @@ import web
 
 data Login is Json { name: Text, password: Text }
 data Session is Json { token: Text }
-data Entry is Json { subject: Text, name: Text, spelling: Text, note: Text }
+data Part is Json { name: Text, spelling: Text }
+data Entry is Json { subject: Text, name: Text, spelling: Text, note: Text, parts: List<Part> = [] }
 data Entries is Json { entries: List<Entry> }
 data Counts is Json { added: Int }
 data NewLookup is Json { name: Text, subject: Text }
@@ -54,6 +55,42 @@ fn largest_batch(number: Int) -> Entries {
   }
 }
 
+// 200 of the 10,000 entries that share one part, which is over half of each spelling.
+fn family_batch(number: Int) -> Entries {
+  (arabic, english) = ("بتدرزسفقلم".char_list(), "btdrzsfqlm".char_list())
+  Entries {
+    entries: List.filled_by(200, i => {
+      digits = [1, 10, 100, 1_000].map(unit => (number * 200 + i) / unit % 10)
+      given = Text.from_chars(digits.map(digit => english[digit]))
+      Entry {
+        subject: "relative {given}",
+        name: "{Text.from_chars(digits.map(digit => arabic[digit]))} دلموك",
+        spelling: "{given} Dalmook",
+        note: "",
+        parts: [Part { name: "دلموك", spelling: "Dalmook" }],
+      }
+    }),
+  }
+}
+
+// 200 entries with 10 long parts each, which all fit the same name in many places.
+fn batch_with_most_parts() -> Entries {
+  parts = List.filled_by(10, i => Part { name: "قَّرٌّ ".repeat(50 - i), spelling: "Q".repeat(40) })
+  Entries {
+    entries: largest_batch(5).entries.map(entry => Entry {
+      ..entry,
+      name: parts[0].name,
+      spelling: "{parts[0].spelling} {entry.spelling[41..]}",
+      parts: copy parts,
+    }),
+  }
+}
+
+fn approve(api: web.Client, batch: Entries) {
+  counts = api.post_json<Counts>("/approved", json.encode(batch))
+  if counts.added != 200 { panic("a batch wasn't approved") }
+}
+
 fn post_within_a_second(api: web.Client, path: Url, body: Str) -> Report {
   began = Clock.monotonic()
   report = api.post_json<Report>(path, body)
@@ -85,9 +122,16 @@ fn main() {
   }
 
   _ = api.request("/style", body)
-  for number in 0..5 {
-    counts = api.post_json<Counts>("/approved", json.encode(largest_batch(number)))
-    if counts.added != 200 { panic("a batch wasn't approved") }
+  for number in 0..5 { approve(api, largest_batch(number)) }
+  for number in 0..50 { approve(api, family_batch(number)) }
+  approve(api, batch_with_most_parts())
+  for (name, spelling) in [
+    ("قَرْزَم دلموك", "Qarzam Dalmook"),
+    ("قَرْزَم دَلْمُوك", "Qarzam Dalmouk"),
+    ("دلموك ".repeat(20), "Dalmook ".repeat(20)),
+    ("قر ".repeat(50), "Q".repeat(40)),
+  ] {
+    if spell(api, name).spelling != spelling.trim() { panic("a name with parts is misspelled") }
   }
 
   report = spell(api, "زـ".repeat(100))
