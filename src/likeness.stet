@@ -129,6 +129,7 @@ pub proof fn keys_find_all(new: Usage, known: Usage, searched: SearchKeys, store
   } else {
     size = theirs.bare.size
     prove every key in edit_keys(theirs.bare, size) { stored.has(key) }
+    prove every group in halves(ours.bare, size) { searched.edited.has(group) }
     prove any eighth in 0..8 {
       edit_keys(ours.bare, size)[eighth] == edit_keys(theirs.bare, size)[eighth]
     }
@@ -147,6 +148,10 @@ fn Usage.exact_keys(self, letters: Letters) -> List<Text> {
 
 // The keys for an edit in the second half, and then those for one in the first.
 fn halves(letters: [Char], size: Size) -> List<List<Text>> {
+  claim every key in edit_keys(letters, size) {
+    any group in result { group.has(key) }
+  }
+
   keys = edit_keys(letters, size)
   [copy keys[4..], copy keys[..4]]
 }

@@ -27,6 +27,10 @@ pub spec fn respects_approval(outcome: Outcome, lookup: Lookup, state: State) ->
   }
 }
 
+pub spec fn has_approved_offers(lookup: Lookup, state: State) -> Bool {
+  every offer in lookup.offers { approved_parts.is_approved(offer, lookup.name, state) }
+}
+
 // A spelling is one that the answers leave, and is what its derivation spells. That keeps the
 // vowels that were written, in the lookup's own style. A question only narrows what the answers
 // leave.
@@ -36,6 +40,7 @@ pub spec fn respects_lookup(outcome: Outcome, lookup: Lookup, state: State) -> B
       and english_of(generated.steps()) == generated.letters
       and state.styles.row(lookup.style_version) is some(house)
       and written_vowels.are_kept(generated.steps(), lookup.name.letters, house, lookup.offers)
+      and has_approved_offers(lookup, state)
     :asking(question) => if lookup.chosen is some(span) {
       every choice in question.choices { choice.span.is_within(span) }
     }
@@ -84,6 +89,20 @@ pub fn outcome_of(lookup: Lookup, state: State) -> Outcome {
   match questions.progress(graph, lookup.chosen) {
     :asking(question) => :asking(question)
     :spelled(generated) => :generated(generated)
+  }
+}
+
+fn generated_letters(lookup: Lookup, state: State) -> List<Char>? {
+  :generated(generated) = (outcome_of(lookup, state) catch _ { return none }) else return none
+  generated.letters
+}
+
+// Whatever becomes of the approved list, a lookup's answers never give a second generated spelling.
+pub proof fn answers_keep_their_spelling(lookup: Lookup, before: State, after: State) {
+  require identical(before.styles.row(lookup.style_version), after.styles.row(lookup.style_version))
+  claim if generated_letters(lookup, before) is some(first)
+      and generated_letters(lookup, after) is some(second) {
+    first == second
   }
 }
 

@@ -4,6 +4,7 @@ import ./arabic { Letter, Name }
 import ./style { Style }
 import ./subject { Subject }
 import ./word_rules { English, begins_with_words }
+import ./written_vowels
 
 pub data Part { name: Name, spelling: English }
 pub Part is Json
@@ -58,6 +59,8 @@ pub fn Part.offers_for(self, name: Name) -> List<Offer> {
 
 // Whether it has every mark that's written on the letters which it fits, from the one at `at`.
 pub fn Part.has_marks_of(self, letters: [Letter], at: Size) -> Bool {
+  claim if result { written_vowels.has_said_vowels(@name.letters, at, letters) }
+
   every i, ours in @name.letters {
     written = letters[at + i]
     (ours.is_doubled or not written.is_doubled)
@@ -76,6 +79,8 @@ fn is_unsaid(at: Size, letters: [Letter]) -> Bool {
 // The usable offers that some reading of the name takes. They're sorted, so that the order of the
 // approved list can't change a choice's number.
 pub fn winning(usable: [Offer], name: Name, house: Style) -> List<Offer> {
+  claim every offer in result { usable.has(offer) }
+
   if usable.is_empty() { return [] }
 
   // A word's start is reached unless every reading covers it by a longer part or rule.

@@ -127,7 +127,9 @@ pub fn progress(graph: Graph, chosen: Span?) -> Progress {
   span = run_on(from, edit rest, left)
   if span.turns is not [none] { return :asking(question_at(span, rest, left)) }
   if span.excepts(span.shared) { panic("a picked part has led to another choice's spelling") }
-  :spelled(Generated { letters: span.shared, derivation: rest.derivation(left) })
+  generated = Generated { letters: span.shared, derivation: rest.derivation(left) }
+  proof readings.paths_are_within(generated.steps(), none, left, graph)
+  :spelled(generated)
 }
 
 // Spells on for as long as a span's readings agree.
@@ -185,36 +187,79 @@ fn question_at(span: Span, rest: Walk, graph: Graph) -> Question {
 // One way to leave a fork: its step, and its readings as far as they agree.
 data Branch { step: Step, span: Span, rest: Walk }
 
+spec fn Branch.is_in(self, span: Span, graph: Graph) -> Bool {
+  @span.is_within(span) and @rest.is_on(graph) and @rest.spelled == @span.shared
+}
+
 // A choice for each way to leave this node, if it has several parts. Returns none if two of those
 // might end in the same spelling, or if some reading goes round the node.
 fn part_question(span: Span, fork: Size, graph: Graph) -> Question? {
+  claim if result is some(question) {
+    graph.may_ask(question.doubt)
+      and question.form is :parts(_)
+      and every choice in question.choices { choice.span.is_within(span) }
+  }
+
   node = graph.nodes[fork]
   if node.edges.count(edge => edge.step.reading is :part) < 2 { return none }
   branches = try branches_at(fork, span, graph)
   if branches.size < 2 { return none }
 
   var choices = List<Choice>()
-  for branch in branches { choices.push(try branch.choice_among(branches, graph)) }
+  for done, branch in branches {
+    invariant choices.size == done
+    invariant every at, choice in choices { branches[at].is_offered_as(choice.span, branches) }
+
+    choices.push(try branch.choice_among(branches, graph))
+  }
+
   Question { doubt: node.doubt, form: :parts(branches.map(branch => branch.step)), choices }
 }
 
 fn branches_at(fork: Size, span: Span, graph: Graph) -> List<Branch>? {
+  claim if result is some(found) {
+    every i, branch in found {
+      branch.is_in(span, graph) and every j in 0..i { found[j].span.shared != branch.span.shared }
+    }
+  }
+
   var all = walk.start(graph, fork), branches = List<Branch>()
   for letter in span.shared { all = all.past(letter, graph) }
   for taken in all.taking(span.turns).branches() {
     step = graph.nodes[fork].edges[try taken.threads[0].edge_at(fork)].step
-    var rest = copy taken
-    own = run_on(Span { ..copy span, turns: taken.turns() }, edit rest, graph)
-    if branches.any(other => other.span.shared == own.shared) { return none }
-    branches.push(Branch { step, span: own, rest })
+    branch = branch_of(step, taken, span, graph)
+    if branches.any(other => other.span.shared == branch.span.shared) { return none }
+    branches.push(branch)
   }
 
   branches
 }
 
+fn branch_of(step: Step, taken: Walk, span: Span, graph: Graph) -> Branch {
+  proved require taken.is_on(graph) and taken.spelled == span.shared
+  claim result.is_in(span, graph)
+
+  var rest = copy taken
+  turns = taken.turns().filter(turn => span.turns.has(turn))
+  own = run_on(Span { ..span, turns }, edit rest, graph)
+  Branch { step, span: own, rest }
+}
+
+spec fn Branch.is_offered_as(self, span: Span, branches: [Branch]) -> Bool {
+  span.shared == @span.shared
+    and span.turns == @span.turns
+    and (every start in @span.except { span.except.has(start) })
+    and every other in branches {
+      if @span.surrounds(other.span) { span.except.has(other.span.shared) }
+    }
+}
+
 // Abu and then a word with an A starts as Abu Al does, so its choice leaves that one's spellings
 // out. Returns none if it would lose one of its own that way.
 fn Branch.choice_among(self, branches: [Branch], graph: Graph) -> Choice? {
+  proved require @rest.is_on(graph)
+  claim if result is some(choice) { @is_offered_as(choice.span, branches) }
+
   var span = Span { ..@span, picks: @span.picks + [@step.offer()] }
   for other in branches {
     if not @span.surrounds(other.span) { continue }

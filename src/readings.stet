@@ -108,8 +108,18 @@ pub spec fn Graph.leads(self, steps: [Step], to: Size?) -> Bool {
   }
 }
 
+// It has the same nodes, with some of their edges.
+pub spec fn Graph.is_within(self, whole: Graph) -> Bool {
+  @nodes.size == whole.nodes.size and every at, node in @nodes {
+    node.doubt == whole.nodes[at].doubt
+      and every edge in node.edges { whole.nodes[at].edges.has(edge) }
+  }
+}
+
 // The readings that start each of these words as was picked.
 pub fn Graph.keeping(self, picks: [Offer]) -> Graph {
+  claim result.is_within(self)
+
   Graph { nodes: @nodes.map(node => node.keeping(picks)) }
 }
 

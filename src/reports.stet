@@ -91,6 +91,7 @@ pub fn report_on(id: Str, lookup: Lookup, outcome: Outcome, state: State) -> Rep
     result.shows(generated.steps())
       and state.styles.row(lookup.style_version) is some(house)
       and written_vowels.are_kept(generated.steps(), lookup.name.letters, house, lookup.offers)
+      and outcomes.has_approved_offers(lookup, state)
   }
 
   // A choice is shown under the number by which `answered` takes it.

@@ -82,6 +82,10 @@ pub fn Walk.taking(self, turns: [Turn]) -> Walk {
 
 // A walk for each way that these readings went at the fork.
 pub fn Walk.branches(self) -> List<Walk> {
+  claim every branch in result {
+    branch.spelled == @spelled and every thread in branch.threads { @threads.has(thread) }
+  }
+
   @threads
     .group_by(thread => thread.edge_at(@fork))
     .map((_, threads) => Walk { threads, spelled: @spelled, fork: @fork })

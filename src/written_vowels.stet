@@ -68,6 +68,13 @@ pub spec fn agrees(rule: [Letter], at: Int, letters: [Letter]) -> Bool {
   }
 }
 
+// A part is held to more than a rule: it has every vowel that's said on its letters.
+pub spec fn has_said_vowels(part: [Letter], at: Int, letters: [Letter]) -> Bool {
+  every i, ours in part {
+    if is_said(at + i, letters) { letters.get(at + i)?.vowel == ours.vowel }
+  }
+}
+
 // A step of two letters is a long vowel or a diphthong.
 spec fn may_voice(
   step: Step,

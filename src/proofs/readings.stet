@@ -77,3 +77,18 @@ proof fn paths_keep_vowels(
     paths_keep_vowels(start, from, graph, queue, letters, house, offers)
   }
 }
+
+// Picking parts adds no path.
+pub proof fn paths_are_within(steps: [Step], to: Size?, graph: Graph, whole: Graph) {
+  require graph.is_within(whole) and graph.leads(steps, to)
+  claim whole.leads(steps, to)
+
+  last = steps.last() else return
+  start = steps[..steps.size - 1]
+  found = range_list(0, graph.nodes.size).first_where(from => {
+    graph.leads(start, from)
+      and any edge in graph.nodes[from].edges { edge.step == last and edge.to == to }
+  })
+
+  if found is some(from) { paths_are_within(start, from, graph, whole) }
+}
