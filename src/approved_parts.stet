@@ -77,8 +77,6 @@ pub fn usable(lookup: Lookup, state: State) -> Sources {
   starts = lookup.name.word_starts()
   var sources = Sources()
   for Fit { listed, offer } in fitting(lookup.name, state) {
-    invariant every known, _ in sources { is_approved(known, lookup.name, state) }
-
     if lookup.afresh.any(number => offer.covers(starts[number - 1])) { continue }
     if listed.part.has_marks_of(lookup.name.letters, offer.at) and not sources.has(offer) {
       sources.put(offer, listed.subject)

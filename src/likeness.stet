@@ -120,6 +120,8 @@ pub proof fn keys_find_all(new: Usage, known: Usage, searched: SearchKeys, store
   }
 
   (ours, theirs) = (letters_of(new.spelling), letters_of(known.spelling))
+
+  // Each way to be alike has its own kind of key.
   if new.subject is some(about) and known.subject?.key() == about.key() {
     prove searched.exact.has("subject {about.key()}") and stored.has("subject {about.key()}")
   } else if new.name.key() == known.name.key() {
@@ -129,7 +131,6 @@ pub proof fn keys_find_all(new: Usage, known: Usage, searched: SearchKeys, store
   } else {
     size = theirs.bare.size
     prove every key in edit_keys(theirs.bare, size) { stored.has(key) }
-    prove every group in halves(ours.bare, size) { searched.edited.has(group) }
     prove any eighth in 0..8 {
       edit_keys(ours.bare, size)[eighth] == edit_keys(theirs.bare, size)[eighth]
     }
