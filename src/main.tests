@@ -791,6 +791,41 @@ test "changing only an entry's parts flags the generated spellings that differ, 
   })
 }
 
+fn wording_of(lookup: Reply) -> List<Text> {
+  count = lookup.int_at("question.choices.size")
+  [lookup.text_at("question.text")]
+    + List.filled_by(count, at => lookup.text_at("question.choices.{at}.reading"))
+}
+
+test "a question about parts offers a longer optional prefix too" with scenarios {
+  with_poet((editor, ann) => {
+    _ = editor.put("/style", style_json.replace(`"Abdul "`, `"Abdul ", "is_optional": true`))
+    _ = send(editor, ["Abed", "Abd"].map(it => entry_of("Mr {it}", "عبد", it, [("عبد", it)])))
+    expect wording_of(look_up(ann, "عبد الزَرْم")) == [
+      "Which spelling of عبد (word 1) is theirs?",
+      "Abd, as approved for “Mr Abd”",
+      "Abed, as approved for “Mr Abed”",
+      "prefix rule (عبد ال), as Abdul",
+    ]
+  })
+}
+
+test "parts that could end in one spelling share a choice, which says so" with scenarios {
+  with_poet((editor, ann) => {
+    _ = send(editor, [
+      entry_of("A", "عبد زرم", "Abd El Zarm", [("عبد", "Abd"), ("زرم", "El Zarm")]),
+      entry_of("B", "عبد زرم", "Abd El Zarm", [("عبد", "Abd El"), ("زرم", "Zarm")]),
+    ])
+
+    expect wording_of(look_up(ann, "عبد زرم", "C")) == [
+      "How are ع and ز spelled or said?",
+      "Abd, as approved for “A” at letter 1, and El Zarm, as approved for “A” at letter 4; "
+        + "or Abd El, as approved for “B” at letter 1",
+      "Abd, as approved for “A” at letter 1, and Zarm, as approved for “B” at letter 4",
+    ]
+  })
+}
+
 type Label = no_subject | port | farm
 type Written = dulman | dalman | al_dulman | durman | dilmin | zar
 type Action = look(Label, Written) | approve(Label, Written) | withdraw(Label) | crash
