@@ -41,11 +41,20 @@ A new one gets questions. These answers give Zarman, which the editor then finds
     api /lookups/$ID/answers --json '{"question":2,"choice":4}'
     api /flags
 
+An entry's `parts` carry into other names. The sample poet, Nezwar Dalmook, has دلموك as Dalmook, so
+his brother is Qarzam Dalmook, with no question:
+
+    api /lookups --json '{"name":"قَرْزَم دلموك","subject":"Qarzam Dalmouk, actor"}'
+
+For someone of another family, `afresh` numbers the words that no part should spell:
+
+    api /lookups --json '{"name":"قَرْزَم دلموك","subject":"Qarzam Dalmouk, boxer","afresh":[2]}'
+
 ## Routes
 
 | Route | Who | What |
 |-|-|-|
-| `POST /lookups` | any member | Looks up `name`, for an optional `subject` |
+| `POST /lookups` | any member | Looks up `name`, with an optional `subject` and `afresh` |
 | `POST /lookups/:id/answers` | its reporter | Answers with the numbers of a `question` and a `choice` |
 | `GET /lookups`, `GET` or `DELETE /lookups/:id` | its reporter | Lists, shows or deletes their lookups |
 | `GET /style`, `GET /approved` | any member | `?name=` lists only that name's precedents |
@@ -66,11 +75,12 @@ one of these as its `status`:
 - `needs_subject`: it has precedents but no subject. Look it up again with one of theirs, or a new one.
 - `question`: each choice has its `reading`, and how the spellings that it `leads_to` begin.
 - `generated`: it has a `spelling`, its `derivation` and any approved `near_duplicates`. A step's
-  `basis` says if it was `written` in the name, `chosen` among readings, or follows from a `rule`.
+  `basis` says if it was `written` in the name, `chosen` among readings, or follows from a `rule`. A part's
+  step is `approved`, and has its entry's `subject`.
 
 ## Questions
 
-A question has one of three forms. Its `letter` and `position` are where its doubt begins, and a
+A question has one of four forms. Its `letter` and `position` are where its doubt begins, and a
 name's letters are counted from 1, without its spaces.
 
 - **About one letter,** if that tells the choices apart: "Which unwritten mark does ر have?" If a
@@ -86,6 +96,21 @@ name's letters are counted from 1, without its spaces.
   one choice, or more than 4 points of doubt in one way: "What is character 6 of the English
   spelling, after “Zaaaa”?" With the sample style, that takes a run such as four ع in a row. It comes
   sooner in a style that spells many things alike, and also serves if two rules would be worded alike.
+- **About approved parts,** if they differ: "Which spelling of دلموك (word 2) is theirs?" Each spelling
+  has one choice, such as "Dalmook, as approved for “Nizwar Dalmouk, poet”". Its `topic` is `rule`.
+
+## Parts
+
+An entry may have up to 10 `parts`, as the poet does in [samples/approved.json](samples/approved.json).
+Each has a `name` and a `spelling`, which are consecutive whole words of the entry's own.
+
+- A part applies as a compound does, and beats one of the same length. But it has to have each mark
+  that the reporter wrote, apart from a word's ending. So دلموك doesn't apply to دَلْمُوك, and a part
+  that's written with all its marks applies most widely.
+- A generated spelling that differs from a part that fits its name is near that entry, as `same_part`,
+  unless it follows another family's part. The editor gets a flag, whichever of the two came first.
+- A saved lookup gets 409, as `outdated`, while its winning parts offer other spellings than they did
+  when it began.
 
 ## The style
 
@@ -115,6 +140,15 @@ name's letters are counted from 1, without its spaces.
   name or a subject.
 - Replacing an approved spelling raises no flag for the old one, though reporters may have been given
   it. Only generated spellings stay on record.
+- Nor does withdrawing an entry or dropping a part flag the spellings that followed it.
+- A spelling is recorded once for a subject and all names that are written alike. If a part fits only
+  a later way of writing the name, the reporter is told of the near duplicate, but there's no flag.
+- Parts whose spellings can run into each other, as Abd and Abd El do before El Zarm and Zarm, may
+  take more than one question.
+- Any number of entries may share a part, but each different spelling of it takes time: about 20 ms
+  a word for 1,000 of them, and 0.4 s for 10,000, where a long name can be refused. A batch can get
+  422 if its entries share a part that 1,000 or so generated names have in another family's spelling.
+  Send fewer at once.
 
 The next section gives the limits of `leads_to`, idempotency keys and quotas.
 
@@ -137,6 +171,7 @@ a reply, so that valid ones are accepted and nothing panics is only tested.
    - Under a prefix or compound, it's only proved that the rule has the same vowel on that letter, or
      none. The spelling is then the editor's, so كُفْر gives Kafr. A question may still ask whether
      such a rule applies.
+   - A part's step has the editor's spelling too, and rule 9 covers it.
    - A case ending or a mark on a ة needn't be spelled, and an alif inside a word may be a long a.
    - A question about the next English letter is about no one mark, and one of its choices may be how
      a written vowel is spelled.
@@ -145,16 +180,19 @@ a reply, so that valid ones are accepted and nothing panics is only tested.
    a question into words, which rule applies, and the order of the steps and their consonants.
 4. **Proved:** no spelling belongs to two choices of a question, in any style. An answer saves the
    choice that was shown under its number, later questions only narrow that, and a generated spelling
-   in any report belongs to it. **Tested:** that there are always two choices or more, that `leads_to`
-   is true, and that each spelling that the plain model gives a short name is reached in just one way.
+   in any report belongs to it. Where one part's choice starts as another's does, like Abu and Abu Al,
+   that it doesn't end in the other's spelling is checked on every call. **Tested:** that there are
+   always two choices or more, that `leads_to` is true, and that each spelling that the plain model
+   gives a short name is reached in just one way, with or without parts.
 5. **Proved:** no route changes the style or the approved list for anyone but an editor.
    **Tested:** that an editor who is removed is shut out, and that no editor can remove another.
 6. **Proved:** unless a generated spelling is on record already, the request that ends in it puts it
    there, and raises a flag with whatever the search found. No lookup has the status `generated`
    before such a request, but a choice's `leads_to` may be a whole spelling that hasn't been compared.
-   Any two spellings that count as near share one of the keys that the search goes by. **Tested:**
-   which spellings count as near, the search itself, a flag's order, and flags for approvals and
-   withdrawals. Drawn histories are compared with a plain scan of every spelling on record, and
+   Any two spellings that count as near, other than as `same_part`, share one of the keys that the
+   search goes by. **Tested:** which spellings count as near, the search itself, a flag's order, and
+   flags for approvals, changes to parts and withdrawals.
+   Drawn histories are compared with a plain scan of every spelling on record, and
    listed ones are run through races and disk faults.
 7. **Proved:** a saved lookup is only read or changed for its reporter. Its report, or the refusal to
    show one, depends on nothing but itself, the style and the approved list. **Tested:** that no route
@@ -162,8 +200,17 @@ a reply, so that valid ones are accepted and nothing panics is only tested.
    new spellings, and so can tell which are on record already.
 8. **Tested:** by its wording alone, one choice fits each pronunciation and leads to its spelling.
    That's tried in ten styles, for every pronunciation of short names and for some of long ones.
+   Questions about parts are only tested by examples.
+9. **Proved:** in a generated spelling, each part's step spells, letter for letter, a part that's on
+   the approved list as the report is made. That part has as many letters as the step, and each vowel
+   that's written on them, apart from a case ending or a mark on a ة. A repeated `idempotency-key`
+   still gets its first reply. **Tested:** that the letters themselves match, a written sukun or
+   shadda, `afresh`, that every part is found, which one wins, and whose subject is named.
+10. **Proved:** with the same answers, a lookup has the same generated spelling under any two approved
+    lists that give it one. **Tested:** when it gets 409 instead, and that its choices keep their
+    numbers.
 
 Which readings Arabic writing allows is only tested, against a plain model of NOTES.md that shares no
 code with the graph of readings. The tests of rules 4 and 8 take their pronunciations from that model.
-Which older lookups get 409, and that an approved spelling loses its format characters, are only
-tested too. Quotas are checked at run time, on every change.
+Which older lookups get 409, which parts an entry may have, and that an approved spelling loses its
+format characters, are only tested too. Quotas are checked at run time, on every change.
