@@ -3,6 +3,8 @@
 ## Open questions
 - Should withdrawing an entry, or dropping one of its parts, flag the generated spellings that only
   that part kept from being near another entry? Today it doesn't.
+- Should a spelling that's on record be compared again when its name is written another way, which a
+  part fits? Today it isn't, so the reporter sees `same_part` and the editor gets no flag.
 - Should a part with no marks apply to a word of one letter that has a vowel, such as وَ? Today it
   doesn't. That vowel ends a word, but it's said, so the part would override it.
 
