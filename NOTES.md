@@ -1,12 +1,9 @@
 # Notes
 
 ## Open questions
-- Should withdrawing an entry, or dropping one of its parts, flag the generated spellings that only
-  that part kept from being near another entry? Today it doesn't.
-- Should a spelling that's on record be compared again when its name is written another way, which a
-  part fits? Today it isn't, so the reporter sees `same_part` and the editor gets no flag.
-- Should a part with no marks apply to a word of one letter that has a vowel, such as وَ? Today it
-  doesn't. That vowel ends a word, but it's said, so the part would override it.
+- If the first lookup to be given a spelling takes it back, and another still has it, should its flag
+  and its place in the quota pass to that other's reporter? Today both stay with the first, so the flag
+  names a member who won't print it.
 
 ## Rules that must always hold
 1. If my subject has an approved spelling, that's the one I get, even if it was approved after I
@@ -20,7 +17,7 @@
 6. A generated spelling is compared with the others before I get it, and the editor is told of near
    duplicates. When an editor approves a spelling for a subject that another was generated for, the
    flag shows that, however many other entries are near it.
-7. No other reporter can see or answer my lookups.
+7. No other reporter can see or answer my lookups, or take back my answers.
 8. If I answer truthfully about how a name is said, only one choice fits, and I end with that
    pronunciation's spelling. I need only the question's `text` and each choice's `reading`. I never
    read `position`, and never put one true mark ahead of another. A question about approved parts
@@ -28,6 +25,8 @@
 9. A part's spelling that I'm given is on the approved list now, letter for letter, and never
    overrides a vowel that I wrote.
 10. A change to the approved list never turns my earlier answers into a different generated spelling.
+11. Taking back an answer never changes my earlier ones.
+12. If I take an answer back and give it again, I'm at the same question or spelling as before.
 
 ## Other rules
 
@@ -104,7 +103,10 @@
 ### Lookups
 - A lookup keeps the version of the style that it began with, but always sees today's approved list.
   Only a request that repeats an `idempotency-key` gets its first reply again.
-- An answer can't be taken back. To change one, look the name up again.
+- Only the latest answer can be taken back, and then the one before it, as far as the first. Any other
+  number from 1 up gets 409. A path whose number is below 1 or over 2^63 - 1 gets 404.
+- A lookup that's `approved`, `needs_subject` or `outdated` takes nothing back, and gets the reply that
+  an answer would.
 - An answer to any question but the open one gets 409. If an approval has closed the questions, the
   reply is the lookup as it now stands.
 - If a withdrawn approval leaves a lookup with no questions, it gets 409 and has to be made again.
@@ -132,6 +134,11 @@
 - Editors see a flagged spelling's name and subject, whoever looked it up. A generated spelling stays
   on record after its lookup or its reporter is removed, but doesn't count while its subject is
   approved. If that approval is withdrawn, it's compared again, so a dismissed flag may come back.
+- A lookup that takes back its last answer counts as never having been given its spelling. Once every
+  lookup that was given a spelling has done so, it leaves the record with all of its own flags, even
+  one that a withdrawal raised, and is new if it's reached again. Other spellings' flags still show it.
+- So a spelling and its flags stay while another lookup has it, or if one was deleted while it had it.
+  One that was recorded before answers could be taken back always stays.
 - A batch's entries are compared in order, so one may be flagged for a spelling that a later one
   replaces. A batch of long and very similar entries can get 422 for taking too long. Send fewer at
   once.

@@ -141,8 +141,9 @@ Each has a `name` and a `spelling`, which are consecutive whole words of the ent
 - Replacing an approved spelling raises no flag for the old one, though reporters may have been given
   it. Only generated spellings stay on record.
 - Nor does withdrawing an entry or dropping a part flag the spellings that followed it.
-- A spelling is recorded once for a subject and all names that are written alike. If a part fits only
-  a later way of writing the name, the reporter is told of the near duplicate, but there's no flag.
+- A recorded spelling isn't compared again when its name is written another way. If a part fits only
+  the later way, the reporter is told of the near duplicate, but there's no flag.
+- A part without marks doesn't apply to a word of one letter that has a vowel, such as وَ.
 - Parts whose spellings can run into each other, as Abd and Abd El do before El Zarm and Zarm, may
   take more than one question.
 - Any number of entries may share a part, but each different spelling of it takes time: about 20 ms
