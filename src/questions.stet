@@ -121,15 +121,47 @@ pub fn progress(graph: Graph, chosen: Span?) -> Progress {
   claim if result is :spelled(generated) { generated.is_from(graph) }
 
   left = graph.keeping(chosen?.picks else [])
-  var rest = walk.start(left)
-  from = chosen else Span { shared: [], turns: rest.turns() }
-  for letter in from.shared { rest = rest.past(letter, left) }
-  span = run_on(from, edit rest, left)
+  var rest = walk_past(chosen?.shared else [], left)
+  span = run_on(chosen else Span { shared: [], turns: rest.turns() }, edit rest, left)
   if span.turns is not [none] { return :asking(question_at(span, rest, left)) }
   if span.excepts(span.shared) { panic("a picked part has led to another choice's spelling") }
   generated = Generated { letters: span.shared, derivation: rest.derivation(left) }
   proof readings.paths_are_within(generated.steps(), none, left, graph)
   :spelled(generated)
+}
+
+// The span that the first `count` answers left, on the way to `latest`. No other answers lead
+// there, so a lookup needn't save them. Calling `progress` for each would take seconds for a long
+// name.
+pub fn retrace(graph: Graph, latest: Span, count: Int) -> Span? {
+  var chosen: Span? = none, left = copy graph, rest = walk.start(graph)
+  for _ in 0..count {
+    span = run_on(chosen else Span { shared: [], turns: rest.turns() }, edit rest, left)
+    offered = spans_at(span, rest, left)
+    next =
+      offered.first_where(it => it.leads_to(latest)) else panic("no choice leads to this answer")
+    if next.picks != span.picks {
+      left = graph.keeping(next.picks)
+      rest = walk_past(next.shared, left)
+    }
+
+    chosen = next
+  }
+
+  chosen
+}
+
+fn Span.leads_to(self, later: Span) -> Bool {
+  if later.shared == @shared { return later.turns.all(turn => @turns.has(turn)) }
+  @surrounds(later) and not @excepts(later.shared)
+}
+
+fn walk_past(shared: [Char], graph: Graph, fork: Size? = none) -> Walk {
+  claim result.is_on(graph) and result.spelled == shared
+
+  var rest = walk.start(graph, fork)
+  for letter in shared { rest = rest.past(letter, graph) }
+  rest
 }
 
 // Spells on for as long as a span's readings agree.
@@ -151,9 +183,24 @@ fn run_on(from: Span, edit rest: Walk, graph: Graph) -> Span {
 }
 
 // Several ambiguities can surface at one English letter: if س has no vowel, the next letter is
-// already the j or g of a ج. Turns that agree on the earliest are one choice. A reporter answers
-// by number, perhaps after an upgrade, so regrouping the turns would change what their answer
-// means.
+// already the j or g of a ج. This returns the node of the earliest, and the turns that agree on it
+// as one choice. A reporter answers by number and takes answers back, perhaps after an upgrade, so
+// regrouping the turns would change what their answers mean.
+fn split(turns: [Turn], rest: Walk) -> (Size, List<List<Turn>>) {
+  depth = first_disagreement(turns, rest)
+  deciding = rest.threads.filter_map(thread => thread.decisions.get(depth))
+  (deciding[0].node, grouped(turns, turn => histories(rest, turn, depth)))
+}
+
+// The choices of `question_at`, without the work of describing them.
+fn spans_at(span: Span, rest: Walk, graph: Graph) -> List<Span> {
+  (fork, groups) = split(span.turns, rest)
+  match part_question(span, fork, graph) {
+    some(question) => question.choices.map(choice => copy choice.span)
+    none => groups.map(group => Span { ..span, turns: group })
+  }
+}
+
 fn question_at(span: Span, rest: Walk, graph: Graph) -> Question {
   proved require rest.is_on(graph) and rest.spelled == span.shared
   claim every asked: Doubt {
@@ -163,12 +210,10 @@ fn question_at(span: Span, rest: Walk, graph: Graph) -> Question {
   claim every choice in result.choices { choice.span.is_within(span) }
 
   Span { shared, turns, .. } = span
-  depth = first_disagreement(turns, rest)
-  deciding = rest.threads.filter_map(thread => thread.decisions.get(depth))
-  if part_question(span, deciding[0].node, graph) is some(question) { return question }
-  doubt = graph.nodes[deciding[0].node].doubt
+  (fork, groups) = split(turns, rest)
+  if part_question(span, fork, graph) is some(question) { return question }
+  doubt = graph.nodes[fork].doubt
 
-  groups = grouped(turns, turn => histories(rest, turn, depth))
   choices = groups.map(group => Choice {
     span: Span { ..span, turns: group },
     beginnings: group.map(turn => beginning(shared, turn, rest, graph)),
@@ -223,9 +268,8 @@ fn branches_at(fork: Size, span: Span, graph: Graph) -> List<Branch>? {
     }
   }
 
-  var all = walk.start(graph, fork), branches = List<Branch>()
-  for letter in span.shared { all = all.past(letter, graph) }
-  for taken in all.taking(span.turns).branches() {
+  var branches = List<Branch>()
+  for taken in walk_past(span.shared, graph, fork).taking(span.turns).branches() {
     step = graph.nodes[fork].edges[try taken.threads[0].edge_at(fork)].step
     branch = branch_of(step, taken, span, graph)
     if branches.any(other => other.span.shared == branch.span.shared) { return none }

@@ -92,11 +92,12 @@ test "choices keep their numbers when several letters tell them apart" {
 }
 
 // Gives every sequence of answers, checks each question on the way, and returns what each ends in.
+// Each answer has to be retraced to the one before it.
 fn every_ending(written: Name, house: Style) -> List<Text> {
   endings_from(none, written, readings.graph_of(written, house))
 }
 
-fn endings_from(chosen: Span?, written: Name, graph: Graph) -> List<Text> {
+fn endings_from(chosen: Span?, written: Name, graph: Graph, count: Int = 0) -> List<Text> {
   match progress(graph, chosen) {
     :spelled(generated) => {
       check_derivation(generated, written)
@@ -106,7 +107,8 @@ fn endings_from(chosen: Span?, written: Name, graph: Graph) -> List<Text> {
       expect question.choices.size >= 2
       expect question.doubt.topic is not :mark or written.letters[question.doubt.at].vowel is none
       question.choices.flat_map(choice => {
-        endings = endings_from(choice.span, written, graph)
+        expect retrace(graph, choice.span, count) == chosen
+        endings = endings_from(choice.span, written, graph, count + 1)
         expect endings.all(ending => choice.beginnings.any(text => is_shown_by(text, ending)))
         expect choice.beginnings.all(text => endings.any(ending => is_shown_by(text, ending)))
         endings
@@ -158,6 +160,22 @@ test "any answers about a long name end in a spelling that has a derivation" (
       :spelled(generated) => return check_derivation(generated, written)
       :asking(question) => chosen = question.choices[rng.below(question.choices.size)].span
     }
+  }
+}
+
+test "each answer about a long name is retraced from any later one" (
+  words: List<FewKeys>,
+  style_number: u8,
+  seed: u64,
+) {
+  set_time_limit(120s)
+  graph = readings.graph_of(long_name(words) else return, awkward_style(style_number))
+  var rng = random.new(seed), given = List<Span>()
+  while progress(graph, given.last()) is :asking(question) {
+    latest = question.choices[rng.below(question.choices.size)].span
+    count = rng.below(given.size + 1)
+    expect retrace(graph, latest, count) == given[..count].last()
+    given.push(latest)
   }
 }
 
