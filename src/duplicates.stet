@@ -147,13 +147,9 @@ fn compare(edit state: State, edit tx: Tx, usage: Usage) -> Bool {
   true
 }
 
-fn is_on_record(usage: Usage, state: State) -> Bool {
-  state.issued.count_by(it => it.identity, usage.identity()) > 0
-}
-
 // Unless it was on record before, it is now, and a flag has whatever the search found near it.
 pub spec fn was_compared(usage: Usage, before: State, after: State) -> Bool {
-  if is_on_record(usage, before) { return true }
+  if before.is_on_record(usage) { return true }
   matches = all_matches(usage, before)
   (any id: Text { after.issued.row(id)?.usage == usage })
     and if matches.size > 0 {
@@ -163,14 +159,36 @@ pub spec fn was_compared(usage: Usage, before: State, after: State) -> Bool {
     }
 }
 
-// Records that a reporter is being given a generated spelling. Only the first time can raise a
-// flag, so a reporter never brings back one that an editor has dismissed.
-pub fn issue(edit state: State, edit tx: Tx, usage: Usage) {
+// Records that a reporter is being given a generated spelling, and returns the record's id. Only a
+// spelling that isn't on record can raise a flag, so repeating one never brings back a dismissed
+// flag.
+pub fn issue(edit state: State, edit tx: Tx, usage: Usage) -> Text {
   claim was_compared(usage, old state, state)
 
-  if is_on_record(usage, state) { return }
+  if state.is_on_record(usage) {
+    known = state.issued.all_with_key(it => it.identity, usage.identity()).keys()[0]
+    _ = state.issued.update(known, issued => { issued.times_given += 1 })
+    return known
+  }
+
   _ = compare(edit state, edit tx, usage)
-  state.issued.insert(tx.new_id(), Issued { usage, member: tx.user_id })
+  record = tx.new_id()
+  state.issued.insert(record, Issued { usage, member: tx.user_id })
+  record
+}
+
+// Undoes one call of `issue`. The spelling and its flags stay if another lookup was given it too.
+pub fn take_back(edit state: State, record: Str) {
+  issued = state.issued.get(record) else panic("a lookup's spelling isn't on record")
+  if issued.times_given != 1 {
+    return state.issued.put(record, Issued { ..issued, times_given: issued.times_given - 1 })
+  }
+
+  state.issued.remove(record)
+  if state.is_on_record(issued.usage) { return }  // Two rows may have come to share an identity.
+  for id in state.flags.all_with_key(it => it.generated, issued.usage.identity()).keys() {
+    state.flags.remove(id)
+  }
 }
 
 // Saves an approval, and returns whether it raised a flag. Sending the same one again doesn't, and

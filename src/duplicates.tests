@@ -5,7 +5,7 @@ import ./samples { name }
 import ./subject
 
 // The real tables, and the plain model that they have to agree with.
-type Both { state: State, tx: Tx, model: Record = Record {} }
+type Both { state: State, tx: Tx, model: Record = Record {}, records: List<Text> = [] }
 
 fn both() -> Both {
   Both { state: State {}, tx: saved_state.fake_tx("ann", Moment.epoch()) }
@@ -46,7 +46,7 @@ fn Both.add(edit self, new: Use, sent: [PlainPart] = []) -> Int {
     told = approved_matches(usage, @state).map(near_of)
     check_shown(told, @model.near(new).filter(near => near.known.is_approved))
     wanted = @model.generate(new)
-    issue(edit @state, edit @tx, usage)
+    @records.push(issue(edit @state, edit @tx, usage))
   }
 
   raised = @state.flags.all().values()
@@ -68,6 +68,15 @@ fn Both.remove(edit self, label: Str) {
   @state.flags.clear()
 }
 
+// One of the lookups that were given a spelling takes it back.
+fn Both.take_back(edit self, number: Size) {
+  if @records.is_empty() { return }
+  at = number % @records.size
+  take_back(edit @state, @records.remove(at))
+  @model.take_back(at)
+  expect @state.issued.all().values().map(issued => issued.usage) == @model.generated.map(usage_of)
+}
+
 // There are few of each, so that they often meet.
 const labels: List<Text> = ["", "Port", "PORT", "Farm", "Hill", "Town"]
 const names: List<Text> = ["دلمان", "الدَلمان", "زرمان", "زر", "قرز", "شلح"]
@@ -75,7 +84,7 @@ const pieces: List<Text> = ["a", "d", "l", "h", "sh", "k", "q", "ou", "m", "'", 
 
 type Pieces = List<u8> where 1 <= it.size <= 5
 data Drawn { label: u8, name: u8, has_article: Bool, spelling: Pieces, is_approved: Bool }
-type Action = add(Drawn) | respell(Drawn, added: u8) | withdraw(label: u8)
+type Action = add(Drawn) | respell(Drawn, added: u8) | withdraw(label: u8) | take_back(u8)
 
 fn pick(from: [Text], number: u8) -> Text { from[Int(number) % from.size] }
 
@@ -107,6 +116,7 @@ test "the flags are those that a scan of every spelling on record gives" (action
         if not spelling.is_empty() { _ = newsroom.add(Use { ..use_of(drawn), spelling }) }
       }
       :withdraw(number) => newsroom.remove(pick(labels, number))
+      :take_back(number) => newsroom.take_back(number)
     }
   }
 }
@@ -137,6 +147,7 @@ test "so are those of entries with parts" (seed: u64) {
     (next, its_words) = sent[if rng.below(3) == 0 { rng.below(sent.size) } else { sent.size - 1 }]
     _ = newsroom.add(next, its_words.filter(_ => rng.below(3) > 0))
     if rng.below(6) == 0 { newsroom.remove(new.label) }
+    if rng.below(8) == 0 { newsroom.take_back(rng.below(20)) }
   }
 }
 
@@ -202,8 +213,7 @@ test "however many others are near, each of a subject's flags starts with its ot
   newsroom.remove("Port")
 }
 
-fn in_use(state: State) -> List<Usage> {
-  generated = state.issued.all().values().map(issued => issued.usage)
+fn in_use(generated: [Usage], state: State) -> List<Usage> {
   state.approved.all().values().map(approval => approval.usage()) + generated.filter(
     usage => usage.subject is not some(about) or not state.approved.has(about.key())
   )
@@ -217,7 +227,7 @@ fn is_flagged(ours: Usage, theirs: Usage, state: State) -> Bool {
   })
 }
 
-type Change = generate | approve | withdraw
+type Change = generate | approve | withdraw | take_back
 type Changes = List<(Change, u8, u8)> where it.size <= 20
 
 // This is the harm that rule 6 is against, with no model of when spellings are compared.
@@ -225,7 +235,7 @@ test "a name is never in use with two spellings that no flag has shown together"
   changes: Changes,
 ) {
   Both { state: empty, tx: anns, .. } = both()
-  var state = empty, tx = anns
+  var state = empty, tx = anns, given = List<(Usage, Text)>()
   for (change, label, vowel) in changes {
     usage = usage_of(Use {
       label: pick(labels[..4], label),
@@ -236,18 +246,37 @@ test "a name is never in use with two spellings that no flag has shown together"
 
     is_approved = usage.subject is some(about) and state.approved.has(about.key())
     match change {
-      :generate => if not is_approved { issue(edit state, edit tx, usage) }
+      :generate => if not is_approved { given.push((usage, issue(edit state, edit tx, usage))) }
+      :take_back => if given.size > 0 {
+        take_back(edit state, given.remove(Int(label) % given.size).1)
+      }
       :approve => if approval_of(usage) is some(new) { _ = approve(edit state, edit tx, new) }
       :withdraw => if is_approved and usage.subject is some(about) {
         withdraw(edit state, edit tx, about)
       }
     }
 
-    used = in_use(state)
+    used = in_use(given.map(it => it.0), state)
     for a in used {
       for b in used.filter(other => other.spelling != a.spelling) {
         expect is_flagged(a, b, state) or is_flagged(b, a, state)
       }
     }
   }
+}
+
+test "a spelling that's taken back loses each flag of its own, and no approval's" {
+  Both { state: empty, tx: anns, .. } = both()
+  var state = empty, tx = anns
+  farm = usage_of(Use { label: "Farm", name: "دل", spelling: "Dal", is_approved: false })
+  port = usage_of(Use { label: "Port", name: "دل", spelling: "Dil", is_approved: false })
+  _ = issue(edit state, edit tx, farm)
+  record = issue(edit state, edit tx, port)
+  approval = approval_of(port) else panic("it has no subject")
+  expect approve(edit state, edit tx, approval)
+  withdraw(edit state, edit tx, approval.subject)
+  expect state.flags.all().values().map(flag => flag.usage) == [port, approval.usage(), port]
+
+  take_back(edit state, record)
+  expect state.flags.all().values().map(flag => flag.usage) == [approval.usage()]
 }

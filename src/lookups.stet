@@ -46,7 +46,7 @@ fn save(edit state: State, edit tx: Tx, id: Str, take lookup: Lookup) -> Report 
 
   outcome = outcome_of(lookup, state)
   if outcome is :generated(generated) {
-    duplicates.issue(edit state, edit tx, outcomes.usage_of(lookup, generated))
+    lookup.record = duplicates.issue(edit state, edit tx, outcomes.usage_of(lookup, generated))
     lookup.is_issued = true
   }
 

@@ -11,11 +11,13 @@ pub data PlainPart { name: Text, spelling: Text }
 pub data Record {
   approved: List<Use> = [],
   generated: List<Use> = [],
+  given: List<Use> = [],  // one for each lookup that ended in a spelling, and hasn't taken it back
   parts: Map<Use, List<PlainPart>> = Map(),  // as each entry was last sent
 }
 
 // Each of these two returns what the editor should be told of.
 pub fn Record.generate(edit self, new: Use) -> List<Near> {
+  @given.push(new)
   if @generated.any(known => is_repeat(new, known)) { return [] }
   found = @near(new)
   @generated.push(new)
@@ -42,6 +44,14 @@ pub fn Record.withdraw(edit self, label: Str) -> List<(Text, List<Near>)> {
     .filter(known => is_same_subject(known.label, label) and not @near(known).is_empty())
     .map(known => (known.spelling, @near(known)))
 }
+
+// The lookup at this place in `given` counts as never having been given its spelling.
+pub fn Record.take_back(edit self, at: Size) {
+  _ = @given.remove(at)
+  @generated = @generated.filter(known => @is_given(known))
+}
+
+pub fn Record.is_given(self, known: Use) -> Bool { @given.any(other => is_repeat(other, known)) }
 
 pub fn Record.is_approved(self, label: Str) -> Bool {
   @approved.any(known => is_same_subject(known.label, label))

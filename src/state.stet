@@ -3,6 +3,7 @@ import unicode
 import server/private_rows { Private }
 import server/saved_state { Tx }
 import server/store
+import ./access
 import ./arabic { Name }
 import ./likeness { Likeness, Usage }
 import ./parts { Offer, Part, PartKey }
@@ -49,8 +50,9 @@ pub ApprovalIndexes is store.Indexes<Text, Approval> {
 }
 
 // A generated spelling, and the first member who was given it. It may be in print, so it outlasts
-// their lookup and their account.
-pub data Issued { usage: Usage, member: Text }
+// their lookup and their account. `times_given` leaves out the lookups that took it back. A row
+// from before they were counted starts at 1, which no lookup can take back.
+pub data Issued { usage: Usage, member: Text, times_given: Int = 1 }
 
 pub data IssuedIndexes {
   identity: store.Index<(Text, Text, Text)>,
@@ -74,6 +76,13 @@ pub IssuedIndexes is store.Indexes<Text, Issued> {
 // A spelling's near duplicates, as they were when this member's request brought it into use.
 pub data Flag { usage: Usage, matches: List<Match>, member: Text, raised_at: Moment }
 pub data Match { usage: Usage, likeness: Likeness }
+pub data FlagIndexes { generated: store.Index<(Text, Text, Text)> }
+
+pub FlagIndexes is store.Indexes<Text, Flag> {
+  fn add_keys(edit self, _id: Text, flag: Flag) {
+    if not flag.usage.is_approved { @generated.add(flag.usage.identity()) }
+  }
+}
 
 // A reporter's request for a spelling. It keeps the version of the style and the offers that it
 // began with, so its answers never change their meaning.
@@ -88,6 +97,7 @@ pub data Lookup {
   readings_version: Int = 1,
   afresh: List<Int> = [],    // the numbers of the words that no part may spell, from 1
   offers: List<Offer> = [],  // those of its winning parts
+  record: Text? = none,      // the id of the Issued whose `times_given` counts it
 }
 
 // How many lookups a member may keep, and how many spellings they may be the first to be given.
@@ -101,13 +111,17 @@ pub type State {
   // By reporter and id.
   pub lookups: store.Table<(Text, Text), Private<Lookup>> = store.Table(),
   pub issued: store.Table<Text, Issued, store.InMemory, IssuedIndexes> = store.Table(),
-  pub flags: store.Table<Text, Flag> = store.Table(),
+  pub flags: store.Table<Text, Flag, store.InMemory, FlagIndexes> = store.Table(),
 }
 
 pub State is store.Tables
 
 // This is 0 until an editor supplies a style.
 pub fn State.style_version(self) -> Int { @styles.size() }
+
+pub fn State.is_on_record(self, usage: Usage) -> Bool {
+  @issued.count_by(it => it.identity, usage.identity()) > 0
+}
 
 pub const database = saved_state.Database<State>.new()
 
@@ -116,6 +130,16 @@ pub fn State.remove_member(edit self, edit tx: Tx, _member_id: Str) {
   // A new table won't compile until it's listed here.
   State { styles: _, approved: _, lookups: _, issued: _, flags: _ } = self
   _ = @lookups.remove_range(:under(tx.user_id))
+}
+
+// Whether this change takes back the answer that gave one of the member's lookups this spelling.
+fn is_taken_back(record: Str, before: State, after: State, tx: Tx) -> Bool {
+  viewer = access.writer_for(tx)
+  not after.lookups.all_changes(before.lookups, (_, old_row, new_row) => {
+    was = access.read_lookup(viewer, old_row else return true) else return true
+    now = access.read_lookup(viewer, new_row else return true) else return true
+    was.record != record or now.record == record or now.answered >= was.answered
+  })
 }
 
 pub State is saved_state.Stored {
@@ -156,12 +180,24 @@ pub State is saved_state.Stored {
     kept_true_owner = tx.keeps_rule("a lookup belongs to the member who began it", true_owner)
     proved require kept_true_owner
 
-    issued_are_kept = issued.all_old_rows(before.issued, _ => false)
+    issued_are_kept = issued.all_changes(before.issued, (id, old_row, new_row) => {
+      was = old_row else return true
+      now = new_row else Issued { ..was, times_given: 0 }
+      if now.usage != was.usage or now.member != was.member { return false }
+      new_row is not none and now.times_given >= was.times_given
+        or now.times_given + 1 == was.times_given and is_taken_back(id, before, after, tx)
+    })
+
     kept_issued_are_kept =
-      tx.keeps_rule("a spelling that was issued stays on record", issued_are_kept)
+      tx.keeps_rule("a spelling stays on record until each lookup takes it back", issued_are_kept)
     proved require kept_issued_are_kept
 
-    flags_are_editors = flags.all_old_rows(before.flags, _ => is_editor)
+    // A generated spelling's own flags leave the record with it.
+    flags_are_editors = flags.all_changes(before.flags, (_, old_row, new_row) => {
+      usage = old_row?.usage else return true
+      is_editor or new_row is none and not usage.is_approved and not after.is_on_record(usage)
+    })
+
     kept_flags_are_editors = tx.keeps_rule("only an editor dismisses a flag", flags_are_editors)
     proved require kept_flags_are_editors
 

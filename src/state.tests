@@ -2,15 +2,17 @@
 // would notice if a rule were weakened or removed.
 import ./samples { house_style, name }
 
-// Returns whether the rules let this member make an edit, starting from a row in each table.
-fn is_allowed(user_id: Str, role: Int, make_edit: fn(edit State)) -> Bool {
+// Returns whether the rules let this member make an edit, starting from rows in each table.
+fn is_allowed(user_id: Str, role: Int, make_edit: fn(edit State), times_given: Int = 1) -> Bool {
   var before = State {}
   before.styles.put(1, house_style())
   before.approved.put("village", approval_for("Village"))
-  add_lookup(edit before, "ann", 0)
-  before.issued.put("0", Issued { usage: usage(0), member: "ann" })
+  set_answers(edit before, 1, record: "0")
+  before.issued.put("0", Issued { usage: usage(0), member: "ann", times_given })
   flag = Flag { usage: usage(0), matches: [], member: "ann", raised_at: Moment.epoch() }
   before.flags.put("0", flag)
+  before.flags.put("approved", Flag { ..flag, usage: Usage { ..usage(0), is_approved: true } })
+  before.issued.put("bo's", Issued { usage: usage(-1), member: "bo" })
   var after = copy before, tx = saved_state.fake_tx(user_id, Moment.epoch(), role)
   make_edit(edit after)
   saved_state.run_rules(before, after, edit tx)
@@ -31,9 +33,16 @@ fn usage(number: Int) -> Usage {
   Usage { subject: none, name: name("زر"), spelling: "Zar {number}", is_approved: false }
 }
 
+fn new_lookup() -> Lookup {
+  Lookup { name: name("زر"), subject: none, style_version: 1, started_at: Moment.epoch() }
+}
+
 fn add_lookup(edit state: State, owner: Str, number: Int, reader: Str = "ann") {
-  lookup = Lookup { name: name("زر"), subject: none, style_version: 1, started_at: Moment.epoch() }
-  state.lookups.put((owner, "{number}"), Private(reader, lookup))
+  state.lookups.put((owner, "{number}"), Private(reader, new_lookup()))
+}
+
+fn set_answers(edit state: State, answered: Int, record: Text? = none) {
+  state.lookups.put(("ann", "0"), Private("ann", Lookup { ..new_lookup(), answered, record }))
 }
 
 test "only an editor changes the approved list" {
@@ -73,10 +82,46 @@ test "a removed member's lookups are deleted, and nobody else's are" {
   expect state.lookups.size() == 1 and state.lookups.has(("bo", "0"))
 }
 
-test "only an editor dismisses a flag, and nobody removes an issued spelling" {
+test "only an editor dismisses a flag, and nobody removes a spelling that a lookup has" {
   role = each(0, editor_role)
   expect is_allowed("ann", role, state => state.flags.remove("0")) == (role > 0)
   expect not is_allowed("ann", role, state => state.issued.remove("0"))
+}
+
+test "a spelling only leaves the record as the last lookup that has it takes it back" {
+  (times_given, answered, record) = (each(1, 2), each(0, 1), each<Text?>(none, "0"))
+  (role, removed) = (each(0, editor_role), each("0", "bo's"))
+  can_remove = is_allowed("ann", role, state => {
+    set_answers(edit state, answered, record)
+    state.issued.remove(removed)
+  }, times_given)
+
+  expect can_remove == (times_given == 1 and answered == 0 and record is none and removed == "0")
+  expect not is_allowed("ann", role, state => {
+    state.lookups.remove(("ann", "0"))
+    state.issued.remove("0")
+  })
+}
+
+test "taking a spelling back lowers its count by one at most, and changes nothing else of it" {
+  (left, number, member) = (each(1, 2), each(0, 1), each("ann", "bo"))
+  can_change = is_allowed("ann", 0, state => {
+    set_answers(edit state, 0)
+    state.issued.put("0", Issued { usage: usage(number), member, times_given: left })
+  }, times_given: 3)
+
+  expect can_change == (left == 2 and number == 0 and member == "ann")
+}
+
+test "a reporter who takes a spelling back may remove its own flag, and not an approval's" {
+  flag = each("0", "approved")
+  can_remove = is_allowed("ann", 0, state => {
+    set_answers(edit state, 0)
+    state.issued.remove("0")
+    state.flags.remove(flag)
+  })
+
+  expect can_remove == (flag == "0")
 }
 
 test "a member is the first to be given at most 100,000 spellings" {
