@@ -21,6 +21,7 @@ pub fn add_routes(edit router: http.Router<Text>) {
   router.write("POST /lookups", start)
   router.read("GET /lookups/:id", show)
   router.write("POST /lookups/:id/answers", answer)
+  router.write("DELETE /lookups/:id/answers/:question", take_back)
   router.read("GET /lookups", list)
   router.write("DELETE /lookups/:id", delete)
 }
@@ -149,6 +150,30 @@ fn save_answer(
   }
 
   save(edit state, edit tx, id, outcomes.answered(lookup, outcome, sent.question, sent.choice))
+}
+
+fn take_back(caller: SignedIn<Text>, request: Request, id: Str, question: Ordinal) -> Response {
+  database.write(request, caller, (state, tx) => {
+    lookup = access.lookup(state, access.writer_for(tx), id)
+    http.json_of(200, save_taken_back(edit state, tx.user_id, id, lookup, question))
+  })
+}
+
+fn save_taken_back(
+  edit state: State,
+  owner: Str,
+  id: Str,
+  lookup: Lookup,
+  number: Ordinal,
+) -> Report {
+  if outcomes.settled_by_list(lookup, state) is some(outcome) {
+    return report_on(id, lookup, outcome, state)
+  }
+
+  (earlier, question) = outcomes.taken_back(lookup, number, state)
+  if lookup.record is some(record) { duplicates.take_back(edit state, record) }
+  state.lookups.put((owner, id), Private(owner, earlier))
+  report_on(id, earlier, :asking(question), state)
 }
 
 data Summary is Json { id: Text, name: Name, subject: Subject?, started_at: Moment }

@@ -826,6 +826,163 @@ test "parts that could end in one spelling share a choice, which says so" with s
   })
 }
 
+fn take_back(reporter: TestClient, lookup: Reply, question: Int) -> Reply {
+  reporter.delete("/lookups/{lookup.text_at("id")}/answers/{question}")
+}
+
+// Answers the lookup's open question and those after it, and returns the last reply.
+fn choose(reporter: TestClient, lookup: Reply, choices: [Int]) -> Reply {
+  var now = again(reporter, lookup)
+  for choice in choices {
+    now = answer(reporter, now, now.int_at("question.number"), choice)
+  }
+
+  now
+}
+
+fn is_conflict(reply: Reply, code: Str) -> Bool {
+  reply.status() == 409 and reply.text_at("error") == code
+}
+
+// Each flag's spelling, and then those that it shows.
+fn flagged(editor: TestClient) -> List<Text> {
+  raised = editor.get("/flags")
+  List.filled_by(raised.int_at("items.size"), at => {
+    near = near_duplicates_at(raised, "items.{at}.near_duplicates")
+    "{raised.text_at("items.{at}.spelling")}: {near.map(it => copy it.known.spelling).join(", ")}"
+  })
+}
+
+const club_label = "Zarman, football club"
+
+// A server with the sample style and just the village, its editor, a reporter and their new lookup.
+fn with_club(scene: fn(TestClient, TestClient, Reply)) {
+  with_style(() => {
+    (editor, ann) = (log_in("editor"), new_reporter("ann"))
+    _ = editor.post("/approved", entries("Zarman, village", "زرمان", "Zarmane"))
+    scene(editor, ann, look_up(ann, "زرمان", club_label))
+  })
+}
+
+test "a reporter takes back a slip, and is asked the same question again" with scenarios {
+  with_club((_, ann, club) => {
+    _ = choose(ann, club, [2])
+    back = take_back(ann, club, 1)
+    expect back.status() == 200 and back.body == club.body
+    expect back.text_at("question.letter") == "ز" and back.int_at("question.choices.size") == 4
+    expect choose(ann, club, [1, 4]).text_at("spelling") == "Zarman"
+  })
+}
+
+test "only the latest answer is taken back, as far as the first" with scenarios {
+  with_club((_, ann, club) => {
+    third = choose(ann, club, [1, 5])
+    expect choose(ann, club, [1]).int_at("question.number") == 4
+    for number in [2, 4, Int.max_value()] {
+      expect is_conflict(take_back(ann, club, number), "not_latest")
+    }
+
+    expect take_back(ann, club, 3).body == third.body
+    expect is_conflict(take_back(ann, club, 3), "not_latest")
+    expect again(ann, club).body == third.body
+
+    kill()
+    start([])
+    expect take_back(ann, club, 2).int_at("question.number") == 2
+    expect take_back(ann, club, 1).body == club.body
+    expect is_conflict(take_back(ann, club, 1), "not_latest")
+    for number in [0, -1] { expect take_back(ann, club, number).status() == 404 }
+  })
+}
+
+test "a spelling that's taken back leaves no flag, and isn't found later" with scenarios {
+  with_club((editor, ann, club) => {
+    expect choose(ann, club, [2, 4]).text_at("spelling") == "Zirman"
+    expect flagged(editor) == ["Zirman: Zarmane"]
+    back = take_back(ann, club, 2)
+    expect back.text_at("status") == "question"
+    expect json.parse(back.body).at("spelling").opt_text() is none and flagged(editor) == []
+
+    _ = take_back(ann, club, 1)
+    expect choose(ann, club, [1, 4]).text_at("spelling") == "Zarman"
+    expect flagged(editor) == ["Zarman: Zarmane"]
+  })
+}
+
+test "another spelling's flag still shows one that's taken back" with scenarios {
+  with_club((editor, ann, club) => {
+    _ = choose(ann, club, [2, 4])
+    _ = choose(ann, look_up(ann, "زرمان", "Zarman, hotel"), [3, 4])
+    expect flagged(editor) == ["Zirman: Zarmane", "Zurman: Zarmane, Zirman"]
+    _ = take_back(ann, club, 2)
+    expect flagged(editor) == ["Zurman: Zarmane, Zirman"]
+    _ = editor.post("/approved", entries(club_label, "زرمان", "Zarman FC"))
+    expect flagged(editor) == ["Zurman: Zarmane, Zirman", "Zarman FC: Zarmane, Zurman"]
+  })
+}
+
+test "a spelling that's reached again gets a new flag, though its first was dismissed"
+    with scenarios {
+  with_club((editor, ann, club) => {
+    done = choose(ann, club, [2, 4])
+    expect editor.delete("/flags/{editor.get("/flags").text_at("items.0.id")}").status() == 204
+    _ = take_back(ann, club, 2)
+    expect choose(ann, club, [4]).body == done.body and flagged(editor) == ["Zirman: Zarmane"]
+  })
+}
+
+test "nothing is taken back for someone else, or while the subject is approved" with scenarios {
+  with_club((editor, ann, club) => {
+    second = choose(ann, club, [1])
+    expect take_back(editor, club, 1).status() == 404
+    _ = editor.post("/approved", entries(club_label, "زرمان", "Zarman FC"))
+    for number in [1, 9] {
+      reply = take_back(ann, club, number)
+      expect reply.status() == 200 and reply.text_at("status") == "approved"
+      expect reply.text_at("spelling") == "Zarman FC"
+    }
+
+    withdraw(editor, club_label)
+    expect again(ann, club).body == second.body
+  })
+}
+
+test "nothing is taken back while a lookup needs a subject" with scenarios {
+  with_club((editor, ann, _) => {
+    done = choose(ann, look_up(ann, "دلمان"), [3, 4])
+    _ = editor.post("/approved", entries("Dulman, port", "دلمان", "Dolman"))
+    for number in [2, 9] {
+      reply = take_back(ann, done, number)
+      expect reply.status() == 200 and reply.text_at("status") == "needs_subject"
+    }
+
+    withdraw(editor, "Dulman, port")
+    expect again(ann, done).body == done.body
+  })
+}
+
+test "a choice of a part is taken back, unless the parts have changed" with scenarios {
+  with_club((editor, ann, _) => {
+    poet = entry_of(poet_label, "نزوار دلموك", "Nezwar Dalmook", [("دلموك", "Dalmook")])
+    _ = send(editor, [poet, judge_and_singer()[0]])
+    lookup = look_up(ann, "قَرْزَم دلموك")
+    expect choose(ann, lookup, [2]).text_at("spelling") == "Qarzam Delmouk"
+    expect take_back(ann, lookup, 1).body == lookup.body
+    expect choose(ann, lookup, [1]).text_at("spelling") == "Qarzam Dalmook"
+    withdraw(editor, judge_label)
+    for number in [1, 9] {
+      expect is_conflict(take_back(ann, lookup, number), "outdated")
+    }
+  })
+}
+
+test "a spelling that took no answer can't be taken back" with scenarios {
+  with_club((editor, ann, _) => {
+    expect is_conflict(take_back(ann, look_up(ann, "زِرْمان", club_label), 1), "not_latest")
+    expect flagged(editor) == ["Zirman: Zarmane"]
+  })
+}
+
 type Label = no_subject | port | farm
 type Written = dulman | dalman | al_dulman | durman | dilmin | zar
 type Action = look(Label, Written) | approve(Label, Written) | withdraw(Label) | crash
@@ -946,6 +1103,7 @@ fn set_up_reporter(name: Str) -> Customer {
   _ = editor.delete("/approved?subject=Zurman,+river")
   _ = answer(reporter, look_up(reporter, "زرمين", "{name}'s story"), 1, 1)
   _ = answer(reporter, look_up(reporter, "زرْمان", "{name}'s scoop"), 1, 1)
+  _ = take_back(reporter, answer(reporter, look_up(reporter, "زرْمان", "{name}'s slip"), 1, 2), 1)
   Customer {
     people: [reporter],
     staff: [editor],
@@ -977,5 +1135,7 @@ test "no other reporter can tell that Ann has looked a name up" with scenarios {
 
     _ = answer(bo, secret, 1, 1)
     _ = answer(bo, look_up(bo, "زرْمِين"), 1, 1)
+    _ = take_back(bo, secret, 1)
+    _ = take_back(bo, answer(bo, look_up(bo, "زرْمِين", "a secret"), 1, 3), 1)
   })
 }

@@ -4,7 +4,7 @@ import error
 import ./approved_parts
 import ./likeness { Usage }
 import ./questions { Generated, Question }
-import ./readings { Doubt, Unmapped }
+import ./readings { Doubt, Graph, Unmapped }
 import ./state { Approval, Lookup, State }
 import ./steps { english_of }
 import ./written_vowels
@@ -58,12 +58,21 @@ pub fn outcome_of(lookup: Lookup, state: State) -> Outcome {
     }
   }
 
-  if lookup.subject is some(about) {
-    if state.approved.get(about.key()) is some(approval) { return :approved(approval) }
-  } else if state.approved.count_by(it => it.name, lookup.name.key()) > 0 {
-    return :needs_subject
+  if settled_by_list(lookup, state) is some(outcome) { return outcome }
+  match questions.progress(graph_for(lookup, state), lookup.chosen) {
+    :asking(question) => :asking(question)
+    :spelled(generated) => :generated(generated)
   }
+}
 
+// Returns none unless the approved list closes its questions.
+pub fn settled_by_list(lookup: Lookup, state: State) -> Outcome? {
+  if lookup.subject is some(about) { return :approved(try state.approved.get(about.key())) }
+  if state.approved.count_by(it => it.name, lookup.name.key()) > 0 { :needs_subject } else { none }
+}
+
+// The readings that its answers choose among.
+fn graph_for(lookup: Lookup, state: State) -> Graph {
   house = state.styles.get(lookup.style_version) else fail error.conflict(
     "this lookup began before an editor had supplied a style",
     code: "no_style",
@@ -86,10 +95,7 @@ pub fn outcome_of(lookup: Lookup, state: State) -> Outcome {
     fail error.conflict("this name's readings have changed, so look it up again", code: "outdated")
   }
 
-  match questions.progress(graph, lookup.chosen) {
-    :asking(question) => :asking(question)
-    :spelled(generated) => :generated(generated)
-  }
+  graph
 }
 
 fn generated_letters(lookup: Lookup, state: State) -> List<Char>? {
@@ -132,8 +138,28 @@ pub fn answered(take lookup: Lookup, outcome: Outcome, number: Ordinal, choice: 
   Lookup { ..lookup, answered: number, chosen: picked.span }
 }
 
+// The lookup as it was before its latest answer, and the question that it's at again. The request
+// names that question, so one that's repeated can't take back two answers.
+pub fn taken_back(lookup: Lookup, number: Ordinal, state: State) -> (Lookup, Question) {
+  graph = graph_for(lookup, state)
+  latest = lookup.chosen else fail not_latest()
+  if number != lookup.answered { fail not_latest() }
+
+  chosen = questions.retrace(graph, latest, number - 1)
+  :asking(question) = questions.progress(graph, chosen) else panic("no question was open")
+  if not question.choices.any(choice => choice.span == latest) {
+    panic("the question doesn't offer the answer that it was given")
+  }
+
+  (Lookup { ..lookup, answered: number - 1, chosen, is_issued: false, record: none }, question)
+}
+
 pub type Ordinal = Int where it >= 1
 
 fn not_open() -> error.Error {
   error.conflict("that isn't the open question", code: "not_open")
+}
+
+fn not_latest() -> error.Error {
+  error.conflict("that isn't the latest answer", code: "not_latest")
 }
