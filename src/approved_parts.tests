@@ -77,7 +77,8 @@ fn modelled(lookup: Lookup, state: State) -> List<Pronunciation> {
   pronunciations(lookup.name, house, Carried { parts: as_compounds, afresh: lookup.afresh })
 }
 
-// The lookup after each whole sequence of answers, and the spelling that it then has.
+// The lookup after each whole sequence of answers, and the spelling that it then has. Taking any
+// answer back has to leave the lookup as it was.
 fn endings(lookup: Lookup, state: State) -> List<(Lookup, Text)> {
   outcome = outcome_of(lookup, state)
   report = reports.report_on("id", lookup, outcome, state)
@@ -86,7 +87,10 @@ fn endings(lookup: Lookup, state: State) -> List<(Lookup, Text)> {
   expect question.choices.size >= 2
   expect Set.of(question.choices.map(choice => copy choice.reading)).size == question.choices.size
   question.choices.flat_map(choice => {
-    found = endings(outcomes.answered(copy lookup, outcome, question.number, choice.number), state)
+    next = outcomes.answered(copy lookup, outcome, question.number, choice.number)
+    (earlier, _) = outcomes.taken_back(next, question.number, state)
+    expect earlier == Lookup { ..lookup, is_issued: false }
+    found = endings(next, state)
     expect found.all(it => choice.leads_to.any(start => it.1.starts_with(start.trim_suffix("…"))))
     found
   })

@@ -983,6 +983,66 @@ test "a spelling that took no answer can't be taken back" with scenarios {
   })
 }
 
+test "a spelling keeps its flag until each lookup that was given it takes it back" with scenarios {
+  first = each(0, 1)
+  with_club((editor, ann, club) => {
+    reporters = [ann, new_reporter("bo")]
+    both = [club, look_up(reporters[1], "زرمـان", "zarman, Football Club")]
+    for i in 0..2 { _ = choose(reporters[i], both[i], [2, 4]) }
+
+    // However far back one goes, it only counts once.
+    for number in [2, 1] {
+      expect take_back(reporters[first], both[first], number).status() == 200
+    }
+
+    expect flagged(editor) == ["Zirman: Zarmane"]
+    _ = take_back(reporters[1 - first], both[1 - first], 2)
+    expect flagged(editor) == []
+  })
+}
+
+test "a deleted lookup's spelling stays on record, whoever else takes it back" with scenarios {
+  with_club((editor, ann, club) => {
+    _ = choose(ann, club, [2, 4])
+    printed = choose(ann, look_up(ann, "زرمان", club_label), [2, 4])
+    expect ann.delete("/lookups/{printed.text_at("id")}").status() == 204
+    expect take_back(ann, club, 2).status() == 200
+    _ = look_up(ann, "زَرْمان", club_label)
+    expect flagged(editor) == ["Zirman: Zarmane", "Zarman: Zirman, Zarmane"]
+  })
+}
+
+test "a spelling that's taken back twice at once, as another reporter reaches it, has one flag"
+    with scenarios {
+  with_club((editor, ann, club) => {
+    bo = new_reporter("bo")
+    _ = choose(ann, club, [2, 4])
+    replies = simulate(only: [], () => tasks.map_index(3, i => {
+      if i == 0 { look_up(bo, "زِرْمان", club_label) } else { take_back(ann, club, 2) }
+    }))
+
+    expect replies.map(reply => reply.status()).sorted() == [200, 201, 409]
+    expect again(ann, club).int_at("question.number") == 2
+    expect flagged(editor) == ["Zirman: Zarmane"]
+  })
+}
+
+test "whatever fails, an answer and its flag go together, and a retry takes no more"
+    with scenarios {
+  set_time_limit(120s)
+  with_club((editor, ann, club) => {
+    (second, done) = (choose(ann, club, [2]), choose(ann, club, [4]))
+    reply = simulate(() => take_back(ann, club, 2))
+    if again(ann, club).body == done.body {
+      expect reply.end is not :status(200) and flagged(editor) == ["Zirman: Zarmane"]
+      expect take_back(ann, club, 2).status() == 200
+    }
+
+    expect is_conflict(take_back(ann, club, 2), "not_latest")
+    expect again(ann, club).body == second.body and flagged(editor) == []
+  })
+}
+
 type Label = no_subject | port | farm
 type Written = dulman | dalman | al_dulman | durman | dilmin | zar
 type Action = look(Label, Written) | approve(Label, Written) | withdraw(Label) | crash

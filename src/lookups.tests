@@ -1,0 +1,30 @@
+import server/saved_state
+import ./samples { house_style, name }
+import ./state { Flag, Issued }
+
+// Its rows have the defaults that those of an earlier release are read with.
+test "an older lookup takes its answers back, and the spelling and flag that were saved stay" {
+  var state = State {}, tx = saved_state.fake_tx("ann", Moment.epoch())
+  state.styles.put(1, house_style())
+  first = Lookup { name: name("زرمان"), subject: none, style_version: 1, started_at: tx.now }
+  second = outcomes.answered(first, outcome_of(first, state), 1, 2)
+  done = Lookup { ..outcomes.answered(second, outcome_of(second, state), 2, 4), is_issued: true }
+  usage = Usage { subject: none, name: first.name, spelling: "Zirman", is_approved: false }
+  state.issued.put("old", Issued { usage, member: "ann" })
+  state.flags.put("old", Flag { usage, matches: [], member: "ann", raised_at: tx.now })
+  viewer = access.writer_for(tx)
+
+  _ = save_taken_back(edit state, "ann", "id", done, 2)
+  expect access.lookup(state, viewer, "id") == second
+
+  // They stay even if the spelling is reached again, and taken back again.
+  sent = Answer { question: 2, choice: 4 }
+  report = save_answer(edit state, edit tx, "id", second, outcome_of(second, state), sent)
+  expect report.spelling == "Zirman"
+  for number in [2, 1] {
+    _ = save_taken_back(edit state, "ann", "id", access.lookup(state, viewer, "id"), number)
+  }
+
+  expect access.lookup(state, viewer, "id") == first
+  expect state.issued.all().keys() == ["old"] and state.flags.all().keys() == ["old"]
+}
