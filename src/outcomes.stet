@@ -145,7 +145,7 @@ pub fn taken_back(lookup: Lookup, number: Ordinal, state: State) -> (Lookup, Que
   latest = lookup.chosen else fail not_latest()
   if number != lookup.answered { fail not_latest() }
 
-  chosen = questions.retrace(graph, latest, number - 1)
+  chosen = questions.retrace(graph, latest)
   :asking(question) = questions.progress(graph, chosen) else panic("no question was open")
   if not question.choices.any(choice => choice.span == latest) {
     panic("the question doesn't offer the answer that it was given")

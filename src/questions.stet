@@ -130,16 +130,14 @@ pub fn progress(graph: Graph, chosen: Span?) -> Progress {
   :spelled(generated)
 }
 
-// The span that the first `count` answers left, on the way to `latest`. No other answers lead
-// there, so a lookup needn't save them. Calling `progress` for each would take seconds for a long
-// name.
-pub fn retrace(graph: Graph, latest: Span, count: Int) -> Span? {
+// The span of the answer before `latest`, or none if that was the first. No other answers lead
+// there, so a lookup needn't save them.
+pub fn retrace(graph: Graph, latest: Span) -> Span? {
   var chosen: Span? = none, left = copy graph, rest = walk.start(graph)
-  for _ in 0..count {
-    span = run_on(chosen else Span { shared: [], turns: rest.turns() }, edit rest, left)
-    offered = spans_at(span, rest, left)
-    next =
-      offered.first_where(it => it.leads_to(latest)) else panic("no choice leads to this answer")
+  loop {
+    span = run_on(copy chosen else Span { shared: [], turns: rest.turns() }, edit rest, left)
+    next = answer_toward(latest, span, rest, left)
+    if next == latest { return chosen }
     if next.picks != span.picks {
       left = graph.keeping(next.picks)
       rest = walk_past(next.shared, left)
@@ -147,8 +145,27 @@ pub fn retrace(graph: Graph, latest: Span, count: Int) -> Span? {
 
     chosen = next
   }
+}
 
-  chosen
+// An answer that was given where this span's readings disagree, on the way to `latest`.
+fn answer_toward(latest: Span, span: Span, rest: Walk, graph: Graph) -> Span {
+  may_pick = latest.picks.get(span.picks.size) is some(pick) and rest.threads.any(thread => {
+    thread.decisions.any(decision => graph.nodes[decision.node].doubt.at == pick.at)
+  })
+
+  // However many answers an earlier letter took, the last of them left just that letter. Working
+  // out their questions would take seconds for a long name.
+  if not may_pick and latest.shared.get(span.shared.size) is some(letter) {
+    return Span { ..span, turns: [letter] }
+  }
+
+  (fork, groups) = split(span.turns, rest)
+  offered = match part_question(span, fork, graph) {
+    some(question) => question.choices.map(choice => copy choice.span)
+    none => groups.map(group => Span { ..span, turns: group })
+  }
+
+  offered.first_where(it => it.leads_to(latest)) else panic("no choice leads to this answer")
 }
 
 fn Span.leads_to(self, later: Span) -> Bool {
@@ -190,15 +207,6 @@ fn split(turns: [Turn], rest: Walk) -> (Size, List<List<Turn>>) {
   depth = first_disagreement(turns, rest)
   deciding = rest.threads.filter_map(thread => thread.decisions.get(depth))
   (deciding[0].node, grouped(turns, turn => histories(rest, turn, depth)))
-}
-
-// The choices of `question_at`, without the work of describing them.
-fn spans_at(span: Span, rest: Walk, graph: Graph) -> List<Span> {
-  (fork, groups) = split(span.turns, rest)
-  match part_question(span, fork, graph) {
-    some(question) => question.choices.map(choice => copy choice.span)
-    none => groups.map(group => Span { ..span, turns: group })
-  }
 }
 
 fn question_at(span: Span, rest: Walk, graph: Graph) -> Question {

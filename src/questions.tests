@@ -97,7 +97,7 @@ fn every_ending(written: Name, house: Style) -> List<Text> {
   endings_from(none, written, readings.graph_of(written, house))
 }
 
-fn endings_from(chosen: Span?, written: Name, graph: Graph, count: Int = 0) -> List<Text> {
+fn endings_from(chosen: Span?, written: Name, graph: Graph) -> List<Text> {
   match progress(graph, chosen) {
     :spelled(generated) => {
       check_derivation(generated, written)
@@ -107,8 +107,8 @@ fn endings_from(chosen: Span?, written: Name, graph: Graph, count: Int = 0) -> L
       expect question.choices.size >= 2
       expect question.doubt.topic is not :mark or written.letters[question.doubt.at].vowel is none
       question.choices.flat_map(choice => {
-        expect retrace(graph, choice.span, count) == chosen
-        endings = endings_from(choice.span, written, graph, count + 1)
+        expect retrace(graph, choice.span) == chosen
+        endings = endings_from(choice.span, written, graph)
         expect endings.all(ending => choice.beginnings.any(text => is_shown_by(text, ending)))
         expect choice.beginnings.all(text => endings.any(ending => is_shown_by(text, ending)))
         endings
@@ -163,19 +163,18 @@ test "any answers about a long name end in a spelling that has a derivation" (
   }
 }
 
-test "each answer about a long name is retraced from any later one" (
+test "each answer about a long name is retraced from the next" (
   words: List<FewKeys>,
   style_number: u8,
   seed: u64,
 ) {
   set_time_limit(120s)
   graph = readings.graph_of(long_name(words) else return, awkward_style(style_number))
-  var rng = random.new(seed), given = List<Span>()
-  while progress(graph, given.last()) is :asking(question) {
+  var rng = random.new(seed), chosen: Span? = none
+  while progress(graph, chosen) is :asking(question) {
     latest = question.choices[rng.below(question.choices.size)].span
-    count = rng.below(given.size + 1)
-    expect retrace(graph, latest, count) == given[..count].last()
-    given.push(latest)
+    expect retrace(graph, latest) == chosen
+    chosen = latest
   }
 }
 
@@ -225,4 +224,9 @@ test "parts that could end in one spelling are told apart by letters instead" {
     "Abd El El Zarm",
     "Abd Zarm",
   ]
+}
+
+test "answers are retraced past parts that follow a word with unspelled letters" {
+  tree = part_tree("{each("زعل", "ععع", "سج")} دل زَر", [], ["Dal", "Dal Z", "Dal Zar", "Del"])
+  expect tree.any(it => it.starts_with("rule "))
 }

@@ -106,9 +106,20 @@ fn spell(api: web.Client, name: Str, takes_last: Bool = false) -> Report {
     choice = if takes_last { question.choices.size } else { 1 }
     answer = Answer { question: question.number, choice }
     report = post_within_a_second(api, "/lookups/{report.id}/answers", json.encode(answer))
+    if report.question is none { answer_again(api, report, answer) }
   }
 
   report
+}
+
+// Takes back the answer that ended in this spelling, and gives it again.
+fn answer_again(api: web.Client, done: Report, answer: Answer) {
+  began = Clock.monotonic()
+  _ = api.request("/lookups/{done.id}/answers/{answer.question}", web.Request { method: "DELETE" })
+  if Clock.monotonic() - began > 1s { panic("taking an answer back took over a second") }
+  if post_within_a_second(api, "/lookups/{done.id}/answers", json.encode(answer)) != done {
+    panic("an answer that was given again has led somewhere else")
+  }
 }
 
 fn main() {
@@ -147,6 +158,9 @@ fn main() {
   for takes_last in [false, true] {
     if spell(api, "ع".repeat(100), takes_last).spelling is none { panic("a name has no spelling") }
   }
+
+  // Its 293 questions are too slow to work out again, just to take back the last answer.
+  if spell(api, "ز".repeat(100), takes_last: true).spelling is none { panic("ز has no spelling") }
 
   // The answers are really on the disk.
   _ = exec.stop(server, :kill, 0s)
