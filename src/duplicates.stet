@@ -159,11 +159,16 @@ pub spec fn was_compared(usage: Usage, before: State, after: State) -> Bool {
     }
 }
 
+spec fn times_given(record: Str, state: State) -> Int {
+  state.issued.row(record)?.times_given else 0
+}
+
 // Records that a reporter is being given a generated spelling, and returns the record's id. Only a
 // spelling that isn't on record can raise a flag, so repeating one never brings back a dismissed
 // flag.
 pub fn issue(edit state: State, edit tx: Tx, usage: Usage) -> Text {
   claim was_compared(usage, old state, state)
+  claim times_given(result, state) == times_given(result, old state) + 1
 
   if state.is_on_record(usage) {
     known = state.issued.all_with_key(it => it.identity, usage.identity()).keys()[0]
@@ -179,14 +184,50 @@ pub fn issue(edit state: State, edit tx: Tx, usage: Usage) -> Text {
 
 // Undoes one call of `issue`. The spelling and its flags stay if another lookup was given it too.
 pub fn take_back(edit state: State, record: Str) {
+  claim state.issued.differs_only_at(old state.issued, record)
+  claim (old state).issued.row(record) is some(was) and match state.issued.row(record) {
+    some(now) => now == Issued { ..was, times_given: now.times_given }
+      and was.times_given != 1
+      and now.times_given + 1 == was.times_given
+    none => was.times_given == 1
+  }
+
+  claim (old state).issued.row(record)?.usage is some(usage)
+    and if state.issued.row(record) is none and not state.is_on_record(usage) {
+      has_lost_flags_of(usage, old state, state)
+    } else {
+      identical(state.flags, old state.flags)
+    }
+
   issued = state.issued.get(record) else panic("a lookup's spelling isn't on record")
   if issued.times_given != 1 {
     return state.issued.put(record, Issued { ..issued, times_given: issued.times_given - 1 })
   }
 
+  // Two rows may have come to share an identity.
   state.issued.remove(record)
-  if state.is_on_record(issued.usage) { return }  // Two rows may have come to share an identity.
-  for id in state.flags.all_with_key(it => it.generated, issued.usage.identity()).keys() {
+  if not state.is_on_record(issued.usage) { remove_flags(edit state, issued.usage) }
+}
+
+// This generated spelling's own flags are gone, and each other flag is as it was.
+spec fn has_lost_flags_of(usage: Usage, before: State, after: State) -> Bool {
+  every id: Text {
+    flag = before.flags.row(id)
+    is_own = flag?.usage is some(its) and not its.is_approved and its.identity() == usage.identity()
+    after.flags.row(id) == if is_own { none } else { flag }
+  }
+}
+
+fn remove_flags(edit state: State, usage: Usage) {
+  claim has_lost_flags_of(usage, old state, state)
+
+  ids = state.flags.all_with_key(it => it.generated, usage.identity()).keys()
+  for done, id in ids {
+    invariant every other: Text {
+      state.flags.row(other)
+        == if ids[..done].has(other) { none } else { (old state).flags.row(other) }
+    }
+
     state.flags.remove(id)
   }
 }

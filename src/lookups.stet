@@ -29,7 +29,10 @@ pub fn add_routes(edit router: http.Router<Text>) {
 // The next request finds this lookup with all of its answers, and knows if it was given a spelling.
 spec fn is_saved(lookup: Lookup, given: Report, state: State, owner: Str, id: Str) -> Bool {
   is_issued = lookup.is_issued or given.status is :generated
-  state.lookups.row((owner, id)) == Private(owner, Lookup { ..lookup, is_issued })
+  any record: Text? {
+    state.lookups.row((owner, id)) == Private(owner, Lookup { ..lookup, is_issued, record })
+      and if given.status is :generated { record is not none } else { record == lookup.record }
+  }
 }
 
 // Saves a lookup that's new or has been answered, and issues its spelling if that's now generated.
@@ -166,14 +169,20 @@ fn save_taken_back(
   lookup: Lookup,
   number: Ordinal,
 ) -> Report {
+  claim if fails or result.status is not :question { identical(state, old state) }
+  claim if succeeds and result.status is :question {
+    (earlier, _) = outcomes.taken_back(lookup, number, old state)
+    result.question?.number == number and state.lookups.row((owner, id)) == Private(owner, earlier)
+  }
+
   if outcomes.settled_by_list(lookup, state) is some(outcome) {
     return report_on(id, lookup, outcome, state)
   }
 
-  (earlier, question) = outcomes.taken_back(lookup, number, state)
+  (earlier, outcome) = outcomes.taken_back(lookup, number, state)
   if lookup.record is some(record) { duplicates.take_back(edit state, record) }
   state.lookups.put((owner, id), Private(owner, earlier))
-  report_on(id, earlier, :asking(question), state)
+  report_on(id, earlier, outcome, state)
 }
 
 data Summary is Json { id: Text, name: Name, subject: Subject?, started_at: Moment }

@@ -138,20 +138,45 @@ pub fn answered(take lookup: Lookup, outcome: Outcome, number: Ordinal, choice: 
   Lookup { ..lookup, answered: number, chosen: picked.span }
 }
 
-// The lookup as it was before its latest answer, and the question that it's at again. The request
-// names that question, so one that's repeated can't take back two answers.
-pub fn taken_back(lookup: Lookup, number: Ordinal, state: State) -> (Lookup, Question) {
+// The lookup as it was before its latest answer, and its outcome. The request names the question,
+// so one that's repeated can't take back two answers.
+pub fn taken_back(lookup: Lookup, number: Ordinal, state: State) -> (Lookup, Outcome) {
+  claim if succeeds {
+    number == lookup.answered and is_before(result.0, result.1, lookup)
+  }
+
+  claim if succeeds { identical(result.1, outcome_of(result.0, state)) }
+
   graph = graph_for(lookup, state)
   latest = lookup.chosen else fail not_latest()
   if number != lookup.answered { fail not_latest() }
 
   chosen = questions.retrace(graph, latest)
-  :asking(question) = questions.progress(graph, chosen) else panic("no question was open")
-  if not question.choices.any(choice => choice.span == latest) {
-    panic("the question doesn't offer the answer that it was given")
+  earlier = Lookup { ..lookup, answered: number - 1, chosen, is_issued: false, record: none }
+  outcome = outcome_of(earlier, state)
+  if outcome is not :asking(question) or question.choices.all(choice => choice.span != latest) {
+    panic("the earlier question doesn't offer the answer that it was given")
   }
 
-  (Lookup { ..lookup, answered: number - 1, chosen, is_issued: false, record: none }, question)
+  (earlier, outcome)
+}
+
+// It's one answer short of the later lookup and has no spelling, and its question offers that
+// answer.
+pub spec fn is_before(earlier: Lookup, outcome: Outcome, later: Lookup) -> Bool {
+  Lookup { answered: count, chosen, .. } = earlier
+  count + 1 == later.answered
+    and earlier == Lookup { ..later, answered: count, chosen, is_issued: false, record: none }
+    and outcome is :asking(question)
+    and any choice in question.choices { choice.span == later.chosen }
+}
+
+// So giving that answer again restores the lookup, whose spelling `save` then issues afresh.
+pub proof fn answer_is_restored(earlier: Lookup, outcome: Outcome, later: Lookup, choice: Ordinal) {
+  require is_before(earlier, outcome, later) and later.answered >= 1
+  require outcome is :asking(question) and question.choices.get(choice - 1)?.span == later.chosen
+  claim answered(earlier, outcome, later.answered, choice)
+    == Lookup { ..later, is_issued: false, record: none }
 }
 
 pub type Ordinal = Int where it >= 1

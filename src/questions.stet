@@ -135,10 +135,12 @@ pub fn progress(graph: Graph, chosen: Span?) -> Progress {
 pub fn retrace(graph: Graph, latest: Span) -> Span? {
   var chosen: Span? = none, left = copy graph, rest = walk.start(graph)
   loop {
+    invariant rest.is_on(left) and rest.spelled == (chosen?.shared else [])
+
     span = run_on(copy chosen else Span { shared: [], turns: rest.turns() }, edit rest, left)
     next = answer_toward(latest, span, rest, left)
     if next == latest { return chosen }
-    if next.picks != span.picks {
+    if next.picks != span.picks or next.shared != span.shared {
       left = graph.keeping(next.picks)
       rest = walk_past(next.shared, left)
     }
