@@ -108,10 +108,11 @@ fn reply_on(id: Str, lookup: Lookup, state: State) -> Reply {
 }
 
 // What a reporter is told of a lookup, or why it's refused, depends on the style and the approved
-// list alone. So it gives away nobody else's lookups, spellings or flags.
-pub proof fn others_are_hidden(id: Str, lookup: Lookup, ours: State, theirs: State) {
+// list alone. So it gives away nobody else's lookups, spellings or flags, even by a record that it
+// shares with them.
+pub proof fn others_are_hidden(id: Str, lookup: Lookup, record: Text?, ours: State, theirs: State) {
   require identical(ours.styles, theirs.styles) and identical(ours.approved, theirs.approved)
-  claim identical(reply_on(id, lookup, ours), reply_on(id, lookup, theirs))
+  claim identical(reply_on(id, lookup, ours), reply_on(id, Lookup { ..lookup, record }, theirs))
 }
 
 data Answer is Json { question: Ordinal, choice: Ordinal }

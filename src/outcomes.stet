@@ -179,6 +179,18 @@ pub proof fn answer_is_restored(earlier: Lookup, outcome: Outcome, later: Lookup
     == Lookup { ..later, is_issued: false, record: none }
 }
 
+// And those two fields have no say in its question or its spelling.
+pub proof fn issuing_changes_no_outcome(lookup: Lookup, state: State) {
+  claim identical(
+    outcome_if_any(lookup, state),
+    outcome_if_any(Lookup { ..lookup, is_issued: false, record: none }, state),
+  )
+}
+
+fn outcome_if_any(lookup: Lookup, state: State) -> Outcome? {
+  outcome_of(lookup, state) catch _ { return none }
+}
+
 pub type Ordinal = Int where it >= 1
 
 fn not_open() -> error.Error {
