@@ -41,6 +41,19 @@ A new one gets questions. These answers give Zarman, which the editor then finds
     api /lookups/$ID/answers --json '{"question":2,"choice":4}'
     api /flags
 
+A slip can be taken back, latest answer first. Here choice 2, the short i, leads to Zirman and a flag:
+
+    ID=$(api /lookups --json '{"name":"زرمان","subject":"Zarman, hotel"}' | field id)
+    api /lookups/$ID/answers --json '{"question":1,"choice":2}'
+    api /lookups/$ID/answers --json '{"question":2,"choice":4}'
+
+Going back to question 1 removes that flag, and the short u then gives Zurman:
+
+    api /lookups/$ID/answers/2 -X DELETE
+    api /lookups/$ID/answers/1 -X DELETE
+    api /lookups/$ID/answers --json '{"question":1,"choice":3}'
+    api /lookups/$ID/answers --json '{"question":2,"choice":4}'
+
 An entry's `parts` carry into other names. The sample poet, Nezwar Dalmook, has دلموك as Dalmook, so
 his brother is Qarzam Dalmook, with no question:
 
@@ -56,6 +69,7 @@ For someone of another family, `afresh` numbers the words that no part should sp
 |-|-|-|
 | `POST /lookups` | any member | Looks up `name`, with an optional `subject` and `afresh` |
 | `POST /lookups/:id/answers` | its reporter | Answers with the numbers of a `question` and a `choice` |
+| `DELETE /lookups/:id/answers/:question` | its reporter | Takes back the latest answer. Any other number from 1 up gets 409, as `not_latest` |
 | `GET /lookups`, `GET` or `DELETE /lookups/:id` | its reporter | Lists, shows or deletes their lookups |
 | `GET /style`, `GET /approved` | any member | `?name=` lists only that name's precedents |
 | `PUT /style` | editor | Saves a new version of the style |
@@ -144,12 +158,16 @@ Each has a `name` and a `spelling`, which are consecutive whole words of the ent
 - A recorded spelling isn't compared again when its name is written another way. If a part fits only
   the later way, the reporter is told of the near duplicate, but there's no flag.
 - A part without marks doesn't apply to a word of one letter that has a vowel, such as وَ.
+- A spelling that's taken back stays on record, with its flag as it was, if another lookup has it or
+  was deleted while it had it. So does one that was recorded before answers could be taken back.
 - Parts whose spellings can run into each other, as Abd and Abd El do before El Zarm and Zarm, may
   take more than one question.
 - Any number of entries may share a part, but each different spelling of it takes time: about 20 ms
   a word for 1,000 of them, and 0.4 s for 10,000, where a long name can be refused. A batch can get
   422 if its entries share a part that 1,000 or so generated names have in another family's spelling.
   Send fewer at once.
+- Taking an answer back works out the earlier questions about parts again. After 20 such words in a
+  row, that takes 0.1 s if each has 100 different spellings, and gets 422 if each has 1,000.
 
 The next section gives the limits of `leads_to`, idempotency keys and quotas.
 
@@ -181,10 +199,10 @@ a reply, so that valid ones are accepted and nothing panics is only tested.
    a question into words, which rule applies, and the order of the steps and their consonants.
 4. **Proved:** no spelling belongs to two choices of a question, in any style. An answer saves the
    choice that was shown under its number, later questions only narrow that, and a generated spelling
-   in any report belongs to it. Where one part's choice starts as another's does, like Abu and Abu Al,
-   that it doesn't end in the other's spelling is checked on every call. **Tested:** that there are
-   always two choices or more, that `leads_to` is true, and that each spelling that the plain model
-   gives a short name is reached in just one way, with or without parts.
+   in any report belongs to it, until it's taken back. Where one part's choice starts as another's
+   does, like Abu and Abu Al, that it doesn't end in the other's spelling is checked on every call.
+   **Tested:** that there are always two choices or more, that `leads_to` is true, and that each
+   spelling that the plain model gives a short name is reached in just one way, with or without parts.
 5. **Proved:** no route changes the style or the approved list for anyone but an editor.
    **Tested:** that an editor who is removed is shut out, and that no editor can remove another.
 6. **Proved:** unless a generated spelling is on record already, the request that ends in it puts it
@@ -195,6 +213,11 @@ a reply, so that valid ones are accepted and nothing panics is only tested.
    flags for approvals, changes to parts and withdrawals.
    Drawn histories are compared with a plain scan of every spelling on record, and
    listed ones are run through races and disk faults.
+
+   **Proved:** recording a spelling adds one to its count, and only a lookup that has it and takes back
+   an answer lowers that, by one. It leaves the record when that reaches 0. Its own flags then go, and
+   no other flag changes. **Tested:** that each lookup is counted just once, and that older spellings
+   and flags stay.
 7. **Proved:** a saved lookup is only read or changed for its reporter. Its report, or the refusal to
    show one, depends on nothing but itself, the style and the approved list. **Tested:** that no route
    tells one reporter of another's lookup. That leaves out a reporter who has used up their quota of
@@ -210,6 +233,13 @@ a reply, so that valid ones are accepted and nothing panics is only tested.
 10. **Proved:** with the same answers, a lookup has the same generated spelling under any two approved
     lists that give it one. **Tested:** when it gets 409 instead, and that its choices keep their
     numbers.
+11. **Proved:** a request only takes back the latest answer, by its number, and leaves the lookup one
+    answer short, with the same name, subject, style and parts. One that doesn't reply with that
+    question changes nothing. **Tested:** that the answers which are left are the ones that I gave.
+    That's tried for every answer about short names, with or without parts, and some about long ones.
+12. **Checked on every call:** the question that I'm back at offers the answer that I took back.
+    **Proved:** giving that answer again then leads to the same question or spelling, if the approved
+    list hasn't changed. **Tested:** that it has the same number, among the same choices.
 
 Which readings Arabic writing allows is only tested, against a plain model of NOTES.md that shares no
 code with the graph of readings. The tests of rules 4 and 8 take their pronunciations from that model.

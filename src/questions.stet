@@ -140,6 +140,8 @@ pub fn retrace(graph: Graph, latest: Span) -> Span? {
     span = run_on(copy chosen else Span { shared: [], turns: rest.turns() }, edit rest, left)
     next = answer_toward(latest, span, rest, left)
     if next == latest { return chosen }
+
+    // Picking a part drops its rivals from the graph, and spells on.
     if next.picks != span.picks or next.shared != span.shared {
       left = graph.keeping(next.picks)
       rest = walk_past(next.shared, left)
