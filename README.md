@@ -173,14 +173,17 @@ The next section gives the limits of `leads_to`, idempotency keys and quotas.
 
 ## What's proved, and what's tested
 
-The numbers are those of the rules in [NOTES.md](NOTES.md). The proofs trust the server library's
-store and sign-in, and end at a report before it's written as JSON. They're about requests that get
-a reply, so that valid ones are accepted and nothing panics is only tested.
+The numbers are those of the rules in [NOTES.md](NOTES.md). These gaps are common to all of them:
 
-1. **Proved:** whenever a lookup is reported on and its subject is on the approved list, the report
-   has that spelling and no question. A request that repeats an `idempotency-key` gets its first reply
-   again, even after an approval. **Tested:** which labels count as the same subject, and which names
-   are precedents for each other.
+- The proofs trust the server library's store and sign-in, and stop before a reply is written as JSON.
+- That valid requests are accepted, and that nothing panics, is only tested.
+- A request that repeats an `idempotency-key` gets its first reply again, even if the approved list
+  has changed or that answer has been taken back since.
+
+The "plain model" is a second, simple version of NOTES.md's rules for readings, which the tests use.
+
+1. **Proved:** if my subject is on the approved list, my lookup shows that spelling and no question.
+   **Tested:** which labels count as the same subject, and which names are precedents for each other.
 2. **Proved:** two texts that differ only in ـ are read as the same name, and as the same subject.
    **Tested:** the same for a style's letters, and for presentation forms that hold a ـ.
 3. **Proved:** a question about the marks of one letter or of several never asks for the mark of a
@@ -197,51 +200,49 @@ a reply, so that valid ones are accepted and nothing panics is only tested.
 
    **Tested:** reading the marks from the text, which takes بْن as بِنْ and a final يٰ as ىٰ. So are putting
    a question into words, which rule applies, and the order of the steps and their consonants.
-4. **Proved:** no spelling belongs to two choices of a question, in any style. An answer saves the
-   choice that was shown under its number, later questions only narrow that, and a generated spelling
-   in any report belongs to it, until it's taken back. Where one part's choice starts as another's
-   does, like Abu and Abu Al, that it doesn't end in the other's spelling is checked on every call.
+4. **Proved:** two choices of a question never end in the same spelling, in any style. My answer saves
+   the choice that was shown under its number. If I take nothing back, my generated spelling fits
+   every choice that I made. Otherwise, see 11. **Checked on every call:** picking a part such as Abu
+   doesn't end in the spelling of a longer one that was offered, such as Abu Al.
    **Tested:** that there are always two choices or more, that `leads_to` is true, and that each
    spelling that the plain model gives a short name is reached in just one way, with or without parts.
 5. **Proved:** no route changes the style or the approved list for anyone but an editor.
    **Tested:** that an editor who is removed is shut out, and that no editor can remove another.
-6. **Proved:** unless a generated spelling is on record already, the request that ends in it puts it
-   there, and raises a flag with whatever the search found. No lookup has the status `generated`
-   before such a request, but a choice's `leads_to` may be a whole spelling that hasn't been compared.
-   Any two spellings that count as near, other than as `same_part`, share one of the keys that the
-   search goes by. **Tested:** which spellings count as near, the search itself, a flag's order, and
-   flags for approvals, changes to parts and withdrawals.
-   Drawn histories are compared with a plain scan of every spelling on record, and
-   listed ones are run through races and disk faults.
+6. **Proved:** the request that gives me a generated spelling puts it on record, and raises a flag
+   with whatever the search for near duplicates found, unless it's on record already. No lookup is
+   `generated` before that, but a choice's `leads_to` may be a whole spelling that hasn't been compared.
+   The search's index leaves out no near duplicate, apart from `same_part` ones, which are found
+   another way. **Tested:** which spellings count as near, the search itself, a flag's order, and flags
+   for approvals, changes to parts and withdrawals. Random histories are compared with a scan of every
+   spelling on record, and fixed ones are run through races and disk faults.
 
-   **Proved:** recording a spelling adds one to its count, and only a lookup that has it and takes back
-   an answer lowers that, by one. It leaves the record when that reaches 0. Its own flags then go, and
-   no other flag changes. **Tested:** that each lookup is counted just once, and that older spellings
-   and flags stay.
-7. **Proved:** a saved lookup is only read or changed for its reporter. Its report, or the refusal to
-   show one, depends on nothing but itself, the style and the approved list. **Tested:** that no route
-   tells one reporter of another's lookup. That leaves out a reporter who has used up their quota of
-   new spellings, and so can tell which are on record already.
+   **Proved:** a spelling only leaves the record when an answer is taken back. Its own flags then go,
+   and no other flag changes. **Tested:** that taking back my slip does remove it and its flag, and
+   that it stays if another lookup has it, or if it was recorded before answers could be taken back.
+7. **Proved:** only I can read or change my lookup. What it shows, or why it's refused, depends on
+   nothing but itself, the style and the approved list. **Tested:** that no route tells one reporter
+   of another's lookup. That leaves out a reporter who has used up their quota of new spellings, and
+   so can tell which are on record already.
 8. **Tested:** by its wording alone, one choice fits each pronunciation and leads to its spelling.
    That's tried in ten styles, for every pronunciation of short names and for some of long ones.
    Questions about parts are only tested by examples.
 9. **Proved:** in a generated spelling, each part's step spells, letter for letter, a part that's on
-   the approved list as the report is made. That part has as many letters as the step, and each vowel
-   that's written on them, apart from a case ending or a mark on a ة. A repeated `idempotency-key`
-   still gets its first reply. **Tested:** that the letters themselves match, a written sukun or
-   shadda, `afresh`, that every part is found, which one wins, and whose subject is named.
+   the approved list now. That part has as many letters as the step, and each vowel that I wrote on
+   them, apart from a case ending or a mark on a ة. **Tested:** that the letters themselves match, a
+   written sukun or shadda, `afresh`, that every part is found, which one wins, and whose subject is
+   named.
 10. **Proved:** with the same answers, a lookup has the same generated spelling under any two approved
     lists that give it one. **Tested:** when it gets 409 instead, and that its choices keep their
     numbers.
-11. **Proved:** a request only takes back the latest answer, by its number, and leaves the lookup one
-    answer short, with the same name, subject, style and parts. One that doesn't reply with that
-    question changes nothing. **Tested:** that the answers which are left are the ones that I gave.
-    That's tried for every answer about short names, with or without parts, and some about long ones.
+11. **Proved:** I can only take an answer back by the latest one's number. I'm then at a question with
+    that number, and my lookup has the same name, subject, style and parts. Any other reply means that
+    nothing changed. **Tested:** that my earlier answers are still the ones that I gave. That's tried
+    for every answer about short names, with or without parts, and some about long ones.
 12. **Checked on every call:** the question that I'm back at offers the answer that I took back.
     **Proved:** giving that answer again then leads to the same question or spelling, if the approved
-    list hasn't changed. **Tested:** that it has the same number, among the same choices.
+    list hasn't changed. **Tested:** that the choices and their numbers are as before.
 
-Which readings Arabic writing allows is only tested, against a plain model of NOTES.md that shares no
+Which readings Arabic writing allows is only tested, against the plain model, which shares no
 code with the graph of readings. The tests of rules 4 and 8 take their pronunciations from that model.
 Which older lookups get 409, which parts an entry may have, and that an approved spelling loses its
 format characters, are only tested too. Quotas are checked at run time, on every change.
