@@ -791,6 +791,56 @@ test "changing only an entry's parts flags the generated spellings that differ, 
   })
 }
 
+fn marked_poet() -> Sent {
+  pairs = [("نِزْوَارُ", "Nezwar"), ("بْنُ", "bin"), ("دَلْمُوكٍ", "Dalmook")]
+  entry_of(poet_label, "نِزْوَارُ بْنُ دَلْمُوكٍ", "Nezwar bin Dalmook", pairs)
+}
+
+test "a part that has a case ending spells its word with any other" with scenarios {
+  with_style(() => {
+    editor = log_in("editor")
+    _ = send(editor, [marked_poet()])
+    expect look_up(editor, "قَرْزَمُ بْنُ نِزْوَارٍ", "Son").text_at("spelling") == "Qarzam bin Nezwar"
+    expect look_up(editor, "قَرْزَم بنُ دَلْمُوكْ", "Brother").text_at("spelling") == "Qarzam bin Dalmook"
+    expect look_up(editor, "قَرْزَمُ نَزْوَارٍ", "Stranger").text_at("spelling") == "Qarzam Nazwar"
+  })
+}
+
+test "such a part is flagged for a spelling that was generated before it" with scenarios {
+  with_style(() => {
+    editor = log_in("editor")
+    expect look_up(editor, "قَرْزَمُ نِزْوَارٍ", "Son").text_at("spelling") == "Qarzam Nizwar"
+    expect send(editor, [marked_poet()]).int_at("flagged") == 1
+    expect near_at(editor.get("/flags"), "items.0.near_duplicates") == ["Qarzam Nizwar: same_part"]
+  })
+}
+
+test "a part's dagger alif counts as a fatha, and one that lacks the name's is flagged"
+    with scenarios {
+  with_style(() => {
+    editor = log_in("editor")
+    _ = send(editor, [
+      entry_of("Poet", "نزوار عبد الرحمن", "Nezwar Abdelrahman", [("عَبْد الرَّحْمَٰن", "Abdelrahman")]),
+      entry_of("Judge", "نزوار هرون", "Nezwar Haroon", [("هَرُون", "Haroon")]),
+    ])
+
+    expect look_up(editor, "قَرْزَم عَبْد الرَّحْمَن", "Son").text_at("spelling") == "Qarzam Abdelrahman"
+    lookup = look_up(editor, "قَرْزَم هَٰرُون", "Actor")
+    expect lookup.text_at("spelling") == "Qarzam Haroun"
+    expect near_at(lookup) == ["Nezwar Haroon: same_part"]
+    expect flagged(editor) == ["Qarzam Haroun: Nezwar Haroon"]
+  })
+}
+
+test "a compound fits with other case endings, whichever has the dagger alif" with scenarios {
+  (rule, name) = each(("عَبْدُ اللَّٰهِ", "عَبْدِ اللَّهِ"), ("عَبْد اللَّه", "عَبْدُ اللَّٰهِ"))
+  with_server(() => {
+    editor = log_in("editor")
+    _ = editor.put("/style", style_json.replace("عبد الله", rule))
+    expect look_up(editor, name, "Poet").text_at("spelling") == "Abdullah"
+  })
+}
+
 fn wording_of(lookup: Reply) -> List<Text> {
   count = lookup.int_at("question.choices.size")
   [lookup.text_at("question.text")]
