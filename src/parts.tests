@@ -1,5 +1,6 @@
 import ./readings
 import ./samples { every_spelling, house_style, name, style_with }
+import ./word_rules { Compound, Prefix }
 
 test "a part's name is consecutive whole words, apart from marks" {
   whole = name("أبو نَصْر-الله موسیٰ")
@@ -51,6 +52,90 @@ test "a part needs every mark that's written, apart from a word's ending" {
 
   for text in ["زُرم", "زَرْم", "زرّم", "زّرم", "زرمّ", "زرمىٰ", "زرُقر", "وَ"] {
     expect spellings(text, pairs) == spellings(text, [])
+  }
+}
+
+const bases: List<Char> = "زبنالويىةأآ".char_list()
+const vowel_marks: List<Text> = ["", "\u{64e}", "\u{650}", "\u{64f}", "\u{652}", "\u{64d}"]
+
+type Writers = nobody | editor | both
+
+// A letter, and who writes each of its marks.
+data Stroke { base: u8, vowel: u8, has_vowel: Writers, has_shadda: Writers, has_dagger: Writers }
+type Strokes = List<Stroke> where 1 <= it.size <= 4
+
+// `ending` takes the place of the last vowel, in the name of a reporter.
+data Word { strokes: Strokes, ending: u8? }
+type Words = List<Word> where it.size <= 3
+
+fn Word.text(self, is_editors: Bool) -> Text {
+  kept: List<Writers> = if is_editors { [:editor, :both] } else { [:both] }
+  var text = ""
+  for at, stroke in @strokes {
+    ending = if is_editors or at == 0 or at + 1 < @strokes.size { none } else { @ending }
+    vowel = ending else if kept.has(stroke.has_vowel) { stroke.vowel } else { 0 }
+    text.add("{bases[Int(stroke.base) % bases.size]}{vowel_marks[Int(vowel) % vowel_marks.size]}")
+    if kept.has(stroke.has_shadda) { text.add("\u{651}") }
+    if kept.has(stroke.has_dagger) { text.add("\u{670}") }
+  }
+
+  text
+}
+
+// Whether it's read with an i on a letter that's written without one, as بْن and الِا are.
+fn gains_vowel(word: Str) -> Bool {
+  var has_i = List<Bool>()
+  for c in word.chars {
+    if arabic.is_letter(c) { has_i.push(false) }
+    if c is '\u{650}' | '\u{64d}' { has_i[has_i.size - 1] = true }
+  }
+
+  any at, letter in name(word).letters { letter.vowel == :i and not has_i[at] }
+}
+
+// Both have to be words, and leaving a mark out mustn't make بْن or الِا of something else.
+fn Word.is_same_for_both(self) -> Bool {
+  (full, written) = (@text(is_editors: true), @text(is_editors: false))
+  arabic.parse(full) is not none
+    and arabic.parse(written) is not none
+    and (gains_vowel(full) or not gains_vowel(written))
+}
+
+fn check_own_words(drawn: [Word]) {
+  words = drawn.filter(word => word.is_same_for_both())
+  if words.is_empty() { return }
+  full = words.map(word => word.text(is_editors: true)).join(" ")
+  written = name(words.map(word => word.text(is_editors: false)).join(" ") + " قرزم")
+  part = Part { name: name(full), spelling: "X" }
+  is_usable =
+    part.offers_for(written).any(offer => offer.at == 0) and part.has_marks_of(written.letters, 0)
+
+  is_compound = Compound { arabic: part.name, english: "X" }.starts(written.letters)
+  is_prefix = Prefix { arabic: name("{full} قر"), english: "X" }.starts(written.letters)
+  expect (full, written, is_usable, is_compound, is_prefix) == (full, written, true, true, true)
+}
+
+// This is the harm of a missed part, with no model of which marks agree.
+test "a part or a rule applies to its own words, with any case endings and any marks left out" (
+  words: Words,
+) {
+  check_own_words(words)
+}
+
+// Drawn words seldom have any one of these.
+test "that holds for any marks on any last letter" {
+  set_time_limit(120s)
+  (base, vowel) = (u8(each(0..bases.size)), u8(each(1..vowel_marks.size)))
+  first = Stroke { base: 1, vowel: 2, has_vowel: :both, has_shadda: :nobody, has_dagger: :nobody }
+  for has_shadda in Writers.all {
+    for has_dagger in Writers.all {
+      for has_vowel in [Writers.nobody, :editor] {
+        last = Stroke { base, vowel, has_vowel, has_shadda, has_dagger }
+        for ending in 0..vowel_marks.size {
+          check_own_words([Word { strokes: [first, last], ending: u8(ending) }])
+        }
+      }
+    }
   }
 }
 
