@@ -11,7 +11,8 @@
 2. Stretching a name with ـ changes nothing: not its precedents, its questions or its spelling.
 3. I'm never asked about a vowel that I wrote, and no reading replaces it with another. That stops
    at a letter that a prefix or compound spells, if the editor left that letter without a vowel: with
-   the sample style, كُفْر gives Kafr. "Readings" says which written marks aren't spelled.
+   the sample style, كُفْر gives Kafr. A rule may also have a fatha for my dagger alif, or the other
+   way round. "Readings" says which written marks aren't spelled.
 4. No question wastes my time: two of its choices can never end in the same English spelling.
 5. Only an editor changes the house style or the approved list.
 6. A generated spelling is compared with the others before I get it, and the editor is told of near
@@ -23,10 +24,12 @@
    read `position`, and never put one true mark ahead of another. A question about approved parts
    asks which spelling is theirs instead.
 9. A part's spelling that I'm given is on the approved list now, letter for letter, and never
-   overrides a vowel that I wrote.
+   overrides a vowel that I wrote. A part's dagger alif counts as a fatha too.
 10. A change to the approved list never turns my earlier answers into a different generated spelling.
 11. Taking back an answer never changes my earlier ones.
 12. If I take an answer back and give it again, I'm at the same question or spelling as before.
+13. A part is usable for its own words, with any case endings and any marks left out. Rule 9 comes
+    first if what's left is read as بْن or الِا, with an i that the part lacks: بْنٰ isn't usable for بْن.
 
 ## Other rules
 
@@ -35,7 +38,7 @@
   vowels on one letter, a ة inside a word and a word with no room for a vowel are refused.
 - The word بْن is read as بِنْ, with or without a case ending.
 - A final يٰ or یٰ is read as ىٰ, unless it has a shadda or is a word by itself. A rule that's written
-  with one fits both ى and ي there.
+  with one fits both ى and ي there, and a rule's يّٰ fits it too.
 - Names are written alike if they differ only in marks, spaces, the seat of a hamza, ة for ه, ى for
   ي, or a leading ال. Any hamza counts as an alif, and a leading أل, إل or آل as ال, so إلياس is
   written like both الياس and ياس. The ال has to leave two letters.
@@ -77,6 +80,8 @@
 - Nor does a prefix that ends in a written u and a bare و, or a written i and a bare ي, if the name
   has a vowel or a shadda on that و or ي. A sukun there doesn't count, and both of the prefix's
   letters have to be in one word.
+- A short vowel or sukun that ends one of the name's own words, of two letters or more, contradicts
+  nothing. A fatha and a dagger alif don't contradict each other, but a fatha does contradict آ.
 - Otherwise a rule's spelling is used as the editor wrote it, whatever vowels the name has. So an
   editor who wants كُفْر to give Kufr writes the rule as كَفْر.
 
@@ -92,7 +97,7 @@
 - A part fits a name wherever a compound with its Arabic would, even under a longer rule or part.
 - It's usable if it also has every mark that the name has on those letters, apart from a short vowel
   or sukun that ends one of the name's own words of two letters or more, and if it covers no word in
-  the lookup's `afresh`.
+  the lookup's `afresh`. So one that lacks the name's dagger alif fits, but isn't usable.
 - Usable parts apply as compounds joined by a space do, from the first word on. The longest part or
   rule wins, and a part beats a compound of its length. A longer optional prefix is still offered.
 - Winning parts with different spellings get one question, with a choice for each, in the order of

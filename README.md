@@ -191,8 +191,8 @@ The "plain model" is a second, simple version of NOTES.md's rules for readings, 
    They spell each written vowel as the lookup's style does, apart from a capital, and give its letter
    no other. [src/written_vowels.stet](src/written_vowels.stet) says that exactly, and where it stops:
    - Under a prefix or compound, it's only proved that the rule has the same vowel on that letter, or
-     none. The spelling is then the editor's, so كُفْر gives Kafr. A question may still ask whether
-     such a rule applies.
+     none, taking a fatha and a dagger alif as the same. The spelling is then the editor's, so كُفْر
+     gives Kafr. A question may still ask whether such a rule applies.
    - A part's step has the editor's spelling too, and rule 9 covers it.
    - A case ending or a mark on a ة needn't be spelled, and an alif inside a word may be a long a.
    - A question about the next English letter is about no one mark, and one of its choices may be how
@@ -228,9 +228,9 @@ The "plain model" is a second, simple version of NOTES.md's rules for readings, 
    Questions about parts are only tested by examples.
 9. **Proved:** in a generated spelling, each part's step spells, letter for letter, a part that's on
    the approved list now. That part has as many letters as the step, and each vowel that I wrote on
-   them, apart from a case ending or a mark on a ة. **Tested:** that the letters themselves match, a
-   written sukun or shadda, `afresh`, that every part is found, which one wins, and whose subject is
-   named.
+   them, apart from a case ending or a mark on a ة. Its dagger alif counts as my fatha. **Tested:**
+   that the letters themselves match, a written sukun or shadda, `afresh`, that every part is found,
+   which one wins, and whose subject is named.
 10. **Proved:** with the same answers, a lookup has the same generated spelling under any two approved
     lists that give it one. **Tested:** when it gets 409 instead, and that its choices keep their
     numbers.
@@ -241,6 +241,8 @@ The "plain model" is a second, simple version of NOTES.md's rules for readings, 
 12. **Checked on every call:** the question that I'm back at offers the answer that I took back.
     **Proved:** giving that answer again then leads to the same question or spelling, if the approved
     list hasn't changed. **Tested:** that the choices and their numbers are as before.
+13. **Tested:** a part is usable for its own words, with any case endings and any marks left out, and
+    a prefix or compound fits them. That's tried on drawn words, and with every mark on a last letter.
 
 Which readings Arabic writing allows is only tested, against the plain model, which shares no
 code with the graph of readings. The tests of rules 4 and 8 take their pronunciations from that model.

@@ -18,6 +18,20 @@ pub data Letter {
   was_dotted: Bool = false,  // It's a final ىٰ that was typed as يٰ.
 }
 
+// A dagger alif counts as a fatha too, but the long a of آ doesn't.
+pub fn Letter.has_vowel_of(self, other: Letter) -> Bool {
+  vowel = other.vowel else return true
+  @vowel == vowel or vowel is :a and @vowel == :long_a and @base != 'آ'
+}
+
+// A short vowel or sukun that ends a word isn't said, unless it's on the word's only letter.
+pub fn is_unsaid(at: Size, letters: [Letter]) -> Bool {
+  letters[..=at] is [.., before, last]
+    and last.ends_word
+    and not before.ends_word
+    and last.vowel != :long_a
+}
+
 // `text` is the name without stretching marks, invisible characters or extra spaces.
 pub type Name { pub readonly text: Text, pub readonly letters: List<Letter> }
 

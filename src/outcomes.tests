@@ -49,6 +49,26 @@ test "so does one with a final يٰ, or with a ى that a rule's يٰ now fits" {
   expect old_outcome(each("مُوسَىٰ", "موسی", "زرمي"), 4, house) succeeds
 }
 
+test "so does one that a rule now fits, despite a case ending or a dagger alif" {
+  (replaced, rule, text) = each(
+    ("عبد الله", "عَبْدُ الله", "عَبْدِ الله"),
+    ("عبد الله", "عبد اللَّٰه", "زَرْم عبد اللَّه"),
+    ("عبد الله", "عبد اللَّه", "عبد اللَّٰه"),
+    ("عبد ال", "عَبْدُ ال", "عَبْدْ الزَرْم"),
+    ("بُو", "زَرُ بو", "زَرِ بوزَرْم"),
+    ("بيت", "زرميّٰ", "زرميٰ"),
+  )
+
+  house = style_with("\"{replaced}\"", "\"{rule}\"")
+  expect old_outcome(text, each(1..=5), house) fails error.Error { status: 409, .. }
+  expect old_outcome(text, 6, house) succeeds
+  expect old_outcome(text, 5) succeeds
+}
+
+test "it goes on if that rule loses to a longer one" {
+  expect old_outcome("عَبْدِ الله", 5, style_with("بيت", "عَبْدُ")) succeeds
+}
+
 test "any other lookup goes on as it did" {
   expect old_outcome(each("عِزْ", "عِزّ", "تل", "عِش", "زَء", "زَرم"), 4) succeeds
   expect old_outcome(each("اُلْفَة", "الفة زرم", "أُلْفَة زرم"), 3) succeeds

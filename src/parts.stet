@@ -64,16 +64,8 @@ pub fn Part.has_marks_of(self, letters: [Letter], at: Size) -> Bool {
   every i, ours in @name.letters {
     written = letters[at + i]
     (ours.is_doubled or not written.is_doubled)
-      and (written.vowel is none or written.vowel == ours.vowel or is_unsaid(at + i, letters))
+      and (ours.has_vowel_of(written) or arabic.is_unsaid(at + i, letters))
   }
-}
-
-// A short vowel or sukun that ends a word isn't said, unless it's on the word's only letter.
-fn is_unsaid(at: Size, letters: [Letter]) -> Bool {
-  letters[..=at] is [.., before, last]
-    and last.ends_word
-    and not before.ends_word
-    and last.vowel != :long_a
 }
 
 // The usable offers that some reading of the name takes. They're sorted, so that the order of the

@@ -113,10 +113,15 @@ fn is_usable(approved: Name, at: Size, letters: [Letter], afresh: [Int]) -> Bool
     if afresh.has(number) or written.is_doubled and not ours.is_doubled { return false }
     vowel = written.vowel else continue
     is_ending = written.ends_word and vowel != :long_a and numbers.count(it => it == number) > 1
-    if ours.vowel != vowel and not is_ending { return false }
+    if not vowels_on(ours).has(vowel) and not is_ending { return false }
   }
 
   true
+}
+
+fn vowels_on(letter: Letter) -> List<Vowel> {
+  vowel = letter.vowel else return []
+  if vowel is :long_a and letter.base != 'آ' { [:long_a, :a] } else { [vowel] }
 }
 
 // How many letters a rule leaves of the word in which it stops. It's none if the rule doesn't fit.
@@ -125,11 +130,14 @@ pub fn left_by(rule: Name, letters: [Letter]) -> Size? {
     written = try letters.get(at)
     lacks_hamza = written.base is 'ا' | 'ٱ' and wanted.base is 'ا' | 'ٱ' | 'أ' | 'إ' | 'آ'
     typed: Char = if wanted.was_dotted { 'ي' } else { wanted.base }
-    if written.base != wanted.base and written.base != typed and not lacks_hamza { return none }
-    if written.vowel is some(ours) and wanted.vowel is some(theirs) and ours != theirs {
-      return none
-    }
+    lacks_shadda = written.was_dotted
+      and wanted == Letter { base: 'ي', vowel: :long_a, is_doubled: true, ends_word: true }
 
+    if not ([wanted.base, typed].has(written.base) or lacks_hamza or lacks_shadda) { return none }
+    is_last = written.ends_word and at > 0 and not letters[at - 1].ends_word
+    ours = if is_last and written.vowel != :long_a { [] } else { vowels_on(written) }
+    theirs = vowels_on(wanted)
+    if ours.size > 0 and theirs.size > 0 and not ours.any(it => theirs.has(it)) { return none }
     if written.ends_word and not wanted.ends_word { return none }
   }
 

@@ -11,7 +11,7 @@ import ./written_vowels { gives_vowel, is_faithful, is_inside_word, is_offered, 
 part proofs/readings
 
 // This goes up whenever a name gains or loses a reading, which changes what a saved answer means.
-pub const version = 5
+pub const version = 6
 
 // Whether this name may have had other readings in an earlier version. `graph` has today's.
 pub fn have_changed(name: Name, house: Style, graph: Graph, since: Int) -> Bool {
@@ -21,6 +21,7 @@ pub fn have_changed(name: Name, house: Style, graph: Graph, since: Int) -> Bool 
     or since < 5 and graph.has_step(step => step.reading is :undoubled)
     or since < 5 and has_split_prefix(name.letters, house, graph)
     or since < 5 and has_dotted_long_a(name.letters, house, graph)
+    or since < 6 and has_rule_with_other_marks(name.letters, house, graph)
 }
 
 // Version 1 could read a final يٰ or ىٰ as part of a long i.
@@ -76,6 +77,28 @@ fn has_dotted_long_a(letters: [Letter], house: Style, graph: Graph) -> Bool {
 }
 
 fn has_dotted(letters: [Letter]) -> Bool { letters.any(letter => letter.was_dotted) }
+
+// Version 5 applied no rule that had any other vowel than the name, or يّٰ for its final يٰ.
+fn has_rule_with_other_marks(letters: [Letter], house: Style, graph: Graph) -> Bool {
+  graph.has_step(step => {
+    rest = letters[step.at..]
+    fitting: List<Name> = match step.reading {
+      :prefix => house.prefixes.filter(rule => rule.starts(rest)).map(rule => rule.arabic)
+      :compound => house.compounds.filter(rule => rule.starts(rest)).map(rule => rule.arabic)
+      else => []
+    }
+
+    fitting.any(rule => rule.letters.size == step.size and has_other_marks(rest, rule.letters))
+  })
+}
+
+fn has_other_marks(letters: [Letter], rule: [Letter]) -> Bool {
+  any at, wanted in rule {
+    written = letters[at]
+    written.vowel is not none and wanted.vowel is not none and written.vowel != wanted.vowel
+      or written.was_dotted and wanted.base == 'ي'
+  }
+}
 
 // What a node leaves open, if it has several edges. A `mark` is an unwritten vowel, sukun or
 // shadda. A `role` is whether a و or ي is a consonant.

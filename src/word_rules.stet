@@ -1,8 +1,9 @@
 // An editor's rules for prefixes and compounds, and how they're found in a name.
 import json { Json }
 import unicode
-import ./arabic { Letter, Name }
+import ./arabic { Letter, Name, is_unsaid }
 import ./vowels
+import ./written_vowels
 
 // The start of a word, such as ال. It may begin with whole words, as عبد ال does.
 pub data Prefix {
@@ -77,25 +78,29 @@ pub fn begins_with_words(letters: [Letter], words: Name) -> Bool {
 
 fn begins_with(letters: [Letter], rule: [Letter]) -> Bool {
   claim if result {
-    letters.size >= rule.size and every i, wanted in rule {
-      letters[i].vowel is none or wanted.vowel is none or letters[i].vowel == wanted.vowel
-    }
+    letters.size >= rule.size and written_vowels.agrees(rule, 0, letters)
   }
 
   if letters.size < rule.size { return false }
-  for i, wanted in rule {
-    if not fits(letters[i], wanted) { return false }
+  for at, wanted in rule {
+    if not fits(letters, at, wanted) { return false }
   }
 
   true
 }
 
-// A name may leave out a rule's spaces, vowels and hamzas, but may not contradict them.
-fn fits(written: Letter, wanted: Letter) -> Bool {
+// A name may leave out a rule's spaces, marks and hamzas, but only a word's ending may contradict
+// them.
+fn fits(letters: [Letter], at: Size, wanted: Letter) -> Bool {
+  written = letters[at]
   is_bare_alif = written.base is 'ا' | 'ٱ' and wanted.base is 'ا' | 'ٱ' | 'أ' | 'إ' | 'آ'
+
+  // Leaving a mark off يٰ or يّٰ changes which of ي and ى it's read as.
   is_as_typed = wanted.was_dotted and written.base == 'ي'
+    or written.was_dotted and wanted.base == 'ي' and wanted.is_doubled and wanted.vowel == :long_a
+
   (written.base == wanted.base or is_bare_alif or is_as_typed)
-    and (written.vowel is none or wanted.vowel is none or written.vowel == wanted.vowel)
+    and (wanted.has_vowel_of(written) or written.has_vowel_of(wanted) or is_unsaid(at, letters))
     and (wanted.ends_word or not written.ends_word)
 }
 

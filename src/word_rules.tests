@@ -41,7 +41,9 @@ test "whatever marks its ال has, a word's ة may be t unless that's spelled as
     for second in marks {
       text = "{alif}{first}ل{second}{stem} زَر"
       all = spellings(text)
-      has_article = all[0].starts_with("al-")
+
+      // The prefix fits a dagger alif, but that isn't one of the article's vowels.
+      has_article = all[0].starts_with("al-") and first != "\u{670}"
       expect (text, all.any(it => it.ends_with("t Zar"))) == (text, not has_article)
     }
   }
@@ -92,6 +94,16 @@ test "a rule that's written with يٰ also fits a ي that has no mark or is insi
   expect not spellings_of("زرمی", style_with("بيت", "زرمىٰ")).has("Beit")
 }
 
+test "one that's written with يّٰ fits a name that leaves out the shadda" {
+  expect spellings_of("زرميٰ", style_with("بيت", "زرميّٰ")) == ["Beit"]
+  expect not spellings_of("زرميٰ", style_with("بيت", each("زرميّ", "زرميَ"))).has("Beit")
+}
+
+test "a vowel that's said still rules a compound out, and آ has no dagger alif" {
+  (rule, text) = each(("وَ", "وِ"), ("زَرُ قَر", "زَرِقَر"), ("زَرُ", "زَرٰ"), ("آل", "اَل"), ("زٰر", "زِر"))
+  expect spellings_of(text, style_with("بيت", rule)) == spellings(text)
+}
+
 test "a rule that can't be followed is refused" {
   bad = each(`"a-", "assimilates": true`, `""`, `" al"`, `"ال"`, `"al\n"`)
   expect style_with(`"al-"`, bad) fails json.Error { .. }
@@ -122,7 +134,10 @@ fn written(letters: Ruled, mark_of: fn(Marked) -> Mark) -> Text {
 }
 
 fn Marked.agrees(self) -> Bool {
-  @editors is :bare | :shadda or @reporters is :bare | :shadda or @editors == @reporters
+  @editors is :bare | :shadda
+    or @reporters is :bare | :shadda
+    or @editors == @reporters
+    or (@editors, @reporters) is (:a, :long_a) | (:long_a, :a)
 }
 
 // The editor ended the rule in a long vowel, but the reporter made a consonant of its و or ي.
@@ -154,7 +169,8 @@ fn check_rule(letters: Ruled, kind: Kind, stem: Str) {
     house.prefixes = [Prefix { arabic: rule, english: "X-", is_optional: kind is :optional_prefix }]
   }
 
-  applies = letters.all(it => it.agrees())
+  has_ending = kind is :compound and letters is [.., _, last] and last.reporters is not :long_a
+  applies = letters[..letters.size - Int(has_ending)].all(it => it.agrees())
     and not if kind is :compound { ends_in_long_a(letters) } else { is_split(letters) }
 
   // A compound's stem is another word, which may be that compound again.

@@ -19,8 +19,13 @@ pub spec fn are_kept(steps: [Step], letters: [Letter], house: Style, offers: [Of
 // A sukun isn't said, and nor is a mark on a ة or a case ending.
 pub spec fn is_said(at: Int, letters: [Letter]) -> Bool {
   letter = letters.get(at) else return false
-  is_case_ending = letter.ends_word and is_inside_word(at, letters) and letter.vowel != :long_a
-  letter.vowel is some(:a | :i | :u | :long_a) and letter.base != 'ة' and not is_case_ending
+  letter.vowel is some(:a | :i | :u | :long_a) and letter.base != 'ة' and not is_ending(at, letters)
+}
+
+// Any vowel on this letter is a case ending or a final sukun.
+spec fn is_ending(at: Int, letters: [Letter]) -> Bool {
+  letter = letters.get(at) else return false
+  letter.ends_word and is_inside_word(at, letters) and letter.vowel != :long_a
 }
 
 pub spec fn is_inside_word(at: Int, letters: [Letter]) -> Bool {
@@ -64,14 +69,23 @@ pub spec fn may_spell(step: Step, english: Str, letters: [Letter], house: Style)
 pub spec fn agrees(rule: [Letter], at: Int, letters: [Letter]) -> Bool {
   every i, wanted in rule {
     letters.get(at + i) is some(letter)
-      and (letter.vowel is none or wanted.vowel is none or letter.vowel == wanted.vowel)
+      and (includes(wanted, letter) or includes(letter, wanted) or is_ending(at + i, letters))
   }
+}
+
+// The first has the second's vowel, if there is one. A dagger alif includes a fatha.
+spec fn includes(full: Letter, other: Letter) -> Bool {
+  other.vowel is none
+    or full.vowel == other.vowel
+    or (full.vowel, other.vowel) is (some(:long_a), some(:a)) and full.base != 'آ'
 }
 
 // A part is held to more than a rule: it has every vowel that's said on its letters.
 pub spec fn has_said_vowels(part: [Letter], at: Int, letters: [Letter]) -> Bool {
   every i, ours in part {
-    if is_said(at + i, letters) { letters.get(at + i)?.vowel == ours.vowel }
+    if is_said(at + i, letters) {
+      letters.get(at + i) is some(letter) and includes(ours, letter)
+    }
   }
 }
 
