@@ -841,6 +841,18 @@ test "a compound fits with other case endings, whichever has the dagger alif" wi
   })
 }
 
+test "a final ى with a shadda is still ى to a part" with scenarios {
+  with_style(() => {
+    editor = log_in("editor")
+    _ = send(editor, [entry_of("Poet", "نزوار قصى", "Nezwar Kosai", [("قُصَىّ", "Kosai")])])
+    for name in ["قَرْزَم قصى", "قَرْزَم قُصَىّ"] {
+      expect look_up(editor, name, "Son").text_at("spelling") == "Qarzam Kosai"
+    }
+
+    expect look_up(editor, "قَرْزَم قُصَيّ", "Actor").text_at("spelling") == "Qarzam Qusayy"
+  })
+}
+
 fn wording_of(lookup: Reply) -> List<Text> {
   count = lookup.int_at("question.choices.size")
   [lookup.text_at("question.text")]

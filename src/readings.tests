@@ -32,6 +32,21 @@ test "a Persian keyboard's final یٰ is a long a" {
   expect spellings(each("مُوسَىٰ", "مُوسَیٰ", "مُوسَيٰ")) == ["Mousa"]
 }
 
+test "a final ى with a shadda is a doubled y" {
+  for (text, spelling) in [
+    ("قُصَىّ", "Qusayy"),
+    ("مَىّ", "Mayy"),
+    ("حَىّ الزَّرْم", "Hayy al-Zarm"),
+    ("عَلِىّ", "Ali"),
+    ("مُثَنَّى", "Muthanna"),
+    ("قُصَىّٰ", "Qusa"),
+  ] {
+    expect spellings(text) == [spelling]
+  }
+
+  expect spellings("قصىّ") == spellings("قصيّ") and spellings("قصىّ").size == 21
+}
+
 test "the i that joins the article to a name such as اتحاد is that name's first vowel" {
   expect spellings(each("الِاتِّحَاد", "اَلِاتِّحَاد", "ٱلِٱتِّحَاد", "الْاِتِّحَاد")) == ["al-Ittihad"]
   expect spellings("زَرْم الِاسْتِقْلَال") == ["Zarm al-Istiqlal"]
