@@ -313,7 +313,7 @@ fn may_join(vowel: Vowel, at: Size, stem: [Letter]) -> Bool {
 fn is_alif(letter: Letter) -> Bool {
   match letter.base {
     'ا' | 'ٱ' => letter.vowel != :i and letter.vowel != :u
-    'ى' => letter.ends_word or letter.vowel == :long_a
+    'ى' => letter.ends_word and not letter.is_doubled or letter.vowel == :long_a
     else => false
   }
 }
@@ -323,7 +323,7 @@ fn is_hamza(letter: Letter) -> Bool { "ءاٱأإآؤئ".chars.has(letter.base) 
 fn is_bare(letter: Letter) -> Bool { letter.vowel is none and not letter.is_doubled }
 
 fn is_bare_final_ya(letter: Letter) -> Bool {
-  letter.base == 'ى' and letter.ends_word and letter.vowel is none
+  letter.base == 'ى' and letter.ends_word and is_bare(letter)
 }
 
 // The steps for the letter at `at`, for each of its sounds. `parts` starts with that letter's.

@@ -162,6 +162,19 @@ test "a word's final يٰ or یٰ is read just as ىٰ, whatever comes before it
   }
 }
 
+test "leaving the dots off a final يّ changes none of its readings, whatever is around it" {
+  set_time_limit(120s)
+  (end, ending) = (each("", " زَر"), each("", "\u{64e}", "\u{650}", "\u{64c}", "\u{652}"))
+  house = house_style()
+  for start in ["", "ز", "زَ", "زُ", "ال"] {
+    for letter in marked_letters() + [""] {
+      wanted = arabic.parse("{start}{letter}يّ{ending}{end}") else continue
+      text = "{start}{letter}ىّ{ending}{end}"
+      expect (text, graph_of(name(text), house)) == (text, graph_of(wanted, house))
+    }
+  }
+}
+
 test "the model agrees where a rule or a ة meets another word" {
   starts = ["الشَز", "الجة", "عبد الزَر", "عبدالله", "بوزَر", "كفر", "تل", "ابو", "عَزة", "اُلْفَة"]
   house = awkward_style(u8(each(0..samples.style_count)))

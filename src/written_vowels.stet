@@ -116,7 +116,7 @@ spec fn is_long_alif(at: Int, letters: [Letter]) -> Bool {
   letter = letters.get(at) else return false
   is_inside_word(at, letters) and match letter.base {
     'ا' | 'ٱ' => letter.vowel is not some(:i | :u)
-    'ى' => letter.ends_word or letter.vowel == :long_a
+    'ى' => letter.ends_word and not letter.is_doubled or letter.vowel == :long_a
     else => false
   }
 }
