@@ -68,6 +68,8 @@
   or follows a prefix.
 - An i on the article's lam belongs to the alif after it, so الِاتِّحَاد is read as الْاِتِّحَاد.
 - A bare final ى may be a long a or a long i. A hamza that starts a word isn't spelled.
+- A final ى with a shadda and no dagger alif has just the readings of يّ. It's still ى for the rules
+  and parts that fit it.
 - A ة may be said as t before another word, unless its own word has the article. That's a leading
   ال with no written vowels but those of اَلْ, whatever the style's prefixes are.
 - Where several readings give one spelling, the derivation shows one of them, which may not be the

@@ -69,7 +69,15 @@ test "it goes on if that rule loses to a longer one" {
   expect old_outcome("عَبْدِ الله", 5, style_with("بيت", "عَبْدُ")) succeeds
 }
 
+test "a lookup has to be made again if its final ىّ is no longer a long a" {
+  text = each("قُصَىّ", "قصىّ", "حَىُّ الزَرْم", "زَرْىّ", "زاىّ")
+  expect old_outcome(text, each(1..=5)) fails error.Error { status: 409, .. }
+  expect old_outcome(text, 6) succeeds
+}
+
 test "any other lookup goes on as it did" {
+  for text in ["عَلِىّ", "مُثَنَّى", "قُصَيّ", "قُصَىّٰ", "زَىّم"] { expect old_outcome(text, 5) succeeds }
+  expect old_outcome("قُصَىّ", 5, style_with("بيت", "قصى")) succeeds
   expect old_outcome(each("عِزْ", "عِزّ", "تل", "عِش", "زَء", "زَرم"), 4) succeeds
   expect old_outcome(each("اُلْفَة", "الفة زرم", "أُلْفَة زرم"), 3) succeeds
   expect old_outcome(each("الاتحاد", "الْإِتحاد", "اَلْزَرْم", "زَرْسِىٰ"), 2) succeeds

@@ -22,6 +22,7 @@ pub fn have_changed(name: Name, house: Style, graph: Graph, since: Int) -> Bool 
     or since < 5 and has_split_prefix(name.letters, house, graph)
     or since < 5 and has_dotted_long_a(name.letters, house, graph)
     or since < 6 and has_rule_with_other_marks(name.letters, house, graph)
+    or since < 6 and has_doubled_undotted_ya(name.letters, graph)
 }
 
 // Version 1 could read a final يٰ or ىٰ as part of a long i.
@@ -98,6 +99,13 @@ fn has_other_marks(letters: [Letter], rule: [Letter]) -> Bool {
     written.vowel is not none and wanted.vowel is not none and written.vowel != wanted.vowel
       or written.was_dotted and wanted.base == 'ي'
   }
+}
+
+// Version 5 took a final ىّ for an alif.
+fn has_doubled_undotted_ya(letters: [Letter], graph: Graph) -> Bool {
+  graph.has_step(step => {
+    step.reading is :doubled and letters[step.at].base == 'ى' and letters[step.at].ends_word
+  })
 }
 
 // What a node leaves open, if it has several edges. A `mark` is an unwritten vowel, sukun or

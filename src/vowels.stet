@@ -51,7 +51,7 @@ pub fn Window.voicings(self, may_be_silent: Bool) -> List<Voicing> {
   if next.base == 'ة' { return [:short_a] }
 
   // Many writers leave the dots off a final ي, so a bare ى may be either.
-  if next.base == 'ى' and next.ends_word and next.vowel is none { return [:long_a, :long_i] }
+  if next.base == 'ى' and next.ends_word and is_bare(next) { return [:long_a, :long_i] }
   if is_alif(next) { return [:long_a] }
 
   var voicings = @unwritten_voicings(:a)
@@ -128,10 +128,12 @@ fn Window.can_be_silent(self, next: Letter) -> Bool {
   not is_weak(@letter) and not next_is_silent
 }
 
-// An alif that lengthens an a. One with another vowel is the seat of an unwritten hamza.
+// An alif that lengthens an a. One with another vowel is the seat of an unwritten hamza, and a
+// final ى with a shadda is a ي without its dots.
 pub fn is_alif(letter: Letter) -> Bool {
   letter.base is 'ا' | 'ٱ' and letter.vowel is not some(:i | :u)
-    or letter.base == 'ى' and (letter.ends_word or letter.vowel == :long_a)
+    or letter.base == 'ى'
+      and (letter.ends_word and not letter.is_doubled or letter.vowel == :long_a)
 }
 
 fn is_weak(letter: Letter) -> Bool { letter.base is 'و' | 'ي' | 'ى' and not is_alif(letter) }
