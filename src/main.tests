@@ -853,6 +853,33 @@ test "a final ى with a shadda is still ى to a part" with scenarios {
   })
 }
 
+test "a typeset hyphen ends a word of an approved spelling, which keeps it" with scenarios {
+  hyphen = each("\u{2010}", "\u{2011}", "\u{2013}")
+  with_style(() => {
+    editor = log_in("editor")
+    _ = editor.post("/approved", entries("River", "الزرمان", "al{hyphen}Zurman"))
+    expect look_up(editor, "الزرمان", "River").text_at("spelling") == "al{hyphen}Zurman"
+    hotel = look_up(editor, "ظُرْمَان", "Hotel")
+    expect hotel.text_at("spelling") == "Zurman"
+    expect near_at(hotel) == ["al{hyphen}Zurman: similar_spelling"]
+    expect flagged(editor) == ["Zurman: al{hyphen}Zurman"]
+
+    town = entry_of("Town", "كفر شلهون", "Kafr{hyphen}Shalhoon", [("شلهون", "Shalhoon")])
+    expect send(editor, [town]).status() == 200
+    expect look_up(editor, "زَرْم شلهون", "Farm").text_at("spelling") == "Zarm Shalhoon"
+  })
+}
+
+test "a name, a style and a part's own spelling refuse a typeset hyphen" with scenarios {
+  with_style(() => {
+    editor = log_in("editor")
+    expect look_up(editor, "كفر\u{2011}شلهون").status() == 400
+    expect editor.put("/style", style_json.replace("al-", "al\u{2011}")).status() == 400
+    river = entry_of("River", "الزرمان", "al\u{2011}Zurman", [("الزرمان", "al\u{2011}Zurman")])
+    expect send(editor, [river]).status() == 400
+  })
+}
+
 fn wording_of(lookup: Reply) -> List<Text> {
   count = lookup.int_at("question.choices.size")
   [lookup.text_at("question.text")]
