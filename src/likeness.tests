@@ -1,4 +1,4 @@
-import ./samples { name }
+import ./samples { hyphenated, name, typeset_hyphens }
 
 fn usage(label: Str, written: Str, english: Str, is_approved: Bool = false) -> Usage {
   Usage { subject: subject.parse(label), name: name(written), spelling: english, is_approved }
@@ -76,6 +76,19 @@ test "the same consonants are similar however they're dressed" (
   expect (new, known, compared(new, known)) == (new, known, :similar_spelling)
   stored = usage("b", "دل", known).keys()
   expect usage("a", "زر", new).search_keys().listed().any(key => stored.has(key))
+}
+
+test "a spelling is near the same others, and found by the same keys, whichever hyphen it has" (
+  ours: List<u8>,
+  theirs: List<u8>,
+) {
+  (typed, other) = (hyphenated(ours, '-'), hyphenated(theirs, '-'))
+  for hyphen in typeset_hyphens.chars {
+    typeset = hyphenated(ours, hyphen)
+    expect usage("a", "زر", typeset).keys() == usage("a", "زر", typed).keys()
+    expect usage("a", "زر", typeset).search_keys() == usage("a", "زر", typed).search_keys()
+    if typed != other { expect compared(typeset, other) == compared(typed, other) }
+  }
 }
 
 type Letter = a | b | d | h

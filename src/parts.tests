@@ -1,5 +1,5 @@
 import ./readings
-import ./samples { every_spelling, house_style, name, style_with }
+import ./samples { every_spelling, house_style, hyphenated, name, style_with, typeset_hyphens }
 import ./word_rules { Compound, Prefix }
 
 test "a part's name is consecutive whole words, apart from marks" {
@@ -24,6 +24,15 @@ test "a part's spelling is consecutive whole words, letter for letter" {
   }
 
   expect not is_in_spelling(each("-", "Zarm -", "- Qarz"), "Zarm - Qarz")
+}
+
+test "a spelling has the same words whichever hyphen it has" (keys: List<u8>) {
+  for hyphen in typeset_hyphens.chars {
+    for words in ["al", "El", "Zarm", "Zarm Zurm"] {
+      expect is_in_spelling(words, hyphenated(keys, hyphen))
+        == is_in_spelling(words, hyphenated(keys, '-'))
+    }
+  }
 }
 
 // Every spelling of a name, if these parts are approved.

@@ -17,6 +17,14 @@ pub fn style_with(old_text: Str, new_text: Str) -> Style {
 
 pub fn name(text: Str) -> Name { arabic.parse(text) else panic("that isn't a name") }
 
+pub const typeset_hyphens: Str = "\u{2010}\u{2011}\u{2012}\u{2013}\u{2014}\u{2015}"
+
+// A spelling with this hyphen wherever the keys put one.
+pub fn hyphenated(keys: [u8], hyphen: Char) -> Text {
+  pieces: List<Text> = ["{hyphen}", "al{hyphen}", "{hyphen}El", " ", "Zarm", "Zurm", "h"]
+  keys.map(key => pieces[Int(key) % pieces.size]).join("")
+}
+
 // Every spelling in a graph, found by following each path.
 pub fn every_spelling(graph: Graph, from: Size? = 0) -> Set<Text> {
   node = from else return Set.of([""])
