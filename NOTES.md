@@ -90,6 +90,8 @@
 ### Approved spellings
 - A spelling loses Unicode's format characters (category Cf) as it's approved, before its other
   checks. An entry that was saved with some keeps them until it's replaced.
+- U+2010 to U+2015 end its words as a keyboard's hyphen does, for near duplicates and for parts. It
+  keeps the editor's character. A name, a style and a part's own spelling refuse them.
 
 ### Parts
 - An entry has up to 10 parts, which are replaced or withdrawn with it. A part's name and spelling are

@@ -2,6 +2,7 @@
 import unicode
 import ./arabic { Name }
 import ./subject { Subject }
+import ./word_rules { ends_word }
 
 // A spelling that's in use, because it's approved or because a reporter was given it.
 pub data Usage { subject: Subject?, name: Name, spelling: Text, is_approved: Bool }
@@ -36,12 +37,12 @@ pub fn likeness(new: Usage, known: Usage) -> Likeness? {
 data Letters { all: List<Char>, bare: List<Char> }
 
 fn letters_of(spelling: Str) -> Letters {
-  plain = unicode.lower(unicode.nfd(spelling)).replace("-", " ")
+  plain = unicode.lower(unicode.nfd(spelling)).char_list()
   var letters = Letters { all: [], bare: [] }
-  for word in unicode.words(plain) {
-    chars = word.char_list().filter(c => unicode.is_lower(c) or c.is_digit())
+  for word in plain.split_where(ends_word) {
+    chars = word.filter(c => unicode.is_lower(c) or c.is_digit())
     letters.all.extend(chars)
-    if word is not "al" | "el" { letters.bare.extend(chars) }
+    if word is not ['a' | 'e', 'l'] { letters.bare.extend(chars) }
   }
 
   letters

@@ -3,7 +3,7 @@ import json { Json }
 import ./arabic { Letter, Name }
 import ./style { Style }
 import ./subject { Subject }
-import ./word_rules { English, begins_with_words }
+import ./word_rules { English, begins_with_words, ends_word }
 import ./written_vowels
 
 pub data Part { name: Name, spelling: English }
@@ -38,8 +38,6 @@ pub fn is_in_spelling(words: Str, spelling: Str) -> Bool {
       and ends_word(whole[at + wanted.size])
   }
 }
-
-fn ends_word(c: Char) -> Bool { c.is_space() or c == '-' }
 
 // A part's spelling for `size` letters of a name, from the one at `at`.
 pub data Offer { at: Size, size: Size, english: Text }
