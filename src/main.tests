@@ -1101,6 +1101,28 @@ test "a deleted lookup's spelling stays on record, whoever else takes it back" w
   })
 }
 
+test "once its first lookup takes a spelling back, it has the name that the next one wrote"
+    with scenarios {
+  is_deleted = each(false, true)
+  with_style(() => {
+    (editor, ann, bo) = (log_in("editor"), new_reporter("ann"), new_reporter("bo"))
+    first = choose(ann, look_up(ann, "زرم السيسى", "General"), [1, 4, 3, 1, 2])
+    second = choose(bo, look_up(bo, "زرم السيسي", "General"), [1, 4, 3, 1, 2])
+    expect [first, second].all(done => done.text_at("spelling") == "Zarm al-Sisi")
+    if is_deleted {
+      expect bo.delete("/lookups/{second.text_at("id")}").status() == 204
+    }
+
+    expect take_back(ann, first, 5).status() == 200
+
+    _ = send(editor, [entry_of("Poet", "نزوار السيسي", "Nezwar Sissi", [("السيسي", "Sissi")])])
+    raised = editor.get("/flags")
+    expect raised.int_at("items.size") == 1
+    expect near_at(raised, "items.0.near_duplicates") == ["Zarm al-Sisi: same_part"]
+    expect raised.text_at("items.0.near_duplicates.0.name") == "زرم السيسي"
+  })
+}
+
 test "a spelling that's taken back twice at once, as another reporter reaches it, has one flag"
     with scenarios {
   with_club((editor, ann, club) => {
