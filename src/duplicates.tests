@@ -265,6 +265,52 @@ test "a name is never in use with two spellings that no flag has shown together"
   }
 }
 
+// Its names are all written alike, but different parts fit them.
+fn drawn_usage(edit rng: random.Rng) -> Usage {
+  usage_of(Use {
+    label: labels[rng.below(4)],
+    name: ["زر سيسى", "زر سيسي", "زرسيسي", "زر سَيسي"][rng.below(4)],
+    spelling: ["Zar Sisi", "Zur Sisi"][rng.below(2)],
+    is_approved: false,
+  })
+}
+
+// What the editor is told of a new part, a new spelling, an approval and its withdrawal.
+fn later_flags(take state: State, take tx: Tx) -> List<(Usage, List<Match>)> {
+  state.flags.clear()
+  for label in ["Hill", "Port"] {
+    new = usage_of(Use { label, name: "قم سيسي", spelling: "Qum Sissi", is_approved: true })
+    var approval = approval_of(new) else panic("it has no subject")
+    approval.parts = [parts.Part { name: name("سِيسي"), spelling: "Sissi" }]
+    _ = approve(edit state, edit tx, approval)
+    withdraw(edit state, edit tx, approval.subject)
+  }
+
+  town = Use { label: "Town", name: "زر", spelling: "Zir Sisi", is_approved: false }
+  _ = issue(edit state, edit tx, usage_of(town))
+  state.flags.all().values().map(flag => (flag.usage, flag.matches))
+}
+
+// This needs no model, and covers the order of a flag's near duplicates too.
+test "later flags are just as if the answers that were taken back had never been given" (
+  seed: u64,
+) {
+  set_time_limit(120s)
+  var rng = random.new(seed), real = both(), given = List<(Usage, Text)>()
+  for _ in 0..rng.below(30) {
+    if given.is_empty() or rng.below(3) > 0 {
+      usage = drawn_usage(edit rng)
+      given.push((usage, issue(edit real.state, edit real.tx, usage)))
+    } else {
+      take_back(edit real.state, given.remove(rng.below(given.size)).1)
+    }
+  }
+
+  var without = both()
+  for (usage, _) in given { _ = issue(edit without.state, edit without.tx, usage) }
+  expect later_flags(real.state, real.tx) == later_flags(without.state, without.tx)
+}
+
 test "a spelling that's taken back loses each flag of its own, and no approval's" {
   Both { state: empty, tx: anns, .. } = both()
   var state = empty, tx = anns

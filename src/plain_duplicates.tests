@@ -48,10 +48,11 @@ pub fn Record.withdraw(edit self, label: Str) -> List<(Text, List<Near>)> {
 // The lookup at this place in `given` counts as never having been given its spelling.
 pub fn Record.take_back(edit self, at: Size) {
   _ = @given.remove(at)
-  @generated = @generated.filter(known => @is_given(known))
+  @generated.clear()
+  for new in @given {
+    if not @generated.any(known => is_repeat(new, known)) { @generated.push(new) }
+  }
 }
-
-pub fn Record.is_given(self, known: Use) -> Bool { @given.any(other => is_repeat(other, known)) }
 
 pub fn Record.is_approved(self, label: Str) -> Bool {
   @approved.any(known => is_same_subject(known.label, label))
