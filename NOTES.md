@@ -30,6 +30,7 @@
 12. If I take an answer back and give it again, I'm at the same question or spelling as before.
 13. A part is usable for its own words, with any case endings and any marks left out. Rule 9 comes
     first if what's left is read as بْن or الِا, with an i that the part lacks: بْنٰ isn't usable for بْن.
+14. An answer that I've taken back affects no comparison after that.
 
 ## Other rules
 
@@ -148,6 +149,9 @@
   one that a withdrawal raised, and is new if it's reached again. Other spellings' flags still show it.
 - So a spelling and its flags stay while another lookup has it, or if one was deleted while it had it.
   One that was recorded before answers could be taken back always stays.
+- Later comparisons and flags have it with the name, the subject and the place in the record of the
+  earliest lookup that was given it and hasn't taken it back, deleted or not. Lookups that shared it
+  under an earlier release all count as having written it as the first of them did.
 - A batch's entries are compared in order, so one may be flagged for a spelling that a later one
   replaces. A batch of long and very similar entries can get 422 for taking too long. Send fewer at
   once.

@@ -243,6 +243,9 @@ The "plain model" is a second, simple version of NOTES.md's rules for readings, 
     list hasn't changed. **Tested:** that the choices and their numbers are as before.
 13. **Tested:** a part is usable for its own words, with any case endings and any marks left out, and
     a prefix or compound fits them. That's tried on drawn words, and with every mark on a last letter.
+14. **Proved:** my spelling is recorded with my own name and subject, even if it's on record already.
+    **Tested:** after a drawn history, later flags are just as if the answers that were taken back had
+    never been given.
 
 Which readings Arabic writing allows is only tested, against the plain model, which shares no
 code with the graph of readings. The tests of rules 4 and 8 take their pronunciations from that model.

@@ -159,32 +159,34 @@ pub spec fn was_compared(usage: Usage, before: State, after: State) -> Bool {
     }
 }
 
-spec fn times_given(record: Str, state: State) -> Int {
-  state.issued.row(record)?.times_given else 0
-}
-
 // Records that a reporter is being given a generated spelling, and returns the record's id. Only a
 // spelling that isn't on record can raise a flag, so repeating one never brings back a dismissed
 // flag.
 pub fn issue(edit state: State, edit tx: Tx, usage: Usage) -> Text {
   claim was_compared(usage, old state, state)
-  claim times_given(result, state) == times_given(result, old state) + 1
+  claim (old state).issued.row(result) is none
+  claim state.issued.row(result) is some(own) and own.usage == usage and own.times_given == 1
 
-  if state.is_on_record(usage) {
-    known = state.issued.all_with_key(it => it.identity, usage.identity()).keys()[0]
-    _ = state.issued.update(known, issued => { issued.times_given += 1 })
-    return known
+  issued = match earliest_like(usage, state) {
+    some((_, first)) => Issued { usage, member: first.member, is_repeat: true }
+    none => Issued { usage, member: tx.user_id }
   }
 
-  _ = compare(edit state, edit tx, usage)
+  if not state.is_on_record(usage) { _ = compare(edit state, edit tx, usage) }
   record = tx.new_id()
-  state.issued.insert(record, Issued { usage, member: tx.user_id })
+  state.issued.insert(record, issued)
   record
 }
 
-// Undoes one call of `issue`. The spelling and its flags stay if another lookup was given it too.
+// The id and the row that this spelling is compared by, if it's on record.
+fn earliest_like(usage: Usage, state: State) -> (Text, Issued)? {
+  state.issued.all_with_key(it => it.identity, usage.identity()).limit(1).to_list().first()
+}
+
+// Undoes one call of `issue`. The spelling and its flags stay if another lookup was given it too,
+// and it's then compared as the earliest of those wrote it.
 pub fn take_back(edit state: State, record: Str) {
-  claim state.issued.differs_only_at(old state.issued, record)
+  claim keeps_other_rows(record, old state, state)
   claim (old state).issued.row(record) is some(was) and match state.issued.row(record) {
     some(now) => now == Issued { ..was, times_given: now.times_given }
       and was.times_given != 1
@@ -204,9 +206,25 @@ pub fn take_back(edit state: State, record: Str) {
     return state.issued.put(record, Issued { ..issued, times_given: issued.times_given - 1 })
   }
 
-  // Two rows may have come to share an identity.
   state.issued.remove(record)
+  if earliest_like(issued.usage, state) is some((next, _)) {
+    _ = state.issued.update(next, row => { row.is_repeat = false })
+  }
+
   if not state.is_on_record(issued.usage) { remove_flags(edit state, issued.usage) }
+}
+
+// Each other row is as it was, except that it may have stopped being a repeat.
+spec fn keeps_other_rows(record: Str, before: State, after: State) -> Bool {
+  every id: Text {
+    id == record or match (before.issued.row(id), after.issued.row(id)) {
+      (some(was), some(now)) => now.usage == was.usage
+        and now.member == was.member
+        and now.times_given == was.times_given
+        and (was.is_repeat or not now.is_repeat)
+      (was, now) => was is none and now is none
+    }
+  }
 }
 
 // This generated spelling's own flags are gone, and each other flag is as it was.

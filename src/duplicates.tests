@@ -74,7 +74,9 @@ fn Both.take_back(edit self, number: Size) {
   at = number % @records.size
   take_back(edit @state, @records.remove(at))
   @model.take_back(at)
-  expect @state.issued.all().values().map(issued => issued.usage) == @model.generated.map(usage_of)
+  rows = @state.issued.all().values()
+  expect rows.map(it => it.usage) == @model.given.map(usage_of)
+  expect rows.filter(it => not it.is_repeat).map(it => it.usage) == @model.generated.map(usage_of)
 }
 
 // There are few of each, so that they often meet.
@@ -325,4 +327,20 @@ test "a spelling that's taken back loses each flag of its own, and no approval's
 
   take_back(edit state, record)
   expect state.flags.all().values().map(flag => flag.usage) == [approval.usage()]
+}
+
+test "a shared spelling stays in its first reporter's quota, even from a row that counts lookups" {
+  times_given = each(1, 2)
+  var state = State {}, tx = saved_state.fake_tx("bo", Moment.epoch())
+  first = usage_of(Use { label: "Port", name: "دل", spelling: "Dal", is_approved: false })
+  second = Usage { ..first, name: name("دَل") }
+  older = tx.new_id()
+  state.issued.put(older, Issued { usage: first, member: "ann", times_given })
+  record = issue(edit state, edit tx, second)
+  for _ in 0..times_given {
+    expect state.issued.all_with_key(it => it.member, "ann").keys() == [older]
+    take_back(edit state, older)
+  }
+
+  expect state.issued.all().to_list() == [(record, Issued { usage: second, member: "ann" })]
 }

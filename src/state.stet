@@ -49,10 +49,17 @@ pub ApprovalIndexes is store.Indexes<Text, Approval> {
   }
 }
 
-// A generated spelling, and the first member who was given it. It may be in print, so it outlasts
-// their lookup and their account. `times_given` leaves out the lookups that took it back. A row
-// from before they were counted starts at 1, which no lookup can take back.
-pub data Issued { usage: Usage, member: Text, times_given: Int = 1 }
+// A generated spelling as one lookup was given it, and the first member who was given it at all. It
+// may be in print, so it outlasts the lookup and its reporter's account.
+pub data Issued {
+  usage: Usage,
+  member: Text,
+  // An older row stands for this many lookups that haven't taken it back. One from before they were
+  // counted starts at 1, which no lookup can take back.
+  times_given: Int = 1,
+  // An earlier row has the same identity, and only that one is compared with others.
+  is_repeat: Bool = false,
+}
 
 pub data IssuedIndexes {
   identity: store.Index<(Text, Text, Text)>,
@@ -64,8 +71,8 @@ pub data IssuedIndexes {
 
 pub IssuedIndexes is store.Indexes<Text, Issued> {
   fn add_keys(edit self, _id: Text, issued: Issued) {
-    // This can't be unique, since names that were once told apart may have the same key today.
     @identity.add(issued.usage.identity())
+    if issued.is_repeat { return }
     @member.add(issued.member)
     if issued.usage.subject is some(about) { @subject.add(about.key()) }
     for key in issued.usage.keys() { @likeness.add(key) }
@@ -97,7 +104,7 @@ pub data Lookup {
   readings_version: Int = 1,
   afresh: List<Int> = [],    // the numbers of the words that no part may spell, from 1
   offers: List<Offer> = [],  // those of its winning parts
-  record: Text? = none,      // the id of the Issued whose `times_given` counts it
+  record: Text? = none,      // the id of the Issued that stands for it
 }
 
 // How many lookups a member may keep, and how many spellings they may be the first to be given.
@@ -184,6 +191,7 @@ pub State is saved_state.Stored {
       was = old_row else return true
       now = new_row else Issued { ..was, times_given: 0 }
       if now.usage != was.usage or now.member != was.member { return false }
+      if now.is_repeat and not was.is_repeat { return false }
       new_row is not none and now.times_given >= was.times_given
         or now.times_given + 1 == was.times_given and is_taken_back(id, before, after, tx)
     })

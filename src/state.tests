@@ -113,6 +113,12 @@ test "taking a spelling back lowers its count by one at most, and changes nothin
   expect can_change == (left == 2 and number == 0 and member == "ann")
 }
 
+test "nobody hides a spelling from comparisons by calling it a repeat" {
+  expect not is_allowed("ann", each(0, editor_role), state => {
+    state.issued.put("0", Issued { usage: usage(0), member: "ann", is_repeat: true })
+  })
+}
+
 test "a reporter who takes a spelling back may remove its own flag, and not an approval's" {
   flag = each("0", "approved")
   can_remove = is_allowed("ann", 0, state => {
