@@ -168,7 +168,7 @@ pub fn issue(edit state: State, edit tx: Tx, usage: Usage) -> Text {
   claim state.issued.row(result) is some(own) and own.usage == usage and own.times_given == 1
 
   issued = match earliest_like(usage, state) {
-    some((_, first)) => Issued { usage, member: first.member, is_repeat: true }
+    some((_, first)) => Issued { usage, member: first.member, is_repeat: true, is_final: false }
     none => Issued { usage, member: tx.user_id }
   }
 
@@ -248,6 +248,18 @@ fn remove_flags(edit state: State, usage: Usage) {
 
     state.flags.remove(id)
   }
+}
+
+// Records that a lookup was deleted while it had its spelling. The later of two such repeats could
+// never be compared, and no quota limits them, so it's dropped.
+pub fn make_final(edit state: State, record: Str) {
+  issued = state.issued.get(record) else panic("a lookup's spelling isn't on record")
+  if not issued.is_repeat { return }
+  state.issued.put(record, Issued { ..issued, is_final: true })
+  finals = state.issued.all_with_key(it => it.final, issued.usage.identity()).to_list()
+  [_, (id, later)] = finals else return
+  state.issued.remove(id)
+  if not (later.is_repeat and state.has_final(later.usage)) { panic("that row was still needed") }
 }
 
 // Saves an approval, and returns whether it raised a flag. Sending the same one again doesn't, and

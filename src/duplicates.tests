@@ -298,18 +298,27 @@ test "later flags are just as if the answers that were taken back had never been
   seed: u64,
 ) {
   set_time_limit(120s)
-  var rng = random.new(seed), real = both(), given = List<(Usage, Text)>()
-  for _ in 0..rng.below(30) {
-    if given.is_empty() or rng.below(3) > 0 {
+  var rng = random.new(seed), real = both(), given = Map<Text, Usage>(), undeleted = List<Text>()
+  for _ in 0..rng.below(50) {
+    if undeleted.is_empty() or rng.below(5) < 3 {
       usage = drawn_usage(edit rng)
-      given.push((usage, issue(edit real.state, edit real.tx, usage)))
+      record = issue(edit real.state, edit real.tx, usage)
+      given.put(record, usage)
+      undeleted.push(record)
+      continue
+    }
+
+    record = undeleted.remove(rng.below(undeleted.size))
+    if rng.below(2) == 0 {
+      make_final(edit real.state, record)
     } else {
-      take_back(edit real.state, given.remove(rng.below(given.size)).1)
+      take_back(edit real.state, record)
+      given.retain((other, _) => other != record)
     }
   }
 
   var without = both()
-  for (usage, _) in given { _ = issue(edit without.state, edit without.tx, usage) }
+  for _, usage in given { _ = issue(edit without.state, edit without.tx, usage) }
   expect later_flags(real.state, real.tx) == later_flags(without.state, without.tx)
 }
 
@@ -343,4 +352,16 @@ test "a shared spelling stays in its first reporter's quota, even from a row tha
   }
 
   expect state.issued.all().to_list() == [(record, Issued { usage: second, member: "ann" })]
+}
+
+test "looking a name up and deleting it, over and over, doesn't fill the record" {
+  is_newest_first = each(false, true)
+  var state = State {}, tx = saved_state.fake_tx("ann", Moment.epoch())
+  usage = usage_of(Use { label: "Port", name: "دل", spelling: "Dal", is_approved: false })
+  records = List.filled_by(10, _ => issue(edit state, edit tx, usage))
+  for record in if is_newest_first { records.reversed() } else { records } {
+    make_final(edit state, record)
+  }
+
+  expect state.issued.all().keys() == records[..2]
 }

@@ -202,7 +202,8 @@ fn list(caller: SignedIn<Text>, request: Request, wanted: Wanted) -> Listing<Sum
 
 fn delete(caller: SignedIn<Text>, request: Request, id: Str) -> Response {
   database.write(request, caller, (state, tx) => {
-    _ = access.lookup(state, access.writer_for(tx), id)
+    lookup = access.lookup(state, access.writer_for(tx), id)
+    if lookup.record is some(record) { duplicates.make_final(edit state, record) }
     state.lookups.remove((tx.user_id, id))
     http.empty(204)
   })

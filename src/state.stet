@@ -59,10 +59,13 @@ pub data Issued {
   times_given: Int = 1,
   // An earlier row has the same identity, and only that one is compared with others.
   is_repeat: Bool = false,
+  // Its lookup was deleted while it was a repeat, so nobody can take it back.
+  is_final: Bool = false,
 }
 
 pub data IssuedIndexes {
   identity: store.Index<(Text, Text, Text)>,
+  final: store.Index<(Text, Text, Text)>,
   likeness: store.Index<Text>,
   member: store.Index<Text>,
   subject: store.Index<Text>,
@@ -72,6 +75,7 @@ pub data IssuedIndexes {
 pub IssuedIndexes is store.Indexes<Text, Issued> {
   fn add_keys(edit self, _id: Text, issued: Issued) {
     @identity.add(issued.usage.identity())
+    if issued.is_final { @final.add(issued.usage.identity()) }
     if issued.is_repeat { return }
     @member.add(issued.member)
     if issued.usage.subject is some(about) { @subject.add(about.key()) }
@@ -128,6 +132,11 @@ pub fn State.style_version(self) -> Int { @styles.size() }
 
 pub fn State.is_on_record(self, usage: Usage) -> Bool {
   @issued.count_by(it => it.identity, usage.identity()) > 0
+}
+
+// Whether a repeat keeps this spelling on record for good.
+pub fn State.has_final(self, usage: Usage) -> Bool {
+  @issued.count_by(it => it.final, usage.identity()) > 0
 }
 
 pub const database = saved_state.Database<State>.new()
@@ -192,6 +201,7 @@ pub State is saved_state.Stored {
       now = new_row else Issued { ..was, times_given: 0 }
       if now.usage != was.usage or now.member != was.member { return false }
       if now.is_repeat and not was.is_repeat { return false }
+      if was.is_repeat and after.has_final(was.usage) { return true }
       new_row is not none and now.times_given >= was.times_given
         or now.times_given + 1 == was.times_given and is_taken_back(id, before, after, tx)
     })

@@ -13,6 +13,7 @@ fn is_allowed(user_id: Str, role: Int, make_edit: fn(edit State), times_given: I
   before.flags.put("0", flag)
   before.flags.put("approved", Flag { ..flag, usage: Usage { ..usage(0), is_approved: true } })
   before.issued.put("bo's", Issued { usage: usage(-1), member: "bo" })
+  before.issued.put("repeat", Issued { usage: usage(-1), member: "bo", is_repeat: true })
   var after = copy before, tx = saved_state.fake_tx(user_id, Moment.epoch(), role)
   make_edit(edit after)
   saved_state.run_rules(before, after, edit tx)
@@ -117,6 +118,16 @@ test "nobody hides a spelling from comparisons by calling it a repeat" {
   expect not is_allowed("ann", each(0, editor_role), state => {
     state.issued.put("0", Issued { usage: usage(0), member: "ann", is_repeat: true })
   })
+}
+
+test "only a repeat can be dropped, and only if another keeps its spelling on record for good" {
+  (removed, is_final) = (each("repeat", "bo's"), each(false, true))
+  can_remove = is_allowed("ann", 0, state => {
+    state.issued.put("other", Issued { usage: usage(-1), member: "bo", is_repeat: true, is_final })
+    state.issued.remove(removed)
+  })
+
+  expect can_remove == (removed == "repeat" and is_final)
 }
 
 test "a reporter who takes a spelling back may remove its own flag, and not an approval's" {
