@@ -1,26 +1,36 @@
 // A check of the built server, for what a simulation can't show: real sockets, files and sizes.
 import exec
 import json { Json }
+import random
 import settings
+import tasks
 import web
 
 data Login is Json { name: Text, password: Text }
 data Session is Json { token: Text }
-data Part is Json { name: Text, spelling: Text }
-data Entry is Json { subject: Text, name: Text, spelling: Text, note: Text, parts: List<Part> = [] }
-data Entries is Json { entries: List<Entry> }
+pub data Part is Json { name: Text, spelling: Text }
+
+pub data Entry is Json {
+  subject: Text,
+  name: Text,
+  spelling: Text,
+  note: Text,
+  parts: List<Part> = [],
+}
+
+pub data Entries is Json { entries: List<Entry> }
 data Counts is Json { added: Int }
 data NewLookup is Json { name: Text, subject: Text }
 data Answer is Json { question: Int, choice: Int }
-data Choice is Json { number: Int }
-data Question is Json { number: Int, choices: List<Choice> }
-data Report is Json { id: Text, spelling: Text? = none, question: Question? = none }
+pub data Choice is Json { number: Int }
+pub data Question is Json { number: Int, choices: List<Choice> }
+pub data Report is Json { id: Text, spelling: Text? = none, question: Question? = none }
 
 const editor = Login { name: "editor", password: "a long password" }
 const sample_style: Str = embed "../samples/style.json"
 
 // Starts the server, and waits until it says that it's ready.
-fn start() -> exec.Child {
+pub fn start() -> exec.Child {
   program = settings.program("PROGRAM") else panic("PROGRAM isn't set")
   options = exec.Start {
     output: :pipe,
@@ -86,9 +96,9 @@ fn batch_with_most_parts() -> Entries {
   }
 }
 
-fn approve(api: web.Client, batch: Entries) {
+pub fn approve(api: web.Client, batch: Entries) {
   counts = api.post_json<Counts>("/approved", json.encode(batch))
-  if counts.added != 200 { panic("a batch wasn't approved") }
+  if counts.added != batch.entries.size { panic("a batch wasn't approved") }
 }
 
 fn post_within_a_second(api: web.Client, path: Url, body: Str) -> Report {
@@ -99,7 +109,7 @@ fn post_within_a_second(api: web.Client, path: Url, body: Str) -> Report {
 }
 
 // Takes the first choice, or the last, until there are no more questions.
-fn spell(api: web.Client, name: Str, takes_last: Bool = false) -> Report {
+pub fn spell(api: web.Client, name: Str, takes_last: Bool = false) -> Report {
   var report =
     post_within_a_second(api, "/lookups", json.encode(NewLookup { name, subject: "new" }))
   while report.question is some(question) {
@@ -122,17 +132,88 @@ fn answer_again(api: web.Client, done: Report, answer: Answer) {
   }
 }
 
-fn main() {
+pub fn log_in() -> web.Client {
   url = settings.url("URL") else panic("URL isn't set")
-  var api = web.Client { site: web.site(url) }, server = start()
+  var api = web.Client { site: web.site(url) }
   token = api.post_json<Session>("/login", json.encode(editor)).token
   api.auth = web.bearer_from_secret(copy token, url)
-  body = web.Request {
-    method: "PUT",
-    body: :bytes("application/json", largest_style().into_bytes()),
-  }
+  api
+}
 
+fn set_style(api: web.Client, style: Str) {
+  body = web.Request { method: "PUT", body: :bytes("application/json", copy style.bytes) }
   _ = api.request("/style", body)
+}
+
+const qarzam = Part { name: "قرزم", spelling: "Qarzam" }
+
+// An entry with these parts, and then a family's name.
+pub fn entry_with(subject: Str, parts: [Part], family: Part = qarzam) -> Entry {
+  words = parts + [family]
+  name = words.map(word => copy word.name).join(" ")
+  spelling = words.map(word => copy word.spelling).join(" ")
+  Entry { subject, name, spelling, note: "", parts }
+}
+
+const common_words: List<(Text, Text)> = [
+  ("محمد", "Mohammed Muhammad Mohamed Mohammad Mohamad"),
+  ("أحمد", "Ahmed Ahmad"),
+  ("حسين", "Hussein Husain Hussain Hossein"),
+  ("يوسف", "Youssef Yusuf Yousef Yousif"),
+]
+
+pub const common_parts: List<Part> = [
+  Part { name: "محمد", spelling: "Mohammed" },
+  Part { name: "أحمد", spelling: "Ahmed" },
+]
+
+// They aren't near each other, so no flag is full before the generated names are searched.
+fn batch_with_common_parts() -> Entries {
+  Entries {
+    entries: family_batch(0).entries.map(relative => {
+      (name, spelling) = (relative.name.cut(' ').0, relative.spelling.cut(' ').0)
+      family = Part { name, spelling: "{spelling}x{spelling}" }
+      entry_with("cousin {spelling}", common_parts, family)
+    }),
+  }
+}
+
+// Approves the common words' spellings, and generates names that each follow two of them. So a
+// search for the names that differ from such a part can't stop early.
+pub fn add_common_names(api: web.Client, count: Size) {
+  set_style(api, sample_style)
+  entries = common_words.flat_map(((name, spellings)) => {
+    spellings.words().map(spelling => entry_with(spelling, [Part { name, spelling }]))
+  })
+
+  approve(api, Entries { entries })
+  _ = tasks.map_index(8, first => {
+    for number in first..count by 8 { add_common_name(api, number) }
+  })
+}
+
+fn add_common_name(api: web.Client, number: Size) {
+  var rng = random.new(u64(number))
+  (letters, marks) = ("بتدرزسفقلم".char_list(), "\u{64e}\u{64f}\u{650}".char_list())
+  family = List.filled_by(5, _ => "{letters[rng.below(10)]}{marks[rng.below(3)]}").join("")
+  name = "محمد {common_words[1 + rng.below(3)].0} {family}"
+  var report =
+    api.post_json<Report>("/lookups", json.encode(NewLookup { name, subject: "person {number}" }))
+  while report.question is some(question) {
+    answer = Answer { question: question.number, choice: 1 + rng.below(question.choices.size) }
+    report = api.post_json<Report>("/lookups/{report.id}/answers", json.encode(answer))
+  }
+}
+
+fn main() {
+  var server = start()
+  api = log_in()
+
+  // README.md gives this figure.
+  add_common_names(api, 1_000)
+  approve(api, batch_with_common_parts())
+
+  set_style(api, largest_style())
   for number in 0..5 { approve(api, largest_batch(number)) }
   for number in 0..50 { approve(api, family_batch(number)) }
   approve(api, batch_with_most_parts())

@@ -1,0 +1,32 @@
+// Approves single entries once a reporter has a full quota of generated names, which all share
+// their parts. Generating those takes minutes, so the gate doesn't run this. After `stet build`:
+//
+//     export PROGRAM=$PWD/tmp/main DATA=$(mktemp -d) PORT=8091 URL=http://127.0.0.1:8091
+//     stet run slow/full_quota.stet
+import exec
+import json { Json }
+import web
+import /test/run { Entries, add_common_names, approve, common_parts, entry_with }
+
+data Near is Json { spelling: Text }
+data Flag is Json { subject: Text, near_duplicates: List<Near> }
+data Flags is Json { items: List<Flag>, next: Text? = none }
+
+fn last_flag(api: web.Client) -> Flag {
+  var page = api.get_json<Flags>("/flags?limit=200")
+  while page.next is some(next) { page = api.get_json<Flags>("/flags?limit=200&from={next}") }
+  page.items.last() else panic("there's no flag")
+}
+
+fn main() {
+  server = run.start()
+  api = run.log_in()
+  add_common_names(api, 100_000)
+
+  // Only these last names differ from a part.
+  for count in 1..=20 { _ = run.spell(api, "مَحْمَد {"دَرْ".repeat(count)}") }
+  approve(api, Entries { entries: [entry_with("poet", common_parts)] })
+  flag = last_flag(api)
+  if flag.subject != "poet" or flag.near_duplicates.size != 20 { panic("its flag isn't full") }
+  _ = exec.stop(server, :term, 10s)
+}
