@@ -6,7 +6,7 @@
 import exec
 import json { Json }
 import web
-import /test/run { Entries, add_common_names, approve, common_parts, entry_with }
+import /test/run { Entries, Entry, Part, add_common_names, approve, common_parts, entry_with }
 
 data Near is Json { spelling: Text }
 data Flag is Json { subject: Text, near_duplicates: List<Near> }
@@ -18,10 +18,32 @@ fn last_flag(api: web.Client) -> Flag {
   page.items.last() else panic("there's no flag")
 }
 
+// No generated name differs from any of these, so each has to be compared with them all.
+fn costliest_parts() -> List<List<Part>> {
+  marks = "\u{64e}\u{64f}\u{650}".char_list()
+  marked = marks.flat_map(a => marks.map(b => Part { name: "م{a}ح{b}مد", spelling: "Mehmet" }))
+  seconds = ["أحمد", "حسين", "يوسف"].map(name => Part { name, spelling: "Other" })
+  pairs = seconds.map(second => Part { name: "محمد {second.name}", spelling: "Mehmet Other" })
+  [
+    common_parts,
+    marked + common_parts[..1],
+    seconds + pairs + marked[..4],
+    [Part { name: "محمد شلهون", spelling: "Mehmet Shalhoun" }],
+  ]
+}
+
 fn main() {
   server = run.start()
   api = run.log_in()
   add_common_names(api, 100_000)
+
+  // Each is sent as a new entry, and as a change to just an entry's parts.
+  for number, costly in costliest_parts() {
+    entry = entry_with("changed {number}", costly)
+    for sent in [entry_with("new {number}", costly), Entry { ..entry, parts: [] }, entry] {
+      approve(api, Entries { entries: [sent] })
+    }
+  }
 
   // Only these last names differ from a part.
   for count in 1..=20 { _ = run.spell(api, "مَحْمَد {"دَرْ".repeat(count)}") }
