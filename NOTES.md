@@ -153,8 +153,8 @@
   earliest lookup that was given it and hasn't taken it back, deleted or not. Lookups that shared it
   under an earlier release all count as having written it as the first of them did.
 - A batch's entries are compared in order, so one may be flagged for a spelling that a later one
-  replaces. A batch of long and very similar entries can get 422 for taking too long. Send fewer at
-  once.
+  replaces. A batch can get 422 for taking too long, if its entries are long and very similar or have
+  common parts. One entry doesn't, even if 100,000 generated names have its parts.
 
 ### Accounts
 - Nobody signs up by themselves, and one editor can't remove another. Whoever runs the server can,

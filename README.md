@@ -163,9 +163,10 @@ Each has a `name` and a `spelling`, which are consecutive whole words of the ent
 - Parts whose spellings can run into each other, as Abd and Abd El do before El Zarm and Zarm, may
   take more than one question.
 - Any number of entries may share a part, but each different spelling of it takes time: about 20 ms
-  a word for 1,000 of them, and 0.4 s for 10,000, where a long name can be refused. A batch can get
-  422 if its entries share a part that 1,000 or so generated names have in another family's spelling.
-  Send fewer at once.
+  a word for 1,000 of them, and 0.4 s for 10,000, where a long name can be refused.
+- An entry is compared with each generated name that has one of its parts. For 100,000 names, that
+  takes about 0.1 s, or 0.5 s if each has ten of them. A batch gets 422 after about 1 s, so send fewer
+  at once. 200 entries take about 0.3 s if they share two parts with 1,000 names.
 - Taking an answer back works out the earlier questions about parts again. After 20 such words in a
   row, that takes 0.1 s if each has 100 different spellings, and gets 422 if each has 1,000.
 

@@ -35,17 +35,17 @@ fn costliest_parts() -> List<List<Part>> {
 fn main() {
   server = run.start()
   api = run.log_in()
-  add_common_names(api, 100_000)
+  add_common_names(api, 99_980)
 
   // Each is sent as a new entry, and as a change to just an entry's parts.
   for number, costly in costliest_parts() {
     entry = entry_with("changed {number}", costly)
-    for sent in [entry_with("new {number}", costly), Entry { ..entry, parts: [] }, entry] {
-      approve(api, Entries { entries: [sent] })
-    }
+    approve(api, Entries { entries: [entry_with("new {number}", costly)] })
+    approve(api, Entries { entries: [Entry { ..entry, parts: [] }] })
+    approve(api, Entries { entries: [entry] }, replaced: 1)
   }
 
-  // Only these last names differ from a part.
+  // These fill the quota, and only they differ from a part.
   for count in 1..=20 { _ = run.spell(api, "مَحْمَد {"دَرْ".repeat(count)}") }
   approve(api, Entries { entries: [entry_with("poet", common_parts)] })
   flag = last_flag(api)

@@ -89,33 +89,36 @@ fn all_matches(new: Usage, state: State) -> List<Match> {
     },
   )
 
-  if new.is_approved
-      and matches.size < max_matches
-      and new.subject is some(about)
-      and state.approved.get(about.key()) is some(entry) {
-    for known in differing_from(entry, state) { add_for_part(edit matches, known) }
-    matches.truncate(max_matches)
-  }
-
   matches
 }
 
 // The generated spellings that differ from one of this entry's parts, or enough to fill a flag.
 fn differing_from(entry: Approval, state: State) -> List<Usage> {
-  var found = List<Usage>()
-  for part in entry.parts {
+  var found = List<Usage>(), met = approved_parts.Met.new()
+  for part in entry.parts { met.add(part) }
+
+  // A row may have several of the parts, and needn't be read again before the one with this number.
+  var next_doubt = Map<Text, Int>()
+  for number, part in entry.parts {
     // A name may leave out a part's spaces, so one of its words is any number of the part's first.
     var word = ""
     for outline in part.name.word_outlines() {
       word.add(outline)
       for row in state.issued.all_with_key(it => it.word, word) {
+        if next_doubt.get(row.key()) is some(next) and next > number { continue }
         known = row.value().usage
-
-        // Most have the part's spelling, and that's the quickest to check.
-        if parts.is_in_spelling(part.spelling, known.spelling) { continue }
-        if is_superseded(known, state) and known.subject?.key() != entry.subject.key() { continue }
-        if approved_parts.missed(known, state).has(part.key()) { found.push_unique(known) }
-        if found.size == max_matches { return found }
+        rest = entry.parts[number..]
+        cleared = met.first_in_doubt(rest, known) else rest.size
+        if cleared > 0 {
+          next_doubt.put(row.key(), number + cleared)
+        } else if is_superseded(known, state) and known.subject?.key() != entry.subject.key() {
+          next_doubt.put(row.key(), entry.parts.size)
+        } else if approved_parts.missed(known, state).has(part.key()) {
+          found.push_unique(known)
+          if found.size == max_matches { return found }
+        } else {
+          for fit in approved_parts.fitting(known.name, state) { met.add(fit.listed.part) }
+        }
       }
     }
   }
@@ -139,9 +142,8 @@ fn add_for_part(edit matches: List<Match>, known: Usage) {
   if not is_near_already { matches.push(Match { usage: known, likeness: :same_part }) }
 }
 
-// Returns whether it raised a flag.
-fn compare(edit state: State, edit tx: Tx, usage: Usage) -> Bool {
-  matches = all_matches(usage, state)
+// Returns whether there was anything to flag.
+fn raise(edit state: State, edit tx: Tx, usage: Usage, take matches: List<Match>) -> Bool {
   if matches.is_empty() { return false }
   state.flags.insert(tx.new_id(), Flag { usage, matches, member: tx.user_id, raised_at: tx.now })
   true
@@ -172,7 +174,10 @@ pub fn issue(edit state: State, edit tx: Tx, usage: Usage) -> Text {
     none => Issued { usage, member: tx.user_id }
   }
 
-  if not state.is_on_record(usage) { _ = compare(edit state, edit tx, usage) }
+  if not state.is_on_record(usage) {
+    _ = raise(edit state, edit tx, usage, all_matches(usage, state))
+  }
+
   record = tx.new_id()
   state.issued.insert(record, issued)
   record
@@ -268,16 +273,33 @@ pub fn approve(edit state: State, edit tx: Tx, approval: Approval) -> Bool {
   key = approval.subject.key()
   earlier = state.approved.get(key)
   state.approved.put(key, approval)
-  is_news = earlier?.usage().identity() != approval.usage().identity()
-    or earlier?.part_keys() != approval.part_keys()
-      and not differing_from(approval, state).is_empty()
+  usage = approval.usage()
 
-  is_news and compare(edit state, edit tx, approval.usage())
+  // The search for these is too slow to make twice.
+  var differing: List<Usage>? = none
+  if earlier?.usage().identity() == usage.identity() {
+    if earlier?.part_keys() == approval.part_keys() { return false }
+    differing = differing_from(approval, state)
+    if differing is some([]) { return false }
+  }
+
+  var matches = all_matches(usage, state)
+  if matches.size < max_matches {
+    for known in differing else differing_from(approval, state) {
+      add_for_part(edit matches, known)
+    }
+
+    matches.truncate(max_matches)
+  }
+
+  raise(edit state, edit tx, usage, matches)
 }
 
 // The subject's generated spellings count again, and nothing was compared with them in between.
 pub fn withdraw(edit state: State, edit tx: Tx, about: Subject) {
   state.approved.remove(about.key())
   revived = state.issued.all_with_key(it => it.subject, about.key()).map(row => row.value().usage)
-  for usage in revived { _ = compare(edit state, edit tx, usage) }
+  for usage in revived {
+    _ = raise(edit state, edit tx, usage, all_matches(usage, state))
+  }
 }

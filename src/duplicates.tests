@@ -127,22 +127,28 @@ test "the flags are those that a scan of every spelling on record gives" (action
 const shared_words: List<Text> = ["زر", "زَر", "زِر", "قم", "زر قم", "زرقم", "قم زر", "أب", "اب"]
 const word_spellings: List<Text> = ["Zar", "Zarr", "Zar Qum", "Zar-Qum", "Qum", "Shalh", "Dan"]
 
+fn drawn_words(edit rng: random.Rng) -> List<PlainPart> {
+  List.filled_by(1 + rng.below(3), _ => PlainPart {
+    name: shared_words[rng.below(shared_words.size)],
+    spelling: word_spellings[rng.below(word_spellings.size)],
+  })
+}
+
+fn use_with(words: [PlainPart], label: Str, is_approved: Bool) -> Use {
+  Use {
+    label,
+    name: words.map(word => copy word.name).join(" "),
+    spelling: words.map(word => copy word.spelling).join(" "),
+    is_approved,
+  }
+}
+
 test "so are those of entries with parts" (seed: u64) {
   set_time_limit(120s)
   var newsroom = both(), rng = random.new(seed), sent = List<(Use, List<PlainPart>)>()
   for _ in 0..20 {
-    words = List.filled_by(1 + rng.below(3), _ => PlainPart {
-      name: shared_words[rng.below(shared_words.size)],
-      spelling: word_spellings[rng.below(word_spellings.size)],
-    })
-
-    new = Use {
-      label: labels[rng.below(labels.size)],
-      name: words.map(word => copy word.name).join(" "),
-      spelling: words.map(word => copy word.spelling).join(" "),
-      is_approved: rng.below(2) == 0,
-    }
-
+    words = drawn_words(edit rng)
+    new = use_with(words, labels[rng.below(labels.size)], is_approved: rng.below(2) == 0)
     sent.push((new, words))
 
     // An earlier entry may be sent again, with other words as its parts.
@@ -150,6 +156,25 @@ test "so are those of entries with parts" (seed: u64) {
     _ = newsroom.add(next, its_words.filter(_ => rng.below(3) > 0))
     if rng.below(6) == 0 { newsroom.remove(new.label) }
     if rng.below(8) == 0 { newsroom.take_back(rng.below(20)) }
+  }
+}
+
+// A search takes short cuts once it has met the parts that most names follow.
+test "so are those of an entry whose parts are in many generated names" (seed: u64) {
+  set_time_limit(120s)
+  var newsroom = both(), rng = random.new(seed)
+  for number in 0..20 {
+    words = drawn_words(edit rng)
+    new = use_with(words, "{number}", is_approved: number >= 12)
+    if new.is_approved {
+      _ = newsroom.add(new, words)
+    } else {
+      newsroom.model.generated.push(new)
+      newsroom.state.issued.put(newsroom.tx.new_id(), Issued {
+        usage: usage_of(new),
+        member: "ann",
+      })
+    }
   }
 }
 

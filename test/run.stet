@@ -96,9 +96,9 @@ fn batch_with_most_parts() -> Entries {
   }
 }
 
-pub fn approve(api: web.Client, batch: Entries) {
+pub fn approve(api: web.Client, batch: Entries, replaced: Int = 0) {
   counts = api.post_json<Counts>("/approved", json.encode(batch))
-  if counts.added != batch.entries.size { panic("a batch wasn't approved") }
+  if counts.added != batch.entries.size - replaced { panic("a batch wasn't approved") }
 }
 
 fn post_within_a_second(api: web.Client, path: Url, body: Str) -> Report {
