@@ -145,6 +145,9 @@ Each has a `name` and a `spelling`, which are consecutive whole words of the ent
   The exception is the و or ي of a long vowel that ends a prefix: بُو doesn't apply to بُوَيْضَة.
 - A final ی with no mark is ي, so موسی can't give Mousa.
 - A final يّٰ, with a shadda, is a doubled y, so زَرْسِيّٰ gives Zarsiyya.
+- A final ى is never the diphthong, so دبى can't give Dubei. Type its dots: دُبَيْ.
+- An article inside a word isn't recognized, so نورالدّين gets a question with no true choice. Type the
+  space, or have the editor add a compound or a part.
 - No letter is offered as silent, so عمرو needs a compound or an approval to give Amr.
 - Punctuation and Arabic vowels tell two labels apart, so "Zurman,river" misses the approval of
   "Zurman, river".
@@ -158,8 +161,25 @@ Each has a `name` and a `spelling`, which are consecutive whole words of the ent
 - A recorded spelling isn't compared again when its name is written another way. If a part fits only
   the later way, the reporter is told of the near duplicate, but there's no flag.
 - A part without marks doesn't apply to a word of one letter that has a vowel, such as وَ.
+- A part doesn't fit a name that adds a hamza or a space, so ابراهيم misses إبراهيم, and عبدالله misses
+  عبد الله, with no flag. Write the entry and its part with their hamzas and spaces, which fits both.
+- A part or compound with a shadda applies to a name without it, so the part جَمَّال as Jammal can spell
+  جَمَال. Use `afresh` for a part, or approve Jamal as a part too, so that the reporter is asked. For a
+  compound, add a second one, or approve the subject.
+- A part after a compound that's joined by `nothing` keeps its capital, as in AbuDalmook, and is
+  flagged against that same part. Approve both words as one part.
+- A part's own spelling can't have a typeset hyphen. To make al-Zurman a part, give the entry the
+  keyboard's hyphen too.
+- A flag doesn't say that it stops at 20, and may leave out the spelling that differs from a part.
+  Take one that shows 20 as incomplete.
 - A spelling that's taken back stays on record, with its flag as it was, if another lookup has it or
   was deleted while it had it. So does one that was recorded before answers could be taken back.
+- A shared spelling's quota and earlier flags stay with its first reporter, even if they take it back,
+  and a dismissed flag isn't raised again for the second. So a flag's spelling may be in use by someone
+  whom it doesn't name.
+- A late copy of a request with no `idempotency-key` can meet a question number that has come round
+  again, and then answers that question or takes its answer back. One with a key gets its first reply,
+  so give each request its own.
 - Parts whose spellings can run into each other, as Abd and Abd El do before El Zarm and Zarm, may
   take more than one question.
 - Any number of entries may share a part, but each different spelling of it takes time: about 20 ms
@@ -169,6 +189,11 @@ Each has a `name` and a `spelling`, which are consecutive whole words of the ent
   at once. 200 entries take about 0.3 s if they share two parts with 1,000 names.
 - Taking an answer back works out the earlier questions about parts again. After 20 such words in a
   row, that takes 0.1 s if each has 100 different spellings, and gets 422 if each has 1,000.
+- A spelling of thousands of bytes gets 413. That takes dozens of words that long parts or compounds
+  spell.
+- Memory can run out before a quota does, and a request that adds data then gets 507. One reporter's
+  quota of long, similar names needs about 6 GB. Dismiss flags, delete lookups, or give the server
+  more memory (`STET_MEMORY`).
 
 The next section gives the limits of `leads_to`, idempotency keys and quotas.
 
