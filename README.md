@@ -120,7 +120,7 @@ Each has a `name` and a `spelling`, which are consecutive whole words of the ent
 
 - A part applies as a compound does, and beats one of the same length. But it has to have each mark
   that the reporter wrote, apart from a word's ending. So دلموك doesn't apply to دَلْمُوك, and a part
-  that's written with all its marks applies most widely.
+  that's written with all its marks applies most widely. Its dagger alif counts as a fatha too.
 - A generated spelling that differs from a part that fits its name is near that entry, as `same_part`,
   unless it follows another family's part. The editor gets a flag, whichever of the two came first.
 - A saved lookup gets 409, as `outdated`, while its winning parts offer other spellings than they did
@@ -269,11 +269,12 @@ The "plain model" is a second, simple version of NOTES.md's rules for readings, 
     list hasn't changed. **Tested:** that the choices and their numbers are as before.
 13. **Tested:** a part is usable for its own words, with any case endings and any marks left out, and
     a prefix or compound fits them. That's tried on drawn words, and with every mark on a last letter.
-14. **Proved:** my spelling is recorded with my own name and subject, even if it's on record already.
-    **Tested:** after a drawn history, later flags are just as if the answers that were taken back had
-    never been given.
+14. **Tested:** after a drawn history, later flags are just as if the answers that were taken back had
+    never been given. A spelling that lookups shared under an earlier release may keep its first name.
 
 Which readings Arabic writing allows is only tested, against the plain model, which shares no
 code with the graph of readings. The tests of rules 4 and 8 take their pronunciations from that model.
-Which older lookups get 409, which parts an entry may have, and that an approved spelling loses its
-format characters, are only tested too. Quotas are checked at run time, on every change.
+Which older lookups get 409, which parts an entry may have, where an approved spelling's words end,
+and that it loses its format characters, are only tested too. So is approving in time, which
+[slow/full_quota.stet](slow/full_quota.stet) tries with 100,000 names. Quotas are checked at run time,
+on every change.
