@@ -1,12 +1,5 @@
 # Notes
 
-## Open questions
-- If the first lookup to be given a spelling takes it back, and another still has it, should its flag
-  and its place in the quota pass to that other's reporter? Today both stay with the first, so the flag
-  names a member who won't print it.
-- Should a part's own spelling take a typeset hyphen, as its entry's does? Today it has a compound's
-  limits, so no part can span one.
-
 ## Rules that must always hold
 1. If my subject has an approved spelling, that's the one I get, even if it was approved after I
    began. I'm never given a generated one instead.
