@@ -7,19 +7,10 @@ import server/scenarios { Reply, TestClient, anonymous, as_user, kill, start }
 import server/two_worlds
 import ./plain_duplicates { Near, Record, Use, check_shown }
 import ./samples { approved_json, style_json }
-
-fn with_server(scene: fn()) {
-  scenarios.run(main, settings: ["EDITOR_NAME=editor", "EDITOR_PASSWORD=editor password"], scene)
-}
-
-fn log_in(name: Str) -> TestClient {
-  as_user(name)
-    .with_login(anonymous().post("/login", "name={name}&password={name}+password", :form))
-}
-
-fn entries(label: Str, name: Str, spelling: Str) -> Text {
-  entry = json.object().put("subject", label).put("name", name).put("spelling", spelling).finish()
-  `{"entries":[` + "{entry}]}"
+import ./scenes/newsroom {
+  SentEntry, SentPart, afresh, again, answer, approve, entry, flagged, judge_and_singer,
+  judge_label, log_in, look_up, near_at, near_duplicates_at, new_reporter, poet_label, relative,
+  take_back, with_newsroom, with_server, with_style, withdraw,
 }
 
 test "an editor approves, replaces and withdraws a spelling, and a stranger can't" with scenarios {
@@ -27,8 +18,7 @@ test "an editor approves, replaces and withdraws a spelling, and a stranger can'
     editor = log_in("editor")
     expect anonymous().post("/approved", approved_json).status() == 401
     expect editor.post("/approved", approved_json).int_at("added") == 5
-    expect editor.post("/approved", entries("zurman,  RIVER", "زرمان", "Zorman")).int_at("replaced")
-      == 1
+    expect approve(editor, [entry("zurman,  RIVER", "زرمان", "Zorman")]).int_at("replaced") == 1
 
     expect editor.get("/approved").text_at("items.4.spelling") == "Zorman"
     expect editor.delete("/approved?subject=Zurman,+river").status() == 204
@@ -55,7 +45,7 @@ test "a list with a bad or repeated entry isn't saved at all" with scenarios {
 test "an approved spelling loses its direction marks, and can't be only invisible" with scenarios {
   with_server(() => {
     editor = log_in("editor")
-    _ = editor.post("/approved", entries("Dalmoun, port", "دلمون", "\u{200f}Dalmoun\u{200e}"))
+    _ = approve(editor, [entry("Dalmoun, port", "دلمون", "\u{200f}Dalmoun\u{200e}")])
     expect look_up(editor, "دلمون", "Dalmoun, port").text_at("spelling") == "Dalmoun"
 
     refused = editor.post("/approved", approved_json.replace("Nezwar Dalmook", "\u{200b}"))
@@ -87,13 +77,6 @@ test "an editor supplies the style, and is told what's wrong with a bad one" wit
     expect editor.put("/style", style_json.replace(`"ei"`, `"ai"`)).int_at("version") == 2
     expect editor.get("/style").text_at("vowels.ay") == "ai"
   })
-}
-
-// An editor makes the account, and its reporter logs in.
-fn new_reporter(name: Str) -> TestClient {
-  account = json.object().put("name", name).put("password", "{name} password").finish()
-  expect log_in("editor").post("/members", account).status() == 201
-  log_in(name)
 }
 
 test "a reporter can't do an editor's work" with scenarios {
@@ -135,7 +118,7 @@ test "whoever runs the server removes an editor, whose style and approvals stay"
     start(["EDITOR_NAME=second", "EDITOR_PASSWORD=second password"])
     (first, second) = (log_in("editor"), log_in("second"))
     expect second.put("/style", style_json).status() == 200
-    expect second.post("/approved", entries("Dalmoun, port", "دلمون", "Dalmoun")).status() == 200
+    expect approve(second, [entry("Dalmoun, port", "دلمون", "Dalmoun")]).status() == 200
     expect look_up(second, "زرمان").status() == 201
     listed = first.get("/members")
     expect listed.text_at("items.1.name") == "second"
@@ -176,28 +159,6 @@ test "the only editor can be removed, and another added later" with scenarios {
   })
 }
 
-// A server with the sample style and approved list, its editor, and a reporter.
-fn with_newsroom(scene: fn(TestClient, TestClient)) {
-  with_server(() => {
-    editor = log_in("editor")
-    expect editor.put("/style", style_json).status() == 200
-
-    // The village and the river are written alike.
-    expect editor.post("/approved", approved_json).int_at("flagged") == 1
-    flag = editor.get("/flags").text_at("items.0.id")
-    expect editor.delete("/flags/{flag}").status() == 204
-    scene(editor, new_reporter("ann"))
-  })
-}
-
-fn look_up(reporter: TestClient, name: Str, label: Str? = none) -> Reply {
-  reporter.post("/lookups", json.object().put("name", name).put("subject", label).finish())
-}
-
-fn again(reporter: TestClient, lookup: Reply) -> Reply {
-  reporter.get("/lookups/{lookup.text_at("id")}")
-}
-
 test "a vowelled name is spelled at once, with its derivation" with scenarios {
   with_newsroom((_, ann) => {
     lookup = look_up(ann, "كفر دُلْمان")
@@ -236,7 +197,7 @@ test "a name with بْنُ is spelled with Bin, or as its subject is approved" w
       expect lookup.status() == 201 and lookup.text_at("spelling") == "Nizwar Bin Dalmouk"
     }
 
-    _ = editor.post("/approved", entries(poet, "نزوار بن دلموك", "Nezwar bin Dalmook"))
+    _ = approve(editor, [entry(poet, "نزوار بن دلموك", "Nezwar bin Dalmook")])
     for name in names[..] + ["نزوار بن دلموك"] {
       expect look_up(editor, name, poet).text_at("spelling") == "Nezwar bin Dalmook"
       expect look_up(editor, name).text_at("precedents.0.subject") == poet
@@ -262,7 +223,7 @@ test "a precedent is found whatever the seat of its hamza, even if it starts lik
     with scenarios {
   (approved_name, typed) = each(("إلزام", "الزام"), ("الزام", "الالزام"), ("زريئة", "زريأة"))
   with_newsroom((editor, ann) => {
-    _ = editor.post("/approved", entries("A poet", approved_name, "Approved"))
+    _ = approve(editor, [entry("A poet", approved_name, "Approved")])
     lookup = look_up(ann, typed)
     expect lookup.text_at("status") == "needs_subject"
     expect lookup.text_at("precedents.0.spelling") == "Approved"
@@ -272,7 +233,7 @@ test "a precedent is found whatever the seat of its hamza, even if it starts lik
 test "a later approval replaces a spelling that was generated" with scenarios {
   with_newsroom((editor, ann) => {
     (named, unnamed) = (look_up(ann, "دُلْمان", "Dulman, port"), look_up(ann, "دُلْمان"))
-    _ = editor.post("/approved", entries("Dulman, port", "دلمان", "Dolman"))
+    _ = approve(editor, [entry("Dulman, port", "دلمان", "Dolman")])
     expect again(ann, named).text_at("spelling") == "Dolman"
     expect again(ann, unnamed).text_at("status") == "needs_subject"
   })
@@ -289,11 +250,6 @@ test "a name that can't be generated is refused, unless it's approved" with scen
     expect unmapped.text_at("error") == "unmapped_letter" and unmapped.contains("letter 1 ")
     expect look_up(editor, "Zarman").text_at("field") == "name"
   })
-}
-
-fn answer(reporter: TestClient, lookup: Reply, question: Int, choice: Int) -> Reply {
-  body = json.object().put("question", question).put("choice", choice).finish()
-  reporter.post("/lookups/{lookup.text_at("id")}/answers", body)
 }
 
 test "a reporter answers questions until one spelling is left, and a crash loses none"
@@ -346,7 +302,7 @@ test "an approval wins even if it comes along with the last answer" with scenari
     late = look_up(ann, "دلْمان", "Dulman, port")
     replies = simulate(only: [], () => tasks.map_index(2, i => {
       if i == 0 { return answer(ann, lookup, 1, 3) }
-      editor.post("/approved", entries("Dulman, port", "دلمان", "Dolman"))
+      approve(editor, [entry("Dulman, port", "دلمان", "Dolman")])
     }))
 
     expect replies.all(reply => reply.status() == 200)
@@ -416,8 +372,7 @@ test "an approval is flagged if reporters were given something else, which then 
     with scenarios {
   with_newsroom((editor, ann) => {
     _ = look_up(ann, "دُلْمان", "Dulman, port")
-    expect editor.post("/approved", entries("Dulman, port", "مرفأ", "Old Port")).int_at("flagged")
-      == 1
+    expect approve(editor, [entry("Dulman, port", "مرفأ", "Old Port")]).int_at("flagged") == 1
     expect editor.get("/flags").text_at("items.0.near_duplicates.0.likeness") == "same_subject"
     _ = look_up(ann, "دَلْمان", "Dalman, farm")
     expect editor.get("/flags").int_at("items.size") == 1
@@ -430,10 +385,10 @@ test "an approval's flag shows what reporters were given, however many entries a
     (editor, club) = (log_in("editor"), "Zarman, football club")
     expect look_up(new_reporter("ann"), "زَرْمَان", club).text_at("spelling") == "Zarman"
     for n in 1..=20 {
-      _ = editor.post("/approved", entries("Village {n}", "زرمان", "Zarmane"))
+      _ = approve(editor, [entry("Village {n}", "زرمان", "Zarmane")])
     }
 
-    _ = editor.post("/approved", entries(club, "زرمان", "Zarmaan"))
+    _ = approve(editor, [entry(club, "زرمان", "Zarmaan")])
 
     raised = editor.get("/flags")
     last = "items.{raised.int_at("items.size") - 1}"
@@ -457,7 +412,7 @@ test "a spelling that a withdrawal brings back into use is compared with those t
     with scenarios {
   with_newsroom((editor, ann) => {
     port = look_up(ann, "دُلْمان", "Dulman, port")
-    _ = editor.post("/approved", entries("Dulman, port", "مرفأ", "Old Port"))
+    _ = approve(editor, [entry("Dulman, port", "مرفأ", "Old Port")])
     _ = look_up(ann, "دَلْمان", "Dalman, farm")
     expect editor.delete("/approved?subject=Dulman,+port").status() == 204
     expect again(ann, port).text_at("spelling") == "Dulman"
@@ -468,30 +423,15 @@ test "a spelling that a withdrawal brings back into use is compared with those t
   })
 }
 
-data SentPart is json.Json { name: Text, spelling: Text }
-data Sent { subject: Text, name: Text, spelling: Text, parts: List<SentPart>, note: Text = "" }
-Sent is json.Json
-
-fn entry_of(label: Str, name: Str, spelling: Str, pairs: [(Str, Str)]) -> Sent {
-  sent = pairs.map(pair => SentPart { name: pair.0, spelling: pair.1 })
-  Sent { subject: label, name, spelling, parts: sent }
-}
-
-const poet_label = "Nizwar Dalmouk, poet"
-
-fn poet_as(family: Str = "Dalmook") -> Sent {
-  entry_of(poet_label, "نزوار دلموك", "Nezwar {family}", [("نِزْوار", "Nezwar"), ("دلموك", family)])
-}
-
-fn send(editor: TestClient, batch: List<Sent>) -> Reply {
-  editor.post("/approved", json.object().put("entries", batch).finish())
+fn poet_as(family: Str = "Dalmook") -> SentEntry {
+  entry(poet_label, "نزوار دلموك", "Nezwar {family}", [("نِزْوار", "Nezwar"), ("دلموك", family)])
 }
 
 // A server with the sample style and just the poet, its editor, and a reporter.
 fn with_poet(scene: fn(TestClient, TestClient)) {
   with_style(() => {
     editor = log_in("editor")
-    expect send(editor, [poet_as()]).int_at("added") == 1
+    expect approve(editor, [poet_as()]).int_at("added") == 1
     scene(editor, new_reporter("ann"))
   })
 }
@@ -504,7 +444,9 @@ test "an entry always shows its parts, which are replaced with it" with scenario
     expect lookup.json_at("approval.parts") == shown
     expect lookup.json_at("precedents.0.parts") == shown
 
-    _ = editor.post("/approved", entries(poet_label, "نزوار دلموك", "Nezwar Dalmook"))
+    // This entry has no `parts` field at all.
+    bare = `{"subject":"Nizwar Dalmouk, poet","name":"نزوار دلموك","spelling":"Nezwar Dalmook"}`
+    _ = editor.post("/approved", `{"entries":[` + "{bare}]}")
     expect ann.get("/approved").json_at("items.0.parts") == "[]"
   })
 }
@@ -521,13 +463,13 @@ test "a batch with a bad part isn't saved at all" with scenarios {
       ("دلموك", long[..], 1),
       ("دلموك", "\u{200f}", 1),
     ] {
-      bad = Sent {
+      bad = SentEntry {
         ..poet_as(),
         spelling: "Nezwar Dalmook 2nd {long}",
         parts: List.filled(count, SentPart { name, spelling }),
       }
 
-      expect send(editor, [entry_of("Port", "زر", "Zar", []), bad]).status() == 400
+      expect approve(editor, [entry("Port", "زر", "Zar"), bad]).status() == 400
     }
 
     expect editor.get("/approved").body == before
@@ -537,7 +479,7 @@ test "a batch with a bad part isn't saved at all" with scenarios {
 test "an entry may have 10 parts, whose spellings lose their direction marks" with scenarios {
   with_poet((editor, _) => {
     marked = List.filled(10, SentPart { name: "دلموك", spelling: "\u{200f}Dalmook" })
-    expect send(editor, [Sent { ..poet_as(), parts: marked }]).status() == 200
+    expect approve(editor, [SentEntry { ..poet_as(), parts: marked }]).status() == 200
     expect editor.get("/approved").text_at("items.0.parts.9.spelling") == "Dalmook"
   })
 }
@@ -567,16 +509,12 @@ test "a part isn't used against the marks that are written" with scenarios {
   })
 }
 
-fn withdraw(editor: TestClient, label: Str) {
-  expect editor.delete("/approved?subject={label.percent_encode()}").status() == 204
-}
-
 test "a withdrawn entry's parts aren't used" with scenarios {
   with_poet((editor, ann) => {
     withdraw(editor, poet_label)
     lookup = look_up(ann, "قَرْزَم دلموك")
     expect lookup.text_at("question.text") == "Which unwritten mark does د have?"
-    _ = send(editor, [poet_as()])
+    _ = approve(editor, [poet_as()])
     expect answer(ann, lookup, 1, 1).text_at("error") == "outdated"
   })
 }
@@ -586,10 +524,10 @@ test "a lookup gets 409 while its parts are spelled differently, unless it's app
   with_poet((editor, ann) => {
     actor = "Qarzam Dalmouk, actor"
     (done, open) = (look_up(ann, "قَرْزَم دلموك", actor), look_up(ann, "زرم دلموك"))
-    expect send(editor, [Sent { ..poet_as(), note: "He signs so." }]).int_at("flagged") == 0
+    expect approve(editor, [SentEntry { ..poet_as(), note: "He signs so." }]).int_at("flagged") == 0
     expect again(ann, done).body == done.body and again(ann, open).body == open.body
 
-    expect send(editor, [poet_as("Dalmuk")]).int_at("flagged") == 1
+    expect approve(editor, [poet_as("Dalmuk")]).int_at("flagged") == 1
     expect near_at(editor.get("/flags"), "items.0.near_duplicates") == ["Qarzam Dalmook: same_part"]
     for _ in 0..2 {
       for reply in [again(ann, done), again(ann, open), answer(ann, open, 1, 1)] {
@@ -601,20 +539,20 @@ test "a lookup gets 409 while its parts are spelled differently, unless it's app
     }
 
     expect look_up(ann, "قَرْزَم دلموك", actor).text_at("spelling") == "Qarzam Dalmuk"
-    _ = editor.post("/approved", entries(actor, "قرزم دلموك", "Karzam Dalmuk"))
+    _ = approve(editor, [entry(actor, "قرزم دلموك", "Karzam Dalmuk")])
     expect again(ann, done).text_at("spelling") == "Karzam Dalmuk"
-    _ = editor.post("/approved", entries("Judge", "زرم دلموك", "Zarm Delmouk"))
+    _ = approve(editor, [entry("Judge", "زرم دلموك", "Zarm Delmouk")])
     expect again(ann, open).text_at("status") == "needs_subject"
 
     withdraw(editor, "Judge")
-    _ = send(editor, [poet_as()])
+    _ = approve(editor, [poet_as()])
     expect again(ann, open).body == open.body
   })
 }
 
 test "a part spells a letter that the style doesn't map, and losing it gets 409" with scenarios {
   with_poet((editor, ann) => {
-    _ = send(editor, [entry_of("Port", "گرم زر", "Garm Zar", [("گرم", "Garm")])])
+    _ = approve(editor, [entry("Port", "گرم زر", "Garm Zar", [("گرم", "Garm")])])
     lookup = look_up(ann, "گرم دلموك")
     expect lookup.text_at("spelling") == "Garm Dalmook"
     withdraw(editor, "Port")
@@ -627,17 +565,12 @@ test "a last answer that comes along with a new part never ends in that part's s
   with_poet((editor, ann) => {
     lookup = look_up(ann, "زرْم دلموك")
     replies = simulate(only: [], () => tasks.map_index(2, i => {
-      if i == 0 { answer(ann, lookup, 1, 1) } else { send(editor, [poet_as("Dalmuk")]) }
+      if i == 0 { answer(ann, lookup, 1, 1) } else { approve(editor, [poet_as("Dalmuk")]) }
     }))
 
     expect replies[0].status() == 409 or replies[0].text_at("spelling") == "Zarm Dalmook"
     expect again(ann, lookup).status() == 409
   })
-}
-
-fn afresh(reporter: TestClient, name: Str, label: Str?, words: List<Int>) -> Reply {
-  body = json.object().put("name", name).put("subject", label).put("afresh", words).finish()
-  reporter.post("/lookups", body)
 }
 
 test "a word that's spelled afresh is asked about, unless the subject is approved" with scenarios {
@@ -658,7 +591,7 @@ test "a word that's spelled afresh is asked about, unless the subject is approve
     expect afresh(ann, name, none, [2, 1, 2]).text_at("status") == "needs_subject"
 
     // That word's part didn't win, so it can change.
-    _ = send(editor, [poet_as("Dalmuk")])
+    _ = approve(editor, [poet_as("Dalmuk")])
     expect again(ann, lookup).text_at("spelling") == "Nezwar Dalmouk"
   })
 }
@@ -674,17 +607,17 @@ test "a word number that the name lacks is refused" with scenarios {
   })
 }
 
-fn nasr_entries() -> List<Sent> {
+fn nasr_entries() -> List<SentEntry> {
   [
-    entry_of("Cleric", "زرم نصر الله", "Zarm Nasrallah", [("نصر الله", "Nasrallah")]),
-    entry_of("Banker", "نصر قرزم", "Nassr Qarzam", [("نصر", "Nassr")]),
-    entry_of("Farmer", "أبو زرم", "Abou Zarm", [("أبو", "Abou")]),
+    entry("Cleric", "زرم نصر الله", "Zarm Nasrallah", [("نصر الله", "Nasrallah")]),
+    entry("Banker", "نصر قرزم", "Nassr Qarzam", [("نصر", "Nassr")]),
+    entry("Farmer", "أبو زرم", "Abou Zarm", [("أبو", "Abou")]),
   ]
 }
 
 test "the longest part wins, unless any of its words is to be spelled afresh" with scenarios {
   with_poet((editor, ann) => {
-    _ = send(editor, nasr_entries())
+    _ = approve(editor, nasr_entries())
     for name in ["أبو نصر الله", "ابو نصرالله"] {
       lookup = look_up(ann, name)
       expect lookup.text_at("spelling") == "Abou Nasrallah"
@@ -696,22 +629,9 @@ test "the longest part wins, unless any of its words is to be spelled afresh" wi
   })
 }
 
-const judge_label = "Zarm Dalmouk, judge"
-
-fn relative(label: Str, family: Str) -> Sent {
-  entry_of(label, "شلهون دلموك", "Shalhoun {family}", [("دلموك", family)])
-}
-
-fn judge_and_singer() -> List<Sent> {
-  [
-    entry_of(judge_label, "زرم دلموك", "Zarm Delmouk", [("دلموك", "Delmouk")]),
-    relative("Shalhoun Dalmouk, singer", "Dalmook"),
-  ]
-}
-
 test "where families differ, one question asks which spelling is theirs" with scenarios {
   with_poet((editor, ann) => {
-    _ = send(editor, judge_and_singer())
+    _ = approve(editor, judge_and_singer())
     for at, (family, label) in [("Dalmook", poet_label), ("Delmouk", judge_label)] {
       lookup = look_up(ann, "قَرْزَم دلموك")
       expect lookup.text_at("question.text") == "Which spelling of دلموك (word 2) is theirs?"
@@ -730,10 +650,10 @@ test "where families differ, one question asks which spelling is theirs" with sc
 
 test "a choice keeps its number, and names the first entry in today's list" with scenarios {
   with_poet((editor, ann) => {
-    _ = send(editor, judge_and_singer())
+    _ = approve(editor, judge_and_singer())
     lookup = look_up(ann, "دلموك زرْم")
     withdraw(editor, poet_label)
-    _ = send(editor, [entry_of("A baker", "دلموك زر", "Delmouk Zar", [("دِلْموك", "Delmouk")])])
+    _ = approve(editor, [entry("A baker", "دلموك زر", "Delmouk Zar", [("دِلْموك", "Delmouk")])])
 
     now = again(ann, lookup)
     expect now.text_at("question.choices.0.reading")
@@ -745,14 +665,9 @@ test "a choice keeps its number, and names the first entry in today's list" with
     start([])
     expect answer(ann, lookup, 2, 1).text_at("spelling") == "Delmouk Zarm"
 
-    _ = send(editor, [relative("A tailor", "Dalmuk")])
+    _ = approve(editor, [relative("A tailor", "Dalmuk")])
     expect again(ann, lookup).status() == 409
   })
-}
-
-// Each near duplicate's spelling and likeness.
-fn near_at(reply: Reply, path: Str = "near_duplicates") -> List<Text> {
-  near_duplicates_at(reply, path).map(near => "{near.known.spelling}: {near.likeness}")
 }
 
 test "a spelling is near an entry whose part fits its name and is spelled otherwise"
@@ -766,7 +681,7 @@ test "a spelling is near an entry whose part fits its name and is spelled otherw
     expect near_at(raised, "items.0.near_duplicates") == ["Nezwar Dalmook: same_part"]
 
     // This family's part isn't usable either, but it has the spelling that was generated.
-    _ = send(editor, [relative("A tailor", "Dalmouk")])
+    _ = approve(editor, [relative("A tailor", "Dalmouk")])
     expect near_at(look_up(ann, "قَرْزَم دَلْمُوك")) == []
   })
 }
@@ -775,31 +690,34 @@ test "changing only an entry's parts flags the generated spellings that differ, 
     with scenarios {
   with_poet((editor, ann) => {
     cleric = nasr_entries()[0]
-    _ = send(editor, [Sent { ..cleric, parts: [] }, Sent { ..cleric, subject: "Twin", parts: [] }])
+    _ = approve(editor, [
+      SentEntry { ..cleric, parts: [] },
+      SentEntry { ..cleric, subject: "Twin", parts: [] },
+    ])
     expect look_up(ann, "قَرْزَم نَصْرَالْلَه").text_at("spelling") == "Qarzam Nasrallah"
-    expect send(editor, [cleric]).int_at("flagged") == 0
+    expect approve(editor, [cleric]).int_at("flagged") == 0
 
     expect look_up(ann, "دَرْب نَصْرَالْلِه").text_at("spelling") == "Darb Nasrallih"
     both = cleric.parts + [SentPart { name: "زرم", spelling: "Zarm" }]
-    expect send(editor, [Sent { ..cleric, parts: both }]).int_at("flagged") == 1
+    expect approve(editor, [SentEntry { ..cleric, parts: both }]).int_at("flagged") == 1
     expect near_at(editor.get("/flags"), "items.2.near_duplicates")
       == ["Zarm Nasrallah: same_spelling", "Darb Nasrallih: same_part"]
 
     for sent in [both, both.reversed()] {
-      expect send(editor, [Sent { ..cleric, parts: sent }]).int_at("flagged") == 0
+      expect approve(editor, [SentEntry { ..cleric, parts: sent }]).int_at("flagged") == 0
     }
   })
 }
 
-fn marked_poet() -> Sent {
+fn marked_poet() -> SentEntry {
   pairs = [("نِزْوَارُ", "Nezwar"), ("بْنُ", "bin"), ("دَلْمُوكٍ", "Dalmook")]
-  entry_of(poet_label, "نِزْوَارُ بْنُ دَلْمُوكٍ", "Nezwar bin Dalmook", pairs)
+  entry(poet_label, "نِزْوَارُ بْنُ دَلْمُوكٍ", "Nezwar bin Dalmook", pairs)
 }
 
 test "a part that has a case ending spells its word with any other" with scenarios {
   with_style(() => {
     editor = log_in("editor")
-    _ = send(editor, [marked_poet()])
+    _ = approve(editor, [marked_poet()])
     expect look_up(editor, "قَرْزَمُ بْنُ نِزْوَارٍ", "Son").text_at("spelling") == "Qarzam bin Nezwar"
     expect look_up(editor, "قَرْزَم بنُ دَلْمُوكْ", "Brother").text_at("spelling") == "Qarzam bin Dalmook"
     expect look_up(editor, "قَرْزَمُ نَزْوَارٍ", "Stranger").text_at("spelling") == "Qarzam Nazwar"
@@ -810,7 +728,7 @@ test "such a part is flagged for a spelling that was generated before it" with s
   with_style(() => {
     editor = log_in("editor")
     expect look_up(editor, "قَرْزَمُ نِزْوَارٍ", "Son").text_at("spelling") == "Qarzam Nizwar"
-    expect send(editor, [marked_poet()]).int_at("flagged") == 1
+    expect approve(editor, [marked_poet()]).int_at("flagged") == 1
     expect near_at(editor.get("/flags"), "items.0.near_duplicates") == ["Qarzam Nizwar: same_part"]
   })
 }
@@ -819,9 +737,9 @@ test "a part's dagger alif counts as a fatha, and one that lacks the name's is f
     with scenarios {
   with_style(() => {
     editor = log_in("editor")
-    _ = send(editor, [
-      entry_of("Poet", "نزوار عبد الرحمن", "Nezwar Abdelrahman", [("عَبْد الرَّحْمَٰن", "Abdelrahman")]),
-      entry_of("Judge", "نزوار هرون", "Nezwar Haroon", [("هَرُون", "Haroon")]),
+    _ = approve(editor, [
+      entry("Poet", "نزوار عبد الرحمن", "Nezwar Abdelrahman", [("عَبْد الرَّحْمَٰن", "Abdelrahman")]),
+      entry("Judge", "نزوار هرون", "Nezwar Haroon", [("هَرُون", "Haroon")]),
     ])
 
     expect look_up(editor, "قَرْزَم عَبْد الرَّحْمَن", "Son").text_at("spelling") == "Qarzam Abdelrahman"
@@ -844,7 +762,7 @@ test "a compound fits with other case endings, whichever has the dagger alif" wi
 test "a final ى with a shadda is still ى to a part" with scenarios {
   with_style(() => {
     editor = log_in("editor")
-    _ = send(editor, [entry_of("Poet", "نزوار قصى", "Nezwar Kosai", [("قُصَىّ", "Kosai")])])
+    _ = approve(editor, [entry("Poet", "نزوار قصى", "Nezwar Kosai", [("قُصَىّ", "Kosai")])])
     for name in ["قَرْزَم قصى", "قَرْزَم قُصَىّ"] {
       expect look_up(editor, name, "Son").text_at("spelling") == "Qarzam Kosai"
     }
@@ -857,15 +775,15 @@ test "a typeset hyphen ends a word of an approved spelling, which keeps it" with
   hyphen = each("\u{2010}", "\u{2011}", "\u{2013}")
   with_style(() => {
     editor = log_in("editor")
-    _ = editor.post("/approved", entries("River", "الزرمان", "al{hyphen}Zurman"))
+    _ = approve(editor, [entry("River", "الزرمان", "al{hyphen}Zurman")])
     expect look_up(editor, "الزرمان", "River").text_at("spelling") == "al{hyphen}Zurman"
     hotel = look_up(editor, "ظُرْمَان", "Hotel")
     expect hotel.text_at("spelling") == "Zurman"
     expect near_at(hotel) == ["al{hyphen}Zurman: similar_spelling"]
     expect flagged(editor) == ["Zurman: al{hyphen}Zurman"]
 
-    town = entry_of("Town", "كفر شلهون", "Kafr{hyphen}Shalhoon", [("شلهون", "Shalhoon")])
-    expect send(editor, [town]).status() == 200
+    town = entry("Town", "كفر شلهون", "Kafr{hyphen}Shalhoon", [("شلهون", "Shalhoon")])
+    expect approve(editor, [town]).status() == 200
     expect look_up(editor, "زَرْم شلهون", "Farm").text_at("spelling") == "Zarm Shalhoon"
   })
 }
@@ -875,8 +793,8 @@ test "a name, a style and a part's own spelling refuse a typeset hyphen" with sc
     editor = log_in("editor")
     expect look_up(editor, "كفر\u{2011}شلهون").status() == 400
     expect editor.put("/style", style_json.replace("al-", "al\u{2011}")).status() == 400
-    river = entry_of("River", "الزرمان", "al\u{2011}Zurman", [("الزرمان", "al\u{2011}Zurman")])
-    expect send(editor, [river]).status() == 400
+    river = entry("River", "الزرمان", "al\u{2011}Zurman", [("الزرمان", "al\u{2011}Zurman")])
+    expect approve(editor, [river]).status() == 400
   })
 }
 
@@ -889,7 +807,7 @@ fn wording_of(lookup: Reply) -> List<Text> {
 test "a question about parts offers a longer optional prefix too" with scenarios {
   with_poet((editor, ann) => {
     _ = editor.put("/style", style_json.replace(`"Abdul "`, `"Abdul ", "is_optional": true`))
-    _ = send(editor, ["Abed", "Abd"].map(it => entry_of("Mr {it}", "عبد", it, [("عبد", it)])))
+    _ = approve(editor, ["Abed", "Abd"].map(it => entry("Mr {it}", "عبد", it, [("عبد", it)])))
     expect wording_of(look_up(ann, "عبد الزَرْم")) == [
       "Which spelling of عبد (word 1) is theirs?",
       "Abd, as approved for “Mr Abd”",
@@ -901,9 +819,9 @@ test "a question about parts offers a longer optional prefix too" with scenarios
 
 test "parts that could end in one spelling share a choice, which says so" with scenarios {
   with_poet((editor, ann) => {
-    _ = send(editor, [
-      entry_of("A", "عبد زرم", "Abd El Zarm", [("عبد", "Abd"), ("زرم", "El Zarm")]),
-      entry_of("B", "عبد زرم", "Abd El Zarm", [("عبد", "Abd El"), ("زرم", "Zarm")]),
+    _ = approve(editor, [
+      entry("A", "عبد زرم", "Abd El Zarm", [("عبد", "Abd"), ("زرم", "El Zarm")]),
+      entry("B", "عبد زرم", "Abd El Zarm", [("عبد", "Abd El"), ("زرم", "Zarm")]),
     ])
 
     expect wording_of(look_up(ann, "عبد زرم", "C")) == [
@@ -913,10 +831,6 @@ test "parts that could end in one spelling share a choice, which says so" with s
       "Abd, as approved for “A” at letter 1, and Zarm, as approved for “B” at letter 4",
     ]
   })
-}
-
-fn take_back(reporter: TestClient, lookup: Reply, question: Int) -> Reply {
-  reporter.delete("/lookups/{lookup.text_at("id")}/answers/{question}")
 }
 
 // Answers the lookup's open question and those after it, and returns the last reply.
@@ -933,22 +847,13 @@ fn is_conflict(reply: Reply, code: Str) -> Bool {
   reply.status() == 409 and reply.text_at("error") == code
 }
 
-// Each flag's spelling, and then those that it shows.
-fn flagged(editor: TestClient) -> List<Text> {
-  raised = editor.get("/flags")
-  List.filled_by(raised.int_at("items.size"), at => {
-    near = near_duplicates_at(raised, "items.{at}.near_duplicates")
-    "{raised.text_at("items.{at}.spelling")}: {near.map(it => copy it.known.spelling).join(", ")}"
-  })
-}
-
 const club_label = "Zarman, football club"
 
 // A server with the sample style and just the village, its editor, a reporter and their new lookup.
 fn with_club(scene: fn(TestClient, TestClient, Reply)) {
   with_style(() => {
     (editor, ann) = (log_in("editor"), new_reporter("ann"))
-    _ = editor.post("/approved", entries("Zarman, village", "زرمان", "Zarmane"))
+    _ = approve(editor, [entry("Zarman, village", "زرمان", "Zarmane")])
     scene(editor, ann, look_up(ann, "زرمان", club_label))
   })
 }
@@ -1005,7 +910,7 @@ test "another spelling's flag still shows one that's taken back" with scenarios 
     expect flagged(editor) == ["Zirman: Zarmane", "Zurman: Zarmane, Zirman"]
     _ = take_back(ann, club, 2)
     expect flagged(editor) == ["Zurman: Zarmane, Zirman"]
-    _ = editor.post("/approved", entries(club_label, "زرمان", "Zarman FC"))
+    _ = approve(editor, [entry(club_label, "زرمان", "Zarman FC")])
     expect flagged(editor) == ["Zurman: Zarmane, Zirman", "Zarman FC: Zarmane, Zurman"]
   })
 }
@@ -1024,7 +929,7 @@ test "nothing is taken back for someone else, or while the subject is approved" 
   with_club((editor, ann, club) => {
     second = choose(ann, club, [1])
     expect take_back(editor, club, 1).status() == 404
-    _ = editor.post("/approved", entries(club_label, "زرمان", "Zarman FC"))
+    _ = approve(editor, [entry(club_label, "زرمان", "Zarman FC")])
     for number in [1, 9] {
       reply = take_back(ann, club, number)
       expect reply.status() == 200 and reply.text_at("status") == "approved"
@@ -1039,7 +944,7 @@ test "nothing is taken back for someone else, or while the subject is approved" 
 test "nothing is taken back while a lookup needs a subject" with scenarios {
   with_club((editor, ann, _) => {
     done = choose(ann, look_up(ann, "دلمان"), [3, 4])
-    _ = editor.post("/approved", entries("Dulman, port", "دلمان", "Dolman"))
+    _ = approve(editor, [entry("Dulman, port", "دلمان", "Dolman")])
     for number in [2, 9] {
       reply = take_back(ann, done, number)
       expect reply.status() == 200 and reply.text_at("status") == "needs_subject"
@@ -1052,8 +957,8 @@ test "nothing is taken back while a lookup needs a subject" with scenarios {
 
 test "a choice of a part is taken back, unless the parts have changed" with scenarios {
   with_club((editor, ann, _) => {
-    poet = entry_of(poet_label, "نزوار دلموك", "Nezwar Dalmook", [("دلموك", "Dalmook")])
-    _ = send(editor, [poet, judge_and_singer()[0]])
+    poet = entry(poet_label, "نزوار دلموك", "Nezwar Dalmook", [("دلموك", "Dalmook")])
+    _ = approve(editor, [poet, judge_and_singer()[0]])
     lookup = look_up(ann, "قَرْزَم دلموك")
     expect choose(ann, lookup, [2]).text_at("spelling") == "Qarzam Delmouk"
     expect take_back(ann, lookup, 1).body == lookup.body
@@ -1115,7 +1020,7 @@ test "once its first lookup takes a spelling back, it has the name that the next
 
     expect take_back(ann, first, 5).status() == 200
 
-    _ = send(editor, [entry_of("Poet", "نزوار السيسي", "Nezwar Sissi", [("السيسي", "Sissi")])])
+    _ = approve(editor, [entry("Poet", "نزوار السيسي", "Nezwar Sissi", [("السيسي", "Sissi")])])
     raised = editor.get("/flags")
     expect raised.int_at("items.size") == 1
     expect near_at(raised, "items.0.near_duplicates") == ["Zarm al-Sisi: same_part"]
@@ -1173,21 +1078,6 @@ fn Written.use(self, label: Label, is_approved: Bool) -> Use {
   Use { label: if label is :no_subject { "" } else { label.name }, name, spelling, is_approved }
 }
 
-fn near_duplicates_at(reply: Reply, path: Str) -> List<Near> {
-  List.filled_by(reply.int_at("{path}.size"), number => {
-    at = "{path}.{number}"
-    has_subject = reply.json_at(at).contains(`"subject":"`)
-    known = Use {
-      label: if has_subject { reply.text_at("{at}.subject") } else { "" },
-      name: reply.text_at("{at}.name"),
-      spelling: reply.text_at("{at}.spelling"),
-      is_approved: reply.json_at("{at}.is_approved") == "true",
-    }
-
-    Near { known, likeness: reply.text_at("{at}.likeness") }
-  })
-}
-
 test "the editor is told what a scan of every spelling on record would show" (actions: Actions)
     with scenarios {
   set_time_limit(120s)
@@ -1208,8 +1098,7 @@ test "the editor is told what a scan of every spelling on record would show" (ac
         }
         :approve(label, written) => if label is not :no_subject {
           new = written.use(label, is_approved: true)
-          expect editor.post("/approved", entries(new.label, new.name, new.spelling)).status()
-            == 200
+          expect approve(editor, [entry(new.label, new.name, new.spelling)]).status() == 200
           wanted.push((new.spelling, model.approve(new)))
         }
         :withdraw(label) => {
@@ -1257,18 +1146,11 @@ test "whatever fails, a spelling that was given has its flag, and a retry adds n
   })
 }
 
-fn with_style(scene: fn()) {
-  with_server(() => {
-    expect log_in("editor").put("/style", style_json).status() == 200
-    scene()
-  })
-}
-
 // To the next two tests, each reporter is a customer. They find every route by themselves.
 fn set_up_reporter(name: Str) -> Customer {
   (editor, reporter, spare) = (log_in("editor"), new_reporter(name), log_in(name))
   _ = editor.post("/approved", approved_json)
-  _ = send(editor, judge_and_singer())
+  _ = approve(editor, judge_and_singer())
   _ = answer(reporter, afresh(reporter, "زرم دلموك", "{name}'s lead", [1]), 1, 1)
   _ = editor.get("/approved?name={"زرمان".percent_encode()}")
   _ = editor.delete("/approved?subject=Zurman,+river")
