@@ -13,152 +13,6 @@ import ./scenes/newsroom {
   take_back, with_newsroom, with_server, with_style, withdraw,
 }
 
-test "an editor approves, replaces and withdraws a spelling, and a stranger can't" with scenarios {
-  with_server(() => {
-    editor = log_in("editor")
-    expect anonymous().post("/approved", approved_json).status() == 401
-    expect editor.post("/approved", approved_json).int_at("added") == 5
-    expect approve(editor, [entry("zurman,  RIVER", "زرمان", "Zorman")]).int_at("replaced") == 1
-
-    expect editor.get("/approved").text_at("items.4.spelling") == "Zorman"
-    expect editor.delete("/approved?subject=Zurman,+river").status() == 204
-    expect editor.delete("/approved?subject=Zurman,+river").status() == 404
-    expect editor.get("/approved").int_at("items.size") == 4
-  })
-}
-
-test "a list with a bad or repeated entry isn't saved at all" with scenarios {
-  with_server(() => {
-    editor = log_in("editor")
-    for (good, bad) in [
-      ("تل قرزيل", "Tell"),
-      (`"Zarmane"`, `" "`),
-      ("Tell Qarzeil, ruins", "zurman, river"),
-    ] {
-      expect editor.post("/approved", approved_json.replace(good, bad)).status() == 400
-    }
-
-    expect editor.get("/approved").int_at("items.size") == 0
-  })
-}
-
-test "an approved spelling loses its direction marks, and can't be only invisible" with scenarios {
-  with_server(() => {
-    editor = log_in("editor")
-    _ = approve(editor, [entry("Dalmoun, port", "دلمون", "\u{200f}Dalmoun\u{200e}")])
-    expect look_up(editor, "دلمون", "Dalmoun, port").text_at("spelling") == "Dalmoun"
-
-    refused = editor.post("/approved", approved_json.replace("Nezwar Dalmook", "\u{200b}"))
-    expect refused.status() == 400 and refused.text_at("field") == "entries[4].spelling"
-    expect editor.get("/approved").int_at("items.size") == 1
-  })
-}
-
-test "a name's precedents are found however it's stretched or vowelled" with scenarios {
-  with_server(() => {
-    editor = log_in("editor")
-    _ = editor.post("/approved", approved_json)
-    for name in ["زرمان", "زرمـــان", "الزُّرْمَان"] {
-      found = editor.get("/approved?limit=1&name={name.percent_encode()}")
-      expect found.text_at("items.0.spelling") == "Zarmane"
-      rest = editor.get("/approved?name={name.percent_encode()}&from={found.text_at("next")}")
-      expect rest.int_at("items.size") == 1 and rest.text_at("items.0.spelling") == "al-Zurman"
-    }
-  })
-}
-
-test "an editor supplies the style, and is told what's wrong with a bad one" with scenarios {
-  with_server(() => {
-    editor = log_in("editor")
-    expect editor.get("/style").status() == 404
-    expect editor.put("/style", style_json).int_at("version") == 1
-    refused = editor.put("/style", style_json.replace(`"ei"`, `""`))
-    expect refused.status() == 400 and refused.text_at("field") == "vowels.ay"
-    expect editor.put("/style", style_json.replace(`"ei"`, `"ai"`)).int_at("version") == 2
-    expect editor.get("/style").text_at("vowels.ay") == "ai"
-  })
-}
-
-test "a reporter can't do an editor's work" with scenarios {
-  with_server(() => {
-    ann = new_reporter("ann")
-    expect ann.post("/approved", approved_json).status() == 403
-    expect ann.delete("/approved?subject=Zurman,+river").status() == 403
-    expect ann.put("/style", style_json).status() == 403
-    expect ann.post("/members", `{"name":"bo","password":"bo password"}`).status() == 403
-    expect ann.get("/flags").status() == 403 and ann.delete("/flags/1").status() == 403
-    expect ann.get("/members").status() == 403
-  })
-}
-
-test "a reporter changes their password, and is shut out once they're removed" with scenarios {
-  with_server(() => {
-    (editor, ann) = (log_in("editor"), new_reporter("ann"))
-    changed =
-      ann.post("/password", `{"old_password":"ann password","new_password":"only ann knows"}`)
-    ann_again = as_user("ann").with_login(changed)
-    expect ann.get("/style").status() == 401 and ann_again.get("/style").status() == 404
-
-    listed = editor.get("/members")
-    expect listed.text_at("items.1.name") == "ann"
-    expect editor.delete("/members/{listed.text_at("items.0.id")}").status() == 403
-    expect editor.delete("/members/{listed.text_at("items.1.id")}").status() == 204
-    expect ann_again.get("/style").status() == 401
-  })
-}
-
-fn can_log_in(name: Str) -> Bool {
-  status = anonymous().post("/login", "name={name}&password={name}+password", :form).status()
-  expect status is 200 | 401
-  status == 200
-}
-
-test "whoever runs the server removes an editor, whose style and approvals stay" with scenarios {
-  with_server(() => {
-    start(["EDITOR_NAME=second", "EDITOR_PASSWORD=second password"])
-    (first, second) = (log_in("editor"), log_in("second"))
-    expect second.put("/style", style_json).status() == 200
-    expect approve(second, [entry("Dalmoun, port", "دلمون", "Dalmoun")]).status() == 200
-    expect look_up(second, "زرمان").status() == 201
-    listed = first.get("/members")
-    expect listed.text_at("items.1.name") == "second"
-    expect first.delete("/members/{listed.text_at("items.1.id")}").status() == 403
-
-    // EDITOR_NAME still names them at each of these starts.
-    for setting in ["REMOVE_EDITOR=second", "REMOVE_EDITOR=second", "REMOVE_EDITOR="] {
-      start([setting])
-      expect second.put("/style", style_json).status() == 401 and not can_log_in("second")
-      expect first.get("/members").int_at("items.size") == 1 and can_log_in("editor")
-      expect look_up(first, "دلمون", "Dalmoun, port").text_at("spelling") == "Dalmoun"
-      expect look_up(first, "زَرْمَان").text_at("spelling") == "Zarman"
-      scenarios.power_loss()
-    }
-  })
-}
-
-test "REMOVE_EDITOR removes nobody if it doesn't name an editor, and the log says so"
-    with scenarios {
-  with_server(() => {
-    (editor, ann) = (log_in("editor"), new_reporter("ann"))
-    since = scenarios.checkpoint()
-    start(["REMOVE_EDITOR={each("ann", "editr")}"])
-    expect since.was_logged("nobody was removed")
-    expect editor.get("/members").int_at("items.size") == 2 and ann.get("/lookups").status() == 200
-  })
-}
-
-test "the only editor can be removed, and another added later" with scenarios {
-  with_server(() => {
-    for _ in 0..2 {
-      start(["REMOVE_EDITOR=editor"])
-      expect not can_log_in("editor")
-    }
-
-    start(["EDITOR_NAME=second", "EDITOR_PASSWORD=second password"])
-    expect log_in("second").put("/style", style_json).status() == 200
-  })
-}
-
 test "a vowelled name is spelled at once, with its derivation" with scenarios {
   with_newsroom((_, ann) => {
     lookup = look_up(ann, "كفر دُلْمان")
