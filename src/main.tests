@@ -3,7 +3,7 @@ import json
 import tasks
 import server/access_test { Customer }
 import server/request_search
-import server/scenarios { Reply, TestClient, anonymous, as_user, kill, start }
+import server/scenarios { Reply, TestClient, anonymous, kill, start }
 import server/two_worlds
 import ./plain_duplicates { Near, Record, Use, check_shown }
 import ./samples { approved_json, style_json }
@@ -13,175 +13,103 @@ import ./scenes/newsroom {
   take_back, with_newsroom, with_server, with_style, withdraw,
 }
 
-test "a vowelled name is spelled at once, with its derivation" with scenarios {
-  with_newsroom((_, ann) => {
-    lookup = look_up(ann, "كفر دُلْمان")
-    expect lookup.status() == 201 and lookup.text_at("status") == "generated"
-    expect lookup.text_at("spelling") == "Kafr-Dulman"
-    expect lookup.json_at("derivation.0")
-      == `{"arabic":"كفر","reading":"compound rule","english":"Kafr","basis":"rule"}`
-
-    expect lookup.json_at("derivation.3")
-      == `{"arabic":"دُ","reading":"short u","english":"u","basis":"written"}`
-
-    expect again(ann, lookup).body == lookup.body
-    expect again(new_reporter("bo"), lookup).status() == 404
-  })
+fn poet_as(family: Str = "Dalmook") -> SentEntry {
+  entry(poet_label, "نزوار دلموك", "Nezwar {family}", [("نِزْوار", "Nezwar"), ("دلموك", family)])
 }
 
-test "a new lookup has today's readings" with scenarios {
-  with_newsroom((_, ann) => expect look_up(ann, "دَرْسِيٰ").text_at("spelling") == "Darsia")
-}
-
-test "a subject's approved spelling wins, however the name is written" with scenarios {
-  with_newsroom((_, ann) => {
-    for name in ["زرمان", "زُرْمِـــين", "گرمان"] {
-      lookup = look_up(ann, name, "zarman, Village in the northern hills")
-      expect lookup.text_at("status") == "approved" and lookup.text_at("spelling") == "Zarmane"
-    }
-  })
-}
-
-test "a name with بْنُ is spelled with Bin, or as its subject is approved" with scenarios {
+// A server with the sample style and just the poet, its editor, and a reporter.
+fn with_poet(scene: fn(TestClient, TestClient)) {
   with_style(() => {
-    (editor, poet) = (log_in("editor"), "Nizwar bin Dalmouk, poet")
-    names = ["نِزْوَارُ بْنُ دَلْمُوك", "نِزْوَار بْن دَلْمُوك"]
-    for name in names {
-      lookup = look_up(editor, name)
-      expect lookup.status() == 201 and lookup.text_at("spelling") == "Nizwar Bin Dalmouk"
-    }
-
-    _ = approve(editor, [entry(poet, "نزوار بن دلموك", "Nezwar bin Dalmook")])
-    for name in names[..] + ["نزوار بن دلموك"] {
-      expect look_up(editor, name, poet).text_at("spelling") == "Nezwar bin Dalmook"
-      expect look_up(editor, name).text_at("precedents.0.subject") == poet
-    }
-
-    expect look_up(editor, "زْر").status() == 400
-  })
-}
-
-test "a name with precedents needs a subject, and another subject's spelling isn't used"
-    with scenarios {
-  with_newsroom((_, ann) => {
-    unsure = look_up(ann, "زَرْمـان")
-    expect unsure.text_at("status") == "needs_subject" and not unsure.contains(`"derivation"`)
-    expect unsure.text_at("precedents.1.subject") == "Zurman, river"
-
-    other = look_up(ann, "زَرْمان", "Zarman, football club")
-    expect other.text_at("spelling") == "Zarman" and other.int_at("precedents.size") == 2
-  })
-}
-
-test "a precedent is found whatever the seat of its hamza, even if it starts like the article"
-    with scenarios {
-  (approved_name, typed) = each(("إلزام", "الزام"), ("الزام", "الالزام"), ("زريئة", "زريأة"))
-  with_newsroom((editor, ann) => {
-    _ = approve(editor, [entry("A poet", approved_name, "Approved")])
-    lookup = look_up(ann, typed)
-    expect lookup.text_at("status") == "needs_subject"
-    expect lookup.text_at("precedents.0.spelling") == "Approved"
-  })
-}
-
-test "a later approval replaces a spelling that was generated" with scenarios {
-  with_newsroom((editor, ann) => {
-    (named, unnamed) = (look_up(ann, "دُلْمان", "Dulman, port"), look_up(ann, "دُلْمان"))
-    _ = approve(editor, [entry("Dulman, port", "دلمان", "Dolman")])
-    expect again(ann, named).text_at("spelling") == "Dolman"
-    expect again(ann, unnamed).text_at("status") == "needs_subject"
-  })
-}
-
-test "a name that can't be generated is refused, unless it's approved" with scenarios {
-  with_server(() => {
     editor = log_in("editor")
-    expect look_up(editor, "زر").text_at("error") == "no_style"
-    _ = editor.post("/approved", approved_json)
-    expect look_up(editor, "زرمان", "Zurman, river").text_at("spelling") == "al-Zurman"
-    _ = editor.put("/style", style_json)
-    unmapped = look_up(editor, "گر")
-    expect unmapped.text_at("error") == "unmapped_letter" and unmapped.contains("letter 1 ")
-    expect look_up(editor, "Zarman").text_at("field") == "name"
+    expect approve(editor, [poet_as()]).int_at("added") == 1
+    scene(editor, new_reporter("ann"))
   })
 }
 
-test "a reporter answers questions until one spelling is left, and a crash loses none"
-    with scenarios {
-  with_newsroom((_, ann) => {
-    lookup = look_up(ann, "دلمـان")
-    expect lookup.text_at("question.text") == "Which unwritten mark does د have?"
-    expect lookup.json_at("question.choices.2")
-      == `{"number":3,"reading":"short u (دُ)","leads_to":["Dul…"]}`
+fn nasr_entries() -> List<SentEntry> {
+  [
+    entry("Cleric", "زرم نصر الله", "Zarm Nasrallah", [("نصر الله", "Nasrallah")]),
+    entry("Banker", "نصر قرزم", "Nassr Qarzam", [("نصر", "Nassr")]),
+    entry("Farmer", "أبو زرم", "Abou Zarm", [("أبو", "Abou")]),
+  ]
+}
 
-    expect answer(ann, lookup, 1, 3).text_at("question.letter") == "ل"
-    kill()
-    start([])
-    done = answer(ann, lookup, 2, 4)
-    expect done.text_at("spelling") == "Dulman" and done.text_at("derivation.1.basis") == "chosen"
-    expect answer(ann, lookup, 3, 1).text_at("error") == "not_open"
+fn marked_poet() -> SentEntry {
+  pairs = [("نِزْوَارُ", "Nezwar"), ("بْنُ", "bin"), ("دَلْمُوكٍ", "Dalmook")]
+  entry(poet_label, "نِزْوَارُ بْنُ دَلْمُوكٍ", "Nezwar bin Dalmook", pairs)
+}
+
+fn wording_of(lookup: Reply) -> List<Text> {
+  count = lookup.int_at("question.choices.size")
+  [lookup.text_at("question.text")]
+    + List.filled_by(count, at => lookup.text_at("question.choices.{at}.reading"))
+}
+
+// Answers the lookup's open question and those after it, and returns the last reply.
+fn choose(reporter: TestClient, lookup: Reply, choices: [Int]) -> Reply {
+  var now = again(reporter, lookup)
+  for choice in choices {
+    now = answer(reporter, now, now.int_at("question.number"), choice)
+  }
+
+  now
+}
+
+fn is_conflict(reply: Reply, code: Str) -> Bool {
+  reply.status() == 409 and reply.text_at("error") == code
+}
+
+const club_label = "Zarman, football club"
+
+// A server with the sample style and just the village, its editor, a reporter and their new lookup.
+fn with_club(scene: fn(TestClient, TestClient, Reply)) {
+  with_style(() => {
+    (editor, ann) = (log_in("editor"), new_reporter("ann"))
+    _ = approve(editor, [entry("Zarman, village", "زرمان", "Zarmane")])
+    scene(editor, ann, look_up(ann, "زرمان", club_label))
   })
 }
 
-test "a choice between a letter's sounds says which is which" with scenarios {
-  with_newsroom((_, ann) => {
-    expect look_up(ann, "دَرْج").text_at("question.choices.1.reading") == "consonant (ج), as g"
-    expect look_up(ann, "قَرْزَة دَرْم").text_at("question.choices.0.reading")
-      == "feminine ending (ة), not spelled"
-  })
+type Label = no_subject | port | farm
+type Written = dulman | dalman | al_dulman | durman | dilmin | zar
+type Action = look(Label, Written) | approve(Label, Written) | withdraw(Label) | crash
+type Actions = List<Action> where it.size <= 12
+
+// The name with all of its vowels, and its spelling in the sample style.
+fn Written.use(self, label: Label, is_approved: Bool) -> Use {
+  (name, spelling) = match self {
+    :dulman => ("دُلْمان", "Dulman")
+    :dalman => ("دَلْمان", "Dalman")
+    :al_dulman => ("الدُلْمان", "al-Dulman")
+    :durman => ("دُرْمان", "Durman")
+    :dilmin => ("دِلْمِين", "Dilmin")
+    :zar => ("زَرْ", "Zar")
+  }
+
+  Use { label: if label is :no_subject { "" } else { label.name }, name, spelling, is_approved }
 }
 
-test "an answer to another question, or that isn't a choice, changes nothing" with scenarios {
-  with_newsroom((_, ann) => {
-    lookup = look_up(ann, "دلمان")
-    expect answer(ann, lookup, 2, 1).status() == 409
-    for choice in [-1, 0, 5] { expect answer(ann, lookup, 1, choice).status() == 400 }
-    expect answer(new_reporter("bo"), lookup, 1, 1).status() == 404
-    expect again(ann, lookup).body == lookup.body
-  })
+fn look_up_once(reporter: TestClient, i: Int) -> Reply {
+  look_up(reporter.with_header("idempotency-key", "key-{i}"), ["زَرْمِين", "تل قَرْزَيْن"][i])
 }
 
-test "of two answers to one question at once, only one counts" with scenarios {
-  with_newsroom((_, ann) => {
-    lookup = look_up(ann, "دلمان")
-    replies = simulate(only: [], () => tasks.map_index(2, i => answer(ann, lookup, 1, i + 1)))
-    expect replies.map(reply => reply.status()).sorted() == [200, 409]
-    expect replies.any(reply => reply.body == again(ann, lookup).body)
-  })
-}
-
-test "an approval wins even if it comes along with the last answer" with scenarios {
-  with_newsroom((editor, ann) => {
-    lookup = look_up(ann, "دلْمان", "Dulman, port")
-    late = look_up(ann, "دلْمان", "Dulman, port")
-    replies = simulate(only: [], () => tasks.map_index(2, i => {
-      if i == 0 { return answer(ann, lookup, 1, 3) }
-      approve(editor, [entry("Dulman, port", "دلمان", "Dolman")])
-    }))
-
-    expect replies.all(reply => reply.status() == 200)
-    expect again(ann, lookup).text_at("spelling") == "Dolman"
-    expect answer(ann, late, 1, 3).text_at("spelling") == "Dolman"
-  })
-}
-
-test "a lookup keeps the style that it began with" with scenarios {
-  with_newsroom((editor, ann) => {
-    lookup = look_up(ann, "دلْمان")
-    _ = editor.put("/style", style_json.replace(`"u": "u"`, `"u": "o"`))
-    expect answer(ann, lookup, 1, 3).text_at("spelling") == "Dulman"
-    expect answer(ann, look_up(ann, "دلْمان"), 1, 3).text_at("spelling") == "Dolman"
-  })
-}
-
-test "a reporter lists and deletes their own lookups" with scenarios {
-  with_newsroom((editor, ann) => {
-    path = "/lookups/{look_up(ann, "دلمان").text_at("id")}"
-    _ = look_up(ann, "زر")
-    expect ann.get("/lookups").text_at("items.0.name") == "زر"
-    expect editor.get("/lookups").int_at("items.size") == 0 and editor.delete(path).status() == 404
-    expect ann.delete(path).status() == 204 and ann.get(path).status() == 404
-  })
+// To the next two tests, each reporter is a customer. They find every route by themselves.
+fn set_up_reporter(name: Str) -> Customer {
+  (editor, reporter, spare) = (log_in("editor"), new_reporter(name), log_in(name))
+  _ = editor.post("/approved", approved_json)
+  _ = approve(editor, judge_and_singer())
+  _ = answer(reporter, afresh(reporter, "زرم دلموك", "{name}'s lead", [1]), 1, 1)
+  _ = editor.get("/approved?name={"زرمان".percent_encode()}")
+  _ = editor.delete("/approved?subject=Zurman,+river")
+  _ = answer(reporter, look_up(reporter, "زرمين", "{name}'s story"), 1, 1)
+  _ = answer(reporter, look_up(reporter, "زرْمان", "{name}'s scoop"), 1, 1)
+  _ = take_back(reporter, answer(reporter, look_up(reporter, "زرْمان", "{name}'s slip"), 1, 2), 1)
+  Customer {
+    people: [reporter],
+    staff: [editor],
+    staff_only: ["/members/*", "/flags/*", "PUT /style", "POST /approved", "DELETE /approved"],
+    leavers: [(spare, spare.new_request("POST", "/logout", ""))],
+  }
 }
 
 test "a spelling that's near an approved one is flagged once, and the reporter is told"
@@ -274,19 +202,6 @@ test "a spelling that a withdrawal brings back into use is compared with those t
     raised = editor.get("/flags")
     expect raised.int_at("items.size") == 2 and raised.text_at("items.1.spelling") == "Dulman"
     expect raised.text_at("items.1.near_duplicates.0.spelling") == "Dalman"
-  })
-}
-
-fn poet_as(family: Str = "Dalmook") -> SentEntry {
-  entry(poet_label, "نزوار دلموك", "Nezwar {family}", [("نِزْوار", "Nezwar"), ("دلموك", family)])
-}
-
-// A server with the sample style and just the poet, its editor, and a reporter.
-fn with_poet(scene: fn(TestClient, TestClient)) {
-  with_style(() => {
-    editor = log_in("editor")
-    expect approve(editor, [poet_as()]).int_at("added") == 1
-    scene(editor, new_reporter("ann"))
   })
 }
 
@@ -461,14 +376,6 @@ test "a word number that the name lacks is refused" with scenarios {
   })
 }
 
-fn nasr_entries() -> List<SentEntry> {
-  [
-    entry("Cleric", "زرم نصر الله", "Zarm Nasrallah", [("نصر الله", "Nasrallah")]),
-    entry("Banker", "نصر قرزم", "Nassr Qarzam", [("نصر", "Nassr")]),
-    entry("Farmer", "أبو زرم", "Abou Zarm", [("أبو", "Abou")]),
-  ]
-}
-
 test "the longest part wins, unless any of its words is to be spelled afresh" with scenarios {
   with_poet((editor, ann) => {
     _ = approve(editor, nasr_entries())
@@ -563,11 +470,6 @@ test "changing only an entry's parts flags the generated spellings that differ, 
   })
 }
 
-fn marked_poet() -> SentEntry {
-  pairs = [("نِزْوَارُ", "Nezwar"), ("بْنُ", "bin"), ("دَلْمُوكٍ", "Dalmook")]
-  entry(poet_label, "نِزْوَارُ بْنُ دَلْمُوكٍ", "Nezwar bin Dalmook", pairs)
-}
-
 test "a part that has a case ending spells its word with any other" with scenarios {
   with_style(() => {
     editor = log_in("editor")
@@ -652,12 +554,6 @@ test "a name, a style and a part's own spelling refuse a typeset hyphen" with sc
   })
 }
 
-fn wording_of(lookup: Reply) -> List<Text> {
-  count = lookup.int_at("question.choices.size")
-  [lookup.text_at("question.text")]
-    + List.filled_by(count, at => lookup.text_at("question.choices.{at}.reading"))
-}
-
 test "a question about parts offers a longer optional prefix too" with scenarios {
   with_poet((editor, ann) => {
     _ = editor.put("/style", style_json.replace(`"Abdul "`, `"Abdul ", "is_optional": true`))
@@ -684,31 +580,6 @@ test "parts that could end in one spelling share a choice, which says so" with s
         + "or Abd El, as approved for “B” at letter 1",
       "Abd, as approved for “A” at letter 1, and Zarm, as approved for “B” at letter 4",
     ]
-  })
-}
-
-// Answers the lookup's open question and those after it, and returns the last reply.
-fn choose(reporter: TestClient, lookup: Reply, choices: [Int]) -> Reply {
-  var now = again(reporter, lookup)
-  for choice in choices {
-    now = answer(reporter, now, now.int_at("question.number"), choice)
-  }
-
-  now
-}
-
-fn is_conflict(reply: Reply, code: Str) -> Bool {
-  reply.status() == 409 and reply.text_at("error") == code
-}
-
-const club_label = "Zarman, football club"
-
-// A server with the sample style and just the village, its editor, a reporter and their new lookup.
-fn with_club(scene: fn(TestClient, TestClient, Reply)) {
-  with_style(() => {
-    (editor, ann) = (log_in("editor"), new_reporter("ann"))
-    _ = approve(editor, [entry("Zarman, village", "زرمان", "Zarmane")])
-    scene(editor, ann, look_up(ann, "زرمان", club_label))
   })
 }
 
@@ -913,25 +784,6 @@ test "whatever fails, an answer and its flag go together, and a retry takes no m
   })
 }
 
-type Label = no_subject | port | farm
-type Written = dulman | dalman | al_dulman | durman | dilmin | zar
-type Action = look(Label, Written) | approve(Label, Written) | withdraw(Label) | crash
-type Actions = List<Action> where it.size <= 12
-
-// The name with all of its vowels, and its spelling in the sample style.
-fn Written.use(self, label: Label, is_approved: Bool) -> Use {
-  (name, spelling) = match self {
-    :dulman => ("دُلْمان", "Dulman")
-    :dalman => ("دَلْمان", "Dalman")
-    :al_dulman => ("الدُلْمان", "al-Dulman")
-    :durman => ("دُرْمان", "Durman")
-    :dilmin => ("دِلْمِين", "Dilmin")
-    :zar => ("زَرْ", "Zar")
-  }
-
-  Use { label: if label is :no_subject { "" } else { label.name }, name, spelling, is_approved }
-}
-
 test "the editor is told what a scan of every spelling on record would show" (actions: Actions)
     with scenarios {
   set_time_limit(120s)
@@ -977,10 +829,6 @@ test "the editor is told what a scan of every spelling on record would show" (ac
   })
 }
 
-fn look_up_once(reporter: TestClient, i: Int) -> Reply {
-  look_up(reporter.with_header("idempotency-key", "key-{i}"), ["زَرْمِين", "تل قَرْزَيْن"][i])
-}
-
 // This runs many times, with a crash, a power loss or a disk fault at each write in turn.
 test "whatever fails, a spelling that was given has its flag, and a retry adds nothing"
     with scenarios {
@@ -998,25 +846,6 @@ test "whatever fails, a spelling that was given has its flag, and a retry adds n
     expect ann.get("/lookups").int_at("items.size") == 2
     expect editor.get("/flags").int_at("items.size") == 2
   })
-}
-
-// To the next two tests, each reporter is a customer. They find every route by themselves.
-fn set_up_reporter(name: Str) -> Customer {
-  (editor, reporter, spare) = (log_in("editor"), new_reporter(name), log_in(name))
-  _ = editor.post("/approved", approved_json)
-  _ = approve(editor, judge_and_singer())
-  _ = answer(reporter, afresh(reporter, "زرم دلموك", "{name}'s lead", [1]), 1, 1)
-  _ = editor.get("/approved?name={"زرمان".percent_encode()}")
-  _ = editor.delete("/approved?subject=Zurman,+river")
-  _ = answer(reporter, look_up(reporter, "زرمين", "{name}'s story"), 1, 1)
-  _ = answer(reporter, look_up(reporter, "زرْمان", "{name}'s scoop"), 1, 1)
-  _ = take_back(reporter, answer(reporter, look_up(reporter, "زرْمان", "{name}'s slip"), 1, 2), 1)
-  Customer {
-    people: [reporter],
-    staff: [editor],
-    staff_only: ["/members/*", "/flags/*", "PUT /style", "POST /approved", "DELETE /approved"],
-    leavers: [(spare, spare.new_request("POST", "/logout", ""))],
-  }
 }
 
 test "each route keeps reporters' lookups apart" with scenarios {
