@@ -55,6 +55,15 @@ test "a name with بْنُ is spelled with Bin, or as its subject is approved" w
   })
 }
 
+test "a compound fits with other case endings, whichever has the dagger alif" with scenarios {
+  (rule, name) = each(("عَبْدُ اللَّٰهِ", "عَبْدِ اللَّهِ"), ("عَبْد اللَّه", "عَبْدُ اللَّٰهِ"))
+  with_server(() => {
+    editor = log_in("editor")
+    _ = editor.put("/style", style_json.replace("عبد الله", rule))
+    expect look_up(editor, name, "Poet").text_at("spelling") == "Abdullah"
+  })
+}
+
 test "a name with precedents needs a subject, and another subject's spelling isn't used"
     with scenarios {
   with_newsroom((_, ann) => {
