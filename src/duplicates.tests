@@ -143,7 +143,7 @@ fn use_with(words: [PlainPart], label: Str, is_approved: Bool) -> Use {
   }
 }
 
-test "so are those of entries with parts" (seed: u64) {
+test "the flags for entries with parts are those that a scan gives" (seed: u64) {
   set_time_limit(120s)
   var newsroom = both(), rng = random.new(seed), sent = List<(Use, List<PlainPart>)>()
   for _ in 0..20 {
@@ -160,7 +160,7 @@ test "so are those of entries with parts" (seed: u64) {
 }
 
 // A search takes short cuts once it has met the parts that most names follow.
-test "so are those of an entry whose parts are in many generated names" (seed: u64) {
+test "an entry whose parts are in many names gets the flag that a scan gives" (seed: u64) {
   set_time_limit(120s)
   var newsroom = both(), rng = random.new(seed)
   for number in 0..20 {

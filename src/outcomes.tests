@@ -15,11 +15,11 @@ fn old_outcome(text: Str, readings_version: Int = 1, house: Style = house_style(
   outcome_of(lookup, state)
 }
 
-test "a lookup has to be made again if its name has lost a reading since it began" {
+test "an older lookup gets 409 if its name has lost a reading since it began" {
   expect old_outcome(each("زَرْسِيٰ", "زَرْسِىٰ", "زرسيٰ زرم")) fails error.Error { status: 409, .. }
 }
 
-test "so does one from before the article's vowels were read as they are now" {
+test "an older lookup gets 409 if its article's vowels are now read another way" {
   text = each("الِاتِّحَاد", "زَرْم ٱلِٱتحاد", "وَالِاتحاد", "الِّازْ")
   expect old_outcome(text, each(1, 2)) fails error.Error { status: 409, .. }
   expect old_outcome(text, 3) succeeds
@@ -27,13 +27,13 @@ test "so does one from before the article's vowels were read as they are now" {
   expect old_outcome("زَرْ اُلْفَة زَرْ", 4) succeeds
 }
 
-test "so does one whose word of two letters may now end in a doubled one" {
+test "an older lookup gets 409 if its word of two letters may now end in a doubled one" {
   text = each("عِز", "الحَق", "بُوزَر", "نزوار بن دلموك")
   expect old_outcome(text, each(1..=4)) fails error.Error { status: 409, .. }
   expect old_outcome(text, 5) succeeds
 }
 
-test "so does one that was offered a prefix which its marks now rule out" {
+test "an older lookup gets 409 if it was offered a prefix that its marks now rule out" {
   text = each("بُوَيْضَة", "زَرْم بوّزَرْم")
   expect old_outcome(text, each(1..=4)) fails error.Error { status: 409, .. }
   expect old_outcome(text, 5) succeeds
@@ -41,7 +41,7 @@ test "so does one that was offered a prefix which its marks now rule out" {
   expect old_outcome("زَرْم بُوَيْضَة", 4, style_with("بيت", "بويضة")) succeeds
 }
 
-test "so does one with a final يٰ, or with a ى that a rule's يٰ now fits" {
+test "an older lookup gets 409 if it has a final يٰ, or a ى that a rule's يٰ now fits" {
   house = style_with("بيت", "زرمیٰ")
   text = each("مُوسَیٰ", "زَرْسَيٰ زَرْم", "زرمى")
   expect old_outcome(text, each(1..=4), house) fails error.Error { status: 409, .. }
@@ -49,7 +49,7 @@ test "so does one with a final يٰ, or with a ى that a rule's يٰ now fits" {
   expect old_outcome(each("مُوسَىٰ", "موسی", "زرمي"), 4, house) succeeds
 }
 
-test "so does one that a rule now fits, despite a case ending or a dagger alif" {
+test "an older lookup gets 409 if a rule now fits it, despite a case ending or a dagger alif" {
   (replaced, rule, text) = each(
     ("عبد الله", "عَبْدُ الله", "عَبْدِ الله"),
     ("عبد الله", "عبد اللَّٰه", "زَرْم عبد اللَّه"),
@@ -65,17 +65,17 @@ test "so does one that a rule now fits, despite a case ending or a dagger alif" 
   expect old_outcome(text, 5) succeeds
 }
 
-test "it goes on if that rule loses to a longer one" {
+test "an older lookup goes on if a rule that now fits it loses to a longer one" {
   expect old_outcome("عَبْدِ الله", 5, style_with("بيت", "عَبْدُ")) succeeds
 }
 
-test "a lookup has to be made again if its final ىّ is no longer a long a" {
+test "an older lookup gets 409 if its final ىّ is no longer a long a" {
   text = each("قُصَىّ", "قصىّ", "حَىُّ الزَرْم", "زَرْىّ", "زاىّ")
   expect old_outcome(text, each(1..=5)) fails error.Error { status: 409, .. }
   expect old_outcome(text, 6) succeeds
 }
 
-test "any other lookup goes on as it did" {
+test "an older lookup goes on if its name has the same readings" {
   for text in ["عَلِىّ", "مُثَنَّى", "قُصَيّ", "قُصَىّٰ", "زَىّم"] { expect old_outcome(text, 5) succeeds }
   expect old_outcome("قُصَىّ", 5, style_with("بيت", "قصى")) succeeds
   expect old_outcome(each("عِزْ", "عِزّ", "تل", "عِش", "زَء", "زَرم"), 4) succeeds

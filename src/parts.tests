@@ -132,7 +132,7 @@ test "a part or a rule applies to its own words, with any case endings and any m
 }
 
 // Drawn words seldom have any one of these.
-test "that holds for any marks on any last letter" {
+test "a part or a rule applies to its own word, with any marks on any last letter" {
   set_time_limit(120s)
   (base, vowel) = (u8(each(0..bases.size)), u8(each(1..vowel_marks.size)))
   first = Stroke { base: 1, vowel: 2, has_vowel: :both, has_shadda: :nobody, has_dagger: :nobody }

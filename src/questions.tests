@@ -41,7 +41,7 @@ test "a written vowel isn't asked about" {
   expect shown(answered("زَيل", [])) == "role 1: Zeil, Zay…"
 }
 
-test "a vowel that was answered isn't asked about again either" {
+test "a vowel that was answered isn't asked about again" {
   expect shown(answered("زيل", [])) == "mark 0: Zeil, Zay…, Zi…, Zuy…, Zy…"
   expect shown(answered("زيل", [2])) == "role 1: Zil, Ziy…"
 }
@@ -64,7 +64,7 @@ test "a word of two letters may end in a doubled one" {
   expect every_ending(name("أم"), house_style()) == ["Am", "Amm", "Um", "Umm"]
 }
 
-test "that isn't asked if a mark, a compound, a third letter or the style settles it" {
+test "doubling isn't asked about if a mark, a compound, a third letter or the style settles it" {
   for (text, spelling) in [("عِزْ", "Iz"), ("تل", "Tell"), ("زَرْم", "Zarm"), ("زَرَم", "Zaram")] {
     expect shown(answered(text, [])) == spelling
   }
@@ -210,13 +210,13 @@ test "a word's parts get one question, wherever their spellings differ" {
     ]
 }
 
-test "that's so even if the next word can start as a longer spelling goes on" {
+test "parts get one question even if the next word can start as a longer spelling goes on" {
   expect part_tree("أبو علي", ["Abu", "Abu Al"])[0] == "rule 0: Abu …, Abu Al …"
   expect part_tree("أبو زرم", ["Abu", "Abu Zarm"])[0] == "rule 0: Abu Z…, Abu Zarm Z…"
   expect part_tree("أبو زَرْم", ["Abu", "Abu Zarm"])[0] == "rule 0: Abu Zarm, Abu Zarm Zarm"
 }
 
-test "parts that could end in one spelling are told apart by letters instead" {
+test "parts that could end in one spelling are told apart by letters" {
   expect part_tree("عبد زرم", ["Abd", "Abd El"], ["El Zarm", "Zarm"]) == [
     "rule 0: Abd El …, Abd Zarm",
     "rule 0: Abd El Zarm, Abd El El Zarm",

@@ -52,7 +52,7 @@ test "the i that joins the article to a name such as اتحاد is that name's f
   expect spellings("زَرْم الِاسْتِقْلَال") == ["Zarm al-Istiqlal"]
 }
 
-test "it is so too if the article is joined to what comes before it" {
+test "the i of الِا belongs to its alif even if the article is joined to what comes before it" {
   expect spellings(each("عبد الِاتِّحَاد", "عبدالِاتِّحَاد")) == ["Abdul Ittihad"]
   expect spellings("وَالِاتِّحَاد") == ["Walittihad"]
   expect spellings("الالِّاز") == ["al-Alliz", "al-Illiz", "al-Ulliz"]
@@ -85,7 +85,7 @@ test "a ة may join its word to the next" {
   expect spellings("زَرْم اَلْقَرْزَة زَرْم") == ["Zarm al-Qarza Zarm"]
 }
 
-test "so may that of a word whose vowels show that its ال isn't the article" {
+test "a ة may join the next word if its own word's vowels show that its ال isn't the article" {
   expect spellings("اُلْفَة زَرْم") == ["Ulfa Zarm", "Ulfat Zarm"]
   expect spellings("اَلِيفَة زَرْم") == ["Alifa Zarm", "Alifat Zarm"]
 }
@@ -124,7 +124,7 @@ fn marked_letters() -> List<Text> {
 }
 
 // Drawn names seldom have any one of these pairs.
-test "the model agrees on any two letters, at the start, in the middle or at the end of a word" {
+test "any two letters have the plain model's readings, wherever they are in a word" {
   set_time_limit(120s)
   (start, end) = each(("", ""), ("", "ل"), ("ز", ""), ("ز", "ل"))
   (letters, house) = (marked_letters(), house_style())
@@ -175,7 +175,7 @@ test "leaving the dots off a final يّ changes none of its readings, whatever i
   }
 }
 
-test "the model agrees where a rule or a ة meets another word" {
+test "a name has the plain model's readings where a rule or a ة meets another word" {
   starts = ["الشَز", "الجة", "عبد الزَر", "عبدالله", "بوزَر", "كفر", "تل", "ابو", "عَزة", "اُلْفَة"]
   house = awkward_style(u8(each(0..samples.style_count)))
   for first in starts {

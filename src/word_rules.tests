@@ -94,7 +94,7 @@ test "a rule that's written with يٰ also fits a ي that has no mark or is insi
   expect not spellings_of("زرمی", style_with("بيت", "زرمىٰ")).has("Beit")
 }
 
-test "one that's written with يّٰ fits a name that leaves out the shadda" {
+test "a rule that's written with يّٰ fits a name that leaves out the shadda" {
   expect spellings_of("زرميٰ", style_with("بيت", "زرميّٰ")) == ["Beit"]
   expect not spellings_of("زرميٰ", style_with("بيت", each("زرميّ", "زرميَ"))).has("Beit")
 }
@@ -198,7 +198,7 @@ test "a rule applies unless a written vowel contradicts it, and changes no vowel
   check_rule(letters, kind, if is_stem { drawn } else { "زُرِم" })
 }
 
-test "that holds for any two marks on a rule's first, middle or last letter" {
+test "a rule applies just if the marks agree, on its first, middle or last letter" {
   (kind, at) = (Kind.all[each(0..3)], each(0..3))
   for editors in Mark.all {
     for reporters in Mark.all {
@@ -213,7 +213,7 @@ test "that holds for any two marks on a rule's first, middle or last letter" {
   }
 }
 
-test "it holds for any marks on a rule's last و or ي and the letter before it" {
+test "a rule applies just if the marks agree, on its last و or ي and the letter before it" {
   set_time_limit(120s)
   (kind, weak) = (Kind.all[each(0..3)], u8(each(2, 3)))
   for vowel in Mark.all {

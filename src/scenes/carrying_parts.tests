@@ -315,7 +315,8 @@ test "a part that has a case ending spells its word with any other" with scenari
   })
 }
 
-test "such a part is flagged for a spelling that was generated before it" with scenarios {
+test "a part that has a case ending is flagged for a spelling that was generated before it"
+    with scenarios {
   with_style(() => {
     editor = log_in("editor")
     expect look_up(editor, "قَرْزَمُ نِزْوَارٍ", "Son").text_at("spelling") == "Qarzam Nizwar"
