@@ -3,12 +3,12 @@ import error
 import random { Rng }
 import ./outcomes { outcome_of }
 import ./plain_readings { Carried, Pronunciation, pronunciations, spelling_of }
+import ./readings
 import ./reports
+import ./rows
 import ./samples { house_style, name, style_with }
-import ./state { Approval }
 import ./style { Style }
 import ./word_rules { Compound }
-import ./readings
 
 // They overlap each other and the style's rules, and many spellings run into each other.
 const part_names: List<Text> = [
@@ -36,19 +36,13 @@ fn drawn_style(edit rng: Rng) -> Style {
 
 // Approves or replaces one of a few subjects. Only its parts matter here.
 fn change_list(edit state: State, edit rng: Rng) {
-  about = subject.parse(pick(["a", "B", "c", "D", "e"], edit rng)) else panic("it's no subject")
+  label = pick(["a", "B", "c", "D", "e"], edit rng)
   drawn = List.filled_by(rng.below(6), _ => {
     Part { name: name(pick(part_names, edit rng)), spelling: pick(spellings, edit rng) }
   })
 
-  state.approved.put(about.key(), Approval {
-    subject: about,
-    name: name("قرزم"),
-    spelling: "Qarzam",
-    note: "",
-    approved_at: Moment.epoch(),
-    parts: drawn,
-  })
+  approval = rows.approval(label, "قرزم", "Qarzam", drawn)
+  state.approved.put(approval.subject.key(), approval)
 }
 
 fn drawn_lookup(edit rng: Rng) -> (Lookup, State) {
@@ -57,10 +51,7 @@ fn drawn_lookup(edit rng: Rng) -> (Lookup, State) {
   for _ in 0..rng.below(8) { change_list(edit state, edit rng) }
   count = 1 + rng.below(3)
   var lookup = Lookup {
-    name: name(List.filled_by(count, _ => pick(words, edit rng)).join(" ")),
-    subject: none,
-    style_version: 1,
-    started_at: Moment.epoch(),
+    ..rows.lookup(List.filled_by(count, _ => pick(words, edit rng)).join(" ")),
     is_issued: true,
     readings_version: readings.version,
     afresh: if rng.below(4) == 0 { [1 + rng.below(count)] } else { [] },

@@ -1,6 +1,7 @@
 import random
 import server/saved_state
 import ./plain_duplicates { Near, PlainPart, Record, Use, check_shown }
+import ./rows
 import ./samples { name }
 import ./subject
 
@@ -12,12 +13,7 @@ fn both() -> Both {
 }
 
 fn usage_of(new: Use) -> Usage {
-  Usage {
-    subject: subject.parse(new.label),
-    name: name(new.name),
-    spelling: new.spelling,
-    is_approved: new.is_approved,
-  }
+  rows.usage(new.label, new.name, new.spelling, new.is_approved)
 }
 
 fn near_of(found: Match) -> Near {
@@ -26,18 +22,14 @@ fn near_of(found: Match) -> Near {
   Near { known, likeness: found.likeness.name }
 }
 
-fn approval_of(usage: Usage) -> Approval? {
-  Usage { subject: about, name: written, spelling, .. } = usage
-  Approval { subject: try about, name: written, spelling, note: "", approved_at: Moment.epoch() }
-}
-
 // Brings a spelling into use, and checks and dismisses its flag. Returns how many it's near.
 fn Both.add(edit self, new: Use, sent: [PlainPart] = []) -> Int {
   usage = usage_of(new)
   var wanted = List<Near>()
   if new.is_approved {
-    var approval = approval_of(usage) else return 0
-    approval.parts = sent.map(part => parts.Part { name: name(part.name), spelling: part.spelling })
+    if new.label == "" { return 0 }
+    carried = sent.map(part => parts.Part { name: name(part.name), spelling: part.spelling })
+    approval = rows.approval(new.label, new.name, new.spelling, carried)
     wanted = @model.approve(new, sent)
     expect approve(edit @state, edit @tx, approval) == not wanted.is_empty()
   } else {
@@ -263,21 +255,18 @@ test "a name is never in use with two spellings that no flag has shown together"
 ) {
   Both { state: empty, tx: anns, .. } = both()
   var state = empty, tx = anns, given = List<(Usage, Text)>()
-  for (change, label, vowel) in changes {
-    usage = usage_of(Use {
-      label: pick(labels[..4], label),
-      name: "دل",
-      spelling: pick(["Dal", "Dil", "Dul"], vowel),
-      is_approved: change is :approve,
-    })
-
+  for (change, number, vowel) in changes {
+    (label, spelling) = (pick(labels[..4], number), pick(["Dal", "Dil", "Dul"], vowel))
+    usage = rows.usage(label, "دل", spelling)
     is_approved = usage.subject is some(about) and state.approved.has(about.key())
     match change {
       :generate => if not is_approved { given.push((usage, issue(edit state, edit tx, usage))) }
       :take_back => if given.size > 0 {
-        take_back(edit state, given.remove(Int(label) % given.size).1)
+        take_back(edit state, given.remove(Int(number) % given.size).1)
       }
-      :approve => if approval_of(usage) is some(new) { _ = approve(edit state, edit tx, new) }
+      :approve => if label != "" {
+        _ = approve(edit state, edit tx, rows.approval(label, "دل", spelling))
+      }
       :withdraw => if is_approved and usage.subject is some(about) {
         withdraw(edit state, edit tx, about)
       }
@@ -294,27 +283,24 @@ test "a name is never in use with two spellings that no flag has shown together"
 
 // Its names are all written alike, but different parts fit them.
 fn drawn_usage(edit rng: random.Rng) -> Usage {
-  usage_of(Use {
-    label: labels[rng.below(4)],
-    name: ["زر سيسى", "زر سيسي", "زرسيسي", "زر سَيسي"][rng.below(4)],
-    spelling: ["Zar Sisi", "Zur Sisi"][rng.below(2)],
-    is_approved: false,
-  })
+  rows.usage(
+    labels[rng.below(4)],
+    ["زر سيسى", "زر سيسي", "زرسيسي", "زر سَيسي"][rng.below(4)],
+    ["Zar Sisi", "Zur Sisi"][rng.below(2)],
+  )
 }
 
 // What the editor is told of a new part, a new spelling, an approval and its withdrawal.
 fn later_flags(take state: State, take tx: Tx) -> List<(Usage, List<Match>)> {
   state.flags.clear()
   for label in ["Hill", "Port"] {
-    new = usage_of(Use { label, name: "قم سيسي", spelling: "Qum Sissi", is_approved: true })
-    var approval = approval_of(new) else panic("it has no subject")
-    approval.parts = [parts.Part { name: name("سِيسي"), spelling: "Sissi" }]
+    part = parts.Part { name: name("سِيسي"), spelling: "Sissi" }
+    approval = rows.approval(label, "قم سيسي", "Qum Sissi", [part])
     _ = approve(edit state, edit tx, approval)
     withdraw(edit state, edit tx, approval.subject)
   }
 
-  town = Use { label: "Town", name: "زر", spelling: "Zir Sisi", is_approved: false }
-  _ = issue(edit state, edit tx, usage_of(town))
+  _ = issue(edit state, edit tx, rows.usage("Town", "زر", "Zir Sisi"))
   state.flags.all().values().map(flag => (flag.usage, flag.matches))
 }
 
@@ -350,11 +336,11 @@ test "later flags are just as if the answers that were taken back had never been
 test "a spelling that's taken back loses each flag of its own, and no approval's" {
   Both { state: empty, tx: anns, .. } = both()
   var state = empty, tx = anns
-  farm = usage_of(Use { label: "Farm", name: "دل", spelling: "Dal", is_approved: false })
-  port = usage_of(Use { label: "Port", name: "دل", spelling: "Dil", is_approved: false })
+  farm = rows.usage("Farm", "دل", "Dal")
+  port = rows.usage("Port", "دل", "Dil")
   _ = issue(edit state, edit tx, farm)
   record = issue(edit state, edit tx, port)
-  approval = approval_of(port) else panic("it has no subject")
+  approval = rows.approval("Port", "دل", "Dil")
   expect approve(edit state, edit tx, approval)
   withdraw(edit state, edit tx, approval.subject)
   expect state.flags.all().values().map(flag => flag.usage) == [port, approval.usage(), port]
@@ -366,7 +352,7 @@ test "a spelling that's taken back loses each flag of its own, and no approval's
 test "a shared spelling stays in its first reporter's quota, even from a row that counts lookups" {
   times_given = each(1, 2)
   var state = State {}, tx = saved_state.fake_tx("bo", Moment.epoch())
-  first = usage_of(Use { label: "Port", name: "دل", spelling: "Dal", is_approved: false })
+  first = rows.usage("Port", "دل", "Dal")
   second = Usage { ..first, name: name("دَل") }
   older = tx.new_id()
   state.issued.put(older, Issued { usage: first, member: "ann", times_given })
@@ -382,7 +368,7 @@ test "a shared spelling stays in its first reporter's quota, even from a row tha
 test "looking a name up and deleting it, over and over, doesn't fill the record" {
   is_newest_first = each(false, true)
   var state = State {}, tx = saved_state.fake_tx("ann", Moment.epoch())
-  usage = usage_of(Use { label: "Port", name: "دل", spelling: "Dal", is_approved: false })
+  usage = rows.usage("Port", "دل", "Dal")
   records = List.filled_by(10, _ => issue(edit state, edit tx, usage))
   for record in if is_newest_first { records.reversed() } else { records } {
     make_final(edit state, record)

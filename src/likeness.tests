@@ -1,8 +1,5 @@
-import ./samples { hyphenated, name, typeset_hyphens }
-
-fn usage(label: Str, written: Str, english: Str, is_approved: Bool = false) -> Usage {
-  Usage { subject: subject.parse(label), name: name(written), spelling: english, is_approved }
-}
+import ./rows { usage }
+import ./samples { hyphenated, typeset_hyphens }
 
 fn compared(ours: Str, theirs: Str) -> Likeness? {
   likeness(usage("a", "زر", ours), usage("b", "دل", theirs))

@@ -1,15 +1,16 @@
 import server/saved_state
-import ./samples { house_style, name }
+import ./rows
+import ./samples { house_style }
 import ./state { Flag, Issued }
 
 // Its rows have the defaults that those of an earlier release are read with.
 test "an older lookup takes its answers back, and the spelling and flag that were saved stay" {
   var state = State {}, tx = saved_state.fake_tx("ann", Moment.epoch())
   state.styles.put(1, house_style())
-  first = Lookup { name: name("زرمان"), subject: none, style_version: 1, started_at: tx.now }
+  first = rows.lookup("زرمان")
   second = outcomes.answered(first, outcome_of(first, state), 1, 2)
   done = Lookup { ..outcomes.answered(second, outcome_of(second, state), 2, 4), is_issued: true }
-  usage = Usage { subject: none, name: first.name, spelling: "Zirman", is_approved: false }
+  usage = rows.usage("", "زرمان", "Zirman")
   state.issued.put("old", Issued { usage, member: "ann" })
   state.flags.put("old", Flag { usage, matches: [], member: "ann", raised_at: tx.now })
   viewer = access.writer_for(tx)

@@ -1,18 +1,11 @@
-import ./samples { house_style, name, style_with }
+import ./rows
+import ./samples { house_style, style_with }
 import ./style { Style }
 
 fn old_outcome(text: Str, readings_version: Int = 1, house: Style = house_style()) -> Outcome {
   var state = State {}
   state.styles.put(1, house)
-  lookup = Lookup {
-    name: name(text),
-    subject: none,
-    style_version: 1,
-    started_at: Moment.epoch(),
-    readings_version,
-  }
-
-  outcome_of(lookup, state)
+  outcome_of(Lookup { ..rows.lookup(text), readings_version }, state)
 }
 
 test "an older lookup gets 409 if its name has lost a reading since it began" {

@@ -1,6 +1,7 @@
 // These tests break each rule in `State.rules` on purpose. The routes never do, so nothing else
 // would notice if a rule were weakened or removed.
-import ./samples { house_style, name }
+import ./rows
+import ./samples { house_style }
 
 // Returns whether the rules let this member make an edit, starting from rows in each table.
 fn is_allowed(user_id: Str, role: Int, make_edit: fn(edit State), times_given: Int = 1) -> Bool {
@@ -20,30 +21,15 @@ fn is_allowed(user_id: Str, role: Int, make_edit: fn(edit State), times_given: I
   tx.broken_rule is none
 }
 
-fn approval_for(label: Str) -> Approval {
-  Approval {
-    subject: subject.parse(label) else panic("that isn't a subject"),
-    name: name("زرمان"),
-    spelling: "Zarman",
-    note: "",
-    approved_at: Moment.epoch(),
-  }
-}
-
-fn usage(number: Int) -> Usage {
-  Usage { subject: none, name: name("زر"), spelling: "Zar {number}", is_approved: false }
-}
-
-fn new_lookup() -> Lookup {
-  Lookup { name: name("زر"), subject: none, style_version: 1, started_at: Moment.epoch() }
-}
+fn approval_for(label: Str) -> Approval { rows.approval(label, "زرمان", "Zarman") }
+fn usage(number: Int) -> Usage { rows.usage("", "زر", "Zar {number}") }
 
 fn add_lookup(edit state: State, owner: Str, number: Int, reader: Str = "ann") {
-  state.lookups.put((owner, "{number}"), Private(reader, new_lookup()))
+  state.lookups.put((owner, "{number}"), Private(reader, rows.lookup("زر")))
 }
 
 fn set_answers(edit state: State, answered: Int, record: Text? = none) {
-  state.lookups.put(("ann", "0"), Private("ann", Lookup { ..new_lookup(), answered, record }))
+  state.lookups.put(("ann", "0"), Private("ann", Lookup { ..rows.lookup("زر"), answered, record }))
 }
 
 test "only an editor changes the approved list" {
