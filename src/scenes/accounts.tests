@@ -1,7 +1,7 @@
 // Adding and removing reporters and editors, and what each may do.
 import server/scenarios { anonymous, as_user, start }
 import ../samples { approved_json, style_json }
-import ./newsroom { approve, entry, log_in, look_up, new_reporter, with_server }
+import ./newsroom { again, approve, entry, log_in, look_up, new_reporter, with_server, with_style }
 
 fn can_log_in(name: Str) -> Bool {
   status = anonymous().post("/login", "name={name}&password={name}+password", :form).status()
@@ -80,5 +80,19 @@ test "the only editor can be removed, and another added later" with scenarios {
 
     start(["EDITOR_NAME=second", "EDITOR_PASSWORD=second password"])
     expect log_in("second").put("/style", style_json).status() == 200
+  })
+}
+
+test "a reporter keeps their account and lookups when the editor who added them is removed"
+    with scenarios {
+  with_style(() => {
+    start(["EDITOR_NAME=sam", "EDITOR_PASSWORD=sam password"])
+    (sam, ann) = (log_in("sam"), new_reporter("ann", added_by: "sam"))
+    lookup = look_up(ann, "زَرْمان")
+
+    start(["REMOVE_EDITOR=sam"])
+    expect sam.get("/style").status() == 401
+    expect again(ann, lookup).text_at("spelling") == "Zarman" and can_log_in("ann")
+    expect anonymous().get("/healthz").status() == 200
   })
 }

@@ -1,7 +1,16 @@
 // An editor keeps the style and the approved list.
+import json
 import server/scenarios { anonymous }
-import ../samples { approved_json, style_json }
-import ./newsroom { approve, entry, log_in, look_up, with_server }
+import ../samples { approved_json, house_style, style_json }
+import ./newsroom { SentEntry, approve, entry, log_in, look_up, with_server, with_style }
+
+// The sample style's JSON, with compounds added until it has this many rules.
+fn style_with_rules(count: Size) -> Text {
+  house = house_style()
+  added =
+    `{"arabic": "زر", "english": "Zar"},`.repeat(count - house.prefixes.size - house.compounds.size)
+  style_json.replace(`"compounds": [`, `"compounds": [` + added)
+}
 
 test "an editor approves, replaces and withdraws a spelling, and a stranger can't" with scenarios {
   with_server(() => {
@@ -66,5 +75,28 @@ test "an editor supplies the style, and is told what's wrong with a bad one" wit
     expect refused.status() == 400 and refused.text_at("field") == "vowels.ay"
     expect editor.put("/style", style_json.replace(`"ei"`, `"ai"`)).int_at("version") == 2
     expect editor.get("/style").text_at("vowels.ay") == "ai"
+  })
+}
+
+test "a batch has 1 to 200 entries, and a note has at most 1,000 characters" with scenarios {
+  with_style(() => {
+    (editor, port) = (log_in("editor"), entry("Port", "دلمان", "Dulman"))
+    too_many = List.filled_by(201, number => SentEntry { ..port, subject: "Port {number}" })
+    for batch in [too_many, [], [SentEntry { ..port, note: "ز".repeat(1_001) }]] {
+      expect approve(editor, batch).status() == 400
+    }
+
+    expect editor.get("/approved").int_at("items.size") == 0
+    note = "ز".repeat(1_000)
+    expect approve(editor, [SentEntry { ..port, note }]).status() == 200
+    expect look_up(editor, "دلمان", "Port").text_at("approval.note") == note
+  })
+}
+
+test "a style has at most 2,000 rules" with scenarios {
+  with_style(() => {
+    editor = log_in("editor")
+    expect editor.put("/style", style_with_rules(2_001)).status() == 400
+    expect editor.put("/style", style_with_rules(2_000)).int_at("version") == 2
   })
 }

@@ -4,8 +4,8 @@ import server/scenarios { Reply, TestClient, kill, start }
 import ../plain_duplicates { Near, Record, Use, check_shown }
 import ../samples { approved_json }
 import ./newsroom {
-  again, answer, approve, entry, flagged, log_in, look_up, near_duplicates_at, new_reporter,
-  with_newsroom, with_style, withdraw,
+  again, answer, approve, entry, flagged, log_in, look_up, near_at, near_duplicates_at,
+  new_reporter, with_newsroom, with_style, withdraw,
 }
 
 type Label = no_subject | port | farm
@@ -185,5 +185,35 @@ test "whatever fails, a spelling that was given has its flag, and a retry adds n
     expect tasks.map_index(2, i => look_up_once(ann, i)).all(reply => reply.status() == 201)
     expect ann.get("/lookups").int_at("items.size") == 2
     expect editor.get("/flags").int_at("items.size") == 2
+  })
+}
+
+test "an entry is flagged for a spelling that's only replaced later in its batch" with scenarios {
+  is_farm_first = each(false, true)
+  with_style(() => {
+    editor = log_in("editor")
+    _ = approve(editor, [entry("Port", "دلمان", "Dulman")])
+    (farm, port) = (entry("Farm", "دلمان", "Dalman"), entry("Port", "مرفأ", "Old Port"))
+    counts = approve(editor, if is_farm_first { [farm, port] } else { [port, farm] })
+    expect counts.int_at("added") == 1 and counts.int_at("replaced") == 1
+    expect counts.int_at("flagged") == Int(is_farm_first)
+    expect flagged(editor) == if is_farm_first { ["Dalman: Dulman"] } else { [] }
+    if is_farm_first {
+      expect near_at(editor.get("/flags"), "items.0.near_duplicates") == ["Dulman: same_name"]
+    }
+  })
+}
+
+test "a removed reporter's spelling keeps its flag, and is still compared" with scenarios {
+  with_style(() => {
+    (editor, ann) = (log_in("editor"), new_reporter("ann"))
+    _ = approve(editor, [entry("Village", "زرمان", "Zarmane")])
+    _ = look_up(ann, "زِرْمان", "Club")
+    anns_id = editor.get("/members").text_at("items.1.id")
+    expect editor.delete("/members/{anns_id}").status() == 204
+    expect editor.get("/flags").text_at("items.0.member") == anns_id
+
+    expect look_up(editor, "زُرْمان", "Hotel").text_at("spelling") == "Zurman"
+    expect flagged(editor) == ["Zirman: Zarmane", "Zurman: Zarmane, Zirman"]
   })
 }

@@ -40,9 +40,9 @@ pub fn log_in(name: Str) -> TestClient {
 }
 
 // An editor makes the account, and its reporter logs in.
-pub fn new_reporter(name: Str) -> TestClient {
+pub fn new_reporter(name: Str, added_by: Str = "editor") -> TestClient {
   account = json.object().put("name", name).put("password", "{name} password").finish()
-  expect log_in("editor").post("/members", account).status() == 201
+  expect log_in(added_by).post("/members", account).status() == 201
   log_in(name)
 }
 

@@ -232,3 +232,19 @@ test "whatever fails, an answer and its flag go together, and a retry takes no m
     expect again(ann, club).body == second.body and flagged(editor) == []
   })
 }
+
+test "a late copy of a take-back gets its first reply by its key, and takes no more"
+    with scenarios {
+  with_style(() => {
+    ann = new_reporter("ann")
+    (keyed, lookup) = (ann.with_header("idempotency-key", "slip"), look_up(ann, "زرمان"))
+    _ = choose(ann, lookup, [2])
+    first = take_back(keyed, lookup, 1)
+    _ = choose(ann, lookup, [1])
+
+    late = take_back(keyed, lookup, 1)
+    expect late.body == first.body and late.int_at("question.number") == 1
+    expect again(ann, lookup).int_at("question.number") == 2
+    expect choose(ann, lookup, [4]).text_at("spelling") == "Zarman"
+  })
+}
