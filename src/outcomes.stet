@@ -98,17 +98,17 @@ fn graph_for(lookup: Lookup, state: State) -> Graph {
   graph
 }
 
-fn generated_letters(lookup: Lookup, state: State) -> List<Char>? {
-  :generated(generated) = (outcome_of(lookup, state) catch _ { return none }) else return none
-  generated.letters
+// Returns none if the lookup is refused, so that a proof can compare any two calls.
+fn outcome_if_any(lookup: Lookup, state: State) -> Outcome? {
+  outcome_of(lookup, state) catch _ { return none }
 }
 
 // Whatever becomes of the approved list, a lookup's answers never give a second generated spelling.
 pub proof fn answers_keep_their_spelling(lookup: Lookup, before: State, after: State) {
   require identical(before.styles.row(lookup.style_version), after.styles.row(lookup.style_version))
-  claim if generated_letters(lookup, before) is some(first)
-      and generated_letters(lookup, after) is some(second) {
-    first == second
+  claim if outcome_if_any(lookup, before) is some(:generated(first))
+      and outcome_if_any(lookup, after) is some(:generated(second)) {
+    first.letters == second.letters
   }
 }
 
@@ -185,10 +185,6 @@ pub proof fn issuing_changes_no_outcome(lookup: Lookup, state: State) {
     outcome_if_any(lookup, state),
     outcome_if_any(Lookup { ..lookup, is_issued: false, record: none }, state),
   )
-}
-
-fn outcome_if_any(lookup: Lookup, state: State) -> Outcome? {
-  outcome_of(lookup, state) catch _ { return none }
 }
 
 pub type Ordinal = Int where it >= 1

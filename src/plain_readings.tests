@@ -1,5 +1,5 @@
 // A slow, plain model of the ways to say a name, from "Readings", "Prefixes and compounds" and
-// "Parts" in NOTES.md. It tries every part for every letter, and throws out whatever breaks a rule.
+// "Parts" in NOTES.md. It tries every role for every letter, and throws out whatever breaks a rule.
 // It calls nothing that builds the graph, or a slip there would be in both.
 import random
 import unicode
@@ -167,51 +167,51 @@ fn prefix_step(at: Size, rule: Prefix, stem: Word, letters: [Letter]) -> Step {
 }
 
 // What a letter does in one way of saying its word.
-type Part =
+type Role =
   | sounded(is_doubled: Bool, vowel: Vowel)
   | last(is_doubled: Bool)  // a consonant that ends the word
   | joined                  // It makes one sound with the vowel before it.
   | lone_alif               // a long a that follows some other vowel
   | ending                  // ة
 
-fn Part.vowel(self) -> Vowel? {
+fn Role.vowel(self) -> Vowel? {
   if self is :sounded(_, vowel) { vowel } else { none }
 }
 
-fn every_part() -> List<Part> {
-  var parts: List<Part> = [:joined, :lone_alif, :ending]
+fn every_role() -> List<Role> {
+  var roles: List<Role> = [:joined, :lone_alif, :ending]
   for is_doubled in [false, true] {
-    parts.push(:last(is_doubled))
-    for vowel in Vowel.all { parts.push(:sounded(is_doubled, vowel)) }
+    roles.push(:last(is_doubled))
+    for vowel in Vowel.all { roles.push(:sounded(is_doubled, vowel)) }
   }
 
-  parts
+  roles
 }
 
 // Every way to say the rest of a word, from the letter at `start`.
 fn stems_at(start: Size, letters: [Letter], house: Style) -> List<Word> {
   end = start + 1 + (letters[start..].find_where(letter => letter.ends_word) else panic("no end"))
   stem = letters[start..end]
-  var ways: List<List<Part>> = [[]]
+  var ways: List<List<Role>> = [[]]
   for at in 0..stem.size {
-    ways = ways.flat_map(parts => {
-      every_part()
-        .filter(part => is_allowed(part, parts.last(), at, stem))
-        .map(part => parts + [part])
+    ways = ways.flat_map(roles => {
+      every_role()
+        .filter(role => is_allowed(role, roles.last(), at, stem))
+        .map(role => roles + [role])
     })
   }
 
   var words = List<Word>()
-  for parts in ways {
+  for roles in ways {
     var said: List<List<Step>> = [[]]
     for at in start..end {
-      could_be_doubled = parts[at - start] is :last(_) and may_end_doubled(parts[0].vowel(), stem)
-      options = steps_for(parts[at - start..], at, at == start, could_be_doubled, letters, house)
+      could_be_doubled = roles[at - start] is :last(_) and may_end_doubled(roles[0].vowel(), stem)
+      options = steps_for(roles[at - start..], at, at == start, could_be_doubled, letters, house)
       said = said.flat_map(steps => options.map(more => steps + more))
     }
 
     // A word only starts with two consonants if the first of them is spelled.
-    if parts[0].vowel() == :silent and stem[0].vowel is none {
+    if roles[0].vowel() == :silent and stem[0].vowel is none {
       said.retain(steps => not steps[0].english.is_empty())
     }
 
@@ -221,14 +221,14 @@ fn stems_at(start: Size, letters: [Letter], house: Style) -> List<Word> {
   words
 }
 
-// `before` is the part of the letter before this one, and is none for the first.
-fn is_allowed(part: Part, before: Part?, at: Size, stem: [Letter]) -> Bool {
+// `before` is the role of the letter before this one, and is none for the first.
+fn is_allowed(role: Role, before: Role?, at: Size, stem: [Letter]) -> Bool {
   letter = stem[at]
   vowel_before = before.map(earlier => earlier.vowel()) else none
-  if vowel_before is some(vowel) and not may_follow(part, vowel, at, stem) { return false }
+  if vowel_before is some(vowel) and not may_follow(role, vowel, at, stem) { return false }
   is_consonant = letter.base != 'ة' and (at == 0 or not is_alif(letter))
   takes_vowel = at == 0 or not letter.ends_word or letter.vowel == :long_a
-  match part {
+  match role {
     :ending => letter.base == 'ة'
     :lone_alif => at > 0 and is_alif(letter)
     :joined => vowel_before is some(vowel) and may_join(vowel, at, stem)
@@ -273,11 +273,11 @@ fn may_have_no_vowel(at: Size, stem: [Letter]) -> Bool {
   not is_weak(stem[at]) and not next.is_doubled and (next.vowel != :silent or next.ends_word)
 }
 
-// Whether the letter at `at` may have this part, if the letter before it has this vowel.
-fn may_follow(part: Part, vowel: Vowel, at: Size, stem: [Letter]) -> Bool {
+// Whether the letter at `at` may have this role, if the letter before it has this vowel.
+fn may_follow(role: Role, vowel: Vowel, at: Size, stem: [Letter]) -> Bool {
   letter = stem[at]
   is_written = stem[at - 1].vowel is not none
-  if part is :joined {
+  if role is :joined {
     return is_written or not is_alif(letter) or vowel is :a or is_bare_final_ya(letter)
   }
 
@@ -326,10 +326,10 @@ fn is_bare_final_ya(letter: Letter) -> Bool {
   letter.base == 'ى' and letter.ends_word and is_bare(letter)
 }
 
-// The steps for the letter at `at`, for each of its sounds. `parts` starts with that letter's.
+// The steps for the letter at `at`, for each of its sounds. `roles` starts with that letter's.
 // `could_be_doubled` is only true of a last letter.
 fn steps_for(
-  parts: [Part],
+  roles: [Role],
   at: Size,
   is_first: Bool,
   could_be_doubled: Bool,
@@ -338,7 +338,7 @@ fn steps_for(
 ) -> List<List<Step>> {
   letter = letters[at]
   var after = List<Step>()
-  is_doubled = match parts[0] {
+  is_doubled = match roles[0] {
     :joined => return [[]]
     :lone_alif => return [[Step { at, reading: :vowel(:marked_a), english: house.vowels.long_a }]]
     :ending => return endings(at, letters, house).map(step => [step])
@@ -350,7 +350,7 @@ fn steps_for(
       doubled
     }
     :sounded(doubled, vowel) => {
-      after.push(vowel_step(vowel, parts.get(1), at, letters, house))
+      after.push(vowel_step(vowel, roles.get(1), at, letters, house))
       doubled
     }
   }
@@ -402,8 +402,8 @@ fn endings(at: Size, letters: [Letter], house: Style) -> List<Step> {
   steps
 }
 
-// `next` is the part of the next letter in the word.
-fn vowel_step(vowel: Vowel, next: Part?, at: Size, letters: [Letter], house: Style) -> Step {
+// `next` is the role of the next letter in the word.
+fn vowel_step(vowel: Vowel, next: Role?, at: Size, letters: [Letter], house: Style) -> Step {
   spellings = house.vowels
   if next is some(:joined) {
     (voicing, english): (Voicing, Text) = match vowel {
