@@ -3,7 +3,7 @@ import error
 import random { Rng }
 import ./outcomes { outcome_of }
 import ./plain_readings { Carried, Pronunciation, pronunciations, spelling_of }
-import ./readings
+import ./reading_history
 import ./reports
 import ./rows
 import ./samples { house_style, name, style_with }
@@ -53,7 +53,7 @@ fn drawn_lookup(edit rng: Rng) -> (Lookup, State) {
   var lookup = Lookup {
     ..rows.lookup(List.filled_by(count, _ => pick(words, edit rng)).join(" ")),
     is_issued: true,
-    readings_version: readings.version,
+    readings_version: reading_history.version,
     afresh: if rng.below(4) == 0 { [1 + rng.below(count)] } else { [] },
   }
 

@@ -184,6 +184,11 @@ pub fn Name.word_starts(self) -> List<Size> {
   starts
 }
 
+pub fn word_up_to(at: Size, letters: [Letter]) -> [Letter] {
+  start = letters[..at].find_last_where(letter => letter.ends_word).map(last => last + 1) else 0
+  letters[start..=at]
+}
+
 pub fn starts_like_article(word: [Letter]) -> Bool {
   word is [alif, lam, _, _, ..] and alif.base is 'ا' | 'ٱ' and lam.base == 'ل'
 }

@@ -12,7 +12,7 @@ import ./duplicates
 import ./likeness { Usage }
 import ./outcomes { Ordinal, Outcome, outcome_of }
 import ./paging { Listing, Wanted }
-import ./readings
+import ./reading_history
 import ./reports { Report, report_on }
 import ./state { Lookup, State, database }
 import ./subject { Subject }
@@ -74,7 +74,7 @@ fn start(caller: SignedIn<Text>, request: Request, new: NewLookup) -> Response {
       subject: new.subject,
       style_version: state.style_version(),
       started_at: tx.now,
-      readings_version: readings.version,
+      readings_version: reading_history.version,
       afresh,
     }
 

@@ -4,6 +4,7 @@ import error
 import ./approved_parts
 import ./likeness { Usage }
 import ./questions { Generated, Question }
+import ./reading_history
 import ./readings { Doubt, Graph, Unmapped }
 import ./state { Approval, Lookup, State }
 import ./steps { english_of }
@@ -91,7 +92,7 @@ fn graph_for(lookup: Lookup, state: State) -> Graph {
   }
 
   // Its answers may mean something else now, and another spelling wouldn't have been compared.
-  if readings.have_changed(lookup.name, house, graph, since: lookup.readings_version) {
+  if reading_history.have_changed(lookup.name, house, graph, since: lookup.readings_version) {
     fail error.conflict("this name's readings have changed, so look it up again", code: "outdated")
   }
 

@@ -1,6 +1,8 @@
+import error
+import ./outcomes { Outcome, outcome_of }
 import ./rows
 import ./samples { house_style, style_with }
-import ./style { Style }
+import ./state { Lookup, State }
 
 fn old_outcome(text: Str, readings_version: Int = 1, house: Style = house_style()) -> Outcome {
   var state = State {}
