@@ -6,7 +6,8 @@
 import exec
 import json { Json }
 import web
-import /test/run { Entries, Entry, Part, add_common_names, approve, common_parts, entry_with }
+import /test/support/client { Entries, Entry, Part, approve }
+import /test/support/common_names { add_common_names, common_parts, entry_with }
 
 data Near is Json { spelling: Text }
 data Flag is Json { subject: Text, near_duplicates: List<Near> }
@@ -33,8 +34,8 @@ fn costliest_parts() -> List<List<Part>> {
 }
 
 fn main() {
-  server = run.start()
-  api = run.log_in()
+  server = client.start()
+  api = client.log_in()
   add_common_names(api, 99_980)
 
   // Each is sent as a new entry, and as a change to just an entry's parts.
@@ -46,7 +47,7 @@ fn main() {
   }
 
   // These fill the quota, and only they differ from a part.
-  for count in 1..=20 { _ = run.spell(api, "مَحْمَد {"دَرْ".repeat(count)}") }
+  for count in 1..=20 { _ = client.spell(api, "مَحْمَد {"دَرْ".repeat(count)}") }
   approve(api, Entries { entries: [entry_with("poet", common_parts)] })
   flag = last_flag(api)
   if flag.subject != "poet" or flag.near_duplicates.size != 20 { panic("its flag isn't full") }

@@ -1,51 +1,9 @@
 // A check of the built server, for what a simulation can't show: real sockets, files and sizes.
 import exec
-import json { Json }
-import random
-import settings
-import tasks
+import json
 import web
-
-data Login is Json { name: Text, password: Text }
-data Session is Json { token: Text }
-pub data Part is Json { name: Text, spelling: Text }
-
-pub data Entry is Json {
-  subject: Text,
-  name: Text,
-  spelling: Text,
-  note: Text,
-  parts: List<Part> = [],
-}
-
-pub data Entries is Json { entries: List<Entry> }
-data Counts is Json { added: Int }
-data NewLookup is Json { name: Text, subject: Text }
-data Answer is Json { question: Int, choice: Int }
-pub data Choice is Json { number: Int }
-pub data Question is Json { number: Int, choices: List<Choice> }
-pub data Report is Json { id: Text, spelling: Text? = none, question: Question? = none }
-
-const editor = Login { name: "editor", password: "a long password" }
-const sample_style: Str = embed "../samples/style.json"
-
-// Starts the server, and waits until it says that it's ready.
-pub fn start() -> exec.Child {
-  program = settings.program("PROGRAM") else panic("PROGRAM isn't set")
-  options = exec.Start {
-    output: :pipe,
-    error: :inherit,
-    env: [
-      exec.Variable { name: "EDITOR_NAME", value: editor.name },
-      exec.Variable { name: "EDITOR_PASSWORD", value: editor.password },
-    ],
-    overrides: exec.any_environment(),
-  }
-
-  :started(server) = exec.start(program, options) else panic("the server didn't start")
-  if Exec.stream(server, :output)?.next() is none { panic("the server didn't start") }
-  server
-}
+import ./support/client { Entries, Entry, Part, Report, approve, sample_style, set_style, spell }
+import ./support/common_names { add_common_names, common_parts, entry_with }
 
 // The sample style, filled up to 2,000 rules with the longest compounds.
 fn largest_style() -> Text {
@@ -96,77 +54,6 @@ fn batch_with_most_parts() -> Entries {
   }
 }
 
-pub fn approve(api: web.Client, batch: Entries, replaced: Int = 0) {
-  counts = api.post_json<Counts>("/approved", json.encode(batch))
-  if counts.added != batch.entries.size - replaced { panic("a batch wasn't approved") }
-}
-
-fn post_within_a_second(api: web.Client, path: Url, body: Str) -> Report {
-  began = Clock.monotonic()
-  report = api.post_json<Report>(path, body)
-  if Clock.monotonic() - began > 1s { panic("a reply took over a second") }
-  report
-}
-
-// Takes the first choice, or the last, until there are no more questions.
-pub fn spell(api: web.Client, name: Str, takes_last: Bool = false) -> Report {
-  var report =
-    post_within_a_second(api, "/lookups", json.encode(NewLookup { name, subject: "new" }))
-  while report.question is some(question) {
-    choice = if takes_last { question.choices.size } else { 1 }
-    answer = Answer { question: question.number, choice }
-    report = post_within_a_second(api, "/lookups/{report.id}/answers", json.encode(answer))
-    if report.question is none { answer_again(api, report, answer) }
-  }
-
-  report
-}
-
-// Takes back the answer that ended in this spelling, and gives it again.
-fn answer_again(api: web.Client, done: Report, answer: Answer) {
-  began = Clock.monotonic()
-  _ = api.request("/lookups/{done.id}/answers/{answer.question}", web.Request { method: "DELETE" })
-  if Clock.monotonic() - began > 1s { panic("taking an answer back took over a second") }
-  if post_within_a_second(api, "/lookups/{done.id}/answers", json.encode(answer)) != done {
-    panic("an answer that was given again has led somewhere else")
-  }
-}
-
-pub fn log_in() -> web.Client {
-  url = settings.url("URL") else panic("URL isn't set")
-  var api = web.Client { site: web.site(url) }
-  token = api.post_json<Session>("/login", json.encode(editor)).token
-  api.auth = web.bearer_from_secret(copy token, url)
-  api
-}
-
-fn set_style(api: web.Client, style: Str) {
-  body = web.Request { method: "PUT", body: :bytes("application/json", copy style.bytes) }
-  _ = api.request("/style", body)
-}
-
-const qarzam = Part { name: "قرزم", spelling: "Qarzam" }
-
-// An entry with these parts, and then a family's name.
-pub fn entry_with(subject: Str, parts: [Part], family: Part = qarzam) -> Entry {
-  words = parts + [family]
-  name = words.map(word => copy word.name).join(" ")
-  spelling = words.map(word => copy word.spelling).join(" ")
-  Entry { subject, name, spelling, note: "", parts }
-}
-
-const common_words: List<(Text, Text)> = [
-  ("محمد", "Mohammed Muhammad Mohamed Mohammad Mohamad"),
-  ("أحمد", "Ahmed Ahmad"),
-  ("حسين", "Hussein Husain Hussain Hossein"),
-  ("يوسف", "Youssef Yusuf Yousef Yousif"),
-]
-
-pub const common_parts: List<Part> = [
-  Part { name: "محمد", spelling: "Mohammed" },
-  Part { name: "أحمد", spelling: "Ahmed" },
-]
-
 // They aren't near each other, so no flag is full before the generated names are searched.
 fn batch_with_common_parts() -> Entries {
   Entries {
@@ -178,45 +65,20 @@ fn batch_with_common_parts() -> Entries {
   }
 }
 
-// Approves the common words' spellings, and generates names that each follow two of them. So a
-// search for the names that differ from such a part can't stop early.
-pub fn add_common_names(api: web.Client, count: Size) {
-  set_style(api, sample_style)
-  entries = common_words.flat_map(((name, spellings)) => {
-    spellings.words().map(spelling => entry_with(spelling, [Part { name, spelling }]))
-  })
-
-  approve(api, Entries { entries })
-  _ = tasks.map_index(8, first => {
-    for number in first..count by 8 { add_common_name(api, number) }
-  })
-}
-
-fn add_common_name(api: web.Client, number: Size) {
-  var rng = random.new(u64(number))
-  (letters, marks) = ("بتدرزسفقلم".char_list(), "\u{64e}\u{64f}\u{650}".char_list())
-  family = List.filled_by(5, _ => "{letters[rng.below(10)]}{marks[rng.below(3)]}").join("")
-  name = "محمد {common_words[1 + rng.below(3)].0} {family}"
-  var report =
-    api.post_json<Report>("/lookups", json.encode(NewLookup { name, subject: "person {number}" }))
-  while report.question is some(question) {
-    answer = Answer { question: question.number, choice: 1 + rng.below(question.choices.size) }
-    report = api.post_json<Report>("/lookups/{report.id}/answers", json.encode(answer))
-  }
-}
-
-fn main() {
-  var server = start()
-  api = log_in()
-
-  // README.md gives this figure.
+// README.md gives this figure.
+fn check_common_parts(api: web.Client) {
   add_common_names(api, 1_000)
   approve(api, batch_with_common_parts())
+}
 
+fn add_largest_style_and_list(api: web.Client) {
   set_style(api, largest_style())
   for number in 0..5 { approve(api, largest_batch(number)) }
   for number in 0..50 { approve(api, family_batch(number)) }
   approve(api, batch_with_most_parts())
+}
+
+fn check_names_with_parts(api: web.Client) {
   for (name, spelling) in [
     ("قَرْزَم دلموك", "Qarzam Dalmook"),
     ("قَرْزَم دَلْمُوك", "Qarzam Dalmouk"),
@@ -225,10 +87,9 @@ fn main() {
   ] {
     if spell(api, name).spelling != spelling.trim() { panic("a name with parts is misspelled") }
   }
+}
 
-  report = spell(api, "زـ".repeat(100))
-  if report.spelling != "Z{"az".repeat(99)}" { panic("the longest name is misspelled") }
-
+fn check_costliest_names(api: web.Client) {
   if spell(api, "عز ".repeat(50), takes_last: true).spelling != "Uzz ".repeat(50).trim() {
     panic("the name with the most words of two letters is misspelled")
   }
@@ -242,10 +103,21 @@ fn main() {
 
   // Its 293 questions are too slow to work out again, just to take back the last answer.
   if spell(api, "ز".repeat(100), takes_last: true).spelling is none { panic("ز has no spelling") }
+}
+
+fn main() {
+  var server = client.start()
+  api = client.log_in()
+  check_common_parts(api)
+  add_largest_style_and_list(api)
+  check_names_with_parts(api)
+  longest = spell(api, "زـ".repeat(100))
+  if longest.spelling != "Z{"az".repeat(99)}" { panic("the longest name is misspelled") }
+  check_costliest_names(api)
 
   // The answers are really on the disk.
   _ = exec.stop(server, :kill, 0s)
-  server = start()
-  if api.get_json<Report>("/lookups/{report.id}") != report { panic("the lookup is lost") }
+  server = client.start()
+  if api.get_json<Report>("/lookups/{longest.id}") != longest { panic("the lookup is lost") }
   if exec.stop(server, :term, 10s) is not :exited(0) { panic("the server didn't stop cleanly") }
 }
