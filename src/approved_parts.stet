@@ -1,10 +1,11 @@
 // Finds the approved parts that fit a name, without a scan of the entries that share them.
 import ./arabic { Name }
+import ./english
 import ./likeness { Usage }
 import ./parts { Offer, Part, PartKey, Sources }
 import ./state { Lookup, State }
 import ./subject { Subject }
-import ./word_rules { begins_with_words, ends_word }
+import ./word_rules { begins_with_words }
 import ./written_vowels { has_said_vowels }
 
 // A part, and the subject of the first entry that has it.
@@ -125,18 +126,21 @@ pub fn Met.new() -> Met { Met {} }
 
 // The part has to be on the approved list.
 pub fn Met.add(edit self, part: Part) {
-  for (_, end) in word_bounds(part.spelling) { _ = @names.get_or_insert(part.spelling[..end], []) }
+  for word in english.words_of(part.spelling) {
+    _ = @names.get_or_insert(part.spelling[..word.end], [])
+  }
+
   @names[part.spelling].push_unique(part.name)
 }
 
 // The position of the first of these parts that this spelling may differ from, going by those met.
 pub fn Met.first_in_doubt(self, wanted: [Part], usage: Usage) -> Size? {
   (letters, starts) = (usage.name.letters[..], usage.name.word_starts())
-  words = word_bounds(usage.spelling)
+  words = english.words_of(usage.spelling)
   var is_followed = List.filled(letters.size, false)
-  for first, (start, _) in words {
-    for (_, end) in words[first..] {
-      for name in @names.get(usage.spelling[start..end]) else break {
+  for number, first in words {
+    for last in words[number..] {
+      for name in @names.get(usage.spelling[first.start..last.end]) else break {
         for at in starts {
           if begins_with_words(letters[at..], name) {
             is_followed[at..at + name.letters.size].fill(true)
@@ -150,19 +154,4 @@ pub fn Met.first_in_doubt(self, wanted: [Part], usage: Usage) -> Size? {
     not is_followed[at..].first_items(part.name.letters.size).has(true)
       and begins_with_words(letters[at..], part.name)
   }))
-}
-
-// Where each word of a spelling starts and ends, in bytes.
-fn word_bounds(spelling: Str) -> List<(Int, Int)> {
-  var bounds = List<(Int, Int)>(), start = 0, at = 0
-  for c in spelling.chars {
-    if ends_word(c) {
-      bounds.push((start, at))
-      start = at + c.utf8_size()
-    }
-
-    at += c.utf8_size()
-  }
-
-  bounds + [(start, at)]
 }

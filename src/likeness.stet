@@ -1,8 +1,8 @@
 // What makes two spellings near duplicates, and the keys by which to find them without a scan.
 import unicode
 import ./arabic { Name }
+import ./english
 import ./subject { Subject }
-import ./word_rules { ends_word }
 
 // A spelling that's in use, because it's approved or because a reporter was given it.
 pub data Usage { subject: Subject?, name: Name, spelling: Text, is_approved: Bool }
@@ -39,7 +39,7 @@ data Letters { all: List<Char>, bare: List<Char> }
 fn letters_of(spelling: Str) -> Letters {
   plain = unicode.lower(unicode.nfd(spelling)).char_list()
   var letters = Letters { all: [], bare: [] }
-  for word in plain.split_where(ends_word) {
+  for word in plain.split_where(english.separates_words) {
     chars = word.filter(c => unicode.is_lower(c) or c.is_digit())
     letters.all.extend(chars)
     if word is not ['a' | 'e', 'l'] { letters.bare.extend(chars) }

@@ -1,9 +1,10 @@
 // Words of an approved entry whose spelling carries over to other names, such as a family's name.
 import json { Json }
 import ./arabic { Letter, Name }
+import ./english
 import ./style { Style }
 import ./subject { Subject }
-import ./word_rules { English, begins_with_words, ends_word }
+import ./word_rules { English, begins_with_words }
 import ./written_vowels
 
 pub data Part { name: Name, spelling: English }
@@ -29,14 +30,12 @@ fn is_same_letter(a: Letter, b: Letter) -> Bool {
 }
 
 // Whether it's consecutive whole words of this spelling, letter for letter.
-pub fn is_in_spelling(words: Str, spelling: Str) -> Bool {
-  (wanted, whole) = (words.char_list(), " {spelling} ".char_list())
-  if ends_word(wanted.first() else ' ') or ends_word(wanted.last() else ' ') { return false }
-  any at in 1..whole.size {
-    ends_word(whole[at - 1])
-      and whole[at..].starts_with(wanted)
-      and ends_word(whole[at + wanted.size])
-  }
+pub fn is_in_spelling(wanted: Str, spelling: Str) -> Bool {
+  words = english.words_of(spelling)
+  words.any(first => {
+    spelling[first.start..].starts_with(wanted)
+      and words.any(last => last.end == first.start + wanted.size)
+  })
 }
 
 // A part's spelling for `size` letters of a name, from the one at `at`.

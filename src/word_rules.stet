@@ -41,9 +41,6 @@ fn is_latin(c: Char) -> Bool { unicode.is_letter(c) and unicode.script(c) is :la
 
 pub fn is_apostrophe(c: Char) -> Bool { c is '\'' | '‘' | '’' | 'ʿ' | 'ʾ' }
 
-// An approved spelling may have a typeset hyphen or dash, though a rule may not.
-pub fn ends_word(c: Char) -> Bool { c.is_space() or c is '-' | '\u{2010}'..='\u{2015}' }
-
 // `letters` starts at a word.
 pub fn Prefix.starts(self, letters: [Letter]) -> Bool {
   @has_letters_of(letters) and not splits_long_vowel(letters, @arabic.letters)
