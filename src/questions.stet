@@ -6,48 +6,10 @@
 //
 // A word's approved spellings are the exception, and are all offered at once.
 import ./clues { Way }
-import ./parts { Offer }
 import ./readings { Doubt, Graph }
+import ./spans { Span, are_disjoint, run_on, walk_past }
 import ./steps { Step, english_of }
 import ./walk { Decision, Taken, Turn, Walk }
-
-// The spellings that start with `shared`, and go on in one of these ways.
-// The parts that were picked keep them from starting as any in `except` does.
-pub data Span {
-  shared: List<Char>,
-  turns: List<Turn>,
-  picks: List<Offer> = [],
-  except: List<List<Char>> = [],
-}
-
-pub spec fn Span.has(self, spelling: [Char]) -> Bool {
-  @begins(spelling) and not @excepts(spelling)
-}
-
-fn Span.begins(self, spelling: [Char]) -> Bool {
-  spelling.starts_with(@shared) and @turns.has(spelling.get(@shared.size))
-}
-
-fn Span.excepts(self, spelling: [Char]) -> Bool {
-  @except.any(start => spelling.starts_with(start))
-}
-
-// The other starts as this one does, and goes further.
-fn Span.surrounds(self, other: Span) -> Bool {
-  other.shared.size > @shared.size and @begins(other.shared)
-}
-
-pub spec fn Span.is_within(self, other: Span) -> Bool {
-  (every start in other.except { @except.has(start) })
-    and (other.surrounds(self)
-      or @shared == other.shared and every turn in @turns { other.turns.has(turn) })
-}
-
-pub spec fn Span.is_apart_from(self, other: Span) -> Bool {
-  (if @shared == other.shared { are_disjoint(@turns, other.turns) })
-    and (if @surrounds(other) { @except.has(other.shared) })
-    and (if other.surrounds(self) { other.except.has(@shared) })
-}
 
 pub spec fn are_apart(choices: [Choice]) -> Bool {
   every i in 0..choices.size {
@@ -55,20 +17,10 @@ pub spec fn are_apart(choices: [Choice]) -> Bool {
   }
 }
 
-pub spec fn are_disjoint(a: [Turn], b: [Turn]) -> Bool {
-  every turn in a { not b.has(turn) }
-}
-
 // No spelling at all belongs to two choices of one question.
 pub proof fn choices_differ(question: Question, i: Size, j: Size, spelling: [Char]) {
   require i < question.choices.size and j < question.choices.size and i != j
   claim not (question.choices[i].span.has(spelling) and question.choices[j].span.has(spelling))
-}
-
-// So whatever is answered later, the final spelling belongs to every choice that was made.
-pub proof fn answers_are_kept(later: Span, earlier: Span, spelling: [Char]) {
-  require later.is_within(earlier) and later.has(spelling)
-  claim earlier.has(spelling)
 }
 
 // `beginnings` are how its spellings start, each as far as its next question.
@@ -169,38 +121,7 @@ fn answer_toward(latest: Span, span: Span, rest: Walk, graph: Graph) -> Span {
     none => groups.map(group => Span { ..span, turns: group })
   }
 
-  offered.first_where(it => it.leads_to(latest)) else panic("no choice leads to this answer")
-}
-
-fn Span.leads_to(self, later: Span) -> Bool {
-  if later.shared == @shared { return later.turns.all(turn => @turns.has(turn)) }
-  @surrounds(later) and not @excepts(later.shared)
-}
-
-fn walk_past(shared: [Char], graph: Graph, fork: Size? = none) -> Walk {
-  claim result.is_on(graph) and result.spelled == shared
-
-  var rest = walk.start(graph, fork)
-  for letter in shared { rest = rest.past(letter, graph) }
-  rest
-}
-
-// Spells on for as long as a span's readings agree.
-fn run_on(from: Span, edit rest: Walk, graph: Graph) -> Span {
-  proved require rest.is_on(graph) and rest.spelled == from.shared
-  claim result.is_within(from)
-  claim rest.is_on(graph) and rest.spelled == result.shared
-  claim every thread in rest.threads { result.turns.has(thread.turn()) }
-
-  var span = copy from
-  rest = rest.taking(span.turns)
-  while span.turns is [some(letter)] {
-    rest = rest.past(letter, graph)
-    span.shared.push(letter)
-    span.turns = rest.turns()
-  }
-
-  span
+  offered.first_where(it => it.narrows_to(latest)) else panic("no choice leads to this answer")
 }
 
 // Several ambiguities can surface at one English letter: if س has no vowel, the next letter is
@@ -404,9 +325,4 @@ fn beginning(shared: [Char], turn: Turn, from: Walk, graph: Graph) -> Text {
 
   var rest = copy from
   run_on(Span { shared, turns: [turn] }, edit rest, graph).shown()
-}
-
-// It ends with … unless it's a whole spelling.
-fn Span.shown(self) -> Text {
-  Text.from_chars(@shared) + if @turns is [none] { "" } else { "…" }
 }

@@ -7,8 +7,9 @@ import ./duplicates
 import ./flags { NearDuplicate }
 import ./outcomes { Outcome }
 import ./parts { Sources }
-import ./questions { Question, Span }
+import ./questions { Question }
 import ./readings { Doubt, Topic }
+import ./spans { Span }
 import ./state { Lookup, State }
 import ./steps { Step, english_of }
 import ./subject { Subject }

@@ -4,9 +4,10 @@ import random
 import unicode
 import ./arabic { Letter }
 import ./plain_readings { Pronunciation, any_pronunciation, pronunciations, spelling_of }
-import ./questions { Span }
+import ./questions
 import ./readings { Graph }
 import ./samples { FewKeys, awkward_style, house_style, long_name, name, style_with, typed }
+import ./spans { Span }
 import ./steps { Step }
 import ./style { Style }
 

@@ -7,7 +7,7 @@ import ./access
 import ./arabic { Name }
 import ./likeness { Likeness, Usage }
 import ./parts { Offer, Part, PartKey }
-import ./questions { Span }
+import ./spans { Span }
 import ./style { Style }
 import ./subject { Subject }
 
