@@ -1,15 +1,10 @@
 // Narrows a name's readings to one spelling, a question at a time.
-//
-// A question is asked at the first English letter on which the remaining readings disagree, and
-// each way to go on from there belongs to one choice. So two choices can't end in the same
-// spelling, whatever the style, and readings that are spelled alike are never told apart.
-//
-// A word's approved spellings are the exception, and are all offered at once.
 import ./clues { Way }
+import ./forks
 import ./readings { Doubt, Graph }
-import ./spans { Span, are_disjoint, run_on, walk_past }
+import ./spans { Span, run_on, walk_past }
 import ./steps { Step, english_of }
-import ./walk { Decision, Taken, Turn, Walk }
+import ./walk { Taken, Turn, Walk }
 
 pub spec fn are_apart(choices: [Choice]) -> Bool {
   every i in 0..choices.size {
@@ -115,23 +110,8 @@ fn answer_toward(latest: Span, span: Span, rest: Walk, graph: Graph) -> Span {
     return Span { ..span, turns: [letter] }
   }
 
-  (fork, groups) = split(span.turns, rest)
-  offered = match part_question(span, fork, graph) {
-    some(question) => question.choices.map(choice => copy choice.span)
-    none => groups.map(group => Span { ..span, turns: group })
-  }
-
+  offered = forks.fork_of(span, rest, graph).answers
   offered.first_where(it => it.narrows_to(latest)) else panic("no choice leads to this answer")
-}
-
-// Several ambiguities can surface at one English letter: if س has no vowel, the next letter is
-// already the j or g of a ج. This returns the node of the earliest, and the turns that agree on it
-// as one choice. A reporter answers by number and takes answers back, perhaps after an upgrade, so
-// regrouping the turns would change what their answers mean.
-fn split(turns: [Turn], rest: Walk) -> (Size, List<List<Turn>>) {
-  depth = first_disagreement(turns, rest)
-  deciding = rest.threads.filter_map(thread => thread.decisions.get(depth))
-  (deciding[0].node, grouped(turns, turn => histories(rest, turn, depth)))
 }
 
 fn question_at(span: Span, rest: Walk, graph: Graph) -> Question {
@@ -142,17 +122,38 @@ fn question_at(span: Span, rest: Walk, graph: Graph) -> Question {
 
   claim every choice in result.choices { choice.span.is_within(span) }
 
-  Span { shared, turns, .. } = span
-  (fork, groups) = split(turns, rest)
-  if part_question(span, fork, graph) is some(question) { return question }
-  doubt = graph.nodes[fork].doubt
+  fork = forks.fork_of(span, rest, graph)
+  doubt = graph.nodes[fork.node].doubt
+  match fork.by {
+    :parts(steps) => {
+      choices = fork.answers.map(answer => Choice { span: answer, beginnings: [answer.shown()] })
+      Question { doubt, form: :parts(steps), choices }
+    }
+    :letter => {
+      choices = fork.answers.map(answer => Choice {
+        span: answer,
+        beginnings: answer.turns.map(turn => beginning(span.shared, turn, rest, graph)),
+      })
 
-  choices = groups.map(group => Choice {
-    span: Span { ..span, turns: group },
-    beginnings: group.map(turn => beginning(shared, turn, rest, graph)),
-  })
+      letter_question(doubt, choices, span.shared, graph)
+    }
+  }
+}
 
-  left = clues.remaining(graph, shared, groups)
+// Finds the plainest form for choices that differ in the English letter after `shared`.
+fn letter_question(
+  doubt: Doubt,
+  take choices: List<Choice>,
+  shared: [Char],
+  graph: Graph,
+) -> Question {
+  proved require are_apart(choices) and graph.may_ask(doubt)
+  claim result.choices == old choices
+  claim every asked: Doubt {
+    if result.asks_about(asked) { graph.may_ask(asked) }
+  }
+
+  left = clues.remaining(graph, shared, choices.map(choice => copy choice.span.turns))
   if left.ways_by(doubt, graph) is some(ways) {
     steps = ways.flat_map(way => copy way.clues[0].steps)
     return Question { doubt: narrowed(doubt, steps), form: :one_doubt(ways), choices }
@@ -160,93 +161,6 @@ fn question_at(span: Span, rest: Walk, graph: Graph) -> Question {
 
   ways = left.nearest_ways(graph) else return Question { doubt, form: :next_letter, choices }
   Question { doubt: ways[0].clues[0].doubt, form: :clues(ways), choices }
-}
-
-// One way to leave a fork: its step, and its readings as far as they agree.
-data Branch { step: Step, span: Span, rest: Walk }
-
-spec fn Branch.is_in(self, span: Span, graph: Graph) -> Bool {
-  @span.is_within(span) and @rest.is_on(graph) and @rest.spelled == @span.shared
-}
-
-// A choice for each way to leave this node, if it has several parts. Returns none if two of those
-// might end in the same spelling, or if some reading goes round the node.
-fn part_question(span: Span, fork: Size, graph: Graph) -> Question? {
-  claim if result is some(question) {
-    graph.may_ask(question.doubt)
-      and question.form is :parts(_)
-      and every choice in question.choices { choice.span.is_within(span) }
-  }
-
-  node = graph.nodes[fork]
-  if node.edges.count(edge => edge.step.reading is :part) < 2 { return none }
-  branches = try branches_at(fork, span, graph)
-  if branches.size < 2 { return none }
-
-  var choices = List<Choice>()
-  for done, branch in branches {
-    invariant choices.size == done
-    invariant every at, choice in choices { branches[at].is_offered_as(choice.span, branches) }
-
-    choices.push(try branch.choice_among(branches, graph))
-  }
-
-  Question { doubt: node.doubt, form: :parts(branches.map(branch => branch.step)), choices }
-}
-
-fn branches_at(fork: Size, span: Span, graph: Graph) -> List<Branch>? {
-  claim if result is some(found) {
-    every i, branch in found {
-      branch.is_in(span, graph) and every j in 0..i { found[j].span.shared != branch.span.shared }
-    }
-  }
-
-  var branches = List<Branch>()
-  for taken in walk_past(span.shared, graph, fork).taking(span.turns).branches() {
-    step = graph.nodes[fork].edges[try taken.threads[0].edge_at(fork)].step
-    branch = branch_of(step, taken, span, graph)
-    if branches.any(other => other.span.shared == branch.span.shared) { return none }
-    branches.push(branch)
-  }
-
-  branches
-}
-
-fn branch_of(step: Step, taken: Walk, span: Span, graph: Graph) -> Branch {
-  proved require taken.is_on(graph) and taken.spelled == span.shared
-  claim result.is_in(span, graph)
-
-  var rest = copy taken
-  turns = taken.turns().filter(turn => span.turns.has(turn))
-  own = run_on(Span { ..span, turns }, edit rest, graph)
-  Branch { step, span: own, rest }
-}
-
-spec fn Branch.is_offered_as(self, span: Span, branches: [Branch]) -> Bool {
-  span.shared == @span.shared
-    and span.turns == @span.turns
-    and (every start in @span.except { span.except.has(start) })
-    and every other in branches {
-      if @span.surrounds(other.span) { span.except.has(other.span.shared) }
-    }
-}
-
-// Abu and then a word with an A starts as Abu Al does, so its choice leaves that one's spellings
-// out. Returns none if it would lose one of its own that way.
-fn Branch.choice_among(self, branches: [Branch], graph: Graph) -> Choice? {
-  proved require @rest.is_on(graph)
-  claim if result is some(choice) { @is_offered_as(choice.span, branches) }
-
-  var span = Span { ..@span, picks: @span.picks + [@step.offer()] }
-  for other in branches {
-    if not @span.surrounds(other.span) { continue }
-    var rest = copy @rest
-    for letter in other.span.shared[@span.shared.size..] { rest = rest.past(letter, graph) }
-    if not rest.threads.is_empty() { return none }
-    span.except.push(other.span.shared)
-  }
-
-  Choice { span, beginnings: [@span.shown()] }
 }
 
 // Once an answer has settled a letter's vowel, all that can be left is the role of the next letter.
@@ -259,64 +173,6 @@ fn narrowed(doubt: Doubt, steps: [Step]) -> Doubt {
   } else {
     doubt
   }
-}
-
-// Returns the position of the first decision that tells any two of the turns apart.
-fn first_disagreement(turns: [Turn], rest: Walk) -> Size {
-  first = rest.threads[0].decisions
-  var depth = 0
-
-  // Skipping what every thread shares only saves time.
-  while depth < first.size
-      and rest.threads.all(thread => thread.decisions.get(depth) == first[depth]) {
-    depth += 1
-  }
-
-  // No two threads have made the same decisions, so this ends.
-  while turns[1..].all(turn => histories(rest, turn, depth) == histories(rest, turns[0], depth)) {
-    if rest.threads.all(thread => thread.decisions.size <= depth) { panic("the turns are alike") }
-    depth += 1
-  }
-
-  depth
-}
-
-// The decisions that lead to this turn, up to and including the one at `depth`.
-fn histories(rest: Walk, turn: Turn, depth: Size) -> Set<List<Decision>> {
-  var found = Set<List<Decision>>()
-  for thread in rest.threads {
-    if thread.turn() == turn { found.add(thread.decisions.first_items(depth + 1)) }
-  }
-
-  found
-}
-
-// Puts turns that have the same key together.
-fn grouped<K: Equal + Owned>(turns: [Turn], key: fn(Turn) -> K) -> List<List<Turn>> {
-  claim every i in 0..result.size {
-    every j in 0..i { are_disjoint(result[i], result[j]) }
-  }
-
-  claim every group in result {
-    every turn in group { turns.has(turn) }
-  }
-
-  var groups = List<List<Turn>>(), left = copy turns
-  while left.first() is some(first) {
-    invariant every group in groups { are_disjoint(left, group) }
-    invariant every group in groups {
-      every turn in group { turns.has(turn) }
-    }
-
-    invariant every turn in left { turns.has(turn) }
-
-    wanted = key(first)
-    group = left.filter(turn => key(turn) == wanted)
-    left.retain(turn => not group.has(turn))
-    groups.push(group)
-  }
-
-  groups
 }
 
 // The spelling as far as this turn settles it.

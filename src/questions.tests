@@ -1,11 +1,11 @@
 import random
 import ./arabic { Name }
+import ./parts
 import ./plain_readings { pronunciations, spelling_of }
-import ./readings { Topic }
+import ./readings
 import ./samples { FewKeys, awkward_style, house_style, long_name, name, style_with, typed }
 import ./style { Style }
 import ./vowels
-import ./parts
 
 // Picks the choice at each position in turn.
 fn answered(text: Str, answers: [Int], house: Style = house_style()) -> Progress {
