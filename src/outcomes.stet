@@ -6,6 +6,7 @@ import ./likeness { Usage }
 import ./questions { Generated, Question }
 import ./reading_history
 import ./readings { Doubt, Graph, Unmapped }
+import ./retracing
 import ./state { Approval, Lookup, State }
 import ./steps { english_of }
 import ./written_vowels
@@ -152,7 +153,7 @@ pub fn taken_back(lookup: Lookup, number: Ordinal, state: State) -> (Lookup, Out
   latest = lookup.chosen else fail not_latest()
   if number != lookup.answered { fail not_latest() }
 
-  chosen = questions.retrace(graph, latest)
+  chosen = retracing.retrace(graph, latest)
   earlier = Lookup { ..lookup, answered: number - 1, chosen, is_issued: false, record: none }
   outcome = outcome_of(earlier, state)
   if outcome is not :asking(question) or question.choices.all(choice => choice.span != latest) {

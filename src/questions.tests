@@ -1,8 +1,9 @@
 import random
 import ./arabic { Name }
-import ./parts
+import ./parts { Offer }
 import ./plain_readings { pronunciations, spelling_of }
 import ./readings
+import ./retracing { retrace }
 import ./samples { FewKeys, awkward_style, house_style, long_name, name, style_with, typed }
 import ./style { Style }
 import ./vowels
@@ -184,8 +185,8 @@ test "each answer about a long name is retraced from the next" (
 fn part_tree(text: Str, firsts: [Str], seconds: [Str] = []) -> List<Text> {
   written = name(text)
   edges = written.word_starts() + [written.letters.size]
-  offers = firsts.map(english => parts.Offer { at: 0, size: edges[1], english })
-    + seconds.map(english => parts.Offer { at: edges[1], size: edges[2] - edges[1], english })
+  offers = firsts.map(english => Offer { at: 0, size: edges[1], english })
+    + seconds.map(english => Offer { at: edges[1], size: edges[2] - edges[1], english })
 
   graph = readings.graph_of(written, house_style(), offers)
   expect endings_from(none, written, graph).sorted()
