@@ -1,16 +1,13 @@
 // Finds the approved parts that fit a name, without a scan of the entries that share them.
 import ./arabic { Name }
-import ./english
-import ./likeness { Usage }
 import ./parts { Offer, Part, PartKey, Sources }
 import ./state { Lookup, State }
 import ./subject { Subject }
-import ./word_rules { begins_with_words }
 import ./written_vowels { has_said_vowels }
 
 // A part, and the subject of the first entry that has it.
 pub data Listed { part: Part, subject: Subject }
-pub data Fit { listed: Listed, offer: Offer }
+data Fit { listed: Listed, offer: Offer }
 
 spec fn is_listed(part: Part, state: State) -> Bool {
   any id: Text {
@@ -32,15 +29,22 @@ pub spec fn is_approved(offer: Offer, name: Name, state: State) -> Bool {
 }
 
 // They're in the order of the approved list, and needn't be usable.
-pub fn fitting(name: Name, state: State) -> List<Fit> {
+fn fitting(name: Name, state: State) -> List<Fit> {
   claim every fit in result {
     is_listed(fit.listed.part, state) and is_from(fit.offer, fit.listed.part)
   }
 
+  candidates(name, state)
+    .flat_map(listed => listed.part.offers_for(name).map(offer => Fit { listed, offer }))
+}
+
+// Each different part whose outline is in this name, which includes all that fit it.
+pub fn candidates(name: Name, state: State) -> List<Listed> {
+  claim every listed in result { is_listed(listed.part, state) }
+
   outlines_in(name, state)
     .flat_map(outline => parts_with(outline, state))
     .sorted_by(listed => listed.subject.key())
-    .flat_map(listed => listed.part.offers_for(name).map(offer => Fit { listed, offer }))
 }
 
 // The outline of each run of the name's words that some part begins with.
@@ -94,64 +98,4 @@ pub fn offers(lookup: Lookup, state: State) -> List<Offer> {
 
   found = usable(lookup, state).keys()
   state.styles.read(lookup.style_version, house => parts.winning(found, lookup.name, house)) else []
-}
-
-// The parts that a generated spelling differs from. Each fits somewhere in its name, and it has
-// neither that part's spelling nor that of one which overlaps it there.
-pub fn missed(usage: Usage, state: State) -> Set<PartKey> {
-  fits = fitting(usage.name, state)
-  var is_followed = List.filled(usage.name.letters.size, false)
-  for Fit { offer, .. } in fits {
-    if parts.is_in_spelling(offer.english, usage.spelling) {
-      for at in offer.at..offer.at + offer.size { is_followed[at] = true }
-    }
-  }
-
-  var keys = Set<PartKey>()
-  for Fit { listed, offer } in fits {
-    if not is_followed[offer.at..offer.at + offer.size].has(true) { keys.add(listed.part.key()) }
-  }
-
-  keys
-}
-
-// The parts that a search has met so far, by their spellings. `missed` reads the approved list for
-// each name, which is too slow for all that share a common word. Most follow a part that was met.
-pub type Met {
-  // A spelling's first words are keys too, so that a longer run of words needn't be tried in vain.
-  names: Map<Text, List<Name>> = Map(),
-}
-
-pub fn Met.new() -> Met { Met {} }
-
-// The part has to be on the approved list.
-pub fn Met.add(edit self, part: Part) {
-  for word in english.words_of(part.spelling) {
-    _ = @names.get_or_insert(part.spelling[..word.end], [])
-  }
-
-  @names[part.spelling].push_unique(part.name)
-}
-
-// The position of the first of these parts that this spelling may differ from, going by those met.
-pub fn Met.first_in_doubt(self, wanted: [Part], usage: Usage) -> Size? {
-  (letters, starts) = (usage.name.letters[..], usage.name.word_starts())
-  words = english.words_of(usage.spelling)
-  var is_followed = List.filled(letters.size, false)
-  for number, first in words {
-    for last in words[number..] {
-      for name in @names.get(usage.spelling[first.start..last.end]) else break {
-        for at in starts {
-          if begins_with_words(letters[at..], name) {
-            is_followed[at..at + name.letters.size].fill(true)
-          }
-        }
-      }
-    }
-  }
-
-  wanted.find_where(part => starts.any(at => {
-    not is_followed[at..].first_items(part.name.letters.size).has(true)
-      and begins_with_words(letters[at..], part.name)
-  }))
 }

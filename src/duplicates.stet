@@ -1,9 +1,8 @@
 // Compares each spelling that comes into use with the others, and flags near duplicates.
 import server/saved_state { Tx }
 import server/store
-import ./approved_parts
 import ./likeness { Usage }
-import ./parts
+import ./same_part
 import ./state { Approval, Flag, Issued, Match, State }
 import ./subject { Subject }
 
@@ -50,11 +49,9 @@ pub fn approved_matches(new: Usage, state: State) -> List<Match> {
   )
 
   if new.is_approved or matches.size == max_matches { return matches }
-  for key in approved_parts.missed(new, state) {
-    for row in state.approved.all_with_key(it => it.part, key) {
-      add_for_part(edit matches, row.value().usage())
-      if matches.size == max_matches { return matches }
-    }
+  for known in same_part.entries_missed_by(new, state, max_matches) {
+    add_for_part(edit matches, known)
+    if matches.size == max_matches { return matches }
   }
 
   matches
@@ -81,7 +78,7 @@ fn all_matches(new: Usage, state: State) -> List<Match> {
     id => {
       if seen.add(id)
           and state.issued.get(id)?.usage is some(known)
-          and not is_superseded(known, state) {
+          and not state.supersedes(known) {
         add_if_alike(edit matches, new, known)
       }
 
@@ -90,45 +87,6 @@ fn all_matches(new: Usage, state: State) -> List<Match> {
   )
 
   matches
-}
-
-// The generated spellings that differ from one of this entry's parts, or enough to fill a flag.
-fn differing_from(entry: Approval, state: State) -> List<Usage> {
-  var found = List<Usage>(), met = approved_parts.Met.new()
-  for part in entry.parts { met.add(part) }
-
-  // A row may have several of the parts, and needn't be read again before the one with this number.
-  var next_doubt = Map<Text, Int>()
-  for number, part in entry.parts {
-    // A name may leave out a part's spaces, so one of its words is any number of the part's first.
-    var word = ""
-    for outline in part.name.word_outlines() {
-      word.add(outline)
-      for row in state.issued.all_with_key(it => it.word, word) {
-        if next_doubt.get(row.key()) is some(next) and next > number { continue }
-        known = row.value().usage
-        rest = entry.parts[number..]
-        cleared = met.first_in_doubt(rest, known) else rest.size
-        if cleared > 0 {
-          next_doubt.put(row.key(), number + cleared)
-        } else if is_superseded(known, state) and known.subject?.key() != entry.subject.key() {
-          next_doubt.put(row.key(), entry.parts.size)
-        } else if approved_parts.missed(known, state).has(part.key()) {
-          found.push_unique(known)
-          if found.size == max_matches { return found }
-        } else {
-          for fit in approved_parts.fitting(known.name, state) { met.add(fit.listed.part) }
-        }
-      }
-    }
-  }
-
-  found
-}
-
-// A generated spelling is out of use once its subject is approved.
-fn is_superseded(known: Usage, state: State) -> Bool {
-  known.subject is some(about) and state.approved.has(about.key())
 }
 
 fn add_if_alike(edit matches: List<Match>, new: Usage, known: Usage) {
@@ -279,13 +237,13 @@ pub fn approve(edit state: State, edit tx: Tx, approval: Approval) -> Bool {
   var differing: List<Usage>? = none
   if earlier?.usage().identity() == usage.identity() {
     if earlier?.part_keys() == approval.part_keys() { return false }
-    differing = differing_from(approval, state)
+    differing = same_part.spellings_missing(approval, state, max_matches)
     if differing is some([]) { return false }
   }
 
   var matches = all_matches(usage, state)
   if matches.size < max_matches {
-    for known in differing else differing_from(approval, state) {
+    for known in differing else same_part.spellings_missing(approval, state, max_matches) {
       add_for_part(edit matches, known)
     }
 

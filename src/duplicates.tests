@@ -1,5 +1,6 @@
 import random
 import server/saved_state
+import ./parts { Part }
 import ./plain_duplicates { Near, PlainPart, Record, Use, check_shown }
 import ./rows
 import ./samples { name }
@@ -28,7 +29,7 @@ fn Both.add(edit self, new: Use, sent: [PlainPart] = []) -> Int {
   var wanted = List<Near>()
   if new.is_approved {
     if new.label == "" { return 0 }
-    carried = sent.map(part => parts.Part { name: name(part.name), spelling: part.spelling })
+    carried = sent.map(part => Part { name: name(part.name), spelling: part.spelling })
     approval = rows.approval(new.label, new.name, new.spelling, carried)
     wanted = @model.approve(new, sent)
     expect approve(edit @state, edit @tx, approval) == not wanted.is_empty()
@@ -294,7 +295,7 @@ fn drawn_usage(edit rng: random.Rng) -> Usage {
 fn later_flags(take state: State, take tx: Tx) -> List<(Usage, List<Match>)> {
   state.flags.clear()
   for label in ["Hill", "Port"] {
-    part = parts.Part { name: name("سِيسي"), spelling: "Sissi" }
+    part = Part { name: name("سِيسي"), spelling: "Sissi" }
     approval = rows.approval(label, "قم سيسي", "Qum Sissi", [part])
     _ = approve(edit state, edit tx, approval)
     withdraw(edit state, edit tx, approval.subject)

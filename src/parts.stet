@@ -15,6 +15,12 @@ pub type PartKey = (Text, Text, Text)
 
 pub fn Part.key(self) -> PartKey { (arabic.outline(@name.letters), @name.text, @spelling) }
 
+// A name that it fits has a word with one of these outlines, since it may leave out any spaces.
+pub fn Part.first_word_outlines(self) -> List<Text> {
+  words = @name.word_outlines()
+  List.filled_by(words.size, last => words[..=last].join(""))
+}
+
 // Whether it's consecutive whole words of this name, apart from marks.
 pub fn is_in_name(words: Name, name: Name) -> Bool {
   name.word_starts().any(at => {

@@ -130,6 +130,11 @@ pub State is store.Tables
 // This is 0 until an editor supplies a style.
 pub fn State.style_version(self) -> Int { @styles.size() }
 
+// A generated spelling is out of use while its subject is approved.
+pub fn State.supersedes(self, generated: Usage) -> Bool {
+  generated.subject is some(about) and @approved.has(about.key())
+}
+
 pub fn State.is_on_record(self, usage: Usage) -> Bool {
   @issued.count_by(it => it.identity, usage.identity()) > 0
 }
