@@ -3,12 +3,14 @@ import error
 import json { Json }
 import unicode
 import server/http { Request, Response, SignedIn, Staff }
+import server/saved_state { Tx }
 import server/verbs { Verbs }
 import ./arabic { Name }
 import ./duplicates
+import ./flags
 import ./paging { Listing, PageSize }
 import ./parts { Part, is_in_name, is_in_spelling }
-import ./state { Approval, ApprovedSpelling, Note, database }
+import ./state { Approval, ApprovedSpelling, Note, State, database }
 import ./subject { Subject }
 import ./word_rules { English }
 
@@ -127,7 +129,7 @@ fn approve(caller: Staff<Text>, request: Request, new: NewEntries) -> Response {
         approved_at: tx.now,
       }
 
-      if duplicates.approve(edit state, edit tx, approval) { counts.flagged += 1 }
+      if save(edit state, edit tx, approval) { counts.flagged += 1 }
     }
 
     http.json_of(200, counts)
@@ -139,7 +141,33 @@ data About is http.Query { subject: Subject }
 fn withdraw(caller: Staff<Text>, request: Request, about: About) -> Response {
   database.write(request, caller, (state, tx) => {
     if not state.approved.has(about.subject.key()) { fail error.not_found() }
-    duplicates.withdraw(edit state, edit tx, about.subject)
+    remove(edit state, edit tx, about.subject)
     http.empty(204)
   })
+}
+
+// Saves an approval, and returns whether it raised a flag. Sending the same one again doesn't.
+pub fn save(edit state: State, edit tx: Tx, approval: Approval) -> Bool {
+  key = approval.subject.key()
+  earlier = state.approved.get(key)
+  state.approved.put(key, approval)
+  usage = approval.usage()
+  matches = if earlier?.usage().identity() != usage.identity() {
+    duplicates.near_entry(approval, state)
+  } else if earlier?.part_keys() != approval.part_keys() {
+    duplicates.near_changed_parts(approval, state)
+  } else {
+    []
+  }
+
+  flags.raise(edit state, edit tx, usage, matches)
+}
+
+// The subject's generated spellings count again, and nothing was compared with them in between.
+pub fn remove(edit state: State, edit tx: Tx, about: Subject) {
+  state.approved.remove(about.key())
+  revived = state.issued.all_with_key(it => it.subject, about.key()).map(row => row.value().usage)
+  for usage in revived {
+    _ = flags.raise(edit state, edit tx, usage, duplicates.near_generated(usage, state))
+  }
 }

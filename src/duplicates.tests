@@ -1,17 +1,18 @@
 import random
-import server/saved_state
+import server/saved_state { Tx }
+import ./approved
 import ./parts { Part }
 import ./plain_duplicates { Near, PlainPart, Record, Use, check_shown }
+import ./record { issue, take_back }
 import ./rows
 import ./samples { name }
+import ./state { Issued }
 import ./subject
 
 // The real tables, and the plain model that they have to agree with.
 type Both { state: State, tx: Tx, model: Record = Record {}, records: List<Text> = [] }
 
-fn both() -> Both {
-  Both { state: State {}, tx: saved_state.fake_tx("ann", Moment.epoch()) }
-}
+fn both() -> Both { Both { state: State {}, tx: rows.tx_of("ann") } }
 
 fn usage_of(new: Use) -> Usage {
   rows.usage(new.label, new.name, new.spelling, new.is_approved)
@@ -32,11 +33,11 @@ fn Both.add(edit self, new: Use, sent: [PlainPart] = []) -> Int {
     carried = sent.map(part => Part { name: name(part.name), spelling: part.spelling })
     approval = rows.approval(new.label, new.name, new.spelling, carried)
     wanted = @model.approve(new, sent)
-    expect approve(edit @state, edit @tx, approval) == not wanted.is_empty()
+    expect approved.save(edit @state, edit @tx, approval) == not wanted.is_empty()
   } else {
     // Nothing is generated for a subject that's approved.
     if @model.is_approved(new.label) { return 0 }
-    told = approved_matches(usage, @state).map(near_of)
+    told = entries_near(usage, @state).map(near_of)
     check_shown(told, @model.near(new).filter(near => near.known.is_approved))
     wanted = @model.generate(new)
     @records.push(issue(edit @state, edit @tx, usage))
@@ -53,7 +54,7 @@ fn Both.add(edit self, new: Use, sent: [PlainPart] = []) -> Int {
 // raises.
 fn Both.remove(edit self, label: Str) {
   about = subject.parse(label) else return
-  if @state.approved.has(about.key()) { withdraw(edit @state, edit @tx, about) }
+  if @state.approved.has(about.key()) { approved.remove(edit @state, edit @tx, about) }
   wanted = @model.withdraw(label)
   raised = @state.flags.all().values()
   expect raised.map(flag => flag.usage.spelling) == wanted.map(((spelling, _)) => spelling)
@@ -254,8 +255,7 @@ type Changes = List<(Change, u8, u8)> where it.size <= 20
 test "a name is never in use with two spellings that no flag has shown together" (
   changes: Changes,
 ) {
-  Both { state: empty, tx: anns, .. } = both()
-  var state = empty, tx = anns, given = List<(Usage, Text)>()
+  var state = State {}, tx = rows.tx_of("ann"), given = List<(Usage, Text)>()
   for (change, number, vowel) in changes {
     (label, spelling) = (pick(labels[..4], number), pick(["Dal", "Dil", "Dul"], vowel))
     usage = rows.usage(label, "دل", spelling)
@@ -266,10 +266,10 @@ test "a name is never in use with two spellings that no flag has shown together"
         take_back(edit state, given.remove(Int(number) % given.size).1)
       }
       :approve => if label != "" {
-        _ = approve(edit state, edit tx, rows.approval(label, "دل", spelling))
+        _ = approved.save(edit state, edit tx, rows.approval(label, "دل", spelling))
       }
       :withdraw => if is_approved and usage.subject is some(about) {
-        withdraw(edit state, edit tx, about)
+        approved.remove(edit state, edit tx, about)
       }
     }
 
@@ -280,100 +280,4 @@ test "a name is never in use with two spellings that no flag has shown together"
       }
     }
   }
-}
-
-// Its names are all written alike, but different parts fit them.
-fn drawn_usage(edit rng: random.Rng) -> Usage {
-  rows.usage(
-    labels[rng.below(4)],
-    ["زر سيسى", "زر سيسي", "زرسيسي", "زر سَيسي"][rng.below(4)],
-    ["Zar Sisi", "Zur Sisi"][rng.below(2)],
-  )
-}
-
-// What the editor is told of a new part, a new spelling, an approval and its withdrawal.
-fn later_flags(take state: State, take tx: Tx) -> List<(Usage, List<Match>)> {
-  state.flags.clear()
-  for label in ["Hill", "Port"] {
-    part = Part { name: name("سِيسي"), spelling: "Sissi" }
-    approval = rows.approval(label, "قم سيسي", "Qum Sissi", [part])
-    _ = approve(edit state, edit tx, approval)
-    withdraw(edit state, edit tx, approval.subject)
-  }
-
-  _ = issue(edit state, edit tx, rows.usage("Town", "زر", "Zir Sisi"))
-  state.flags.all().values().map(flag => (flag.usage, flag.matches))
-}
-
-// This needs no model, and covers the order of a flag's near duplicates too.
-test "later flags are just as if the answers that were taken back had never been given" (
-  seed: u64,
-) {
-  set_time_limit(120s)
-  var rng = random.new(seed), real = both(), given = Map<Text, Usage>(), undeleted = List<Text>()
-  for _ in 0..rng.below(50) {
-    if undeleted.is_empty() or rng.below(5) < 3 {
-      usage = drawn_usage(edit rng)
-      record = issue(edit real.state, edit real.tx, usage)
-      given.put(record, usage)
-      undeleted.push(record)
-      continue
-    }
-
-    record = undeleted.remove(rng.below(undeleted.size))
-    if rng.below(2) == 0 {
-      make_final(edit real.state, record)
-    } else {
-      take_back(edit real.state, record)
-      given.retain((other, _) => other != record)
-    }
-  }
-
-  var without = both()
-  for _, usage in given { _ = issue(edit without.state, edit without.tx, usage) }
-  expect later_flags(real.state, real.tx) == later_flags(without.state, without.tx)
-}
-
-test "a spelling that's taken back loses each flag of its own, and no approval's" {
-  Both { state: empty, tx: anns, .. } = both()
-  var state = empty, tx = anns
-  farm = rows.usage("Farm", "دل", "Dal")
-  port = rows.usage("Port", "دل", "Dil")
-  _ = issue(edit state, edit tx, farm)
-  record = issue(edit state, edit tx, port)
-  approval = rows.approval("Port", "دل", "Dil")
-  expect approve(edit state, edit tx, approval)
-  withdraw(edit state, edit tx, approval.subject)
-  expect state.flags.all().values().map(flag => flag.usage) == [port, approval.usage(), port]
-
-  take_back(edit state, record)
-  expect state.flags.all().values().map(flag => flag.usage) == [approval.usage()]
-}
-
-test "a shared spelling stays in its first reporter's quota, even from a row that counts lookups" {
-  times_given = each(1, 2)
-  var state = State {}, tx = saved_state.fake_tx("bo", Moment.epoch())
-  first = rows.usage("Port", "دل", "Dal")
-  second = Usage { ..first, name: name("دَل") }
-  older = tx.new_id()
-  state.issued.put(older, Issued { usage: first, member: "ann", times_given })
-  record = issue(edit state, edit tx, second)
-  for _ in 0..times_given {
-    expect state.issued.all_with_key(it => it.member, "ann").keys() == [older]
-    take_back(edit state, older)
-  }
-
-  expect state.issued.all().to_list() == [(record, Issued { usage: second, member: "ann" })]
-}
-
-test "looking a name up and deleting it, over and over, doesn't fill the record" {
-  is_newest_first = each(false, true)
-  var state = State {}, tx = saved_state.fake_tx("ann", Moment.epoch())
-  usage = rows.usage("Port", "دل", "Dal")
-  records = List.filled_by(10, _ => issue(edit state, edit tx, usage))
-  for record in if is_newest_first { records.reversed() } else { records } {
-    make_final(edit state, record)
-  }
-
-  expect state.issued.all().keys() == records[..2]
 }

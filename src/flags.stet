@@ -1,12 +1,13 @@
-// The routes by which an editor goes through near duplicates.
+// Flags for near duplicates, and the routes by which an editor goes through them.
 import error
 import json { Json }
 import server/http { Request, Response, Staff }
+import server/saved_state { Tx }
 import server/verbs { Verbs }
 import ./arabic { Name }
-import ./likeness { Likeness }
+import ./likeness { Likeness, Usage }
 import ./paging { Listing, Wanted }
-import ./state { Match, database }
+import ./state { Flag, Match, State, database }
 import ./subject { Subject }
 
 pub fn add_routes(edit router: http.Router<Text>) {
@@ -68,4 +69,34 @@ fn dismiss(caller: Staff<Text>, request: Request, id: Str) -> Response {
     state.flags.remove(id)
     http.empty(204)
   })
+}
+
+// Returns whether there was anything to flag.
+pub fn raise(edit state: State, edit tx: Tx, usage: Usage, take matches: List<Match>) -> Bool {
+  if matches.is_empty() { return false }
+  state.flags.insert(tx.new_id(), Flag { usage, matches, member: tx.user_id, raised_at: tx.now })
+  true
+}
+
+// This generated spelling's own flags are gone, and each other flag is as it was.
+pub spec fn has_lost_own(usage: Usage, before: State, after: State) -> Bool {
+  every id: Text {
+    flag = before.flags.row(id)
+    is_own = flag?.usage is some(its) and not its.is_approved and its.identity() == usage.identity()
+    after.flags.row(id) == if is_own { none } else { flag }
+  }
+}
+
+pub fn remove_own(edit state: State, usage: Usage) {
+  claim has_lost_own(usage, old state, state)
+
+  ids = state.flags.all_with_key(it => it.generated, usage.identity()).keys()
+  for done, id in ids {
+    invariant every other: Text {
+      state.flags.row(other)
+        == if ids[..done].has(other) { none } else { (old state).flags.row(other) }
+    }
+
+    state.flags.remove(id)
+  }
 }

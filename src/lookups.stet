@@ -8,11 +8,11 @@ import server/verbs { Verbs }
 import ./access
 import ./approved_parts
 import ./arabic { Name }
-import ./duplicates
 import ./likeness { Usage }
 import ./outcomes { Ordinal, Outcome, outcome_of }
 import ./paging { Listing, Wanted }
 import ./reading_history
+import ./record
 import ./reports { Report, report_on }
 import ./state { Lookup, State, database }
 import ./subject { Subject }
@@ -41,7 +41,7 @@ fn save(edit state: State, edit tx: Tx, id: Str, take lookup: Lookup) -> Report 
   claim if succeeds { is_saved(old lookup, result, state, tx.user_id, id) }
   claim if succeeds and result.status is :generated {
     result.spelling is some(spelling)
-      and duplicates.was_compared(
+      and record.was_compared(
         Usage { subject: old lookup.subject, name: old lookup.name, spelling, is_approved: false },
         old state,
         state,
@@ -50,7 +50,7 @@ fn save(edit state: State, edit tx: Tx, id: Str, take lookup: Lookup) -> Report 
 
   outcome = outcome_of(lookup, state)
   if outcome is :generated(generated) {
-    lookup.record = duplicates.issue(edit state, edit tx, outcomes.usage_of(lookup, generated))
+    lookup.record = record.issue(edit state, edit tx, outcomes.usage_of(lookup, generated))
     lookup.is_issued = true
   }
 
@@ -181,7 +181,7 @@ fn save_taken_back(
   }
 
   (earlier, outcome) = outcomes.taken_back(lookup, number, state)
-  if lookup.record is some(record) { duplicates.take_back(edit state, record) }
+  if lookup.record is some(row) { record.take_back(edit state, row) }
   state.lookups.put((owner, id), Private(owner, earlier))
   report_on(id, earlier, outcome, state)
 }
@@ -203,7 +203,7 @@ fn list(caller: SignedIn<Text>, request: Request, wanted: Wanted) -> Listing<Sum
 fn delete(caller: SignedIn<Text>, request: Request, id: Str) -> Response {
   database.write(request, caller, (state, tx) => {
     lookup = access.lookup(state, access.writer_for(tx), id)
-    if lookup.record is some(record) { duplicates.make_final(edit state, record) }
+    if lookup.record is some(row) { record.make_final(edit state, row) }
     state.lookups.remove((tx.user_id, id))
     http.empty(204)
   })

@@ -1,11 +1,10 @@
-import server/saved_state
 import ./rows
 import ./samples { house_style }
 import ./state { Flag, Issued }
 
 // Its rows have the defaults that those of an earlier release are read with.
 test "an older lookup takes its answers back, and the spelling and flag that were saved stay" {
-  var state = State {}, tx = saved_state.fake_tx("ann", Moment.epoch())
+  var state = State {}, tx = rows.tx_of("ann")
   state.styles.put(1, house_style())
   first = rows.lookup("زرمان")
   second = outcomes.answered(first, outcome_of(first, state), 1, 2)

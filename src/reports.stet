@@ -131,7 +131,7 @@ pub fn report_on(id: Str, lookup: Lookup, outcome: Outcome, state: State) -> Rep
       status: :generated,
       spelling: Text.from_chars(generated.letters),
       derivation: generated.derivation.map(taken => shown_step(taken, name, sources)),
-      near_duplicates: duplicates.approved_matches(outcomes.usage_of(lookup, generated), state)
+      near_duplicates: duplicates.entries_near(outcomes.usage_of(lookup, generated), state)
         .map(flags.near_duplicate),
       style_version: lookup.style_version,
     }

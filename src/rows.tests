@@ -1,4 +1,5 @@
 // Values of the stored types, for the tests that don't go through the routes.
+import server/saved_state { Tx }
 import ./likeness { Usage }
 import ./parts { Part }
 import ./samples { name }
@@ -25,3 +26,6 @@ pub fn approval(label: Str, written: Str, spelling: Str, carried: [Part] = []) -
 pub fn lookup(written: Str) -> Lookup {
   Lookup { name: name(written), subject: none, style_version: 1, started_at: Moment.epoch() }
 }
+
+// A change that this reporter makes.
+pub fn tx_of(member: Str) -> Tx { saved_state.fake_tx(member, Moment.epoch()) }

@@ -63,7 +63,7 @@ test "a member has at most 100,000 lookups" {
 }
 
 test "a removed member's lookups are deleted, and nobody else's are" {
-  var state = State {}, tx = saved_state.fake_tx("ann", Moment.epoch())
+  var state = State {}, tx = rows.tx_of("ann")
   for owner in ["ann", "bo"] { add_lookup(edit state, owner, 0, reader: owner) }
   state.remove_member(edit tx, "ann")
   expect state.lookups.size() == 1 and state.lookups.has(("bo", "0"))
