@@ -8,8 +8,11 @@ import ./subject { Subject }
 pub data Usage { subject: Subject?, name: Name, spelling: Text, is_approved: Bool }
 
 // Usages with the same identity differ only in how their name or subject was typed.
-pub fn Usage.identity(self) -> (Text, Text, Text) {
-  (@subject?.key() else "", @name.key(), @spelling)
+pub data Identity { subject_key: Text, name_key: Text, spelling: Text }
+pub Identity is Ordered
+
+pub fn Usage.identity(self) -> Identity {
+  Identity { subject_key: @subject?.key() else "", name_key: @name.key(), spelling: @spelling }
 }
 
 pub type Likeness = same_subject | same_name | same_spelling | similar_spelling | same_part

@@ -10,7 +10,8 @@ import ./written_vowels
 pub data Part { name: Name, spelling: English }
 pub Part is Json
 
-// It starts with an outline, so that a name can find its parts in an index.
+// A part's outline, name and spelling. It's a tuple so that an index can be searched by the
+// outline.
 pub type PartKey = (Text, Text, Text)
 
 pub fn Part.key(self) -> PartKey { (arabic.outline(@name.letters), @name.text, @spelling) }

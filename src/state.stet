@@ -5,7 +5,7 @@ import server/saved_state { Tx }
 import server/store
 import ./access
 import ./arabic { Name }
-import ./likeness { Likeness, Usage }
+import ./likeness { Identity, Likeness, Usage }
 import ./parts { Offer, Part, PartKey }
 import ./spans { Span }
 import ./style { Style }
@@ -64,8 +64,8 @@ pub data Issued {
 }
 
 pub data IssuedIndexes {
-  identity: store.Index<(Text, Text, Text)>,
-  final: store.Index<(Text, Text, Text)>,
+  identity: store.Index<Identity>,
+  final: store.Index<Identity>,
   likeness: store.Index<Text>,
   member: store.Index<Text>,
   subject: store.Index<Text>,
@@ -87,7 +87,7 @@ pub IssuedIndexes is store.Indexes<Text, Issued> {
 // A spelling's near duplicates, as they were when this member's request brought it into use.
 pub data Flag { usage: Usage, matches: List<Match>, member: Text, raised_at: Moment }
 pub data Match { usage: Usage, likeness: Likeness }
-pub data FlagIndexes { generated: store.Index<(Text, Text, Text)> }
+pub data FlagIndexes { generated: store.Index<Identity> }
 
 pub FlagIndexes is store.Indexes<Text, Flag> {
   fn add_keys(edit self, _id: Text, flag: Flag) {
