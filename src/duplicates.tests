@@ -3,10 +3,9 @@ import server/saved_state { Tx }
 import ./approved
 import ./parts { Part }
 import ./plain_duplicates { Near, PlainPart, Record, Use, check_shown }
-import ./record { issue, take_back }
+import ./record { Issued, issue, take_back }
 import ./rows
 import ./samples { name }
-import ./state { Issued }
 import ./subject
 
 // The real tables, and the plain model that they have to agree with.
@@ -68,9 +67,10 @@ fn Both.take_back(edit self, number: Size) {
   at = number % @records.size
   take_back(edit @state, @records.remove(at))
   @model.take_back(at)
-  rows = @state.issued.all().values()
-  expect rows.map(it => it.usage) == @model.given.map(usage_of)
-  expect rows.filter(it => not it.is_repeat).map(it => it.usage) == @model.generated.map(usage_of)
+  issued = @state.issued.all().values()
+  expect issued.map(it => it.usage) == @model.given.map(usage_of)
+  expect issued.filter(it => not it.standing.is_repeat()).map(it => it.usage)
+    == @model.generated.map(usage_of)
 }
 
 // There are few of each, so that they often meet.
@@ -167,6 +167,7 @@ test "an entry whose parts are in many names gets the flag that a scan gives" (s
       newsroom.state.issued.put(newsroom.tx.new_id(), Issued {
         usage: usage_of(new),
         member: "ann",
+        standing: :first,
       })
     }
   }

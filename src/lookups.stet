@@ -203,7 +203,7 @@ fn list(caller: SignedIn<Text>, request: Request, wanted: Wanted) -> Listing<Sum
 fn delete(caller: SignedIn<Text>, request: Request, id: Str) -> Response {
   database.write(request, caller, (state, tx) => {
     lookup = access.lookup(state, access.writer_for(tx), id)
-    if lookup.record is some(row) { record.make_final(edit state, row) }
+    if lookup.record is some(row) { record.mark_deleted(edit state, row) }
     state.lookups.remove((tx.user_id, id))
     http.empty(204)
   })

@@ -1,8 +1,8 @@
 import ./rows
 import ./samples { house_style }
-import ./state { Flag, Issued }
+import ./state { Flag }
 
-// Its rows have the defaults that those of an earlier release are read with.
+// Its rows are as those of a release from before answers could be taken back are read.
 test "an older lookup takes its answers back, and the spelling and flag that were saved stay" {
   var state = State {}, tx = rows.tx_of("ann")
   state.styles.put(1, house_style())
@@ -10,7 +10,7 @@ test "an older lookup takes its answers back, and the spelling and flag that wer
   second = outcomes.answered(first, outcome_of(first, state), 1, 2)
   done = Lookup { ..outcomes.answered(second, outcome_of(second, state), 2, 4), is_issued: true }
   usage = rows.usage("", "زرمان", "Zirman")
-  state.issued.put("old", Issued { usage, member: "ann" })
+  state.issued.put("old", record.Issued { usage, member: "ann", standing: :first })
   state.flags.put("old", Flag { usage, matches: [], member: "ann", raised_at: tx.now })
   viewer = access.writer_for(tx)
 

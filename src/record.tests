@@ -46,7 +46,7 @@ test "later flags are just as if the answers that were taken back had never been
 
     record = undeleted.remove(rng.below(undeleted.size))
     if rng.below(2) == 0 {
-      make_final(edit state, record)
+      mark_deleted(edit state, record)
     } else {
       take_back(edit state, record)
       given.retain((other, _) => other != record)
@@ -74,19 +74,20 @@ test "a spelling that's taken back loses each flag of its own, and no approval's
 }
 
 test "a shared spelling stays in its first reporter's quota, even from a row that counts lookups" {
-  times_given = each(1, 2)
+  (standing, count) = each<(Standing, Int)>((:first, 1), (:counted(2), 2), (:counted(3), 3))
   var state = State {}, tx = rows.tx_of("bo")
   first = rows.usage("Port", "دل", "Dal")
   second = Usage { ..first, name: name("دَل") }
   older = tx.new_id()
-  state.issued.put(older, Issued { usage: first, member: "ann", times_given })
+  state.issued.put(older, Issued { usage: first, member: "ann", standing })
   record = issue(edit state, edit tx, second)
-  for _ in 0..times_given {
+  for _ in 0..count {
     expect state.issued.all_with_key(it => it.member, "ann").keys() == [older]
     take_back(edit state, older)
   }
 
-  expect state.issued.all().to_list() == [(record, Issued { usage: second, member: "ann" })]
+  expect state.issued.all().to_list()
+    == [(record, Issued { usage: second, member: "ann", standing: :first })]
 }
 
 test "looking a name up and deleting it, over and over, doesn't fill the record" {
@@ -95,7 +96,7 @@ test "looking a name up and deleting it, over and over, doesn't fill the record"
   usage = rows.usage("Port", "دل", "Dal")
   records = List.filled_by(10, _ => issue(edit state, edit tx, usage))
   for record in if is_newest_first { records.reversed() } else { records } {
-    make_final(edit state, record)
+    mark_deleted(edit state, record)
   }
 
   expect state.issued.all().keys() == records[..2]

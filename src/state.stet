@@ -3,10 +3,10 @@ import unicode
 import server/private_rows { Private }
 import server/saved_state { Tx }
 import server/store
-import ./access
 import ./arabic { Name }
 import ./likeness { Identity, Likeness, Usage }
 import ./parts { Offer, Part, PartKey }
+import ./record { Issued, IssuedIndexes }
 import ./spans { Span }
 import ./style { Style }
 import ./subject { Subject }
@@ -46,41 +46,6 @@ pub ApprovalIndexes is store.Indexes<Text, Approval> {
     @name.add(approval.name.key())
     for key in approval.usage().keys() { @likeness.add(key) }
     for key in approval.part_keys() { @part.add(key) }
-  }
-}
-
-// A generated spelling as one lookup was given it, and the first member who was given it at all. It
-// may be in print, so it outlasts the lookup and its reporter's account.
-pub data Issued {
-  usage: Usage,
-  member: Text,
-  // An older row stands for this many lookups that haven't taken it back. One from before they were
-  // counted starts at 1, which no lookup can take back.
-  times_given: Int = 1,
-  // An earlier row has the same identity, and only that one is compared with others.
-  is_repeat: Bool = false,
-  // Its lookup was deleted while it was a repeat, so nobody can take it back.
-  is_final: Bool = false,
-}
-
-pub data IssuedIndexes {
-  identity: store.Index<Identity>,
-  final: store.Index<Identity>,
-  likeness: store.Index<Text>,
-  member: store.Index<Text>,
-  subject: store.Index<Text>,
-  word: store.Index<Text>,
-}
-
-pub IssuedIndexes is store.Indexes<Text, Issued> {
-  fn add_keys(edit self, _id: Text, issued: Issued) {
-    @identity.add(issued.usage.identity())
-    if issued.is_final { @final.add(issued.usage.identity()) }
-    if issued.is_repeat { return }
-    @member.add(issued.member)
-    if issued.usage.subject is some(about) { @subject.add(about.key()) }
-    for key in issued.usage.keys() { @likeness.add(key) }
-    for outline in Set.of(issued.usage.name.word_outlines()) { @word.add(outline) }
   }
 }
 
@@ -139,28 +104,15 @@ pub fn State.is_on_record(self, usage: Usage) -> Bool {
   @issued.count_by(it => it.identity, usage.identity()) > 0
 }
 
-// Whether a repeat keeps this spelling on record for good.
-pub fn State.has_final(self, usage: Usage) -> Bool {
-  @issued.count_by(it => it.final, usage.identity()) > 0
-}
-
 pub const database = saved_state.Database<State>.new()
 
-// The library calls this as the member who was removed.
+// The library calls this as the member who was removed. Their rows stay on record without
+// `record.mark_deleted`, since their quota of lookups has already limited how many repeats they
+// leave.
 pub fn State.remove_member(edit self, edit tx: Tx, _member_id: Str) {
   // A new table won't compile until it's listed here.
   State { styles: _, approved: _, lookups: _, issued: _, flags: _ } = self
   _ = @lookups.remove_range(:under(tx.user_id))
-}
-
-// Whether this change takes back the answer that gave one of the member's lookups this spelling.
-fn is_taken_back(record: Str, before: State, after: State, tx: Tx) -> Bool {
-  viewer = access.writer_for(tx)
-  not after.lookups.all_changes(before.lookups, (_, old_row, new_row) => {
-    was = access.read_lookup(viewer, old_row else return true) else return true
-    now = access.read_lookup(viewer, new_row else return true) else return true
-    was.record != record or now.record == record or now.answered >= was.answered
-  })
 }
 
 pub State is saved_state.Stored {
@@ -202,13 +154,7 @@ pub State is saved_state.Stored {
     proved require kept_true_owner
 
     issued_are_kept = issued.all_changes(before.issued, (id, old_row, new_row) => {
-      was = old_row else return true
-      now = new_row else Issued { ..was, times_given: 0 }
-      if now.usage != was.usage or now.member != was.member { return false }
-      if now.is_repeat and not was.is_repeat { return false }
-      if was.is_repeat and after.has_final(was.usage) { return true }
-      new_row is not none and now.times_given >= was.times_given
-        or now.times_given + 1 == was.times_given and is_taken_back(id, before, after, tx)
+      record.may_change(id, old_row else return true, new_row, before, after, tx)
     })
 
     kept_issued_are_kept =

@@ -1,20 +1,26 @@
 // These tests break each rule in `State.rules` on purpose. The routes never do, so nothing else
 // would notice if a rule were weakened or removed.
+import ./record { Standing }
 import ./rows
 import ./samples { house_style }
 
 // Returns whether the rules let this member make an edit, starting from rows in each table.
-fn is_allowed(user_id: Str, role: Int, make_edit: fn(edit State), times_given: Int = 1) -> Bool {
+fn is_allowed(
+  user_id: Str,
+  role: Int,
+  make_edit: fn(edit State),
+  standing: Standing = :first,
+) -> Bool {
   var before = State {}
   before.styles.put(1, house_style())
   before.approved.put("village", approval_for("Village"))
   set_answers(edit before, 1, record: "0")
-  before.issued.put("0", Issued { usage: usage(0), member: "ann", times_given })
+  before.issued.put("0", Issued { usage: usage(0), member: "ann", standing })
   flag = Flag { usage: usage(0), matches: [], member: "ann", raised_at: Moment.epoch() }
   before.flags.put("0", flag)
   before.flags.put("approved", Flag { ..flag, usage: Usage { ..usage(0), is_approved: true } })
-  before.issued.put("bo's", Issued { usage: usage(-1), member: "bo" })
-  before.issued.put("repeat", Issued { usage: usage(-1), member: "bo", is_repeat: true })
+  before.issued.put("bo's", Issued { usage: usage(-1), member: "bo", standing: :first })
+  before.issued.put("repeat", Issued { usage: usage(-1), member: "bo", standing: :repeat })
   var after = copy before, tx = saved_state.fake_tx(user_id, Moment.epoch(), role)
   make_edit(edit after)
   saved_state.run_rules(before, after, edit tx)
@@ -76,14 +82,15 @@ test "only an editor dismisses a flag, and nobody removes a spelling that a look
 }
 
 test "a spelling only leaves the record as the last lookup that has it takes it back" {
-  (times_given, answered, record) = (each(1, 2), each(0, 1), each<Text?>(none, "0"))
+  (standing, answered, record) =
+    (each<Standing>(:first, :counted(2)), each(0, 1), each<Text?>(none, "0"))
   (role, removed) = (each(0, editor_role), each("0", "bo's"))
   can_remove = is_allowed("ann", role, state => {
     set_answers(edit state, answered, record)
     state.issued.remove(removed)
-  }, times_given)
+  }, standing)
 
-  expect can_remove == (times_given == 1 and answered == 0 and record is none and removed == "0")
+  expect can_remove == (standing is :first and answered == 0 and record is none and removed == "0")
   expect not is_allowed("ann", role, state => {
     state.lookups.remove(("ann", "0"))
     state.issued.remove("0")
@@ -91,29 +98,29 @@ test "a spelling only leaves the record as the last lookup that has it takes it 
 }
 
 test "taking a spelling back lowers its count by one at most, and changes nothing else of it" {
-  (left, number, member) = (each(1, 2), each(0, 1), each("ann", "bo"))
+  (left, number, member) = (each<Standing>(:first, :counted(2)), each(0, 1), each("ann", "bo"))
   can_change = is_allowed("ann", 0, state => {
     set_answers(edit state, 0)
-    state.issued.put("0", Issued { usage: usage(number), member, times_given: left })
-  }, times_given: 3)
+    state.issued.put("0", Issued { usage: usage(number), member, standing: left })
+  }, standing: :counted(3))
 
-  expect can_change == (left == 2 and number == 0 and member == "ann")
+  expect can_change == (left == :counted(2) and number == 0 and member == "ann")
 }
 
 test "nobody hides a spelling from comparisons by calling it a repeat" {
   expect not is_allowed("ann", each(0, editor_role), state => {
-    state.issued.put("0", Issued { usage: usage(0), member: "ann", is_repeat: true })
+    state.issued.put("0", Issued { usage: usage(0), member: "ann", standing: :repeat })
   })
 }
 
 test "only a repeat can be dropped, and only if another keeps its spelling on record for good" {
-  (removed, is_final) = (each("repeat", "bo's"), each(false, true))
+  (removed, standing) = (each("repeat", "bo's"), each<Standing>(:repeat, :deleted_repeat))
   can_remove = is_allowed("ann", 0, state => {
-    state.issued.put("other", Issued { usage: usage(-1), member: "bo", is_repeat: true, is_final })
+    state.issued.put("other", Issued { usage: usage(-1), member: "bo", standing })
     state.issued.remove(removed)
   })
 
-  expect can_remove == (removed == "repeat" and is_final)
+  expect can_remove == (removed == "repeat" and standing is :deleted_repeat)
 }
 
 test "a reporter who takes a spelling back may remove its own flag, and not an approval's" {
@@ -134,7 +141,7 @@ test "a member is the first to be given at most 100,000 spellings" {
     "ann",
     0,
     state => for i in 1..count {
-      state.issued.put("{i}", Issued { usage: usage(i), member: "ann" })
+      state.issued.put("{i}", Issued { usage: usage(i), member: "ann", standing: :first })
     },
   )
 
