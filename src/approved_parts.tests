@@ -52,7 +52,7 @@ fn drawn_lookup(edit rng: Rng) -> (Lookup, State) {
   count = 1 + rng.below(3)
   var lookup = Lookup {
     ..rows.lookup(List.filled_by(count, _ => pick(words, edit rng)).join(" ")),
-    is_issued: true,
+    receipt: :permanent,
     readings_version: reading_history.version,
     afresh: if rng.below(4) == 0 { [1 + rng.below(count)] } else { [] },
   }
@@ -80,7 +80,7 @@ fn endings(lookup: Lookup, state: State) -> List<(Lookup, Text)> {
   question.choices.flat_map(choice => {
     next = outcomes.answered(copy lookup, outcome, question.number, choice.number)
     (earlier, _) = outcomes.taken_back(next, question.number, state)
-    expect earlier == Lookup { ..lookup, is_issued: false }
+    expect earlier == Lookup { ..lookup, receipt: none }
     found = endings(next, state)
     expect found.all(it => choice.leads_to.any(start => it.1.starts_with(start.trim_suffix("…"))))
     found

@@ -12,7 +12,7 @@ import ./likeness { Usage }
 import ./outcomes { Ordinal, Outcome, outcome_of }
 import ./paging { Listing, Wanted }
 import ./reading_history
-import ./record
+import ./record { Receipt }
 import ./reports { Report, report_on }
 import ./state { Lookup, State, database }
 import ./subject { Subject }
@@ -28,10 +28,13 @@ pub fn add_routes(edit router: http.Router<Text>) {
 
 // The next request finds this lookup with all of its answers, and knows if it was given a spelling.
 spec fn is_saved(lookup: Lookup, given: Report, state: State, owner: Str, id: Str) -> Bool {
-  is_issued = lookup.is_issued or given.status is :generated
-  any record: Text? {
-    state.lookups.row((owner, id)) == Private(owner, Lookup { ..lookup, is_issued, record })
-      and if given.status is :generated { record is not none } else { record == lookup.record }
+  any receipt: Receipt? {
+    state.lookups.row((owner, id)) == Private(owner, Lookup { ..lookup, receipt })
+      and if given.status is :generated {
+        receipt is some(:row(_))
+      } else {
+        receipt == lookup.receipt
+      }
   }
 }
 
@@ -50,8 +53,7 @@ fn save(edit state: State, edit tx: Tx, id: Str, take lookup: Lookup) -> Report 
 
   outcome = outcome_of(lookup, state)
   if outcome is :generated(generated) {
-    lookup.record = record.issue(edit state, edit tx, outcomes.usage_of(lookup, generated))
-    lookup.is_issued = true
+    lookup.receipt = :row(record.issue(edit state, edit tx, outcomes.usage_of(lookup, generated)))
   }
 
   state.lookups.put((tx.user_id, id), Private(tx.user_id, lookup))
@@ -94,7 +96,7 @@ fn report_now(id: Str, lookup: Lookup, state: State) -> Report {
   outcome = outcome_of(lookup, state)
 
   // An approval that has since been withdrawn kept this spelling from ever being compared.
-  if outcome is :generated(_) and not lookup.is_issued {
+  if outcome is :generated(_) and lookup.receipt is none {
     fail error.conflict("the approved list has changed, so look it up again", code: "withdrawn")
   }
 
@@ -108,11 +110,18 @@ fn reply_on(id: Str, lookup: Lookup, state: State) -> Reply {
 }
 
 // What a reporter is told of a lookup, or why it's refused, depends on the style and the approved
-// list alone. So it gives away nobody else's lookups, spellings or flags, even by a record that it
+// list alone. So it gives away nobody else's lookups, spellings or flags, even by a row that it
 // shares with them.
-pub proof fn others_are_hidden(id: Str, lookup: Lookup, record: Text?, ours: State, theirs: State) {
+pub proof fn others_are_hidden(
+  id: Str,
+  lookup: Lookup,
+  receipt: Receipt?,
+  ours: State,
+  theirs: State,
+) {
   require identical(ours.styles, theirs.styles) and identical(ours.approved, theirs.approved)
-  claim identical(reply_on(id, lookup, ours), reply_on(id, Lookup { ..lookup, record }, theirs))
+  require (receipt is none) == (lookup.receipt is none)
+  claim identical(reply_on(id, lookup, ours), reply_on(id, Lookup { ..lookup, receipt }, theirs))
 }
 
 data Answer is Json { question: Ordinal, choice: Ordinal }
@@ -181,7 +190,7 @@ fn save_taken_back(
   }
 
   (earlier, outcome) = outcomes.taken_back(lookup, number, state)
-  if lookup.record is some(row) { record.take_back(edit state, row) }
+  if lookup.receipt is some(:row(row)) { record.take_back(edit state, row) }
   state.lookups.put((owner, id), Private(owner, earlier))
   report_on(id, earlier, outcome, state)
 }
@@ -203,7 +212,7 @@ fn list(caller: SignedIn<Text>, request: Request, wanted: Wanted) -> Listing<Sum
 fn delete(caller: SignedIn<Text>, request: Request, id: Str) -> Response {
   database.write(request, caller, (state, tx) => {
     lookup = access.lookup(state, access.writer_for(tx), id)
-    if lookup.record is some(row) { record.mark_deleted(edit state, row) }
+    if lookup.receipt is some(:row(row)) { record.mark_deleted(edit state, row) }
     state.lookups.remove((tx.user_id, id))
     http.empty(204)
   })

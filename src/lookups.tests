@@ -8,7 +8,11 @@ test "an older lookup takes its answers back, and the spelling and flag that wer
   state.styles.put(1, house_style())
   first = rows.lookup("زرمان")
   second = outcomes.answered(first, outcome_of(first, state), 1, 2)
-  done = Lookup { ..outcomes.answered(second, outcome_of(second, state), 2, 4), is_issued: true }
+  done = Lookup {
+    ..outcomes.answered(second, outcome_of(second, state), 2, 4),
+    receipt: :permanent,
+  }
+
   usage = rows.usage("", "زرمان", "Zirman")
   state.issued.put("old", record.Issued { usage, member: "ann", standing: :first })
   state.flags.put("old", Flag { usage, matches: [], member: "ann", raised_at: tx.now })

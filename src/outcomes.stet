@@ -154,7 +154,7 @@ pub fn taken_back(lookup: Lookup, number: Ordinal, state: State) -> (Lookup, Out
   if number != lookup.answered { fail not_latest() }
 
   chosen = retracing.retrace(graph, latest)
-  earlier = Lookup { ..lookup, answered: number - 1, chosen, is_issued: false, record: none }
+  earlier = Lookup { ..lookup, answered: number - 1, chosen, receipt: none }
   outcome = outcome_of(earlier, state)
   if outcome is not :asking(question) or question.choices.all(choice => choice.span != latest) {
     panic("the earlier question doesn't offer the answer that it was given")
@@ -168,7 +168,7 @@ pub fn taken_back(lookup: Lookup, number: Ordinal, state: State) -> (Lookup, Out
 pub spec fn is_before(earlier: Lookup, outcome: Outcome, later: Lookup) -> Bool {
   Lookup { answered: count, chosen, .. } = earlier
   count + 1 == later.answered
-    and earlier == Lookup { ..later, answered: count, chosen, is_issued: false, record: none }
+    and earlier == Lookup { ..later, answered: count, chosen, receipt: none }
     and outcome is :asking(question)
     and any choice in question.choices { choice.span == later.chosen }
 }
@@ -177,15 +177,14 @@ pub spec fn is_before(earlier: Lookup, outcome: Outcome, later: Lookup) -> Bool 
 pub proof fn answer_is_restored(earlier: Lookup, outcome: Outcome, later: Lookup, choice: Ordinal) {
   require is_before(earlier, outcome, later) and later.answered >= 1
   require outcome is :asking(question) and question.choices.get(choice - 1)?.span == later.chosen
-  claim answered(earlier, outcome, later.answered, choice)
-    == Lookup { ..later, is_issued: false, record: none }
+  claim answered(earlier, outcome, later.answered, choice) == Lookup { ..later, receipt: none }
 }
 
-// And those two fields have no say in its question or its spelling.
+// And its receipt has no say in its question or its spelling.
 pub proof fn issuing_changes_no_outcome(lookup: Lookup, state: State) {
   claim identical(
     outcome_if_any(lookup, state),
-    outcome_if_any(Lookup { ..lookup, is_issued: false, record: none }, state),
+    outcome_if_any(Lookup { ..lookup, receipt: none }, state),
   )
 }
 

@@ -14,9 +14,7 @@ pub data Issued { usage: Usage, member: Text, standing: Standing }
 
 pub Issued is store.Row {
   version = 2
-  fn upgrade(take old: IssuedV1) -> Issued {
-    Issued { usage: old.usage, member: old.member, standing: old.standing() }
-  }
+  fn upgrade(take old: IssuedV1) -> Issued { old.upgraded() }
 }
 
 // A row's place among those with the same identity.
@@ -38,6 +36,12 @@ pub fn Standing.is_repeat(self) -> Bool { self is :repeat | :deleted_repeat }
 fn Standing.lookups(self) -> Int {
   if self is :counted(count) { count } else { 1 }
 }
+
+// What a lookup keeps to show that its spelling was compared and put on record.
+pub type Receipt =
+  | row(id: Text)
+  // It's from a release before answers could be taken back, so its spelling always stays.
+  | permanent
 
 // The last four leave out repeats, which aren't compared and use none of a quota.
 pub data IssuedIndexes {
@@ -189,6 +193,6 @@ fn is_taken_back(id: Str, before: State, after: State, tx: Tx) -> Bool {
   not after.lookups.all_changes(before.lookups, (_, old_row, new_row) => {
     was = access.read_lookup(viewer, old_row else return true) else return true
     now = access.read_lookup(viewer, new_row else return true) else return true
-    was.record != id or now.record == id or now.answered >= was.answered
+    was.receipt != :row(id) or now.receipt == :row(id) or now.answered >= was.answered
   })
 }

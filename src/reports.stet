@@ -81,7 +81,7 @@ spec fn Report.shows(self, steps: [Step]) -> Bool {
 pub fn report_on(id: Str, lookup: Lookup, outcome: Outcome, state: State) -> Report {
   proved require outcomes.respects_approval(outcome, lookup, state)
   proved require outcomes.respects_lookup(outcome, lookup, state)
-  proved require if outcome is :generated(_) { lookup.is_issued }
+  proved require if outcome is :generated(_) { lookup.receipt is not none }
   claim if outcomes.approval_for(lookup, state) is some(approval) {
     result.status is :approved and result.spelling == approval.spelling and result.question is none
   }

@@ -24,7 +24,13 @@ pub fn approval(label: Str, written: Str, spelling: Str, carried: [Part] = []) -
 
 // It has no subject or answers, and began with the first style and the first release's readings.
 pub fn lookup(written: Str) -> Lookup {
-  Lookup { name: name(written), subject: none, style_version: 1, started_at: Moment.epoch() }
+  Lookup {
+    name: name(written),
+    subject: none,
+    style_version: 1,
+    readings_version: 1,
+    started_at: Moment.epoch(),
+  }
 }
 
 // A change that this reporter makes.

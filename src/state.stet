@@ -5,8 +5,9 @@ import server/saved_state { Tx }
 import server/store
 import ./arabic { Name }
 import ./likeness { Identity, Likeness, Usage }
+import ./older_rows { LookupV1 }
 import ./parts { Offer, Part, PartKey }
-import ./record { Issued, IssuedIndexes }
+import ./record { Issued, IssuedIndexes, Receipt }
 import ./spans { Span }
 import ./style { Style }
 import ./subject { Subject }
@@ -66,14 +67,18 @@ pub data Lookup {
   name: Name,
   subject: Subject?,
   style_version: Int,
+  readings_version: Int,
   started_at: Moment,
-  answered: Int = 0,
-  chosen: Span? = none,     // the spellings that the answers so far leave
-  is_issued: Bool = false,  // It has ended in a generated spelling, which was compared.
-  readings_version: Int = 1,
   afresh: List<Int> = [],    // the numbers of the words that no part may spell, from 1
   offers: List<Offer> = [],  // those of its winning parts
-  record: Text? = none,      // the id of the Issued that stands for it
+  answered: Int = 0,
+  chosen: Span? = none,      // the spellings that the answers so far leave
+  receipt: Receipt? = none,  // It has one once it has ended in a generated spelling.
+}
+
+pub Lookup is store.Row {
+  version = 2
+  fn upgrade(take old: LookupV1) -> Lookup { old.upgraded() }
 }
 
 // How many lookups a member may keep, and how many spellings they may be the first to be given.

@@ -14,7 +14,7 @@ fn is_allowed(
   var before = State {}
   before.styles.put(1, house_style())
   before.approved.put("village", approval_for("Village"))
-  set_answers(edit before, 1, record: "0")
+  set_answers(edit before, 1, receipt: :row("0"))
   before.issued.put("0", Issued { usage: usage(0), member: "ann", standing })
   flag = Flag { usage: usage(0), matches: [], member: "ann", raised_at: Moment.epoch() }
   before.flags.put("0", flag)
@@ -34,8 +34,8 @@ fn add_lookup(edit state: State, owner: Str, number: Int, reader: Str = "ann") {
   state.lookups.put((owner, "{number}"), Private(reader, rows.lookup("زر")))
 }
 
-fn set_answers(edit state: State, answered: Int, record: Text? = none) {
-  state.lookups.put(("ann", "0"), Private("ann", Lookup { ..rows.lookup("زر"), answered, record }))
+fn set_answers(edit state: State, answered: Int, receipt: Receipt? = none) {
+  state.lookups.put(("ann", "0"), Private("ann", Lookup { ..rows.lookup("زر"), answered, receipt }))
 }
 
 test "only an editor changes the approved list" {
@@ -82,15 +82,15 @@ test "only an editor dismisses a flag, and nobody removes a spelling that a look
 }
 
 test "a spelling only leaves the record as the last lookup that has it takes it back" {
-  (standing, answered, record) =
-    (each<Standing>(:first, :counted(2)), each(0, 1), each<Text?>(none, "0"))
+  (standing, answered, receipt) =
+    (each<Standing>(:first, :counted(2)), each(0, 1), each<Receipt?>(none, :row("0")))
   (role, removed) = (each(0, editor_role), each("0", "bo's"))
   can_remove = is_allowed("ann", role, state => {
-    set_answers(edit state, answered, record)
+    set_answers(edit state, answered, receipt)
     state.issued.remove(removed)
   }, standing)
 
-  expect can_remove == (standing is :first and answered == 0 and record is none and removed == "0")
+  expect can_remove == (standing is :first and answered == 0 and receipt is none and removed == "0")
   expect not is_allowed("ann", role, state => {
     state.lookups.remove(("ann", "0"))
     state.issued.remove("0")
