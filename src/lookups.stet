@@ -121,7 +121,9 @@ pub proof fn others_are_hidden(
 ) {
   require identical(ours.styles, theirs.styles) and identical(ours.approved, theirs.approved)
   require (receipt is none) == (lookup.receipt is none)
-  claim identical(reply_on(id, lookup, ours), reply_on(id, Lookup { ..lookup, receipt }, theirs))
+  claim if reply_on(id, lookup, ours) returns reply {
+    if reply_on(id, Lookup { ..lookup, receipt }, theirs) returns other { identical(reply, other) }
+  }
 }
 
 data Answer is Json { question: Ordinal, choice: Ordinal }
@@ -190,7 +192,7 @@ fn save_taken_back(
   }
 
   (earlier, outcome) = outcomes.taken_back(lookup, number, state)
-  if lookup.receipt is some(:row(row)) { record.take_back(edit state, row) }
+  if lookup.row_id() is some(row) { record.take_back(edit state, row) }
   state.lookups.put((owner, id), Private(owner, earlier))
   report_on(id, earlier, outcome, state)
 }
@@ -212,7 +214,7 @@ fn list(caller: SignedIn<Text>, request: Request, wanted: Wanted) -> Listing<Sum
 fn delete(caller: SignedIn<Text>, request: Request, id: Str) -> Response {
   database.write(request, caller, (state, tx) => {
     lookup = access.lookup(state, access.writer_for(tx), id)
-    if lookup.receipt is some(:row(row)) { record.mark_deleted(edit state, row) }
+    if lookup.row_id() is some(row) { record.mark_deleted(edit state, row) }
     state.lookups.remove((tx.user_id, id))
     http.empty(204)
   })

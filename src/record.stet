@@ -193,6 +193,6 @@ fn is_taken_back(id: Str, before: State, after: State, tx: Tx) -> Bool {
   not after.lookups.all_changes(before.lookups, (_, old_row, new_row) => {
     was = access.read_lookup(viewer, old_row else return true) else return true
     now = access.read_lookup(viewer, new_row else return true) else return true
-    was.receipt != :row(id) or now.receipt == :row(id) or now.answered >= was.answered
+    was.row_id() != id or now.row_id() == id or now.answered >= was.answered
   })
 }

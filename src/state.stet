@@ -81,6 +81,11 @@ pub Lookup is store.Row {
   fn upgrade(take old: LookupV1) -> Lookup { old.upgraded() }
 }
 
+// The id of its row on record, if it has one that it can take back.
+pub fn Lookup.row_id(self) -> Str? {
+  if @receipt is some(:row(id)) { id } else { none }
+}
+
 // How many lookups a member may keep, and how many spellings they may be the first to be given.
 const quota = 100_000
 
