@@ -103,19 +103,32 @@ fn KnownParts.missed(self, wanted: [Part], generated: Usage) -> List<Size> {
 
 // For each letter of the name, whether the spelling follows a known part there.
 fn KnownParts.followed_letters(self, generated: Usage, word_starts: [Size]) -> List<Bool> {
-  (letters, words) = (generated.name.letters[..], english.words_of(generated.spelling))
+  letters = generated.name.letters
   var is_followed = List.filled(letters.size, false)
-  for number, first in words {
-    for last in words[number..] {
-      for name in @names.get(generated.spelling[first.start..last.end]) else break {
-        for at in word_starts {
-          if begins_with_words(letters[at..], name) {
-            is_followed[at..at + name.letters.size].fill(true)
-          }
+  for (_, names) in @spelled_in(generated.spelling) {
+    for name in names {
+      for at in word_starts {
+        if begins_with_words(letters[at..], name) {
+          is_followed[at..at + name.letters.size].fill(true)
         }
       }
     }
   }
 
   is_followed
+}
+
+// Each different run of this spelling's words that's a key, with the names of its parts.
+fn KnownParts.spelled_in(self, spelling: Str) -> List<(Str, read Set<Name>)> {
+  words = english.words_of(spelling)
+  var found = List<(Str, read Set<Name>)>()
+  for number, first in words {
+    for last in words[number..] {
+      run = spelling[first.start..last.end]
+      names = @names.get(run) else break
+      if found.all(earlier => earlier.0 != run) { found.push((run, names)) }
+    }
+  }
+
+  found
 }
