@@ -2,7 +2,7 @@ import ./rows
 import ./samples { house_style }
 import ./state { Flag }
 
-// Its rows are as those of a release from before answers could be taken back are read.
+// Its rows are from a release in which answers couldn't be taken back.
 test "an older lookup takes its answers back, and the spelling and flag that were saved stay" {
   var state = State {}, tx = rows.tx_of("ann")
   state.styles.put(1, house_style())

@@ -16,3 +16,24 @@ test "an earlier release's lookup has a receipt just if it was given a spelling"
   expect LookupV1 { ..lookup, is_issued: true }.upgraded().receipt == :permanent
   expect LookupV1 { ..lookup, is_issued: true, record: "7" }.upgraded().receipt == :row("7")
 }
+
+test "an earlier release's lookup keeps its answers, and all that it began with" {
+  Usage { name, subject: about, .. } = rows.usage("Port", "دل زر", "Dal Zar")
+  (offer, span) = (Offer { at: 0, size: 2, english: "Dal" }, Span { shared: ['D'], turns: [none] })
+  started_at = Moment.from_ms(9)
+  now = LookupV1 {
+    name,
+    subject: about,
+    style_version: 3,
+    started_at,
+    answered: 4,
+    chosen: span,
+    readings_version: 5,
+    afresh: [2],
+    offers: [offer],
+  }.upgraded()
+
+  expect now.name == name and now.subject == about and now.started_at == started_at
+  expect now.style_version == 3 and now.answered == 4 and now.readings_version == 5
+  expect now.chosen == span and now.afresh == [2] and now.offers == [offer]
+}

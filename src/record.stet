@@ -19,7 +19,7 @@ pub Issued is store.Row {
 
 // A row's place among those with the same identity.
 pub type Standing =
-  // It's the earliest, so the spelling is compared as it has it. Its lookup may have been deleted.
+  // It's the earliest, and the one that's compared with others. Its lookup may have been deleted.
   | first
   // It isn't compared unless every earlier row is taken back, which makes it the first.
   | repeat

@@ -108,8 +108,9 @@ test "taking a spelling back lowers its count by one at most, and changes nothin
 }
 
 test "nobody hides a spelling from comparisons by calling it a repeat" {
+  standing = each<Standing>(:repeat, :deleted_repeat)
   expect not is_allowed("ann", each(0, editor_role), state => {
-    state.issued.put("0", Issued { usage: usage(0), member: "ann", standing: :repeat })
+    state.issued.put("0", Issued { usage: usage(0), member: "ann", standing })
   })
 }
 
