@@ -5,9 +5,8 @@
    began. I'm never given a generated one instead.
 2. Stretching a name with ـ changes nothing: not its precedents, its questions or its spelling.
 3. I'm never asked about a vowel that I wrote, and no reading replaces it with another. That stops
-   at a letter that a prefix or compound spells, if the editor left that letter without a vowel: with
-   the sample style, كُفْر gives Kafr. A rule may also have a fatha for my dagger alif, or the other
-   way round. "Readings" says which written marks aren't spelled.
+   where a prefix or compound applies, since its spelling is the editor's: with the sample style, كُفْر
+   gives Kafr. "Readings" says which written marks aren't spelled.
 4. No question wastes my time: two of its choices can never end in the same English spelling.
 5. Only an editor changes the house style or the approved list.
 6. A generated spelling is compared with the others before I get it, and the editor is told of near
@@ -30,8 +29,9 @@
 ## Other rules
 
 ### Names
-- A name has at most 100 Arabic letters. A hyphen counts as a space. Digits, Latin letters, two
-  vowels on one letter, a ة inside a word and a word with no room for a vowel are refused.
+- A name has at most 100 Arabic letters. A keyboard's hyphen counts as a space. Digits, Latin letters,
+  other punctuation, two vowels on one letter, a ة inside a word and a word with no room for a vowel
+  are refused.
 - The word بْن is read as بِنْ, with or without a case ending.
 - A final يٰ or یٰ is read as ىٰ, unless it has a shadda or is a word by itself. A rule that's written
   with one fits both ى and ي there, and a rule's يّٰ fits it too.
@@ -63,65 +63,57 @@
 - No mark on a ة is spelled. An alif that has an a or a sukun is a long a, unless it starts a word
   or follows a prefix.
 - An i on the article's lam belongs to the alif after it, so الِاتِّحَاد is read as الْاِتِّحَاد.
-- A bare final ى may be a long a or a long i. A hamza that starts a word isn't spelled.
-- A final ى with a shadda and no dagger alif has just the readings of يّ. It's still ى for the rules
-  and parts that fit it.
+- A bare final ى may be a long a or a long i. One with a shadda and no dagger alif has just the readings
+  of يّ, though rules and parts take it as ى.
+- A hamza that starts a word isn't spelled.
 - A ة may be said as t before another word, unless its own word has the article. That's a leading
   ال with no written vowels but those of اَلْ, whatever the style's prefixes are.
 - Where several readings give one spelling, the derivation shows one of them, which may not be the
   one that the reporter had in mind.
 
 ### Prefixes and compounds
-- They apply at the start of a word, and the longest wins. A prefix has to leave two letters.
-- A name may leave out a rule's spaces, vowels and hamzas. A rule doesn't apply if the name
-  contradicts one of its vowels.
-- Nor does a prefix that ends in a written u and a bare و, or a written i and a bare ي, if the name
+- They apply at the start of a word, from the first word on, and so do usable parts. The longest wins,
+  though a longer optional prefix is offered too. A prefix has to leave two letters, and a space
+  follows a part.
+- A name may leave out a rule's spaces, vowels and hamzas, but may not contradict its vowels. A word's
+  ending contradicts nothing. That's a short vowel or sukun that ends one of the name's own words, of
+  two letters or more. A fatha and a dagger alif don't contradict each other, but a fatha does
+  contradict آ.
+- A prefix that ends in a written u and a bare و, or a written i and a bare ي, doesn't apply if the name
   has a vowel or a shadda on that و or ي. A sukun there doesn't count, and both of the prefix's
   letters have to be in one word.
-- A short vowel or sukun that ends one of the name's own words, of two letters or more, contradicts
-  nothing. A fatha and a dagger alif don't contradict each other, but a fatha does contradict آ.
-- Otherwise a rule's spelling is used as the editor wrote it, whatever vowels the name has. So an
-  editor who wants كُفْر to give Kufr writes the rule as كَفْر.
+- A rule's spelling has 1 to 40 letters, spaces, apostrophes or keyboard's hyphens, and so does a part's.
 
 ### Approved spellings
-- A spelling loses Unicode's format characters (category Cf) as it's approved, before its other
-  checks. An entry that was saved with some keeps them until it's replaced.
-- U+2010 to U+2015 end its words as a keyboard's hyphen does, for near duplicates and for parts. It
-  keeps the editor's character. A name, a style and a part's own spelling refuse them.
+- An entry's or a part's spelling loses Unicode's format characters (category Cf) as it's approved,
+  before its other checks. An entry that was saved with some keeps them until it's replaced.
+- An entry's words end at spaces, hyphens and U+2010 to U+2015, both for near duplicates and for parts.
+  It keeps the editor's character.
 
 ### Parts
-- An entry has up to 10 parts, which are replaced or withdrawn with it. A part's name and spelling are
-  consecutive whole words of the entry's, and words end at spaces and hyphens. The name may have other
-  marks, but not another hamza. The spelling loses its format characters, has a compound's limits, and
-  keeps the entry's capitals and what's between its words.
-- A part fits a name wherever a compound with its Arabic would, even under a longer rule or part.
-- It's usable if it also has every mark that the name has on those letters, apart from a short vowel
-  or sukun that ends one of the name's own words of two letters or more, and if it covers no word in
-  the lookup's `afresh`. So one that lacks the name's dagger alif fits, but isn't usable.
-- Usable parts apply as compounds joined by a space do, from the first word on. The longest part or
-  rule wins, and a part beats a compound of its length. A longer optional prefix is still offered.
-- Winning parts with different spellings get one question, with a choice for each, in the order of
-  their characters. If one spelling is another's first words, and the rest of the name can spell what
-  it adds, two such choices might end alike. Rule 4 then wins, and the questions take the usual forms.
+- Parts are replaced or withdrawn with their entry. A part's name may have other marks than the
+  entry's, but not another hamza. Its spelling keeps the entry's capitals and what's between its words.
+- A part fits a name wherever a compound with its Arabic would, even under a longer rule or part. It's
+  usable if it also has the name's marks, apart from a word's ending, and covers no word in `afresh`.
+  So one that lacks the name's dagger alif fits, but isn't usable.
+- A question about parts has their spellings in the order of their characters. If one is another's
+  first words, and the rest of the name can spell what it adds, two choices might end alike. Rule 4
+  then wins, and the questions take the usual forms.
 - A step or a choice names the first entry in today's list whose winning part has that spelling.
 
 ### Lookups
 - A lookup keeps the version of the style that it began with, but always sees today's approved list.
-  Only a request that repeats an `idempotency-key` gets its first reply again.
-- Only the latest answer can be taken back, and then the one before it, as far as the first. Any other
-  number from 1 up gets 409. A path whose number is below 1 or over 2^63 - 1 gets 404.
-- A lookup that's `approved`, `needs_subject` or `outdated` takes nothing back, and gets the reply that
-  an answer would.
-- An answer to any question but the open one gets 409. If an approval has closed the questions, the
-  reply is the lookup as it now stands.
+- An answer to any question but the open one gets 409. Taking back a number below 1 or over 2^63 - 1
+  gets 404.
+- While a lookup is `approved` or `needs_subject`, answering or taking back changes nothing, and the
+  reply is the lookup as it stands.
+- Otherwise it gets 409, as `outdated`, while its winning parts offer other spellings or cover other
+  letters than when it began, and goes on if they're put back. It gets that for good if it began under
+  an earlier release, and its name may have had other readings then.
 - If a withdrawn approval leaves a lookup with no questions, it gets 409 and has to be made again.
-- So does one that began under an earlier release, if its name may have had other readings then.
-- A lookup also gets 409 while its winning parts offer other spellings, or cover other letters, than
-  when it began. It goes on if they're put back. `approved` and `needs_subject` come first.
 - A word number in `afresh` may be repeated. One that the name lacks gets 400, even if the subject is
   approved.
 - A name that has to be generated gets 409 before there's a style, and 422 if a letter has no mapping.
-- A member may keep 100,000 lookups, and be the first to be given 100,000 spellings.
 
 ### Near duplicates
 - A spelling is compared when it's first generated for a name and subject, and when it's approved.
@@ -136,14 +128,12 @@
   Their order doesn't count as a change.
 - A flag shows up to 20 near duplicates as they were then, and stays until an editor dismisses it.
   Its own subject's other generated spellings come first, then approved spellings, then the rest.
-- Editors see a flagged spelling's name and subject, whoever looked it up. A generated spelling stays
-  on record after its lookup or its reporter is removed, but doesn't count while its subject is
-  approved. If that approval is withdrawn, it's compared again, so a dismissed flag may come back.
-- A lookup that takes back its last answer counts as never having been given its spelling. Once every
-  lookup that was given a spelling has done so, it leaves the record with all of its own flags, even
-  one that a withdrawal raised, and is new if it's reached again. Other spellings' flags still show it.
-- So a spelling and its flags stay while another lookup has it, or if one was deleted while it had it.
-  One that was recorded before answers could be taken back always stays.
+- Editors see a flagged spelling's name and subject, whoever looked it up.
+- A generated spelling doesn't count while its subject is approved. If that approval is withdrawn, it's
+  compared again, so a dismissed flag may come back.
+- A generated spelling stays on record after its lookup or its reporter is removed. Once every lookup
+  that was given it has taken back its last answer, it leaves with all of its own flags, even one that
+  a withdrawal raised, and is new if it's reached again. Other spellings' flags still show it.
 - Later comparisons and flags have it with the name, the subject and the place in the record of the
   earliest lookup that was given it and hasn't taken it back, deleted or not. Lookups that shared it
   under an earlier release all count as having written it as the first of them did.
@@ -154,5 +144,4 @@
 ### Accounts
 - Nobody signs up by themselves, and one editor can't remove another. Whoever runs the server can,
   even the last one.
-- A removed member's lookups are deleted. A removed editor's styles and approvals stay, and so do the
-  reporters whom they added.
+- A removed member's lookups are deleted. The reporters whom a removed editor added stay.

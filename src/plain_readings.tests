@@ -1,6 +1,6 @@
 // A slow, plain model of the ways to say a name, from "Readings", "Prefixes and compounds" and
-// "Parts" in NOTES.md. It tries every role for every letter, and throws out whatever breaks a rule.
-// It calls nothing that builds the graph, or a slip there would be in both.
+// "Parts" in NOTES.md and README.md. It tries every role for every letter, and throws out whatever
+// breaks a rule. It calls nothing that builds the graph, or a slip there would be in both.
 import random
 import unicode
 import ./arabic { Letter, Name, Vowel }
